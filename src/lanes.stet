@@ -1,0 +1,35 @@
+// Exact arithmetic on whole numbers, in vectors of floats.
+//
+// Vector units can't divide integers, and AVX2 can't multiply 64-bit ones. A float holds every
+// whole number below 2^53, and a fused multiply-add recovers what a product rounds away, so floats
+// can do both jobs without losing a cent.
+
+pub const width = 16
+
+// One number for each of `width` cases.
+pub type Row = [F64; width]
+
+// The largest result that `scale` promises to get right.
+pub const max_exact = 100_000_000_000_000
+
+// Returns `quantity * rate / divisor` in each lane, rounded to a whole number with halves going up.
+// The inputs have to be whole numbers from 0 to 2^53, and the divisor even, from 2 to 2^32. A
+// result above `max_exact` may be inexact, but is still above it.
+pub inline fn scale(quantity: Row, rate: Row, divisor: F64) -> Row {
+  reciprocal = 1.0 / divisor
+  var scaled = [0.0; width]
+  for lane in 0..width {
+    // The exact product is high + low.
+    high = quantity[lane] * rate[lane]
+    low = quantity[lane].mul_add(rate[lane], -high)
+
+    // Three roundings put the quotient off by under 0.04, so the answer is this or the next number.
+    estimate = (high * reciprocal).floor()
+
+    // This is a small whole number, so neither step rounds it.
+    past_half = (estimate + 0.5).mul_add(-divisor, high) + low
+    scaled[lane] = estimate + if past_half >= 0.0 { 1.0 } else { 0.0 }
+  }
+
+  scaled
+}
