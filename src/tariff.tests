@@ -1,0 +1,53 @@
+fn parse_rows(rows: [Str]) -> Tariff {
+  parse("charge,route,kind,up_to_abv,up_to_litres,rate\n{rows.join("\n")}")
+}
+
+fn refusal(rows: [Str]) -> Text {
+  _ = parse_rows(rows) catch mistake { return "{mistake.line}: {mistake.message}" }
+  "accepted"
+}
+
+test "each route gets its own charges, in the order of the rows" {
+  tariff = parse_rows([
+    "Duty,local,duty,,,88",
+    "Storage,both,storage,,,2",
+    "Handling,export,fee,,,30",
+    "Handling,local,fee,,,5",
+    "GST,local,tax,,,9",
+  ])
+  expect tariff.charges(:local).map(charge => charge.name).join(" ") == "Duty Storage Handling GST"
+  expect tariff.charges(:export).map(charge => charge.name).join(" ") == "Storage Handling"
+  expect tariff.charges(:export)[1].top_rate == 30
+}
+
+test "rows with limits become the bands of one charge" {
+  tariff = parse_rows([" Storage , both ,storage,, 4.5 ,1.5", ",,,,,", "Storage,both,storage,,,3"])
+  band = Band { up_to_abv: none, up_to_litres: 4.5, rate: 1.5 }
+  expect tariff.charges(each(Route.all))
+    == [Charge { name: "Storage", kind: :storage, bands: [band], top_rate: 3 }]
+}
+
+test refusal {
+  ["A,local,fee,,9,1"]                       => "2: A has to end with a row that has no limits"
+  ["A,local,fee,,9,1", "B,local,fee,,,1"]    => "2: A has to end with a row that has no limits"
+  ["A,both,fee,,9,1", "A,local,fee,,,1"]     => "2: A has to end with a row that has no limits"
+  ["A,both,duty,,,1"]                        => "2: A depends on alcohol strength, so its route has to be local"
+  ["A,export,fee,15,,1"]                     => "2: A depends on alcohol strength, so its route has to be local"
+  ["A,both,fee,,,1", "A,export,fee,,,1"]     => "3: A already has a rate for every case on export"
+  ["A,local,fee,,9,1", "A,local,tax,,,1"]    => "3: the rows of A have to be of one kind"
+  ["A,local,fee,,9,1", "A,local,fee,,4.5,1"] =>
+    "3: this rate would never apply, so list the bands of A from lowest to highest"
+  ["A,local,fee,15,9,1", "A,local,fee,,4.5,1", "A,local,fee,,,1"] => "accepted"
+  ["A,local,fee,,,-1"]                       => "2: rate: must be 0 to 1000000000"
+  ["A,abroad,fee,,,1"]                       => "2: route: must be one of the allowed values (local, export, both)"
+  [",local,fee,,,1"]                         => "2: charge: can't be blank"
+  ["A,local,fee,1"]                          => "2: a row has a different number of cells than the header"
+}
+
+test "a missing column is refused even if there are no rows" {
+  expect parse("") fails Mistake { line: 1, message: "the column charge is missing" }
+  expect parse("Charge,Route,Kind,up_to_abv,up_to_liters,rate\n") fails Mistake {
+    line: 1,
+    message: "the column up_to_litres is missing",
+  }
+}

@@ -1,0 +1,24 @@
+// The numbers in a cellar's files. Their ranges keep every input of the vector code below 2^53,
+// where floats are exact.
+
+pub type Sgd = Decimal(2)
+
+// Alcohol by volume, as a percentage.
+pub type Percent = Decimal(2)
+pub type Strength = Percent where 0 <= it <= 100
+
+pub type Litres = Decimal(3)
+pub type Volume = Litres where 0 < it <= 1_000_000
+
+// Dollars or percent, depending on the kind of charge.
+pub type Factor = Decimal(4)
+pub type Rate = Factor where 0 <= it <= 1_000_000_000
+
+// An amount in any currency. Some, such as the dinar, have three decimal places.
+pub type Foreign = Decimal(3)
+pub type DeclaredValue = Foreign where 0 <= it <= 1_000_000_000_000
+
+pub type SgdPerUnit = Decimal(8)
+pub type ExchangeRate = SgdPerUnit where 0 < it <= 1_000_000
+
+pub type Name = Text where not it.is_empty(), "can't be blank"
