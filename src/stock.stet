@@ -1,0 +1,86 @@
+// The cases in the cellar, which are stock.csv, and the exchange rates in currencies.csv.
+import csv
+import time { Date }
+import ./bottles { Bottles }
+import ./sheet { Mistake }
+import ./units { DeclaredValue, ExchangeRate, Name, Strength }
+
+pub type Vintage = year(time.Year) | non_vintage
+
+pub Vintage is Shown {
+  fn text(self) -> Text {
+    match self {
+      :year(year) => year.zero_pad(4)
+      :non_vintage => "NV"
+    }
+  }
+}
+
+pub Vintage is FromText {
+  misfit = "must be a four-digit year, or NV"
+
+  fn read(text: Str) -> Vintage? {
+    if text.equals_no_case_ascii("NV") { return :non_vintage }
+    if text.size != 4 { return none }
+    :year(try time.Year.of(try text.parse_digits(10)))
+  }
+}
+
+pub data Case {
+  id: Name,
+  owner: Name,
+  wine: Name,
+  vintage: Vintage?,
+  bottles: Bottles,
+  abv: Strength?,  // This is none if the strength is unknown.
+  value: DeclaredValue,
+  currency: Name,
+  arrived: Date,
+  exchange_rate: ExchangeRate = 1,  // This has no column. `parse` looks it up by the currency.
+}
+
+pub Case is csv.Csv {
+  id as "case"
+  skip exchange_rate
+}
+
+pub type ExchangeRates = Map<Text, ExchangeRate>
+
+data CurrencyRow { currency: Name, sgd_per_unit: ExchangeRate }
+
+CurrencyRow is csv.Csv
+
+const home_currency = "SGD"
+
+pub fn parse_currencies(text: Str) -> ExchangeRates {
+  var rates = ExchangeRates()
+  sheet.each_row<CurrencyRow>(text, (take row, line) => {
+    code = row.currency.upper_ascii()
+    if rates.has(code) { fail Mistake { line, message: "{code} is listed twice" } }
+    if code == home_currency and row.sgd_per_unit != 1 {
+      fail Mistake { line, message: "the rate for {home_currency} has to be 1" }
+    }
+
+    rates[code] = row.sgd_per_unit
+  })
+
+  rates[home_currency] = 1
+  rates
+}
+
+pub fn parse(text: Str, rates: ExchangeRates) -> List<Case> {
+  var cases = List<Case>(), ids = Set<Text>()
+  sheet.each_row<Case>(text, (take case, line) => {
+    // A case that was listed twice could be picked twice.
+    if not ids.add(case.id) {
+      fail Mistake { line, message: "case {case.id} is listed twice" }
+    }
+
+    currency = case.currency.upper_ascii()
+    exchange_rate = rates.get(currency)
+      else fail Mistake { line, message: "there's no exchange rate for {currency}" }
+    cases.push(Case { ..case, currency, exchange_rate })
+  })
+
+  cases
+}

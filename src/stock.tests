@@ -1,0 +1,37 @@
+fn parse_rows(rows: [Str]) -> List<Case> {
+  header = "case,owner,wine,vintage,bottles,abv,value,currency,arrived"
+  parse("{header}\n{rows.join("\n")}", parse_currencies("currency,sgd_per_unit\ngbp,1.7"))
+}
+
+fn refusal(rows: [Str]) -> Text {
+  _ = parse_rows(rows) catch mistake { return "{mistake.line}: {mistake.message}" }
+  "accepted"
+}
+
+test "a case is read with its currency's exchange rate" {
+  cases = parse_rows([
+    `A1,"Tan, Ann",Latour,2010,6x750,13.5,4200.50,Gbp,2026-01-31`,
+    "A2,Bo,Krug,nv,6x750, ,1800,SGD,2026-02-01",
+  ])
+  expect cases.size == 2
+  expect cases[0].owner == "Tan, Ann" and cases[0].vintage == :year(2010) and cases[0].abv == 13.5
+  expect cases[0].value == 4200.5 and cases[0].currency == "GBP" and cases[0].exchange_rate == 1.7
+  expect cases[1].vintage == :non_vintage and cases[1].abv is none and cases[1].exchange_rate == 1
+}
+
+test refusal {
+  ["A,Bo,Krug,,1x750,,1,SGD,2026-02-01", " A ,Al,Krug,,1x750,,1,SGD,2026-02-01"] =>
+    "3: case A is listed twice"
+  ["A,Bo,Krug,,1x750,,1,EUR,2026-02-01"]       => "2: there's no exchange rate for EUR"
+  ["A,,Krug,,1x750,,1,SGD,2026-02-01"]         => "2: owner: can't be blank"
+  ["A,Bo,Krug,98,1x750,,1,SGD,2026-02-01"]     => "2: vintage: must be a four-digit year, or NV"
+  ["A,Bo,Krug,,1x750,101,1,SGD,2026-02-01"]    => "2: abv: must be 0 to 100"
+  ["A,Bo,Krug,,1x750,,-1,SGD,2026-02-01"]      => "2: value: must be 0 to 1000000000000"
+  ["A,Bo,Krug,,1x750,12.345,1,SGD,2026-02-01"] => "2: abv: must be a number with at most 2 decimal places"
+  ["A,Bo,Krug,,1x750,,1,SGD,2026-02-30"]       => "2: arrived: must be a date, such as 2026-01-02"
+}
+
+test "an exchange rate is above zero, and given once" {
+  rows = each("EUR,1.4\neur,1.5", "EUR,1.4\nSGD,2", "EUR,1.4\nUSD,0")
+  expect parse_currencies("currency,sgd_per_unit\n{rows}") fails Mistake { line: 3, .. }
+}
