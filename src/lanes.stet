@@ -33,3 +33,17 @@ pub inline fn scale(quantity: Row, rate: Row, divisor: F64) -> Row {
 
   scaled
 }
+
+// This is exact if each sum is below 2^53.
+pub inline fn add(a: Row, b: Row) -> Row {
+  var sum = [0.0; width]
+  for lane in 0..width { sum[lane] = a[lane] + b[lane] }
+  sum
+}
+
+// This is exact if each product is below 2^53.
+pub inline fn multiply(a: Row, b: Row) -> Row {
+  var product = [0.0; width]
+  for lane in 0..width { product[lane] = a[lane] * b[lane] }
+  product
+}

@@ -1,0 +1,118 @@
+// Works out the charges for a block of cases at once, with one case in each vector lane. Every
+// number here is a whole number of its type's smallest unit, and every result is in cents.
+import time { Date }
+import ./lanes { Row, scale, width }
+import ./stock { Case }
+import ./tariff { Charge, Route, Tariff }
+
+// What each product is divided by to give cents.
+const value_divisor = 1e9  // thousandths of a currency * hundred-millionths of a dollar
+const duty_divisor = 1e9   // ten-millionths of a litre * ten-thousandths of a dollar
+const tax_divisor = 1e6    // cents * ten-thousandths of a percent
+const count_divisor = 1e2  // months or cases * ten-thousandths of a dollar
+
+// A block's results are a row of values, and then for each route a row for each charge and a row of
+// totals.
+pub const value_row = 0
+
+pub fn first_charge_row(tariff: Tariff, route: Route) -> Int {
+  match route {
+    :local => value_row + 1
+    :export => value_row + 1 + tariff.charges(:local).size + 1
+  }
+}
+
+pub fn total_row(tariff: Tariff, route: Route) -> Int {
+  first_charge_row(tariff, route) + tariff.charges(route).size
+}
+
+pub fn rows_per_block(tariff: Tariff) -> Int { total_row(tariff, :export) + 1 }
+
+data Block {
+  declared: Row = [0.0; width],
+  exchange_rate: Row = [0.0; width],
+  volume: Row = [0.0; width],
+  strength: Row = [0.0; width],
+  arrived: Row = [0.0; width],
+}
+
+// Fills `out` with the results for up to `width` cases. Every lane gets numbers, even that of a
+// case which can't be quoted, so the caller has to hold those back.
+pub simd fn price_block(cases: [Case], tariff: Tariff, day: Date, edit out: [Row]) {
+  require cases.size <= width, out.size == rows_per_block(tariff)
+
+  block = load(cases)
+  value = scale(block.declared, block.exchange_rate, value_divisor)
+  months = months_begun(block.arrived, day)
+  out[value_row] = value
+  for route in Route.all {
+    rows_from = first_charge_row(tariff, route)
+    rows_to = total_row(tariff, route) + 1
+    apply_charges(tariff.charges(route), block, value, months, edit out[rows_from..rows_to])
+  }
+}
+
+inline fn load(cases: [Case]) -> Block {
+  require cases.size <= width
+
+  var block = Block {}
+  for lane, case in cases {
+    block.declared[lane] = F64(case.value.units)
+    block.exchange_rate[lane] = F64(case.exchange_rate.units)
+    block.volume[lane] = F64(case.bottles.volume.units)
+    block.arrived[lane] = calendar_position(case.arrived)
+    if case.abv is some(abv) { block.strength[lane] = F64(abv.units) }
+  }
+
+  block
+}
+
+// Counts months, with the day as a fraction in 32nds. The whole part of the difference between two
+// positions is then the number of whole calendar months between the dates.
+inline fn calendar_position(date: Date) -> F64 {
+  F64((date.year * 12 + date.month) * 32 + date.day) / 32.0
+}
+
+inline fn months_begun(arrived: Row, day: Date) -> Row {
+  now = calendar_position(day)
+  var months = [0.0; width]
+  for lane in 0..width { months[lane] = (now - arrived[lane]).floor() + 1.0 }
+  months
+}
+
+inline fn apply_charges(charges: [Charge], block: Block, value: Row, months: Row, edit out: [Row]) {
+  require out.size == charges.size + 1
+
+  var total = [0.0; width]
+  for at, charge in charges {
+    rate = rates(charge, block)
+    amount = match charge.kind {
+      :duty => scale(lanes.multiply(block.volume, block.strength), rate, duty_divisor)
+      :tax => scale(lanes.add(value, total), rate, tax_divisor)
+      :storage => scale(months, rate, count_divisor)
+      :fee => scale([1.0; width], rate, count_divisor)
+    }
+
+    out[at] = amount
+    total = lanes.add(total, amount)
+  }
+
+  out[charges.size] = total
+}
+
+// Lanes can't stop at their first band, so this goes backward and lets the first overwrite the
+// rest.
+inline fn rates(charge: Charge, block: Block) -> Row {
+  var rate = [F64(charge.top_rate.units); width]
+  for band in reverse charge.bands {
+    max_strength = if band.up_to_abv is some(abv) { F64(abv.units) } else { F64.infinity() }
+    max_volume = if band.up_to_litres is some(litres) { F64(litres.units) } else { F64.infinity() }
+    band_rate = F64(band.rate.units)
+    for lane in 0..width {
+      is_within = (block.strength[lane] <= max_strength) & (block.volume[lane] <= max_volume)
+      rate[lane] = if is_within { band_rate } else { rate[lane] }
+    }
+  }
+
+  rate
+}

@@ -1,0 +1,67 @@
+import ./samples { priced }
+
+const latour = "A,Ann,Latour,2010,6x750,13.5,4200,GBP,2026-03-15"
+
+fn charges_file(rows: [Str]) -> Text {
+  "charge,route,kind,up_to_abv,up_to_litres,rate\n{rows.join("\n")}"
+}
+
+test "a quote that was worked out by hand" {
+  // Duty is 4.5 l * 13.5% * $88, GST is 9% of $7,245.96, and storage is 10 months at $1.50.
+  prices = priced([latour])
+  expect prices.quote(0, :local)
+    == :quoted(Quote { value: 7192.50, lines: [53.46, 652.14, 15], total: 720.60 })
+  expect prices.quote(0, :export) == :quoted(Quote { value: 7192.50, lines: [15, 30], total: 45 })
+}
+
+test "a tax falls only on the charges before it" {
+  fee = "Fee,local,fee,,,100"
+  tax = "Tax,local,tax,,,10"
+  expect priced([latour], charges_file([fee, tax])).total(0, :local) == 829.25
+  expect priced([latour], charges_file([tax, fee])).total(0, :local) == 819.25
+}
+
+test "a case of unknown strength can only be exported, even where there's no duty" {
+  charges = each(samples.charges, "charge,route,kind,up_to_abv,up_to_litres,rate")
+  prices = priced(["A,Ann,Port,1963,1x750,,500,SGD,2027-01-01"], charges)
+  expect prices.quote(0, :local) == :refused(:unknown_strength)
+  expect prices.quote(0, :export) is :quoted(_)
+}
+
+fn local_lines(bottles: Str, abv: Str, arrived: Str) -> Text {
+  match priced(["A,Ann,Hock,,{bottles},{abv},0,SGD,{arrived}"]).quote(0, :local) {
+    :quoted(quote) => "duty {quote.lines[0]}, storage {quote.lines[2]}"
+    :refused(refusal) => refusal.reason
+  }
+}
+
+test local_lines {
+  // A band includes its limit.
+  "6x750", "0.5", "2027-01-08"   => "duty 0.00, storage 1.50"
+  "6x750", "0.51", "2027-01-08"  => "duty 2.02, storage 1.50"
+  "6x750+1x1", "0", "2027-01-08" => "duty 0.00, storage 2.75"
+
+  // A month begins on the day of arrival, and on the same day of each later month.
+  "6x750", "0", "2026-12-09"     => "duty 0.00, storage 1.50"
+  "6x750", "0", "2026-12-08"     => "duty 0.00, storage 3.00"
+  "6x750", "0", "2027-01-09"     => "it hasn't arrived yet"
+  "6x750", "0", "9999-12-31"     => "it hasn't arrived yet"
+}
+
+test "a quote is given up to a trillion dollars, and refused a cent above" {
+  prices = priced([
+    "A,Ann,Hock,,6x750,12,999999999968.50,SGD,2027-01-08",
+    "B,Ann,Hock,,6x750,12,999999999968.51,SGD,2027-01-08",
+  ])
+  expect prices.total(0, :export) == 31.50
+  expect prices.quote(1, :export) == :refused(:too_large)
+}
+
+test "charges that overflow a float are refused, and don't disturb the next lane" {
+  taxes = List.filled_by(60, n => "Tax {n},both,tax,,,1000000000").join("\n")
+  free = "B,Ann,Hock,,6x750,12,0,SGD,2027-01-08"
+  prices = priced([latour, free], charges_file([taxes, "Last,local,tax,,,0"]))
+  route = each(Route.all)
+  expect prices.quote(0, route) == :refused(:too_large)
+  expect prices.total(1, route) == 0
+}
