@@ -1,3 +1,8 @@
+import random { Rng }
+import ./plain
+import ./stock
+import ./tariff
+import ./units { Factor, Foreign, Percent, SgdPerUnit }
 import ./samples { priced }
 
 const latour = "A,Ann,Latour,2010,6x750,13.5,4200,GBP,2026-03-15"
@@ -64,4 +69,60 @@ test "charges that overflow a float are refused, and don't disturb the next lane
   route = each(Route.all)
   expect prices.quote(0, route) == :refused(:too_large)
   expect prices.total(1, route) == 0
+}
+
+// A number from 0 to 10^digits. Every length is as likely, and round numbers, which lead to ties in
+// rounding, are common.
+fn any_units(edit rng: Rng, digits: Int) -> Int {
+  length = rng.below(digits + 1)
+  zeros = if rng.below(2) == 0 { 0 } else { rng.below(length + 1) }
+  rng.below(10.pow(length - zeros) + 1) * 10.pow(zeros)
+}
+
+fn one_of(edit rng: Rng, choices: [Str]) -> Text { choices[rng.below(choices.size)] }
+
+fn any_date(edit rng: Rng, from_day: Int) -> Date {
+  Date.from_day_number(from_day + rng.below(800))
+}
+
+fn any_charges(edit rng: Rng) -> Text {
+  var rows = ""
+  for name in 0..rng.below(7) {
+    kind = one_of(edit rng, ["duty", "tax", "storage", "fee"])
+    route = if kind == "duty" { "local" } else { one_of(edit rng, ["local", "export", "both"]) }
+    for limits in ["12,4.5", ",0.75", "12,", ",4.5", "14.5,", ","] {
+      is_allowed = route == "local" or limits.starts_with(",")
+      if limits != "," and (not is_allowed or rng.below(2) == 0) { continue }
+      rows.add("{name},{route},{kind},{limits},{Factor.units(any_units(edit rng, 13))}\n")
+    }
+  }
+
+  charges_file([rows])
+}
+
+fn any_stock(edit rng: Rng) -> List<Case> {
+  var rows = "", currencies = "currency,sgd_per_unit\n"
+  for id in 0..rng.below(3 * width + 2) {
+    bottles = one_of(edit rng, ["1x750", "6x750", "12x750", "1x{max(any_units(edit rng, 9), 1)}"])
+    abv = one_of(edit rng, ["", "12", "14.5", "{Percent.units(any_units(edit rng, 4))}"])
+    value = Foreign.units(any_units(edit rng, 15))
+    arrived = if rng.below(20) == 0 { "0000-01-01" } else { "{any_date(edit rng, 20_000)}" }
+    rows.add("{id},Ann,Hock,,{bottles},{abv},{value},C{id},{arrived}\n")
+    currencies.add("C{id},{SgdPerUnit.units(max(any_units(edit rng, 14), 1))}\n")
+  }
+
+  stock.parse(samples.stock_file([rows]), stock.parse_currencies(currencies))
+}
+
+test "every quote matches the plain version" (seed: u64) {
+  var rng = random.new(seed)
+  charges = tariff.parse(any_charges(edit rng))
+  cases = any_stock(edit rng)
+  day = any_date(edit rng, 20_500)
+  prices = Prices.new(cases, charges, day)
+  for at, case in cases {
+    for route in Route.all {
+      expect prices.quote(at, route) == plain.quote(case, charges.charges(route), route, day)
+    }
+  }
 }
