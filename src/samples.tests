@@ -4,17 +4,8 @@ import ./prices { Prices }
 import ./stock
 import ./tariff
 
-pub const charges = """
-  charge,route,kind,up_to_abv,up_to_litres,rate
-  Duty,local,duty,0.5,,0
-  Duty,local,duty,,,88
-  GST,local,tax,,,9
-  Storage,both,storage,,4.5,1.50
-  Storage,both,storage,,,2.75
-  Permit,export,fee,,,30
-  """
-
-pub const currencies = "currency,sgd_per_unit\nGBP,1.7125\nIDR,0.000085"
+pub const charges: Str = embed "../example/charges.csv"
+pub const currencies: Str = embed "../example/currencies.csv"
 
 pub fn stock_file(rows: [Str]) -> Text {
   "case,owner,wine,vintage,bottles,abv,value,currency,arrived\n{rows.join("\n")}"
