@@ -1,0 +1,152 @@
+// Hands out cases to orders in turn. A shelf lists the cases that would suit an order, and a case
+// may be on several shelves.
+import ./units { Sgd }
+
+pub data Offer { case: Size, cost: Sgd }
+
+pub type Shelf { pub readonly offers: List<Offer> }
+  claim every later in 0..@offers.size {
+    every earlier in 0..later { @offers[earlier].cost <= @offers[later].cost }
+  }
+
+// Offers that cost the same stay in the order given.
+pub fn Shelf.new(take offers: List<Offer>) -> Shelf {
+  claim every offer in result.offers { (old offers).has(offer) }
+  claim every offer in old offers { result.offers.has(offer) }
+
+  offers.sort_by_int(offer => offer.cost.units)
+  Shelf { offers }
+}
+
+pub data Order { shelf: Size, count: Size }
+
+pub spec fn has_no_repeats(picks: [List<Offer>]) -> Bool {
+  every a in 0..picks.size {
+    every b in 0..picks.size {
+      every i in 0..picks[a].size {
+        every j in 0..picks[b].size {
+          if picks[a][i].case == picks[b][j].case { a == b and i == j }
+        }
+      }
+    }
+  }
+}
+
+// One of the first `turns` orders got this case.
+pub spec fn is_picked(case: Int, picks: [List<Offer>], turns: Int) -> Bool {
+  any turn in 0..min(turns, picks.size) {
+    any pick in picks[turn] { pick.case == case }
+  }
+}
+
+// The order at `turn` has no complaint about this offer: either the case was picked by then, or the
+// order was filled with cases that cost no more.
+pub spec fn is_not_passed_over(offer: Offer, picks: [List<Offer>], turn: Int, count: Int) -> Bool {
+  if not 0 <= turn < picks.size { return false }
+  is_picked(offer.case, picks, turn + 1)
+    or (picks[turn].size == count and every pick in picks[turn] { pick.cost <= offer.cost })
+}
+
+// Returns the picks for each order, cheapest first. Cases are numbered below `case_count`.
+pub fn hand_out(shelves: [Shelf], orders: [Order], case_count: Size) -> List<List<Offer>> {
+  claim result.size == orders.size
+  claim has_no_repeats(result)
+  claim every turn, order in orders { result[turn].size <= order.count }
+  claim every turn, order in orders {
+    every pick in result[turn] { shelves[order.shelf].offers.has(pick) }
+  }
+
+  claim every turn, order in orders {
+    every offer in shelves[order.shelf].offers {
+      is_not_passed_over(offer, result, turn, order.count)
+    }
+  }
+
+  var picks = List<List<Offer>>(), is_taken = List.filled(case_count, false)
+
+  // Each shelf is read once, however many orders use it.
+  var positions = List.filled(shelves.size, Size(0))
+  for turn, order in orders {
+    invariant picks.size == turn and positions.size == shelves.size and is_taken.size == case_count
+    invariant every at, each_shelf in shelves {
+      is_taken_before(each_shelf, positions[at], is_taken)
+    }
+
+    invariant every done in 0..turn {
+      every pick in picks[done] { is_marked(is_taken, pick.case) }
+    }
+
+    invariant every case in 0..case_count {
+      if is_taken[case] { is_picked(case, picks, turn) }
+    }
+
+    invariant has_no_repeats(picks)
+    invariant every done in 0..turn {
+      every offer in shelves[orders[done].shelf].offers {
+        is_not_passed_over(offer, picks, done, orders[done].count)
+      }
+    }
+
+    shelf = shelves[order.shelf]
+    picks.push(take_cheapest(shelf, order.count, edit positions[order.shelf], edit is_taken))
+  }
+
+  picks
+}
+
+spec fn is_marked(is_taken: [Bool], case: Int) -> Bool {
+  0 <= case < is_taken.size and is_taken[case]
+}
+
+spec fn is_taken_before(shelf: Shelf, position: Int, is_taken: [Bool]) -> Bool {
+  position <= shelf.offers.size
+    and every at in 0..position { is_marked(is_taken, shelf.offers[at].case) }
+}
+
+// The picks are different cases, and are just the ones that were free before and are taken now.
+spec fn are_newly_taken(picks: [Offer], before: [Bool], now: [Bool]) -> Bool {
+  before.size == now.size
+    and (every pick in picks { is_marked(now, pick.case) and not before[pick.case] })
+    and (every case in 0..now.size {
+      now[case] == before[case] or any pick in picks { pick.case == case }
+    })
+    and every j in 0..picks.size {
+      every i in 0..j { picks[i].case != picks[j].case }
+    }
+}
+
+fn take_cheapest(
+  shelf: Shelf,
+  count: Size,
+  edit position: Size,
+  edit is_taken: [Bool],
+) -> List<Offer> {
+  proved require is_taken_before(shelf, position, is_taken)
+  claim is_taken_before(shelf, position, is_taken)
+  claim result.size == count or (result.size < count and position == shelf.offers.size)
+  claim every pick in result {
+    any at in 0..position { shelf.offers[at] == pick }
+  }
+
+  claim are_newly_taken(result, old is_taken, is_taken)
+
+  var picks = List<Offer>()
+  while picks.size < count and position < shelf.offers.size {
+    invariant is_taken_before(shelf, position, is_taken)
+    invariant every pick in picks {
+      any at in 0..position { shelf.offers[at] == pick }
+    }
+
+    invariant are_newly_taken(picks, old is_taken, is_taken)
+
+    offer = shelf.offers[position]
+    if not is_taken[offer.case] {
+      is_taken[offer.case] = true
+      picks.push(offer)
+    }
+
+    position += 1
+  }
+
+  picks
+}

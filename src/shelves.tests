@@ -1,0 +1,15 @@
+fn shelf_of(costs: [(Size, Sgd)]) -> Shelf {
+  Shelf.new(costs.map(((case, cost)) => Offer { case, cost }))
+}
+
+test "orders get the cheapest cases that are left, and a tie goes to the one listed first" {
+  shelves = [shelf_of([(0, 30), (1, 10), (2, 10), (3, 20)]), shelf_of([(1, 1), (3, 2), (4, 3)])]
+  orders = [
+    Order { shelf: 0, count: 1 },
+    Order { shelf: 1, count: 1 },
+    Order { shelf: 0, count: 9 },
+    Order { shelf: 0, count: 1 },
+  ]
+  picked = hand_out(shelves, orders, 5).map(picks => picks.map(pick => pick.case))
+  expect "{picked}" == "[[1], [3], [2, 0], []]"
+}
