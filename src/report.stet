@@ -3,7 +3,7 @@ import parallel
 import printf
 import unicode
 import ./prices { Prices }
-import ./stock { Case }
+import ./stock { Case, Vintage, Wine }
 import ./tariff { Route }
 
 // Returns a statement for each owner, or just for `only_owner`, in the order of their first cases.
@@ -65,8 +65,8 @@ fn case_cells(case: Case) -> List<Text> {
   [case.id, label(case.wine, case.vintage), "{case.bottles}"]
 }
 
-fn label(wine: Str, vintage: stock.Vintage?) -> Text {
-  if vintage is some(known) { "{wine} {known}" } else { wine }
+fn label(wine: Wine, vintage: Vintage?) -> Text {
+  if vintage is some(known) { "{wine} {known}" } else { "{wine}" }
 }
 
 // A sum of many quotes can be too large for an Sgd.

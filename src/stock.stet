@@ -1,9 +1,25 @@
 // The cases in the cellar, which are stock.csv, and the exchange rates in currencies.csv.
 import csv
 import time { Date }
+import unicode
 import ./bottles { Bottles }
 import ./sheet { Mistake }
 import ./units { DeclaredValue, ExchangeRate, Name, Strength }
+
+// Two wines are the same if their keys are, so capitals don't matter.
+pub type Wine { name: Text, pub readonly key: Text }
+
+pub Wine is Shown {
+  fn text(self) -> Text { @name }
+}
+
+pub Wine is FromText {
+  misfit = "can't be blank"
+
+  fn read(name: Str) -> Wine? {
+    if name.is_empty() { none } else { Wine { name, key: unicode.name_key(name) } }
+  }
+}
 
 pub type Vintage = year(time.Year) | non_vintage
 
@@ -29,7 +45,7 @@ pub Vintage is FromText {
 pub data Case {
   id: Name,
   owner: Name,
-  wine: Name,
+  wine: Wine,
   vintage: Vintage?,
   bottles: Bottles,
   abv: Strength?,  // This is none if the strength is unknown.

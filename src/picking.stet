@@ -1,0 +1,132 @@
+// Chooses the cases that fill owners' requests.
+import ./prices { Prices }
+import ./requests { Request }
+import ./shelves { Offer, Order, Shelf, hand_out, has_no_repeats, is_not_passed_over }
+import ./stock { Case }
+
+// Owners have to match exactly, since two accounts may differ only by a capital letter.
+spec fn matches(case: Case, request: Request) -> Bool {
+  case.owner == request.owner
+    and case.wine.key == request.wine.key
+    and (request.vintage is none or case.vintage == request.vintage)
+    and (request.bottles is none or case.bottles == request.bottles)
+}
+
+// Returns the picks for each request, cheapest first. Earlier requests choose first.
+pub fn pick(prices: Prices, requests: [Request]) -> List<List<Offer>> {
+  claim result.size == requests.size
+  claim has_no_repeats(result)
+  claim every turn, request in requests { result[turn].size <= request.cases }
+  claim every turn, request in requests {
+    every picked in result[turn] { is_offer_for(prices, request, picked) }
+  }
+
+  claim every turn, request in requests {
+    every offer: Offer {
+      if is_offer_for(prices, request, offer) {
+        is_not_passed_over(offer, result, turn, request.cases)
+      }
+    }
+  }
+
+  // Nobody gets someone else's wine, and none leaves bond for Singapore at an unknown strength.
+  claim every turn, request in requests {
+    every picked in result[turn] {
+      prices.cases[picked.case].owner == request.owner
+        and (request.route is :export or prices.cases[picked.case].abv is not none)
+    }
+  }
+
+  holdings = find_holdings(prices.cases, requests)
+  var shelves = List<Shelf>(), shelf_numbers = Map<Request, Size>(), orders = List<Order>()
+  for turn, request in requests {
+    invariant orders.size == turn
+    invariant every one, shelf in shelf_numbers {
+      shelf < shelves.size and is_shelf_for(prices, one, shelves[shelf].offers)
+    }
+
+    invariant every done, order in orders {
+      order.count == requests[done].cases
+        and order.shelf < shelves.size
+        and is_shelf_for(prices, requests[done], shelves[order.shelf].offers)
+    }
+
+    // Requests that differ only in their number of cases share a shelf.
+    one_case = Request { ..request, cases: 1 }
+    shelf = shelf_numbers.get_or_insert(one_case, shelves.size)
+    if shelf == shelves.size {
+      held = holdings.get(holding_asked_for(request)) else panic("each request has a holding")
+      shelves.push(stock_shelf(prices, one_case, held))
+    }
+
+    orders.push(Order { shelf, count: request.cases })
+  }
+
+  hand_out(shelves, orders, prices.cases.size)
+}
+
+// The offer is of a matching case that has a quote, at that quote's total.
+spec fn is_offer_for(prices: Prices, request: Request, offer: Offer) -> Bool {
+  offer.case < prices.cases.size
+    and matches(prices.cases[offer.case], request)
+    and prices.total(offer.case, request.route) == offer.cost
+}
+
+spec fn is_shelf_for(prices: Prices, request: Request, offers: [Offer]) -> Bool {
+  every offer: Offer { offers.has(offer) == is_offer_for(prices, request, offer) }
+}
+
+// One owner's cases of one wine.
+data Holding { owner: Text, wine_key: Text }
+
+fn holding_of(case: Case) -> Holding { Holding { owner: case.owner, wine_key: case.wine.key } }
+
+fn holding_asked_for(request: Request) -> Holding {
+  Holding { owner: request.owner, wine_key: request.wine.key }
+}
+
+// `held` lists just the cases of this holding that come before `end`.
+spec fn lists_holding(cases: [Case], end: Int, holding: Holding, held: [Size]) -> Bool {
+  every at: Size {
+    held.has(at) == (at < min(end, cases.size) and holding_of(cases[at]) == holding)
+  }
+}
+
+// Finds the cases in each holding that a request names.
+fn find_holdings(cases: [Case], requests: [Request]) -> Map<Holding, List<Size>> {
+  claim every holding, held in result { lists_holding(cases, cases.size, holding, held) }
+
+  var holdings = Map<Holding, List<Size>>()
+  for request in requests {
+    invariant every _, held in holdings { held.is_empty() }
+
+    holdings[holding_asked_for(request)] = []
+  }
+
+  for at, case in cases {
+    invariant every holding, held in holdings { lists_holding(cases, at, holding, held) }
+
+    if edit holdings.get(holding_of(case)) is some(held) { held.push(at) }
+  }
+
+  holdings
+}
+
+fn stock_shelf(prices: Prices, request: Request, held: [Size]) -> Shelf {
+  proved require lists_holding(prices.cases, prices.cases.size, holding_asked_for(request), held)
+  claim is_shelf_for(prices, request, result.offers)
+
+  var offers = List<Offer>()
+  for done, at in held {
+    invariant every offer: Offer {
+      offers.has(offer) == (held[..done].has(offer.case) and is_offer_for(prices, request, offer))
+    }
+
+    case = prices.cases[at]
+    if request.vintage is not none and case.vintage != request.vintage { continue }
+    if request.bottles is not none and case.bottles != request.bottles { continue }
+    if prices.total(at, request.route) is some(cost) { offers.push(Offer { case: at, cost }) }
+  }
+
+  Shelf.new(offers)
+}
