@@ -1,10 +1,13 @@
 // The command `unbond`. Only this module reads files or prints.
 import cli
 import io
+import parallel
 import system
 import time { Date }
+import ./picking
 import ./prices { Prices }
 import ./report
+import ./requests
 import ./sheet { Mistake }
 import ./stock
 import ./tariff
@@ -18,6 +21,7 @@ data Options {
 
 type Command =
   | statement(cellar: cli.File, StatementOptions)  // print each owner's quotes
+  | pick(cellar: cli.File, requests: cli.File)     // choose the cheapest cases for each request
 
 data StatementOptions {
   owner: Text?,  // print only this owner's statement
@@ -28,6 +32,7 @@ StatementOptions is cli.Cli { owner as "--owner NAME" }
 
 type BadInput { message: Text }
 
+const exit_short = 1
 const exit_bad_input = 2
 const singapore_offset = 8h
 
@@ -64,10 +69,26 @@ fn print_statements(prices: Prices, only_owner: Str?) -> u8 {
   0
 }
 
+fn print_picks(prices: Prices, asked: [requests.Request]) -> u8 {
+  picks = picking.pick(prices, asked)
+  print_sections(
+    parallel.filled_by(asked.size, turn => report.pick_list(prices, turn, asked[turn], picks[turn]))
+  )
+  for turn, request in asked {
+    if picks[turn].size < request.cases { return exit_short }
+  }
+
+  0
+}
+
 fn run(options: Options) -> u8 {
   day = options.on else time.date(Clock.now() + singapore_offset)
   match options.command {
     :statement(cellar, chosen) => print_statements(price_cellar(cellar.path(), day), chosen.owner)
+    :pick(cellar, file) => {
+      asked = read_sheet(file.path(), requests.parse)
+      print_picks(price_cellar(cellar.path(), day), asked)
+    }
   }
 }
 

@@ -3,6 +3,7 @@ import tasks
 import server/scenarios { CommandResult, run_command, write_file }
 import ./samples
 
+const example_requests: Str = embed "../example/requests.csv"
 const example_stock: Str = embed "../example/stock.csv"
 
 fn with_cellar(scene: fn()) {
@@ -10,6 +11,7 @@ fn with_cellar(scene: fn()) {
     ("cellar/charges.csv", samples.charges),
     ("cellar/currencies.csv", samples.currencies),
     ("cellar/stock.csv", example_stock),
+    ("requests.csv", example_requests),
   ]
   scenarios.run(main, autostart: false, files: files.map(x => (x.0, x.1.bytes)), scene)
 }
@@ -48,6 +50,47 @@ test "each owner gets a statement of their own cases" with scenarios {
     expect run_command("statement cellar --on 2027-01-08")
       == CommandResult { stdout: "{anns_statement}\n{bos}" }
     expect run_command("statement cellar --owner Ann") == refused("Ann has no cases in the stock")
+  })
+}
+
+const example_picks = """
+  Request 1: Ann Tan, 2 cases of Château Latour, for local release
+  Case   Wine                 Bottles      Value    Duty       GST  Storage    To pay
+  A3     Château Latour 2015  3x1500    3,900.00   51.48    355.63    21.00    428.11
+  A1     Château Latour 2010  6x750     7,192.50   53.46    652.14    15.00    720.60
+  Total                                11,092.50  104.94  1,007.77    36.00  1,148.71
+
+  Request 2: Ann Tan, 1 case of Château Latour 2010 in 6x750, for export
+  Case   Wine                 Bottles     Value  Storage  Permit  To pay
+  A2     Château Latour 2010  6x750    6,802.95   102.00   30.00  132.00
+  Total                                6,802.95   102.00   30.00  132.00
+
+  """
+
+test "requests are filled in turn, from the owner's own cases" with scenarios {
+  with_cellar(() => {
+    expect run_command("pick cellar requests.csv --on 2027-01-08")
+      == CommandResult { stdout: example_picks }
+  })
+}
+
+test "a request that can't be filled gets what there is, and the exit code is 1" with scenarios {
+  shortfalls = """
+    Request 3: Ann Tan, 1 case of Taylor's Port, for local release
+    Short by 1: the owner has no matching case left with a quote for local release.
+
+    Request 4: Bo Lim, 3 cases of krug NV in 4x750+1x1500, for export
+    Case   Wine     Bottles          Value  Storage  Permit  To pay
+    B2     Krug NV  4x750+1x1500  2,090.88     9.00   30.00   39.00
+    Total                         2,090.88     9.00   30.00   39.00
+    Short by 2: the owner has no matching case left with a quote for export.
+
+    """
+  with_cellar(() => {
+    more = "Ann Tan,Taylor's Port,,,1,local\nBo Lim,krug,NV,1x1500+4x750,3,export"
+    write_file("requests.csv", "{example_requests}{more}")
+    expect run_command("pick cellar requests.csv --on 2027-01-08")
+      == CommandResult { exit_code: 1, stdout: "{example_picks}\n{shortfalls}" }
   })
 }
 

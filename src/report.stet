@@ -3,6 +3,8 @@ import parallel
 import printf
 import unicode
 import ./prices { Prices }
+import ./requests { Request }
+import ./shelves { Offer }
 import ./stock { Case, Vintage, Wine }
 import ./tariff { Route }
 
@@ -22,6 +24,22 @@ fn statement(prices: Prices, owner: Str, held: [Size]) -> Text {
   var text = "Statement for {printf.replace_control_chars(owner)} on {prices.day}, in SGD\n"
   for route in Route.all {
     text.add("\nFor {route.title}\n{quote_table(prices, held, route)}")
+  }
+
+  text
+}
+
+// The cases picked for the request at `turn`, and how many are lacking.
+pub fn pick_list(prices: Prices, turn: Size, request: Request, picks: [Offer]) -> Text {
+  var wine = label(request.wine, request.vintage)
+  if request.bottles is some(bottles) { wine.add(" in {bottles}") }
+  asked = "{request.owner}, {request.cases.with_noun("case", "cases")} of {wine}"
+  var text =
+    "Request {turn + 1}: {printf.replace_control_chars(asked)}, for {request.route.title}\n"
+  text.add(quote_table(prices, picks.map(pick => pick.case), request.route))
+  if picks.size < request.cases {
+    text.add("Short by {request.cases - picks.size}: ")
+    text.add("the owner has no matching case left with a quote for {request.route.title}.\n")
   }
 
   text

@@ -23,6 +23,9 @@ example=$(dirname "$0")/../example
 expect_exit 0 "$PROGRAM" statement "$example" --on 2027-01-08
 expect_text out '1,921.25'
 
+expect_exit 0 "$PROGRAM" pick "$example" "$example/requests.csv" --on 2027-01-08
+expect_text out '1,148.71'
+
 expect_exit 2 "$PROGRAM" statement missing
 expect_text err 'no such file or folder'
 
