@@ -48,6 +48,8 @@ pub fn Prices.quote(self, case: Size, route: Route) -> Answer {
 
   if @refusal(case, route) is some(refusal) { return :refused(refusal) }
   first_row = kernel.first_charge_row(@tariff, route)
+
+  // allow(slow-guard): the kernel adds up the total, and this checks it before anyone sees it.
   :quoted(Quote {
     value: @amount(case, kernel.value_row),
     lines: List.filled_by(@tariff.charges(route).size, at => @amount(case, first_row + at)),

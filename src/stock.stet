@@ -1,7 +1,9 @@
 // The cases in the cellar, which are stock.csv, and the exchange rates in currencies.csv.
 import csv
+import parallel
 import time { Date }
 import unicode
+import csv/split
 import ./bottles { Bottles }
 import ./sheet { Mistake }
 import ./units { DeclaredValue, ExchangeRate, Name, Strength }
@@ -84,7 +86,13 @@ pub fn parse_currencies(text: Str) -> ExchangeRates {
   rates
 }
 
-pub fn parse(text: Str, rates: ExchangeRates) -> List<Case> {
+// Reading takes far longer than pricing, so a large file is read in pieces, on all cores.
+pub fn parse(text: Str, rates: ExchangeRates, piece_bytes: Size = 1 << 18) -> List<Case> {
+  // A piece doesn't know its line numbers, so a file with a mistake is read again to report it.
+  parse_in_pieces(text, rates, piece_bytes) else parse_in_order(text, rates)
+}
+
+fn parse_in_order(text: Str, rates: ExchangeRates) -> List<Case> {
   var cases = List<Case>(), ids = Set<Text>()
   sheet.each_row<Case>(text, (take case, line) => {
     // A case that was listed twice could be picked twice.
@@ -92,11 +100,43 @@ pub fn parse(text: Str, rates: ExchangeRates) -> List<Case> {
       fail Mistake { line, message: "case {case.id} is listed twice" }
     }
 
-    currency = case.currency.upper_ascii()
-    exchange_rate = rates.get(currency)
-      else fail Mistake { line, message: "there's no exchange rate for {currency}" }
-    cases.push(Case { ..case, currency, exchange_rate })
+    cases.push(with_exchange_rate(case, rates, line))
   })
 
   cases
+}
+
+// Returns none if the file has a mistake, or if its first line isn't the whole header.
+fn parse_in_pieces(text: Str, rates: ExchangeRates, piece_bytes: Size) -> List<Case>? {
+  (header, some(body)) = text.cut('\n') else return none
+  bounds: List<Size> = [0] + split.split_offsets(body.bytes, piece_bytes) + [body.size]
+  pieces = parallel.filled_by(bounds.size - 1, at => {
+    var piece = List<Case>()
+    sheet.each_row<Case>("{header}\n{body[bounds[at]..bounds[at + 1]]}", (take case, line) => {
+      piece.push(with_exchange_rate(case, rates, line))
+    })
+
+    piece
+  }) catch _ {
+    return none
+  }
+
+  var cases = List<Case>()
+  cases.reserve(pieces.sum(piece => piece.size))
+  for piece in take pieces { cases.append(piece) }
+  if has_repeated_id(cases) { none } else { cases }
+}
+
+fn has_repeated_id(cases: [Case]) -> Bool {
+  var ids = Set<Text>()
+  ids.reserve(cases.size)
+  not cases.all(case => ids.add(case.id))
+}
+
+fn with_exchange_rate(take case: Case, rates: ExchangeRates, line: Int) -> Case {
+  currency = case.currency.upper_ascii()
+  exchange_rate = rates.get(currency)
+    else fail Mistake { line, message: "there's no exchange rate for {currency}" }
+
+  Case { ..case, currency, exchange_rate }
 }

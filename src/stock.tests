@@ -35,3 +35,29 @@ test "an exchange rate is above zero, and given once" {
   rows = each("EUR,1.4\neur,1.5", "EUR,1.4\nSGD,2", "EUR,1.4\nUSD,0")
   expect parse_currencies("currency,sgd_per_unit\n{rows}") fails Mistake { line: 3, .. }
 }
+
+table Line    | text: Str {
+  first       | "A,Bo,Krug,,1x750,,1,SGD,2026-02-01\n"
+  windows     | "B,Bo,Krug,NV,6x750,12,1,sgd,2026-02-01\r\n"
+  two_lines   | "C,\"Tan,\nAnn\",Pétrus,2010,6x750,13,1,SGD,2026-02-01\n"
+  unended     | "D,Bo,Krug,,1x750,,1,SGD,2026-02-01"
+  blank       | "\n"
+  stray_quote | "\""
+}
+
+test "reading in pieces gives what reading in order does" {
+  lines = [each(Line.all), each(Line.all), each(Line.all)].map(line => line.text).join("")
+  text = "\u{feff}case,owner,wine,vintage,bottles,abv,value,currency,arrived\r\n{lines}"
+  rates = parse_currencies("currency,sgd_per_unit")
+  in_order: List<Case>? = parse_in_order(text, rates) catch _ { none }
+  for piece_bytes in [1, 10, 50, 1000] {
+    expect parse_in_pieces(text, rates, piece_bytes) == in_order
+  }
+}
+
+test "a header needn't be just the first line" {
+  start = each("\nnote", "\"a\nnote\"")
+  text = "{start},case,owner,wine,vintage,bottles,abv,value,currency,arrived\n"
+  rows = ",{Line.first.text},{Line.windows.text}"
+  expect parse(text + rows, parse_currencies("currency,sgd_per_unit"), 1).size == 2
+}
