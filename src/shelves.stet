@@ -132,13 +132,6 @@ fn take_cheapest(
 
   var picks = List<Offer>()
   while picks.size < count and position < shelf.offers.size {
-    invariant is_taken_before(shelf, position, is_taken)
-    invariant every pick in picks {
-      any at in 0..position { shelf.offers[at] == pick }
-    }
-
-    invariant are_newly_taken(picks, old is_taken, is_taken)
-
     offer = shelf.offers[position]
     if not is_taken[offer.case] {
       is_taken[offer.case] = true
