@@ -34,6 +34,7 @@ type BadInput { message: Text }
 
 const exit_short = 1
 const exit_bad_input = 2
+const exit_output_lost = 3
 const singapore_offset = 8h
 
 fn read_sheet<T: Owned>(path: Path, parse: fn(Str) -> T fails Mistake) -> T {
@@ -94,7 +95,10 @@ fn run(options: Options) -> u8 {
 
 fn main() -> u8 {
   options = cli.read<Options>("unbond") catch e { return cli.report(e) }
-  run(options) catch BadInput(e) {
-    io.report(exit_bad_input, "unbond: {system.unquoted_line(e.message)}")
+  run(options) catch failure {
+    match failure {
+      BadInput(e) => io.report(exit_bad_input, "unbond: {system.unquoted_line(e.message)}")
+      io.Error(e) => io.report(exit_output_lost, "unbond: the output is incomplete: {e}")
+    }
   }
 }

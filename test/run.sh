@@ -29,5 +29,10 @@ expect_text out '1,148.71'
 expect_exit 2 "$PROGRAM" statement missing
 expect_text err 'no such file or folder'
 
+if [ -w /dev/full ]; then
+  expect_exit 3 sh -c '"$PROGRAM" statement "$1" > /dev/full' sh "$example"
+  expect_text err 'the output is incomplete'
+fi
+
 expect_exit 0 "$PROGRAM" --help
 expect_text out usage
