@@ -17,3 +17,22 @@
 4. I'm only given cases that I own, and that match what I asked for.
 5. No case is picked twice.
 6. I'm never given a dearer case, or too few, while a cheaper matching one is still free.
+
+## Other rules
+- A month of storage begins on the day of arrival, and on the same day of each later month. If a
+  month has no such day, it begins on the 1st of the next.
+- A case that arrives after the day of the quote gets no quote on either route, and isn't picked.
+- A route whose charges and the case's value come to over S$1 trillion gets no quote, since the
+  vector arithmetic is only known to be exact up to there. For the same reason, a declared value is
+  at most a trillion, a rate a billion, an exchange rate a million, and a case a million litres.
+- A charge on export can't depend on strength, so an export quote never needs it.
+- A band that could never apply, because an earlier one covers it, is a mistake.
+- Any mistake in a file, such as a currency with no rate, stops the run before anything is printed.
+- An owner's name or a case's id has to match exactly, apart from spaces around it. Capitals don't
+  matter in a wine, a currency or a heading, but accents do.
+- A request's bottles have to be the case's whole contents, in any order.
+- Of cases that cost the same, the one listed first in the stock is picked.
+- A request that can't be filled in full gets the cases that there are, and says how many it lacks.
+- Picking changes no file, so a later run can pick the same case until it's taken out of stock.csv.
+- Statements come in the order of each owner's first case. `--owner` with a name that has no cases
+  is a mistake.
