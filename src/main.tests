@@ -1,6 +1,9 @@
 // These tests run the real main on a simulated machine.
+import random
 import tasks
 import server/scenarios { CommandResult, run_command, write_file }
+import ./generated
+import ./plain
 import ./samples
 
 const example_requests: Str = embed "../example/requests.csv"
@@ -126,5 +129,35 @@ test "a mistake is reported by file and line, and nothing is quoted" with scenar
     write_file("cellar/stock.csv", "{example_stock}C1,Cy,Hock,,6x750,9,1,USD,2026-01-01")
     expect run_command("statement cellar")
       == refused("cellar/stock.csv, line 8: there's no exchange rate for USD")
+  })
+}
+
+test "all that's printed matches the plain version" (seed: u64) with scenarios {
+  var rng = random.new(seed)
+  charges = generated.any_charges(edit rng)
+  stock_text = generated.any_stock_file(edit rng, rng.below(40))
+  requests_text = generated.any_request_file(edit rng, rng.below(12))
+  cellar = plain.Cellar {
+    cases: stock.parse(stock_text, stock.parse_currencies(samples.currencies)),
+    tariff: tariff.parse(charges),
+    day: samples.day,
+  }
+
+  asked = requests.parse(requests_text)
+  is_short = cellar.pick(asked).sum(picks => picks.size) < asked.sum(request => Int(request.cases))
+  with_cellar(() => {
+    write_file("cellar/charges.csv", charges)
+    write_file("cellar/stock.csv", stock_text)
+    write_file("requests.csv", requests_text)
+    expect run_command("statement cellar --on 2027-01-08")
+      == CommandResult { stdout: cellar.statements() }
+    expect run_command("pick cellar requests.csv --on 2027-01-08")
+      == CommandResult { exit_code: if is_short { 1 } else { 0 }, stdout: cellar.pick_lists(asked) }
+    anns = run_command("statement cellar --on 2027-01-08 --owner Ann")
+    if cellar.cases.any(case => case.owner == "Ann") {
+      expect anns == CommandResult { stdout: cellar.statement("Ann") }
+    } else {
+      expect anns == refused("Ann has no cases in the stock")
+    }
   })
 }

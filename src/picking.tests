@@ -34,39 +34,6 @@ test picked_ids {
 
 expect parse_requests(["Ann,Krug,,,0,local"]) fails Mistake { line: 2, .. }
 
-// Searches the whole stock for each case in turn, by the plain version's quotes.
-fn plain_pick(prices: Prices, requests: [Request]) -> List<List<Offer>> {
-  var taken = List<Size>(), all_picks = List<List<Offer>>()
-  for request in requests {
-    var picks = List<Offer>()
-    for _ in 0..request.cases {
-      var best: Offer? = none
-      for at, case in prices.cases {
-        if taken.has(at) or not plainly_matches(case, request) { continue }
-        charges = prices.tariff.charges(request.route)
-        :quoted(quote) = plain.quote(case, charges, request.route, prices.day) else continue
-        if best is some(offer) and offer.cost <= quote.total { continue }
-        best = Offer { case: at, cost: quote.total }
-      }
-
-      cheapest = best else break
-      taken.push(cheapest.case)
-      picks.push(cheapest)
-    }
-
-    all_picks.push(picks)
-  }
-
-  all_picks
-}
-
-fn plainly_matches(case: Case, request: Request) -> Bool {
-  case.owner == request.owner
-    and "{case.wine}".equals_no_case_ascii("{request.wine}")
-    and (request.vintage is none or request.vintage == case.vintage)
-    and (request.bottles is none or request.bottles == case.bottles)
-}
-
 // Each cell lists its choices, with | between them.
 fn any_row(edit rng: Rng, pattern: Str) -> Text {
   var cells = List<Text>()
@@ -91,5 +58,7 @@ test "picks match a search of the whole stock" (seed: u64) {
 
   prices = priced([stock_rows])
   requests = parse_requests([request_rows])
-  expect pick(prices, requests) == plain_pick(prices, requests)
+  cellar = plain.Cellar { cases: prices.cases, tariff: prices.tariff, day: prices.day }
+  picked = pick(prices, requests).map(offers => offers.map(offer => offer.case))
+  expect picked == cellar.pick(requests)
 }

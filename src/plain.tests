@@ -1,9 +1,12 @@
-// The plain version: one case at a time, in integers. It's written from README.md, and must share
-// no arithmetic with the code that it checks.
+// The plain version: one case at a time, in integers, with the library's tables. It must share no
+// arithmetic or layout with the code that it checks.
+import printf
 import time { Date }
+import unicode
 import ./prices { Answer, Quote }
-import ./stock { Case }
-import ./tariff { Charge, Route }
+import ./requests { Request }
+import ./stock { Case, Vintage, Wine }
+import ./tariff { Charge, Route, Tariff }
 import ./units { Sgd }
 
 const trillion_dollars = 1_000_000_000_000 * 100
@@ -53,3 +56,121 @@ fn rate(charge: Charge, case: Case) -> Int {
 }
 
 fn months_begun(arrived: Date, day: Date) -> Int { arrived.months_until(day) + 1 }
+
+pub data Cellar { cases: List<Case>, tariff: Tariff, day: Date }
+
+fn Cellar.quote(self, case: Case, route: Route) -> Answer {
+  quote(case, @tariff.charges(route), route, @day)
+}
+
+// Searches the whole stock for each case in turn, and returns each request's rows of the stock.
+pub fn Cellar.pick(self, requests: [Request]) -> List<List<Size>> {
+  var taken = List<Size>(), all_picks = List<List<Size>>()
+  for request in requests {
+    var picks = List<Size>()
+    for _ in 0..request.cases {
+      var best: (Size, Sgd)? = none
+      for at, case in @cases {
+        if not matches(case, request) or taken.has(at) { continue }
+        :quoted(quoted) = @quote(case, request.route) else continue
+        if best is some((_, cost)) and cost <= quoted.total { continue }
+        best = (at, quoted.total)
+      }
+
+      (cheapest, _) = best else break
+      taken.push(cheapest)
+      picks.push(cheapest)
+    }
+
+    all_picks.push(picks)
+  }
+
+  all_picks
+}
+
+fn matches(case: Case, request: Request) -> Bool {
+  case.owner == request.owner
+    and unicode.name_key("{case.wine}") == unicode.name_key("{request.wine}")
+    and (request.vintage is none or request.vintage == case.vintage)
+    and (request.bottles is none or request.bottles == case.bottles)
+}
+
+pub fn Cellar.statements(self) -> Text {
+  owners = Set.of(@cases.map(case => Text(case.owner))).keys()
+  owners.map(owner => @statement(owner)).join("\n")
+}
+
+pub fn Cellar.statement(self, owner: Str) -> Text {
+  held = @cases.filter(case => case.owner == owner)
+  var text = "Statement for {printf.replace_control_chars(owner)} on {@day}, in SGD\n"
+  for route in Route.all { text.add("\nFor {route.title}\n{@quote_table(held, route)}") }
+  text
+}
+
+pub fn Cellar.pick_lists(self, requests: [Request]) -> Text {
+  picks = @pick(requests)
+  List.filled_by(requests.size, turn => @pick_list(turn, requests[turn], picks[turn])).join("\n")
+}
+
+fn Cellar.pick_list(self, turn: Size, request: Request, picks: [Size]) -> Text {
+  var wine = label(request.wine, request.vintage)
+  if request.bottles is some(bottles) { wine.add(" in {bottles}") }
+  asked = "{request.owner}, {request.cases.with_noun("case", "cases")} of {wine}"
+  var text =
+    "Request {turn + 1}: {printf.replace_control_chars(asked)}, for {request.route.title}\n"
+  text.add(@quote_table(picks.map(at => @cases[at]), request.route))
+  if picks.size < request.cases {
+    text.add("Short by {request.cases - picks.size}: ")
+    text.add("the owner has no matching case left with a quote for {request.route.title}.\n")
+  }
+
+  text
+}
+
+// A row for each case that has a quote, a row of sums, and a line for each case that has none.
+fn Cellar.quote_table(self, listed: [Case], route: Route) -> Text {
+  charge_names = @tariff.charges(route).map(charge => charge.name)
+  amount_headings: List<Text> = ["Value"] + charge_names + ["To pay"]
+  var rows: List<List<Text>> = [case_headings + amount_headings]
+  var sums = List.filled(amount_headings.size, i128(0)), refusals = ""
+  for case in listed {
+    match @quote(case, route) {
+      :quoted(quoted) => {
+        var row = case_cells(case)
+        for column, amount in [quoted.value] + quoted.lines + [quoted.total] {
+          row.push(dollars(amount.units))
+          sums[column] += amount.units
+        }
+
+        rows.push(row)
+      }
+      :refused(refusal) => {
+        name = printf.replace_control_chars("{case.id} ({label(case.wine, case.vintage)})")
+        refusals.add("No quote for {name}: {refusal.reason}.\n")
+      }
+    }
+  }
+
+  if rows.size == 1 { return refusals }
+  rows.push(sum_headings + sums.map(sum => dollars(sum)))
+  alignments = case_headings.map(_ => unicode.Align.left) + sums.map(_ => unicode.Align.right)
+  unicode.format_table(rows, alignments) + refusals
+}
+
+const case_headings: List<Text> = ["Case", "Wine", "Bottles"]
+const sum_headings: List<Text> = ["Total", "", ""]
+
+fn case_cells(case: Case) -> List<Text> {
+  [case.id, label(case.wine, case.vintage), "{case.bottles}"]
+}
+
+fn label(wine: Wine, vintage: Vintage?) -> Text {
+  if vintage is some(known) { "{wine} {known}" } else { "{wine}" }
+}
+
+// A sum of many quotes can be too large for an Sgd.
+fn dollars(cents: i128) -> Text {
+  require cents >= 0
+
+  "{Int(cents / 100).with_commas()}.{Int(cents % 100).zero_pad(2)}"
+}

@@ -1,15 +1,12 @@
 import random { Rng }
+import ./generated { any_charges, any_units, charges_file, one_of }
 import ./plain
 import ./stock
 import ./tariff
-import ./units { Factor, Foreign, Percent, SgdPerUnit }
+import ./units { Foreign, Percent, SgdPerUnit }
 import ./samples { priced }
 
 const latour = "A,Ann,Latour,2010,6x750,13.5,4200,GBP,2026-03-15"
-
-fn charges_file(rows: [Str]) -> Text {
-  "charge,route,kind,up_to_abv,up_to_litres,rate\n{rows.join("\n")}"
-}
 
 test "a quote that was worked out by hand" {
   // Duty is 4.5 l * 13.5% * $88, GST is 9% of $7,245.96, and storage is 10 months at $1.50.
@@ -71,33 +68,8 @@ test "charges that overflow a float are refused, and don't disturb the next lane
   expect prices.total(1, route) == 0
 }
 
-// A number from 0 to 10^digits. Every length is as likely, and round numbers, which lead to ties in
-// rounding, are common.
-fn any_units(edit rng: Rng, digits: Int) -> Int {
-  length = rng.below(digits + 1)
-  zeros = if rng.below(2) == 0 { 0 } else { rng.below(length + 1) }
-  rng.below(10.pow(length - zeros) + 1) * 10.pow(zeros)
-}
-
-fn one_of(edit rng: Rng, choices: [Str]) -> Text { choices[rng.below(choices.size)] }
-
 fn any_date(edit rng: Rng, from_day: Int) -> Date {
   Date.from_day_number(from_day + rng.below(800))
-}
-
-fn any_charges(edit rng: Rng) -> Text {
-  var rows = ""
-  for name in 0..rng.below(7) {
-    kind = one_of(edit rng, ["duty", "tax", "storage", "fee"])
-    route = if kind == "duty" { "local" } else { one_of(edit rng, ["local", "export", "both"]) }
-    for limits in ["12,4.5", ",0.75", "12,", ",4.5", "14.5,", ","] {
-      is_allowed = route == "local" or limits.starts_with(",")
-      if limits != "," and (not is_allowed or rng.below(2) == 0) { continue }
-      rows.add("{name},{route},{kind},{limits},{Factor.units(any_units(edit rng, 13))}\n")
-    }
-  }
-
-  charges_file([rows])
 }
 
 fn any_stock(edit rng: Rng) -> List<Case> {

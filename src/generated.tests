@@ -1,0 +1,155 @@
+// Generates valid files, in all the ways that they can be written.
+import random { Rng }
+import time { Date }
+import ./units { Factor, Foreign, Percent }
+
+pub fn charges_file(rows: [Str]) -> Text {
+  "charge,route,kind,up_to_abv,up_to_litres,rate\n{rows.join("\n")}"
+}
+
+// A number from 0 to 10^digits. Every length is as likely, and round numbers, which lead to ties in
+// rounding, are common.
+pub fn any_units(edit rng: Rng, digits: Int) -> Int {
+  length = rng.below(digits + 1)
+  zeros = if rng.below(2) == 0 { 0 } else { rng.below(length + 1) }
+  rng.below(10.pow(length - zeros) + 1) * 10.pow(zeros)
+}
+
+pub fn one_of(edit rng: Rng, choices: [Str]) -> Text { choices[rng.below(choices.size)] }
+
+pub fn any_charges(edit rng: Rng) -> Text {
+  var rows = ""
+  for number in 0..rng.below(7) {
+    name = "{one_of(edit rng, ["", "Fee ", "Droit d'entrée ", "関税\t"])}{number}"
+    kind = one_of(edit rng, ["duty", "tax", "storage", "fee"])
+    route = if kind == "duty" { "local" } else { one_of(edit rng, ["local", "export", "both"]) }
+    for limits in ["12,4.5", ",0.75", "12,", ",4.5", "14.5,", ","] {
+      is_allowed = route == "local" or limits.starts_with(",")
+      if limits != "," and (not is_allowed or rng.below(2) == 0) { continue }
+      rows.add("{name},{route},{kind},{limits},{Factor.units(any_units(edit rng, 13))}\n")
+    }
+  }
+
+  charges_file([rows])
+}
+
+// The first few of each list are the likeliest, so that requests often find cases.
+const owners: [Str] = [
+  "Ann",
+  "Bo Lim",
+  "ANN",
+  "Tan, Ann",
+  "陈 \"Wei\"",
+  "Two\nlines",
+  "Ann\u{0}",
+  "Zoë\u{200e}",
+  "The Straits Settlements Fine Wine and Spirits Collectors' Society Pte Ltd",
+]
+
+const wines: [Str] = [
+  "Pétrus",
+  "Krug",
+  "PÉTRUS",
+  "Pe\u{301}trus",
+  "獺祭",
+  "\u{1b}[Hock",
+  "👨\u{200d}",
+  "\u{a0}",
+  "❤\u{200e}\u{fe0f}",
+  "Château Pichon Longueville Baron",
+  "Weingut Joh. Jos. Prüm Wehlener Sonnenuhr Riesling Trockenbeerenauslese Goldkapsel",
+]
+
+const vintages: [Str] = ["", "2010", "NV", "nv", "0000", "9999"]
+
+const bottles: [Str] = [
+  "6x750", "12x750", "6 X 750", "12x1500", "24x18750", "100x18750", "1x1500+4x750", "4x750+1x1500",
+]
+
+const id_starts: [Str] = [
+  "",
+  "C00",
+  "A-",
+  "SG/2019/0000",
+  "LOT 2019/00000",
+  "Nº",
+  "a,\"",
+  "\t\u{7f}",
+  "7c9e6679-7425-40de-944b-e07fc1f90ae7-7c9e6679-7425-40de-944b-e07fc1f90ae7-",
+]
+
+fn mostly_early(edit rng: Rng, choices: [Str]) -> Text {
+  one_of(edit rng, if rng.below(2) == 0 { choices[..2] } else { choices })
+}
+
+fn any_case(edit rng: Rng, number: Int) -> List<Text> {
+  abv = Percent.units(any_units(edit rng, 4))
+  value = Foreign.units(any_units(edit rng, 15))
+  short_value = value.text().without_trailing_zeros()
+  arrived = Date.from_day_number(19_700 + rng.below(1200))
+  [
+    "{mostly_early(edit rng, id_starts)}{number}{mostly_early(edit rng, ["", "", "b"])}",
+    mostly_early(edit rng, owners),
+    mostly_early(edit rng, wines),
+    mostly_early(edit rng, vintages),
+    mostly_early(edit rng, bottles),
+    one_of(edit rng, ["", "13.5", "{abv}", "12.500000"]),
+    mostly_early(edit rng, ["{value}", short_value, "100", "1.", ".5", "+7", "-0", "2.50000"]),
+    one_of(edit rng, ["SGD", "GBP", "gbp", "JPY"]),
+    mostly_early(edit rng, ["{arrived}", "2026-12-31", "2024-02-29", "0000-01-01", "9999-12-31"]),
+  ]
+}
+
+pub fn any_stock_file(edit rng: Rng, rows: Size) -> Text {
+  cases = List.filled_by(rows, number => any_case(edit rng, number * 7))
+  any_file(edit rng, "case,Owner,wine,vintage,bottles,ABV,value,currency,arrived", cases)
+}
+
+fn any_request(edit rng: Rng) -> List<Text> {
+  [
+    mostly_early(edit rng, owners),
+    mostly_early(edit rng, wines),
+    one_of(edit rng, ["", mostly_early(edit rng, vintages)]),
+    one_of(edit rng, ["", mostly_early(edit rng, bottles)]),
+    mostly_early(edit rng, ["1", "2", "+3", "04", "12345678901"]),
+    one_of(edit rng, ["local", "export"]),
+  ]
+}
+
+pub fn any_request_file(edit rng: Rng, rows: Size) -> Text {
+  requests = List.filled_by(rows, _ => any_request(edit rng))
+  any_file(edit rng, "owner,wine,vintage,bottles,cases,Route", requests)
+}
+
+// Writes the rows with their columns in any order, and perhaps with an extra one.
+fn any_file(edit rng: Rng, header: Str, rows: [List<Text>]) -> Text {
+  names = header.split(',').map(name => Text(name))
+  var columns = List.filled_by(names.size + rng.below(2), at => at)
+  rng.shuffle(edit columns)
+  is_tidy = rng.below(2) == 0
+  ending = one_of(edit rng, ["\n", "\r\n"])
+  blank_row = "\n{one_of(edit rng, ["", " ", "\"\"", "\u{3000}"])}{",".repeat(columns.size - 1)}\n"
+  var text = mostly_early(edit rng, ["", "", "\u{feff}", "\n"])
+  for at in 0..=rows.size {
+    note = one_of(edit rng, ["", "note", "café", "a\r\n\"b\",c"])
+    cells = if at == 0 { names } else { rows[at - 1] }
+    for done, column in columns {
+      if done > 0 { text.push(',') }
+      text.add(any_spelling(edit rng, cells.get(column) else note, is_tidy))
+    }
+
+    if at == rows.size and rng.below(2) == 0 { break }
+    text.add(if is_tidy { ending } else { one_of(edit rng, ["\n", "\r\n", "\n\r\n\n", blank_row]) })
+  }
+
+  text
+}
+
+const needs_quotes = ascii_set(",\"\r\n")
+
+fn any_spelling(edit rng: Rng, cell: Str, is_tidy: Bool) -> Text {
+  spaces: [Str] = if is_tidy { [""] } else { ["", "", "", "", " ", "\t "] }
+  padded = "{one_of(edit rng, spaces)}{cell}{one_of(edit rng, spaces)}"
+  is_quoted = cell.find_in(needs_quotes) is not none or (not is_tidy and rng.below(5) == 0)
+  if is_quoted { "\"{padded.replace("\"", "\"\"")}\"" } else { padded }
+}
