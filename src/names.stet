@@ -1,0 +1,135 @@
+// Gives each distinct name a number, so that a case can hold numbers in place of text.
+import masks
+
+// Names are read a vector at a time, so this many bytes of any kind have to follow one.
+pub const margin = 64
+
+// A record is a spelling's size in 8 bytes, its name's number in 4, and then the spelling.
+const header_bytes = 12
+const empty_slot = -1
+
+// Names are numbered from 0, in the order that they were added.
+pub type Names {
+  records: List<u8> = List.filled(margin, u8(0)),
+  record_count: Size = 0,
+  slots: List<Int> = List.filled(16, empty_slot),  // A hash table of where each record starts.
+  starts: List<Size> = [],                         // Where each name's own record starts.
+}
+
+pub fn Names.new() -> Names { Names {} }
+
+pub fn Names.count(self) -> Size { @starts.size }
+
+pub fn Names.bytes(self, number: Int) -> [u8] {
+  start = @starts[number]
+  @records[start + header_bytes..][..@size_at(start)]
+}
+
+pub fn Names.get(self, number: Int) -> Str {
+  @bytes(number).utf8() else panic("a name is added as text")
+}
+
+// Looks up the first `size` bytes of `text`.
+pub inline fn Names.find(self, text: [u8], size: Size) -> u32? {
+  require size + margin <= text.size
+
+  var slot = @first_slot(text, size)
+  loop {
+    start = @slots[slot]
+    if start == empty_slot { return none }
+    record = @records[start..]
+    if record.load_le64(0) == u64(size) and starts_alike(record[header_bytes..], text, size) {
+      return record.load_le32(8)
+    }
+
+    slot = (slot + 1) & (@slots.size - 1)
+  }
+}
+
+// Returns the name's number, which is the next one if the name is new.
+pub fn Names.add(edit self, name: Str) -> u32 { @add_bytes(name) }
+
+fn Names.add_bytes(edit self, name: [u8]) -> u32 {
+  start = @records.size - margin
+  number = @add_spelling(name, u32(@starts.size))
+  if number == @starts.size { @starts.push(start) }
+  number
+}
+
+// Has `find` return `number` for this spelling, unless it's known already. Returns what it finds.
+pub simd fn Names.add_spelling(edit self, spelling: [u8], number: u32) -> u32 {
+  // The record is written first, since there the spelling has a margin.
+  start = @records.size - margin
+  @records.grow_by(header_bytes + spelling.size, 0)
+  @records.store_le64(start, u64(spelling.size))
+  @records.store_le32(start + 8, number)
+  @records[start + header_bytes..][..spelling.size].copy_from(spelling)
+  if @find(@records[start + header_bytes..], spelling.size) is some(known) {
+    @records.truncate(start + margin)
+    return known
+  }
+
+  @record_count += 1
+  if @record_count * 2 > @slots.size { @grow() } else { @fill_slot(start) }
+  number
+}
+
+// Like `add`, for the name that has this number in `other`.
+pub simd fn Names.add_from(edit self, other: Names, number: Int) -> u32 {
+  start = other.starts[number]
+  @find(other.records[start + header_bytes..], other.size_at(start))
+    else @add_bytes(other.bytes(number))
+}
+
+simd fn Names.grow(edit self) {
+  @slots = List.filled(@slots.size * 4, empty_slot)
+  var start = 0
+  for _ in 0..@record_count {
+    @fill_slot(start)
+    start += header_bytes + @size_at(start)
+  }
+}
+
+inline fn Names.fill_slot(edit self, start: Int) {
+  var slot = @first_slot(@records[start + header_bytes..], @size_at(start))
+  while @slots[slot] != empty_slot { slot = (slot + 1) & (@slots.size - 1) }
+  @slots[slot] = start
+}
+
+inline fn Names.size_at(self, start: Int) -> Size { Size(@records.load_le64(start)) }
+
+inline fn Names.first_slot(self, text: [u8], size: Size) -> Int {
+  Int(hash(text, size) >> 1) & (@slots.size - 1)
+}
+
+const step = 32
+
+// The `step` bytes from position `step - n` are a mask for the first n.
+const leading_masks: List<u8> = List.filled(step, u8(255)) + List.filled(step, u8(0))
+
+// Hashes the first `size` bytes of `text`.
+pub inline fn hash(text: [u8], size: Size) -> u64 {
+  var state = hash_step(u64(size), text[..step], min(size, step))
+  for at in step..size by step {
+    state = hash_step(state, text[at..at + step], min(size - at, step))
+  }
+
+  state
+}
+
+inline fn hash_step(state: u64, text: [u8], size: Int) -> u64 {
+  mask = leading_masks[step - size..][..step]
+  a = (text.load_le64(0) & mask.load_le64(0)) ^ 0x243f_6a88_85a3_08d3
+  b = (text.load_le64(8) & mask.load_le64(8)) ^ 0x1319_8a2e_0370_7345
+  c = (text.load_le64(16) & mask.load_le64(16)) ^ 0xa409_3822_299f_31d1
+  d = (text.load_le64(24) & mask.load_le64(24)) ^ 0x082e_fa98_ec4e_6c89
+  mix(a, b +% state) ^ mix(c, d)
+}
+
+pub inline fn mix(a: u64, b: u64) -> u64 { (a *% b) ^ a.mul_high(b) }
+
+inline fn starts_alike(a: [u8], b: [u8], size: Size) -> Bool {
+  if size > margin { return a[..size] == b[..size] }
+  (x, y) = (a[..margin], b[..margin])
+  masks.bitmask_x64(k => x[k] != y[k]).trailing_zeros() >= size
+}
