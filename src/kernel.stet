@@ -2,7 +2,7 @@
 // number here is a whole number of its type's smallest unit, and every result is in cents.
 import time { Date }
 import ./lanes { Row, scale, width }
-import ./stock { Case }
+import ./stock_file { CaseRow }
 import ./tariff { Charge, Route, Tariff }
 
 // What each product is divided by to give cents.
@@ -38,7 +38,7 @@ data Block {
 
 // Fills `out` with the results for up to `width` cases. Every lane gets numbers, even that of a
 // case which can't be quoted, so the caller has to hold those back.
-pub simd fn price_block(cases: [Case], tariff: Tariff, day: Date, edit out: [Row]) {
+pub simd fn price_block(cases: [CaseRow], tariff: Tariff, day: Date, edit out: [Row]) {
   require cases.size <= width, out.size == rows_per_block(tariff)
 
   block = load(cases)
@@ -52,7 +52,7 @@ pub simd fn price_block(cases: [Case], tariff: Tariff, day: Date, edit out: [Row
   }
 }
 
-inline fn load(cases: [Case]) -> Block {
+inline fn load(cases: [CaseRow]) -> Block {
   require cases.size <= width
 
   var block = Block {}

@@ -7,9 +7,9 @@ import time { Date }
 import ./picking
 import ./prices { Prices }
 import ./report
-import ./requests
+import ./request_file
 import ./sheet { Mistake }
-import ./stock
+import ./stock_file
 import ./tariff
 
 // Prices taking wine out of a bonded cellar. CELLAR is a folder that has stock.csv, charges.csv and
@@ -46,8 +46,8 @@ fn read_sheet<T: Owned>(path: Path, parse: fn(Str) -> T fails Mistake) -> T {
 
 fn price_cellar(folder: Path, day: Date) -> Prices {
   charges = read_sheet("{folder}/charges.csv", tariff.parse)
-  rates = read_sheet("{folder}/currencies.csv", stock.parse_currencies)
-  cases = read_sheet("{folder}/stock.csv", text => stock.parse(text, rates))
+  rates = read_sheet("{folder}/currencies.csv", stock_file.parse_currencies)
+  cases = read_sheet("{folder}/stock.csv", text => stock_file.parse(text, rates))
   Prices.new(cases, charges, day)
 }
 
@@ -70,7 +70,7 @@ fn print_statements(prices: Prices, only_owner: Str?) -> u8 {
   0
 }
 
-fn print_picks(prices: Prices, asked: [requests.Request]) -> u8 {
+fn print_picks(prices: Prices, asked: [request_file.RequestRow]) -> u8 {
   picks = picking.pick(prices, asked)
   print_sections(
     parallel.filled_by(asked.size, turn => report.pick_list(prices, turn, asked[turn], picks[turn]))
@@ -87,7 +87,7 @@ fn run(options: Options) -> u8 {
   match options.command {
     :statement(cellar, chosen) => print_statements(price_cellar(cellar.path(), day), chosen.owner)
     :pick(cellar, file) => {
-      asked = read_sheet(file.path(), requests.parse)
+      asked = read_sheet(file.path(), request_file.parse)
       print_picks(price_cellar(cellar.path(), day), asked)
     }
   }

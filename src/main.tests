@@ -138,12 +138,12 @@ test "all that's printed matches the plain version" (seed: u64) with scenarios {
   stock_text = generated.any_stock_file(edit rng, rng.below(40))
   requests_text = generated.any_request_file(edit rng, rng.below(12))
   cellar = plain.Cellar {
-    cases: stock.parse(stock_text, stock.parse_currencies(samples.currencies)),
+    cases: stock_file.parse(stock_text, stock_file.parse_currencies(samples.currencies)),
     tariff: tariff.parse(charges),
     day: samples.day,
   }
 
-  asked = requests.parse(requests_text)
+  asked = request_file.parse(requests_text)
   is_short = cellar.pick(asked).sum(picks => picks.size) < asked.sum(request => Int(request.cases))
   with_cellar(() => {
     write_file("cellar/charges.csv", charges)

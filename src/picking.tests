@@ -1,10 +1,10 @@
 import random { Rng }
 import ./plain
-import ./requests as request_file
+import ./request_file
 import ./samples { priced }
 import ./sheet { Mistake }
 
-fn parse_requests(rows: [Str]) -> List<Request> {
+fn parse_requests(rows: [Str]) -> List<RequestRow> {
   request_file.parse("owner,wine,vintage,bottles,cases,route\n{rows.join("\n")}")
 }
 

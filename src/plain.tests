@@ -4,14 +4,15 @@ import printf
 import time { Date }
 import unicode
 import ./prices { Answer, Quote }
-import ./requests { Request }
-import ./stock { Case, Vintage, Wine }
+import ./request_file { RequestRow }
+import ./stock_file { CaseRow }
 import ./tariff { Charge, Route, Tariff }
 import ./units { Sgd }
+import ./wines { Vintage, Wine }
 
 const trillion_dollars = 1_000_000_000_000 * 100
 
-pub fn quote(case: Case, charges: [Charge], route: Route, day: Date) -> Answer {
+pub fn quote(case: CaseRow, charges: [Charge], route: Route, day: Date) -> Answer {
   if day < case.arrived { return :refused(:not_arrived) }
   if route == :local and case.abv is none { return :refused(:unknown_strength) }
 
@@ -45,7 +46,7 @@ fn to_cents(numerator: i128, denominator: Int) -> i128 {
   if numerator * 100 % denominator * 2 >= denominator { cents + 1 } else { cents }
 }
 
-fn rate(charge: Charge, case: Case) -> Int {
+fn rate(charge: Charge, case: CaseRow) -> Int {
   for band in charge.bands {
     if band.up_to_abv is some(limit) and case.abv is some(abv) and abv > limit { continue }
     if band.up_to_litres is some(limit) and case.bottles.volume > limit { continue }
@@ -57,14 +58,14 @@ fn rate(charge: Charge, case: Case) -> Int {
 
 fn months_begun(arrived: Date, day: Date) -> Int { arrived.months_until(day) + 1 }
 
-pub data Cellar { cases: List<Case>, tariff: Tariff, day: Date }
+pub data Cellar { cases: List<CaseRow>, tariff: Tariff, day: Date }
 
-fn Cellar.quote(self, case: Case, route: Route) -> Answer {
+fn Cellar.quote(self, case: CaseRow, route: Route) -> Answer {
   quote(case, @tariff.charges(route), route, @day)
 }
 
 // Searches the whole stock for each case in turn, and returns each request's rows of the stock.
-pub fn Cellar.pick(self, requests: [Request]) -> List<List<Size>> {
+pub fn Cellar.pick(self, requests: [RequestRow]) -> List<List<Size>> {
   var taken = List<Size>(), all_picks = List<List<Size>>()
   for request in requests {
     var picks = List<Size>()
@@ -88,7 +89,7 @@ pub fn Cellar.pick(self, requests: [Request]) -> List<List<Size>> {
   all_picks
 }
 
-fn matches(case: Case, request: Request) -> Bool {
+fn matches(case: CaseRow, request: RequestRow) -> Bool {
   case.owner == request.owner
     and unicode.name_key("{case.wine}") == unicode.name_key("{request.wine}")
     and (request.vintage is none or request.vintage == case.vintage)
@@ -107,12 +108,12 @@ pub fn Cellar.statement(self, owner: Str) -> Text {
   text
 }
 
-pub fn Cellar.pick_lists(self, requests: [Request]) -> Text {
+pub fn Cellar.pick_lists(self, requests: [RequestRow]) -> Text {
   picks = @pick(requests)
   List.filled_by(requests.size, turn => @pick_list(turn, requests[turn], picks[turn])).join("\n")
 }
 
-fn Cellar.pick_list(self, turn: Size, request: Request, picks: [Size]) -> Text {
+fn Cellar.pick_list(self, turn: Size, request: RequestRow, picks: [Size]) -> Text {
   var wine = label(request.wine, request.vintage)
   if request.bottles is some(bottles) { wine.add(" in {bottles}") }
   asked = "{request.owner}, {request.cases.with_noun("case", "cases")} of {wine}"
@@ -128,7 +129,7 @@ fn Cellar.pick_list(self, turn: Size, request: Request, picks: [Size]) -> Text {
 }
 
 // A row for each case that has a quote, a row of sums, and a line for each case that has none.
-fn Cellar.quote_table(self, listed: [Case], route: Route) -> Text {
+fn Cellar.quote_table(self, listed: [CaseRow], route: Route) -> Text {
   charge_names = @tariff.charges(route).map(charge => charge.name)
   amount_headings: List<Text> = ["Value"] + charge_names + ["To pay"]
   var rows: List<List<Text>> = [case_headings + amount_headings]
@@ -160,7 +161,7 @@ fn Cellar.quote_table(self, listed: [Case], route: Route) -> Text {
 const case_headings: List<Text> = ["Case", "Wine", "Bottles"]
 const sum_headings: List<Text> = ["Total", "", ""]
 
-fn case_cells(case: Case) -> List<Text> {
+fn case_cells(case: CaseRow) -> List<Text> {
   [case.id, label(case.wine, case.vintage), "{case.bottles}"]
 }
 

@@ -1,7 +1,7 @@
 import random { Rng }
 import ./generated { any_charges, any_units, charges_file, one_of }
 import ./plain
-import ./stock
+import ./stock_file
 import ./tariff
 import ./units { Foreign, Percent, SgdPerUnit }
 import ./samples { priced }
@@ -72,7 +72,7 @@ fn any_date(edit rng: Rng, from_day: Int) -> Date {
   Date.from_day_number(from_day + rng.below(800))
 }
 
-fn any_stock(edit rng: Rng) -> List<Case> {
+fn any_stock(edit rng: Rng) -> List<CaseRow> {
   var rows = "", currencies = "currency,sgd_per_unit\n"
   for id in 0..rng.below(3 * width + 2) {
     bottles = one_of(edit rng, ["1x750", "6x750", "12x750", "1x{max(any_units(edit rng, 9), 1)}"])
@@ -83,7 +83,7 @@ fn any_stock(edit rng: Rng) -> List<Case> {
     currencies.add("C{id},{SgdPerUnit.units(max(any_units(edit rng, 14), 1))}\n")
   }
 
-  stock.parse(samples.stock_file([rows]), stock.parse_currencies(currencies))
+  stock_file.parse(samples.stock_file([rows]), stock_file.parse_currencies(currencies))
 }
 
 test "every quote matches the plain version" (seed: u64) {

@@ -3,10 +3,11 @@ import parallel
 import printf
 import unicode
 import ./prices { Prices }
-import ./requests { Request }
+import ./request_file { RequestRow }
 import ./shelves { Offer }
-import ./stock { Case, Vintage, Wine }
+import ./stock_file { CaseRow }
 import ./tariff { Route }
+import ./wines { Vintage, Wine }
 
 // Returns a statement for each owner, or just for `only_owner`, in the order of their first cases.
 pub fn statements(prices: Prices, only_owner: Str?) -> List<Text> {
@@ -30,7 +31,7 @@ fn statement(prices: Prices, owner: Str, held: [Size]) -> Text {
 }
 
 // The cases picked for the request at `turn`, and how many are lacking.
-pub fn pick_list(prices: Prices, turn: Size, request: Request, picks: [Offer]) -> Text {
+pub fn pick_list(prices: Prices, turn: Size, request: RequestRow, picks: [Offer]) -> Text {
   var wine = label(request.wine, request.vintage)
   if request.bottles is some(bottles) { wine.add(" in {bottles}") }
   asked = "{request.owner}, {request.cases.with_noun("case", "cases")} of {wine}"
@@ -79,7 +80,7 @@ fn quote_table(prices: Prices, listed: [Size], route: Route) -> Text {
 const case_headings: List<Text> = ["Case", "Wine", "Bottles"]
 const sum_headings: List<Text> = ["Total", "", ""]
 
-fn case_cells(case: Case) -> List<Text> {
+fn case_cells(case: CaseRow) -> List<Text> {
   [case.id, label(case.wine, case.vintage), "{case.bottles}"]
 }
 

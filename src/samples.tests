@@ -1,7 +1,7 @@
 // A small cellar for tests to share.
 import time { Date }
 import ./prices { Prices }
-import ./stock
+import ./stock_file as stock
 import ./tariff
 
 pub const charges: Str = embed "../example/charges.csv"

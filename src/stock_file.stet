@@ -2,49 +2,13 @@
 import csv
 import parallel
 import time { Date }
-import unicode
 import csv/split
 import ./bottles { Bottles }
 import ./sheet { Mistake }
 import ./units { DeclaredValue, ExchangeRate, Name, Strength }
+import ./wines { Vintage, Wine }
 
-// Two wines are the same if their keys are, so capitals don't matter.
-pub type Wine { name: Text, pub readonly key: Text }
-
-pub Wine is Shown {
-  fn text(self) -> Text { @name }
-}
-
-pub Wine is FromText {
-  misfit = "can't be blank"
-
-  fn read(name: Str) -> Wine? {
-    if name.is_empty() { none } else { Wine { name, key: unicode.name_key(name) } }
-  }
-}
-
-pub type Vintage = year(time.Year) | non_vintage
-
-pub Vintage is Shown {
-  fn text(self) -> Text {
-    match self {
-      :year(year) => year.zero_pad(4)
-      :non_vintage => "NV"
-    }
-  }
-}
-
-pub Vintage is FromText {
-  misfit = "must be a four-digit year, or NV"
-
-  fn read(text: Str) -> Vintage? {
-    if text.equals_no_case_ascii("NV") { return :non_vintage }
-    if text.size != 4 { return none }
-    :year(try time.Year.of(try text.parse_digits(10)))
-  }
-}
-
-pub data Case {
+pub data CaseRow {
   id: Name,
   owner: Name,
   wine: Wine,
@@ -57,7 +21,7 @@ pub data Case {
   exchange_rate: ExchangeRate = 1,  // This has no column. `parse` looks it up by the currency.
 }
 
-pub Case is csv.Csv {
+pub CaseRow is csv.Csv {
   id as "case"
   skip exchange_rate
 }
@@ -87,14 +51,14 @@ pub fn parse_currencies(text: Str) -> ExchangeRates {
 }
 
 // Reading takes far longer than pricing, so a large file is read in pieces, on all cores.
-pub fn parse(text: Str, rates: ExchangeRates, piece_bytes: Size = 1 << 18) -> List<Case> {
+pub fn parse(text: Str, rates: ExchangeRates, piece_bytes: Size = 1 << 18) -> List<CaseRow> {
   // A piece doesn't know its line numbers, so a file with a mistake is read again to report it.
   parse_in_pieces(text, rates, piece_bytes) else parse_in_order(text, rates)
 }
 
-fn parse_in_order(text: Str, rates: ExchangeRates) -> List<Case> {
-  var cases = List<Case>(), ids = Set<Text>()
-  sheet.each_row<Case>(text, (take case, line) => {
+fn parse_in_order(text: Str, rates: ExchangeRates) -> List<CaseRow> {
+  var cases = List<CaseRow>(), ids = Set<Text>()
+  sheet.each_row<CaseRow>(text, (take case, line) => {
     // A case that was listed twice could be picked twice.
     if not ids.add(case.id) {
       fail Mistake { line, message: "case {case.id} is listed twice" }
@@ -107,12 +71,12 @@ fn parse_in_order(text: Str, rates: ExchangeRates) -> List<Case> {
 }
 
 // Returns none if the file has a mistake, or if its first line isn't the whole header.
-fn parse_in_pieces(text: Str, rates: ExchangeRates, piece_bytes: Size) -> List<Case>? {
+fn parse_in_pieces(text: Str, rates: ExchangeRates, piece_bytes: Size) -> List<CaseRow>? {
   (header, some(body)) = text.cut('\n') else return none
   bounds: List<Size> = [0] + split.split_offsets(body.bytes, piece_bytes) + [body.size]
   pieces = parallel.filled_by(bounds.size - 1, at => {
-    var piece = List<Case>()
-    sheet.each_row<Case>("{header}\n{body[bounds[at]..bounds[at + 1]]}", (take case, line) => {
+    var piece = List<CaseRow>()
+    sheet.each_row<CaseRow>("{header}\n{body[bounds[at]..bounds[at + 1]]}", (take case, line) => {
       piece.push(with_exchange_rate(case, rates, line))
     })
 
@@ -121,22 +85,22 @@ fn parse_in_pieces(text: Str, rates: ExchangeRates, piece_bytes: Size) -> List<C
     return none
   }
 
-  var cases = List<Case>()
+  var cases = List<CaseRow>()
   cases.reserve(pieces.sum(piece => piece.size))
   for piece in take pieces { cases.append(piece) }
   if has_repeated_id(cases) { none } else { cases }
 }
 
-fn has_repeated_id(cases: [Case]) -> Bool {
+fn has_repeated_id(cases: [CaseRow]) -> Bool {
   var ids = Set<Text>()
   ids.reserve(cases.size)
   not cases.all(case => ids.add(case.id))
 }
 
-fn with_exchange_rate(take case: Case, rates: ExchangeRates, line: Int) -> Case {
+fn with_exchange_rate(take case: CaseRow, rates: ExchangeRates, line: Int) -> CaseRow {
   currency = case.currency.upper_ascii()
   exchange_rate = rates.get(currency)
     else fail Mistake { line, message: "there's no exchange rate for {currency}" }
 
-  Case { ..case, currency, exchange_rate }
+  CaseRow { ..case, currency, exchange_rate }
 }

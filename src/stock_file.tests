@@ -1,4 +1,4 @@
-fn parse_rows(rows: [Str]) -> List<Case> {
+fn parse_rows(rows: [Str]) -> List<CaseRow> {
   header = "case,owner,wine,vintage,bottles,abv,value,currency,arrived"
   parse("{header}\n{rows.join("\n")}", parse_currencies("currency,sgd_per_unit\ngbp,1.7"))
 }
@@ -49,7 +49,7 @@ test "reading in pieces gives what reading in order does" {
   lines = [each(Line.all), each(Line.all), each(Line.all)].map(line => line.text).join("")
   text = "\u{feff}case,owner,wine,vintage,bottles,abv,value,currency,arrived\r\n{lines}"
   rates = parse_currencies("currency,sgd_per_unit")
-  in_order: List<Case>? = parse_in_order(text, rates) catch _ { none }
+  in_order: List<CaseRow>? = parse_in_order(text, rates) catch _ { none }
   for piece_bytes in [1, 10, 50, 1000] {
     expect parse_in_pieces(text, rates, piece_bytes) == in_order
   }

@@ -2,13 +2,13 @@
 import csv
 import ./bottles { Bottles }
 import ./sheet
-import ./stock { Vintage, Wine }
 import ./tariff { Route }
 import ./units { Name }
+import ./wines { Vintage, Wine }
 
 pub type CaseCount = Size where it >= 1, "must be at least 1"
 
-pub data Request {
+pub data RequestRow {
   owner: Name,
   wine: Wine,
   vintage: Vintage?,  // If this is none, any vintage will do.
@@ -17,10 +17,10 @@ pub data Request {
   route: Route,
 }
 
-pub Request is csv.Csv
+pub RequestRow is csv.Csv
 
-pub fn parse(text: Str) -> List<Request> {
-  var requests = List<Request>()
-  sheet.each_row<Request>(text, (take request, _) => requests.push(request))
+pub fn parse(text: Str) -> List<RequestRow> {
+  var requests = List<RequestRow>()
+  sheet.each_row<RequestRow>(text, (take request, _) => requests.push(request))
   requests
 }

@@ -1,0 +1,39 @@
+// A wine's name and vintage, as the stock and the requests write them.
+import time
+import unicode
+
+// Two wines are the same if their keys are, so capitals don't matter.
+pub type Wine { name: Text, pub readonly key: Text }
+
+pub Wine is Shown {
+  fn text(self) -> Text { @name }
+}
+
+pub Wine is FromText {
+  misfit = "can't be blank"
+
+  fn read(name: Str) -> Wine? {
+    if name.is_empty() { none } else { Wine { name, key: unicode.name_key(name) } }
+  }
+}
+
+pub type Vintage = year(time.Year) | non_vintage
+
+pub Vintage is Shown {
+  fn text(self) -> Text {
+    match self {
+      :year(year) => year.zero_pad(4)
+      :non_vintage => "NV"
+    }
+  }
+}
+
+pub Vintage is FromText {
+  misfit = "must be a four-digit year, or NV"
+
+  fn read(text: Str) -> Vintage? {
+    if text.equals_no_case_ascii("NV") { return :non_vintage }
+    if text.size != 4 { return none }
+    :year(try time.Year.of(try text.parse_digits(10)))
+  }
+}
