@@ -1,5 +1,6 @@
 // What the CSV files have in common: a header row, trimmed cells, and mistakes reported by line.
 import csv
+import ./names { Names }
 
 pub data Mistake { line: Int, message: Text }
 
@@ -31,4 +32,25 @@ pub fn each_row<T: csv.Csv + Owned>(text: Str, handle: fn(take T, Int) fails Mis
 
 fn describe(e: csv.RecordError) -> Text {
   if e.hint.is_empty() { "{e.column}: {e.message}" } else { "{e.column}: {e.message} ({e.hint})" }
+}
+
+data Cell<T> { value: T }
+
+Cell<T: csv.Csv> is csv.Csv
+
+// Converts a cell's contents just as `each_row` would, or returns none if they aren't a T.
+pub fn decode_cell<T: Owned + csv.Csv>(contents: Str) -> T? {
+  var reader = csv.reader("\"{contents.replace("\"", "\"\"")}\"", ',')
+  {
+    _ = reader.next()
+    some(reader.decode<Cell<T>>(options).value)
+  } catch _ {
+    none
+  }
+}
+
+pub fn decode_all<T: Owned + csv.Csv>(contents: Names) -> List<T>? {
+  var values = List<T>()
+  for number in 0..contents.count() { values.push(try decode_cell<T>(contents.get(number))) }
+  values
 }

@@ -4,8 +4,11 @@ import parallel
 import time { Date }
 import csv/split
 import ./bottles { Bottles }
+import ./cases { Id, calendar_day }
+import ./catalog { Catalog }
 import ./sheet { Mistake }
-import ./units { DeclaredValue, ExchangeRate, Name, Strength }
+import ./stock { Batch, Part, Stock }
+import ./units { DeclaredValue, ExchangeRate, ExchangeRates, Name, Strength }
 import ./wines { Vintage, Wine }
 
 pub data CaseRow {
@@ -25,8 +28,6 @@ pub CaseRow is csv.Csv {
   id as "case"
   skip exchange_rate
 }
-
-pub type ExchangeRates = Map<Text, ExchangeRate>
 
 data CurrencyRow { currency: Name, sgd_per_unit: ExchangeRate }
 
@@ -103,4 +104,26 @@ fn with_exchange_rate(take case: CaseRow, rates: ExchangeRates, line: Int) -> Ca
     else fail Mistake { line, message: "there's no exchange rate for {currency}" }
 
   CaseRow { ..case, currency, exchange_rate }
+}
+
+pub fn pack(rows: [CaseRow], rates: ExchangeRates, take catalog: Catalog) -> Stock {
+  var part = Part.new(catalog), batch = Batch.new()
+  for some_rows in rows.chunks(1024) {
+    batch.reset(some_rows.size)
+    for at, row in some_rows {
+      batch.set_id(at, Id.of(row.id, edit batch.long_ids))
+      batch.column(:owner)[at] = part.catalog.owners.add(row.owner)
+      batch.column(:wine)[at] = part.catalog.wines.add(row.wine.text())
+      batch.column(:vintage)[at] = part.vintages.add(row.vintage?.text() else "")
+      batch.column(:bottles)[at] = part.bottles.add(row.bottles.text())
+      batch.column(:abv)[at] = part.strengths.add(row.abv?.text() else "")
+      batch.column(:currency)[at] = part.currencies.add(row.currency)
+      batch.column(:arrived)[at] = calendar_day(row.arrived)
+      batch.column(:value)[at] = u64(row.value.units)
+    }
+
+    part.add(edit batch)
+  }
+
+  Stock.new(catalog, [part], rates) else panic("each row was checked as it was read")
 }

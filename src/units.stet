@@ -20,5 +20,6 @@ pub type DeclaredValue = Foreign where 0 <= it <= 1_000_000_000_000
 
 pub type SgdPerUnit = Decimal(8)
 pub type ExchangeRate = SgdPerUnit where 0 < it <= 1_000_000
+pub type ExchangeRates = Map<Text, ExchangeRate>
 
 pub type Name = Text where not it.is_empty(), "can't be blank"

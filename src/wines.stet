@@ -37,3 +37,13 @@ pub Vintage is FromText {
     :year(try time.Year.of(try text.parse_digits(10)))
   }
 }
+
+// A vintage's text as a little-endian number, or 0 for no vintage.
+pub type VintageCode = u32
+
+pub const no_vintage: VintageCode = 0
+
+pub fn vintage_code(vintage: Vintage?) -> VintageCode {
+  known = vintage else return no_vintage
+  u32(known.text().bytes.load_le64_padded())
+}

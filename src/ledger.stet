@@ -1,0 +1,98 @@
+// Packed rows that can be listed by owner. Each row is linked to the same owner's previous one, so
+// they're never sorted or copied. Each part of a file has its own ledger.
+import ./names { Names }
+import ./packed
+
+// A row in one of a list of ledgers.
+pub data Place { part: u32, row: u32 }
+
+// One owner's rows.
+data Chain { last_row: u32 = 0, count: u32 = 0 }
+
+// In `rows`, this column says how far back the owner's previous row is.
+const owner_column = 0
+
+pub type Ledger<n> { pub readonly rows: packed.Table<n>, chains: List<Chain> }
+
+pub fn Ledger.new<n>() -> Ledger<n> { Ledger { rows: packed.Table.new<n>(), chains: [] } }
+
+// Adds `count` rows. Their first column has owners below `owner_count`, and is overwritten.
+pub fn Ledger.extend<n>(
+  edit self,
+  edit columns: packed.Columns<n>,
+  count: Size,
+  owner_count: Size,
+) {
+  @chains.grow_to(owner_count, Chain {})
+  link(edit columns[owner_column][..count], @rows.size, edit @chains)
+  @rows.extend(columns, count)
+}
+
+fn link(edit owners: [u64], first_row: Size, edit chains: [Chain]) {
+  for at, edit owner in owners {
+    row = u32(first_row + at)
+    edit chain = chains[Int(owner)]
+    owner = u64(row - chain.last_row)
+    chain = Chain { last_row: row, count: chain.count + 1 }
+  }
+}
+
+// Changes from the numbers in `own` to those in `all`, and adds to that each owner who has rows.
+// Returns the new number for each of those.
+pub fn Ledger.renumber_owners<n>(edit self, own: Names, edit all: Names) -> List<u32?> {
+  var chains = List.filled(all.count(), Chain {}), numbers = List<u32?>.filled(@chains.size, none)
+  for own_number, chain in @chains {
+    if chain.count == 0 { continue }
+    owner = all.add_from(own, own_number)
+    if owner == chains.size { chains.push(chain) } else { chains[owner] = chain }
+    numbers[own_number] = owner
+  }
+
+  @chains = chains
+  numbers
+}
+
+// An owner who was first met in a later part is past the end of `chains`.
+inline fn Ledger.chain<n>(self, owner: Int) -> Chain { @chains.get(owner) else Chain {} }
+
+pub fn count_of<n>(parts: [Ledger<n>], owner: Int) -> Size {
+  parts.sum(part => Int(part.chain(owner).count))
+}
+
+// The last place in a chain that's still to be listed, and how many are left.
+data Walk { place: Place, first_slot: Size, left: Size }
+
+// Lists the rows of the owners in `from..to`, owner by owner, in the order that they were added.
+pub fn places_of<n>(parts: [Ledger<n>], from: Int, to: Int) -> List<Place> {
+  var walks = List<Walk>(), size = 0
+  for owner in from..to {
+    for number, part in parts {
+      chain = part.chain(owner)
+      if chain.count == 0 { continue }
+      place = Place { part: u32(number), row: chain.last_row }
+      part.rows.prefetch(place.row)
+      walks.push(Walk { place, first_slot: size, left: chain.count })
+      size += chain.count
+    }
+  }
+
+  // Each step is likely to miss the cache, so the chains take turns, and their waits overlap.
+  var places = List.filled(size, Place { part: 0, row: 0 })
+  while not walks.is_empty() {
+    var unfinished = 0
+    for at in 0..walks.size {
+      var walk = walks[at]
+      walk.left -= 1
+      places[walk.first_slot + walk.left] = walk.place
+      rows = parts[walk.place.part].rows
+      walk.place.row -= u32(rows.get(walk.place.row, owner_column))
+      rows.prefetch(walk.place.row)
+      walks[unfinished] = walk
+      unfinished += Int(walk.left > 0)
+    }
+
+    walks.truncate(unfinished)
+  }
+
+  places
+}

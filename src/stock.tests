@@ -1,0 +1,35 @@
+import random
+import unicode
+import ./generated
+import ./samples
+import ./stock_file { CaseRow }
+
+// Checks that the stock has just these rows, by owner and then in order.
+pub fn expect_rows(stock: Stock, rows: [CaseRow]) {
+  expected = rows.group_by(row => Text(row.owner)).values().flatten()
+  names = stock.catalog
+  held = stock.cases_of(0, names.owners.count())
+  expect held.size == expected.size
+  var keys = Map<Text, u32>()
+  for at, case in held {
+    row = expected[at]
+    expect stock.id_text(case) == row.id and names.owners.get(case.owner) == row.owner
+    expect names.wines.get(case.wine) == "{row.wine}"
+    expect keys.get_or_insert(unicode.name_key("{row.wine}"), case.wine_key) == case.wine_key
+    expect names.bottles.get(case.bottles) == "{row.bottles}" and case.volume == row.bottles.volume
+    expect case.vintage == wines.vintage_code(row.vintage) and case.abv == row.abv
+    expect case.value == row.value and case.exchange_rate == row.exchange_rate
+    expect case.arrived == cases.calendar_day(row.arrived)
+  }
+
+  expect Set.of(keys.values()).size == keys.size
+}
+
+expect Column.all.size == column_count
+
+test "cases come out as they went in" (seed: u64) {
+  var rng = random.new(seed)
+  rates = stock_file.parse_currencies(samples.currencies)
+  rows = stock_file.parse(generated.any_stock_file(edit rng, rng.below(40)), rates)
+  expect_rows(stock_file.pack(rows, rates, Catalog.new()), rows)
+}
