@@ -16,6 +16,8 @@ pub type Ledger<n> { pub readonly rows: packed.Table<n>, chains: List<Chain> }
 
 pub fn Ledger.new<n>() -> Ledger<n> { Ledger { rows: packed.Table.new<n>(), chains: [] } }
 
+pub fn Ledger.take<n>(edit self) -> Ledger<n> { replace(edit self, Ledger.new<n>()) }
+
 // Adds `count` rows. Their first column has owners below `owner_count`, and is overwritten.
 pub fn Ledger.extend<n>(
   edit self,

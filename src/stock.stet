@@ -110,7 +110,7 @@ pub fn Stock.new(take catalog: Catalog, take parts: List<Part>, rates: ExchangeR
   for edit part in parts {
     legends.push(try part.take_legend(edit catalog, rates))
     _ = part.ledger.renumber_owners(part.catalog.owners, edit catalog.owners)
-    ledgers.push(replace(edit part.ledger, Ledger.new<column_count>()))
+    ledgers.push(part.ledger.take())
   }
 
   Stock { catalog, ledgers, legends }

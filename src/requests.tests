@@ -1,0 +1,27 @@
+import random
+import ./generated
+import ./request_file { RequestRow }
+
+pub fn expect_rows(requests: Requests, rows: [RequestRow]) {
+  names = requests.catalog
+  in_turn = List.filled_by(requests.size, turn => requests.get(turn))
+  expect in_turn.size == rows.size
+  for turn, request in in_turn {
+    row = rows[turn]
+    expect request.turn == turn and names.owners.get(request.owner) == row.owner
+    expect names.wines.get(request.wine) == "{row.wine}"
+    expect request.vintage == wines.vintage_code(row.vintage)
+    expect request.bottles.map(number => Text(names.bottles.get(number))) == row.bottles?.text()
+    expect request.cases == row.cases and request.route == row.route
+  }
+
+  expect requests.of_owners(0, names.owners.count()) == in_turn.sorted_by(request => request.owner)
+}
+
+expect Column.all.size == column_count
+
+test "requests come out as they went in" (seed: u64) {
+  var rng = random.new(seed)
+  rows = request_file.parse(generated.any_request_file(edit rng, rng.below(40)))
+  expect_rows(request_file.pack(rows), rows)
+}
