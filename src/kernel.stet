@@ -1,8 +1,7 @@
 // Works out the charges for a block of cases at once, with one case in each vector lane. Every
 // number here is a whole number of its type's smallest unit, and every result is in cents.
-import time { Date }
+import ./cases { CalendarDay, Case }
 import ./lanes { Row, scale, width }
-import ./stock_file { CaseRow }
 import ./tariff { Charge, Route, Tariff }
 
 // What each product is divided by to give cents.
@@ -38,7 +37,7 @@ data Block {
 
 // Fills `out` with the results for up to `width` cases. Every lane gets numbers, even that of a
 // case which can't be quoted, so the caller has to hold those back.
-pub simd fn price_block(cases: [CaseRow], tariff: Tariff, day: Date, edit out: [Row]) {
+pub simd fn price_block(cases: [Case], tariff: Tariff, day: CalendarDay, edit out: [Row]) {
   require cases.size <= width, out.size == rows_per_block(tariff)
 
   block = load(cases)
@@ -52,31 +51,27 @@ pub simd fn price_block(cases: [CaseRow], tariff: Tariff, day: Date, edit out: [
   }
 }
 
-inline fn load(cases: [CaseRow]) -> Block {
+inline fn load(cases: [Case]) -> Block {
   require cases.size <= width
 
   var block = Block {}
   for lane, case in cases {
     block.declared[lane] = F64(case.value.units)
     block.exchange_rate[lane] = F64(case.exchange_rate.units)
-    block.volume[lane] = F64(case.bottles.volume.units)
-    block.arrived[lane] = calendar_position(case.arrived)
+    block.volume[lane] = F64(case.volume.units)
+    block.arrived[lane] = F64(case.arrived)
     if case.abv is some(abv) { block.strength[lane] = F64(abv.units) }
   }
 
   block
 }
 
-// Counts months, with the day as a fraction in 32nds. The whole part of the difference between two
-// positions is then the number of whole calendar months between the dates.
-inline fn calendar_position(date: Date) -> F64 {
-  F64((date.year * 12 + date.month) * 32 + date.day) / 32.0
-}
-
-inline fn months_begun(arrived: Row, day: Date) -> Row {
-  now = calendar_position(day)
+inline fn months_begun(arrived: Row, day: CalendarDay) -> Row {
   var months = [0.0; width]
-  for lane in 0..width { months[lane] = (now - arrived[lane]).floor() + 1.0 }
+  for lane in 0..width {
+    months[lane] = ((F64(day) - arrived[lane]) / 32.0).floor() + 1.0
+  }
+
   months
 }
 

@@ -4,10 +4,11 @@ import io
 import parallel
 import system
 import time { Date }
-import ./picking
-import ./prices { Prices }
+import ./catalog { Catalog }
+import ./cellar { Cellar }
 import ./report
 import ./request_file
+import ./requests { Requests }
 import ./sheet { Mistake }
 import ./stock_file
 import ./tariff
@@ -44,11 +45,11 @@ fn read_sheet<T: Owned>(path: Path, parse: fn(Str) -> T fails Mistake) -> T {
   }
 }
 
-fn price_cellar(folder: Path, day: Date) -> Prices {
+fn read_cellar(folder: Path, day: Date, catalog: Catalog) -> Cellar {
   charges = read_sheet("{folder}/charges.csv", tariff.parse)
   rates = read_sheet("{folder}/currencies.csv", stock_file.parse_currencies)
   cases = read_sheet("{folder}/stock.csv", text => stock_file.parse(text, rates))
-  Prices.new(cases, charges, day)
+  Cellar { stock: stock_file.pack(cases, rates, catalog), tariff: charges, day }
 }
 
 fn print_sections(sections: [Text]) {
@@ -60,8 +61,8 @@ fn print_sections(sections: [Text]) {
   })
 }
 
-fn print_statements(prices: Prices, only_owner: Str?) -> u8 {
-  statements = report.statements(prices, only_owner)
+fn print_statements(cellar: Cellar, only_owner: Str?) -> u8 {
+  statements = report.statements(cellar, only_owner)
   if only_owner is some(owner) and statements.is_empty() {
     fail BadInput { message: "{owner} has no cases in the stock" }
   }
@@ -70,25 +71,25 @@ fn print_statements(prices: Prices, only_owner: Str?) -> u8 {
   0
 }
 
-fn print_picks(prices: Prices, asked: [request_file.RequestRow]) -> u8 {
-  picks = picking.pick(prices, asked)
+fn print_picks(cellar: Cellar, asked: Requests) -> u8 {
+  picks = cellar.pick(asked)
   print_sections(
-    parallel.filled_by(asked.size, turn => report.pick_list(prices, turn, asked[turn], picks[turn]))
+    parallel.filled_by(
+      asked.size,
+      turn => report.pick_list(cellar, asked.get(turn), picks.of(turn)),
+    )
   )
-  for turn, request in asked {
-    if picks[turn].size < request.cases { return exit_short }
-  }
-
-  0
+  if picks.is_any_short { exit_short } else { 0 }
 }
 
 fn run(options: Options) -> u8 {
   day = options.on else time.date(Clock.now() + singapore_offset)
   match options.command {
-    :statement(cellar, chosen) => print_statements(price_cellar(cellar.path(), day), chosen.owner)
+    :statement(cellar, chosen) =>
+      print_statements(read_cellar(cellar.path(), day, Catalog.new()), chosen.owner)
     :pick(cellar, file) => {
-      asked = read_sheet(file.path(), request_file.parse)
-      print_picks(price_cellar(cellar.path(), day), asked)
+      asked = request_file.pack(read_sheet(file.path(), request_file.parse))
+      print_picks(read_cellar(cellar.path(), day, asked.catalog), asked)
     }
   }
 }

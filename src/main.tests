@@ -109,7 +109,7 @@ test "the day changes at midnight in Singapore" with scenarios {
 
 test "an empty cellar has no statements" with scenarios {
   with_cellar(() => {
-    write_file("cellar/stock.csv", samples.stock_file([]))
+    write_file("cellar/stock.csv", samples.stock_text([]))
     expect run_command("statement cellar") == CommandResult {}
   })
 }
@@ -117,7 +117,7 @@ test "an empty cellar has no statements" with scenarios {
 test "names can't send commands to the terminal" with scenarios {
   with_cellar(() => {
     row = "A\u{1b},Ann\u{1b},Hock\u{1b},,6x750,,1,SGD,2026-01-01"
-    write_file("cellar/stock.csv", samples.stock_file([row]))
+    write_file("cellar/stock.csv", samples.stock_text([row]))
     printed = run_command("statement cellar").stdout
     expect printed.contains("Hock") and not printed.contains("\u{1b}")
   })

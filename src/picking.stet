@@ -1,19 +1,20 @@
 // Chooses the cases that fill owners' requests.
+import ./cases { Case }
 import ./prices { Prices }
-import ./request_file as requests { RequestRow }
+import ./requests { Request }
 import ./shelves { Offer, Order, Shelf, hand_out, has_no_repeats, is_not_passed_over }
-import ./stock_file { CaseRow }
+import ./wines { no_vintage }
 
 // Owners have to match exactly, since two accounts may differ only by a capital letter.
-spec fn matches(case: CaseRow, request: RequestRow) -> Bool {
+spec fn matches(case: Case, request: Request) -> Bool {
   case.owner == request.owner
-    and case.wine.key == request.wine.key
-    and (request.vintage is none or case.vintage == request.vintage)
+    and case.wine_key == request.wine_key
+    and (request.vintage == no_vintage or case.vintage == request.vintage)
     and (request.bottles is none or case.bottles == request.bottles)
 }
 
 // Returns the picks for each request, cheapest first. Earlier requests choose first.
-pub fn pick(prices: Prices, requests: [RequestRow]) -> List<List<Offer>> {
+pub fn pick(prices: Prices, requests: [Request]) -> List<List<Offer>> {
   claim result.size == requests.size
   claim has_no_repeats(result)
   claim every turn, request in requests { result[turn].size <= request.cases }
@@ -38,7 +39,7 @@ pub fn pick(prices: Prices, requests: [RequestRow]) -> List<List<Offer>> {
   }
 
   holdings = find_holdings(prices.cases, requests)
-  var shelves = List<Shelf>(), shelf_numbers = Map<RequestRow, Size>(), orders = List<Order>()
+  var shelves = List<Shelf>(), shelf_numbers = Map<Request, Size>(), orders = List<Order>()
   for turn, request in requests {
     invariant orders.size == turn
     invariant every one, shelf in shelf_numbers {
@@ -51,8 +52,8 @@ pub fn pick(prices: Prices, requests: [RequestRow]) -> List<List<Offer>> {
         and is_shelf_for(prices, requests[done], shelves[order.shelf].offers)
     }
 
-    // Requests that differ only in their number of cases share a shelf.
-    one_case = RequestRow { ..request, cases: 1 }
+    // Requests that differ only in their turn and number of cases share a shelf.
+    one_case = Request { ..request, turn: 0, cases: 1 }
     shelf = shelf_numbers.get_or_insert(one_case, shelves.size)
     if shelf == shelves.size {
       held = holdings.get(holding_asked_for(request)) else panic("each request has a holding")
@@ -66,34 +67,34 @@ pub fn pick(prices: Prices, requests: [RequestRow]) -> List<List<Offer>> {
 }
 
 // The offer is of a matching case that has a quote, at that quote's total.
-spec fn is_offer_for(prices: Prices, request: RequestRow, offer: Offer) -> Bool {
+spec fn is_offer_for(prices: Prices, request: Request, offer: Offer) -> Bool {
   offer.case < prices.cases.size
     and matches(prices.cases[offer.case], request)
     and prices.total(offer.case, request.route) == offer.cost
 }
 
-spec fn is_shelf_for(prices: Prices, request: RequestRow, offers: [Offer]) -> Bool {
+spec fn is_shelf_for(prices: Prices, request: Request, offers: [Offer]) -> Bool {
   every offer: Offer { offers.has(offer) == is_offer_for(prices, request, offer) }
 }
 
 // One owner's cases of one wine.
-data Holding { owner: Text, wine_key: Text }
+data Holding { owner: u32, wine_key: u32 }
 
-fn holding_of(case: CaseRow) -> Holding { Holding { owner: case.owner, wine_key: case.wine.key } }
+fn holding_of(case: Case) -> Holding { Holding { owner: case.owner, wine_key: case.wine_key } }
 
-fn holding_asked_for(request: RequestRow) -> Holding {
-  Holding { owner: request.owner, wine_key: request.wine.key }
+fn holding_asked_for(request: Request) -> Holding {
+  Holding { owner: request.owner, wine_key: request.wine_key }
 }
 
 // `held` lists just the cases of this holding that come before `end`.
-spec fn lists_holding(cases: [CaseRow], end: Int, holding: Holding, held: [Size]) -> Bool {
+spec fn lists_holding(cases: [Case], end: Int, holding: Holding, held: [Size]) -> Bool {
   every at: Size {
     held.has(at) == (at < min(end, cases.size) and holding_of(cases[at]) == holding)
   }
 }
 
 // Finds the cases in each holding that a request names.
-fn find_holdings(cases: [CaseRow], requests: [RequestRow]) -> Map<Holding, List<Size>> {
+fn find_holdings(cases: [Case], requests: [Request]) -> Map<Holding, List<Size>> {
   claim every holding, held in result { lists_holding(cases, cases.size, holding, held) }
 
   var holdings = Map<Holding, List<Size>>()
@@ -112,7 +113,7 @@ fn find_holdings(cases: [CaseRow], requests: [RequestRow]) -> Map<Holding, List<
   holdings
 }
 
-fn stock_shelf(prices: Prices, request: RequestRow, held: [Size]) -> Shelf {
+fn stock_shelf(prices: Prices, request: Request, held: [Size]) -> Shelf {
   proved require lists_holding(prices.cases, prices.cases.size, holding_asked_for(request), held)
   claim is_shelf_for(prices, request, result.offers)
 
@@ -123,7 +124,7 @@ fn stock_shelf(prices: Prices, request: RequestRow, held: [Size]) -> Shelf {
     }
 
     case = prices.cases[at]
-    if request.vintage is not none and case.vintage != request.vintage { continue }
+    if request.vintage != no_vintage and case.vintage != request.vintage { continue }
     if request.bottles is not none and case.bottles != request.bottles { continue }
     if prices.total(at, request.route) is some(cost) { offers.push(Offer { case: at, cost }) }
   }

@@ -1,15 +1,31 @@
 import random { Rng }
 import ./plain
-import ./request_file
-import ./samples { priced }
+import ./request_file { RequestRow }
+import ./samples
 import ./sheet { Mistake }
+import ./stock_file { CaseRow }
+import ./tariff
 
 fn parse_requests(rows: [Str]) -> List<RequestRow> {
   request_file.parse("owner,wine,vintage,bottles,cases,route\n{rows.join("\n")}")
 }
 
+fn parse_stock(rows: [Str]) -> List<CaseRow> {
+  stock_file.parse(samples.stock_text(rows), stock_file.parse_currencies(samples.currencies))
+}
+
+// Returns the ids that are picked for each request.
+fn pick_rows(held: [CaseRow], asked: [RequestRow]) -> List<List<Text>> {
+  packed = request_file.pack(asked)
+  stock = stock_file.pack(held, stock_file.parse_currencies(samples.currencies), packed.catalog)
+  all = stock.cases_of(0, stock.catalog.owners.count())
+  prices = Prices.new(all, tariff.parse(samples.charges), cases.calendar_day(samples.day))
+  picks = pick(prices, List.filled_by(packed.size, turn => packed.get(turn)))
+  picks.map(offers => offers.map(offer => stock.id_text(prices.cases[offer.case])))
+}
+
 fn picked_ids(rows: [Str]) -> Text {
-  prices = priced([
+  held = parse_stock([
     "dear,Ann,Pétrus,2010,6x750,13,9000,SGD,2026-12-20",
     "old,Ann,Pétrus,2010,6x750,13,1000,SGD,2020-01-01",
     "magnums,Ann,PÉTRUS,2015,3x1500,13,5000,SGD,2026-12-20",
@@ -17,8 +33,7 @@ fn picked_ids(rows: [Str]) -> Text {
     "due,Ann,Pétrus,2010,6x750,13,1,SGD,2027-01-09",
     "other,ANN,Pétrus,2010,6x750,13,1,SGD,2026-12-20",
   ])
-  picks = pick(prices, parse_requests(rows))
-  picks.map(offers => offers.map(offer => Text(prices.cases[offer.case].id)).join(" ")).join("; ")
+  pick_rows(held, parse_requests(rows)).map(ids => ids.join(" ")).join("; ")
 }
 
 test picked_ids {
@@ -56,9 +71,8 @@ test "picks match a search of the whole stock" (seed: u64) {
     request_rows.add(any_row(edit rng, "Ann|Bo,krug|Hock,2010|NV||,6x750||,1|2|5,local|export"))
   }
 
-  prices = priced([stock_rows])
-  requests = parse_requests([request_rows])
-  cellar = plain.Cellar { cases: prices.cases, tariff: prices.tariff, day: prices.day }
-  picked = pick(prices, requests).map(offers => offers.map(offer => offer.case))
-  expect picked == cellar.pick(requests)
+  held = parse_stock([stock_rows])
+  asked = parse_requests([request_rows])
+  cellar = plain.Cellar { cases: held, tariff: tariff.parse(samples.charges), day: samples.day }
+  expect pick_rows(held, asked) == cellar.pick(asked).map(rows => rows.map(at => Text(held[at].id)))
 }

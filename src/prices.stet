@@ -1,9 +1,8 @@
-// Both quotes for every case in the stock. This is the only way to the kernel's results, and it
+// Both quotes for each case in a batch. This is the only way to the kernel's results, and it
 // decides which of them may be shown.
-import time { Date }
+import ./cases { CalendarDay, Case }
 import ./kernel
 import ./lanes { Row, width }
-import ./stock_file { CaseRow }
 import ./tariff { Route, Tariff }
 import ./units { Sgd }
 
@@ -20,14 +19,14 @@ pub table Refusal  | reason: Str {
 pub type Answer = quoted(Quote) | refused(Refusal)
 
 pub type Prices {
-  pub readonly cases: List<CaseRow>,
+  pub readonly cases: List<Case>,
   pub readonly tariff: Tariff,
-  pub readonly day: Date,
+  pub readonly day: CalendarDay,
   rows: List<Row>,
 }
 
 // Prices taking each case out of the cellar on `day`.
-pub fn Prices.new(take cases: List<CaseRow>, take tariff: Tariff, day: Date) -> Prices {
+pub fn Prices.new(take cases: List<Case>, take tariff: Tariff, day: CalendarDay) -> Prices {
   block_size = kernel.rows_per_block(tariff)
   var rows = List.filled(cases.size.ceil_div(width) * block_size, [0.0; width])
   rows.parallel_chunks(block_size, (first_row, edit block) => {

@@ -1,9 +1,10 @@
 import random { Rng }
+import time { Date }
 import ./generated { any_charges, any_units, charges_file, one_of }
 import ./plain
-import ./stock_file
+import ./stock_file { CaseRow }
 import ./tariff
-import ./units { Foreign, Percent, SgdPerUnit }
+import ./units { ExchangeRates, Foreign, Percent, SgdPerUnit }
 import ./samples { priced }
 
 const latour = "A,Ann,Latour,2010,6x750,13.5,4200,GBP,2026-03-15"
@@ -72,7 +73,7 @@ fn any_date(edit rng: Rng, from_day: Int) -> Date {
   Date.from_day_number(from_day + rng.below(800))
 }
 
-fn any_stock(edit rng: Rng) -> List<CaseRow> {
+fn any_stock(edit rng: Rng) -> (List<CaseRow>, ExchangeRates) {
   var rows = "", currencies = "currency,sgd_per_unit\n"
   for id in 0..rng.below(3 * width + 2) {
     bottles = one_of(edit rng, ["1x750", "6x750", "12x750", "1x{max(any_units(edit rng, 9), 1)}"])
@@ -83,16 +84,17 @@ fn any_stock(edit rng: Rng) -> List<CaseRow> {
     currencies.add("C{id},{SgdPerUnit.units(max(any_units(edit rng, 14), 1))}\n")
   }
 
-  stock_file.parse(samples.stock_file([rows]), stock_file.parse_currencies(currencies))
+  rates = stock_file.parse_currencies(currencies)
+  (stock_file.parse(samples.stock_text([rows]), rates), rates)
 }
 
 test "every quote matches the plain version" (seed: u64) {
   var rng = random.new(seed)
   charges = tariff.parse(any_charges(edit rng))
-  cases = any_stock(edit rng)
+  (rows, rates) = any_stock(edit rng)
   day = any_date(edit rng, 20_500)
-  prices = Prices.new(cases, charges, day)
-  for at, case in cases {
+  prices = samples.price_rows(rows, rates, charges, day)
+  for at, case in rows {
     for route in Route.all {
       expect prices.quote(at, route) == plain.quote(case, charges.charges(route), route, day)
     }

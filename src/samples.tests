@@ -1,19 +1,33 @@
 // A small cellar for tests to share.
 import time { Date }
+import ./cases { calendar_day }
+import ./catalog { Catalog }
 import ./prices { Prices }
-import ./stock_file as stock
-import ./tariff
+import ./stock_file { CaseRow }
+import ./tariff { Tariff }
+import ./units { ExchangeRates }
 
 pub const charges: Str = embed "../example/charges.csv"
 pub const currencies: Str = embed "../example/currencies.csv"
 pub const day = Date { year: 2027, month: 1, day: 8 }
 
-pub fn stock_file(rows: [Str]) -> Text {
+pub fn stock_text(rows: [Str]) -> Text {
   "case,owner,wine,vintage,bottles,abv,value,currency,arrived\n{rows.join("\n")}"
+}
+
+// Prices these rows, which come out by owner.
+pub fn price_rows(
+  rows: [CaseRow],
+  rates: ExchangeRates,
+  applied: Tariff,
+  on: Date = day,
+) -> Prices {
+  stock = stock_file.pack(rows, rates, Catalog.new())
+  Prices.new(stock.cases_of(0, stock.catalog.owners.count()), applied, calendar_day(on))
 }
 
 // Prices these rows of stock on `day`.
 pub fn priced(rows: [Str], charges_file: Str = charges) -> Prices {
-  cases = stock.parse(stock_file(rows), stock.parse_currencies(currencies))
-  Prices.new(cases, tariff.parse(charges_file), day)
+  rates = stock_file.parse_currencies(currencies)
+  price_rows(stock_file.parse(stock_text(rows), rates), rates, tariff.parse(charges_file))
 }

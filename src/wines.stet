@@ -47,3 +47,5 @@ pub fn vintage_code(vintage: Vintage?) -> VintageCode {
   known = vintage else return no_vintage
   u32(known.text().bytes.load_le64_padded())
 }
+
+pub inline fn vintage_size(code: VintageCode) -> Int { (code.bit_width() + 7) / 8 }
