@@ -1,0 +1,18 @@
+fn written(cents: i128) -> Text {
+  var line = List.filled(40, u8(' '))
+  put_sum(edit line, line.size, cents)
+  expect line.trim_start().size == width(cents)
+  line.trim_start().utf8_lossy()
+}
+
+fn plain(cents: Int) -> Text { "{(cents / 100).with_commas()}.{(cents % 100).zero_pad(2)}" }
+
+expect written(5) == "0.05"
+expect written(i128(1) << 64) == "184,467,440,737,095,516.16"
+
+test "amounts of every length" {
+  cents = 10.pow(each(0..19)) + each(-1, 0, 1)
+  expect written(cents) == plain(cents)
+}
+
+test "any amount" (cents: Size) { expect written(cents) == plain(cents) }
