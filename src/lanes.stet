@@ -47,3 +47,7 @@ pub inline fn multiply(a: Row, b: Row) -> Row {
   for lane in 0..width { product[lane] = a[lane] * b[lane] }
   product
 }
+
+// Converts a whole number below 2^52. AVX2 has no instruction for that, but adding 2^52 leaves
+// the number in the float's low bits.
+pub inline fn to_int(whole: F64) -> Int { Int((whole + F64(1 << 52)).bits() & ((1 << 52) - 1)) }

@@ -1,12 +1,13 @@
 // The command `unbond`. Only this module reads files or prints.
 import cli
 import io
-import parallel
 import system
 import time { Date }
+import ./buffer { Buffer }
 import ./catalog { Catalog }
 import ./cellar { Cellar }
-import ./report
+import ./output
+import ./report { Report }
 import ./request_file
 import ./requests { Requests }
 import ./sheet { Mistake }
@@ -45,40 +46,42 @@ fn read_sheet<T: Owned>(path: Path, parse: fn(Str) -> T fails Mistake) -> T {
   }
 }
 
-fn read_cellar(folder: Path, day: Date, catalog: Catalog) -> Cellar {
+fn read_cellar(folder: Path, day: Date, catalog: Catalog, only_owner: Str? = none) -> Cellar {
   charges = read_sheet("{folder}/charges.csv", tariff.parse)
   rates = read_sheet("{folder}/currencies.csv", stock_file.parse_currencies)
   cases = read_sheet("{folder}/stock.csv", text => stock_file.parse(text, rates))
+    .into_filtered(row => only_owner is none or only_owner == row.owner)
   Cellar { stock: stock_file.pack(cases, rates, catalog), tariff: charges, day }
 }
 
-fn print_sections(sections: [Text]) {
-  io.with_stdout(add => {
-    for at, section in sections {
-      if at > 0 { add("\n") }
-      add(section)
-    }
+fn print_pages(count: Size, make_page: pure fn(Int, edit Buffer)) {
+  output.stream(count, make_page, text => {
+    Stdout.write(text)
+    if Stdout.flush() is :failed(reason) { fail io.Error { path: "standard output", reason } }
   })
 }
 
 fn print_statements(cellar: Cellar, only_owner: Str?) -> u8 {
-  statements = report.statements(cellar, only_owner)
-  if only_owner is some(owner) and statements.is_empty() {
+  batches = cellar.owner_batches(1024)
+  if only_owner is some(owner) and batches.is_empty() {
     fail BadInput { message: "{owner} has no cases in the stock" }
   }
 
-  print_sections(statements)
+  report = Report.new(cellar)
+  print_pages(batches.size, (page, edit out) => report.put_statements(batches[page], edit out))
   0
 }
 
+const requests_per_page = 512
+
 fn print_picks(cellar: Cellar, asked: Requests) -> u8 {
   picks = cellar.pick(asked)
-  print_sections(
-    parallel.filled_by(
-      asked.size,
-      turn => report.pick_list(cellar, asked.get(turn), picks.of(turn)),
-    )
-  )
+  report = Report.new(cellar)
+  print_pages(asked.size.ceil_div(requests_per_page), (page, edit out) => {
+    from = page * requests_per_page
+    report.put_pick_lists(asked, picks, from, min(from + requests_per_page, asked.size), edit out)
+  })
+
   if picks.is_any_short { exit_short } else { 0 }
 }
 
@@ -86,7 +89,7 @@ fn run(options: Options) -> u8 {
   day = options.on else time.date(Clock.now() + singapore_offset)
   match options.command {
     :statement(cellar, chosen) =>
-      print_statements(read_cellar(cellar.path(), day, Catalog.new()), chosen.owner)
+      print_statements(read_cellar(cellar.path(), day, Catalog.new(), chosen.owner), chosen.owner)
     :pick(cellar, file) => {
       asked = request_file.pack(read_sheet(file.path(), request_file.parse))
       print_picks(read_cellar(cellar.path(), day, asked.catalog), asked)

@@ -96,7 +96,11 @@ test "every quote matches the plain version" (seed: u64) {
   prices = samples.price_rows(rows, rates, charges, day)
   for at, case in rows {
     for route in Route.all {
-      expect prices.quote(at, route) == plain.quote(case, charges.charges(route), route, day)
+      match plain.quote(case, charges.charges(route), route, day) {
+        :quoted(plain.Quote { value, lines, total }) =>
+          expect prices.quote(at, route) == :quoted(Quote { value, lines, total })
+        :refused(refusal) => expect prices.quote(at, route) == :refused(refusal)
+      }
     }
   }
 }

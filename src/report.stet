@@ -1,109 +1,152 @@
-// The text that owners read.
-import parallel
+// The text that owners read. It's made a page at a time, and each page can be made on any core.
 import printf
-import unicode
+import ./buffer { Buffer }
 import ./cases { Case }
-import ./cellar { Cellar }
-import ./ledger { Place }
+import ./cellar { Cellar, Owners, Picks }
+import ./labels
 import ./prices { Prices }
-import ./requests { Request }
-import ./stock { Stock }
+import ./requests { Request, Requests }
+import ./tables { Style, Table }
 import ./tariff { Route }
 import ./wines { VintageCode, no_vintage }
 
-// Returns a statement for each owner, or just for `only_owner`, in the order of their first cases.
-pub fn statements(cellar: Cellar, only_owner: Str?) -> List<Text> {
-  owners = cellar.stock.catalog.owners
-  chosen = List
-    .filled_by(owners.count(), owner => owner)
-    .filter(owner => only_owner is none or only_owner == owners.get(owner))
-  parallel.map(chosen, owner => statement(cellar, owner))
+pub type Report { cellar: read Cellar, style: Style, day: Text }
+
+pub fn Report.new(cellar: Cellar) -> Report {
+  Report { cellar, style: Style.new(cellar.stock, cellar.tariff), day: cellar.day.text() }
 }
 
-fn statement(cellar: Cellar, owner: Int) -> Text {
-  prices = cellar.price(cellar.stock.cases_of(owner, owner + 1))
-  name = printf.replace_control_chars(cellar.stock.catalog.owners.get(owner))
-  var text = "Statement for {name} on {cellar.day}, in SGD\n"
-  for route in Route.all {
-    text.add("\nFor {route.title}\n{quote_table(cellar.stock, prices, route)}")
-  }
+fn Report.new_tables(self) -> List<Table> { Route.all.map(route => Table.new(@style, route)) }
 
-  text
+pub fn Report.put_statements(self, owners: Owners, edit out: Buffer) {
+  prices = @cellar.price(@cellar.stock.cases_of(owners.from, owners.to))
+  var tables = @new_tables(), from = 0
+  for owner in owners.from..owners.to {
+    to = from + @cellar.stock.count_of(owner)
+    @put_statement_title(owner, edit out)
+    for edit table in tables {
+      put_route_title(table.route, edit out)
+      @put_quotes(edit table, prices, from, to, edit out)
+    }
+
+    from = to
+  }
 }
 
-// The cases picked for a request, and how many are lacking.
-pub fn pick_list(cellar: Cellar, request: Request, picks: [Place]) -> Text {
-  names = cellar.stock.catalog
-  var wine = label(cellar.stock, request.wine, request.vintage), picked = List<Case>()
-  if request.bottles is some(bottles) { wine.add(" in {names.bottles.get(bottles)}") }
-  asked = "{names.owners.get(request.owner)}, {request.cases.with_noun("case", "cases")} of {wine}"
-  var text = "Request {request.turn + 1}: "
-  text.add("{printf.replace_control_chars(asked)}, for {request.route.title}\n")
-  cellar.stock.unpack(request.owner, picks, edit picked)
-  text.add(quote_table(cellar.stock, cellar.price(picked), request.route))
-  if picks.size < request.cases {
-    text.add("Short by {request.cases - picks.size}: ")
-    text.add("the owner has no matching case left with a quote for {request.route.title}.\n")
+fn Report.put_statement_title(self, owner: Int, edit out: Buffer) {
+  if owner > 0 { out.add("\n") }
+  out.add("Statement for ")
+  put_name(@cellar.stock.catalog.owners.bytes(owner), edit out)
+  out.add(" on ")
+  out.add(@day)
+  out.add(", in SGD\n")
+}
+
+fn put_route_title(route: Route, edit out: Buffer) {
+  out.add("\nFor ")
+  out.add(route.title)
+  out.add("\n")
+}
+
+// The cases picked for each request whose turn is in `from..to`, and how many are lacking.
+pub fn Report.put_pick_lists(
+  self,
+  requests: Requests,
+  picks: Picks,
+  from: Size,
+  to: Size,
+  edit out: Buffer,
+) {
+  asked = List.filled_by(to - from, at => requests.get(from + at))
+  var picked = List<Case>()
+  for request in asked {
+    @cellar.stock.unpack(request.owner, picks.of(request.turn), edit picked)
   }
 
-  text
+  prices = @cellar.price(picked)
+  var tables = @new_tables(), first = 0
+  for request in asked {
+    count = picks.of(request.turn).size
+    @put_request_title(request, edit out)
+    @put_quotes(edit tables[Int(request.route)], prices, first, first + count, edit out)
+    first += count
+    if count < request.cases {
+      out.add("Short by ")
+      out.add_number(request.cases - count)
+      out.add(": the owner has no matching case left with a quote for ")
+      out.add(request.route.title)
+      out.add(".\n")
+    }
+  }
+}
+
+fn Report.put_request_title(self, request: Request, edit out: Buffer) {
+  names = @cellar.stock.catalog
+  if request.turn > 0 { out.add("\n") }
+  out.add("Request ")
+  out.add_number(request.turn + 1)
+  out.add(": ")
+  put_name(names.owners.bytes(request.owner), edit out)
+  out.add(", ")
+  if request.cases < 1000 {
+    out.add_number(request.cases)
+  } else {
+    out.add(request.cases.with_commas())
+  }
+
+  out.add(if request.cases == 1 { " case of " } else { " cases of " })
+  @put_wine(request.wine, request.vintage, edit out)
+  if request.bottles is some(bottles) {
+    out.add(" in ")
+    out.add(names.bottles.bytes(bottles))
+  }
+
+  out.add(", for ")
+  out.add(request.route.title)
+  out.add("\n")
 }
 
 // A row for each case that has a quote, a row of sums, and a line for each case that has none.
-fn quote_table(stock: Stock, prices: Prices, route: Route) -> Text {
-  charge_names = prices.tariff.charges(route).map(charge => charge.name)
-  amount_headings: List<Text> = ["Value"] + charge_names + ["To pay"]
-  var rows: List<List<Text>> = [case_headings + amount_headings]
-  var sums = List.filled(amount_headings.size, i128(0)), refusals = ""
-  for at, case in prices.cases {
-    match prices.quote(at, route) {
-      :quoted(quote) => {
-        var row = case_cells(stock, case)
-        for column, amount in [quote.value] + quote.lines + [quote.total] {
-          row.push(dollars(amount.units))
-          sums[column] += amount.units
-        }
+fn Report.put_quotes(
+  self,
+  edit table: Table,
+  prices: Prices,
+  from: Size,
+  to: Size,
+  edit out: Buffer,
+) {
+  table.clear()
+  table.measure(@style, prices, from, to)
+  table.put_headings(@style, edit out)
+  table.put_rows(@style, prices, from, to, edit out)
+  table.put_sums(edit out)
+  if table.rows < to - from { @put_refusals(table.route, prices, from, to, edit out) }
+}
 
-        rows.push(row)
-      }
-      :refused(refusal) => {
-        name = printf.replace_control_chars(
-          "{stock.id_text(case)} ({label(stock, case.wine, case.vintage)})"
-        )
-        refusals.add("No quote for {name}: {refusal.reason}.\n")
-      }
-    }
+fn Report.put_refusals(self, route: Route, prices: Prices, from: Size, to: Size, edit out: Buffer) {
+  for at in from..to {
+    refusal = prices.refusal(at, route) else continue
+    case = prices.cases[at]
+    out.add("No quote for ")
+    put_name(@cellar.stock.id_text(case), edit out)
+    out.add(" (")
+    @put_wine(case.wine, case.vintage, edit out)
+    out.add("): ")
+    out.add(refusal.reason)
+    out.add(".\n")
   }
-
-  if rows.size == 1 { return refusals }
-  rows.push(sum_headings + sums.map(sum => dollars(sum)))
-  alignments = case_headings.map(_ => unicode.Align.left) + sums.map(_ => unicode.Align.right)
-  unicode.format_table(rows, alignments) + refusals
 }
 
-const case_headings: List<Text> = ["Case", "Wine", "Bottles"]
-const sum_headings: List<Text> = ["Total", "", ""]
-
-fn case_cells(stock: Stock, case: Case) -> List<Text> {
-  [
-    stock.id_text(case),
-    label(stock, case.wine, case.vintage),
-    stock.catalog.bottles.get(case.bottles),
-  ]
+fn Report.put_wine(self, wine: u32, vintage: VintageCode, edit out: Buffer) {
+  put_name(@cellar.stock.catalog.wines.bytes(wine), edit out)
+  size = wines.vintage_size(vintage) + Int(vintage != no_vintage)
+  out.add_with(size, (edit room) => room.store_le32(1, wines.padded_vintage(vintage)))
 }
 
-fn label(stock: Stock, wine: u32, vintage: VintageCode) -> Text {
-  name = stock.catalog.wines.get(wine)
-  if vintage == no_vintage { return name }
-  "{name} {vintage.le_bytes()[..wines.vintage_size(vintage)].utf8_lossy()}"
+fn put_name(name: [u8], edit out: Buffer) {
+  if labels.is_plain(name) {
+    out.add(name)
+  } else {
+    out.add(printf.replace_control_chars(name.utf8_lossy()))
+  }
 }
-
-// A sum of many quotes can be too large for an Sgd.
-fn dollars(cents: i128) -> Text {
-  require cents >= 0
-
-  "{Int(cents / 100).with_commas()}.{Int(cents % 100).zero_pad(2)}"
-}
-
-expect dollars(5) == "0.05"
-expect dollars(i128(1) << 64) == "184,467,440,737,095,516.16"

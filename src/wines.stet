@@ -49,3 +49,8 @@ pub fn vintage_code(vintage: Vintage?) -> VintageCode {
 }
 
 pub inline fn vintage_size(code: VintageCode) -> Int { (code.bit_width() + 7) / 8 }
+
+// The same text, with spaces in place of any zeros after it.
+pub inline fn padded_vintage(code: VintageCode) -> u32 {
+  code | u32.wrap(u64(0x2020_2020) << (8 * vintage_size(code)))
+}
