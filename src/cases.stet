@@ -25,8 +25,10 @@ pub data Case {
 // the number of whole calendar months between the dates.
 pub type CalendarDay = u32
 
-pub inline fn calendar_day(date: Date) -> CalendarDay {
-  u32((date.year * 12 + date.month) * 32 + date.day)
+pub fn calendar_day(date: Date) -> CalendarDay { calendar_day_of(date.year, date.month, date.day) }
+
+pub inline fn calendar_day_of(year: Int, month: Int, day: Int) -> CalendarDay {
+  u32((year * 12 + month) * 32 + day)
 }
 
 // An id of up to 16 bytes of plain ASCII is held here, as its difference from 16 spaces. Any other

@@ -1,6 +1,6 @@
 // Finds the cells in a piece of a CSV file, 64 bytes at a time, and leaves them where they are.
 import masks
-import ./names { margin }
+import ./names { margin, padding, quote_or_cr }
 
 // The quick reader fails with this for any mistake, and for a few valid things that it can't
 // handle. The file is then read by `sheet`, which has the last word.
@@ -42,6 +42,8 @@ pub simd fn Cells.split(edit self, size: Size) -> Size {
   @first_cells.clear()
   var first = 0
   for _ in 0..lines {
+    // Each pass uses up at least one LF. If a short row hid another, a later pass runs out.
+    if first == separators { fail Unusual {} }
     (start, second) = (Int(starts[first]), Int(starts[first + 1]))
     if text[second - 1] == '\n' {
       if second - start != 1 + Int(text[start] == '\r') { fail Unusual {} }
@@ -49,7 +51,6 @@ pub simd fn Cells.split(edit self, size: Size) -> Size {
       continue
     }
 
-    // Each pass uses up at least one LF. If a short row hid another, a later pass runs out.
     next = first + @columns
     if next > separators { fail Unusual {} }
     end = starts[next]
@@ -136,9 +137,6 @@ pub inline fn Cells.each(self, column: Size, handle: fn(Int, [u8], Size) fails U
     handle(row, text[start..], Int(ends[first]) - 1 - start)
   }
 }
-
-const quote_or_cr = ascii_set("\"\r")
-const padding = ascii_set(" \t")
 
 // Checks a cell, and removes its quotes and the spaces around it.
 pub fn contents(raw: [u8]) -> Text {

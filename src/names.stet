@@ -4,8 +4,14 @@ import masks
 // Names are read a vector at a time, so this many bytes of any kind have to follow one.
 pub const margin = 64
 
-// A record is a spelling's size in 8 bytes, its name's number in 4, and then the spelling.
+// A record is for a name, or for a spelling, which is a CSV cell that holds the name. It has a tag
+// in 8 bytes, the name's number in 4, and then the text.
 const header_bytes = 12
+
+// A tag is the text's size. A name that isn't its own spelling has this bit too, since a cell with
+// the same bytes would mean something else.
+const not_a_spelling: u64 = 1 << 63
+
 const empty_slot = -1
 
 // Names are numbered from 0, in the order that they were added.
@@ -29,16 +35,16 @@ pub fn Names.get(self, number: Int) -> Str {
   @bytes(number).utf8() else panic("a name is added as text")
 }
 
-// Looks up the first `size` bytes of `text`.
-pub inline fn Names.find(self, text: [u8], size: Size) -> u32? {
-  require size + margin <= text.size
+// Looks up the spelling that's the first `size` bytes of `text`.
+pub inline fn Names.find(self, text: [u8], size: Size) -> u32? { @look_up(text, size, u64(size)) }
 
+inline fn Names.look_up(self, text: [u8], size: Size, tag: u64) -> u32? {
   var slot = @first_slot(text, size)
   loop {
     start = @slots[slot]
     if start == empty_slot { return none }
     record = @records[start..]
-    if record.load_le64(0) == u64(size) and starts_alike(record[header_bytes..], text, size) {
+    if record.load_le64(0) == tag and starts_alike(record[header_bytes..], text, size) {
       return record.load_le32(8)
     }
 
@@ -46,25 +52,38 @@ pub inline fn Names.find(self, text: [u8], size: Size) -> u32? {
   }
 }
 
-// Returns the name's number, which is the next one if the name is new.
-pub fn Names.add(edit self, name: Str) -> u32 { @add_bytes(name) }
+pub fn Names.has_blank(self) -> Bool { @find([u8(0); margin], 0) is not none }
 
-fn Names.add_bytes(edit self, name: [u8]) -> u32 {
+// Returns the name's number, which is the next one if the name is new.
+pub fn Names.add(edit self, name: Str) -> u32 {
+  is_spelling = name.find_in(quote_or_cr) is none and name.trim_chars(padding).size == name.size
+  @add_name(name, u64(name.size) | if is_spelling { 0 } else { not_a_spelling })
+}
+
+pub const quote_or_cr = ascii_set("\"\r")
+pub const padding = ascii_set(" \t")
+
+// Has `find` return `number` for this spelling.
+pub fn Names.add_spelling(edit self, spelling: [u8], number: u32) {
+  _ = @add_record(spelling, u64(spelling.size), number)
+}
+
+fn Names.add_name(edit self, name: [u8], tag: u64) -> u32 {
   start = @records.size - margin
-  number = @add_spelling(name, u32(@starts.size))
+  number = @add_record(name, tag, u32(@starts.size))
   if number == @starts.size { @starts.push(start) }
   number
 }
 
-// Has `find` return `number` for this spelling, unless it's known already. Returns what it finds.
-pub simd fn Names.add_spelling(edit self, spelling: [u8], number: u32) -> u32 {
-  // The record is written first, since there the spelling has a margin.
+// If there's such a record already, this returns its number instead.
+simd fn Names.add_record(edit self, text: [u8], tag: u64, number: u32) -> u32 {
+  // The record is written first, since there the text has a margin.
   start = @records.size - margin
-  @records.grow_by(header_bytes + spelling.size, 0)
-  @records.store_le64(start, u64(spelling.size))
+  @records.grow_by(header_bytes + text.size, 0)
+  @records.store_le64(start, tag)
   @records.store_le32(start + 8, number)
-  @records[start + header_bytes..][..spelling.size].copy_from(spelling)
-  if @find(@records[start + header_bytes..], spelling.size) is some(known) {
+  @records[start + header_bytes..][..text.size].copy_from(text)
+  if @look_up(@records[start + header_bytes..], text.size, tag) is some(known) {
     @records.truncate(start + margin)
     return known
   }
@@ -77,8 +96,9 @@ pub simd fn Names.add_spelling(edit self, spelling: [u8], number: u32) -> u32 {
 // Like `add`, for the name that has this number in `other`.
 pub simd fn Names.add_from(edit self, other: Names, number: Int) -> u32 {
   start = other.starts[number]
-  @find(other.records[start + header_bytes..], other.size_at(start))
-    else @add_bytes(other.bytes(number))
+  tag = other.records.load_le64(start)
+  @look_up(other.records[start + header_bytes..], other.size_at(start), tag)
+    else @add_name(other.bytes(number), tag)
 }
 
 simd fn Names.grow(edit self) {
@@ -96,7 +116,9 @@ inline fn Names.fill_slot(edit self, start: Int) {
   @slots[slot] = start
 }
 
-inline fn Names.size_at(self, start: Int) -> Size { Size(@records.load_le64(start)) }
+inline fn Names.size_at(self, start: Int) -> Size {
+  Size(@records.load_le64(start) & ~not_a_spelling)
+}
 
 inline fn Names.first_slot(self, text: [u8], size: Size) -> Int {
   Int(hash(text, size) >> 1) & (@slots.size - 1)

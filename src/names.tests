@@ -5,10 +5,12 @@ fn Names.number_of(self, spelling: Str) -> u32? {
 test "names are numbered in the order that they're first added" (texts: List<Text>) {
   var names = Names.new(), seen = List<Text>()
   for text in texts + texts {
-    expect (names.number_of(text) is not none) == seen.has(text)
+    is_spelling = text.find_in(quote_or_cr) is none and text.trim_chars(padding) == text
+    expect (names.number_of(text) is not none) == (is_spelling and seen.has(text))
     seen.push_unique(text)
     number = names.add(text)
-    expect seen[number] == text and names.get(number) == text and names.number_of(text) == number
+    expect seen[number] == text and names.get(number) == text
+    expect names.number_of(text) == if is_spelling { some(number) } else { none }
   }
 
   expect names.count() == seen.size
@@ -31,6 +33,6 @@ test "names of every size differ if one byte or the size does" {
 test "another spelling finds the same name" {
   var names = Names.new()
   ann = names.add("Ann")
-  expect names.add_spelling(" Ann", ann) == ann
+  names.add_spelling(" Ann", ann)
   expect names.number_of(" Ann") == ann and names.add("Bo") == 1 and names.get(ann) == "Ann"
 }

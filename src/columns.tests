@@ -1,0 +1,82 @@
+import ./names { margin }
+
+fn cells_of(column: [Str]) -> Cells {
+  text = column.map(cell => "a,{cell}\n").join("")
+  var cells = Cells.new(2)
+  cells.piece()[..text.size].copy_from(text)
+  expect cells.split(text.size) == text.size
+  cells
+}
+
+fn numbers(column: [Str]) -> List<u64> {
+  cells = cells_of(column)
+  var names = Names.new(), out = List.filled(column.size, u64(0))
+  var cached_names = Names.new(), cached = List.filled(column.size, u64(0)), cache = Cache.new()
+  number(cells, 1, edit names, edit out)
+  cache.number(cells, 1, edit cached_names, edit cached)
+  expect cached == out
+  out
+}
+
+test "cells with the same contents get the same number" {
+  expect numbers(["a", " a", `"a "`, "a\u{0}", "", "abcdefgh", " ", "a", "abcdefgh"])
+    == [0, 0, 0, 1, 2, 3, 2, 0, 3]
+}
+
+test "one cell's contents aren't taken for another's spelling" {
+  expect numbers([`"""a"""`, `"a"`, "a"]) == [0, 1, 1]
+  expect numbers([`"a"`, `"""a"""`, "a"]) == [0, 1, 0]
+  expect numbers([`"a""b""c"`, `a"b"c`]) fails Unusual {}
+  expect numbers(["\"a\rb\"", "a\rb"]) fails Unusual {}
+}
+
+fn expect_same_value(text: Str) {
+  expected = sheet.decode_cell<DeclaredValue>(text).map(value => u64(value.units))
+  slow: u64? = any_value(text) catch _ { none }
+  expect slow == expected
+  for after in ["1", ".", ","] {
+    quick = usual_value("{text}{after.repeat(margin)}", text.size)
+    expect quick is none or quick == expected
+  }
+}
+
+test "every short value is read as the library reads it" {
+  for size in 0..=4 {
+    for choice in 0..6.pow(size) {
+      expect_same_value(List.filled_by(size, at => "09.e-:"[choice / 6.pow(at) % 6]).utf8_lossy())
+    }
+  }
+}
+
+test "so are values of every length" {
+  for whole in 0..=15 {
+    for rest in ["", ".", ".9", ".98", ".987", ".9870", ".9876", ".9.", "/5"] {
+      expect_same_value("{"918273645546372"[..whole]}{rest}")
+    }
+  }
+
+  expect_same_value(each("1000000000000", "1000000000000.001", "999999999999999999"))
+  expect usual_value("98765432.101{" ".repeat(margin)}", 12) == 98_765_432_101
+}
+
+fn expect_same_date(text: Str) {
+  expected = if text.ends_with("02-29") { none } else { Date.parse(text).map(calendar_day) }
+  expect usual_date("{text}{"1".repeat(margin)}", text.size) == expected
+}
+
+test "dates are read as the library reads them" {
+  for month in [0, 1, 2, 3, 4, 5, 6, 7, 8, 9, 10, 11, 12, 13, 99] {
+    for day in [0, 1, 28, 29, 30, 31, 32, 99] {
+      for year in ["0000", "2024", "9999"] {
+        expect_same_date("{year}-{month.zero_pad(2)}-{day.zero_pad(2)}")
+      }
+    }
+  }
+
+  date = "2021-11-11"
+  for at in 0..date.size {
+    for odd in ["", "11", "/", ":", "-", "1", "A", "é"] {
+      expect_same_date("{date[..at]}{odd}{date[at + 1..]}")
+    }
+  }
+}
