@@ -1,0 +1,131 @@
+// Notices a repeated case id without keeping the ids. It goes by 64-bit hashes, so it never misses
+// a repeat, but may very rarely see one that isn't there.
+//
+// Most ids end in a serial number, so those that differ only in their last four digits share a
+// bitmap, and take about a bit each. Any other id takes 8 bytes.
+import parallel
+import ./names { hash }
+
+const serial_digits = 4
+const bitmap_words = 10_000 / 64 + 1
+const bucket_bits = 8
+
+// The hash of an id without its serial number, and where its bitmap starts.
+data Stem { hash: u64 = 0, start: Int = unused }
+
+const unused = -1
+
+pub type IdSet {
+  stems: List<Stem>,  // A hash table, which is never more than a quarter full.
+  bitmaps: List<u64> = [],
+  buckets: List<List<u64>> = List.filled(1 << bucket_bits, []),  // By each hash's top bits.
+  has_repeat: Bool = false,
+
+  // There were too many stems, so some ids with serial numbers are in `buckets`.
+  has_overflowed: Bool = false,
+}
+
+// There's room for bitmaps of at most a sixteenth of the size of the file that the ids come from.
+pub fn IdSet.new(file_bytes: Size) -> IdSet {
+  most_stems = file_bytes / 16 / (8 * bitmap_words) + 1
+  IdSet { stems: List.filled(2 << most_stems.bit_width(), Stem {}) }
+}
+
+// Adds the first `size` bytes of `text`, which has to have `names.margin` more.
+pub inline fn IdSet.add(edit self, text: [u8], size: Size) {
+  serial = serial_number(text, size) else return @add_hash(hash(text, size))
+  stem = hash(text, size - serial_digits)
+  var slot = Int(stem >> 1) & (@stems.size - 1)
+  while @stems[slot].start == unused or @stems[slot].hash != stem {
+    if @stems[slot].start != unused {
+      slot = (slot + 1) & (@stems.size - 1)
+    } else if @bitmaps.size < @stems.size / 4 * bitmap_words {
+      @stems[slot] = Stem { hash: stem, start: @bitmaps.size }
+      @bitmaps.grow_by(bitmap_words, 0)
+    } else {
+      @has_overflowed = true
+      return @add_hash(with_serial(stem, serial))
+    }
+  }
+
+  edit word = @bitmaps[@stems[slot].start + serial / 64]
+  bit = u64(1) << (serial % 64)
+  is_repeat = word & bit != 0
+  word |= bit
+  if is_repeat { @has_repeat = true }
+}
+
+inline fn serial_number(text: [u8], size: Size) -> u16? {
+  if size < serial_digits { return none }
+  digits = text.load_le32(size - serial_digits) ^ 0x3030_3030
+  if ((digits +% 0x7676_7676) | digits) & 0x8080_8080 != 0 { return none }
+  pairs = ((digits *% (10 * (1 << 8) + 1)) >> 8) & 0x00ff_00ff
+  u16((pairs *% (100 * (1 << 16) + 1)) >> 16)
+}
+
+inline fn with_serial(stem: u64, serial: Int) -> u64 {
+  stem +% u64(serial + 1) *% 0x9e37_79b9_7f4a_7c15
+}
+
+inline fn IdSet.add_hash(edit self, id: u64) { @buckets[Int(id >> (64 - bucket_bits))].push(id) }
+
+fn IdSet.empty_bitmaps_into_buckets(edit self) {
+  for stem in @stems.take() {
+    if stem.start == unused { continue }
+    for at in 0..bitmap_words {
+      var word = @bitmaps[stem.start + at]
+      while word != 0 {
+        @add_hash(with_serial(stem.hash, at * 64 + word.trailing_zeros()))
+        word &= word - 1
+      }
+    }
+  }
+}
+
+// Whether an id may have been added twice, to one of these sets or to two.
+pub fn may_have_repeat(take sets: List<IdSet>) -> Bool {
+  if sets.any(set => set.has_repeat) { return true }
+  if sets.any(set => set.has_overflowed) {
+    sets.parallel_each((_, edit set) => set.empty_bitmaps_into_buckets())
+  }
+
+  used = List
+    .filled_by(1 << bucket_bits, bucket => bucket)
+    .filter(bucket => sets.sum(set => set.buckets[bucket].size) > 1)
+  bitmaps_overlap(sets) or parallel.map(used, bucket => bucket_has_repeat(sets, bucket)).has(true)
+}
+
+fn bitmaps_overlap(sets: [IdSet]) -> Bool {
+  var unions = Map<u64, [u64; bitmap_words]>(), overlap = u64(0)
+  for set in sets {
+    for stem in set.stems {
+      if stem.start == unused { continue }
+      edit union = unions.get_or_insert(stem.hash, [0; bitmap_words])
+      for at, word in set.bitmaps[stem.start..][..bitmap_words] {
+        overlap |= union[at] & word
+        union[at] |= word
+      }
+    }
+  }
+
+  overlap != 0
+}
+
+fn bucket_has_repeat(sets: [IdSet], bucket: Int) -> Bool {
+  var slots = List.filled(4 << sets.sum(set => set.buckets[bucket].size).bit_width(), u64(0))
+  for set in sets {
+    for id in set.buckets[bucket] {
+      // The top bit is the same for all of the bucket, so it can mark a slot as used.
+      entry = id | (1 << 63)
+      var slot = Int(id >> 1) & (slots.size - 1)
+      while slots[slot] != 0 {
+        if slots[slot] == entry { return true }
+        slot = (slot + 1) & (slots.size - 1)
+      }
+
+      slots[slot] = entry
+    }
+  }
+
+  false
+}
