@@ -4,6 +4,7 @@ import ./plain
 import ./request_file
 import ./samples
 import ./stock_file
+import ./wanted { Wanted }
 
 test "owners are picked for in batches of any size" (seed: u64, batch_cases: u8) {
   var rng = random.new(seed)
@@ -12,7 +13,7 @@ test "owners are picked for in batches of any size" (seed: u64, batch_cases: u8)
   asked = request_file.parse(generated.any_request_file(edit rng, rng.below(12)))
   charges = tariff.parse(samples.charges)
   requests = request_file.pack(asked)
-  stock = stock_file.pack(rows, rates, requests.catalog)
+  stock = stock_file.pack(rows, rates, Wanted.for_requests(requests))
   picks = Cellar { stock, tariff: charges, day: samples.day }.pick(requests, batch_cases % 20)
   for turn, expected in plain.Cellar { cases: rows, tariff: charges, day: samples.day }.pick(
     asked

@@ -5,7 +5,7 @@ import masks
 import time { Date }
 import ./cases { CalendarDay, calendar_day }
 import ./cells { Cells, Unusual, contents }
-import ./names { Names }
+import ./names { Names, margin }
 import ./sheet
 import ./units { DeclaredValue, Foreign }
 
@@ -18,11 +18,13 @@ pub simd fn check(cells: Cells, column: Size) {
   })
 }
 
-// Gives each cell the number of its contents in `names`.
+// Gives each cell the number of its contents in `names`. No cell may be blank.
 pub simd fn number(cells: Cells, column: Size, edit names: Names, edit out: [u64]) {
   cells.each(column, (row, text, size) => {
     out[row] = names.find(text, size) else add_new(text[..size], edit names)
   })
+
+  if names.find([u8(0); margin], 0) is some(blank) and out.has(blank) { fail Unusual {} }
 }
 
 fn add_new(raw: [u8], edit names: Names) -> u32 {
@@ -44,7 +46,7 @@ pub type Cache { slots: List<Cached> }
 
 pub fn Cache.new() -> Cache { Cache { slots: List.filled(1 << cache_bits, Cached {}) } }
 
-// Like `number`, for a column that has a few short values.
+// Like `number`, for a column that has a few short values, which may be blank.
 pub simd fn Cache.number(
   edit self,
   cells: Cells,

@@ -19,8 +19,9 @@ fn numbers(column: [Str]) -> List<u64> {
 }
 
 test "cells with the same contents get the same number" {
-  expect numbers(["a", " a", `"a "`, "a\u{0}", "", "abcdefgh", " ", "a", "abcdefgh"])
+  expect numbers(["a", " a", `"a "`, "a\u{0}", "b", "abcdefgh", "b\t", "a", "abcdefgh"])
     == [0, 0, 0, 1, 2, 3, 2, 0, 3]
+  expect numbers(["a", each("", " ", `""`)]) fails Unusual {}
 }
 
 test "one cell's contents aren't taken for another's spelling" {

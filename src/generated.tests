@@ -153,3 +153,11 @@ fn any_spelling(edit rng: Rng, cell: Str, is_tidy: Bool) -> Text {
   is_quoted = cell.find_in(needs_quotes) is not none or (not is_tidy and rng.below(5) == 0)
   if is_quoted { "\"{padded.replace("\"", "\"\"")}\"" } else { padded }
 }
+
+// Removes, adds or changes one character.
+pub fn damage(edit rng: Rng, text: Str) -> Text {
+  before = text.first_bytes(rng.below(text.size + 1))
+  after = text.last_bytes(max(text.size - before.size - rng.below(2), 0))
+  odd = one_of(edit rng, ["", "", ",", "\"", "\n", "\r", " ", "0", "9", ".", "-", "e", "é"])
+  "{before}{odd}{after}"
+}

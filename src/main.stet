@@ -4,15 +4,17 @@ import io
 import system
 import time { Date }
 import ./buffer { Buffer }
-import ./catalog { Catalog }
 import ./cellar { Cellar }
+import ./cells { Unusual }
 import ./output
+import ./pieces { Source }
 import ./report { Report }
 import ./request_file
 import ./requests { Requests }
 import ./sheet { Mistake }
 import ./stock_file
 import ./tariff
+import ./wanted { Wanted }
 
 // Prices taking wine out of a bonded cellar. CELLAR is a folder that has stock.csv, charges.csv and
 // currencies.csv.
@@ -46,12 +48,43 @@ fn read_sheet<T: Owned>(path: Path, parse: fn(Str) -> T fails Mistake) -> T {
   }
 }
 
-fn read_cellar(folder: Path, day: Date, catalog: Catalog, only_owner: Str? = none) -> Cellar {
+// Tries `scan`, and leaves it to `parse` to deal with whatever that can't, or to say what's wrong.
+fn read_large_sheet<T: Owned>(
+  path: Path,
+  scan: fn(Source) -> T fails Unusual,
+  parse: fn(Str) -> T fails Mistake,
+) -> T {
+  // A pipe can only be read once, so it has to be held in memory.
+  is_file = (io.stat(path)?.kind == :file) catch _ { false }
+  if not is_file {
+    return read_sheet(path, text => scan(:text(text)) catch _ { parse(text) })
+  }
+
+  {
+    file = io.open(path)
+    file.fail_if_changed(() => scan(:file(file)))
+  } catch _ {
+    read_sheet(path, parse)
+  }
+}
+
+fn read_cellar(folder: Path, day: Date, wanted: Wanted) -> Cellar {
   charges = read_sheet("{folder}/charges.csv", tariff.parse)
   rates = read_sheet("{folder}/currencies.csv", stock_file.parse_currencies)
-  cases = read_sheet("{folder}/stock.csv", text => stock_file.parse(text, rates))
-    .into_filtered(row => only_owner is none or only_owner == row.owner)
-  Cellar { stock: stock_file.pack(cases, rates, catalog), tariff: charges, day }
+  stock = read_large_sheet(
+    "{folder}/stock.csv",
+    source => stock_file.scan(source, rates, wanted),
+    text => stock_file.pack(stock_file.parse(text, rates), rates, wanted),
+  )
+  Cellar { stock, tariff: charges, day }
+}
+
+fn read_requests(path: Path) -> Requests {
+  read_large_sheet(
+    path,
+    source => request_file.scan(source),
+    text => request_file.pack(request_file.parse(text)),
+  )
 }
 
 fn print_pages(count: Size, make_page: pure fn(Int, edit Buffer)) {
@@ -63,7 +96,7 @@ fn print_pages(count: Size, make_page: pure fn(Int, edit Buffer)) {
 
 fn print_statements(cellar: Cellar, only_owner: Str?) -> u8 {
   batches = cellar.owner_batches(1024)
-  if only_owner is some(owner) and batches.is_empty() {
+  if only_owner is some(owner) and cellar.stock.count_of(0) == 0 {
     fail BadInput { message: "{owner} has no cases in the stock" }
   }
 
@@ -89,10 +122,10 @@ fn run(options: Options) -> u8 {
   day = options.on else time.date(Clock.now() + singapore_offset)
   match options.command {
     :statement(cellar, chosen) =>
-      print_statements(read_cellar(cellar.path(), day, Catalog.new(), chosen.owner), chosen.owner)
+      print_statements(read_cellar(cellar.path(), day, Wanted.held_by(chosen.owner)), chosen.owner)
     :pick(cellar, file) => {
-      asked = request_file.pack(read_sheet(file.path(), request_file.parse))
-      print_picks(read_cellar(cellar.path(), day, asked.catalog), asked)
+      asked = read_requests(file.path())
+      print_picks(read_cellar(cellar.path(), day, Wanted.for_requests(asked)), asked)
     }
   }
 }

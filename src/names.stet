@@ -52,8 +52,6 @@ inline fn Names.look_up(self, text: [u8], size: Size, tag: u64) -> u32? {
   }
 }
 
-pub fn Names.has_blank(self) -> Bool { @find([u8(0); margin], 0) is not none }
-
 // Returns the name's number, which is the next one if the name is new.
 pub fn Names.add(edit self, name: Str) -> u32 {
   is_spelling = name.find_in(quote_or_cr) is none and name.trim_chars(padding).size == name.size

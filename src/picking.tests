@@ -5,6 +5,7 @@ import ./samples
 import ./sheet { Mistake }
 import ./stock_file { CaseRow }
 import ./tariff
+import ./wanted { Wanted }
 
 fn parse_requests(rows: [Str]) -> List<RequestRow> {
   request_file.parse("owner,wine,vintage,bottles,cases,route\n{rows.join("\n")}")
@@ -17,7 +18,11 @@ fn parse_stock(rows: [Str]) -> List<CaseRow> {
 // Returns the ids that are picked for each request.
 fn pick_rows(held: [CaseRow], asked: [RequestRow]) -> List<List<Text>> {
   packed = request_file.pack(asked)
-  stock = stock_file.pack(held, stock_file.parse_currencies(samples.currencies), packed.catalog)
+  stock = stock_file.pack(
+    held,
+    stock_file.parse_currencies(samples.currencies),
+    Wanted.for_requests(packed),
+  )
   all = stock.cases_of(0, stock.catalog.owners.count())
   prices = Prices.new(all, tariff.parse(samples.charges), cases.calendar_day(samples.day))
   picks = pick(prices, List.filled_by(packed.size, turn => packed.get(turn)))

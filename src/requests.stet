@@ -28,7 +28,18 @@ pub const column_count = 7
 // The ledger fills in :link. The rest are numbers in a part's names.
 pub type Column = link | owner | wine | vintage | bottles | cases | route
 
-pub type Batch = packed.Columns<column_count>
+// Requests to add to a part.
+pub type Batch { columns: packed.Columns<column_count>, size: Size = 0 }
+
+pub fn Batch.new() -> Batch { Batch { columns: packed.new_columns<column_count>(0) } }
+
+// Makes room for `size` new requests in place of the old ones.
+pub fn Batch.reset(edit self, size: Size) {
+  for edit column in @columns { column.grow_to(size, 0) }
+  @size = size
+}
+
+pub fn Batch.column(self, column: Column) -> edit [u64] { @columns[Int(column)][..@size] }
 
 pub type Part {
   pub catalog: Catalog = Catalog.new(),
@@ -41,10 +52,10 @@ pub type Part {
 
 pub fn Part.new() -> Part { Part {} }
 
-pub fn Part.add(edit self, edit batch: Batch, count: Size) {
+pub fn Part.add(edit self, edit batch: Batch) {
   @catalog.add_wine_keys()
-  batch[Int(Column.link)] = batch[Int(Column.owner)]
-  @ledger.extend(edit batch, count, @catalog.owners.count())
+  batch.columns[Int(Column.link)] = batch.columns[Int(Column.owner)]
+  @ledger.extend(edit batch.columns, batch.size, @catalog.owners.count())
 }
 
 // What each of a part's own numbers means.

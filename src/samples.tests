@@ -1,11 +1,11 @@
 // A small cellar for tests to share.
 import time { Date }
 import ./cases { calendar_day }
-import ./catalog { Catalog }
 import ./prices { Prices }
 import ./stock_file { CaseRow }
 import ./tariff { Tariff }
 import ./units { ExchangeRates }
+import ./wanted { Wanted }
 
 pub const charges: Str = embed "../example/charges.csv"
 pub const currencies: Str = embed "../example/currencies.csv"
@@ -22,7 +22,7 @@ pub fn price_rows(
   applied: Tariff,
   on: Date = day,
 ) -> Prices {
-  stock = stock_file.pack(rows, rates, Catalog.new())
+  stock = stock_file.pack(rows, rates, Wanted.held_by(none))
   Prices.new(stock.cases_of(0, stock.catalog.owners.count()), applied, calendar_day(on))
 }
 

@@ -6,17 +6,23 @@ pub data Mistake { line: Int, message: Text }
 
 const options = csv.RecordOptions { trim_cells: true }
 
+// Reads the header, which has to have all of the columns of a T.
+pub fn open<T: csv.Csv>(text: Str) -> csv.Reader {
+  var reader = csv.named_reader(text, ',')
+  reader.rename_columns(name => name.trim().lower_ascii())
+  for column in csv.column_names<T>() {
+    if not reader.names.has(column) {
+      fail Mistake { line: reader.line, message: "the column {column} is missing" }
+    }
+  }
+
+  reader
+}
+
 // Calls `handle` with each row and its line number. Rows with nothing in them are skipped.
 pub fn each_row<T: csv.Csv + Owned>(text: Str, handle: fn(take T, Int) fails Mistake) {
   {
-    var reader = csv.named_reader(text, ',')
-    reader.rename_columns(name => name.trim().lower_ascii())
-    for column in csv.column_names<T>() {
-      if not reader.names.has(column) {
-        fail Mistake { line: reader.line, message: "the column {column} is missing" }
-      }
-    }
-
+    var reader = open<T>(text)
     while reader.next() {
       if reader.row.all(cell => cell.is_blank()) { continue }
       handle(reader.decode<T>(options), reader.line)

@@ -9,6 +9,7 @@ import ./names { Names }
 import ./packed
 import ./sheet
 import ./units { ExchangeRate, ExchangeRates, Foreign, Strength, Volume }
+import ./wanted { Wanted }
 import ./wines { Vintage, VintageCode }
 
 pub const column_count = 10
@@ -52,6 +53,14 @@ pub inline fn Batch.set_id(edit self, row: Int, id: Id) {
   @column(:id_tail)[row] = id.tail
 }
 
+fn Batch.keep_only(edit self, rows: [Size]) {
+  for edit column in @columns {
+    for kept, row in rows { column[kept] = column[row] }
+  }
+
+  @size = rows.size
+}
+
 pub type Part {
   pub catalog: Catalog,
 
@@ -67,9 +76,13 @@ pub type Part {
 
 pub fn Part.new(take catalog: Catalog) -> Part { Part { catalog } }
 
-// This uses up the batch.
-pub fn Part.add(edit self, edit batch: Batch) {
+// Adds the cases that are wanted, and uses up the batch.
+pub fn Part.add(edit self, edit batch: Batch, wanted: Wanted) {
   @catalog.add_wine_keys()
+  if wanted.select(batch.column(:owner), batch.column(:wine), @catalog.wine_keys) is some(rows) {
+    batch.keep_only(rows)
+  }
+
   if not batch.long_ids.is_empty() { @keep_long_ids(edit batch) }
   @ledger.extend(edit batch.columns, batch.size, @catalog.owners.count())
 }

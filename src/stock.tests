@@ -31,5 +31,5 @@ test "cases come out as they went in" (seed: u64) {
   var rng = random.new(seed)
   rates = stock_file.parse_currencies(samples.currencies)
   rows = stock_file.parse(generated.any_stock_file(edit rng, rng.below(40)), rates)
-  expect_rows(stock_file.pack(rows, rates, Catalog.new()), rows)
+  expect_rows(stock_file.pack(rows, rates, Wanted.held_by(none)), rows)
 }

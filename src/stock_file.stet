@@ -1,14 +1,18 @@
 // The cases in the cellar, which are stock.csv, and the exchange rates in currencies.csv.
 import csv
-import parallel
+import hint
 import time { Date }
-import csv/split
 import ./bottles { Bottles }
 import ./cases { Id, calendar_day }
-import ./catalog { Catalog }
+import ./cells { Cells, Unusual }
+import ./columns { Cache }
+import ./id_set { IdSet }
+import ./names
+import ./pieces { Cuts, Pieces, Source }
 import ./sheet { Mistake }
 import ./stock { Batch, Part, Stock }
 import ./units { DeclaredValue, ExchangeRate, ExchangeRates, Name, Strength }
+import ./wanted { Wanted }
 import ./wines { Vintage, Wine }
 
 pub data CaseRow {
@@ -51,13 +55,8 @@ pub fn parse_currencies(text: Str) -> ExchangeRates {
   rates
 }
 
-// Reading takes far longer than pricing, so a large file is read in pieces, on all cores.
-pub fn parse(text: Str, rates: ExchangeRates, piece_bytes: Size = 1 << 18) -> List<CaseRow> {
-  // A piece doesn't know its line numbers, so a file with a mistake is read again to report it.
-  parse_in_pieces(text, rates, piece_bytes) else parse_in_order(text, rates)
-}
-
-fn parse_in_order(text: Str, rates: ExchangeRates) -> List<CaseRow> {
+// The plain way to read the stock, which says what any mistake is.
+pub fn parse(text: Str, rates: ExchangeRates) -> List<CaseRow> {
   var cases = List<CaseRow>(), ids = Set<Text>()
   sheet.each_row<CaseRow>(text, (take case, line) => {
     // A case that was listed twice could be picked twice.
@@ -71,33 +70,6 @@ fn parse_in_order(text: Str, rates: ExchangeRates) -> List<CaseRow> {
   cases
 }
 
-// Returns none if the file has a mistake, or if its first line isn't the whole header.
-fn parse_in_pieces(text: Str, rates: ExchangeRates, piece_bytes: Size) -> List<CaseRow>? {
-  (header, some(body)) = text.cut('\n') else return none
-  bounds: List<Size> = [0] + split.split_offsets(body.bytes, piece_bytes) + [body.size]
-  pieces = parallel.filled_by(bounds.size - 1, at => {
-    var piece = List<CaseRow>()
-    sheet.each_row<CaseRow>("{header}\n{body[bounds[at]..bounds[at + 1]]}", (take case, line) => {
-      piece.push(with_exchange_rate(case, rates, line))
-    })
-
-    piece
-  }) catch _ {
-    return none
-  }
-
-  var cases = List<CaseRow>()
-  cases.reserve(pieces.sum(piece => piece.size))
-  for piece in take pieces { cases.append(piece) }
-  if has_repeated_id(cases) { none } else { cases }
-}
-
-fn has_repeated_id(cases: [CaseRow]) -> Bool {
-  var ids = Set<Text>()
-  ids.reserve(cases.size)
-  not cases.all(case => ids.add(case.id))
-}
-
 fn with_exchange_rate(take case: CaseRow, rates: ExchangeRates, line: Int) -> CaseRow {
   currency = case.currency.upper_ascii()
   exchange_rate = rates.get(currency)
@@ -106,8 +78,8 @@ fn with_exchange_rate(take case: CaseRow, rates: ExchangeRates, line: Int) -> Ca
   CaseRow { ..case, currency, exchange_rate }
 }
 
-pub fn pack(rows: [CaseRow], rates: ExchangeRates, take catalog: Catalog) -> Stock {
-  var part = Part.new(catalog), batch = Batch.new()
+pub fn pack(rows: [CaseRow], rates: ExchangeRates, wanted: Wanted) -> Stock {
+  var part = Part.new(wanted.catalog), batch = Batch.new()
   for some_rows in rows.chunks(1024) {
     batch.reset(some_rows.size)
     for at, row in some_rows {
@@ -122,8 +94,70 @@ pub fn pack(rows: [CaseRow], rates: ExchangeRates, take catalog: Catalog) -> Sto
       batch.column(:value)[at] = u64(row.value.units)
     }
 
-    part.add(edit batch)
+    part.add(edit batch, wanted)
   }
 
-  Stock.new(catalog, [part], rates) else panic("each row was checked as it was read")
+  Stock.new(wanted.catalog, [part], rates) else panic("each row was checked as it was read")
+}
+
+// Does what `parse` and `pack` do, far more quickly, or else fails.
+pub fn scan(source: Source, rates: ExchangeRates, wanted: Wanted, cuts: Cuts = Cuts {}) -> Stock {
+  var parts = List<Part>(), id_sets = List<IdSet>()
+  for (part, ids) in take pieces.read_parts<CaseRow, (Part, IdSet)>(
+    source,
+    cuts,
+    (edit part) => scan_part(edit part, wanted),
+  ) {
+    parts.push(part)
+    id_sets.push(ids)
+  }
+
+  if id_set.may_have_repeat(id_sets) { fail Unusual {} }
+  Stock.new(wanted.catalog, parts, rates) else fail Unusual {}
+}
+
+fn scan_part(edit file: Pieces, wanted: Wanted) -> (Part, IdSet) {
+  var part = Part.new(wanted.catalog), batch = Batch.new(), ids = IdSet.new(file.part_bytes)
+  var caches = List.filled(4, Cache.new())
+  while file.next() {
+    found = file.cells
+    batch.reset(found.rows())
+    scan_ids(found, file.column("case"), edit batch, edit ids)
+    columns.number(found, file.column("owner"), edit part.catalog.owners, edit batch.column(:owner))
+    columns.number(found, file.column("wine"), edit part.catalog.wines, edit batch.column(:wine))
+    caches[0].number(found, file.column("vintage"), edit part.vintages, edit batch.column(:vintage))
+    caches[1].number(found, file.column("bottles"), edit part.bottles, edit batch.column(:bottles))
+    caches[2].number(found, file.column("abv"), edit part.strengths, edit batch.column(:abv))
+    caches[3].number(
+      found,
+      file.column("currency"),
+      edit part.currencies,
+      edit batch.column(:currency),
+    )
+    columns.read_values(found, file.column("value"), edit batch.column(:value))
+    columns.read_dates(found, file.column("arrived"), edit batch.column(:arrived))
+    part.add(edit batch, wanted)
+  }
+
+  (part, ids)
+}
+
+simd fn scan_ids(found: Cells, column: Size, edit batch: Batch, edit ids: IdSet) {
+  found.each(column, (row, text, size) => {
+    if Id.short(text, size) is some(id) {
+      batch.set_id(row, id)
+      ids.add(text, size)
+    } else {
+      batch.set_id(row, scan_any_id(text[..size], edit batch.long_ids, edit ids))
+    }
+  })
+}
+
+simd fn scan_any_id(raw: [u8], edit long_ids: List<u8>, edit ids: IdSet) -> Id {
+  hint.no_inline()
+
+  text = cells.contents(raw)
+  if text.is_empty() { fail Unusual {} }
+  ids.add(concat([text, [u8(0); names.margin]]), text.size)
+  Id.of(text, edit long_ids)
 }

@@ -1,9 +1,14 @@
+import random
+import ./generated
+import ./samples
+
 fn parse_rows(rows: [Str]) -> List<CaseRow> {
   header = "case,owner,wine,vintage,bottles,abv,value,currency,arrived"
   parse("{header}\n{rows.join("\n")}", parse_currencies("currency,sgd_per_unit\ngbp,1.7"))
 }
 
 fn refusal(rows: [Str]) -> Text {
+  expect_same_stock(samples.stock_text(rows).replace("EUR", "USD"), Cuts {})
   _ = parse_rows(rows) catch mistake { return "{mistake.line}: {mistake.message}" }
   "accepted"
 }
@@ -45,13 +50,22 @@ table Line    | text: Str {
   stray_quote | "\""
 }
 
+// The scan has to accept just what `parse` does, and find the same cases.
+fn expect_same_stock(text: Str, cuts: Cuts) {
+  rates = parse_currencies(samples.currencies)
+  rows = parse(text, rates) catch _ {
+    expect scan(:text(text), rates, Wanted.held_by(none), cuts) fails Unusual {}
+    return
+  }
+
+  stock.expect_rows(scan(:text(text), rates, Wanted.held_by(none), cuts), rows)
+}
+
 test "reading in pieces gives what reading in order does" {
   lines = [each(Line.all), each(Line.all), each(Line.all)].map(line => line.text).join("")
   text = "\u{feff}case,owner,wine,vintage,bottles,abv,value,currency,arrived\r\n{lines}"
-  rates = parse_currencies("currency,sgd_per_unit")
-  in_order: List<CaseRow>? = parse_in_order(text, rates) catch _ { none }
-  for piece_bytes in [1, 10, 50, 1000] {
-    expect parse_in_pieces(text, rates, piece_bytes) == in_order
+  for (parts, piece_bytes) in [(1, 1), (4, 10), (2, 50), (1, 1000)] {
+    expect_same_stock(text, Cuts { parts, piece_bytes })
   }
 }
 
@@ -59,5 +73,14 @@ test "a header needn't be just the first line" {
   start = each("\nnote", "\"a\nnote\"")
   text = "{start},case,owner,wine,vintage,bottles,abv,value,currency,arrived\n"
   rows = ",{Line.first.text},{Line.windows.text}"
-  expect parse(text + rows, parse_currencies("currency,sgd_per_unit"), 1).size == 2
+  expect parse(text + rows, parse_currencies("currency,sgd_per_unit")).size == 2
+  expect_same_stock(text + rows, Cuts {})
+}
+
+test "a generated stock is scanned as it's parsed, with or without damage" (seed: u64) {
+  var rng = random.new(seed)
+  text = generated.any_stock_file(edit rng, 2 + rng.below(12))
+  cuts = Cuts { parts: 1 + rng.below(4), piece_bytes: 1 + rng.below(500) }
+  expect_same_stock(text, cuts)
+  for _ in 0..4 { expect_same_stock(generated.damage(edit rng, text), cuts) }
 }
