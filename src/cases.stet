@@ -25,10 +25,12 @@ pub data Case {
 // the number of whole calendar months between the dates.
 pub type CalendarDay = u32
 
-pub fn calendar_day(date: Date) -> CalendarDay { calendar_day_of(date.year, date.month, date.day) }
+pub fn calendar_day(date: Date) -> CalendarDay {
+  u32(calendar_day_of(u64(date.year), u64(date.month), u64(date.day)))
+}
 
-pub inline fn calendar_day_of(year: Int, month: Int, day: Int) -> CalendarDay {
-  u32((year * 12 + month) * 32 + day)
+pub inline fn calendar_day_of(year: u64, month: u64, day: u64) -> u64 {
+  (year * 12 + month) * 32 + day
 }
 
 // An id of up to 16 bytes of plain ASCII is held here, as its difference from 16 spaces. Any other

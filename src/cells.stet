@@ -10,9 +10,13 @@ pub data Unusual {}
 pub const max_piece_bytes = 65_535
 const capacity = max_piece_bytes + 2 * margin
 
+// A cell's last 4 bytes are read even if it has fewer, so a piece starts this far into its list.
+const lead = 64
+
 pub type Cells {
-  text: List<u8> = List.filled(capacity, u8(0)),
+  pub readonly rows: Size = 0,
   columns: Size,
+  bytes: List<u8> = List.filled(lead + capacity, u8(0)),
   starts: List<u16>,            // Where each cell starts.
   first_cells: List<u16> = [],  // Each row's first entry in `starts`.
 
@@ -27,59 +31,80 @@ pub fn Cells.new(columns: Size) -> Cells {
 }
 
 // Where to put a piece before it's split.
-pub fn Cells.piece(self) -> edit [u8] { @text[..max_piece_bytes] }
-
-pub fn Cells.rows(self) -> Size { @first_cells.size }
+pub inline fn Cells.piece(self) -> edit [u8] { @bytes[lead..][..capacity] }
 
 // Finds the whole rows in the first `size` bytes, leaving out blank ones, and returns where they
 // end.
-pub simd fn Cells.split(edit self, size: Size) -> Size {
+pub fn Cells.split(edit self, size: Size) -> Size {
   require size <= max_piece_bytes
 
-  @text[size..][..64].fill(0)
-  (separators, lines) = find_starts(@text, size, edit @starts)
-  (text, starts) = (@text[..capacity], @starts[..capacity])
-  @first_cells.clear()
-  var first = 0
-  for _ in 0..lines {
+  @piece()[size..][..64].fill(0)
+  (separators, lines) = find_starts(@bytes[lead..], size, edit @starts)
+  @first_cells.grow_to(lines, 0)
+  @rows = @find_usual_rows(min(lines, separators / @columns))
+  var first = @rows * @columns
+  for _ in @rows..lines {
     // Each pass uses up at least one LF. If a short row hid another, a later pass runs out.
     if first == separators { fail Unusual {} }
-    (start, second) = (Int(starts[first]), Int(starts[first + 1]))
-    if text[second - 1] == '\n' {
-      if second - start != 1 + Int(text[start] == '\r') { fail Unusual {} }
+    first_cell = @piece()[@starts[first]..@starts[first + 1]]
+    if first_cell.ends_with("\n") {
+      if first_cell.size != 1 + Int(first_cell[0] == '\r') { fail Unusual {} }
       first += 1
       continue
     }
 
     next = first + @columns
-    if next > separators { fail Unusual {} }
-    end = starts[next]
-    if text[end - 1] != '\n' { fail Unusual {} }
-    @row_ends[first] = end - u16(text[end - 2] == '\r')
-    head = text[start..][..32]
-    first_letter = masks.bitmask_x32(k => i8.wrap(head[k]) >= 0x30).trailing_zeros()
-    if first_letter < min(end - start, 32) or not @is_blank_row(first) {
-      @first_cells.push(u16(first))
+    if next > separators or @piece()[@starts[next] - 1] != '\n' { fail Unusual {} }
+    @row_ends[first] = @starts[next] - u16(@piece()[@starts[next] - 2] == '\r')
+    if not @is_blank_row(first) {
+      @first_cells[@rows] = u16(first)
+      @rows += 1
     }
 
     first = next
   }
 
-  starts[first]
+  @starts[first]
+}
+
+// Does the work of the loop above, up to the first line that might be blank or have a mistake.
+// Returns how many rows it found.
+simd fn Cells.find_usual_rows(edit self, most: Size) -> Size {
+  text = @bytes[lead..][..capacity]
+  (starts, ends) = (@starts[..1 << 16], @starts[@columns..][..1 << 16])
+  edit row_ends = @row_ends[..1 << 16]
+  columns = u16(@columns)
+  var first = u16(0)
+  for row, edit first_cell in @first_cells[..most] {
+    (start, end) = (Int(starts[first]), Int(ends[first]))
+    ending = text.load_le16(end - 2)
+    if ending >> 8 != '\n' or not has_letter(text[start..], end - start) { return row }
+    first_cell = first
+    row_ends[first] = u16(end - Int(ending & 0xff == '\r'))
+    first += columns
+  }
+
+  most
+}
+
+// Whether an ASCII digit or letter is near the start of the first `size` bytes.
+inline fn has_letter(text: [u8], size: Int) -> Bool {
+  head = text[..32]
+  masks.bitmask_x32(k => i8.wrap(head[k]) > 0x2f).trailing_zeros() < min(size, 32)
 }
 
 // Sets `starts[1..]` to the position after each comma or LF that's outside quotes. Returns how many
 // there are, and how many of them are LFs.
-inline fn find_starts(text: [u8], size: Size, edit starts: [u16]) -> (Int, Int) {
-  var count = 0, lines = 0, is_in_quotes = false
+simd fn find_starts(text: [u8], size: Size, edit starts: [u16]) -> (Int, Int) {
+  var count = 0, lines = 0, in_quotes = u64(0)
   for at in 0..size by 64 {
     block = text[at..at + 64]
     var line_ends = masks.bitmask_x64(k => block[k] == '\n')
     var found = line_ends | masks.bitmask_x64(k => block[k] == ',')
     quotes = masks.bitmask_x64(k => block[k] == '"')
-    if (quotes != 0) | is_in_quotes {
-      quoted = running_parity(quotes ^ u64(is_in_quotes))
-      is_in_quotes = quoted >> 63 == 1
+    if quotes | in_quotes != 0 {
+      quoted = running_parity(quotes ^ in_quotes)
+      in_quotes = quoted >> 63
       line_ends &= ~quoted
       found &= ~quoted
     }
@@ -92,9 +117,11 @@ inline fn find_starts(text: [u8], size: Size, edit starts: [u16]) -> (Int, Int) 
       found = masks.clear_first_set_bit(found)
     }
 
-    for k in 10..more {
-      out[k] = u16.wrap(at + 1 + found.trailing_zeros())
+    var later = 10
+    while found != 0 {
+      out[later] = u16(at + 1 + found.trailing_zeros())
       found = masks.clear_first_set_bit(found)
+      later += 1
     }
 
     count += more
@@ -112,8 +139,9 @@ inline fn running_parity(bits: u64) -> u64 {
 }
 
 fn Cells.is_blank_row(self, first: Int) -> Bool {
+  if has_letter(@piece()[@starts[first]..], @row_ends[first] - @starts[first]) { return false }
   for column in 0..@columns {
-    raw = @text[@starts[first + column]..@ends(column)[first] - 1]
+    raw = @piece()[@starts[first + column]..@ends(column)[first] - 1]
     if not contents(raw).is_blank() { return false }
   }
 
@@ -129,12 +157,27 @@ inline fn Cells.ends(self, column: Size) -> [u16] {
 // At least `margin` bytes follow the cell, which still has its quotes and spaces, and isn't
 // checked.
 pub inline fn Cells.each(self, column: Size, handle: fn(Int, [u8], Size) fails Unusual) {
-  text = @text[..capacity]
+  text = @piece()
   starts = @starts[column..][..1 << 16]
   ends = @ends(column)[..1 << 16]
-  for row, first in @first_cells {
+  for row, first in @first_cells[..@rows] {
     start = starts[first]
     handle(row, text[start..], Int(ends[first]) - 1 - start)
+  }
+}
+
+// Gets each cell's first 8 bytes into `heads`, and its last 4 into `tails`, with its size above
+// them.
+pub fn Cells.gather(self, column: Size, edit heads: [u64], edit tails: [u64]) {
+  require heads.size == @rows, tails.size == @rows
+
+  bytes = @bytes[..lead + capacity]
+  starts = @starts[column..][..1 << 16]
+  ends = @ends(column)[..1 << 16]
+  for row, first in @first_cells[..@rows] {
+    (start, end) = (Int(starts[first]), Int(ends[first]) - 1)
+    heads[row] = bytes.load_le64(lead + start)
+    tails[row] = (u64(end - start) << 32) | bytes.load_le32(lead + end - 4)
   }
 }
 

@@ -4,7 +4,7 @@ fn quick_rows(text: Str) -> List<List<Text>> {
   var cells = Cells.new(2)
   cells.piece()[..text.size].copy_from(text)
   if cells.split(text.size) < text.size { fail Unusual {} }
-  var rows = List.filled(cells.rows(), List<Text>())
+  var rows = List.filled(cells.rows, List<Text>())
   for column in 0..2 {
     cells.each(column, (row, cell, size) => rows[row].push(contents(cell[..size])))
   }

@@ -3,6 +3,7 @@
 import hint
 import masks
 import time { Date }
+import cpu/simd512
 import ./cases { CalendarDay, calendar_day }
 import ./cells { Cells, Unusual, contents }
 import ./names { Names, margin }
@@ -18,21 +19,56 @@ pub simd fn check(cells: Cells, column: Size) {
   })
 }
 
-// Gives each cell the number of its contents in `names`. No cell may be blank.
-pub simd fn number(cells: Cells, column: Size, edit names: Names, edit out: [u64]) {
-  cells.each(column, (row, text, size) => {
-    out[row] = names.find(text, size) else add_new(text[..size], edit names)
-  })
+// A quick loop makes no calls. It leaves this for a cell that it can't convert.
+const unconverted = u64.max_value()
 
-  if names.find([u8(0); margin], 0) is some(blank) and out.has(blank) { fail Unusual {} }
+// Passes `convert` each such cell, as `Cells.each` does.
+inline fn convert_the_rest(
+  cells: Cells,
+  column: Size,
+  edit out: [u64],
+  convert: fn([u8], Size) -> u64 fails Unusual,
+) {
+  var all_bits = u64(0)
+  for converted in out { all_bits |= converted }
+  if all_bits != unconverted { return }
+  cells.each(column, (row, text, size) => {
+    if out[row] == unconverted { out[row] = convert(text, size) }
+  })
 }
 
-fn add_new(raw: [u8], edit names: Names) -> u32 {
+// Gives each cell the number of its contents in `known`. No cell may be blank.
+pub simd fn number(cells: Cells, column: Size, edit known: Names, edit out: [u64]) {
+  require out.size == cells.rows
+
+  find_known(cells, column, known, edit out)
+  convert_the_rest(cells, column, edit out, (text, size) => find_or_add(text, size, edit known))
+  if known.find([u8(0); margin], 0) is some(blank) and out.has(blank) { fail Unusual {} }
+}
+
+simd fn find_known(cells: Cells, column: Size, known: Names, edit out: [u64]) {
+  require out.size == cells.rows
+
+  hint.no_inline()
+  cells.each(column, (row, text, size) => {
+    hashed = names.hash(text, size)
+    known.prefetch(hashed)
+    out[row] = hashed
+  })
+
+  for edit hashed in out { hashed = known.guess(hashed) }
+  cells.each(column, (row, text, size) => {
+    out[row] = if known.confirm(out[row], text, size) is some(found) { found } else { unconverted }
+  })
+}
+
+simd fn find_or_add(text: [u8], size: Size, edit known: Names) -> u32 {
   hint.no_inline()
 
-  name = contents(raw)
-  added = names.add(name)
-  if name.size != raw.size { names.add_spelling(raw, added) }
+  if known.find(text, size) is some(found) { return found }
+  name = contents(text[..size])
+  added = known.add(name)
+  if name.size != size { known.add_spelling(text[..size], added) }
   added
 }
 
@@ -51,37 +87,51 @@ pub simd fn Cache.number(
   edit self,
   cells: Cells,
   column: Size,
-  edit names: Names,
+  edit known: Names,
   edit out: [u64],
 ) {
+  require out.size == cells.rows
+
   edit slots = @slots[..1 << cache_bits]
   cells.each(column, (row, text, size) => {
-    if size >= 8 {
-      out[row] = find_or_add(text, size, edit names)
-      return
+    out[row] = if key_of(text, size) is some(key) and slots[slot_of(key)].key == key {
+      slots[slot_of(key)].number
+    } else {
+      unconverted
     }
+  })
 
-    key = ((text.load_le64(0) <<% 8) <<% (56 - 8 * size)) | u64(size)
-    edit slot = slots[Int((key *% 0x9e37_79b9_7f4a_7c15) >> (64 - cache_bits))]
-    if slot.key != key {
-      slot = Cached { key, number: find_or_add(text, size, edit names) }
-    }
-
-    out[row] = slot.number
+  convert_the_rest(cells, column, edit out, (text, size) => {
+    found = find_or_add(text, size, edit known)
+    if key_of(text, size) is some(key) { slots[slot_of(key)] = Cached { key, number: found } }
+    found
   })
 }
 
-simd fn find_or_add(text: [u8], size: Size, edit names: Names) -> u32 {
-  hint.no_inline()
+inline fn key_of(text: [u8], size: Size) -> u64? {
+  if size >= 8 { return none }
+  ((text.load_le64(0) <<% 8) <<% (56 - 8 * size)) | u64(size)
+}
 
-  names.find(text, size) else add_new(text[..size], edit names)
+inline fn slot_of(key: u64) -> Int { Int((key *% 0x9e37_79b9_7f4a_7c15) >> (64 - cache_bits)) }
+
+// Converts a vector of cells at a time. `usual` gets what `Cells.gather` does, and mustn't branch.
+inline fn convert_in_lanes(
+  cells: Cells,
+  column: Size,
+  edit out: [u64],
+  usual: fn(u64, u64) -> u64,
+) {
+  var tails = List.filled(out.size, u64(0))
+  cells.gather(column, edit out, edit tails)
+  for row in 0..out.size { out[row] = usual(out[row], tails[row]) }
 }
 
 // Gives each cell's CalendarDay.
 pub simd fn read_dates(cells: Cells, column: Size, edit out: [u64]) {
-  cells.each(column, (row, text, size) => {
-    out[row] = usual_date(text, size) else any_date(text[..size])
-  })
+  simd512.enable()
+  convert_in_lanes(cells, column, edit out, usual_date)
+  convert_the_rest(cells, column, edit out, (text, size) => any_date(text[..size]))
 }
 
 fn any_date(raw: [u8]) -> CalendarDay {
@@ -90,34 +140,38 @@ fn any_date(raw: [u8]) -> CalendarDay {
   calendar_day(Date.parse(contents(raw)) else fail Unusual {})
 }
 
-const shortest_months: [u8; 13] = [0, 31, 28, 31, 30, 31, 30, 31, 31, 30, 31, 30, 31]
+const zeros: u64 = 0x3030_3030_3030_3030
 
-// Reads any date written as YYYY-MM-DD, except for 29 February.
-inline fn usual_date(text: [u8], size: Size) -> CalendarDay? {
-  head = text.load_le64(0)
-  has_dashes = head & 0xff00_00ff_0000_0000 == 0x2d00_002d_0000_0000
-  if size != 10 or not has_dashes or non_digits(text) & 0x3ff != 0b1001_0000 { return none }
-
-  // Each byte becomes the value of the two digits that start there.
-  digits = head & 0x0f0f_0f0f_0f0f_0f0f
-  pairs = digits * 10 + (digits >> 8)
-  year = Int(pairs & 0xff) * 100 + Int((pairs >> 16) & 0xff)
-  month = Int((pairs >> 40) & 0xff)
-  day = Int(text[8] & 0x0f) * 10 + Int(text[9] & 0x0f)
-  if month > 12 or not 1 <= day <= shortest_months[month] { return none }
-  cases.calendar_day_of(year, month, day)
+inline fn are_digits(bytes: u64) -> Bool {
+  ((bytes +% 0x7676_7676_7676_7676) | bytes) & 0x8080_8080_8080_8080 == 0
 }
 
-inline fn non_digits(text: [u8]) -> u16 {
-  head = text[..16]
-  masks.bitmask_x16(k => head[k] -% '0' > 9)
+// Turns 8 digits into 4 numbers of two digits, with 16 bits for each.
+inline fn pairs_of(digits: u64) -> u64 {
+  (digits & 0x000f_000f_000f_000f) * 10 + ((digits >> 8) & 0x000f_000f_000f_000f)
+}
+
+// Two bits for each month, which say how many days it always has after the 28th.
+const extra_days: u64 = 0b11_10_11_10_11_11_10_11_10_11_00_11_00
+
+// Reads any date written as YYYY-MM-DD, except for 29 February.
+inline fn usual_date(head: u64, tail: u64) -> u64 {
+  has_shape = (head & 0xff00_00ff_0000_0000 == 0x2d00_002d_0000_0000) & (tail >> 32 == 10)
+  digits = ((head & 0xffff_ffff) | ((head >> 8) & 0xffff_0000_0000) | ((tail >> 16) <<% 48)) ^ zeros
+  pairs = pairs_of(digits)
+  year = (pairs & 0xff) * 100 + ((pairs >> 16) & 0xff)
+  (month, day) = ((pairs >> 32) & 0xff, (pairs >> 48) & 0xff)
+  last_day = 28 + ((extra_days >> Int(2 * (month & 15))) & 3)
+  exists = (month >= 1) & (month <= 12) & (day >= 1) & (day <= last_day)
+  arrived = cases.calendar_day_of(year, month, day)
+  if has_shape & are_digits(digits) & exists { arrived } else { unconverted }
 }
 
 // Gives each cell's DeclaredValue, in thousandths.
 pub simd fn read_values(cells: Cells, column: Size, edit out: [u64]) {
-  cells.each(column, (row, text, size) => {
-    out[row] = usual_value(text, size) else any_value(text[..size])
-  })
+  simd512.enable()
+  convert_in_lanes(cells, column, edit out, usual_value)
+  convert_the_rest(cells, column, edit out, (text, size) => any_value(text[..size]))
 }
 
 const digit_or_point = ascii_set("0123456789.")
@@ -132,20 +186,19 @@ fn any_value(raw: [u8]) -> u64 {
   u64((DeclaredValue.of(value else fail Unusual {}) else fail Unusual {}).units)
 }
 
-// Reads 1 to 8 digits, and perhaps a point and up to 3 more, with no branch on which it has.
-inline fn usual_value(text: [u8], size: Size) -> u64? {
-  if size > 12 { return none }
-  stops = u64(non_digits(text)) | (u64(1) << size)
-  whole_size = stops.trailing_zeros()
-  if not 1 <= whole_size <= 8 { return none }
-  rest = text.load_le32(whole_size) & u32.wrap((u64(1) <<% min(8 * (size - whole_size), 32)) - 1)
-  is_only_stop = masks.clear_first_set_bit(stops).trailing_zeros() >= size
-  has_point = rest & 0xff == '.'
-  if size - whole_size > 4 * Int(has_point & is_only_stop) { return none }
+// Reads 1 to 8 digits, and perhaps a point and up to 3 more.
+inline fn usual_value(head: u64, tail: u64) -> u64 {
+  var from_point = u64(0)  // How many bytes there are from the point on.
+  from_point = if tail & 0xff == '.' { 4 } else { from_point }
+  from_point = if (tail >> 8) & 0xff == '.' { 3 } else { from_point }
+  from_point = if (tail >> 16) & 0xff == '.' { 2 } else { from_point }
+  unused_bytes = (8 + from_point) -% (tail >> 32)
+  whole = (head ^ zeros) <<% Int(8 * (unused_bytes & 7))
+  fraction = ((tail ^ zeros) & 0xffff_ffff) >> Int(40 - 8 * from_point)
 
-  var whole = (text.load_le64(0) & 0x0f0f_0f0f_0f0f_0f0f) <<% (64 - 8 * whole_size)
-  whole = ((whole *% (10 * (1 << 8) + 1)) >> 8) & 0x00ff_00ff_00ff_00ff
-  whole = ((whole *% (100 * (1 << 16) + 1)) >> 16) & 0x0000_ffff_0000_ffff
-  whole = (whole *% (10_000 * (1 << 32) + 1)) >> 32
-  whole * 1000 + ((rest >> 8) & 0x0f) * 100 + ((rest >> 16) & 0x0f) * 10 + ((rest >> 24) & 0x0f)
+  pairs = pairs_of(whole)
+  fours = (pairs & 0xff_0000_00ff) * 100 + ((pairs >> 16) & 0xff_0000_00ff)
+  thousandths = (fraction & 0xf) * 100 + ((fraction >> 8) & 0xf) * 10 + ((fraction >> 16) & 0xf)
+  value = ((fours & 0xffff) * 10_000 + (fours >> 32)) * 1000 + thousandths
+  if (unused_bytes < 8) & are_digits(whole) & are_digits(fraction) { value } else { unconverted }
 }

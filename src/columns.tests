@@ -1,5 +1,3 @@
-import ./names { margin }
-
 fn cells_of(column: [Str]) -> Cells {
   text = column.map(cell => "a,{cell}\n").join("")
   var cells = Cells.new(2)
@@ -31,14 +29,19 @@ test "one cell's contents aren't taken for another's spelling" {
   expect numbers(["\"a\rb\"", "a\rb"]) fails Unusual {}
 }
 
+// The cell has digits and a point beside it, which mustn't be taken for its own.
+fn converted(text: Str, convert: fn(Cells, Size, edit [u64]) fails Unusual) -> u64? {
+  row = "1.,{text},1.11111\n"
+  var cells = Cells.new(3), out = [u64(0)]
+  cells.piece()[..row.size].copy_from(row)
+  expect cells.split(row.size) == row.size
+  convert(cells, 1, edit out) catch _ { return none }
+  out[0]
+}
+
 fn expect_same_value(text: Str) {
   expected = sheet.decode_cell<DeclaredValue>(text).map(value => u64(value.units))
-  slow: u64? = any_value(text) catch _ { none }
-  expect slow == expected
-  for after in ["1", ".", ","] {
-    quick = usual_value("{text}{after.repeat(margin)}", text.size)
-    expect quick is none or quick == expected
-  }
+  expect converted(text, read_values) == expected
 }
 
 test "every short value is read as the library reads it" {
@@ -57,12 +60,12 @@ test "so are values of every length" {
   }
 
   expect_same_value(each("1000000000000", "1000000000000.001", "999999999999999999"))
-  expect usual_value("98765432.101{" ".repeat(margin)}", 12) == 98_765_432_101
+  expect usual_value("98765432".bytes.load_le64(0), (12 << 32) | u64(".101".bytes.load_le32(0)))
+    == 98_765_432_101
 }
 
 fn expect_same_date(text: Str) {
-  expected = if text.ends_with("02-29") { none } else { Date.parse(text).map(calendar_day) }
-  expect usual_date("{text}{"1".repeat(margin)}", text.size) == expected
+  expect converted(text, read_dates) == Date.parse(text).map(date => u64(calendar_day(date)))
 }
 
 test "dates are read as the library reads them" {

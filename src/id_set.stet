@@ -3,8 +3,9 @@
 //
 // Most ids end in a serial number, so those that differ only in their last four digits share a
 // bitmap, and take about a bit each. Any other id takes 8 bytes.
+import hint
 import parallel
-import ./names { hash }
+import ./names { hash_short }
 
 const serial_digits = 4
 const bitmap_words = 10_000 / 64 + 1
@@ -21,6 +22,10 @@ pub type IdSet {
   buckets: List<List<u64>> = List.filled(1 << bucket_bits, []),  // By each hash's top bits.
   has_repeat: Bool = false,
 
+  // Bits wait here while their words are fetched from memory.
+  pending_bits: [Int; 256] = [0; 256],
+  pending_count: Size = 0,
+
   // There were too many stems, so some ids with serial numbers are in `buckets`.
   has_overflowed: Bool = false,
 }
@@ -33,26 +38,55 @@ pub fn IdSet.new(file_bytes: Size) -> IdSet {
 
 // Adds the first `size` bytes of `text`, which has to have `names.margin` more.
 pub inline fn IdSet.add(edit self, text: [u8], size: Size) {
-  serial = serial_number(text, size) else return @add_hash(hash(text, size))
-  stem = hash(text, size - serial_digits)
-  var slot = Int(stem >> 1) & (@stems.size - 1)
-  while @stems[slot].start == unused or @stems[slot].hash != stem {
-    if @stems[slot].start != unused {
-      slot = (slot + 1) & (@stems.size - 1)
-    } else if @bitmaps.size < @stems.size / 4 * bitmap_words {
-      @stems[slot] = Stem { hash: stem, start: @bitmaps.size }
-      @bitmaps.grow_by(bitmap_words, 0)
-    } else {
-      @has_overflowed = true
-      return @add_hash(with_serial(stem, serial))
-    }
+  serial = serial_number(text, size) else return @add_hash(hash_short(text, size))
+  stem = hash_short(text, size - serial_digits)
+  likeliest = @stems[Int.wrap(stem) & (@stems.size - 1)]
+  is_found = likeliest.hash == stem and likeliest.start != unused
+  start = if is_found {
+    likeliest.start
+  } else {
+    @bitmap_of(stem) else return @add_hash(with_serial(stem, serial))
   }
 
-  edit word = @bitmaps[@stems[slot].start + serial / 64]
-  bit = u64(1) << (serial % 64)
-  is_repeat = word & bit != 0
-  word |= bit
-  if is_repeat { @has_repeat = true }
+  bit = start * 64 + serial
+  @bitmaps.prefetch(bit >> 6)
+  @pending_bits[@pending_count] = bit
+  @pending_count += 1
+  if @pending_count == @pending_bits.size { @set_pending_bits() }
+}
+
+// Returns where the stem's bitmap starts, or none if it's new and there's no room for it.
+fn IdSet.bitmap_of(edit self, stem: u64) -> Int? {
+  hint.no_inline()
+
+  var slot = Int.wrap(stem) & (@stems.size - 1)
+  while @stems[slot].start != unused {
+    if @stems[slot].hash == stem { return @stems[slot].start }
+    slot = (slot + 1) & (@stems.size - 1)
+  }
+
+  if @bitmaps.size == @stems.size / 4 * bitmap_words {
+    @has_overflowed = true
+    return none
+  }
+
+  @stems[slot] = Stem { hash: stem, start: @bitmaps.size }
+  @bitmaps.grow_by(bitmap_words, 0)
+  @stems[slot].start
+}
+
+fn IdSet.set_pending_bits(edit self) {
+  hint.no_inline()
+
+  var repeats = u64(0)
+  for bit in @pending_bits[..@pending_count] {
+    edit word = @bitmaps[bit >> 6]
+    repeats |= word & (u64(1) << (bit & 63))
+    word |= u64(1) << (bit & 63)
+  }
+
+  @has_repeat |= repeats != 0
+  @pending_count = 0
 }
 
 inline fn serial_number(text: [u8], size: Size) -> u16? {
@@ -84,6 +118,7 @@ fn IdSet.empty_bitmaps_into_buckets(edit self) {
 
 // Whether an id may have been added twice, to one of these sets or to two.
 pub fn may_have_repeat(take sets: List<IdSet>) -> Bool {
+  for edit set in sets { set.set_pending_bits() }
   if sets.any(set => set.has_repeat) { return true }
   if sets.any(set => set.has_overflowed) {
     sets.parallel_each((_, edit set) => set.empty_bitmaps_into_buckets())

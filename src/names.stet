@@ -1,4 +1,5 @@
 // Gives each distinct name a number, so that a case can hold numbers in place of text.
+import hint
 import masks
 
 // Names are read a vector at a time, so this many bytes of any kind have to follow one.
@@ -12,13 +13,15 @@ const header_bytes = 12
 // the same bytes would mean something else.
 const not_a_spelling: u64 = 1 << 63
 
-const empty_slot = -1
+// A slot says where a record starts, and above that has the top bits of its text's hash.
+const hash_bits: u64 = 0xff << 56
+const empty_slot = u64.max_value()
 
 // Names are numbered from 0, in the order that they were added.
 pub type Names {
   records: List<u8> = List.filled(margin, u8(0)),
   record_count: Size = 0,
-  slots: List<Int> = List.filled(16, empty_slot),  // A hash table of where each record starts.
+  slots: List<u64> = List.filled(16, empty_slot),  // A hash table of the records.
   starts: List<Size> = [],                         // Where each name's own record starts.
 }
 
@@ -39,17 +42,44 @@ pub fn Names.get(self, number: Int) -> Str {
 pub inline fn Names.find(self, text: [u8], size: Size) -> u32? { @look_up(text, size, u64(size)) }
 
 inline fn Names.look_up(self, text: [u8], size: Size, tag: u64) -> u32? {
-  var slot = @first_slot(text, size)
-  loop {
-    start = @slots[slot]
-    if start == empty_slot { return none }
-    record = @records[start..]
-    if record.load_le64(0) == tag and starts_alike(record[header_bytes..], text, size) {
-      return record.load_le32(8)
-    }
-
-    slot = (slot + 1) & (@slots.size - 1)
+  var at = @first_slot(hash(text, size))
+  while @slots[at] != empty_slot {
+    if @number_if_same(@slots[at] & ~hash_bits, text, size, tag) is some(number) { return number }
+    at = (at + 1) & (@slots.size - 1)
   }
+
+  none
+}
+
+inline fn Names.number_if_same(self, start: u64, text: [u8], size: Size, tag: u64) -> u32? {
+  record = @records[Int(start)..][..header_bytes + step]
+  head = text[..step]
+  alike = masks.bitmask_x32(k => record[header_bytes + k] != head[k]).trailing_zeros()
+  if record.load_le64(0) != tag { return none }
+  if alike < size and not @records[Int(start) + header_bytes..].starts_with(text[..size]) {
+    return none
+  }
+
+  record.load_le32(8)
+}
+
+// The table doesn't stay in the cache, so to find many spellings it's quicker to take each of these
+// three steps for all of them before the next. The few that they miss are left to `find`.
+pub inline fn Names.prefetch(self, hashed: u64) { @slots.prefetch(@first_slot(hashed)) }
+
+// Returns where the likeliest record starts.
+pub inline fn Names.guess(self, hashed: u64) -> u64 {
+  first = @first_slot(hashed)
+  is_other = (@slots[first] ^ hashed) & hash_bits != 0
+  start = @slots[(first + Int(is_other)) & (@slots.size - 1)] & ~hash_bits
+  @records.prefetch(Int(start))
+  @records.prefetch(Int(start) + header_bytes + step - 1)
+  start
+}
+
+pub inline fn Names.confirm(self, guessed: u64, text: [u8], size: Size) -> u32? {
+  if guessed >= empty_slot & ~hash_bits { return none }
+  @number_if_same(guessed, text, size, u64(size))
 }
 
 // Returns the name's number, which is the next one if the name is new.
@@ -109,18 +139,17 @@ simd fn Names.grow(edit self) {
 }
 
 inline fn Names.fill_slot(edit self, start: Int) {
-  var slot = @first_slot(@records[start + header_bytes..], @size_at(start))
-  while @slots[slot] != empty_slot { slot = (slot + 1) & (@slots.size - 1) }
-  @slots[slot] = start
+  hashed = hash(@records[start + header_bytes..], @size_at(start))
+  var at = @first_slot(hashed)
+  while @slots[at] != empty_slot { at = (at + 1) & (@slots.size - 1) }
+  @slots[at] = (hashed & hash_bits) | u64(start)
 }
 
 inline fn Names.size_at(self, start: Int) -> Size {
   Size(@records.load_le64(start) & ~not_a_spelling)
 }
 
-inline fn Names.first_slot(self, text: [u8], size: Size) -> Int {
-  Int(hash(text, size) >> 1) & (@slots.size - 1)
-}
+inline fn Names.first_slot(self, hashed: u64) -> Int { Int.wrap(hashed) & (@slots.size - 1) }
 
 const step = 32
 
@@ -129,8 +158,10 @@ const leading_masks: List<u8> = List.filled(step, u8(255)) + List.filled(step, u
 
 // Hashes the first `size` bytes of `text`.
 pub inline fn hash(text: [u8], size: Size) -> u64 {
-  var state = hash_step(u64(size), text[..step], min(size, step))
-  for at in step..size by step {
+  if size <= step { return hash_step(u64(size), text[..step], size) }
+  hint.cold_path()
+  var state = u64(size)
+  for at in 0..size by step {
     state = hash_step(state, text[at..at + step], min(size - at, step))
   }
 
@@ -146,10 +177,13 @@ inline fn hash_step(state: u64, text: [u8], size: Int) -> u64 {
   mix(a, b +% state) ^ mix(c, d)
 }
 
-pub inline fn mix(a: u64, b: u64) -> u64 { (a *% b) ^ a.mul_high(b) }
-
-inline fn starts_alike(a: [u8], b: [u8], size: Size) -> Bool {
-  if size > margin { return a[..size] == b[..size] }
-  (x, y) = (a[..margin], b[..margin])
-  masks.bitmask_x64(k => x[k] != y[k]).trailing_zeros() >= size
+// Another hash, which is quicker for text that's nearly always of 16 bytes or less.
+pub inline fn hash_short(text: [u8], size: Size) -> u64 {
+  if size > 16 { return hash(text, size) }
+  mask = leading_masks[step - size..][..16]
+  a = (text.load_le64(0) & mask.load_le64(0)) ^ 0x243f_6a88_85a3_08d3
+  b = (text.load_le64(8) & mask.load_le64(8)) ^ 0x1319_8a2e_0370_7345
+  mix(a, b +% u64(size))
 }
+
+pub inline fn mix(a: u64, b: u64) -> u64 { (a *% b) ^ a.mul_high(b) }

@@ -54,7 +54,7 @@ fn scan_part(edit file: Pieces) -> Part {
   var caches = List.filled(4, Cache.new())
   while file.next() {
     found = file.cells
-    batch.reset(found.rows())
+    batch.reset(found.rows)
     columns.number(found, file.column("owner"), edit part.catalog.owners, edit batch.column(:owner))
     columns.number(found, file.column("wine"), edit part.catalog.wines, edit batch.column(:wine))
     caches[0].number(found, file.column("vintage"), edit part.vintages, edit batch.column(:vintage))

@@ -121,7 +121,7 @@ fn scan_part(edit file: Pieces, wanted: Wanted) -> (Part, IdSet) {
   var caches = List.filled(4, Cache.new())
   while file.next() {
     found = file.cells
-    batch.reset(found.rows())
+    batch.reset(found.rows)
     scan_ids(found, file.column("case"), edit batch, edit ids)
     columns.number(found, file.column("owner"), edit part.catalog.owners, edit batch.column(:owner))
     columns.number(found, file.column("wine"), edit part.catalog.wines, edit batch.column(:wine))
@@ -148,6 +148,7 @@ simd fn scan_ids(found: Cells, column: Size, edit batch: Batch, edit ids: IdSet)
       batch.set_id(row, id)
       ids.add(text, size)
     } else {
+      hint.cold_path()
       batch.set_id(row, scan_any_id(text[..size], edit batch.long_ids, edit ids))
     }
   })
