@@ -1,45 +1,53 @@
-// Text on its way out. The room after it is kept full of spaces, so padding costs nothing, and a
-// short text can be written as a whole word or vector that's padded with spaces.
+// Text on its way out.
 
-// How far such a write may go past the end of the text.
+// A short text may be written as a whole word or vector, which can go this far past its end.
 pub const margin = 64
 
-pub type Buffer { bytes: List<u8> = [], pub readonly size: Size = 0 }
+pub type Buffer {
+  bytes: List<u8> = [],
+  pub readonly size: Size = 0,
+  padding: [u8; 128] = [0; 128],  // Keeps two cores' buffers off the same cache line.
+}
 
 pub fn Buffer.new() -> Buffer { Buffer {} }
 
 pub fn Buffer.written(self) -> [u8] { @bytes[..@size] }
 
-// Adds `size` spaces, and passes them to `fill`, with `margin` more that it has to leave as spaces.
-pub inline fn Buffer.add_with(edit self, size: Int, fill: fn(edit [u8])) {
+pub fn Buffer.clear(edit self) { @size = 0 }
+
+// Adds `size` bytes that have yet to be set, and returns where they start.
+inline fn Buffer.advance(edit self, size: Int) -> Size {
   start = @size
   @size += size
-  if @bytes.size < @size + margin { @grow() }
-  fill(edit @bytes[start..@size + margin])
+  if @bytes.size < @size + 2 * margin { @grow() }
+  start
 }
 
 fn Buffer.grow(edit self) {
-  more = @size + @size / 8 + margin - @bytes.size
+  more = @size + @size / 8 + 2 * margin - @bytes.size
   @bytes.reserve_exact(more)
-  @bytes.grow_by(more, ' ')
+  @bytes.grow_by(more, 0)
+}
+
+// Adds `size` spaces, and has `fill` write over them. It also gets the `margin` after them.
+pub inline fn Buffer.add_with(edit self, size: Int, fill: fn(edit [u8])) {
+  start = @advance(size)
+  edit room = @bytes[start..]
+  room[..2 * margin].copy_from([u8(' '); 2 * margin])
+  if size > 2 * margin { room[..size].fill(' ') }
+  fill(edit room)
 }
 
 pub inline fn Buffer.add(edit self, text: [u8]) {
-  @add_with(text.size, (edit room) => room[..text.size].copy_from(text))
+  start = @advance(text.size)
+  @bytes[start..][..text.size].copy_from(text)
 }
 
 pub fn Buffer.add_number(edit self, number: Size) {
-  digits = max(number, 1).ilog10() + 1
-  @add_with(digits, (edit room) => {
-    var rest = number
-    for at in reverse 0..digits {
-      room[at] = '0' + u8(rest % 10)
-      rest /= 10
-    }
-  })
-}
-
-pub fn Buffer.truncate(edit self, size: Size) {
-  @bytes[size..@size].fill(' ')
-  @size = size
+  start = @advance(max(number, 1).ilog10() + 1)
+  var rest = number
+  for at in reverse start..@size {
+    @bytes[at] = '0' + u8(rest % 10)
+    rest /= 10
+  }
 }

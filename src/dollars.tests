@@ -1,6 +1,6 @@
 fn written(cents: i128) -> Text {
   var line = List.filled(40, u8(' '))
-  put_sum(edit line, line.size, cents)
+  put(edit line, line.size, cents)
   expect line.trim_start().size == width(cents)
   line.trim_start().utf8_lossy()
 }
@@ -16,3 +16,14 @@ test "amounts of every length" {
 }
 
 test "any amount" (cents: Size) { expect written(cents) == plain(cents) }
+
+test "amounts that are written in vector lanes" {
+  edges = List.filled_by(8, digits => 10.pow(digits)).flat_map(power => [power - 1, power])
+  amounts = edges + List.filled_by(10_000, at => at * 10_001)
+  texts = Texts.of(amounts)
+  for at, cents in amounts {
+    var line = [u8(0); 10]
+    texts.put(at, edit line, 10)
+    expect line == plain(cents).pad_start(10).bytes
+  }
+}

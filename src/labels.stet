@@ -40,6 +40,11 @@ pub fn Labels.new(names: Names) -> Labels {
 
 pub inline fn Labels.get(self, number: u32) -> Label { @labels[number] }
 
+pub inline fn Labels.prefetch(self, label: Label) {
+  @texts.prefetch(label.start)
+  @texts.prefetch(label.start + buffer.margin - 1)
+}
+
 // Writes a label at the start of `room`, and may put spaces in the `buffer.margin` bytes after it.
 pub inline fn Labels.put(self, label: Label, edit room: [u8]) {
   if label.size > buffer.margin {

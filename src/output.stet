@@ -16,7 +16,7 @@ pub fn stream<E>(
       first = round * pages_per_round
       pages.truncate(page_count - first)
       pages.parallel_each((at, edit page) => {
-        page.truncate(0)
+        page.clear()
         make_page(first + at, edit page)
       })
 

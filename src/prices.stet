@@ -6,93 +6,122 @@ import ./lanes { Row, width }
 import ./tariff { Route, Tariff }
 import ./units { Sgd }
 
-// `lines` has an amount for each of the route's charges. `value` is what the case is worth, and
-// isn't charged.
-pub data Quote { value: Sgd, lines: [Sgd], total: Sgd } where total == lines.sum()
-
 pub table Refusal  | reason: Str {
   not_arrived      | "it hasn't arrived yet"
   unknown_strength | "its alcohol strength is unknown"
   too_large        | "its value and charges come to over S$1 trillion"
 }
 
-pub type Answer = quoted(Quote) | refused(Refusal)
-
-pub type Prices {
-  pub readonly cases: List<Case>,
-  pub readonly tariff: Tariff,
-  pub readonly day: CalendarDay,
-  amounts: List<Sgd>,  // For each case, its lane of each of the kernel's rows.
+// One route's quotes. They have a column of values, which aren't charged, then one for each charge,
+// and then one of totals.
+pub type Quotes {
+  pub readonly refusals: List<Refusal?>,
+  pub readonly columns: Size,
+  pub readonly column_size: Size,
+  pub readonly cents: List<Int>,  // A column at a time. A case that's refused has zeros.
 }
+
+pub type Prices { pub readonly cases: List<Case>, local: Quotes, export: Quotes }
+  tested claim every at, case in @cases {
+    if case.abv is none { @local.refusals.get(at) is some(some(_)) }
+  }
 
 // Prices taking each case out of the cellar on `day`.
-pub fn Prices.new(take cases: List<Case>, take tariff: Tariff, day: CalendarDay) -> Prices {
-  var rows = List.filled(kernel.rows_per_block(tariff), [0.0; width])
-  var amounts = List.filled(cases.size.round_up(width) * rows.size, Sgd.units(0))
-  for first in 0..cases.size by width {
-    kernel.price_block(cases[first..].first_items(width), tariff, day, edit rows)
-    store_by_case(rows, edit amounts[first * rows.size..][..width * rows.size])
+pub fn Prices.new(take cases: List<Case>, tariff: Tariff, day: CalendarDay) -> Prices {
+  block_size = kernel.rows_per_block(tariff)
+  var rows = List.filled(cases.size.ceil_div(width) * block_size, [0.0; width])
+  for block in 0..cases.size.ceil_div(width) {
+    kernel.price_block(
+      cases.chunk_up_to(block, width),
+      tariff,
+      day,
+      edit rows.chunk(block, block_size),
+    )
   }
 
-  Prices { cases, tariff, day, amounts }
+  local = Quotes.new(cases, :local, tariff, day, rows)
+  export = Quotes.new(cases, :export, tariff, day, rows)
+  Prices { cases, local, export }
 }
 
-// This stands for any result that isn't known to be exact, including an infinity or a NaN.
-const out_of_range = lanes.max_exact + 1
-
-simd fn store_by_case(rows: [Row], edit amounts: [Sgd]) {
-  require amounts.size == width * rows.size
-
-  for at, row in rows {
-    var cents = [0; width]
-    for lane in 0..width {
-      is_exact = (row[lane] >= 0.0) & (row[lane] <= F64(lanes.max_exact))
-      cents[lane] = lanes.to_int(if is_exact { row[lane] } else { F64(out_of_range) })
-    }
-
-    for lane in 0..width { amounts[lane * rows.size + at] = Sgd.units(cents[lane]) }
-  }
-}
-
-// `case` is a position in `cases`, here and below.
-pub inline fn Prices.quote(self, case: Size, route: Route) -> Answer {
-  claim if route is :local and @cases[case].abv is none { result is :refused(_) }
-  claim match result {
-    :quoted(quote) => @total(case, route) == quote.total
-    :refused(_) => @total(case, route) is none
-  }
-
-  if @refusal(case, route) is some(refusal) { return :refused(refusal) }
-  lines =
-    @amounts_of(case)[kernel.first_charge_row(@tariff, route)..kernel.total_row(@tariff, route)]
-
-  // allow(slow-guard): the kernel adds up the total, and this checks it before anyone sees it.
-  :quoted(Quote {
-    value: @amount(case, kernel.value_row),
-    lines,
-    total: @amount(case, kernel.total_row(@tariff, route)),
+fn Quotes.new(
+  cases: [Case],
+  route: Route,
+  tariff: Tariff,
+  day: CalendarDay,
+  rows: [Row],
+) -> Quotes {
+  block_size = kernel.rows_per_block(tariff)
+  total_row = kernel.total_row(tariff, route)
+  refusals = List.filled_by(cases.size, at => {
+    (block, lane) = (at / width * block_size, at % width)
+    refusal(
+      cases[at],
+      route,
+      day,
+      rows[block + kernel.value_row][lane] + rows[block + total_row][lane],
+    )
   })
+
+  columns = tariff.charges(route).size + 2
+  column_size = cases.size.round_up(width)
+  var is_quoted = List.filled(column_size, false), cents = List.filled(columns * column_size, 0)
+  for at, refused in refusals { is_quoted[at] = refused is none }
+  for column in 0..columns {
+    row = if column == 0 { kernel.value_row } else { total_row - (columns - 1 - column) }
+    copy_quoted(rows, row, block_size, is_quoted, edit cents.chunk(column, column_size))
+  }
+
+  // The kernel adds up the totals, and this checks them before anyone sees them.
+  if not lines_add_up(cents, columns, column_size) { panic("a quote's lines add up to its total") }
+  Quotes { refusals, columns, column_size, cents }
 }
 
-// The total of the case's quote, if it has one.
-pub inline fn Prices.total(self, case: Size, route: Route) -> Sgd? {
-  claim if route is :local and @cases[case].abv is none { result is none }
+inline fn refusal(case: Case, route: Route, day: CalendarDay, value_and_total: F64) -> Refusal? {
+  if case.arrived > day { return :not_arrived }
+  if route is :local and case.abv is none { return :unknown_strength }
 
-  if @refusal(case, route) is not none { return none }
-  @amount(case, kernel.total_row(@tariff, route))
+  // No charge is negative, so if this sum is in range, every step on the way to it was exact. After
+  // an overflow it's infinite or NaN, and both fail the test.
+  if value_and_total <= F64(lanes.max_exact) { none } else { :too_large }
 }
 
-pub inline fn Prices.refusal(self, case: Size, route: Route) -> Refusal? {
-  if @cases[case].arrived > @day { return :not_arrived }
-  if route is :local and @cases[case].abv is none { return :unknown_strength }
-
-  // No charge is negative, so if this sum is in range, every step on the way to it was exact.
-  sum = @amount(case, kernel.value_row) + @amount(case, kernel.total_row(@tariff, route))
-  if sum.units <= lanes.max_exact { none } else { :too_large }
+// Fills a column from one row of each block.
+simd fn copy_quoted(rows: [Row], row: Int, block_size: Int, is_quoted: [Bool], edit column: [Int]) {
+  for block in 0..column.size / width {
+    (amounts, are_quoted) = (rows[block * block_size + row], is_quoted.chunk(block, width))
+    edit out = column.chunk(block, width)
+    for lane in 0..width {
+      out[lane] = if are_quoted[lane] { lanes.to_int(amounts[lane]) } else { 0 }
+    }
+  }
 }
 
-inline fn Prices.amounts_of(self, case: Size) -> [Sgd] {
-  @amounts.chunk(case, kernel.rows_per_block(@tariff))
+simd fn lines_add_up(cents: [Int], columns: Size, column_size: Size) -> Bool {
+  var left = copy cents.chunk(columns - 1, column_size)
+  for column in 1..columns - 1 {
+    line = cents.chunk(column, left.size)
+    for at in 0..left.size { left[at] -= line[at] }
+  }
+
+  left.all(rest => rest == 0)
 }
 
-inline fn Prices.amount(self, case: Size, row: Int) -> Sgd { @amounts_of(case)[row] }
+pub inline fn Prices.quotes(self, route: Route) -> read Quotes {
+  match route {
+    :local => @local
+    :export => @export
+  }
+}
+
+pub inline fn Quotes.column(self, column: Int) -> [Int] { @cents.chunk(column, @column_size) }
+
+// The total of the quote for this position in `cases`, if it has one.
+pub fn Prices.total(self, case: Size, route: Route) -> Sgd? {
+  require case < @cases.size
+  tested claim if route is :local and @cases[case].abv is none { result is none }
+
+  quotes = @quotes(route)
+  if quotes.refusals[case] is not none { return none }
+  Sgd.units(quotes.column(quotes.columns - 1)[case])
+}

@@ -1,13 +1,26 @@
 import random { Rng }
 import time { Date }
 import ./generated { any_charges, any_units, charges_file, one_of }
-import ./plain
+import ./plain { Answer, Quote }
 import ./stock_file { CaseRow }
 import ./tariff
 import ./units { ExchangeRates, Foreign, Percent, SgdPerUnit }
 import ./samples { priced }
 
 const latour = "A,Ann,Latour,2010,6x750,13.5,4200,GBP,2026-03-15"
+
+fn Prices.quote(self, case: Size, route: Route) -> Answer {
+  quotes = @quotes(route)
+  amounts = List.filled_by(quotes.columns, column => Sgd.units(quotes.column(column)[case]))
+  if quotes.refusals[case] is some(refused) {
+    expect @total(case, route) is none and amounts.all(amount => amount == 0)
+    return :refused(refused)
+  }
+
+  total = amounts[amounts.size - 1]
+  expect @total(case, route) == total
+  :quoted(Quote { value: amounts[0], lines: amounts[1..amounts.size - 1], total })
+}
 
 test "a quote that was worked out by hand" {
   // Duty is 4.5 l * 13.5% * $88, GST is 9% of $7,245.96, and storage is 10 months at $1.50.
@@ -96,11 +109,7 @@ test "every quote matches the plain version" (seed: u64) {
   prices = samples.price_rows(rows, rates, charges, day)
   for at, case in rows {
     for route in Route.all {
-      match plain.quote(case, charges.charges(route), route, day) {
-        :quoted(plain.Quote { value, lines, total }) =>
-          expect prices.quote(at, route) == :quoted(Quote { value, lines, total })
-        :refused(refusal) => expect prices.quote(at, route) == :refused(refusal)
-      }
+      expect prices.quote(at, route) == plain.quote(case, charges.charges(route), route, day)
     }
   }
 }

@@ -4,9 +4,8 @@ import ./buffer { Buffer }
 import ./cases { Case }
 import ./cellar { Cellar, Owners, Picks }
 import ./labels
-import ./prices { Prices }
 import ./requests { Request, Requests }
-import ./tables { Style, Table }
+import ./tables { Rows, Style, Table }
 import ./tariff { Route }
 import ./wines { VintageCode, no_vintage }
 
@@ -16,17 +15,19 @@ pub fn Report.new(cellar: Cellar) -> Report {
   Report { cellar, style: Style.new(cellar.stock, cellar.tariff), day: cellar.day.text() }
 }
 
+fn Report.rows_of(self, take batch: List<Case>) -> Rows { Rows.new(@style, @cellar.price(batch)) }
+
 fn Report.new_tables(self) -> List<Table> { Route.all.map(route => Table.new(@style, route)) }
 
 pub fn Report.put_statements(self, owners: Owners, edit out: Buffer) {
-  prices = @cellar.price(@cellar.stock.cases_of(owners.from, owners.to))
+  rows = @rows_of(@cellar.stock.cases_of(owners.from, owners.to))
   var tables = @new_tables(), from = 0
   for owner in owners.from..owners.to {
     to = from + @cellar.stock.count_of(owner)
     @put_statement_title(owner, edit out)
     for edit table in tables {
       put_route_title(table.route, edit out)
-      @put_quotes(edit table, prices, from, to, edit out)
+      @put_quotes(edit table, rows, from, to, edit out)
     }
 
     from = to
@@ -63,12 +64,12 @@ pub fn Report.put_pick_lists(
     @cellar.stock.unpack(request.owner, picks.of(request.turn), edit picked)
   }
 
-  prices = @cellar.price(picked)
+  rows = @rows_of(picked)
   var tables = @new_tables(), first = 0
   for request in asked {
     count = picks.of(request.turn).size
     @put_request_title(request, edit out)
-    @put_quotes(edit tables[Int(request.route)], prices, first, first + count, edit out)
+    @put_quotes(edit tables[Int(request.route)], rows, first, first + count, edit out)
     first += count
     if count < request.cases {
       out.add("Short by ")
@@ -107,26 +108,20 @@ fn Report.put_request_title(self, request: Request, edit out: Buffer) {
 }
 
 // A row for each case that has a quote, a row of sums, and a line for each case that has none.
-fn Report.put_quotes(
-  self,
-  edit table: Table,
-  prices: Prices,
-  from: Size,
-  to: Size,
-  edit out: Buffer,
-) {
+fn Report.put_quotes(self, edit table: Table, rows: Rows, from: Size, to: Size, edit out: Buffer) {
   table.clear()
-  table.measure(@style, prices, from, to)
+  table.measure(@style, rows, from, to)
   table.put_headings(@style, edit out)
-  table.put_rows(@style, prices, from, to, edit out)
+  table.put_rows(@style, rows, from, to, edit out)
   table.put_sums(edit out)
-  if table.rows < to - from { @put_refusals(table.route, prices, from, to, edit out) }
+  if table.rows < to - from { @put_refusals(table.route, rows, from, to, edit out) }
 }
 
-fn Report.put_refusals(self, route: Route, prices: Prices, from: Size, to: Size, edit out: Buffer) {
+fn Report.put_refusals(self, route: Route, rows: Rows, from: Size, to: Size, edit out: Buffer) {
+  refusals = rows.prices.quotes(route).refusals
   for at in from..to {
-    refusal = prices.refusal(at, route) else continue
-    case = prices.cases[at]
+    refusal = refusals[at] else continue
+    case = rows.prices.cases[at]
     out.add("No quote for ")
     put_name(@cellar.stock.id_text(case), edit out)
     out.add(" (")

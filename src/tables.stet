@@ -1,10 +1,11 @@
 // Tables of quotes. They look just as `unicode.format_table` would make them, but no cell is ever a
 // text of its own: one pass finds the columns' widths, and another writes each row in place.
+import hint
 import ./buffer { Buffer }
 import ./cases { Case, eight_spaces }
-import ./dollars
-import ./labels { Labels }
-import ./prices { Prices, Quote }
+import ./dollars { Texts }
+import ./labels { Label, Labels }
+import ./prices { Prices, Quotes }
 import ./stock { Stock }
 import ./tariff { Route, Tariff }
 import ./wines { no_vintage, vintage_size }
@@ -33,15 +34,46 @@ pub fn Style.new(stock: Stock, tariff: Tariff) -> Style {
   }
 }
 
+// A batch of priced cases, with what both routes' tables need of each.
+pub type Rows {
+  pub readonly prices: Prices,
+  wines: List<Label>,
+  widths: List<Widths>,
+  amounts: List<Texts>,  // By route.
+}
+
+data Widths { id: Size = "Total".size, wine: Size = "Wine".size, bottles: Size = "Bottles".size }
+
+pub simd fn Rows.new(style: Style, take prices: Prices) -> Rows {
+  // Output soon pushes the labels out of the cache, so they're fetched in a loop of their own.
+  labeled = prices.cases.map(case => style.wines.get(case.wine))
+  widths = List.filled_by(labeled.size, at => {
+    case = prices.cases[at]
+    style.wines.prefetch(labeled[at])
+    Widths {
+      id: if case.id.is_long() { style.long_id(case).1 } else { case.id.short_size() },
+      wine: labeled[at].width + vintage_size(case.vintage) + Int(case.vintage != no_vintage),
+      bottles: style.bottles.get(case.bottles).width,
+    }
+  })
+
+  amounts = Route.all.map(route => Texts.of(prices.quotes(route).cents))
+  Rows { prices, wines: labeled, widths, amounts }
+}
+
+inline fn Widths.widen(edit self, other: Widths) {
+  @id = max(@id, other.id)
+  @wine = max(@wine, other.wine)
+  @bottles = max(@bottles, other.bottles)
+}
+
 // The widths and sums of the quotes that have been measured. No amount is wider than its sum.
 pub type Table {
   pub readonly route: Route,
   pub readonly rows: Size = 0,
-  id_width: Int = "Total".size,
-  wine_width: Int = "Wine".size,
-  bottles_width: Int = "Bottles".size,
+  widths: Widths = Widths {},
   sums: List<i128>,
-  ends: List<Int>,  // Where each column of amounts ends, counting from the start of the bottles.
+  ends: List<Size>,  // Where each column of amounts ends, counting from the start of the bottles.
 }
 
 pub fn Table.new(style: Style, route: Route) -> Table {
@@ -55,22 +87,31 @@ pub fn Table.clear(edit self) {
 }
 
 // Makes room for the cases in `from..to` that have a quote.
-pub simd fn Table.measure(edit self, style: Style, prices: Prices, from: Size, to: Size) {
-  for at in from..to {
-    :quoted(quote) = prices.quote(at, @route) else continue
-    case = prices.cases[at]
-    id_width = if case.id.is_long() { style.long_id(case).1 } else { case.id.short_size() }
-    vintage_width = vintage_size(case.vintage) + Int(case.vintage != no_vintage)
-    @id_width = max(@id_width, id_width)
-    @wine_width = max(@wine_width, style.wines.get(case.wine).width + vintage_width)
-    @bottles_width = max(@bottles_width, style.bottles.get(case.bottles).width)
-    @rows += 1
-    @sums[0] += quote.value.units
-    for line, amount in quote.lines { @sums[line + 1] += amount.units }
-    @sums[quote.lines.size + 1] += quote.total.units
+pub simd fn Table.measure(edit self, style: Style, rows: Rows, from: Size, to: Size) {
+  quotes = rows.prices.quotes(@route)
+  var widths = @widths, count = 0
+  refusals = quotes.refusals[from..to]
+  for at, needed in rows.widths[from..to] {
+    if refusals[at] is not none { continue }
+    widths.widen(needed)
+    count += 1
   }
 
-  var end = @bottles_width
+  @widths = widths
+  @rows += count
+  for column, edit sum in @sums { sum += sum_of(quotes.column(column)[from..to]) }
+  @place_amounts(style)
+}
+
+// An amount is below 2^48, so this many can't overflow 64 bits.
+const summed_at_once = 1 << 15
+
+inline fn sum_of(amounts: [Int]) -> i128 {
+  if amounts.size > summed_at_once { amounts.sum(cents => i128(cents)) } else { amounts.sum() }
+}
+
+inline fn Table.place_amounts(edit self, style: Style) {
+  var end = @widths.bottles
   for column, (_, heading_width) in style.amount_headings[Int(@route)] {
     end += gap + max(heading_width, dollars.width(@sums[column]))
     @ends[column] = end
@@ -79,9 +120,9 @@ pub simd fn Table.measure(edit self, style: Style, prices: Prices, from: Size, t
 
 fn Style.long_id(self, case: Case) -> (Text, Size) { labels.cell(@stock.id_text(case)) }
 
-inline fn Table.wine_start(self) -> Int { @id_width + gap }
+inline fn Table.wine_start(self) -> Int { @widths.id + gap }
 
-inline fn Table.bottles_start(self) -> Int { @wine_start() + @wine_width + gap }
+inline fn Table.bottles_start(self) -> Int { @wine_start() + @widths.wine + gap }
 
 inline fn Table.last_end(self) -> Int { @ends[@ends.size - 1] }
 
@@ -107,48 +148,60 @@ pub fn Table.put_headings(self, style: Style, edit out: Buffer) {
 inline fn put(edit line: [u8], at: Int, text: [u8]) { line[at..][..text.size].copy_from(text) }
 
 // Writes a row for each case in `from..to` that has a quote. They have to have been measured.
-pub simd fn Table.put_rows(
-  self,
-  style: Style,
-  prices: Prices,
-  from: Size,
-  to: Size,
-  edit out: Buffer,
-) {
+pub simd fn Table.put_rows(self, style: Style, rows: Rows, from: Size, to: Size, edit out: Buffer) {
+  quotes = rows.prices.quotes(@route)
+  (values, totals) = (quotes.column(0), quotes.column(quotes.columns - 1))
+  amounts = rows.amounts[Int(@route)]
+  (wine_start, bottles_start, last_end) = (@wine_start(), @bottles_start(), @last_end())
   for at in from..to {
-    if prices.quote(at, @route) is :quoted(quote) {
-      @put_row(style, prices.cases[at], quote, edit out)
+    if quotes.refusals[at] is not none { continue }
+    (case, wine) = (rows.prices.cases[at], rows.wines[at])
+    var shift = 0
+    if case.id.is_long() {
+      hint.cold_path()
+      @put_long_id(style, case, edit out)
+      shift = -wine_start
     }
+
+    // Names spill spaces to their right and amounts to their left, so this works in from each end.
+    origin = shift + bottles_start + wine.size - wine.width
+    out.add_with(origin + last_end + 1, (edit line) => {
+      if not case.id.is_long() {
+        line.store_le64(0, case.id.head ^ eight_spaces)
+        line.store_le64(8, case.id.tail ^ eight_spaces)
+      }
+
+      style.wines.put(wine, edit line[shift + wine_start..])
+      line.store_le32(shift + wine_start + wine.size + 1, wines.padded_vintage(case.vintage))
+      edit rest = line[origin..]
+      rest[last_end] = '\n'
+      if max(values[at], totals[at]) < dollars.least_large {
+        var position = at + quotes.columns * quotes.column_size
+        for end in reverse @ends {
+          position -= quotes.column_size
+          amounts.put(position, edit rest, end)
+        }
+      } else {
+        hint.cold_path()
+        @put_large_amounts(quotes, at, edit rest)
+      }
+
+      style.bottles.put_narrow(style.bottles.get(case.bottles), edit rest)
+    })
   }
 }
 
-// Names spill spaces to their right and amounts to their left, so this works inward from each end.
-inline fn Table.put_row(self, style: Style, case: Case, quote: Quote, edit out: Buffer) {
-  if case.id.is_long() {
-    (id, width) = style.long_id(case)
-    out.add_with(@wine_start() + id.size - width, (edit cell) => put(edit cell, 0, id))
-  } else {
-    out.add_with(@wine_start(), (edit cell) => {
-      cell.store_le64(0, case.id.head ^ eight_spaces)
-      cell.store_le64(8, case.id.tail ^ eight_spaces)
-    })
-  }
+fn Table.put_long_id(self, style: Style, case: Case, edit out: Buffer) {
+  hint.no_inline()
 
-  wine = style.wines.get(case.wine)
-  origin = @wine_width + gap + wine.size - wine.width
-  size = origin + @last_end()
-  out.add_with(size + 1, (edit line) => {
-    style.wines.put(wine, edit line)
-    line.store_le32(wine.size + 1, wines.padded_vintage(case.vintage))
-    line[size] = '\n'
-    dollars.put(edit line, size, u64(quote.total.units))
-    for at, amount in reverse quote.lines {
-      dollars.put(edit line, origin + @ends[at + 1], u64(amount.units))
-    }
+  (id, width) = style.long_id(case)
+  out.add_with(@wine_start() + id.size - width, (edit cell) => put(edit cell, 0, id))
+}
 
-    dollars.put(edit line, origin + @ends[0], u64(quote.value.units))
-    style.bottles.put_narrow(style.bottles.get(case.bottles), edit line[origin..])
-  })
+fn Table.put_large_amounts(self, quotes: Quotes, at: Size, edit line: [u8]) {
+  hint.no_inline()
+
+  for column, end in reverse @ends { dollars.put(edit line, end, quotes.column(column)[at]) }
 }
 
 pub fn Table.put_sums(self, edit out: Buffer) {
@@ -158,7 +211,7 @@ pub fn Table.put_sums(self, edit out: Buffer) {
     put(edit line, 0, "Total")
     line[size] = '\n'
     for column, sum in reverse @sums {
-      dollars.put_sum(edit line, @bottles_start() + @ends[column], sum)
+      dollars.put(edit line, @bottles_start() + @ends[column], sum)
     }
   })
 }
