@@ -18,8 +18,8 @@ test "owners are picked for in batches of any size" (seed: u64, batch_cases: u8)
   for turn, expected in plain.Cellar { cases: rows, tariff: charges, day: samples.day }.pick(
     asked
   ) {
-    var picked = List<Case>()
-    stock.unpack(requests.get(turn).owner, picks.of(turn), edit picked)
+    places = picks.of(turn)
+    picked = stock.unpack(places, places.map(_ => requests.get(turn).owner))
     expect picked.map(case => stock.id_text(case)) == expected.map(at => Text(rows[at].id))
   }
 }

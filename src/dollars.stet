@@ -51,43 +51,65 @@ pub inline fn width(cents: i128) -> Int {
 // The texts of many amounts, each right-aligned in 10 bytes. Those of large amounts mean nothing.
 pub data Texts { heads: List<u16>, tails: List<u64> }
 
+const lanes = 32
+
 pub simd fn Texts.of(amounts: [Int]) -> Texts {
   simd512.enable()
-  var heads = List.filled(amounts.size, u16(0)), tails = List.filled(amounts.size, u64(0))
-  for at in 0..amounts.size {
-    cents = u32.wrap(amounts[at])
-    (high, low) = (four_digits(cents / 10_000), four_digits(cents % 10_000))
+  var texts = Texts { heads: [], tails: [] }
+  texts.heads.reserve_exact(amounts.size + lanes)
+  texts.tails.reserve_exact(amounts.size + lanes)
+  for block in 0..amounts.size / lanes { texts.add(amounts.chunk(block, lanes)) }
 
-    // Each byte starts as a space, to which 0x10 adds a 0 and 0x0c a comma.
-    first = (high & 0xffff)
-      | 0x2020
-      | bits_from(cents, 10_000_000, 0x10)
-      | bits_from(cents, 1_000_000, 0x1000)
-    middle = ((high >> 16) & 0xff)
-      | ((high >> 24) <<% 16)
-      | (low <<% 24)
-      | 0x2020_2020
-      | bits_from(cents, 100_000, 0x0c10)
-      | bits_from(cents, 10_000, 0x10_0000)
-      | bits_from(cents, 1000, 0x1000_0000)
-    last = ((low >> 8) & 0xff) | (low & 0xffff_0000) | 0x3030_2e30
-    heads[at] = u16.wrap(first)
-    tails[at] = (u64(last) << 32) | middle
+  var last = [0; lanes]
+  last[..amounts.size % lanes].copy_from(amounts.last_items(amounts.size % lanes))
+  texts.add(last)
+  texts
+}
+
+// The text "ab" "c," "de" "f." "gh" is worked out as five pairs of bytes.
+inline fn Texts.add(edit self, amounts: [Int]) {
+  var abcd = [u16(0); lanes], efgh = [u16(0); lanes]
+  for k in 0..lanes {
+    cents = u32.wrap(amounts[k])
+    abcd[k] = u16.wrap(cents / 10_000)
+    efgh[k] = u16.wrap(cents)
   }
 
-  Texts { heads, tails }
+  var pairs = [[u16(0); lanes]; 5]
+  for k in 0..lanes {
+    (high, low) = (abcd[k], efgh[k] -% abcd[k] *% 10_000)
+    (cd, ef) = (two_digits(high % 100), two_digits(low / 100))
+
+    // Each byte starts as a space, to which 0x10 adds a 0 and 0x0c a comma.
+    pairs[0][k] =
+      two_digits(high / 100) | 0x2020 | bits_if(high >= 1000, 0x10) | bits_if(high >= 100, 0x1000)
+    pairs[1][k] = (cd & 0xff) | 0x2020 | bits_if(high >= 10, 0x0c10)
+    pairs[2][k] =
+      (cd >> 8) | (ef <<% 8) | 0x2020 | bits_if(high >= 1, 0x1010) | bits_if(low >= 1000, 0x1000)
+    pairs[3][k] = (ef >> 8) | 0x2e30
+    pairs[4][k] = two_digits(low % 100) | 0x3030
+  }
+
+  var tails = [u64(0); lanes]
+  for k in 0..lanes {
+    tails[k] = u64(pairs[1][k])
+      | (u64(pairs[2][k]) << 16)
+      | (u64(pairs[3][k]) << 32)
+      | (u64(pairs[4][k]) << 48)
+  }
+
+  @heads.extend(pairs[0])
+  @tails.extend(tails)
 }
 
-inline fn bits_from(cents: u32, least: u32, bits: u32) -> u32 {
-  if cents >= least { bits } else { 0 }
+inline fn bits_if(is_set: Bool, bits: u16) -> u16 {
+  if is_set { bits } else { 0 }
 }
 
-// The digits of a number below 10,000, one in each byte, with the first in the lowest.
-inline fn four_digits(number: u32) -> u32 {
-  hundreds = (number *% 5243) >> 19
-  pairs = hundreds | ((number -% hundreds *% 100) <<% 16)
-  tens = ((pairs *% 103) >> 10) & 0x000f_000f
-  tens | ((pairs -% tens *% 10) <<% 8)
+// The digits of a number below 100, with the first in the low byte.
+inline fn two_digits(number: u16) -> u16 {
+  tens = (number *% 103) >> 10
+  tens | ((number -% tens *% 10) <<% 8)
 }
 
 // Like `put`, for the amount at this position.

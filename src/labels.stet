@@ -51,14 +51,8 @@ pub inline fn Labels.put(self, label: Label, edit room: [u8]) {
     return room[..label.size].copy_from(@texts[label.start..][..label.size])
   }
 
-  text = @texts[label.start..][..buffer.margin]
-  size = u8(label.size)
-  var padded = [u8(0); buffer.margin]
-  for k in 0..buffer.margin {
-    padded[k] = if u8(k) < size { text[k] } else { ' ' }
-  }
-
-  room[..buffer.margin].copy_from(padded)
+  room[..buffer.margin].copy_from(@texts[label.start..][..buffer.margin])
+  room[label.size..][..buffer.margin].copy_from([u8(' '); buffer.margin])
 }
 
 // Like `put`, but changes nothing beyond the label and the first 8 bytes.

@@ -1,4 +1,4 @@
-test "an owner's rows are listed in order, across parts" (parts: List<List<u8>>) {
+fn expect_listed_in_order(parts: [List<u8>]) {
   var all = Names.new(), ledgers = List<Ledger<1>>(), expected = Map<u8, List<Place>>()
   for part, owners in parts {
     var own = Names.new(), ledger = Ledger.new<1>()
@@ -12,6 +12,16 @@ test "an owner's rows are listed in order, across parts" (parts: List<List<u8>>)
     ledgers.push(ledger)
   }
 
-  expect places_of(ledgers, 0, all.count()) == expected.values().flatten()
+  expect places_of(ledgers, strands_of(ledgers, 0, all.count())) == expected.values().flatten()
   for owner, places in expected.values() { expect count_of(ledgers, owner) == places.size }
+}
+
+test "an owner's rows are listed in order, across parts" (parts: List<List<u8>>) {
+  expect_listed_in_order(parts)
+}
+
+test "and across strands" {
+  size = each(1, 2, 3) * 2 * strand_rows + each(-1, 0, 1)
+  owners = List.filled_by(size, row => u8(row % 2))
+  expect_listed_in_order([owners, [], owners])
 }

@@ -4,16 +4,16 @@
 
 const page_rows = 4096
 
-// A field is read as a whole word, so a page has this many bytes after its last row.
-const margin = 8
+// A page has this many bytes after its last row, so a word at any offset needs no check of its own.
+const margin = 255 + 8
 
 // Some rows to add, a column at a time. The lists may be longer than the rows that are used.
 pub type Columns<n> = [List<u64>; n]
 
 // A column's varying bits are kept, rotated, in the word that starts at byte `offset` of a row.
-data Field { varying: u64 = 0, fixed: u64 = 0, offset: u16 = 0, rotation: u8 = 0 }
+data Field { varying: u64 = 0, fixed: u64 = 0, offset: u8 = 0, rotation: u8 = 0 }
 
-data Layout<n> { fields: [Field; n], row_bytes: u16 }
+data Layout<n> { fields: [Field; n], row_bytes: u8 }
 data Page<n> { layout: Layout<n>, bytes: List<u8> }
 
 pub type Table<n> {
@@ -24,19 +24,12 @@ pub type Table<n> {
 }
 
 pub fn Table.new<n>() -> Table<n> {
+  require n < 32
+
   Table { size: 0, pages: [], set_in_any: [0; n], set_in_all: [u64.max_value(); n] }
 }
 
-pub inline fn Table.row<n>(self, at: Size) -> [u64; n] {
-  page = @pages[at / page_rows]
-  var row = [u64(0); n]
-  for column in 0..n { row[column] = page.get(at % page_rows, column) }
-  row
-}
-
-pub inline fn Table.get<n>(self, at: Size, column: Int) -> u64 {
-  @pages[at / page_rows].get(at % page_rows, column)
-}
+pub inline fn Table.row<n>(self, at: Size) -> Row<n> { @pages[at / page_rows].row(at % page_rows) }
 
 pub inline fn Table.prefetch<n>(self, at: Size) {
   page = @pages[at / page_rows]
@@ -45,10 +38,15 @@ pub inline fn Table.prefetch<n>(self, at: Size) {
   page.bytes.prefetch(start + page.layout.row_bytes)
 }
 
-inline fn Page.get<n>(self, row: Int, column: Int) -> u64 {
+pub type Row<n> { layout: read Layout<n>, bytes: [u8] }
+
+inline fn Page.row<n>(self, at: Int) -> Row<n> {
+  Row { layout: @layout, bytes: @bytes[at * @layout.row_bytes..][..margin] }
+}
+
+pub inline fn Row.get<n>(self, column: Int) -> u64 {
   field = @layout.fields[column]
-  word = @bytes.load_le64(row * @layout.row_bytes + field.offset)
-  (word.rotate_right(field.rotation) & field.varying) | field.fixed
+  (@bytes.load_le64(field.offset).rotate_right(field.rotation) & field.varying) | field.fixed
 }
 
 // Adds the first `count` rows of `columns`.
@@ -88,11 +86,11 @@ fn Table.layout<n>(self) -> Layout<n> {
     width = max(varying.bit_width() - varying.trailing_zeros(), 0)
     if used_bits + width > 64 { (offset, used_bits) = (offset + used_bits.ceil_div(8), 0) }
     rotation = u8((used_bits - varying.trailing_zeros()).floor_mod(64))
-    fields[column] = Field { varying, fixed: @set_in_all[column], offset: u16(offset), rotation }
+    fields[column] = Field { varying, fixed: @set_in_all[column], offset: u8(offset), rotation }
     used_bits += width
   }
 
-  Layout { fields, row_bytes: u16(offset + used_bits.ceil_div(8)) }
+  Layout { fields, row_bytes: u8(offset + used_bits.ceil_div(8)) }
 }
 
 fn Page.new<n>(layout: Layout<n>) -> Page<n> {
@@ -102,7 +100,7 @@ fn Page.new<n>(layout: Layout<n>) -> Page<n> {
 fn Page.repack<n>(edit self, rows: Size, layout: Layout<n>) {
   var columns = new_columns<n>(rows)
   for column in 0..n {
-    for row in 0..rows { columns[column][row] = @get(row, column) }
+    for row in 0..rows { columns[column][row] = @row(row).get(column) }
   }
 
   self = Page.new(layout)
@@ -112,7 +110,7 @@ fn Page.repack<n>(edit self, rows: Size, layout: Layout<n>) {
 pub fn new_columns<n>(rows: Size) -> Columns<n> { [List.filled(rows, u64(0)); n] }
 
 simd fn Page.write<n>(edit self, first_row: Size, columns: Columns<n>, from: Size, count: Size) {
-  var offsets = List<u16>(), words = List<u64>()
+  var offsets = List<u8>(), words = List<u64>()
   for column, field in @layout.fields {
     if field.varying == 0 { continue }
     if offsets.last() != field.offset {

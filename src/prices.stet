@@ -1,5 +1,6 @@
 // Both quotes for each case in a batch. This is the only way to the kernel's results, and it
 // decides which of them may be shown.
+import masks
 import ./cases { CalendarDay, Case }
 import ./kernel
 import ./lanes { Row, width }
@@ -12,13 +13,15 @@ pub table Refusal  | reason: Str {
   too_large        | "its value and charges come to over S$1 trillion"
 }
 
+pub type Cents = Int where 0 <= it < 1 << 52
+
 // One route's quotes. They have a column of values, which aren't charged, then one for each charge,
 // and then one of totals.
 pub type Quotes {
   pub readonly refusals: List<Refusal?>,
   pub readonly columns: Size,
   pub readonly column_size: Size,
-  pub readonly cents: List<Int>,  // A column at a time. A case that's refused has zeros.
+  pub readonly cents: List<Cents>,  // A column at a time. A case that's refused has zeros.
 }
 
 pub type Prices { pub readonly cases: List<Case>, local: Quotes, export: Quotes }
@@ -53,23 +56,21 @@ fn Quotes.new(
 ) -> Quotes {
   block_size = kernel.rows_per_block(tariff)
   total_row = kernel.total_row(tariff, route)
-  refusals = List.filled_by(cases.size, at => {
-    (block, lane) = (at / width * block_size, at % width)
-    refusal(
-      cases[at],
-      route,
-      day,
-      rows[block + kernel.value_row][lane] + rows[block + total_row][lane],
-    )
-  })
+  var refusals = cases.map(case => refusal(case, route, day))
+  refuse_too_large(rows, total_row, block_size, edit refusals)
 
   columns = tariff.charges(route).size + 2
   column_size = cases.size.round_up(width)
-  var is_quoted = List.filled(column_size, false), cents = List.filled(columns * column_size, 0)
-  for at, refused in refusals { is_quoted[at] = refused is none }
-  for column in 0..columns {
-    row = if column == 0 { kernel.value_row } else { total_row - (columns - 1 - column) }
-    copy_quoted(rows, row, block_size, is_quoted, edit cents.chunk(column, column_size))
+  var cents = List<Cents>()
+  cents.reserve_exact(columns * column_size)
+  add_column(rows, kernel.value_row, block_size, edit cents)
+  for row in kernel.first_charge_row(tariff, route)..=total_row {
+    add_column(rows, row, block_size, edit cents)
+  }
+
+  for at in 0..column_size {
+    if at < refusals.size and refusals[at] is none { continue }
+    for column in 0..columns { cents[column * column_size + at] = 0 }
   }
 
   // The kernel adds up the totals, and this checks them before anyone sees them.
@@ -77,34 +78,49 @@ fn Quotes.new(
   Quotes { refusals, columns, column_size, cents }
 }
 
-inline fn refusal(case: Case, route: Route, day: CalendarDay, value_and_total: F64) -> Refusal? {
+inline fn refusal(case: Case, route: Route, day: CalendarDay) -> Refusal? {
   if case.arrived > day { return :not_arrived }
-  if route is :local and case.abv is none { return :unknown_strength }
-
-  // No charge is negative, so if this sum is in range, every step on the way to it was exact. After
-  // an overflow it's infinite or NaN, and both fail the test.
-  if value_and_total <= F64(lanes.max_exact) { none } else { :too_large }
+  if route is :local and case.abv is none { :unknown_strength } else { none }
 }
 
-// Fills a column from one row of each block.
-simd fn copy_quoted(rows: [Row], row: Int, block_size: Int, is_quoted: [Bool], edit column: [Int]) {
-  for block in 0..column.size / width {
-    (amounts, are_quoted) = (rows[block * block_size + row], is_quoted.chunk(block, width))
-    edit out = column.chunk(block, width)
-    for lane in 0..width {
-      out[lane] = if are_quoted[lane] { lanes.to_int(amounts[lane]) } else { 0 }
+// No charge is negative, so if a value and its total add up to something in range, every step on
+// the way was exact. After an overflow the sum is infinite or NaN, and both fail the test.
+simd fn refuse_too_large(rows: [Row], total_row: Int, block_size: Int, edit refusals: [Refusal?]) {
+  for block in 0..refusals.size.ceil_div(width) {
+    sums =
+      lanes.add(rows[block * block_size + kernel.value_row], rows[block * block_size + total_row])
+    in_range = masks.bitmask_x16(lane => sums[lane] <= F64(lanes.max_exact))
+    if in_range == u16.max_value() { continue }
+    for at in block * width..min((block + 1) * width, refusals.size) {
+      if (in_range >> (at % width)) & 1 == 0 and refusals[at] is none { refusals[at] = :too_large }
     }
   }
 }
 
-simd fn lines_add_up(cents: [Int], columns: Size, column_size: Size) -> Bool {
-  var left = copy cents.chunk(columns - 1, column_size)
-  for column in 1..columns - 1 {
-    line = cents.chunk(column, left.size)
-    for at in 0..left.size { left[at] -= line[at] }
+// Adds one row of each block to `cents`. What that gives for a case that's refused means nothing.
+simd fn add_column(rows: [Row], row: Int, block_size: Int, edit cents: List<Cents>) {
+  for block in 0..rows.size / block_size {
+    amounts = rows[block * block_size + row]
+    var whole = [Cents(0); width]
+    for lane in 0..width { whole[lane] = lanes.to_int(amounts[lane]) }
+    cents.extend(whole)
+  }
+}
+
+simd fn lines_add_up(cents: [Cents], columns: Size, column_size: Size) -> Bool {
+  var differences = 0
+  for first in 0..column_size by width {
+    var left = [0; width]
+    left.copy_from(cents[(columns - 1) * column_size + first..][..width])
+    for column in 1..columns - 1 {
+      line = cents[column * column_size + first..][..width]
+      for lane in 0..width { left[lane] -= line[lane] }
+    }
+
+    for lane in 0..width { differences |= left[lane] }
   }
 
-  left.all(rest => rest == 0)
+  differences == 0
 }
 
 pub inline fn Prices.quotes(self, route: Route) -> read Quotes {
@@ -114,7 +130,7 @@ pub inline fn Prices.quotes(self, route: Route) -> read Quotes {
   }
 }
 
-pub inline fn Quotes.column(self, column: Int) -> [Int] { @cents.chunk(column, @column_size) }
+pub inline fn Quotes.column(self, column: Int) -> [Cents] { @cents.chunk(column, @column_size) }
 
 // The total of the quote for this position in `cases`, if it has one.
 pub fn Prices.total(self, case: Size, route: Route) -> Sgd? {

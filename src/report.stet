@@ -4,6 +4,7 @@ import ./buffer { Buffer }
 import ./cases { Case }
 import ./cellar { Cellar, Owners, Picks }
 import ./labels
+import ./ledger { Place }
 import ./requests { Request, Requests }
 import ./tables { Rows, Style, Table }
 import ./tariff { Route }
@@ -59,12 +60,16 @@ pub fn Report.put_pick_lists(
   edit out: Buffer,
 ) {
   asked = List.filled_by(to - from, at => requests.get(from + at))
-  var picked = List<Case>()
+  var places = List<Place>(), owners = List<u32>()
   for request in asked {
-    @cellar.stock.unpack(request.owner, picks.of(request.turn), edit picked)
+    for place in picks.of(request.turn) {
+      @cellar.stock.prefetch(place)
+      places.push(place)
+      owners.push(request.owner)
+    }
   }
 
-  rows = @rows_of(picked)
+  rows = @rows_of(@cellar.stock.unpack(places, owners))
   var tables = @new_tables(), first = 0
   for request in asked {
     count = picks.of(request.turn).size

@@ -106,25 +106,29 @@ pub fn Requests.new(take parts: List<Part>) -> Requests? {
 
 // The requests of the owners in `from..to`. Each owner's are in turn.
 pub fn Requests.of_owners(self, from: Int, to: Int) -> List<Request> {
-  ledger.places_of(@ledgers, from, to).map(place => @unpack(place))
+  ledger.places_of(@ledgers, ledger.strands_of(@ledgers, from, to)).map(place => @unpack(place))
 }
 
-pub fn Requests.get(self, turn: Size) -> Request {
+pub inline fn Requests.get(self, turn: Size) -> Request {
   part = @legends.partition_point(legend => legend.first_turn <= turn) - 1
   @unpack(Place { part: u32(part), row: u32(turn - @legends[part].first_turn) })
 }
 
-fn Requests.unpack(self, place: Place) -> Request {
+inline fn Requests.unpack(self, place: Place) -> Request {
   legend = @legends[place.part]
-  [_, owner, wine, vintage, bottles, count, route] = @ledgers[place.part].rows.row(place.row)
+  row = @ledgers[place.part].rows.row(place.row)
   Request {
     turn: legend.first_turn + place.row,
-    owner: legend.owners[Int(owner)] else panic("an owner who has a row has a number"),
-    wine: legend.wines[Int(wine)],
-    wine_key: @catalog.wine_keys[legend.wines[Int(wine)]],
-    vintage: legend.vintages[Int(vintage)],
-    bottles: legend.bottles[Int(bottles)],
-    cases: legend.counts[Int(count)],
-    route: legend.routes[Int(route)],
+    owner: legend.owners[number_in(row, :owner)] else panic("an owner who has a row has a number"),
+    wine: legend.wines[number_in(row, :wine)],
+    wine_key: @catalog.wine_keys[legend.wines[number_in(row, :wine)]],
+    vintage: legend.vintages[number_in(row, :vintage)],
+    bottles: legend.bottles[number_in(row, :bottles)],
+    cases: legend.counts[number_in(row, :cases)],
+    route: legend.routes[number_in(row, :route)],
   }
+}
+
+inline fn number_in(row: packed.Row<column_count>, column: Column) -> Int {
+  Int(row.get(Int(column)))
 }

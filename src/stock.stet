@@ -4,7 +4,7 @@
 import ./bottles { Bottles }
 import ./cases { Case, Id }
 import ./catalog { Catalog }
-import ./ledger { Ledger, Place }
+import ./ledger { Ledger, Place, Strand }
 import ./names { Names }
 import ./packed
 import ./sheet
@@ -150,44 +150,54 @@ fn Part.take_legend(edit self, edit catalog: Catalog, rates: ExchangeRates) -> L
 
 pub fn Stock.count_of(self, owner: Int) -> Size { ledger.count_of(@ledgers, owner) }
 
-// Lists the cases of the owners in `from..to`, owner by owner, in the order that they were added.
-pub fn Stock.places_of(self, from: Int, to: Int) -> List<Place> {
-  ledger.places_of(@ledgers, from, to)
+// The cases of the owners in `from..to`, owner by owner, in the order that they were added.
+pub fn Stock.strands_of(self, from: Int, to: Int) -> List<Strand> {
+  ledger.strands_of(@ledgers, from, to)
 }
 
-// Adds the cases at these places, which have to be `owner`'s, to `out`.
-pub simd fn Stock.unpack(self, owner: u32, places: [Place], edit out: List<Case>) {
-  for place in places {
+pub fn Stock.cases_of(self, from: Int, to: Int) -> List<Case> { @cases_in(@strands_of(from, to)) }
+
+pub fn Stock.cases_in(self, strands: [Strand]) -> List<Case> {
+  var owners = List<u32>()
+  for strand in strands { owners.grow_by(strand.size, strand.owner) }
+  @unpack(ledger.places_of(@ledgers, strands), owners)
+}
+
+pub inline fn Stock.prefetch(self, place: Place) { @ledgers[place.part].rows.prefetch(place.row) }
+
+// The cases at these places. A row doesn't hold its owner, so the caller has to know each one's.
+pub simd fn Stock.unpack(self, places: [Place], owners: [u32]) -> List<Case> {
+  require owners.size == places.size
+
+  // A legend's wines don't stay in the cache, and in a short loop their misses overlap.
+  numbers = places.map(place => {
+    @legends[place.part].wines[number_in(@ledgers[place.part].rows.row(place.row), :wine)]
+  })
+
+  List.filled_by(places.size, at => {
+    place = places[at]
     legend = @legends[place.part]
-    [_, head, tail, wine, vintage, bottles, abv, currency, arrived, value] =
-      @ledgers[place.part].rows.row(place.row)
-    out.push(Case {
+    row = @ledgers[place.part].rows.row(place.row)
+    contents = legend.contents[number_in(row, :bottles)]
+    Case {
       place,
-      id: Id { head, tail },
-      owner,
-      wine: legend.wines[Int(wine)].wine,
-      wine_key: legend.wines[Int(wine)].key,
-      vintage: legend.vintages[Int(vintage)],
-      bottles: legend.contents[Int(bottles)].bottles,
-      arrived: u32(arrived),
-      volume: legend.contents[Int(bottles)].volume,
-      abv: legend.strengths[Int(abv)],
-      value: Foreign.units(Int(value)),
-      exchange_rate: legend.exchange_rates[Int(currency)],
-    })
-  }
+      id: Id { head: row.get(Int(Column.id_head)), tail: row.get(Int(Column.id_tail)) },
+      owner: owners[at],
+      wine: numbers[at].wine,
+      wine_key: numbers[at].key,
+      vintage: legend.vintages[number_in(row, :vintage)],
+      bottles: contents.bottles,
+      arrived: u32(number_in(row, :arrived)),
+      volume: contents.volume,
+      abv: legend.strengths[number_in(row, :abv)],
+      value: Foreign.units(number_in(row, :value)),
+      exchange_rate: legend.exchange_rates[number_in(row, :currency)],
+    }
+  })
 }
 
-// The cases of the owners in `from..to`, in the order of `places_of`.
-pub fn Stock.cases_of(self, from: Int, to: Int) -> List<Case> {
-  places = @places_of(from, to)
-  var held = List<Case>()
-  held.reserve_exact(places.size)
-  for owner in from..to {
-    @unpack(u32(owner), places[held.size..][..@count_of(owner)], edit held)
-  }
-
-  held
+inline fn number_in(row: packed.Row<column_count>, column: Column) -> Int {
+  Int(row.get(Int(column)))
 }
 
 pub fn Stock.id_text(self, case: Case) -> Text { case.id.text(@legends[case.place.part].long_ids) }

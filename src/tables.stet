@@ -5,7 +5,7 @@ import ./buffer { Buffer }
 import ./cases { Case, eight_spaces }
 import ./dollars { Texts }
 import ./labels { Label, Labels }
-import ./prices { Prices, Quotes }
+import ./prices { Cents, Prices, Quotes }
 import ./stock { Stock }
 import ./tariff { Route, Tariff }
 import ./wines { no_vintage, vintage_size }
@@ -103,11 +103,19 @@ pub simd fn Table.measure(edit self, style: Style, rows: Rows, from: Size, to: S
   @place_amounts(style)
 }
 
-// An amount is below 2^48, so this many can't overflow 64 bits.
-const summed_at_once = 1 << 15
+// An amount is below 2^52, so this many can't overflow 64 bits.
+const summed_at_once = (1 << 11) - 1
 
-inline fn sum_of(amounts: [Int]) -> i128 {
-  if amounts.size > summed_at_once { amounts.sum(cents => i128(cents)) } else { amounts.sum() }
+inline fn sum_of(amounts: [Cents]) -> i128 {
+  if amounts.size > summed_at_once { return amounts.sum(cents => i128(cents)) }
+  var sum = 0
+  for at, cents in amounts {
+    invariant 0 <= sum <= at * (1 << 52)
+
+    sum += cents
+  }
+
+  sum
 }
 
 inline fn Table.place_amounts(edit self, style: Style) {
