@@ -33,6 +33,8 @@ fn Buffer.grow(edit self) {
 pub inline fn Buffer.add_with(edit self, size: Int, fill: fn(edit [u8])) {
   start = @advance(size)
   edit room = @bytes[start..]
+  room.prefetch(1024)
+  room.prefetch(1024 + 64)
   room[..2 * margin].copy_from([u8(' '); 2 * margin])
   if size > 2 * margin { room[..size].fill(' ') }
   fill(edit room)

@@ -1,132 +1,140 @@
-// Packed rows that can be listed by owner. Each row is linked to the same owner's previous one, so
-// they're never sorted or copied. Each part of a file has its own ledger.
+// Packed rows, sorted by owner. Each part of a file has its own ledger.
+//
+// Fetching an owner's rows from all over memory is slow, and so is sending them there. So rows go
+// to a few buckets as they come, and each bucket is then small enough to be sorted in the cache.
 import ./names { Names }
-import ./packed
+import ./packed { Table }
 
 // A row in one of a list of ledgers.
 pub data Place { part: u32, row: u32 }
 
-// Following a link is likely to miss the cache. So a chain is cut into strands, which can be
-// followed side by side.
-const strand_rows = 32
+const bucket_count = 64
 
-// Up to `strand_rows` of one owner's rows, which end at `last`.
-pub data Strand { owner: u32, last: Place, size: u32 }
+// A bucket takes this many of the table's rows at a time.
+const chunk_rows = 256
 
-// One owner's rows. If there's more than one strand, the one before the last ends at
-// `cuts[last_cut]`.
-data Chain { last_row: u32 = 0, count: u32 = 0, last_cut: u32 = 0 }
-
-data Cut { row: u32, previous: u32 }
-
-// In `rows`, this column says how far back the owner's previous row is.
-const owner_column = 0
-
-pub type Ledger<n> { pub readonly rows: packed.Table<n>, chains: List<Chain>, cuts: List<Cut> }
-
-pub fn Ledger.new<n>() -> Ledger<n> { Ledger { rows: packed.Table.new<n>(), chains: [], cuts: [] } }
-
-pub fn Ledger.take<n>(edit self) -> Ledger<n> { replace(edit self, Ledger.new<n>()) }
-
-// Adds `count` rows. Their first column has owners below `owner_count`, and is overwritten.
-pub fn Ledger.extend<n>(
-  edit self,
-  edit columns: packed.Columns<n>,
-  count: Size,
-  owner_count: Size,
-) {
-  @chains.grow_to(owner_count, Chain {})
-  link(edit columns[owner_column][..count], @rows.size, edit @chains, edit @cuts)
-  @rows.extend(columns, count)
+// A ledger that's still being filled.
+pub type Draft {
+  table: Table = Table.new(),
+  owners: List<u32> = [],                                   // By row.
+  chunks: List<List<u32>> = List.filled(bucket_count, []),  // Each one's first row, by bucket.
+  next_rows: [u32; bucket_count] = [0; bucket_count],
 }
 
-fn link(edit owners: [u64], first_row: Size, edit chains: [Chain], edit cuts: List<Cut>) {
-  for owner in owners { chains.prefetch(Int.wrap(owner)) }
-  for at, edit owner in owners {
-    row = u32(first_row + at)
-    edit chain = chains[Int(owner)]
-    owner = u64(row - chain.last_row)
-    if (chain.count % strand_rows == 0) & (chain.count > 0) {
-      cuts.push(Cut { row: chain.last_row, previous: chain.last_cut })
-      chain.last_cut = u32(cuts.size - 1)
+pub fn Draft.new() -> Draft { Draft {} }
+
+// Adds a row for each of `owners`, from the start of each column.
+pub fn Draft.extend(edit self, owners: [u64], columns: [List<u64>]) {
+  rows = owners.map(owner => {
+    bucket = Int(owner % bucket_count)
+    if @next_rows[bucket] % chunk_rows == 0 { @add_chunk(bucket) }
+    row = @next_rows[bucket]
+    @next_rows[bucket] = row + 1
+    @owners[row] = u32(owner)
+    row
+  })
+
+  @table.put(rows, columns, @owners.size)
+}
+
+fn Draft.add_chunk(edit self, bucket: Int) {
+  @next_rows[bucket] = u32(@owners.size)
+  @chunks[bucket].push(u32(@owners.size))
+  @owners.grow_by(chunk_rows, 0)
+}
+
+// One owner's rows, as positions that count through the ledger's chunks.
+data Span { start: u32 = 0, size: u32 = 0 }
+
+pub type Ledger {
+  table: Table = Table.new(),
+  chunks: List<u32> = [],  // Each one's first row.
+  spans: List<Span> = [],  // By owner.
+}
+
+// Each owner's rows stay in the order that they were added.
+pub fn Draft.sort(take self, owner_count: Size) -> Ledger {
+  var ledger = Ledger { table: take @table, spans: List.filled(owner_count, Span {}) }
+  for bucket, chunks in @chunks {
+    last = chunks.last() else continue
+    size = (chunks.size - 1) * chunk_rows + @next_rows[bucket] - last
+    rows = List.filled_by(size, at => row_at(chunks, at))
+    keys = rows.map(row => @owners[row] / bucket_count)
+    var next = List.filled((owner_count - bucket).ceil_div(bucket_count), u32(0))
+    for key in keys { next[key] += 1 }
+
+    var start = u32(0)
+    for key, edit count in next {
+      ledger.spans[key * bucket_count + bucket] = Span {
+        start: u32(ledger.chunks.size * chunk_rows) + start,
+        size: count,
+      }
+
+      start += replace(edit count, start)
     }
 
-    chain.last_row = row
-    chain.count += 1
+    sorted_rows = keys.map(key => {
+      next[key] += 1
+      row_at(chunks, next[key] - 1)
+    })
+
+    ledger.table.move_rows(rows, sorted_rows)
+    ledger.chunks.extend(chunks)
   }
+
+  ledger
 }
+
+inline fn row_at(chunks: [u32], position: Size) -> u32 {
+  chunks[position / chunk_rows] + u32(position % chunk_rows)
+}
+
+pub fn Ledger.new() -> Ledger { Ledger {} }
 
 // Changes from the numbers in `own` to those in `all`, and adds to that each owner who has rows.
 // Returns the new number for each of those.
-pub fn Ledger.renumber_owners<n>(edit self, own: Names, edit all: Names) -> List<u32?> {
-  var chains = List.filled(all.count(), Chain {}), numbers = List<u32?>.filled(@chains.size, none)
-  for own_number, chain in @chains {
-    if chain.count == 0 { continue }
+pub fn Ledger.renumber_owners(edit self, own: Names, edit all: Names) -> List<u32?> {
+  var spans = List.filled(all.count(), Span {}), numbers = List<u32?>.filled(@spans.size, none)
+  for own_number, span in @spans {
+    if span.size == 0 { continue }
     owner = all.add_from(own, own_number)
-    if owner == chains.size { chains.push(chain) } else { chains[owner] = chain }
+    if owner == spans.size { spans.push(span) } else { spans[owner] = span }
     numbers[own_number] = owner
   }
 
-  @chains = chains
+  @spans = spans
   numbers
 }
 
-// An owner who was first met in a later part is past the end of `chains`.
-inline fn Ledger.chain<n>(self, owner: Int) -> Chain { @chains.get(owner) else Chain {} }
+// An owner who was first met in a later part is past the end of `spans`.
+inline fn Ledger.span(self, owner: Int) -> Span { @spans.get(owner) else Span {} }
 
-pub fn count_of<n>(parts: [Ledger<n>], owner: Int) -> Size {
-  parts.sum(part => Int(part.chain(owner).count))
+pub fn count_of(parts: [Ledger], owner: Int) -> Size {
+  parts.sum(part => Int(part.span(owner).size))
 }
 
-// The rows of the owners in `from..to`, owner by owner, in the order that they were added.
-pub fn strands_of<n>(parts: [Ledger<n>], from: Int, to: Int) -> List<Strand> {
-  var strands = List<Strand>()
-  for owner in reverse from..to {
-    for number, part in reverse parts {
-      var chain = part.chain(owner)
-      while chain.count > 0 {
-        size = (chain.count - 1) % strand_rows + 1
-        last = Place { part: u32(number), row: chain.last_row }
-        strands.push(Strand { owner: u32(owner), last, size })
-        if size == chain.count { break }
-        cut = part.cuts[chain.last_cut]
-        chain = Chain { last_row: cut.row, count: chain.count - size, last_cut: cut.previous }
-      }
+// Adds the places of an owner's rows, which are counted in the order that they were added.
+pub fn list_places(parts: [Ledger], owner: Int, from: Size, to: Size, edit places: List<Place>) {
+  var before = 0
+  for number, part in parts {
+    span = part.span(owner)
+    for at in max(from - before, 0)..min(to - before, span.size) {
+      places.push(Place { part: u32(number), row: row_at(part.chunks, span.start + at) })
     }
-  }
 
-  strands.reverse()
-  strands
+    before += span.size
+  }
 }
 
-// The last place in a strand that's still to be listed, and how many are left.
-data Walk { place: Place, first_slot: Size, left: u32 }
-
-// Lists the strands' rows in order, which also brings them into the cache.
-pub fn places_of<n>(parts: [Ledger<n>], strands: [Strand]) -> List<Place> {
-  var size = 0
-  var walks = strands.map(strand => {
-    parts[strand.last.part].rows.prefetch(strand.last.row)
-    size += strand.size
-    Walk { place: strand.last, first_slot: size - strand.size, left: strand.size }
-  })
-
-  var places = List.filled(size, Place { part: 0, row: 0 })
-  while not walks.is_empty() {
-    var unfinished = 0
-    for at in 0..walks.size {
-      var walk = walks[at]
-      walk.left -= 1
-      places[walk.first_slot + walk.left] = walk.place
-      rows = parts[walk.place.part].rows
-      walk.place.row -= u32(rows.row(walk.place.row).get(owner_column)) * u32(walk.left > 0)
-      rows.prefetch(walk.place.row)
-      walks[unfinished] = walk
-      unfinished += Int(walk.left > 0)
+// For each part that has any of these places, calls `visit` with its number, their positions in
+// `places`, and their rows, a column at a time.
+pub inline fn each_part(parts: [Ledger], places: [Place], visit: fn(Int, [u32], [List<u64>])) {
+  var positions = List.filled(parts.size, List<u32>())
+  for edit own in positions { own.reserve(places.size) }
+  for at, place in places { positions[place.part].push(u32(at)) }
+  for number, own in positions {
+    if not own.is_empty() {
+      visit(number, own, parts[number].table.get(own.map(at => places[at].row)))
     }
-
-    walks.truncate(unfinished)
   }
-
-  places
 }

@@ -1,27 +1,42 @@
 fn expect_listed_in_order(parts: [List<u8>]) {
-  var all = Names.new(), ledgers = List<Ledger<1>>(), expected = Map<u8, List<Place>>()
-  for part, owners in parts {
-    var own = Names.new(), ledger = Ledger.new<1>()
-    for row, owner in owners {
-      var columns: packed.Columns<1> = [[u64(own.add("{owner % 5}"))]]
-      ledger.extend(edit columns, 1, own.count())
-      expected.get_or_insert(owner % 5, []).push(Place { part: u32(part), row: u32(row) })
+  var all = Names.new(), ledgers = List<Ledger>(), expected = Map<u8, List<u64>>(), serial = u64(0)
+  for owners in parts {
+    var own = Names.new(), draft = Draft.new()
+    for batch in owners.chunks(100) {
+      serials = batch.map(owner => {
+        serial += 1
+        expected.get_or_insert(owner, []).push(serial)
+        serial
+      })
+
+      draft.extend(batch.map(owner => u64(own.add("{owner}"))), [serials])
     }
 
+    var ledger = draft.sort(own.count())
     _ = ledger.renumber_owners(own, edit all)
     ledgers.push(ledger)
   }
 
-  expect places_of(ledgers, strands_of(ledgers, 0, all.count())) == expected.values().flatten()
-  for owner, places in expected.values() { expect count_of(ledgers, owner) == places.size }
+  for owner, serials in expected.values() {
+    expect count_of(ledgers, owner) == serials.size
+    var places = List<Place>(), found = List.filled(serials.size, u64(0))
+    list_places(ledgers, owner, 0, serials.size / 3, edit places)
+    list_places(ledgers, owner, serials.size / 3, serials.size, edit places)
+    each_part(ledgers, places, (_, positions, columns) => {
+      for row, at in positions { found[at] = columns[0][row] }
+    })
+
+    expect found == serials
+  }
 }
 
 test "an owner's rows are listed in order, across parts" (parts: List<List<u8>>) {
-  expect_listed_in_order(parts)
+  expect_listed_in_order(parts.map(owners => owners.map(owner => owner % 5)))
 }
 
-test "and across strands" {
-  size = each(1, 2, 3) * 2 * strand_rows + each(-1, 0, 1)
-  owners = List.filled_by(size, row => u8(row % 2))
-  expect_listed_in_order([owners, [], owners])
+test "and across chunks, in buckets that owners share" {
+  everyone = List.filled_by(2 * bucket_count + 1, owner => u8(owner))
+  size = each(1, 2) * chunk_rows - 3 + each(-1, 0, 1)
+  first_bucket = List.filled_by(size, row => u8(row % 3 * bucket_count))
+  expect_listed_in_order([everyone + first_bucket, [], first_bucket])
 }

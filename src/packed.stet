@@ -1,136 +1,101 @@
-// A table of numbers that stores only the bits which vary within each column.
+// A table of numbers that stores only the hex digits which vary within each column.
 //
 // Touching new memory costs more than packing does, so this saves time as well as space.
+import cpu/simd512
 
-const page_rows = 4096
+// Some bits of a column, which are kept, rotated, in one of each row's words.
+data Field { column: Size, bits: u64, word: Size, rotation: u8 }
 
-// A page has this many bytes after its last row, so a word at any offset needs no check of its own.
-const margin = 255 + 8
-
-// Some rows to add, a column at a time. The lists may be longer than the rows that are used.
-pub type Columns<n> = [List<u64>; n]
-
-// A column's varying bits are kept, rotated, in the word that starts at byte `offset` of a row.
-data Field { varying: u64 = 0, fixed: u64 = 0, offset: u8 = 0, rotation: u8 = 0 }
-
-data Layout<n> { fields: [Field; n], row_bytes: u8 }
-data Page<n> { layout: Layout<n>, bytes: List<u8> }
-
-pub type Table<n> {
-  pub readonly size: Size,
-  pages: List<Page<n>>,
-  set_in_any: [u64; n],  // For each column, the bits that are set in any row so far.
-  set_in_all: [u64; n],
+// A row is stored as its difference from `first_row`. So when more bits start to vary, they get a
+// new field, whose zeros are already right for the earlier rows.
+pub type Table {
+  first_row: List<u64> = [],
+  fields: List<Field> = [],
+  words: List<List<u64>> = [],  // The first word of every row, then the second, and so on.
+  free_bits: u64 = 0,           // In the last word.
 }
 
-pub fn Table.new<n>() -> Table<n> {
-  require n < 32
+pub fn Table.new() -> Table { Table {} }
 
-  Table { size: 0, pages: [], set_in_any: [0; n], set_in_all: [u64.max_value(); n] }
-}
+// Sets these rows, which are all below `size`, from the start of each column.
+pub simd fn Table.put(edit self, rows: [u32], columns: [List<u64>], size: Size) {
+  simd512.enable()
+  if rows.is_empty() { return }
+  if @first_row.is_empty() { @first_row = columns.map(column => column[0]) }
+  for column, first in copy @first_row {
+    var varying = u64(0)
+    for number in columns[column][..rows.size] { varying |= number ^ first }
+    @make_room(column, varying)
+  }
 
-pub inline fn Table.row<n>(self, at: Size) -> Row<n> { @pages[at / page_rows].row(at % page_rows) }
-
-pub inline fn Table.prefetch<n>(self, at: Size) {
-  page = @pages[at / page_rows]
-  start = at % page_rows * page.layout.row_bytes
-  page.bytes.prefetch(start)
-  page.bytes.prefetch(start + page.layout.row_bytes)
-}
-
-pub type Row<n> { layout: read Layout<n>, bytes: [u8] }
-
-inline fn Page.row<n>(self, at: Int) -> Row<n> {
-  Row { layout: @layout, bytes: @bytes[at * @layout.row_bytes..][..margin] }
-}
-
-pub inline fn Row.get<n>(self, column: Int) -> u64 {
-  field = @layout.fields[column]
-  (@bytes.load_le64(field.offset).rotate_right(field.rotation) & field.varying) | field.fixed
-}
-
-// Adds the first `count` rows of `columns`.
-pub simd fn Table.extend<n>(edit self, columns: Columns<n>, count: Size) {
-  if count == 0 { return }
-  for column in 0..n {
-    var in_any = @set_in_any[column], in_all = @set_in_all[column]
-    for number in columns[column][..count] {
-      in_any |= number
-      in_all &= number
+  for word, edit stored in @words {
+    var packed = List.filled(rows.size, u64(0))
+    for field in @fields {
+      if field.word != word { continue }
+      (numbers, first) = (columns[field.column][..rows.size], @first_row[field.column])
+      for at in 0..rows.size {
+        packed[at] |= ((numbers[at] ^ first) & field.bits).rotate_left(field.rotation)
+      }
     }
 
-    (@set_in_any[column], @set_in_all[column]) = (in_any, in_all)
-  }
-
-  layout = @layout()
-  if @size % page_rows > 0 and edit @pages.last() is some(page) and page.layout != layout {
-    page.repack(@size % page_rows, layout)
-  }
-
-  var done = 0
-  while done < count {
-    used = @size % page_rows
-    if used == 0 { @pages.push(Page.new(layout)) }
-    more = min(count - done, page_rows - used)
-    @pages[@size / page_rows].write(used, columns, done, more)
-    @size += more
-    done += more
+    stored.grow_to(size, 0)
+    scatter(packed, rows, edit stored)
   }
 }
 
-// Fills each word with as many columns as fit, and starts the next word at the first free byte.
-fn Table.layout<n>(self) -> Layout<n> {
-  var fields = [Field {}; n], offset = 0, used_bits = 0
-  for column in 0..n {
-    varying = @set_in_any[column] ^ @set_in_all[column]
-    width = max(varying.bit_width() - varying.trailing_zeros(), 0)
-    if used_bits + width > 64 { (offset, used_bits) = (offset + used_bits.ceil_div(8), 0) }
-    rotation = u8((used_bits - varying.trailing_zeros()).floor_mod(64))
-    fields[column] = Field { varying, fixed: @set_in_all[column], offset: u8(offset), rotation }
-    used_bits += width
+fn scatter(words: [u64], rows: [u32], edit stored: [u64]) {
+  require words.size == rows.size
+
+  for at, row in rows { stored[row] = words[at] }
+}
+
+// Adds fields for any of these bits that have none. Going by whole hex digits keeps the fields few.
+fn Table.make_room(edit self, column: Size, varying: u64) {
+  var homeless =
+    ((varying | (varying >> 1) | (varying >> 2) | (varying >> 3)) & 0x1111_1111_1111_1111) * 15
+  for field in @fields {
+    if field.column == column { homeless &= ~field.bits }
   }
 
-  Layout { fields, row_bytes: u8(offset + used_bits.ceil_div(8)) }
-}
-
-fn Page.new<n>(layout: Layout<n>) -> Page<n> {
-  Page { layout, bytes: List.filled(page_rows * Int(layout.row_bytes) + margin, u8(0)) }
-}
-
-fn Page.repack<n>(edit self, rows: Size, layout: Layout<n>) {
-  var columns = new_columns<n>(rows)
-  for column in 0..n {
-    for row in 0..rows { columns[column][row] = @row(row).get(column) }
-  }
-
-  self = Page.new(layout)
-  @write(0, columns, 0, rows)
-}
-
-pub fn new_columns<n>(rows: Size) -> Columns<n> { [List.filled(rows, u64(0)); n] }
-
-simd fn Page.write<n>(edit self, first_row: Size, columns: Columns<n>, from: Size, count: Size) {
-  var offsets = List<u8>(), words = List<u64>()
-  for column, field in @layout.fields {
-    if field.varying == 0 { continue }
-    if offsets.last() != field.offset {
-      offsets.push(field.offset)
-      words.grow_by(count, 0)
+  while homeless != 0 {
+    if @free_bits == 0 {
+      @words.push([])
+      @free_bits = u64.max_value()
     }
 
-    numbers = columns[column][from..][..count]
-    edit word = words[words.size - count..]
-    for row in 0..count {
-      word[row] |= (numbers[row] & field.varying).rotate_left(field.rotation)
+    var best = Field { column, bits: 0, word: @words.size - 1, rotation: 0 }
+    for rotation in 0..64 by 4 {
+      bits = homeless & @free_bits.rotate_right(rotation)
+      if bits.count_ones() > best.bits.count_ones() {
+        best = Field { ..best, bits, rotation: u8(rotation) }
+      }
+    }
+
+    @fields.push(best)
+    @free_bits &= ~best.bits.rotate_left(best.rotation)
+    homeless &= ~best.bits
+  }
+}
+
+// Returns these rows, a column at a time. There has to be at least one.
+pub simd fn Table.get(self, rows: [u32]) -> List<List<u64>> {
+  simd512.enable()
+  var columns = @first_row.map(first => List.filled(rows.size, first))
+  for word, stored in @words {
+    packed = rows.map(row => stored[row])
+    for field in @fields {
+      if field.word != word { continue }
+      edit numbers = columns[field.column][..packed.size]
+      for at in 0..packed.size {
+        numbers[at] ^= packed[at].rotate_right(field.rotation) & field.bits
+      }
     }
   }
 
-  // Each word may overlap the next, so they're stored in order.
-  row_bytes = Int(@layout.row_bytes)
-  edit bytes = @bytes[first_row * row_bytes..]
-  for row in 0..count {
-    for word, offset in offsets {
-      bytes.store_le64(row * row_bytes + offset, words[word * count + row])
-    }
-  }
+  columns
+}
+
+// Moves each row of `from` to the matching one of `to`, all at once.
+pub fn Table.move_rows(edit self, from: [u32], to: [u32]) {
+  for edit stored in @words { scatter(from.map(row => stored[row]), to, edit stored) }
 }

@@ -59,17 +59,16 @@ pub fn Report.put_pick_lists(
   to: Size,
   edit out: Buffer,
 ) {
-  asked = List.filled_by(to - from, at => requests.get(from + at))
+  asked = requests.in_turn(from, to)
   var places = List<Place>(), owners = List<u32>()
   for request in asked {
     for place in picks.of(request.turn) {
-      @cellar.stock.prefetch(place)
       places.push(place)
       owners.push(request.owner)
     }
   }
 
-  rows = @rows_of(@cellar.stock.unpack(places, owners))
+  rows = @rows_of(@cellar.stock.cases_at(places, owners))
   var tables = @new_tables(), first = 0
   for request in asked {
     count = picks.of(request.turn).size

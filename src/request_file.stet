@@ -41,6 +41,7 @@ pub fn pack(rows: [RequestRow]) -> Requests {
   }
 
   part.add(edit batch)
+  part.sort()
   Requests.new([part]) else panic("each row was checked as it was read")
 }
 
@@ -64,5 +65,6 @@ fn scan_part(edit file: Pieces) -> Part {
     part.add(edit batch)
   }
 
+  part.sort()
   part
 }

@@ -2,9 +2,9 @@
 // numbers.
 import ./bottles { Bottles }
 import ./catalog { Catalog }
-import ./ledger { Ledger, Place }
+import ./ledger { Draft, Ledger, Place }
 import ./names { Names }
-import ./packed
+import ./packed { Table }
 import ./sheet
 import ./tariff { Route }
 import ./wines { Vintage, VintageCode }
@@ -23,15 +23,13 @@ pub data Request {
   route: Route,
 }
 
-pub const column_count = 7
-
-// The ledger fills in :link. The rest are numbers in a part's names.
-pub type Column = link | owner | wine | vintage | bottles | cases | route
+// A part fills in :turn, which it counts from its own start. The rest are numbers in its names.
+pub type Column = turn | owner | wine | vintage | bottles | cases | route
 
 // Requests to add to a part.
-pub type Batch { columns: packed.Columns<column_count>, size: Size = 0 }
+pub type Batch { columns: List<List<u64>>, size: Size = 0 }
 
-pub fn Batch.new() -> Batch { Batch { columns: packed.new_columns<column_count>(0) } }
+pub fn Batch.new() -> Batch { Batch { columns: List.filled(Column.all.size, []) } }
 
 // Makes room for `size` new requests in place of the old ones.
 pub fn Batch.reset(edit self, size: Size) {
@@ -47,20 +45,32 @@ pub type Part {
   pub bottles: Names = Names.new(),
   pub counts: Names = Names.new(),
   pub routes: Names = Names.new(),
-  ledger: Ledger<column_count> = Ledger.new<column_count>(),
+  table: Table = Table.new(),
+  draft: Draft = Draft.new(),
+  ledger: Ledger = Ledger.new(),  // This is empty until `sort` is called.
+  size: Size = 0,
 }
 
 pub fn Part.new() -> Part { Part {} }
 
 pub fn Part.add(edit self, edit batch: Batch) {
   @catalog.add_wine_keys()
-  batch.columns[Int(Column.link)] = batch.columns[Int(Column.owner)]
-  @ledger.extend(edit batch.columns, batch.size, @catalog.owners.count())
+  turns = List.filled_by(batch.size, at => u32(@size + at))
+  for at, turn in turns { batch.column(:turn)[at] = turn }
+  @size += batch.size
+  @table.put(turns, batch.columns, @size)
+  @draft.extend(batch.column(:owner), batch.columns)
+}
+
+// Call this once, after the last batch.
+pub fn Part.sort(edit self) {
+  @ledger = replace(edit @draft, Draft.new()).sort(@catalog.owners.count())
 }
 
 // What each of a part's own numbers means.
 data Legend {
   first_turn: Size,
+  size: Size,
   owners: List<u32?>,
   wines: List<u32>,
   vintages: List<VintageCode>,
@@ -69,11 +79,12 @@ data Legend {
   routes: List<Route>,
 }
 
-// There's a ledger and a legend for each part.
+// Each part has a table of its requests in turn, a ledger of the same by owner, and a legend.
 pub type Requests {
   pub readonly catalog: Catalog = Catalog.new(),
   pub readonly size: Size = 0,
-  ledgers: List<Ledger<column_count>> = [],
+  tables: List<Table> = [],
+  ledgers: List<Ledger> = [],
   legends: List<Legend> = [],
 }
 
@@ -89,6 +100,7 @@ pub fn Requests.new(take parts: List<Part>) -> Requests? {
 
     requests.legends.push(Legend {
       first_turn: requests.size,
+      size: part.size,
       owners: part.ledger.renumber_owners(part.catalog.owners, edit catalog.owners),
       wines: catalog.merge_wines(part.catalog),
       vintages: (try sheet.decode_all<Vintage?>(part.vintages)).map(wines.vintage_code),
@@ -97,38 +109,50 @@ pub fn Requests.new(take parts: List<Part>) -> Requests? {
       routes: try sheet.decode_all<Route>(part.routes),
     })
 
-    requests.size += part.ledger.rows.size
-    requests.ledgers.push(part.ledger.take())
+    requests.size += part.size
+    requests.tables.push(replace(edit part.table, Table.new()))
+    requests.ledgers.push(replace(edit part.ledger, Ledger.new()))
   }
 
   requests
 }
 
-// The requests of the owners in `from..to`. Each owner's are in turn.
+// The requests of the owners in `from..to`. Each owner's are in turn, but may be among others'.
 pub fn Requests.of_owners(self, from: Int, to: Int) -> List<Request> {
-  ledger.places_of(@ledgers, ledger.strands_of(@ledgers, from, to)).map(place => @unpack(place))
+  var places = List<Place>(), asked = List<Request>()
+  for owner in from..to { ledger.list_places(@ledgers, owner, 0, @size, edit places) }
+  ledger.each_part(@ledgers, places, (part, _, columns) => @unpack(part, columns, edit asked))
+  asked
 }
 
-pub inline fn Requests.get(self, turn: Size) -> Request {
-  part = @legends.partition_point(legend => legend.first_turn <= turn) - 1
-  @unpack(Place { part: u32(part), row: u32(turn - @legends[part].first_turn) })
-}
-
-inline fn Requests.unpack(self, place: Place) -> Request {
-  legend = @legends[place.part]
-  row = @ledgers[place.part].rows.row(place.row)
-  Request {
-    turn: legend.first_turn + place.row,
-    owner: legend.owners[number_in(row, :owner)] else panic("an owner who has a row has a number"),
-    wine: legend.wines[number_in(row, :wine)],
-    wine_key: @catalog.wine_keys[legend.wines[number_in(row, :wine)]],
-    vintage: legend.vintages[number_in(row, :vintage)],
-    bottles: legend.bottles[number_in(row, :bottles)],
-    cases: legend.counts[number_in(row, :cases)],
-    route: legend.routes[number_in(row, :route)],
+// The requests whose turns are in `from..to`.
+pub fn Requests.in_turn(self, from: Size, to: Size) -> List<Request> {
+  var asked = List<Request>()
+  for part, legend in @legends {
+    (first, end) = (max(from - legend.first_turn, 0), min(to - legend.first_turn, legend.size))
+    if first >= end { continue }
+    @unpack(part, @tables[part].get(List.filled_by(end - first, at => u32(first + at))), edit asked)
   }
+
+  asked
 }
 
-inline fn number_in(row: packed.Row<column_count>, column: Column) -> Int {
-  Int(row.get(Int(column)))
+fn Requests.unpack(self, part: Int, columns: [List<u64>], edit asked: List<Request>) {
+  legend = @legends[part]
+  [turns, owners, own_wines, vintages, bottles, counts, routes] =
+    columns else panic("a table has every column")
+  asked.reserve(turns.size)
+  for row, turn in turns {
+    wine = legend.wines[Int(own_wines[row])]
+    asked.push(Request {
+      turn: legend.first_turn + Int(turn),
+      owner: legend.owners[Int(owners[row])] else panic("an owner who has a row has a number"),
+      wine,
+      wine_key: @catalog.wine_keys[wine],
+      vintage: legend.vintages[Int(vintages[row])],
+      bottles: legend.bottles[Int(bottles[row])],
+      cases: legend.counts[Int(counts[row])],
+      route: legend.routes[Int(routes[row])],
+    })
+  }
 }

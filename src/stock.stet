@@ -1,18 +1,15 @@
-// The cases in the cellar, packed into about 20 bytes each.
+// The cases in the cellar, packed into about 16 bytes each.
 //
 // Each core fills a part of its own, with its own numbers for the names that it meets.
 import ./bottles { Bottles }
 import ./cases { Case, Id }
 import ./catalog { Catalog }
-import ./ledger { Ledger, Place, Strand }
+import ./ledger { Draft, Ledger, Place }
 import ./names { Names }
-import ./packed
 import ./sheet
 import ./units { ExchangeRate, ExchangeRates, Foreign, Strength, Volume }
 import ./wanted { Wanted }
 import ./wines { Vintage, VintageCode }
-
-pub const column_count = 10
 
 pub type Column =
   | owner
@@ -27,13 +24,9 @@ pub type Column =
   | value
 
 // Cases to add to a part. All but the id, :arrived and :value are numbers in the part's names.
-pub type Batch {
-  pub columns: packed.Columns<column_count>,
-  pub long_ids: List<u8> = [],
-  pub size: Size = 0,
-}
+pub type Batch { pub columns: List<List<u64>>, pub long_ids: List<u8> = [], pub size: Size = 0 }
 
-pub fn Batch.new() -> Batch { Batch { columns: packed.new_columns<column_count>(0) } }
+pub fn Batch.new() -> Batch { Batch { columns: List.filled(Column.all.size, []) } }
 
 // Makes room for `size` new cases in place of the old ones.
 pub fn Batch.reset(edit self, size: Size) {
@@ -70,7 +63,8 @@ pub type Part {
   pub strengths: Names = Names.new(),
   pub currencies: Names = Names.new(),
 
-  ledger: Ledger<column_count> = Ledger.new<column_count>(),
+  draft: Draft = Draft.new(),
+  ledger: Ledger = Ledger.new(),  // This is empty until `sort` is called.
   long_ids: List<u8> = [],
 }
 
@@ -84,7 +78,12 @@ pub fn Part.add(edit self, edit batch: Batch, wanted: Wanted) {
   }
 
   if not batch.long_ids.is_empty() { @keep_long_ids(edit batch) }
-  @ledger.extend(edit batch.columns, batch.size, @catalog.owners.count())
+  @draft.extend(batch.column(:owner), batch.columns[1..])
+}
+
+// Call this once, after the last batch.
+pub fn Part.sort(edit self) {
+  @ledger = replace(edit @draft, Draft.new()).sort(@catalog.owners.count())
 }
 
 fn Part.keep_long_ids(edit self, edit batch: Batch) {
@@ -110,20 +109,16 @@ data Legend {
 }
 
 // There's a ledger and a legend for each part.
-pub type Stock {
-  pub readonly catalog: Catalog,
-  ledgers: List<Ledger<column_count>>,
-  legends: List<Legend>,
-}
+pub type Stock { pub readonly catalog: Catalog, ledgers: List<Ledger>, legends: List<Legend> }
 
 // Joins the parts in order, and adds their names to `catalog` in the order of first use. Returns
 // none if a cell doesn't suit its column.
 pub fn Stock.new(take catalog: Catalog, take parts: List<Part>, rates: ExchangeRates) -> Stock? {
-  var ledgers = List<Ledger<column_count>>(), legends = List<Legend>()
+  var ledgers = List<Ledger>(), legends = List<Legend>()
   for edit part in parts {
     legends.push(try part.take_legend(edit catalog, rates))
     _ = part.ledger.renumber_owners(part.catalog.owners, edit catalog.owners)
-    ledgers.push(part.ledger.take())
+    ledgers.push(replace(edit part.ledger, Ledger.new()))
   }
 
   Stock { catalog, ledgers, legends }
@@ -151,53 +146,64 @@ fn Part.take_legend(edit self, edit catalog: Catalog, rates: ExchangeRates) -> L
 pub fn Stock.count_of(self, owner: Int) -> Size { ledger.count_of(@ledgers, owner) }
 
 // The cases of the owners in `from..to`, owner by owner, in the order that they were added.
-pub fn Stock.strands_of(self, from: Int, to: Int) -> List<Strand> {
-  ledger.strands_of(@ledgers, from, to)
+pub fn Stock.cases_of(self, from: Int, to: Int) -> List<Case> {
+  var places = List<Place>(), owners = List<u32>()
+  for owner in from..to {
+    ledger.list_places(@ledgers, owner, 0, @count_of(owner), edit places)
+    owners.grow_to(places.size, u32(owner))
+  }
+
+  @cases_at(places, owners)
 }
-
-pub fn Stock.cases_of(self, from: Int, to: Int) -> List<Case> { @cases_in(@strands_of(from, to)) }
-
-pub fn Stock.cases_in(self, strands: [Strand]) -> List<Case> {
-  var owners = List<u32>()
-  for strand in strands { owners.grow_by(strand.size, strand.owner) }
-  @unpack(ledger.places_of(@ledgers, strands), owners)
-}
-
-pub inline fn Stock.prefetch(self, place: Place) { @ledgers[place.part].rows.prefetch(place.row) }
 
 // The cases at these places. A row doesn't hold its owner, so the caller has to know each one's.
-pub simd fn Stock.unpack(self, places: [Place], owners: [u32]) -> List<Case> {
+pub fn Stock.cases_at(self, places: [Place], owners: [u32]) -> List<Case> {
   require owners.size == places.size
 
-  // A legend's wines don't stay in the cache, and in a short loop their misses overlap.
-  numbers = places.map(place => {
-    @legends[place.part].wines[number_in(@ledgers[place.part].rows.row(place.row), :wine)]
-  })
+  var held = List.filled(places.size, no_case)
+  ledger.each_part(@ledgers, places, (part, positions, columns) => {
+    legend = @legends[part]
+    [heads, tails, own_wines, vintages, bottles, strengths, currencies, days, values] =
+      columns else panic("a ledger has every column but the owner")
 
-  List.filled_by(places.size, at => {
-    place = places[at]
-    legend = @legends[place.part]
-    row = @ledgers[place.part].rows.row(place.row)
-    contents = legend.contents[number_in(row, :bottles)]
-    Case {
-      place,
-      id: Id { head: row.get(Int(Column.id_head)), tail: row.get(Int(Column.id_tail)) },
-      owner: owners[at],
-      wine: numbers[at].wine,
-      wine_key: numbers[at].key,
-      vintage: legend.vintages[number_in(row, :vintage)],
-      bottles: contents.bottles,
-      arrived: u32(number_in(row, :arrived)),
-      volume: contents.volume,
-      abv: legend.strengths[number_in(row, :abv)],
-      value: Foreign.units(number_in(row, :value)),
-      exchange_rate: legend.exchange_rates[number_in(row, :currency)],
+    // A legend's wines don't stay in the cache, and in a loop of their own the misses overlap.
+    numbers = own_wines.map(wine => legend.wines[Int(wine)])
+    for row, at in positions {
+      contents = legend.contents[Int(bottles[row])]
+      held[at] = Case {
+        place: places[at],
+        id: Id { head: heads[row], tail: tails[row] },
+        owner: owners[at],
+        wine: numbers[row].wine,
+        wine_key: numbers[row].key,
+        vintage: legend.vintages[Int(vintages[row])],
+        bottles: contents.bottles,
+        arrived: u32(days[row]),
+        volume: contents.volume,
+        abv: legend.strengths[Int(strengths[row])],
+        value: Foreign.units(Int(values[row])),
+        exchange_rate: legend.exchange_rates[Int(currencies[row])],
+      }
     }
   })
+
+  held
 }
 
-inline fn number_in(row: packed.Row<column_count>, column: Column) -> Int {
-  Int(row.get(Int(column)))
+// This only fills a list until each of its cases is known.
+const no_case = Case {
+  place: Place { part: 0, row: 0 },
+  id: Id { head: 0, tail: 0 },
+  owner: 0,
+  wine: 0,
+  wine_key: 0,
+  vintage: 0,
+  bottles: 0,
+  arrived: 0,
+  volume: 1,
+  abv: none,
+  value: 0,
+  exchange_rate: 1,
 }
 
 pub fn Stock.id_text(self, case: Case) -> Text { case.id.text(@legends[case.place.part].long_ids) }

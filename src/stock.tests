@@ -25,8 +25,6 @@ pub fn expect_rows(stock: Stock, rows: [CaseRow]) {
   expect Set.of(keys.values()).size == keys.size
 }
 
-expect Column.all.size == column_count
-
 test "cases come out as they went in" (seed: u64) {
   var rng = random.new(seed)
   rates = stock_file.parse_currencies(samples.currencies)

@@ -97,6 +97,7 @@ pub fn pack(rows: [CaseRow], rates: ExchangeRates, wanted: Wanted) -> Stock {
     part.add(edit batch, wanted)
   }
 
+  part.sort()
   Stock.new(wanted.catalog, [part], rates) else panic("each row was checked as it was read")
 }
 
@@ -139,6 +140,7 @@ fn scan_part(edit file: Pieces, wanted: Wanted) -> (Part, IdSet) {
     part.add(edit batch, wanted)
   }
 
+  part.sort()
   (part, ids)
 }
 

@@ -1,6 +1,7 @@
 // Tables of quotes. They look just as `unicode.format_table` would make them, but no cell is ever a
 // text of its own: one pass finds the columns' widths, and another writes each row in place.
 import hint
+import cpu/simd512
 import ./buffer { Buffer }
 import ./cases { Case, eight_spaces }
 import ./dollars { Texts }
@@ -157,6 +158,7 @@ inline fn put(edit line: [u8], at: Int, text: [u8]) { line[at..][..text.size].co
 
 // Writes a row for each case in `from..to` that has a quote. They have to have been measured.
 pub simd fn Table.put_rows(self, style: Style, rows: Rows, from: Size, to: Size, edit out: Buffer) {
+  simd512.enable()
   quotes = rows.prices.quotes(@route)
   (values, totals) = (quotes.column(0), quotes.column(quotes.columns - 1))
   amounts = rows.amounts[Int(@route)]

@@ -19,15 +19,20 @@ pub fn Wanted.held_by(owner: Str?) -> Wanted {
   Wanted { catalog, test }
 }
 
+const batch_size = 512
+
 // At least the cases whose owner asks for their wine.
 pub fn Wanted.for_requests(requests: Requests) -> Wanted {
   var filter = List.filled(1 << (requests.size / 4).bit_width(), u64(0))
-  hashes = parallel.filled_by(requests.size, turn => {
-    request = requests.get(turn)
-    hash(request.owner, request.wine_key)
+  batches = parallel.filled_by(requests.size.ceil_div(batch_size), batch => {
+    asked = requests.in_turn(batch * batch_size, (batch + 1) * batch_size)
+    asked.map(request => hash(request.owner, request.wine_key))
   })
 
-  for holding in hashes { filter[word_of(holding, filter.size)] |= bits_of(holding) }
+  for holdings in batches {
+    for holding in holdings { filter[word_of(holding, filter.size)] |= bits_of(holding) }
+  }
+
   Wanted { catalog: requests.catalog, test: :holdings(filter) }
 }
 
