@@ -1,7 +1,5 @@
-test "room that's used again is full of spaces" (number: Size) {
-  var out = Buffer.new()
-  out.add("Request")
-  out.clear()
+test "room that isn't written holds spaces" (number: Size) {
+  var out = Buffer.new(0)
   out.add("R")
   out.add_with(3, (edit _) => {})
   out.add_number(number)

@@ -112,9 +112,12 @@ inline fn two_digits(number: u16) -> u16 {
   tens | ((number -% tens *% 10) <<% 8)
 }
 
-// Like `put`, for the amount at this position.
-pub inline fn Texts.put(self, at: Int, edit line: [u8], end: Int) {
-  edit room = line[end - 10..end]
-  room.store_le16(0, @heads[at])
-  room.store_le64(2, @tails[at])
+// Like `put`, for the amounts from `first` on. Each ends at `end` past its origin.
+pub inline fn Texts.put_column(self, first: Size, origins: [Size], end: Size, edit text: [u8]) {
+  (heads, tails) = (@heads[first..][..origins.size], @tails[first..][..origins.size])
+  for at, origin in origins {
+    edit room = text[origin + end - 10..][..10]
+    room.store_le16(0, heads[at])
+    room.store_le64(2, tails[at])
+  }
 }

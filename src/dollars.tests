@@ -23,7 +23,7 @@ test "amounts that are written in vector lanes" {
   texts = Texts.of(amounts)
   for at, cents in amounts {
     var line = [u8(0); 10]
-    texts.put(at, edit line, 10)
+    texts.put_column(at, [0], 10, edit line)
     expect line == plain(cents).pad_start(10).bytes
   }
 }

@@ -58,7 +58,13 @@ pub fn Draft.sort(take self, owner_count: Size) -> Ledger {
   for bucket, chunks in @chunks {
     last = chunks.last() else continue
     size = (chunks.size - 1) * chunk_rows + @next_rows[bucket] - last
-    rows = List.filled_by(size, at => row_at(chunks, at))
+    var rows = List.filled(chunks.size * chunk_rows, u32(0))
+    for number, first in chunks {
+      for at, edit row in rows.chunk(number, chunk_rows) { row = first | u32(at) }
+    }
+
+    rows.truncate(size)
+    for at in 0..size by 16 { @owners.prefetch(rows[at]) }
     keys = rows.map(row => @owners[row] / bucket_count)
     var next = List.filled((owner_count - bucket).ceil_div(bucket_count), u32(0))
     for key in keys { next[key] += 1 }

@@ -1,9 +1,8 @@
-// The command `unbond`. Only this module reads files or prints.
+// The command `unbond`. Only this module opens files.
 import cli
 import io
 import system
 import time { Date }
-import ./buffer { Buffer }
 import ./cellar { Cellar }
 import ./cells { Unusual }
 import ./output
@@ -87,21 +86,13 @@ fn read_requests(path: Path) -> Requests {
   )
 }
 
-fn print_pages(count: Size, make_page: pure fn(Int, edit Buffer)) {
-  output.stream(count, make_page, text => {
-    Stdout.write(text)
-    if Stdout.flush() is :failed(reason) { fail io.Error { path: "standard output", reason } }
-  })
-}
-
 fn print_statements(cellar: Cellar, only_owner: Str?) -> u8 {
-  batches = cellar.owner_batches(1024)
   if only_owner is some(owner) and cellar.stock.count_of(0) == 0 {
     fail BadInput { message: "{owner} has no cases in the stock" }
   }
 
   report = Report.new(cellar)
-  print_pages(batches.size, (page, edit out) => report.put_statements(batches[page], edit out))
+  output.print_pages(report.plan_statements(), page => report.statement_page(page))
   0
 }
 
@@ -110,11 +101,11 @@ const requests_per_page = 512
 fn print_picks(cellar: Cellar, asked: Requests) -> u8 {
   picks = cellar.pick(asked)
   report = Report.new(cellar)
-  print_pages(asked.size.ceil_div(requests_per_page), (page, edit out) => {
-    from = page * requests_per_page
-    report.put_pick_lists(asked, picks, from, min(from + requests_per_page, asked.size), edit out)
-  })
-
+  firsts = List.filled_by(asked.size.ceil_div(requests_per_page), page => page * requests_per_page)
+  output.print_pages(
+    firsts,
+    first => report.pick_lists(asked, picks, first, first + requests_per_page),
+  )
   if picks.is_any_short { exit_short } else { 0 }
 }
 

@@ -1,27 +1,12 @@
-// Writes a long text while the other cores make the rest of it.
+// Prints a long text while the rest of it is still being made.
+import cores
+import io
 import ./buffer { Buffer }
 
-const pages_per_round = 6
-
-// Calls `make_page` for each page on any core, and passes the text to `write` in order.
-pub fn stream<E>(
-  page_count: Size,
-  make_page: pure fn(Int, edit Buffer),
-  write: nonblocking fn([u8]) fails E,
-) {
-  var rounds = List.filled(2, List.filled(pages_per_round, Buffer.new()))
-  _ = rounds.pipeline(
-    page_count.ceil_div(pages_per_round),
-    (round, edit pages) => {
-      first = round * pages_per_round
-      pages.truncate(page_count - first)
-      pages.parallel_each((at, edit page) => {
-        page.clear()
-        make_page(first + at, edit page)
-      })
-
-      true
-    },
-    (_, edit pages) => for page in pages { write(page.written()) },
-  )
+// Calls `make_page` for each page on any core, and prints the pages in order.
+pub fn print_pages<P>(pages: [P], make_page: concurrent fn(P) -> Buffer) {
+  _ = cores.fold(pages, :in_order, 0, make_page, (edit _, take out) => {
+    Stdout.write(out.written())
+    if Stdout.flush() is :failed(reason) { fail io.Error { path: "standard output", reason } }
+  })
 }

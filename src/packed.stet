@@ -80,6 +80,7 @@ fn Table.make_room(edit self, column: Size, varying: u64) {
 // Returns these rows, a column at a time. There has to be at least one.
 pub simd fn Table.get(self, rows: [u32]) -> List<List<u64>> {
   simd512.enable()
+  @prefetch(rows)
   var columns = @first_row.map(first => List.filled(rows.size, first))
   for word, stored in @words {
     packed = rows.map(row => stored[row])
@@ -97,5 +98,14 @@ pub simd fn Table.get(self, rows: [u32]) -> List<List<u64>> {
 
 // Moves each row of `from` to the matching one of `to`, all at once.
 pub fn Table.move_rows(edit self, from: [u32], to: [u32]) {
+  @prefetch(from)
   for edit stored in @words { scatter(from.map(row => stored[row]), to, edit stored) }
+}
+
+// Rows mostly come in runs, so asking for a few of them keeps many cache lines on their way at
+// once.
+fn Table.prefetch(self, rows: [u32]) {
+  for stored in @words {
+    for at in 0..rows.size by 6 { stored.prefetch(rows[at]) }
+  }
 }

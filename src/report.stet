@@ -1,4 +1,5 @@
 // The text that owners read. It's made a page at a time, and each page can be made on any core.
+import parallel
 import printf
 import ./buffer { Buffer }
 import ./cases { Case }
@@ -16,12 +17,107 @@ pub fn Report.new(cellar: Cellar) -> Report {
   Report { cellar, style: Style.new(cellar.stock, cellar.tariff), day: cellar.day.text() }
 }
 
-fn Report.rows_of(self, take batch: List<Case>) -> Rows { Rows.new(@style, @cellar.price(batch)) }
+fn Report.rows_of(self, take batch: List<Case>, routes: [Route]) -> Rows {
+  Rows.new(@style, @cellar.price(batch), routes)
+}
+
+// Most lines are shorter than this.
+const line_bytes = 144
 
 fn Report.new_tables(self) -> List<Table> { Route.all.map(route => Table.new(@style, route)) }
 
-pub fn Report.put_statements(self, owners: Owners, edit out: Buffer) {
-  rows = @rows_of(@cellar.stock.cases_of(owners.from, owners.to))
+// A long statement is spread over many pages, which each have a copy of their table's measurements.
+pub type StatementPage =
+  | whole(Owners)
+  | rows(owner: u32, table: Table, from: Size, to: Size)
+  | refusals(owner: u32, route: Route, places: List<Place>)
+
+// A page has about `page_cases`. A statement that's spread over several is priced three times, so
+// that's only done if it has more than `most_cases`.
+pub fn Report.plan_statements(
+  self,
+  page_cases: Size = 1024,
+  most_cases: Size = 4096,
+) -> List<StatementPage> {
+  plans = parallel.map(@cellar.owner_batches(page_cases), owners => {
+    is_long = @cellar.stock.count_of(owners.from) > max(page_cases, most_cases)
+    if is_long {
+      @plan_long_statement(u32(owners.from), page_cases)
+    } else {
+      [StatementPage.whole(owners)]
+    }
+  })
+
+  plans.flatten()
+}
+
+data Survey { table: Table, refused: List<Place> }
+
+fn Report.plan_long_statement(self, owner: u32, page_cases: Size) -> List<StatementPage> {
+  surveys = parallel.filled_by(@cellar.stock.count_of(owner).ceil_div(page_cases), page => {
+    rows =
+      @rows_of(@cellar.stock.some_cases_of(owner, page * page_cases, (page + 1) * page_cases), [])
+    Route.all.map(route => @survey(rows, route))
+  })
+
+  var pages = List<StatementPage>()
+  for route in Route.all {
+    var table = Table.new(@style, route), refused = List<Place>()
+    for by_route in surveys {
+      table.include(@style, by_route[Int(route)].table)
+      refused.extend(by_route[Int(route)].refused)
+    }
+
+    for page in 0..surveys.size {
+      pages.push(:rows(owner, table, page * page_cases, (page + 1) * page_cases))
+    }
+
+    for places in refused.chunks(page_cases) { pages.push(:refusals(owner, route, places)) }
+  }
+
+  pages
+}
+
+fn Report.survey(self, rows: Rows, route: Route) -> Survey {
+  var table = Table.new(@style, route), refused = List<Place>()
+  table.measure(@style, rows, 0, rows.size())
+  for at, refusal in rows.prices.quotes(route).refusals {
+    if refusal is not none { refused.push(rows.prices.cases[at].place) }
+  }
+
+  Survey { table, refused }
+}
+
+pub fn Report.statement_page(self, page: StatementPage) -> Buffer {
+  match page {
+    :whole(owners) => @whole_statements(owners)
+    :rows(owner, table, from, to) => @page_of_rows(owner, table, from, to)
+    :refusals(owner, route, places) => {
+      rows = @rows_of(@cellar.stock.cases_at(places, List.filled(places.size, owner)), [])
+      var out = Buffer.new(rows.size() * line_bytes)
+      @put_refusals(route, rows, 0, rows.size(), edit out)
+      out
+    }
+  }
+}
+
+fn Report.page_of_rows(self, owner: u32, table: Table, from: Size, to: Size) -> Buffer {
+  rows = @rows_of(@cellar.stock.some_cases_of(owner, from, to), [table.route])
+  var out = Buffer.new(rows.size() * line_bytes)
+  if from == 0 {
+    if table.route == Route.all[0] { @put_statement_title(owner, edit out) }
+    put_route_title(table.route, edit out)
+    table.put_headings(@style, edit out)
+  }
+
+  table.put_rows(@style, rows, 0, rows.size(), edit out)
+  if to >= @cellar.stock.count_of(owner) { table.put_sums(edit out) }
+  out
+}
+
+fn Report.whole_statements(self, owners: Owners) -> Buffer {
+  rows = @rows_of(@cellar.stock.cases_of(owners.from, owners.to), Route.all)
+  var out = Buffer.new(2 * rows.size() * line_bytes)
   var tables = @new_tables(), from = 0
   for owner in owners.from..owners.to {
     to = from + @cellar.stock.count_of(owner)
@@ -33,6 +129,8 @@ pub fn Report.put_statements(self, owners: Owners, edit out: Buffer) {
 
     from = to
   }
+
+  out
 }
 
 fn Report.put_statement_title(self, owner: Int, edit out: Buffer) {
@@ -51,14 +149,7 @@ fn put_route_title(route: Route, edit out: Buffer) {
 }
 
 // The cases picked for each request whose turn is in `from..to`, and how many are lacking.
-pub fn Report.put_pick_lists(
-  self,
-  requests: Requests,
-  picks: Picks,
-  from: Size,
-  to: Size,
-  edit out: Buffer,
-) {
+pub fn Report.pick_lists(self, requests: Requests, picks: Picks, from: Size, to: Size) -> Buffer {
   asked = requests.in_turn(from, to)
   var places = List<Place>(), owners = List<u32>()
   for request in asked {
@@ -68,7 +159,8 @@ pub fn Report.put_pick_lists(
     }
   }
 
-  rows = @rows_of(@cellar.stock.cases_at(places, owners))
+  rows = @rows_of(@cellar.stock.cases_at(places, owners), Route.all)
+  var out = Buffer.new((2 * asked.size + rows.size()) * line_bytes)
   var tables = @new_tables(), first = 0
   for request in asked {
     count = picks.of(request.turn).size
@@ -83,6 +175,8 @@ pub fn Report.put_pick_lists(
       out.add(".\n")
     }
   }
+
+  out
 }
 
 fn Report.put_request_title(self, request: Request, edit out: Buffer) {

@@ -156,6 +156,13 @@ pub fn Stock.cases_of(self, from: Int, to: Int) -> List<Case> {
   @cases_at(places, owners)
 }
 
+// Those of an owner's cases that are in `from..to`, counting in the order that they were added.
+pub fn Stock.some_cases_of(self, owner: u32, from: Size, to: Size) -> List<Case> {
+  var places = List<Place>()
+  ledger.list_places(@ledgers, owner, from, to, edit places)
+  @cases_at(places, List.filled(places.size, owner))
+}
+
 // The cases at these places. A row doesn't hold its owner, so the caller has to know each one's.
 pub fn Stock.cases_at(self, places: [Place], owners: [u32]) -> List<Case> {
   require owners.size == places.size

@@ -4,7 +4,7 @@ import hint
 import cpu/simd512
 import ./buffer { Buffer }
 import ./cases { Case, eight_spaces }
-import ./dollars { Texts }
+import ./dollars { Texts, least_large }
 import ./labels { Label, Labels }
 import ./prices { Cents, Prices, Quotes }
 import ./stock { Stock }
@@ -45,7 +45,8 @@ pub type Rows {
 
 data Widths { id: Size = "Total".size, wine: Size = "Wine".size, bottles: Size = "Bottles".size }
 
-pub simd fn Rows.new(style: Style, take prices: Prices) -> Rows {
+// The rows can be measured for either route, but only written for `routes`.
+pub simd fn Rows.new(style: Style, take prices: Prices, routes: [Route]) -> Rows {
   // Output soon pushes the labels out of the cache, so they're fetched in a loop of their own.
   labeled = prices.cases.map(case => style.wines.get(case.wine))
   widths = List.filled_by(labeled.size, at => {
@@ -58,9 +59,13 @@ pub simd fn Rows.new(style: Style, take prices: Prices) -> Rows {
     }
   })
 
-  amounts = Route.all.map(route => Texts.of(prices.quotes(route).cents))
+  amounts = Route.all.map(
+    route => Texts.of(if routes.has(route) { prices.quotes(route).cents } else { [] })
+  )
   Rows { prices, wines: labeled, widths, amounts }
 }
+
+pub fn Rows.size(self) -> Size { @prices.cases.size }
 
 inline fn Widths.widen(edit self, other: Widths) {
   @id = max(@id, other.id)
@@ -101,6 +106,14 @@ pub simd fn Table.measure(edit self, style: Style, rows: Rows, from: Size, to: S
   @widths = widths
   @rows += count
   for column, edit sum in @sums { sum += sum_of(quotes.column(column)[from..to]) }
+  @place_amounts(style)
+}
+
+// Makes room for the quotes that `other` has measured.
+pub fn Table.include(edit self, style: Style, other: Table) {
+  @widths.widen(other.widths)
+  @rows += other.rows
+  for column, edit sum in @sums { sum += other.sums[column] }
   @place_amounts(style)
 }
 
@@ -157,61 +170,78 @@ pub fn Table.put_headings(self, style: Style, edit out: Buffer) {
 inline fn put(edit line: [u8], at: Int, text: [u8]) { line[at..][..text.size].copy_from(text) }
 
 // Writes a row for each case in `from..to` that has a quote. They have to have been measured.
-pub simd fn Table.put_rows(self, style: Style, rows: Rows, from: Size, to: Size, edit out: Buffer) {
-  simd512.enable()
-  quotes = rows.prices.quotes(@route)
-  (values, totals) = (quotes.column(0), quotes.column(quotes.columns - 1))
-  amounts = rows.amounts[Int(@route)]
-  (wine_start, bottles_start, last_end) = (@wine_start(), @bottles_start(), @last_end())
-  for at in from..to {
-    if quotes.refusals[at] is not none { continue }
-    (case, wine) = (rows.prices.cases[at], rows.wines[at])
-    var shift = 0
-    if case.id.is_long() {
-      hint.cold_path()
-      @put_long_id(style, case, edit out)
-      shift = -wine_start
-    }
+pub fn Table.put_rows(self, style: Style, rows: Rows, from: Size, to: Size, edit out: Buffer) {
+  refusals = rows.prices.quotes(@route).refusals[..to]
+  var first = from
+  while first < to {
+    ahead = refusals[first..].first_items(longest_run)
+    count = ahead.find_where(refusal => refusal is not none) else ahead.size
+    if count > 0 { @put_run(style, rows, first, count, edit out) }
+    first += max(count, 1)
+  }
+}
 
-    // Names spill spaces to their right and amounts to their left, so this works in from each end.
-    origin = shift + bottles_start + wine.size - wine.width
+// Rows are written a column at a time, in runs that fit in the fastest cache.
+const longest_run = 64
+
+// Names spill spaces to their right and amounts to their left, so this works in from each end.
+simd fn Table.put_run(self, style: Style, rows: Rows, first: Size, count: Size, edit out: Buffer) {
+  require count <= longest_run
+
+  simd512.enable()
+  (run, labeled) = (rows.prices.cases[first..][..count], rows.wines[first..][..count])
+  (wine_start, bottles_start, last_end) = (@wine_start(), @bottles_start(), @last_end())
+  var origins = [Size(0); longest_run]  // Where each row's bottles go.
+  for at, case in run {
+    wine = labeled[at]
+    origin = bottles_start + wine.size - wine.width
+    if case.id.is_long() { style.put_long_id(case, edit out) }
+    origins[at] = out.size + origin
     out.add_with(origin + last_end + 1, (edit line) => {
       if not case.id.is_long() {
         line.store_le64(0, case.id.head ^ eight_spaces)
         line.store_le64(8, case.id.tail ^ eight_spaces)
       }
 
-      style.wines.put(wine, edit line[shift + wine_start..])
-      line.store_le32(shift + wine_start + wine.size + 1, wines.padded_vintage(case.vintage))
-      edit rest = line[origin..]
-      rest[last_end] = '\n'
-      if max(values[at], totals[at]) < dollars.least_large {
-        var position = at + quotes.columns * quotes.column_size
-        for end in reverse @ends {
-          position -= quotes.column_size
-          amounts.put(position, edit rest, end)
-        }
-      } else {
-        hint.cold_path()
-        @put_large_amounts(quotes, at, edit rest)
-      }
-
-      style.bottles.put_narrow(style.bottles.get(case.bottles), edit rest)
+      style.wines.put(wine, edit line[wine_start..])
+      line.store_le32(wine_start + wine.size + 1, wines.padded_vintage(case.vintage))
+      line[origin + last_end] = '\n'
     })
+  }
+
+  @put_amounts(rows, first, origins[..count], edit out.written())
+  edit text = out.written()
+  for at, case in run {
+    style.bottles.put_narrow(style.bottles.get(case.bottles), edit text[origins[at]..])
   }
 }
 
-fn Table.put_long_id(self, style: Style, case: Case, edit out: Buffer) {
+// Writes the id, but only counts the bytes by which it's longer than it's wide. Counted from there,
+// the rest of its row is where it would be after a short id.
+fn Style.put_long_id(self, case: Case, edit out: Buffer) {
   hint.no_inline()
 
-  (id, width) = style.long_id(case)
-  out.add_with(@wine_start() + id.size - width, (edit cell) => put(edit cell, 0, id))
+  (id, width) = @long_id(case)
+  out.add(id)
+  out.back_up(width)
 }
 
-fn Table.put_large_amounts(self, quotes: Quotes, at: Size, edit line: [u8]) {
+fn Table.put_amounts(self, rows: Rows, first: Size, origins: [Size], edit text: [u8]) {
   hint.no_inline()
 
-  for column, end in reverse @ends { dollars.put(edit line, end, quotes.column(column)[at]) }
+  quotes = rows.prices.quotes(@route)
+  amounts = rows.amounts[Int(@route)]
+  for column, end in reverse @ends {
+    position = column * quotes.column_size + first
+    if @sums[column] < least_large
+        or quotes.column(column)[first..][..origins.size].all(cents => cents < least_large) {
+      amounts.put_column(position, origins, end, edit text)
+    } else {
+      for at, origin in origins {
+        dollars.put(edit text, origin + end, quotes.cents[position + at])
+      }
+    }
+  }
 }
 
 pub fn Table.put_sums(self, edit out: Buffer) {
