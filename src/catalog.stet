@@ -23,12 +23,11 @@ pub fn Catalog.add_wine_keys(edit self) {
 
 // Adds the wines of `other`, and returns their numbers here. Both catalogs need all of their keys.
 pub fn Catalog.merge_wines(edit self, other: Catalog) -> List<u32> {
-  List.filled_by(other.wines.count(), wine => {
-    number = @wines.add_from(other.wines, wine)
-    if number == @wine_keys.size {
-      @wine_keys.push(@keys.add_from(other.keys, other.wine_keys[wine]))
-    }
+  keys = @keys.add_all(other.keys)
+  numbers = @wines.add_all(other.wines)
+  for wine, number in numbers {
+    if number == @wine_keys.size { @wine_keys.push(keys[other.wine_keys[wine]]) }
+  }
 
-    number
-  })
+  numbers
 }

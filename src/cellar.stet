@@ -19,10 +19,11 @@ pub fn Cellar.price(self, take cases: List<Case>) -> Prices {
 
 pub data Owners { from: Size, to: Size }
 
-// Divides the owners into runs that hold at most `batch_cases`. One who holds more is left alone.
-pub fn Cellar.owner_batches(self, batch_cases: Size) -> List<Owners> {
+// Divides the first owners into runs that hold at most `batch_cases`. One who holds more is left
+// alone.
+pub fn Cellar.owner_batches(self, owner_count: Size, batch_cases: Size) -> List<Owners> {
   var batches = List<Owners>(), size = 0
-  for owner in 0..@stock.catalog.owners.count() {
+  for owner in 0..owner_count {
     held = @stock.count_of(owner)
     size += held
     if size <= batch_cases and edit batches.last() is some(batch) {
@@ -52,7 +53,10 @@ data BatchPicks { filled: List<Filled> = [], places: List<Place> = [] }
 // The stock's catalog has to have begun as that of the requests.
 pub fn Cellar.pick(self, requests: Requests, batch_cases: Size = 512) -> Picks {
   // Two owners never compete for a case, so each batch is picked by itself.
-  batches = parallel.map(@owner_batches(batch_cases), owners => @pick_for(owners, requests))
+  batches = parallel.map(
+    @owner_batches(requests.catalog.owners.count(), batch_cases),
+    owners => @pick_for(owners, requests),
+  )
   var picks = Picks {
     places: [],
     by_turn: List.filled(requests.size, Span {}),

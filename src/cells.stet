@@ -166,6 +166,19 @@ pub inline fn Cells.each(self, column: Size, handle: fn(Int, [u8], Size) fails U
   }
 }
 
+// What `each` passes for one row.
+pub inline fn Cells.get(self, column: Size, row: Int) -> ([u8], Size) {
+  first = @first_cells[row]
+  start = @starts[first + column]
+  (@piece()[start..], Int(@ends(column)[first]) - 1 - start)
+}
+
+// Forgets all but these rows, which have to be in order.
+pub fn Cells.keep_only(edit self, rows: [Size]) {
+  for kept, row in rows { @first_cells[kept] = @first_cells[row] }
+  @rows = rows.size
+}
+
 // Gets each cell's first 8 bytes into `heads`, and its last 4 into `tails`, with its size above
 // them.
 pub fn Cells.gather(self, column: Size, edit heads: [u64], edit tails: [u64]) {
@@ -179,6 +192,23 @@ pub fn Cells.gather(self, column: Size, edit heads: [u64], edit tails: [u64]) {
     heads[row] = bytes.load_le64(lead + start)
     tails[row] = (u64(end - start) << 32) | bytes.load_le32(lead + end - 4)
   }
+}
+
+// Whether this cell is surely valid, not blank, and its own contents. It has to be short and ASCII.
+pub inline fn is_bare_ascii(text: [u8], size: Size) -> Bool {
+  head = text[..32]
+  unusual = masks.bitmask_x32(k => (i8.wrap(head[k]) < 0x20) | (head[k] == '"'))
+  1 <= size <= unusual.trailing_zeros() and head[0] != ' ' and head[size - 1] != ' '
+}
+
+// The same for any cell.
+pub inline fn is_bare(text: [u8], size: Size) -> Bool {
+  if is_bare_ascii(text, size) { return true }
+  raw = text[..size]
+  size > 0
+    and raw.find_in(quote_or_cr) is none
+    and raw.trim_chars(padding).size == size
+    and raw.utf8() is not none
 }
 
 // Checks a cell, and removes its quotes and the spaces around it.

@@ -5,7 +5,7 @@ import masks
 import time { Date }
 import cpu/simd512
 import ./cases { CalendarDay, calendar_day }
-import ./cells { Cells, Unusual, contents }
+import ./cells { Cells, Unusual, contents, is_bare, is_bare_ascii }
 import ./names { Names, margin }
 import ./sheet
 import ./units { DeclaredValue, Foreign }
@@ -32,9 +32,23 @@ inline fn convert_the_rest(
   var all_bits = u64(0)
   for converted in out { all_bits |= converted }
   if all_bits != unconverted { return }
-  cells.each(column, (row, text, size) => {
-    if out[row] == unconverted { out[row] = convert(text, size) }
-  })
+  for first in 0..out.size by 32 {
+    var left = unconverted_among(out[first..])
+    while left != 0 {
+      row = first + left.trailing_zeros()
+      (text, size) = cells.get(column, row)
+      out[row] = convert(text, size)
+      left &= left - 1
+    }
+  }
+}
+
+// A bit for each of the first 32.
+inline fn unconverted_among(out: [u64]) -> u32 {
+  if out.size >= 32 { return masks.bitmask_x32(k => out[k] == unconverted) }
+  var found = u32(0)
+  for k, converted in out { found |= u32(converted == unconverted) << k }
+  found
 }
 
 // Gives each cell the number of its contents in `known`. No cell may be blank.
@@ -65,11 +79,32 @@ simd fn find_known(cells: Cells, column: Size, known: Names, edit out: [u64]) {
 simd fn find_or_add(text: [u8], size: Size, edit known: Names) -> u32 {
   hint.no_inline()
 
+  if is_bare(text, size) { return known.add_bare(text, size) }
   if known.find(text, size) is some(found) { return found }
   name = contents(text[..size])
   added = known.add(name)
-  if name.size != size { known.add_spelling(text[..size], added) }
+  if name.size != size { known.add_spelling(text, size, added) }
   added
+}
+
+// Gives what `names.hash` does for each cell's contents. No cell may be blank.
+pub simd fn hash(cells: Cells, column: Size, edit out: [u64]) {
+  require out.size == cells.rows
+
+  cells.each(column, (row, text, size) => {
+    out[row] = if is_bare_ascii(text, size) { names.hash(text, size) } else { unconverted }
+  })
+
+  convert_the_rest(cells, column, edit out, hash_any)
+}
+
+simd fn hash_any(text: [u8], size: Size) -> u64 {
+  hint.no_inline()
+
+  if is_bare(text, size) { return names.hash(text, size) }
+  name = contents(text[..size])
+  if name.is_empty() { fail Unusual {} }
+  names.hash(names.with_margin(name), name.size)
 }
 
 const cache_bits = 11

@@ -115,8 +115,9 @@ inline fn two_digits(number: u16) -> u16 {
 // Like `put`, for the amounts from `first` on. Each ends at `end` past its origin.
 pub inline fn Texts.put_column(self, first: Size, origins: [Size], end: Size, edit text: [u8]) {
   (heads, tails) = (@heads[first..][..origins.size], @tails[first..][..origins.size])
+  edit column = text[end - 10..]
   for at, origin in origins {
-    edit room = text[origin + end - 10..][..10]
+    edit room = column[origin..origin + 10]
     room.store_le16(0, heads[at])
     room.store_le64(2, tails[at])
   }

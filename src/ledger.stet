@@ -2,7 +2,6 @@
 //
 // Fetching an owner's rows from all over memory is slow, and so is sending them there. So rows go
 // to a few buckets as they come, and each bucket is then small enough to be sorted in the cache.
-import ./names { Names }
 import ./packed { Table }
 
 // A row in one of a list of ledgers.
@@ -97,19 +96,11 @@ inline fn row_at(chunks: [u32], position: Size) -> u32 {
 
 pub fn Ledger.new() -> Ledger { Ledger {} }
 
-// Changes from the numbers in `own` to those in `all`, and adds to that each owner who has rows.
-// Returns the new number for each of those.
-pub fn Ledger.renumber_owners(edit self, own: Names, edit all: Names) -> List<u32?> {
-  var spans = List.filled(all.count(), Span {}), numbers = List<u32?>.filled(@spans.size, none)
-  for own_number, span in @spans {
-    if span.size == 0 { continue }
-    owner = all.add_from(own, own_number)
-    if owner == spans.size { spans.push(span) } else { spans[owner] = span }
-    numbers[own_number] = owner
-  }
-
+// Gives each owner a new number, which is below `owner_count`.
+pub fn Ledger.renumber_owners(edit self, numbers: [u32], owner_count: Size) {
+  var spans = List.filled(owner_count, Span {})
+  for owner, span in @spans { spans[numbers[owner]] = span }
   @spans = spans
-  numbers
 }
 
 // An owner who was first met in a later part is past the end of `spans`.

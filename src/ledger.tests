@@ -1,3 +1,5 @@
+import ./names { Names }
+
 fn expect_listed_in_order(parts: [List<u8>]) {
   var all = Names.new(), ledgers = List<Ledger>(), expected = Map<u8, List<u64>>(), serial = u64(0)
   for owners in parts {
@@ -13,7 +15,8 @@ fn expect_listed_in_order(parts: [List<u8>]) {
     }
 
     var ledger = draft.sort(own.count())
-    _ = ledger.renumber_owners(own, edit all)
+    numbers = all.add_all(own)
+    ledger.renumber_owners(numbers, all.count())
     ledgers.push(ledger)
   }
 

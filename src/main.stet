@@ -92,7 +92,8 @@ fn print_statements(cellar: Cellar, only_owner: Str?) -> u8 {
   }
 
   report = Report.new(cellar)
-  output.print_pages(report.plan_statements(), page => report.statement_page(page))
+  owner_count = if only_owner is none { cellar.stock.catalog.owners.count() } else { 1 }
+  output.print_pages(report.plan_statements(owner_count), page => report.statement_page(page))
   0
 }
 

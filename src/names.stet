@@ -19,7 +19,8 @@ const empty_slot = u64.max_value()
 
 // Names are numbered from 0, in the order that they were added.
 pub type Names {
-  records: List<u8> = List.filled(margin, u8(0)),
+  records: List<u8> = [],
+  end: Size = 0,  // Where the last record ends. At least `margin` bytes follow.
   record_count: Size = 0,
   slots: List<u64> = List.filled(16, empty_slot),  // A hash table of the records.
   starts: List<Size> = [],                         // Where each name's own record starts.
@@ -34,17 +35,28 @@ pub fn Names.bytes(self, number: Int) -> [u8] {
   @records[start + header_bytes..][..@size_at(start)]
 }
 
+pub inline fn Names.prefetch_name(self, number: Int) {
+  @records.prefetch(@starts[number])
+  @records.prefetch(@starts[number] + header_bytes + step - 1)
+}
+
 pub fn Names.get(self, number: Int) -> Str {
   @bytes(number).utf8() else panic("a name is added as text")
 }
 
 // Looks up the spelling that's the first `size` bytes of `text`.
-pub inline fn Names.find(self, text: [u8], size: Size) -> u32? { @look_up(text, size, u64(size)) }
+pub inline fn Names.find(self, text: [u8], size: Size) -> u32? {
+  @look_up(hash(text, size), text, size, u64(size))
+}
 
-inline fn Names.look_up(self, text: [u8], size: Size, tag: u64) -> u32? {
-  var at = @first_slot(hash(text, size))
+inline fn Names.look_up(self, hashed: u64, text: [u8], size: Size, tag: u64) -> u32? {
+  var at = @first_slot(hashed)
   while @slots[at] != empty_slot {
-    if @number_if_same(@slots[at] & ~hash_bits, text, size, tag) is some(number) { return number }
+    start = @slots[at] ^ (hashed & hash_bits)
+    if start & hash_bits == 0 and @number_if_same(start, text, size, tag) is some(number) {
+      return number
+    }
+
     at = (at + 1) & (@slots.size - 1)
   }
 
@@ -85,64 +97,84 @@ pub inline fn Names.confirm(self, guessed: u64, text: [u8], size: Size) -> u32? 
 // Returns the name's number, which is the next one if the name is new.
 pub fn Names.add(edit self, name: Str) -> u32 {
   is_spelling = name.find_in(quote_or_cr) is none and name.trim_chars(padding).size == name.size
-  @add_name(name, u64(name.size) | if is_spelling { 0 } else { not_a_spelling })
+  tag = u64(name.size) | if is_spelling { 0 } else { not_a_spelling }
+  text = with_margin(name)
+  @find_or_add(hash(text, name.size), text, name.size, tag)
 }
 
 pub const quote_or_cr = ascii_set("\"\r")
 pub const padding = ascii_set(" \t")
 
-// Has `find` return `number` for this spelling.
-pub fn Names.add_spelling(edit self, spelling: [u8], number: u32) {
-  _ = @add_record(spelling, u64(spelling.size), number)
+pub fn with_margin(text: [u8]) -> List<u8> { concat([text, [u8(0); margin]]) }
+
+// Like `add`, for the first `size` bytes of `text`, which have to be UTF-8 and their own spelling.
+pub inline fn Names.add_bare(edit self, text: [u8], size: Size) -> u32 {
+  @find_or_add(hash(text, size), text, size, u64(size))
 }
 
-fn Names.add_name(edit self, name: [u8], tag: u64) -> u32 {
-  start = @records.size - margin
-  number = @add_record(name, tag, u32(@starts.size))
-  if number == @starts.size { @starts.push(start) }
+// Has `find` return `number` for a new spelling, which is the first `size` bytes of `text`.
+pub fn Names.add_spelling(edit self, text: [u8], size: Size, number: u32) {
+  @add_record(hash(text, size), text[..size], u64(size), number)
+}
+
+inline fn Names.find_or_add(edit self, hashed: u64, text: [u8], size: Size, tag: u64) -> u32 {
+  if @look_up(hashed, text, size, tag) is some(known) { return known }
+  number = u32(@starts.size)
+  @starts.push(@end)
+  @add_record(hashed, text[..size], tag, number)
   number
 }
 
-// If there's such a record already, this returns its number instead.
-simd fn Names.add_record(edit self, text: [u8], tag: u64, number: u32) -> u32 {
-  // The record is written first, since there the text has a margin.
-  start = @records.size - margin
-  @records.grow_by(header_bytes + text.size, 0)
+fn Names.add_record(edit self, hashed: u64, text: [u8], tag: u64, number: u32) {
+  start = @end
+  @end += header_bytes + text.size
+  if @records.size < @end + margin { @records.grow_to(@end + 16 * margin, 0) }
   @records.store_le64(start, tag)
   @records.store_le32(start + 8, number)
-  @records[start + header_bytes..][..text.size].copy_from(text)
-  if @look_up(@records[start + header_bytes..], text.size, tag) is some(known) {
-    @records.truncate(start + margin)
-    return known
-  }
-
+  @records[start + header_bytes..@end].copy_from(text)
   @record_count += 1
-  if @record_count * 2 > @slots.size { @grow() } else { @fill_slot(start) }
-  number
+  if @record_count * 2 > @slots.size { @grow() } else { @fill_slot(hashed, start) }
 }
 
-// Like `add`, for the name that has this number in `other`.
-pub simd fn Names.add_from(edit self, other: Names, number: Int) -> u32 {
-  start = other.starts[number]
-  tag = other.records.load_le64(start)
-  @look_up(other.records[start + header_bytes..], other.size_at(start), tag)
-    else @add_name(other.bytes(number), tag)
+// Adds all of the names in `other`, and returns their numbers here.
+pub simd fn Names.add_all(edit self, other: Names) -> List<u32> {
+  // If one began as a copy of the other, their first names needn't be looked up.
+  same_bytes = @records[..@end].common_prefix(other.records[..other.end]).size
+  same_names = max(other.starts.partition_point(start => start <= same_bytes) - 1, 0)
+  var numbers = List.filled_by(same_names, number => u32(number))
+  for starts in other.starts[same_names..].chunks(64) {
+    hashes = starts.map(start => other.hash_at(start))
+    for hashed in hashes { @prefetch(hashed) }
+    for hashed in hashes { _ = @guess(hashed) }
+    for at, start in starts {
+      (text, tag) = (other.records[start + header_bytes..], other.records.load_le64(start))
+      numbers.push(@find_or_add(hashes[at], text, other.size_at(start), tag))
+    }
+  }
+
+  numbers
 }
 
 simd fn Names.grow(edit self) {
   @slots = List.filled(@slots.size * 4, empty_slot)
   var start = 0
   for _ in 0..@record_count {
-    @fill_slot(start)
+    @fill_slot(@hash_at(start), start)
     start += header_bytes + @size_at(start)
   }
 }
 
-inline fn Names.fill_slot(edit self, start: Int) {
-  hashed = hash(@records[start + header_bytes..], @size_at(start))
+inline fn Names.fill_slot(edit self, hashed: u64, start: Int) {
   var at = @first_slot(hashed)
   while @slots[at] != empty_slot { at = (at + 1) & (@slots.size - 1) }
   @slots[at] = (hashed & hash_bits) | u64(start)
+}
+
+// What `hash` gives for this name.
+pub fn Names.hash_of(self, number: Int) -> u64 { @hash_at(@starts[number]) }
+
+inline fn Names.hash_at(self, start: Int) -> u64 {
+  hash(@records[start + header_bytes..], @size_at(start))
 }
 
 inline fn Names.size_at(self, start: Int) -> Size {

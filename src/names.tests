@@ -26,13 +26,28 @@ test "names of every size differ if one byte or the size does" {
   }
 
   for _ in 0..2 {
-    for number in 0..names.count() { expect copies.add_from(names, number) == number }
+    expect copies.add_all(names) == List.filled_by(names.count(), number => u32(number))
   }
 }
 
 test "another spelling finds the same name" {
   var names = Names.new()
   ann = names.add("Ann")
-  names.add_spelling(" Ann", ann)
+  names.add_spelling(with_margin(" Ann"), 4, ann)
   expect names.number_of(" Ann") == ann and names.add("Bo") == 1 and names.get(ann) == "Ann"
+}
+
+test "two tables that began as one can be merged" (
+  both: List<u8>,
+  left: List<u8>,
+  right: List<u8>,
+) {
+  var names = Names.new()
+  for name in both { _ = names.add("{name}") }
+  var other = copy names
+  for name in left { _ = names.add("{name}") }
+  for name in right { _ = other.add("{name}") }
+  numbers = names.add_all(other)
+  expect numbers.size == other.count() and names.count() == Set.of(both + left + right).size
+  for at, number in numbers { expect names.get(number) == other.get(at) }
 }

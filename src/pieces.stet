@@ -47,7 +47,7 @@ const longest_row = max_piece_bytes - line_ending.size
 
 // Reads the rows of one part.
 pub type Pieces {
-  pub readonly cells: Cells,
+  pub cells: Cells,
   pub readonly part_bytes: Size,
   source: read Source,
   headings: [Text],

@@ -32,14 +32,16 @@ pub type StatementPage =
   | rows(owner: u32, table: Table, from: Size, to: Size)
   | refusals(owner: u32, route: Route, places: List<Place>)
 
-// A page has about `page_cases`. A statement that's spread over several is priced three times, so
-// that's only done if it has more than `most_cases`.
+// Plans the statements of the first `owner_count` owners. A page has about `page_cases`. A
+// statement that's spread over several is priced three times, so that's only done if it has more
+// than `most_cases`.
 pub fn Report.plan_statements(
   self,
+  owner_count: Size,
   page_cases: Size = 1024,
   most_cases: Size = 4096,
 ) -> List<StatementPage> {
-  plans = parallel.map(@cellar.owner_batches(page_cases), owners => {
+  plans = parallel.map(@cellar.owner_batches(owner_count, page_cases), owners => {
     is_long = @cellar.stock.count_of(owners.from) > max(page_cases, most_cases)
     if is_long {
       @plan_long_statement(u32(owners.from), page_cases)
@@ -152,6 +154,12 @@ fn put_route_title(route: Route, edit out: Buffer) {
 pub fn Report.pick_lists(self, requests: Requests, picks: Picks, from: Size, to: Size) -> Buffer {
   asked = requests.in_turn(from, to)
   var places = List<Place>(), owners = List<u32>()
+  for request in asked {
+    @cellar.stock.catalog.owners.prefetch_name(request.owner)
+    @cellar.stock.catalog.wines.prefetch_name(request.wine)
+    picks.of(request.turn).prefetch(0)
+  }
+
   for request in asked {
     for place in picks.of(request.turn) {
       places.push(place)

@@ -13,7 +13,7 @@ test "statements are the same however they're cut into pages" (seed: u64) {
   stock = stock_file.pack(rows, rates, Wanted.held_by(none))
   held = Cellar { stock, tariff: charges, day: samples.day }
   report = Report.new(held)
-  pages = report.plan_statements(1 + rng.below(4), rng.below(6))
+  pages = report.plan_statements(held.stock.catalog.owners.count(), 1 + rng.below(4), rng.below(6))
   printed = pages.map(page => report.statement_page(page).written().utf8_lossy()).join("")
   expect printed == plain.Cellar { cases: rows, tariff: charges, day: samples.day }.statements()
 }

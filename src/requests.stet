@@ -71,7 +71,7 @@ pub fn Part.sort(edit self) {
 data Legend {
   first_turn: Size,
   size: Size,
-  owners: List<u32?>,
+  owners: List<u32>,
   wines: List<u32>,
   vintages: List<VintageCode>,
   bottles: List<u32?>,
@@ -98,10 +98,12 @@ pub fn Requests.new(take parts: List<Part>) -> Requests? {
       bottles.push(asked.map(contents => catalog.bottles.add(contents.text())))
     }
 
+    owners = catalog.owners.add_all(part.catalog.owners)
+    part.ledger.renumber_owners(owners, catalog.owners.count())
     requests.legends.push(Legend {
       first_turn: requests.size,
       size: part.size,
-      owners: part.ledger.renumber_owners(part.catalog.owners, edit catalog.owners),
+      owners,
       wines: catalog.merge_wines(part.catalog),
       vintages: (try sheet.decode_all<Vintage?>(part.vintages)).map(wines.vintage_code),
       bottles,
@@ -146,7 +148,7 @@ fn Requests.unpack(self, part: Int, columns: [List<u64>], edit asked: List<Reque
     wine = legend.wines[Int(own_wines[row])]
     asked.push(Request {
       turn: legend.first_turn + Int(turn),
-      owner: legend.owners[Int(owners[row])] else panic("an owner who has a row has a number"),
+      owner: legend.owners[Int(owners[row])],
       wine,
       wine_key: @catalog.wine_keys[wine],
       vintage: legend.vintages[Int(vintages[row])],

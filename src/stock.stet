@@ -8,7 +8,6 @@ import ./ledger { Draft, Ledger, Place }
 import ./names { Names }
 import ./sheet
 import ./units { ExchangeRate, ExchangeRates, Foreign, Strength, Volume }
-import ./wanted { Wanted }
 import ./wines { Vintage, VintageCode }
 
 pub type Column =
@@ -46,7 +45,7 @@ pub inline fn Batch.set_id(edit self, row: Int, id: Id) {
   @column(:id_tail)[row] = id.tail
 }
 
-fn Batch.keep_only(edit self, rows: [Size]) {
+pub fn Batch.keep_only(edit self, rows: [Size]) {
   for edit column in @columns {
     for kept, row in rows { column[kept] = column[row] }
   }
@@ -70,13 +69,9 @@ pub type Part {
 
 pub fn Part.new(take catalog: Catalog) -> Part { Part { catalog } }
 
-// Adds the cases that are wanted, and uses up the batch.
-pub fn Part.add(edit self, edit batch: Batch, wanted: Wanted) {
+// This uses up the batch.
+pub fn Part.add(edit self, edit batch: Batch) {
   @catalog.add_wine_keys()
-  if wanted.select(batch.column(:owner), batch.column(:wine), @catalog.wine_keys) is some(rows) {
-    batch.keep_only(rows)
-  }
-
   if not batch.long_ids.is_empty() { @keep_long_ids(edit batch) }
   @draft.extend(batch.column(:owner), batch.columns[1..])
 }
@@ -117,7 +112,8 @@ pub fn Stock.new(take catalog: Catalog, take parts: List<Part>, rates: ExchangeR
   var ledgers = List<Ledger>(), legends = List<Legend>()
   for edit part in parts {
     legends.push(try part.take_legend(edit catalog, rates))
-    _ = part.ledger.renumber_owners(part.catalog.owners, edit catalog.owners)
+    owners = catalog.owners.add_all(part.catalog.owners)
+    part.ledger.renumber_owners(owners, catalog.owners.count())
     ledgers.push(replace(edit part.ledger, Ledger.new()))
   }
 

@@ -3,6 +3,7 @@ import unicode
 import ./generated
 import ./samples
 import ./stock_file { CaseRow }
+import ./wanted { Wanted }
 
 // Checks that the stock has just these rows, by owner and then in order.
 pub fn expect_rows(stock: Stock, rows: [CaseRow]) {

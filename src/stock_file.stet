@@ -78,6 +78,7 @@ fn with_exchange_rate(take case: CaseRow, rates: ExchangeRates, line: Int) -> Ca
   CaseRow { ..case, currency, exchange_rate }
 }
 
+// This keeps every case, whether or not it's wanted.
 pub fn pack(rows: [CaseRow], rates: ExchangeRates, wanted: Wanted) -> Stock {
   var part = Part.new(wanted.catalog), batch = Batch.new()
   for some_rows in rows.chunks(1024) {
@@ -94,7 +95,7 @@ pub fn pack(rows: [CaseRow], rates: ExchangeRates, wanted: Wanted) -> Stock {
       batch.column(:value)[at] = u64(row.value.units)
     }
 
-    part.add(edit batch, wanted)
+    part.add(edit batch)
   }
 
   part.sort()
@@ -124,7 +125,6 @@ fn scan_part(edit file: Pieces, wanted: Wanted) -> (Part, IdSet) {
     found = file.cells
     batch.reset(found.rows)
     scan_ids(found, file.column("case"), edit batch, edit ids)
-    columns.number(found, file.column("owner"), edit part.catalog.owners, edit batch.column(:owner))
     columns.number(found, file.column("wine"), edit part.catalog.wines, edit batch.column(:wine))
     caches[0].number(found, file.column("vintage"), edit part.vintages, edit batch.column(:vintage))
     caches[1].number(found, file.column("bottles"), edit part.bottles, edit batch.column(:bottles))
@@ -137,7 +137,18 @@ fn scan_part(edit file: Pieces, wanted: Wanted) -> (Part, IdSet) {
     )
     columns.read_values(found, file.column("value"), edit batch.column(:value))
     columns.read_dates(found, file.column("arrived"), edit batch.column(:arrived))
-    part.add(edit batch, wanted)
+
+    owner_column = file.column("owner")
+    if not wanted.is_all() {
+      columns.hash(found, owner_column, edit batch.column(:owner))
+      part.catalog.add_wine_keys()
+      rows = wanted.select(batch.column(:owner), batch.column(:wine), part.catalog.wine_keys)
+      batch.keep_only(rows)
+      file.cells.keep_only(rows)
+    }
+
+    columns.number(file.cells, owner_column, edit part.catalog.owners, edit batch.column(:owner))
+    part.add(edit batch)
   }
 
   part.sort()
@@ -161,6 +172,6 @@ simd fn scan_any_id(raw: [u8], edit long_ids: List<u8>, edit ids: IdSet) -> Id {
 
   text = cells.contents(raw)
   if text.is_empty() { fail Unusual {} }
-  ids.add(concat([text, [u8(0); names.margin]]), text.size)
+  ids.add(names.with_margin(text), text.size)
   Id.of(text, edit long_ids)
 }

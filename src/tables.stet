@@ -191,6 +191,7 @@ simd fn Table.put_run(self, style: Style, rows: Rows, first: Size, count: Size, 
   simd512.enable()
   (run, labeled) = (rows.prices.cases[first..][..count], rows.wines[first..][..count])
   (wine_start, bottles_start, last_end) = (@wine_start(), @bottles_start(), @last_end())
+  for wine in labeled { style.wines.prefetch(wine) }
   var origins = [Size(0); longest_run]  // Where each row's bottles go.
   for at, case in run {
     wine = labeled[at]

@@ -1,34 +1,38 @@
-// Which cases a command needs. The rest of the stock is checked, but isn't kept.
+// Which cases a command needs. The rest of the stock is checked, but needn't be kept.
 import parallel
 import ./catalog { Catalog }
 import ./names
 import ./requests { Requests }
 
+// This goes by the hash of an owner's name, so that most owners never have to be looked up.
 type Test =
   | all
-  | only_owner(u32)
-  | holdings(List<u64>)  // A Bloom filter of owners and wines, so a few other cases pass too.
+  | only_owner(u64)
+  | holdings(List<u64>)  // A Bloom filter of owners and wines.
 
 // The stock has to be numbered by a copy of `catalog`, which it may add to.
 pub type Wanted { pub readonly catalog: Catalog, test: Test }
 
-// The cases of one owner, or else of all.
+// The cases of one owner, who gets the number 0, or else of all.
 pub fn Wanted.held_by(owner: Str?) -> Wanted {
   var catalog = Catalog.new()
-  test: Test = if owner is some(name) { :only_owner(catalog.owners.add(name)) } else { :all }
-  Wanted { catalog, test }
+  name = owner else return Wanted { catalog, test: :all }
+  number = catalog.owners.add(name)
+  Wanted { test: :only_owner(catalog.owners.hash_of(number)), catalog }
 }
 
 const batch_size = 512
 
-// At least the cases whose owner asks for their wine.
+// The cases whose owner asks for their wine.
 pub fn Wanted.for_requests(requests: Requests) -> Wanted {
-  var filter = List.filled(1 << (requests.size / 4).bit_width(), u64(0))
+  owners = requests.catalog.owners
+  owner_hashes = List.filled_by(owners.count(), owner => owners.hash_of(owner))
   batches = parallel.filled_by(requests.size.ceil_div(batch_size), batch => {
     asked = requests.in_turn(batch * batch_size, (batch + 1) * batch_size)
-    asked.map(request => hash(request.owner, request.wine_key))
+    asked.map(request => hash(owner_hashes[request.owner], request.wine_key))
   })
 
+  var filter = List.filled(1 << (requests.size / 8).bit_width(), u64(0))
   for holdings in batches {
     for holding in holdings { filter[word_of(holding, filter.size)] |= bits_of(holding) }
   }
@@ -36,27 +40,34 @@ pub fn Wanted.for_requests(requests: Requests) -> Wanted {
   Wanted { catalog: requests.catalog, test: :holdings(filter) }
 }
 
-inline fn hash(owner: u64, wine_key: u32) -> u64 {
-  names.mix(((owner <<% 32) | wine_key) ^ 0x243f_6a88_85a3_08d3, 0x9e37_79b9_7f4a_7c15)
+inline fn hash(owner_hash: u64, wine_key: u32) -> u64 {
+  names.mix(owner_hash ^ wine_key, 0x9e37_79b9_7f4a_7c15)
 }
 
-inline fn word_of(holding: u64, words: Size) -> Int { Int(holding >> 18) & (words - 1) }
+inline fn word_of(holding: u64, words: Size) -> Int { Int(holding >> 24) & (words - 1) }
 
 inline fn bits_of(holding: u64) -> u64 {
-  var bits = u64(0)
-  for k in 0..3 { bits |= u64(1) << Int((holding >> (6 * k)) & 63) }
-  bits
+  bit_at(holding) | bit_at(holding >> 6) | bit_at(holding >> 12) | bit_at(holding >> 18)
 }
 
-// Returns which of these cases are wanted, or none if that's all of them.
-pub simd fn Wanted.select(self, owners: [u64], wines: [u64], wine_keys: [u32]) -> List<Size>? {
+inline fn bit_at(position: u64) -> u64 { u64(1) << Int(position & 63) }
+
+pub fn Wanted.is_all(self) -> Bool { @test is :all }
+
+// Returns which of these cases are wanted, and perhaps a few others.
+pub simd fn Wanted.select(self, owner_hashes: [u64], wines: [u64], wine_keys: [u32]) -> List<Size> {
+  require wines.size == owner_hashes.size
+
   match @test {
-    :all => none
-    :only_owner(owner) => rows_where(owners.size, row => owners[row] == owner)
-    :holdings(filter) => rows_where(owners.size, row => {
-      holding = hash(owners[row], wine_keys[Int(wines[row])])
-      bits_of(holding) & ~filter[word_of(holding, filter.size)] == 0
-    })
+    :all => rows_where(wines.size, _ => true)
+    :only_owner(owner) => rows_where(wines.size, row => owner_hashes[row] == owner)
+    :holdings(filter) => {
+      holdings =
+        List.filled_by(wines.size, row => hash(owner_hashes[row], wine_keys[Int(wines[row])]))
+      var missing_bits = holdings.map(holding => ~filter[word_of(holding, filter.size)])
+      for row, holding in holdings { missing_bits[row] &= bits_of(holding) }
+      rows_where(missing_bits.size, row => missing_bits[row] == 0)
+    }
   }
 }
 
