@@ -43,10 +43,23 @@ fn put_large(edit line: [u8], end: Int, cents: i128) {
 }
 
 pub inline fn width(cents: i128) -> Int {
-  whole = if Int.of(cents) is some(small) { small / 100 } else { Int(cents / 100) }
-  later_digits = max(whole, 1).ilog10()
+  small = u32.of(cents) else return any_width(cents)
+  step = width_steps[small.bit_width()]
+  if small < step.at { step.below } else { step.above }
+}
+
+fn any_width(cents: i128) -> Int {
+  later_digits = max(Int(cents / 100), 1).ilog10()
   later_digits + later_digits / 3 + "0.00".size
 }
+
+// Among amounts that have the same number of bits, the width changes at most once.
+data WidthStep { at: Int, below: u8, above: u8 }
+
+const width_steps: List<WidthStep> = List.filled_by(33, bits => {
+  at = 10.pow(Int(1 << bits).ilog10())
+  WidthStep { at, below: u8(any_width(at - 1)), above: u8(any_width(at)) }
+})
 
 // The texts of many amounts, each right-aligned in 10 bytes. Those of large amounts mean nothing.
 pub data Texts { heads: List<u16>, tails: List<u64> }

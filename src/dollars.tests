@@ -15,6 +15,11 @@ test "amounts of every length" {
   expect written(cents) == plain(cents)
 }
 
+test "amounts of every number of bits" {
+  cents = (1 << each(0..40)) - each(0, 1)
+  expect written(cents) == plain(cents)
+}
+
 test "any amount" (cents: Size) { expect written(cents) == plain(cents) }
 
 test "amounts that are written in vector lanes" {

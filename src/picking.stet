@@ -13,6 +13,8 @@ spec fn matches(case: Case, request: Request) -> Bool {
     and (request.bottles is none or case.bottles == request.bottles)
 }
 
+const few_cases = 4
+
 // Returns the picks for each request, cheapest first. Earlier requests choose first.
 pub fn pick(prices: Prices, requests: [Request]) -> List<List<Offer>> {
   claim result.size == requests.size
@@ -40,6 +42,8 @@ pub fn pick(prices: Prices, requests: [Request]) -> List<List<Offer>> {
 
   holdings = find_holdings(prices.cases, requests)
   var shelves = List<Shelf>(), shelf_numbers = Map<Request, Size>(), orders = List<Order>()
+  shelves.reserve(requests.size)
+  orders.reserve(requests.size)
   for turn, request in requests {
     invariant orders.size == turn
     invariant every one, shelf in shelf_numbers {
@@ -52,14 +56,17 @@ pub fn pick(prices: Prices, requests: [Request]) -> List<List<Offer>> {
         and is_shelf_for(prices, requests[done], shelves[order.shelf].offers)
     }
 
-    // Requests that differ only in their turn and number of cases share a shelf.
+    // Requests that differ only in their turn and number of cases share a shelf, unless it's
+    // quicker to stock another than to look for it.
+    held = holdings.get(holding_asked_for(request)) else panic("each request has a holding")
     one_case = Request { ..request, turn: 0, cases: 1 }
-    shelf = shelf_numbers.get_or_insert(one_case, shelves.size)
-    if shelf == shelves.size {
-      held = holdings.get(holding_asked_for(request)) else panic("each request has a holding")
-      shelves.push(stock_shelf(prices, one_case, held))
+    shelf = if held.size <= few_cases {
+      shelves.size
+    } else {
+      shelf_numbers.get_or_insert(one_case, shelves.size)
     }
 
+    if shelf == shelves.size { shelves.push(stock_shelf(prices, one_case, held)) }
     orders.push(Order { shelf, count: request.cases })
   }
 
@@ -98,6 +105,7 @@ fn find_holdings(cases: [Case], requests: [Request]) -> Map<Holding, List<Size>>
   claim every holding, held in result { lists_holding(cases, cases.size, holding, held) }
 
   var holdings = Map<Holding, List<Size>>()
+  holdings.reserve(requests.size)
   for request in requests {
     invariant every _, held in holdings { held.is_empty() }
 
