@@ -14,6 +14,8 @@ pub type Catalog {
 
 pub fn Catalog.new() -> Catalog { Catalog {} }
 
+pub fn Catalog.take(edit self) -> Catalog { replace(edit self, Catalog.new()) }
+
 // Extends `wine_keys` to the wines that have been added since the last call.
 pub fn Catalog.add_wine_keys(edit self) {
   for wine in @wine_keys.size..@wines.count() {
@@ -21,13 +23,25 @@ pub fn Catalog.add_wine_keys(edit self) {
   }
 }
 
-// Adds the wines of `other`, and returns their numbers here. Both catalogs need all of their keys.
-pub fn Catalog.merge_wines(edit self, other: Catalog) -> List<u32> {
-  keys = @keys.add_all(other.keys)
-  numbers = @wines.add_all(other.wines)
-  for wine, number in numbers {
-    if number == @wine_keys.size { @wine_keys.push(keys[other.wine_keys[wine]]) }
+// What another catalog's numbers have become.
+pub data Renumbering { owners: List<u32>, wines: List<u32> }
+
+// Joins the catalogs of a file's parts. The first keeps its numbers, and the others add their
+// owners and wines to it. Every wine gets its key.
+pub fn join(take parts: List<Catalog>) -> (Catalog, List<Renumbering>) {
+  var joined = parts.remove(0)
+  var numbers: List<Renumbering> = [
+    Renumbering { owners: unchanged(joined.owners), wines: unchanged(joined.wines) },
+  ]
+  for part in take parts {
+    numbers.push(Renumbering {
+      owners: joined.owners.add_all(part.owners),
+      wines: joined.wines.add_all(part.wines),
+    })
   }
 
-  numbers
+  joined.add_wine_keys()
+  (joined, numbers)
 }
+
+fn unchanged(known: Names) -> List<u32> { List.filled_by(known.count(), number => u32(number)) }

@@ -2,6 +2,7 @@
 //
 // Fetching an owner's rows from all over memory is slow, and so is sending them there. So rows go
 // to a few buckets as they come, and each bucket is then small enough to be sorted in the cache.
+import ./blocks { Blocks }
 import ./packed { Table }
 
 // A row in one of a list of ledgers.
@@ -15,31 +16,41 @@ const chunk_rows = 256
 // A ledger that's still being filled.
 pub type Draft {
   table: Table = Table.new(),
-  owners: List<u32> = [],                                   // By row.
+  size: Size = 0,                                           // This counts whole chunks.
   chunks: List<List<u32>> = List.filled(bucket_count, []),  // Each one's first row, by bucket.
   next_rows: [u32; bucket_count] = [0; bucket_count],
+
+  // A row's key is its owner's number within its bucket. These hold the low 16 bits of each key,
+  // and then the high ones, once any are needed.
+  key_halves: List<Blocks<u16>> = [],
 }
 
 pub fn Draft.new() -> Draft { Draft {} }
 
 // Adds a row for each of `owners`, from the start of each column.
-pub fn Draft.extend(edit self, owners: [u64], columns: [List<u64>]) {
+pub simd fn Draft.extend(edit self, owners: [u64], columns: [List<u64>]) {
   rows = owners.map(owner => {
     bucket = Int(owner % bucket_count)
     if @next_rows[bucket] % chunk_rows == 0 { @add_chunk(bucket) }
     row = @next_rows[bucket]
     @next_rows[bucket] = row + 1
-    @owners[row] = u32(owner)
     row
   })
 
-  @table.put(rows, columns, @owners.size)
+  @table.put(rows, columns, @size)
+  var all_bits = u64(0)
+  for owner in owners { all_bits |= owner }
+  @key_halves.grow_to((all_bits / bucket_count).bit_width().ceil_div(16), Blocks.new<u16>())
+  for half, edit stored in @key_halves {
+    stored.grow_to(@size, 0)
+    stored.scatter(rows, owners.map(owner => u16.wrap((owner / bucket_count) >> (16 * half))))
+  }
 }
 
 fn Draft.add_chunk(edit self, bucket: Int) {
-  @next_rows[bucket] = u32(@owners.size)
-  @chunks[bucket].push(u32(@owners.size))
-  @owners.grow_by(chunk_rows, 0)
+  @next_rows[bucket] = u32(@size)
+  @chunks[bucket].push(u32(@size))
+  @size += chunk_rows
 }
 
 // One owner's rows, as positions that count through the ledger's chunks.
@@ -53,7 +64,11 @@ pub type Ledger {
 
 // Each owner's rows stay in the order that they were added.
 pub fn Draft.sort(take self, owner_count: Size) -> Ledger {
-  var ledger = Ledger { table: take @table, spans: List.filled(owner_count, Span {}) }
+  var ledger = Ledger {
+    table: replace(edit @table, Table.new()),
+    spans: List.filled(owner_count, Span {}),
+  }
+
   for bucket, chunks in @chunks {
     last = chunks.last() else continue
     size = (chunks.size - 1) * chunk_rows + @next_rows[bucket] - last
@@ -63,8 +78,7 @@ pub fn Draft.sort(take self, owner_count: Size) -> Ledger {
     }
 
     rows.truncate(size)
-    for at in 0..size by 16 { @owners.prefetch(rows[at]) }
-    keys = rows.map(row => @owners[row] / bucket_count)
+    keys = @keys_of(rows)
     var next = List.filled((owner_count - bucket).ceil_div(bucket_count), u32(0))
     for key in keys { next[key] += 1 }
 
@@ -90,6 +104,16 @@ pub fn Draft.sort(take self, owner_count: Size) -> Ledger {
   ledger
 }
 
+simd fn Draft.keys_of(self, rows: [u32]) -> List<u32> {
+  var keys = List.filled(rows.size, u32(0))
+  for stored in reverse @key_halves {
+    stored.prefetch(rows)
+    for at, half in stored.gather(rows)[..keys.size] { keys[at] = (keys[at] <<% 16) | half }
+  }
+
+  keys
+}
+
 inline fn row_at(chunks: [u32], position: Size) -> u32 {
   chunks[position / chunk_rows] + u32(position % chunk_rows)
 }
@@ -103,18 +127,15 @@ pub fn Ledger.renumber_owners(edit self, numbers: [u32], owner_count: Size) {
   @spans = spans
 }
 
-// An owner who was first met in a later part is past the end of `spans`.
-inline fn Ledger.span(self, owner: Int) -> Span { @spans.get(owner) else Span {} }
-
 pub fn count_of(parts: [Ledger], owner: Int) -> Size {
-  parts.sum(part => Int(part.span(owner).size))
+  parts.sum(part => Int(part.spans[owner].size))
 }
 
 // Adds the places of an owner's rows, which are counted in the order that they were added.
 pub fn list_places(parts: [Ledger], owner: Int, from: Size, to: Size, edit places: List<Place>) {
   var before = 0
   for number, part in parts {
-    span = part.span(owner)
+    span = part.spans[owner]
     for at in max(from - before, 0)..min(to - before, span.size) {
       places.push(Place { part: u32(number), row: row_at(part.chunks, span.start + at) })
     }

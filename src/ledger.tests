@@ -16,7 +16,7 @@ fn expect_listed_in_order(parts: [List<u8>]) {
 
     var ledger = draft.sort(own.count())
     numbers = all.add_all(own)
-    ledger.renumber_owners(numbers, all.count())
+    ledger.renumber_owners(numbers, 256)
     ledgers.push(ledger)
   }
 
@@ -42,4 +42,14 @@ test "and across chunks, in buckets that owners share" {
   size = each(1, 2) * chunk_rows - 3 + each(-1, 0, 1)
   first_bucket = List.filled_by(size, row => u8(row % 3 * bucket_count))
   expect_listed_in_order([everyone + first_bucket, [], first_bucket])
+}
+
+test "keys may come to need more than 16 bits" {
+  far = u64(bucket_count << 16)
+  var draft = Draft.new()
+  draft.extend([0, 0], [[1, 2]])
+  draft.extend([far, 0, far], [[3, 4, 5]])
+  ledger = draft.sort(Int(far) + 1)
+  expect ledger.spans[0].size == 3 and ledger.spans[Int(far)] == Span { start: 3, size: 2 }
+  expect ledger.table.get([0, 1, 2, 3, 4]) == [[1, 2, 4, 3, 5]]
 }

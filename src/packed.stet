@@ -2,6 +2,7 @@
 //
 // Touching new memory costs more than packing does, so this saves time as well as space.
 import cpu/simd512
+import ./blocks { Blocks }
 
 // Some bits of a column, which are kept, rotated, in one of each row's words.
 data Field { column: Size, bits: u64, word: Size, rotation: u8 }
@@ -11,8 +12,8 @@ data Field { column: Size, bits: u64, word: Size, rotation: u8 }
 pub type Table {
   first_row: List<u64> = [],
   fields: List<Field> = [],
-  words: List<List<u64>> = [],  // The first word of every row, then the second, and so on.
-  free_bits: u64 = 0,           // In the last word.
+  words: List<Blocks<u64>> = [],  // The first word of every row, then the second, and so on.
+  free_bits: u64 = 0,             // In the last word.
 }
 
 pub fn Table.new() -> Table { Table {} }
@@ -39,14 +40,8 @@ pub simd fn Table.put(edit self, rows: [u32], columns: [List<u64>], size: Size) 
     }
 
     stored.grow_to(size, 0)
-    scatter(packed, rows, edit stored)
+    stored.scatter(rows, packed)
   }
-}
-
-fn scatter(words: [u64], rows: [u32], edit stored: [u64]) {
-  require words.size == rows.size
-
-  for at, row in rows { stored[row] = words[at] }
 }
 
 // Adds fields for any of these bits that have none. Going by whole hex digits keeps the fields few.
@@ -59,7 +54,7 @@ fn Table.make_room(edit self, column: Size, varying: u64) {
 
   while homeless != 0 {
     if @free_bits == 0 {
-      @words.push([])
+      @words.push(Blocks.new<u64>())
       @free_bits = u64.max_value()
     }
 
@@ -80,10 +75,10 @@ fn Table.make_room(edit self, column: Size, varying: u64) {
 // Returns these rows, a column at a time. There has to be at least one.
 pub simd fn Table.get(self, rows: [u32]) -> List<List<u64>> {
   simd512.enable()
-  @prefetch(rows)
+  for stored in @words { stored.prefetch(rows) }
   var columns = @first_row.map(first => List.filled(rows.size, first))
   for word, stored in @words {
-    packed = rows.map(row => stored[row])
+    packed = stored.gather(rows)
     for field in @fields {
       if field.word != word { continue }
       edit numbers = columns[field.column][..packed.size]
@@ -98,14 +93,6 @@ pub simd fn Table.get(self, rows: [u32]) -> List<List<u64>> {
 
 // Moves each row of `from` to the matching one of `to`, all at once.
 pub fn Table.move_rows(edit self, from: [u32], to: [u32]) {
-  @prefetch(from)
-  for edit stored in @words { scatter(from.map(row => stored[row]), to, edit stored) }
-}
-
-// Rows mostly come in runs, so asking for a few of them keeps many cache lines on their way at
-// once.
-fn Table.prefetch(self, rows: [u32]) {
-  for stored in @words {
-    for at in 0..rows.size by 6 { stored.prefetch(rows[at]) }
-  }
+  for stored in @words { stored.prefetch(from) }
+  for edit stored in @words { stored.scatter(to, stored.gather(from)) }
 }

@@ -54,7 +54,6 @@ pub type Part {
 pub fn Part.new() -> Part { Part {} }
 
 pub fn Part.add(edit self, edit batch: Batch) {
-  @catalog.add_wine_keys()
   turns = List.filled_by(batch.size, at => u32(@size + at))
   for at, turn in turns { batch.column(:turn)[at] = turn }
   @size += batch.size
@@ -81,7 +80,7 @@ data Legend {
 
 // Each part has a table of its requests in turn, a ledger of the same by owner, and a legend.
 pub type Requests {
-  pub readonly catalog: Catalog = Catalog.new(),
+  pub readonly catalog: Catalog,
   pub readonly size: Size = 0,
   tables: List<Table> = [],
   ledgers: List<Ledger> = [],
@@ -90,21 +89,20 @@ pub type Requests {
 
 // Joins the parts in order. Returns none if a cell doesn't suit its column.
 pub fn Requests.new(take parts: List<Part>) -> Requests? {
-  var requests = Requests {}
-  for edit part in parts {
-    edit catalog = requests.catalog
+  (joined, numbers) = catalog.join(List.filled_by(parts.size, at => parts[at].catalog.take()))
+  var requests = Requests { catalog: joined }
+  for at, edit part in parts {
     var bottles = List<u32?>()
     for asked in try sheet.decode_all<Bottles?>(part.bottles) {
-      bottles.push(asked.map(contents => catalog.bottles.add(contents.text())))
+      bottles.push(asked.map(contents => requests.catalog.bottles.add(contents.text())))
     }
 
-    owners = catalog.owners.add_all(part.catalog.owners)
-    part.ledger.renumber_owners(owners, catalog.owners.count())
+    part.ledger.renumber_owners(numbers[at].owners, requests.catalog.owners.count())
     requests.legends.push(Legend {
       first_turn: requests.size,
       size: part.size,
-      owners,
-      wines: catalog.merge_wines(part.catalog),
+      owners: numbers[at].owners,
+      wines: numbers[at].wines,
       vintages: (try sheet.decode_all<Vintage?>(part.vintages)).map(wines.vintage_code),
       bottles,
       counts: try sheet.decode_all<CaseCount>(part.counts),

@@ -71,7 +71,6 @@ pub fn Part.new(take catalog: Catalog) -> Part { Part { catalog } }
 
 // This uses up the batch.
 pub fn Part.add(edit self, edit batch: Batch) {
-  @catalog.add_wine_keys()
   if not batch.long_ids.is_empty() { @keep_long_ids(edit batch) }
   @draft.extend(batch.column(:owner), batch.columns[1..])
 }
@@ -106,27 +105,32 @@ data Legend {
 // There's a ledger and a legend for each part.
 pub type Stock { pub readonly catalog: Catalog, ledgers: List<Ledger>, legends: List<Legend> }
 
-// Joins the parts in order, and adds their names to `catalog` in the order of first use. Returns
-// none if a cell doesn't suit its column.
-pub fn Stock.new(take catalog: Catalog, take parts: List<Part>, rates: ExchangeRates) -> Stock? {
-  var ledgers = List<Ledger>(), legends = List<Legend>()
-  for edit part in parts {
-    legends.push(try part.take_legend(edit catalog, rates))
-    owners = catalog.owners.add_all(part.catalog.owners)
-    part.ledger.renumber_owners(owners, catalog.owners.count())
-    ledgers.push(replace(edit part.ledger, Ledger.new()))
+// Joins the parts in order. They all began with copies of one catalog, whose numbers are kept, and
+// other owners follow in the order of their first cases. Returns none if a cell doesn't suit its
+// column.
+pub fn Stock.new(take parts: List<Part>, rates: ExchangeRates) -> Stock? {
+  (joined, numbers) = catalog.join(List.filled_by(parts.size, at => parts[at].catalog.take()))
+  var stock = Stock { catalog: joined, ledgers: [], legends: [] }
+  for at, edit part in parts {
+    part.ledger.renumber_owners(numbers[at].owners, stock.catalog.owners.count())
+    stock.legends.push(try part.take_legend(numbers[at].wines, edit stock.catalog, rates))
+    stock.ledgers.push(replace(edit part.ledger, Ledger.new()))
   }
 
-  Stock { catalog, ledgers, legends }
+  stock
 }
 
-fn Part.take_legend(edit self, edit catalog: Catalog, rates: ExchangeRates) -> Legend? {
+fn Part.take_legend(
+  edit self,
+  wine_numbers: [u32],
+  edit catalog: Catalog,
+  rates: ExchangeRates,
+) -> Legend? {
   var exchange_rates = List<ExchangeRate>()
   for currency in 0..@currencies.count() {
     exchange_rates.push(try rates.get(@currencies.get(currency).upper_ascii()))
   }
 
-  wine_numbers = catalog.merge_wines(@catalog)
   Legend {
     wines: wine_numbers.map(wine => WineNumbers { wine, key: catalog.wine_keys[wine] }),
     vintages: (try sheet.decode_all<Vintage?>(@vintages)).map(wines.vintage_code),

@@ -99,7 +99,7 @@ pub fn pack(rows: [CaseRow], rates: ExchangeRates, wanted: Wanted) -> Stock {
   }
 
   part.sort()
-  Stock.new(wanted.catalog, [part], rates) else panic("each row was checked as it was read")
+  Stock.new([part], rates) else panic("each row was checked as it was read")
 }
 
 // Does what `parse` and `pack` do, far more quickly, or else fails.
@@ -115,7 +115,7 @@ pub fn scan(source: Source, rates: ExchangeRates, wanted: Wanted, cuts: Cuts = C
   }
 
   if id_set.may_have_repeat(id_sets) { fail Unusual {} }
-  Stock.new(wanted.catalog, parts, rates) else fail Unusual {}
+  Stock.new(parts, rates) else fail Unusual {}
 }
 
 fn scan_part(edit file: Pieces, wanted: Wanted) -> (Part, IdSet) {
@@ -141,8 +141,7 @@ fn scan_part(edit file: Pieces, wanted: Wanted) -> (Part, IdSet) {
     owner_column = file.column("owner")
     if not wanted.is_all() {
       columns.hash(found, owner_column, edit batch.column(:owner))
-      part.catalog.add_wine_keys()
-      rows = wanted.select(batch.column(:owner), batch.column(:wine), part.catalog.wine_keys)
+      rows = wanted.select(batch.column(:owner), batch.column(:wine), edit part.catalog)
       batch.keep_only(rows)
       file.cells.keep_only(rows)
     }

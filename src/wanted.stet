@@ -54,14 +54,21 @@ inline fn bit_at(position: u64) -> u64 { u64(1) << Int(position & 63) }
 
 pub fn Wanted.is_all(self) -> Bool { @test is :all }
 
-// Returns which of these cases are wanted, and perhaps a few others.
-pub simd fn Wanted.select(self, owner_hashes: [u64], wines: [u64], wine_keys: [u32]) -> List<Size> {
+// Returns which of these cases are wanted, and perhaps a few others. `own` has their wines.
+pub simd fn Wanted.select(
+  self,
+  owner_hashes: [u64],
+  wines: [u64],
+  edit own: Catalog,
+) -> List<Size> {
   require wines.size == owner_hashes.size
 
   match @test {
     :all => rows_where(wines.size, _ => true)
     :only_owner(owner) => rows_where(wines.size, row => owner_hashes[row] == owner)
     :holdings(filter) => {
+      own.add_wine_keys()
+      wine_keys = own.wine_keys
       holdings =
         List.filled_by(wines.size, row => hash(owner_hashes[row], wine_keys[Int(wines[row])]))
       var missing_bits = holdings.map(holding => ~filter[word_of(holding, filter.size)])
