@@ -39,7 +39,8 @@ pub inline fn Buffer.add(edit self, text: [u8]) {
 // The last `size` bytes stay as they are, in place of the first spaces that `add_with` adds next.
 pub fn Buffer.back_up(edit self, size: Size) { @size -= size }
 
-pub fn Buffer.add_number(edit self, number: Size) {
+pub inline fn Buffer.add_number(edit self, number: Size) {
+  if number < 10 { return @add(['0' + u8(number)]) }
   start = @advance(max(number, 1).ilog10() + 1)
   var rest = number
   for at in reverse start..@size {

@@ -1,18 +1,38 @@
 // Names as they appear in a table's cells, worked out once for each name.
+import masks
+import printf
 import unicode
-import ./buffer
+import ./buffer { Buffer }
 import ./names { Names }
 import ./cases
 
 // Whether this text is certainly safe to print as it is, with one column for each character. That's
 // so of printable ASCII, and of U+00C0 to U+02FF, which has the accented Latin letters.
-pub simd fn is_plain(text: [u8]) -> Bool {
-  var unusual = u8(0)
-  for byte in text {
-    unusual |= u8((byte < ' ') | (byte == 0x7f) | (byte == 0xc2) | (byte >= 0xcc))
-  }
+fn is_plain(text: [u8]) -> Bool { not text.any(is_unusual) }
 
-  unusual == 0
+inline fn is_unusual(byte: u8) -> Bool {
+  (byte < ' ') | (byte == 0x7f) | (byte == 0xc2) | (byte >= 0xcc)
+}
+
+// The same for the first `size` bytes of `text`, except that it's false if they don't fit a vector.
+inline fn is_short_and_plain(text: [u8], size: Size) -> Bool {
+  head = text[..buffer.margin]
+  masks.bitmask_x64(k => is_unusual(head[k])).trailing_zeros() >= size
+}
+
+// Adds a name as it's shown outside a table.
+pub simd fn put_in_sentence(known: Names, number: Int, edit out: Buffer) {
+  (text, size) = known.text_and_size(number)
+  if is_short_and_plain(text, size) {
+    out.add_with(size, (edit room) => put_short(text, size, edit room))
+  } else {
+    out.add(printf.replace_control_chars(known.get(number)))
+  }
+}
+
+inline fn put_short(text: [u8], size: Size, edit room: [u8]) {
+  room[..buffer.margin].copy_from(text[..buffer.margin])
+  room[size..][..buffer.margin].copy_from([u8(' '); buffer.margin])
 }
 
 // What `unicode.format_table` shows for this text, and how many columns that takes.
@@ -26,16 +46,28 @@ pub data Label { start: Size, size: Size, width: Size }
 
 pub type Labels { labels: List<Label>, texts: List<u8> }
 
-pub fn Labels.new(names: Names) -> Labels {
+pub simd fn Labels.new(known: Names) -> Labels {
   var texts = List<u8>()
-  labels = List.filled_by(names.count(), number => {
-    (text, width) = cell(names.get(number))
-    texts.extend(text)
-    Label { start: texts.size - text.size, size: text.size, width }
+  labels = List.filled_by(known.count(), number => {
+    start = texts.size
+    (text, size) = known.text_and_size(number)
+    if is_short_and_plain(text, size) {
+      texts.extend(text[..size])
+      return Label { start, size, width: char_count(text, size) }
+    }
+
+    (shown, width) = cell(known.get(number))
+    texts.extend(shown)
+    Label { start, size: shown.size, width }
   })
 
   texts.grow_by(buffer.margin, ' ')
   Labels { labels, texts }
+}
+
+inline fn char_count(text: [u8], size: Size) -> Size {
+  (head, end) = (text[..buffer.margin], u8(size))
+  masks.bitmask_x64(k => (head[k] & 0xc0 != 0x80) & (u8(k) < end)).count_ones()
 }
 
 pub inline fn Labels.get(self, number: u32) -> Label { @labels[number] }
@@ -51,8 +83,7 @@ pub inline fn Labels.put(self, label: Label, edit room: [u8]) {
     return room[..label.size].copy_from(@texts[label.start..][..label.size])
   }
 
-  room[..buffer.margin].copy_from(@texts[label.start..][..buffer.margin])
-  room[label.size..][..buffer.margin].copy_from([u8(' '); buffer.margin])
+  put_short(@texts[label.start..], label.size, edit room)
 }
 
 // Like `put`, but changes nothing beyond the label and the first 8 bytes.

@@ -30,9 +30,10 @@ pub fn Names.new() -> Names { Names {} }
 
 pub fn Names.count(self) -> Size { @starts.size }
 
-pub fn Names.bytes(self, number: Int) -> [u8] {
+// The name followed by its margin, and its size.
+pub inline fn Names.text_and_size(self, number: Int) -> ([u8], Size) {
   start = @starts[number]
-  @records[start + header_bytes..][..@size_at(start)]
+  (@records[start + header_bytes..], @size_at(start))
 }
 
 pub inline fn Names.prefetch_name(self, number: Int) {
@@ -41,7 +42,8 @@ pub inline fn Names.prefetch_name(self, number: Int) {
 }
 
 pub fn Names.get(self, number: Int) -> Str {
-  @bytes(number).utf8() else panic("a name is added as text")
+  (text, size) = @text_and_size(number)
+  text[..size].utf8() else panic("a name is added as text")
 }
 
 // Looks up the spelling that's the first `size` bytes of `text`.

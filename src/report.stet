@@ -138,7 +138,7 @@ fn Report.whole_statements(self, owners: Owners) -> Buffer {
 fn Report.put_statement_title(self, owner: Int, edit out: Buffer) {
   if owner > 0 { out.add("\n") }
   out.add("Statement for ")
-  put_name(@cellar.stock.catalog.owners.bytes(owner), edit out)
+  labels.put_in_sentence(@cellar.stock.catalog.owners, owner, edit out)
   out.add(" on ")
   out.add(@day)
   out.add(", in SGD\n")
@@ -193,7 +193,7 @@ fn Report.put_request_title(self, request: Request, edit out: Buffer) {
   out.add("Request ")
   out.add_number(request.turn + 1)
   out.add(": ")
-  put_name(names.owners.bytes(request.owner), edit out)
+  labels.put_in_sentence(names.owners, request.owner, edit out)
   out.add(", ")
   if request.cases < 1000 {
     out.add_number(request.cases)
@@ -205,7 +205,7 @@ fn Report.put_request_title(self, request: Request, edit out: Buffer) {
   @put_wine(request.wine, request.vintage, edit out)
   if request.bottles is some(bottles) {
     out.add(" in ")
-    out.add(names.bottles.bytes(bottles))
+    labels.put_in_sentence(names.bottles, bottles, edit out)
   }
 
   out.add(", for ")
@@ -229,7 +229,7 @@ fn Report.put_refusals(self, route: Route, rows: Rows, from: Size, to: Size, edi
     refusal = refusals[at] else continue
     case = rows.prices.cases[at]
     out.add("No quote for ")
-    put_name(@cellar.stock.id_text(case), edit out)
+    out.add(printf.replace_control_chars(@cellar.stock.id_text(case)))
     out.add(" (")
     @put_wine(case.wine, case.vintage, edit out)
     out.add("): ")
@@ -239,15 +239,7 @@ fn Report.put_refusals(self, route: Route, rows: Rows, from: Size, to: Size, edi
 }
 
 fn Report.put_wine(self, wine: u32, vintage: VintageCode, edit out: Buffer) {
-  put_name(@cellar.stock.catalog.wines.bytes(wine), edit out)
+  labels.put_in_sentence(@cellar.stock.catalog.wines, wine, edit out)
   size = wines.vintage_size(vintage) + Int(vintage != no_vintage)
   out.add_with(size, (edit room) => room.store_le32(1, wines.padded_vintage(vintage)))
-}
-
-fn put_name(name: [u8], edit out: Buffer) {
-  if labels.is_plain(name) {
-    out.add(name)
-  } else {
-    out.add(printf.replace_control_chars(name.utf8_lossy()))
-  }
 }
