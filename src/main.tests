@@ -132,6 +132,46 @@ test "a mistake is reported by file and line, and nothing is quoted" with scenar
   })
 }
 
+test "a row that's too long to scan is read the plain way" with scenarios {
+  with_cellar(() => {
+    spaces = " ".repeat(70_000)
+    write_file("cellar/stock.csv", example_stock.replace("A1", "A1{spaces}"))
+    write_file("requests.csv", example_requests.replace("local", "local{spaces}"))
+    expect run_command("statement cellar --on 2027-01-08 --owner 'Ann Tan'")
+      == CommandResult { stdout: anns_statement }
+    expect run_command("pick cellar requests.csv --on 2027-01-08")
+      == CommandResult { stdout: example_picks }
+  })
+}
+
+test "cases that aren't wanted are still checked" with scenarios {
+  (row, message) = each(
+    ("B1,Cy,Hock,,6x750,9,1,SGD,2026-01-01", "case B1 is listed twice"),
+    ("C1, ,Hock,,6x750,9,1,SGD,2026-01-01", "owner: can't be blank"),
+    ("C1,Cy,Hock,,6x750,101,1,SGD,2026-01-01", "abv: must be 0 to 100"),
+  )
+  with_cellar(() => {
+    write_file("cellar/stock.csv", "{example_stock}{row}")
+    for command in ["statement cellar --owner 'Ann Tan'", "pick cellar requests.csv"] {
+      expect run_command(command) == refused("cellar/stock.csv, line 8: {message}")
+    }
+  })
+}
+
+test "a byte that isn't UTF-8 is refused in any column" with scenarios {
+  header = "case,owner,wine,vintage,bottles,abv,value,currency,arrived,note\n"
+  row = "A,Ann,Hock,,6x750,9,1,SGD,2026-01-01,x\nB,Bo,Hock,,6x750,9,1,SGD,2026-01-01,x\n"
+  with_cellar(() => {
+    for at in row.find_or_end('B')..row.size {
+      if row[at] is not ',' | '\n' { continue }
+      write_file("cellar/stock.csv", concat([header, row[..at], [0xc3], row[at..]]))
+      for command in ["statement cellar", "statement cellar --owner Ann"] {
+        expect run_command(command) == refused("cellar/stock.csv: it isn't UTF-8 text")
+      }
+    }
+  })
+}
+
 test "all that's printed matches the plain version" (seed: u64) with scenarios {
   var rng = random.new(seed)
   charges = generated.any_charges(edit rng)

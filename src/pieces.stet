@@ -67,6 +67,7 @@ pub fn read_parts<T: csv.Csv, P: Copy + Owned>(
   used = csv.column_names<T>()
   unused_columns = List.filled_by(headings.size, at => at).filter(at => not used.has(headings[at]))
   end = source.size()
+  if end < start { fail Unusual {} }  // The file is changing.
   var count = cuts.parts else min(min(cores.count(), most_parts), end / least_part_bytes + 1)
   loop {
     return cores.map(divide(source, start, end, count), ((from, to)) => {
@@ -110,12 +111,12 @@ fn divide(source: Source, start: Size, end: Size, count: Size) -> List<(Size, Si
   var parts = List<(Size, Size)>(), from = start
   for left in reverse 2..=count {
     target = from + (end - from) / left
-    to = target + 1 + (source.read_up_to(target, longest_row).find('\n') else continue)
+    ahead = source.read_up_to(target, min(longest_row, end - target))
+    to = target + 1 + (ahead.find('\n') else continue)
     parts.push((from, to))
     from = to
   }
 
-  if from > end { fail Unusual {} }  // The file is changing.
   parts.push((from, end))
   parts
 }

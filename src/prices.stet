@@ -25,7 +25,7 @@ pub type Quotes {
 }
 
 pub type Prices { pub readonly cases: List<Case>, local: Quotes, export: Quotes }
-  tested claim every at, case in @cases {
+  claim every at, case in @cases {
     if case.abv is none { @local.refusals.get(at) is some(some(_)) }
   }
 
@@ -135,7 +135,7 @@ pub inline fn Quotes.column(self, column: Int) -> [Cents] { @cents.chunk(column,
 // The total of the quote for this position in `cases`, if it has one.
 pub fn Prices.total(self, case: Size, route: Route) -> Sgd? {
   require case < @cases.size
-  tested claim if route is :local and @cases[case].abv is none { result is none }
+  claim if route is :local and @cases[case].abv is none { result is none }
 
   quotes = @quotes(route)
   if quotes.refusals[case] is not none { return none }

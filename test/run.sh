@@ -26,6 +26,12 @@ expect_text out '1,921.25'
 expect_exit 0 "$PROGRAM" pick "$example" "$example/requests.csv" --on 2027-01-08
 expect_text out '1,148.71'
 
+mkfifo requests
+timeout 60 cp "$example/requests.csv" requests &
+expect_exit 0 "$PROGRAM" pick "$example" requests --on 2027-01-08
+expect_text out '1,148.71'
+wait
+
 expect_exit 2 "$PROGRAM" statement missing
 expect_text err 'no such file or folder'
 
