@@ -1,6 +1,5 @@
 // Converts a column of cells to numbers. Each kind has a quick way for the usual spelling, and a
 // slow one for the rest.
-import hint
 import masks
 import time { Date }
 import cpu/simd512
@@ -63,7 +62,6 @@ pub simd fn number(cells: Cells, column: Size, edit known: Names, edit out: [u64
 simd fn find_known(cells: Cells, column: Size, known: Names, edit out: [u64]) {
   require out.size == cells.rows
 
-  hint.no_inline()
   cells.each(column, (row, text, size) => {
     hashed = names.hash(text, size)
     known.prefetch(hashed)
@@ -77,8 +75,6 @@ simd fn find_known(cells: Cells, column: Size, known: Names, edit out: [u64]) {
 }
 
 simd fn find_or_add(text: [u8], size: Size, edit known: Names) -> u32 {
-  hint.no_inline()
-
   if is_bare(text, size) { return known.add_bare(text, size) }
   if known.find(text, size) is some(found) { return found }
   name = contents(text[..size])
@@ -99,8 +95,6 @@ pub simd fn hash(cells: Cells, column: Size, edit out: [u64]) {
 }
 
 simd fn hash_any(text: [u8], size: Size) -> u64 {
-  hint.no_inline()
-
   if is_bare(text, size) { return names.hash(text, size) }
   name = contents(text[..size])
   if name.is_empty() { fail Unusual {} }
@@ -170,8 +164,6 @@ pub simd fn read_dates(cells: Cells, column: Size, edit out: [u64]) {
 }
 
 fn any_date(raw: [u8]) -> CalendarDay {
-  hint.no_inline()
-
   calendar_day(Date.parse(contents(raw)) else fail Unusual {})
 }
 
@@ -212,8 +204,6 @@ pub simd fn read_values(cells: Cells, column: Size, edit out: [u64]) {
 const digit_or_point = ascii_set("0123456789.")
 
 fn any_value(raw: [u8]) -> u64 {
-  hint.no_inline()
-
   // `Foreign.read` is quicker, but it accepts more than a CSV cell may hold, such as 1e3.
   text = contents(raw)
   is_simple = text.size <= 18 and text.bytes.skip(0, digit_or_point) == text.size

@@ -3,7 +3,6 @@
 //
 // Most ids end in a serial number, so those that differ only in their last four digits share a
 // bitmap, and take about a bit each. Any other id takes 8 bytes.
-import hint
 import parallel
 import ./names { hash_short }
 
@@ -57,8 +56,6 @@ pub inline fn IdSet.add(edit self, text: [u8], size: Size) {
 
 // Returns where the stem's bitmap starts, or none if it's new and there's no room for it.
 fn IdSet.bitmap_of(edit self, stem: u64) -> Int? {
-  hint.no_inline()
-
   var slot = Int.wrap(stem) & (@stems.size - 1)
   while @stems[slot].start != unused {
     if @stems[slot].hash == stem { return @stems[slot].start }
@@ -76,8 +73,6 @@ fn IdSet.bitmap_of(edit self, stem: u64) -> Int? {
 }
 
 fn IdSet.set_pending_bits(edit self) {
-  hint.no_inline()
-
   var repeats = u64(0)
   for bit in @pending_bits[..@pending_count] {
     edit word = @bitmaps[bit >> 6]

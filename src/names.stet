@@ -1,5 +1,4 @@
 // Gives each distinct name a number, so that a case can hold numbers in place of text.
-import hint
 import masks
 
 // Names are read a vector at a time, so this many bytes of any kind have to follow one.
@@ -193,7 +192,6 @@ const leading_masks: List<u8> = List.filled(step, u8(255)) + List.filled(step, u
 // Hashes the first `size` bytes of `text`.
 pub inline fn hash(text: [u8], size: Size) -> u64 {
   if size <= step { return hash_step(u64(size), text[..step], size) }
-  hint.cold_path()
   var state = u64(size)
   for at in 0..size by step {
     state = hash_step(state, text[at..at + step], min(size - at, step))

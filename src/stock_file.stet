@@ -1,6 +1,5 @@
 // The cases in the cellar, which are stock.csv, and the exchange rates in currencies.csv.
 import csv
-import hint
 import time { Date }
 import ./bottles { Bottles }
 import ./cases { Id, calendar_day }
@@ -160,15 +159,12 @@ simd fn scan_ids(found: Cells, column: Size, edit batch: Batch, edit ids: IdSet)
       batch.set_id(row, id)
       ids.add(text, size)
     } else {
-      hint.cold_path()
       batch.set_id(row, scan_any_id(text[..size], edit batch.long_ids, edit ids))
     }
   })
 }
 
 simd fn scan_any_id(raw: [u8], edit long_ids: List<u8>, edit ids: IdSet) -> Id {
-  hint.no_inline()
-
   text = cells.contents(raw)
   if text.is_empty() { fail Unusual {} }
   ids.add(names.with_margin(text), text.size)

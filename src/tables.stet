@@ -1,12 +1,11 @@
 // Tables of quotes. They look just as `unicode.format_table` would make them, but no cell is ever a
 // text of its own: one pass finds the columns' widths, and another writes each row in place.
-import hint
 import cpu/simd512
 import ./buffer { Buffer }
 import ./cases { Case, eight_spaces }
 import ./dollars { Texts, least_large }
 import ./labels { Label, Labels }
-import ./prices { Cents, Prices, Quotes }
+import ./prices { Cents, Prices }
 import ./stock { Stock }
 import ./tariff { Route, Tariff }
 import ./wines { no_vintage, vintage_size }
@@ -220,16 +219,12 @@ simd fn Table.put_run(self, style: Style, rows: Rows, first: Size, count: Size, 
 // Writes the id, but only counts the bytes by which it's longer than it's wide. Counted from there,
 // the rest of its row is where it would be after a short id.
 fn Style.put_long_id(self, case: Case, edit out: Buffer) {
-  hint.no_inline()
-
   (id, width) = @long_id(case)
   out.add(id)
   out.back_up(width)
 }
 
 fn Table.put_amounts(self, rows: Rows, first: Size, origins: [Size], edit text: [u8]) {
-  hint.no_inline()
-
   quotes = rows.prices.quotes(@route)
   amounts = rows.amounts[Int(@route)]
   for column, end in reverse @ends {
