@@ -1,6 +1,6 @@
 """Times builds in turn on a cellar, and checks that they print the same.
 
-    python3 bench/time.py FOLDER RUNS PROGRAM...
+    python3 bench/compare.py FOLDER RUNS PROGRAM...
 """
 import hashlib
 import os

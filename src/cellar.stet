@@ -19,8 +19,8 @@ pub fn Cellar.price(self, take cases: List<Case>) -> Prices {
 
 pub data Owners { from: Size, to: Size }
 
-// Divides the first owners into runs that hold at most `batch_cases`. One who holds more is left
-// alone.
+// Divides the first owners into runs that hold at most `batch_cases`. One who holds more gets a
+// run to themselves.
 pub fn Cellar.owner_batches(self, owner_count: Size, batch_cases: Size) -> List<Owners> {
   var batches = List<Owners>(), size = 0
   for owner in 0..owner_count {

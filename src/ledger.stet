@@ -70,14 +70,8 @@ pub fn Draft.sort(take self, owner_count: Size) -> Ledger {
   }
 
   for bucket, chunks in @chunks {
-    last = chunks.last() else continue
-    size = (chunks.size - 1) * chunk_rows + @next_rows[bucket] - last
-    var rows = List.filled(chunks.size * chunk_rows, u32(0))
-    for number, first in chunks {
-      for at, edit row in rows.chunk(number, chunk_rows) { row = first | u32(at) }
-    }
-
-    rows.truncate(size)
+    if chunks.is_empty() { continue }
+    rows = rows_of(chunks, end: @next_rows[bucket])
     keys = @keys_of(rows)
     var next = List.filled((owner_count - bucket).ceil_div(bucket_count), u32(0))
     for key in keys { next[key] += 1 }
@@ -102,6 +96,17 @@ pub fn Draft.sort(take self, owner_count: Size) -> Ledger {
   }
 
   ledger
+}
+
+// Every row of these chunks, the last of which stops at the row `end`.
+fn rows_of(chunks: [u32], end: u32) -> List<u32> {
+  var rows = List.filled(chunks.size * chunk_rows, u32(0))
+  for number, first in chunks {
+    for at, edit row in rows.chunk(number, chunk_rows) { row = first | u32(at) }
+  }
+
+  rows.truncate((chunks.size - 1) * chunk_rows + end - chunks[chunks.size - 1])
+  rows
 }
 
 simd fn Draft.keys_of(self, rows: [u32]) -> List<u32> {

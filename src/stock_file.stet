@@ -103,12 +103,14 @@ pub fn pack(rows: [CaseRow], rates: ExchangeRates, wanted: Wanted) -> Stock {
 
 // Does what `parse` and `pack` do, far more quickly, or else fails.
 pub fn scan(source: Source, rates: ExchangeRates, wanted: Wanted, cuts: Cuts = Cuts {}) -> Stock {
-  var parts = List<Part>(), id_sets = List<IdSet>()
-  for (part, ids) in take pieces.read_parts<CaseRow, (Part, IdSet)>(
+  scanned = pieces.read_parts<CaseRow, (Part, IdSet)>(
     source,
     cuts,
-    (edit part) => scan_part(edit part, wanted),
-  ) {
+    (edit file) => scan_part(edit file, wanted),
+  )
+
+  var parts = List<Part>(), id_sets = List<IdSet>()
+  for (part, ids) in take scanned {
     parts.push(part)
     id_sets.push(ids)
   }
