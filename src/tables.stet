@@ -123,6 +123,7 @@ inline fn sum_of(amounts: [Cents]) -> i128 {
   if amounts.size > summed_at_once { return amounts.sum(cents => i128(cents)) }
   var sum = 0
   for at, cents in amounts {
+    // This drops the guard on `+=`, so that the loop can use vectors.
     invariant 0 <= sum <= at * (1 << 52)
 
     sum += cents
