@@ -9,6 +9,8 @@
   vintage can take the only case that would have suited a later request for one vintage.
 - **Does the cellar ever write 0 for a strength that it doesn't know?** It's taken to mean a wine
   with no alcohol, which is quoted with no duty.
+- **Does every run have to price "the whole stock"?** `statement` does. But `statement --owner` and
+  `pick` skip the pricing of cases that can't affect what they print. They still check every row.
 
 ## Rules that must always hold
 1. The lines of my quote add up to its total, to the cent.

@@ -67,32 +67,53 @@ with the matching cases that have least to pay on its route.
 
 ## Speed
 
-src/kernel.stet prices 16 cases at a time with SIMD. It keeps whole numbers in float lanes, and
-src/lanes.stet explains why that's exact. On a four-core Xeon, with a million cases:
+These times are for a month-end cellar of 2 million cases (165 MB) and 20,000 owners, on a four-core
+Xeon with AVX-512. With only AVX2, they're up to a tenth longer.
 
-| Job | Time |
-|-|-:|
-| Both quotes for every case, by the plain version on one core | 230 ms |
-| The same by the kernel, on one core with AVX2 | 35 ms |
-| Reading and pricing the stock | 0.8 s |
-| `pick`, with 100,000 requests | 1.8 s |
-| `statement`, which peaks at 740 MB | 3.1 s |
+| Job | Time | Peak memory |
+|-|-:|-:|
+| `statement`, which writes 490 MB to a file | 225 ms | 59 MB |
+| `statement --owner` | 58 ms | 10 MB |
+| `pick`, with 200,000 requests | 125 ms | 40 MB |
+
+This writes that cellar, and times 11 runs of each job. Name several builds to compare them.
+
+    python3 bench/month_end.py tmp/month_end
+    python3 bench/compare.py tmp/month_end 11 tmp/unbond
+
+A run has four stages, whose modules are in src/.
+
+| Stage | Modules | How it works |
+|-|-|-|
+| Scan | stock_file, request_file, pieces, cells, columns, names, id_set, wanted | Each core reads its part of a file 32 KB at a time, finds the cells with vectors, and turns them into numbers. Every row is checked, even one that the job then drops. |
+| Store | stock, requests, catalog, ledger, packed, blocks | A case is packed into about 16 bytes, beside its owner's others. |
+| Price and pick | cellar, prices, kernel, lanes, picking, shelves | A batch of owners is unpacked, and priced 16 cases at a time with SIMD. The kernel keeps whole numbers in float lanes, and lanes.stet explains why that's exact. |
+| Print | report, tables, dollars, labels, buffer, output | Pages are laid out on all cores, and each is printed while the next are made. |
+
+The scan gives up on a file that has a mistake, or a row of over 64 KB. A plain reader then reads it,
+and says what any mistake is. At this size, that takes a few seconds and about a gigabyte.
 
 ## What's proved, checked and tested
 
-**Proved,** of the quotes and picks that are handed to the code that prints them:
-- A case of unknown strength gets no local release quote, and is never picked for local release.
+**Proved,** of each batch of cases and requests, once their names have been turned into numbers:
+- A case of unknown strength is marked as having no local release quote, and is never picked for
+  local release.
 - A request gets only matching cases that its owner holds, and no more than it asked for.
-- No row of the stock is picked twice in a run.
-- If a matching case with a quote is still free after a request's turn, then that request was filled
-  in full, with cases whose quotes are no dearer.
+- No case in the batch is picked twice.
+- If the batch has a matching case with a quote that's still free after a request's turn, then that
+  request was filled in full, with cases whose quotes are no dearer.
 
 **Checked at run time:** a quote's lines add up to its total. If one didn't, the program would stop
-without printing anything.
+before printing that quote.
 
 **Only tested:**
-- The amounts, and which other cases get a quote. They match a plain version in integers
-  (src/plain.tests) on generated cellars, and the built program matches Python's decimals on 100,000
-  cases (test/large_cellar.py).
-- Reading the files, which includes refusing a repeated case id and ignoring capitals in a wine's name.
-- How ties are broken, and all that's printed, including the rows of sums.
+- The amounts, and which other cases get a quote. The built program matches Python's decimals on
+  100,000 cases (test/large_cellar.py).
+- Reading the files, which includes refusing a repeated case id, and giving names the same number
+  just when they match. The scan is compared with the plain reader, on sound and damaged files.
+- Making the batches, so that all of an owner's requests and matching cases are in the same one, once
+  each, and putting the batches' picks back in order.
+- How ties are broken, and all that's printed, which includes the rows of sums and leaving out a
+  quote that was refused.
+
+On generated cellars, all that's printed matches a plain version in integers (src/plain.tests).
