@@ -1,12 +1,15 @@
 #!/usr/bin/env python3
-"""Runs $PROGRAM on a large cellar, and checks every quote and pick against Python's decimals.
+"""Runs $PROGRAM on a large cellar, and compares all that it prints with a plain version.
 
-This is what tests the processor's real vector instructions. It writes its files in the current
-folder, and takes the number of cases as an optional argument.
+This is what tests the processor's real vector instructions, and the real sizes of parts, batches
+and pages. It writes its files in the current folder, and takes the number of cases as an optional
+argument.
 """
 import collections
 import datetime
 import decimal
+import functools
+import itertools
 import os
 import random
 import subprocess
@@ -27,6 +30,11 @@ Storage,both,storage,,4.5,1.125
 Storage,both,storage,,,2.75
 Insurance,export,tax,,,0.25
 """
+HEADINGS = {
+    "local": ["Handling", "Duty", "GST", "Storage"],
+    "export": ["Handling", "Storage", "Insurance"],
+}
+TITLES = {"local": "local release", "export": "export"}
 
 Case = collections.namedtuple("Case", "case owner wine vintage bottles abv value currency arrived")
 Request = collections.namedtuple("Request", "owner wine vintage bottles cases route")
@@ -36,17 +44,22 @@ def any_holding(count):
     # One merchant has a fifth of the stock, all of one wine, and makes a fifth of the requests.
     if random.random() < 0.2:
         return "Merchant", "Claret"
-    return f"Owner {random.randrange(count // 100)}", f"Château {random.randrange(10)}"
+    # Capitals make another owner, but not another wine.
+    owner = random.choice(["Owner", "OWNER", "Tan, Zoë", "The Straits Fine Wine Society, member"])
+    wine = random.choice(["Château", "CHÂTEAU"])
+    return f"{owner} {random.randrange(count // 400 + 1)}", f"{wine} {random.randrange(10)}"
 
 
 def any_case(number, count):
+    id_form = random.choice(["#{}", "C{:07}", "{}b", "Lot Nº 2019/SG/{:07}"])
+    value = Decimal(random.randrange(10 ** random.randrange(4, 16))) / 1000
     return Case(
-        f"#{number}",
+        id_form.format(number),
         *any_holding(count),
-        random.randrange(2010, 2015),
+        random.choice(["", "NV", "2010", "2011", "2012"]),
         random.choice(list(LITRES)),
         "" if random.random() < 0.05 else Decimal(random.randrange(2200)) / 100,
-        Decimal(random.randrange(10 ** random.randrange(4, 15))) / 1000,
+        value,
         random.choice(list(CURRENCIES)),
         DAY - datetime.timedelta(random.randrange(-30, 5000)),
     )
@@ -54,8 +67,8 @@ def any_case(number, count):
 
 def any_request(count):
     return Request(
-        *any_holding(count),
-        random.choice(["", 2010, 2011]),
+        *any_holding(count + 2000),  # A few of these owners have no cases.
+        random.choice(["", "", "NV", "2010"]),
         random.choice(["", "6x750"]),
         random.randrange(1, 6),
         random.choice(["local", "export"]),
@@ -66,10 +79,13 @@ def cents(dollars):
     return Decimal(dollars).quantize(Decimal("0.01"), decimal.ROUND_HALF_UP)
 
 
+@functools.cache
 def quote(case, route):
-    """Returns the value, each charge and their total, or None if there's no quote."""
-    if case.arrived > DAY or (route == "local" and case.abv == ""):
-        return None
+    """Returns the value, each charge and their total, or the reason that there's no quote."""
+    if case.arrived > DAY:
+        return "it hasn't arrived yet"
+    if route == "local" and case.abv == "":
+        return "its alcohol strength is unknown"
     litres = Decimal(LITRES[case.bottles])
     value = cents(case.value * Decimal(CURRENCIES[case.currency]))
     months = (DAY.year - case.arrived.year) * 12 + DAY.month - case.arrived.month
@@ -81,71 +97,145 @@ def quote(case, route):
         lines = [handling, duty, cents((value + handling + duty) * 9 / 100), storage]
     else:
         lines = [handling, storage, cents((value + handling + storage) / 400)]
+    if value + sum(lines) > 10**12:
+        return "its value and charges come to over S$1 trillion"
     return [value, *lines, sum(lines)]
 
 
-def row(case, route):
-    return [case.case, *(f"{amount:,}" for amount in quote(case, route))]
+def has_quote(case, route):
+    return not isinstance(quote(case, route), str)
 
 
-def statement_rows(cases):
+def label(case_or_request):
+    return f"{case_or_request.wine} {case_or_request.vintage}".rstrip()
+
+
+def table(cases, route):
+    if not cases:
+        return
+    names = [[case.case, label(case), case.bottles] for case in cases] + [["Total", "", ""]]
+    quotes = [quote(case, route) for case in cases]
+    quotes.append([sum(column) for column in zip(*quotes)])
+    rows = [["Case", "Wine", "Bottles", "Value", *HEADINGS[route], "To pay"]]
+    rows += [start + [f"{amount:,}" for amount in amounts] for start, amounts in zip(names, quotes)]
+    widths = [max(map(len, column)) for column in zip(*rows)]
+    layout = "  ".join(f"{{:{'<' if at < 3 else '>'}{width}}}" for at, width in enumerate(widths))
+    yield from (layout.format(*row) for row in rows)
+
+
+def statements(cases):
     by_owner = collections.defaultdict(list)
     for case in cases:
         by_owner[case.owner].append(case)
-    for held in by_owner.values():
-        for route in ["local", "export"]:
-            yield from (row(case, route) for case in held if quote(case, route))
+    for number, (owner, held) in enumerate(by_owner.items()):
+        if number > 0:
+            yield ""
+        yield f"Statement for {owner} on {DAY}, in SGD"
+        for route, title in TITLES.items():
+            yield from ["", f"For {title}"]
+            yield from table([case for case in held if has_quote(case, route)], route)
+            for case in held:
+                if not has_quote(case, route):
+                    yield f"No quote for {case.case} ({label(case)}): {quote(case, route)}."
 
 
-def pick_rows(cases, requests):
+def picks(cases, requests):
+    """Yields the list of cases that each request gets."""
     holdings, queues, taken = collections.defaultdict(list), {}, set()
     for case in cases:
-        holdings[case.owner, case.wine].append(case)
+        holdings[case.owner, case.wine.lower()].append(case)
     for request in requests:
         want = request._replace(cases=1)
         if want not in queues:
             matching = [
                 case
-                for case in holdings[want.owner, want.wine]
+                for case in holdings[want.owner, want.wine.lower()]
                 if want.vintage in ("", case.vintage)
                 and want.bottles in ("", case.bottles)
-                and quote(case, want.route)
+                and has_quote(case, want.route)
             ]
             queues[want] = iter(sorted(matching, key=lambda case: quote(case, want.route)[-1]))
         free = (case for case in queues[want] if case.case not in taken)
-        for _, case in zip(range(request.cases), free):
-            taken.add(case.case)
-            yield row(case, want.route)
+        picked = list(itertools.islice(free, request.cases))
+        taken.update(case.case for case in picked)
+        yield picked
+
+
+def pick_lists(cases, requests):
+    for number, (request, picked) in enumerate(zip(requests, picks(cases, requests)), 1):
+        title = TITLES[request.route]
+        count = "1 case" if request.cases == 1 else f"{request.cases:,} cases"
+        wine = f"{label(request)} in {request.bottles}" if request.bottles else label(request)
+        if number > 1:
+            yield ""
+        yield f"Request {number}: {request.owner}, {count} of {wine}, for {title}"
+        yield from table(picked, request.route)
+        if lack := request.cases - len(picked):
+            yield f"Short by {lack}: the owner has no matching case left with a quote for {title}."
+
+
+def any_spelling(cell):
+    padded = f" {cell} " if random.random() < 0.02 else str(cell)
+    return f'"{padded}"' if "," in padded or random.random() < 0.02 else padded
 
 
 def write_csv(name, header, rows):
     with open(name, "w", encoding="utf-8") as file:
-        file.writelines(",".join(map(str, cells)) + "\n" for cells in [header, *rows])
+        file.writelines(",".join(map(any_spelling, cells)) + "\n" for cells in [header, *rows])
 
 
-def check(arguments, exit_code, expected_rows):
+def check(arguments, exit_code, expected_lines, error=""):
     command = [os.environ["PROGRAM"], *arguments, "--on", str(DAY)]
-    run = subprocess.run(command, capture_output=True, encoding="utf-8")
-    assert (run.returncode, run.stderr) == (exit_code, ""), (run.returncode, run.stderr)
-    lines = [line for line in run.stdout.splitlines() if line.startswith("#")]
-    for line, (case, *amounts) in zip(lines, expected_rows, strict=True):
-        words = line.split()
-        assert words[0] == case and words[-len(amounts):] == amounts, (line, case, amounts)
-    print(f"{arguments[0]}: {len(lines):,} quotes agree")
+    run = subprocess.run(command, capture_output=True)
+    assert (run.returncode, run.stderr.decode()) == (exit_code, error), (run.returncode, run.stderr)
+    lines = run.stdout.decode().split("\n")
+    for number, (line, expected) in enumerate(itertools.zip_longest(lines, [*expected_lines, ""])):
+        assert line == expected, f"{arguments}, line {number + 1}: {line!r} isn't {expected!r}"
+    print(f"{' '.join(arguments)}: {len(lines) - 1:,} lines agree")
+
+
+def check_repeated_ids(cases):
+    """Lists one id of each form again, at the far end of the file, for an owner nobody asks for."""
+    size = os.path.getsize("stock.csv")
+    for mark in "#CbL":
+        repeated = next(case.case for case in cases[len(cases) // 8 :] if mark in case.case)
+        with open("stock.csv", "a", encoding="utf-8") as file:
+            file.write(f"{repeated},Stranger,Hock,,6x750,12,1,SGD,2020-01-01\n")
+        error = f"unbond: ./stock.csv, line {len(cases) + 2}: case {repeated} is listed twice\n"
+        check(["pick", ".", "requests.csv"], 2, [], error)
+        os.truncate("stock.csv", size)
 
 
 def main():
     count = int(sys.argv[1]) if len(sys.argv) > 1 else 100_003
     random.seed(1)
     cases = [any_case(number, count) for number in range(count)]
+    cases[-1] = cases[-1]._replace(owner="Latecomer")
     requests = [any_request(count) for _ in range(count // 10)]
+    requests.insert(len(requests) // 2, Request("Merchant", "claret", "", "", 5000, "export"))
     write_csv("stock.csv", Case._fields, cases)
     write_csv("requests.csv", Request._fields, requests)
     write_csv("currencies.csv", ["currency", "sgd_per_unit"], CURRENCIES.items())
     with open("charges.csv", "w", encoding="utf-8") as file:
         file.write(CHARGES)
-    check(["statement", "."], 0, statement_rows(cases))
-    check(["pick", ".", "requests.csv"], 1, pick_rows(cases, requests))
+
+    jobs = [
+        (["statement", "."], 0, list(statements(cases))),
+        (["pick", ".", "requests.csv"], 1, list(pick_lists(cases, requests))),
+    ]
+    for owner in {case.owner[:2]: case.owner for case in cases}.values():  # One of each kind.
+        held = [case for case in cases if case.owner == owner]
+        jobs.append((["statement", ".", "--owner", owner], 0, list(statements(held))))
+    for job in jobs:
+        check(*job)
+    check_repeated_ids(cases)
+
+    # A blank row that's too long to scan leaves each file to the plain reader.
+    for name, header in [("stock.csv", Case._fields), ("requests.csv", Request._fields)]:
+        with open(name, "a", encoding="utf-8") as file:
+            file.write(" " * 70_000 + "," * (len(header) - 1) + "\n")
+    for job in jobs[:3]:
+        check(*job)
 
 
 main()
