@@ -1,53 +1,78 @@
-// Exact arithmetic on whole numbers, in vectors of floats.
+// Exact arithmetic on whole numbers, in vectors.
 //
-// Vector units can't divide integers, and AVX2 can't multiply 64-bit ones. A float holds every
-// whole number below 2^53, and a fused multiply-add recovers what a product rounds away, so floats
-// can do both jobs without losing a cent.
+// Vector units can't divide integers, or keep the top half of a 64-bit product. So floats estimate
+// each quotient, and the bottom half of the product is then enough to correct it.
+import masks
 
 pub const width = 16
 
-// One number for each of `width` cases.
-pub type Row = [F64; width]
+pub type Whole = Int where 0 <= it < 1 << 52
 
-// The largest result that `scale` promises to get right.
+// One number for each of `width` cases.
+pub type Row = [Whole; width]
+
+// A result stops at `ceiling`, which stands for every number above `max_exact`.
 pub const max_exact = 100_000_000_000_000
+pub const ceiling = max_exact + 1
+
+pub type Divisor = Int where it == 100 or it == 1_000_000 or it == 1_000_000_000
+
+// Vectors can only turn floats into integers up to here, which in cents is over S$10 million.
+const quick_limit = 1 << 30
 
 // Returns `quantity * rate / divisor` in each lane, rounded to a whole number with halves going up.
-// The inputs have to be whole numbers from 0 to 2^53, and the divisor even, from 2 to 2^32. A
-// result above `max_exact` may be inexact, but is still above it.
-pub inline fn scale(quantity: Row, rate: Row, divisor: F64) -> Row {
-  reciprocal = 1.0 / divisor
-  var scaled = [0.0; width]
+pub inline fn scale(quantity: Row, rate: Row, divisor: Divisor) -> Row {
+  claim is_scaled(result, quantity, rate, divisor, ceiling)
+
+  scaled = scale_up_to(quantity, rate, divisor, quick_limit)
+  is_quick = masks.bitmask_x16(lane => scaled[lane] == quick_limit) == 0
+  if is_quick { scaled } else { scale_large(quantity, rate, divisor) }
+}
+
+pub spec fn is_scaled(scaled: Row, quantity: Row, rate: Row, divisor: Divisor, limit: Int) -> Bool {
+  every lane in 0..width {
+    scaled[lane] == min((quantity[lane] * rate[lane] + divisor / 2) / divisor, limit)
+  }
+}
+
+simd fn scale_large(quantity: Row, rate: Row, divisor: Divisor) -> Row {
+  claim is_scaled(result, quantity, rate, divisor, ceiling)
+
+  scale_up_to(quantity, rate, divisor, ceiling)
+}
+
+type Limit = Int where it == quick_limit or it == ceiling
+
+inline fn scale_up_to(quantity: Row, rate: Row, divisor: Divisor, limit: Limit) -> Row {
+  claim is_scaled(result, quantity, rate, divisor, limit)
+
+  var scaled = [Whole(0); width]
   for lane in 0..width {
-    // The exact product is high + low.
-    high = quantity[lane] * rate[lane]
-    low = quantity[lane].mul_add(rate[lane], -high)
-
-    // Three roundings put the quotient off by under 0.04, so the answer is this or the next number.
-    estimate = (high * reciprocal).floor()
-
-    // This is a small whole number, so neither step rounds it.
-    past_half = (estimate + 0.5).mul_add(-divisor, high) + low
-    scaled[lane] = estimate + if past_half >= 0.0 { 1.0 } else { 0.0 }
+    scaled[lane] = scale_lane(quantity[lane], rate[lane], divisor, limit)
   }
 
   scaled
 }
 
-// This is exact if each sum is below 2^53.
+inline fn scale_lane(quantity: Whole, rate: Whole, divisor: Divisor, limit: Limit) -> Whole {
+  claim result == min((quantity * rate + divisor / 2) / divisor, limit)
+
+  quotient = F64(quantity) * F64(rate) * (1.0 / F64(divisor))
+  estimate = quotient.floor().to_int_clamped(0, limit)
+
+  // Three roundings put the quotient off by under 0.04, so the answer is this or the next number.
+  prove estimate * divisor - divisor / 2 <= quantity * rate
+  prove estimate >= limit or quantity * rate < estimate * divisor + divisor + divisor / 2
+
+  // The products may not fit in 64 bits, but their difference does.
+  remainder = quantity *% rate -% estimate *% divisor
+  min(estimate + Int(remainder >= divisor / 2), limit)
+}
+
 pub inline fn add(a: Row, b: Row) -> Row {
-  var sum = [0.0; width]
-  for lane in 0..width { sum[lane] = a[lane] + b[lane] }
+  claim every lane in 0..width { result[lane] == min(a[lane] + b[lane], ceiling) }
+
+  var sum = [Whole(0); width]
+  for lane in 0..width { sum[lane] = min(a[lane] + b[lane], ceiling) }
   sum
 }
-
-// This is exact if each product is below 2^53.
-pub inline fn multiply(a: Row, b: Row) -> Row {
-  var product = [0.0; width]
-  for lane in 0..width { product[lane] = a[lane] * b[lane] }
-  product
-}
-
-// Converts a whole number below 2^52. AVX2 has no instruction for that, but adding 2^52 leaves
-// the number in the float's low bits.
-pub inline fn to_int(whole: F64) -> Int { Int((whole + F64(1 << 52)).bits() & ((1 << 52) - 1)) }

@@ -1,24 +1,21 @@
 import random
 
-type Whole = Int where 0 <= it <= 1 << 53
-
 const divisors = [100, 1_000_000, 1_000_000_000]
 
-fn scale_one(quantity: Int, rate: Int, divisor: Int) -> F64 {
-  scale([F64(quantity); width], [F64(rate); width], F64(divisor))[0]
+fn scale_one(quantity: Whole, rate: Whole, divisor: Divisor) -> Int {
+  scale([quantity; width], [rate; width], divisor)[0]
 }
 
 fn matches_integers(quantity: Int, rate: Int, divisor: Int) -> Bool {
   exact = (i128(quantity) * rate + divisor / 2) / divisor
-  scaled = scale_one(quantity, rate, divisor)
-  if exact <= max_exact { scaled == F64(Int(exact)) } else { scaled > F64(max_exact) }
+  scale_one(quantity, rate, divisor) == Int(min(exact, ceiling))
 }
 
 test "a half rounds up, and less rounds down" {
-  expect scale_one(0, 0, 100) == 0.0
-  expect scale_one(1, 49, 100) == 0.0
-  expect scale_one(1, 50, 100) == 1.0
-  expect scale_one(1, 250, 100) == 3.0
+  expect scale_one(0, 0, 100) == 0
+  expect scale_one(1, 49, 100) == 0
+  expect scale_one(1, 50, 100) == 1
+  expect scale_one(1, 250, 100) == 3
 }
 
 test "scaling matches integer arithmetic" (quantity: Whole, rate: Whole) {
@@ -37,9 +34,9 @@ test "products of every size round the right way on and beside a half" (seed: u6
   }
 }
 
-test "results are exact right up to the limit" {
+test "results are exact right up to each limit" {
   divisor = each(divisors)
   rate = divisor + each(-1, 0, 1)
-  at_limit = Int(i128(max_exact) * divisor / rate)
+  at_limit = Int(i128(each(quick_limit, max_exact)) * divisor / rate)
   expect matches_integers(at_limit + each(-3..4), rate, divisor)
 }

@@ -13,7 +13,7 @@ pub table Refusal  | reason: Str {
   too_large        | "its value and charges come to over S$1 trillion"
 }
 
-pub type Cents = Int where 0 <= it < 1 << 52
+pub type Cents = lanes.Whole
 
 // One route's quotes. They have a column of values, which aren't charged, then one for each charge,
 // and then one of totals.
@@ -32,7 +32,7 @@ pub type Prices { pub readonly cases: List<Case>, local: Quotes, export: Quotes 
 // Prices taking each case out of the cellar on `day`.
 pub fn Prices.new(take cases: List<Case>, tariff: Tariff, day: CalendarDay) -> Prices {
   block_size = kernel.rows_per_block(tariff)
-  var rows = List.filled(cases.size.ceil_div(width) * block_size, [0.0; width])
+  var rows = List.filled(cases.size.ceil_div(width) * block_size, [Cents(0); width])
   for block in 0..cases.size.ceil_div(width) {
     kernel.price_block(
       cases.chunk_up_to(block, width),
@@ -84,12 +84,12 @@ inline fn refusal(case: Case, route: Route, day: CalendarDay) -> Refusal? {
 }
 
 // No charge is negative, so if a value and its total add up to something in range, every step on
-// the way was exact. After an overflow the sum is infinite or NaN, and both fail the test.
+// the way was exact.
 simd fn refuse_too_large(rows: [Row], total_row: Int, block_size: Int, edit refusals: [Refusal?]) {
   for block in 0..refusals.size.ceil_div(width) {
     sums =
       lanes.add(rows[block * block_size + kernel.value_row], rows[block * block_size + total_row])
-    in_range = masks.bitmask_x16(lane => sums[lane] <= F64(lanes.max_exact))
+    in_range = masks.bitmask_x16(lane => sums[lane] <= lanes.max_exact)
     if in_range == u16.max_value() { continue }
     for at in block * width..min((block + 1) * width, refusals.size) {
       if (in_range >> (at % width)) & 1 == 0 and refusals[at] is none { refusals[at] = :too_large }
@@ -99,12 +99,7 @@ simd fn refuse_too_large(rows: [Row], total_row: Int, block_size: Int, edit refu
 
 // Adds one row of each block to `cents`. What that gives for a case that's refused means nothing.
 simd fn add_column(rows: [Row], row: Int, block_size: Int, edit cents: List<Cents>) {
-  for block in 0..rows.size / block_size {
-    amounts = rows[block * block_size + row]
-    var whole = [Cents(0); width]
-    for lane in 0..width { whole[lane] = lanes.to_int(amounts[lane]) }
-    cents.extend(whole)
-  }
+  for block in 0..rows.size / block_size { cents.extend(rows[block * block_size + row]) }
 }
 
 simd fn lines_add_up(cents: [Cents], columns: Size, column_size: Size) -> Bool {
