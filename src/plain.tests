@@ -3,15 +3,15 @@
 import printf
 import time { Date }
 import unicode
-import ./prices { Refusal }
 import ./request_file { RequestRow }
 import ./stock_file { CaseRow }
 import ./tariff { Charge, Route, Tariff }
 import ./units { Sgd }
 import ./wines { Vintage, Wine }
+import ./rules
 
 pub data Quote { value: Sgd, lines: List<Sgd>, total: Sgd }
-pub type Answer = quoted(Quote) | refused(Refusal)
+pub type Answer = quoted(Quote) | refused(rules.Refusal)
 
 const trillion_dollars = 1_000_000_000_000 * 100
 

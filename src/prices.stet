@@ -1,121 +1,202 @@
 // Both quotes for each case in a batch. This is the only way to the kernel's results, and it
 // decides which of them may be shown.
-import masks
 import ./cases { CalendarDay, Case }
 import ./kernel
 import ./lanes { Row, width }
-import ./tariff { Route, Tariff }
+import ./rules
+import ./tariff { Charge, Route, Tariff }
 import ./units { Sgd }
-
-pub table Refusal  | reason: Str {
-  not_arrived      | "it hasn't arrived yet"
-  unknown_strength | "its alcohol strength is unknown"
-  too_large        | "its value and charges come to over S$1 trillion"
-}
 
 pub type Cents = lanes.Whole
 
 // One route's quotes. They have a column of values, which aren't charged, then one for each charge,
 // and then one of totals.
 pub type Quotes {
-  pub readonly refusals: List<Refusal?>,
-  pub readonly columns: Size,
-  pub readonly column_size: Size,
-  pub readonly cents: List<Cents>,  // A column at a time. A case that's refused has zeros.
+  pub readonly refusals: List<rules.Refusal?>,
+  pub readonly columns: List<List<Cents>>,
 }
 
-pub type Prices { pub readonly cases: List<Case>, local: Quotes, export: Quotes }
-  claim every at, case in @cases {
-    if case.abv is none { @local.refusals.get(at) is some(some(_)) }
+pub type Prices {
+  pub readonly cases: List<Case>,
+  pub readonly tariff: ProofOnly<Tariff>,
+  pub readonly day: CalendarDay,
+  local: Quotes,
+  export: Quotes,
+}
+  claim @local.follow_rules(@cases, :local, @tariff.charges(:local), @day)
+  claim @export.follow_rules(@cases, :export, @tariff.charges(:export), @day)
+
+// Just the cases that should be refused are, and they have zeros. The rest have the exact amounts.
+spec fn Quotes.follow_rules(
+  self,
+  cases: [Case],
+  route: Route,
+  charges: [Charge],
+  day: CalendarDay,
+) -> Bool {
+  @refusals.size == cases.size
+    and @columns.size == charges.size + 2
+    and (every at, case in cases { @refusals[at] == rules.refusal(case, route, charges, day) })
+    and every column, amounts in @columns { is_column(amounts, column, cases, route, charges, day) }
+}
+
+spec fn is_column(
+  amounts: [Cents],
+  column: Int,
+  cases: [Case],
+  route: Route,
+  charges: [Charge],
+  day: CalendarDay,
+) -> Bool {
+  amounts.size == cases.size and every at, case in cases {
+    amounts[at] == amount_or_zero(case, route, charges, day, column)
   }
+}
+
+spec fn amount_or_zero(
+  case: Case,
+  route: Route,
+  charges: [Charge],
+  day: CalendarDay,
+  column: Int,
+) -> Int {
+  opaque
+
+  is_quoted = rules.refusal(case, route, charges, day) is none
+  if is_quoted { rules.amount(case, charges, day, column) } else { 0 }
+}
 
 // Prices taking each case out of the cellar on `day`.
 pub fn Prices.new(take cases: List<Case>, tariff: Tariff, day: CalendarDay) -> Prices {
-  block_size = kernel.rows_per_block(tariff)
-  var rows = List.filled(cases.size.ceil_div(width) * block_size, [Cents(0); width])
-  for block in 0..cases.size.ceil_div(width) {
-    kernel.price_block(
-      cases.chunk_up_to(block, width),
-      tariff,
-      day,
-      edit rows.chunk(block, block_size),
-    )
+  claim result.cases == old cases and result.tariff == tariff and result.day == day
+
+  var local = Quotes.new(tariff.charges(:local), cases.size)
+  var export = Quotes.new(tariff.charges(:export), cases.size)
+  var local_rows = List.filled(local.columns.size, [Cents(0); width])
+  var export_rows = List.filled(export.columns.size, [Cents(0); width])
+  var done = 0
+  while done < cases.size {
+    invariant 0 <= done <= cases.size
+    invariant local.follow_rules(cases[..done], :local, tariff.charges(:local), day)
+    invariant export.follow_rules(cases[..done], :export, tariff.charges(:export), day)
+
+    end = min(done + width, cases.size)
+    kernel.price_block(cases[done..end], tariff, day, edit local_rows, edit export_rows)
+    local.add_block(cases[..end], done, :local, tariff.charges(:local), day, edit local_rows)
+    export.add_block(cases[..end], done, :export, tariff.charges(:export), day, edit export_rows)
+    done = end
   }
 
-  local = Quotes.new(cases, :local, tariff, day, rows)
-  export = Quotes.new(cases, :export, tariff, day, rows)
-  Prices { cases, local, export }
+  Prices { cases, tariff: proof_only(tariff), day, local, export }
 }
 
-fn Quotes.new(
+fn Quotes.new(charges: [Charge], likely_size: Size) -> Quotes {
+  claim result.refusals.is_empty() and result.columns.size == charges.size + 2
+  claim every amounts in result.columns { amounts.is_empty() }
+
+  Quotes {
+    refusals: with_room<rules.Refusal?>(likely_size),
+    columns: List.filled_by(charges.size + 2, _ => with_room<Cents>(likely_size + width)),
+  }
+}
+
+fn with_room<T: Plain>(size: Size) -> List<T> {
+  var items = List<T>()
+  items.reserve_exact(size)
+  items
+}
+
+// Adds the quotes of the cases after the first `done`, from the kernel's `rows`.
+simd fn Quotes.add_block(
+  edit self,
   cases: [Case],
+  done: Size,
   route: Route,
-  tariff: Tariff,
+  charges: [Charge],
+  day: CalendarDay,
+  edit rows: [Row],
+) {
+  require done <= cases.size
+  proved require @follow_rules(cases[..done], route, charges, day)
+  proved require kernel.is_priced(rows, cases[done..], charges, day)
+  claim @follow_rules(cases, route, charges, day)
+
+  block = cases[done..]
+  refusals = find_refusals(block, route, day, rows)
+  prove every lane, case in block { refusals[lane] == rules.refusal(case, route, charges, day) }
+
+  clear_refused(refusals, edit rows)
+  prove every column, row in rows {
+    is_column(row[..block.size], column, block, route, charges, day)
+  }
+
+  @refusals.extend(refusals[..block.size])
+  append_rows(rows, block.size, edit @columns)
+}
+
+inline fn find_refusals(
+  block: [Case],
+  route: Route,
   day: CalendarDay,
   rows: [Row],
-) -> Quotes {
-  block_size = kernel.rows_per_block(tariff)
-  total_row = kernel.total_row(tariff, route)
-  var refusals = cases.map(case => refusal(case, route, day))
-  refuse_too_large(rows, total_row, block_size, edit refusals)
-
-  columns = tariff.charges(route).size + 2
-  column_size = cases.size.round_up(width)
-  var cents = List<Cents>()
-  cents.reserve_exact(columns * column_size)
-  add_column(rows, kernel.value_row, block_size, edit cents)
-  for row in kernel.first_charge_row(tariff, route)..=total_row {
-    add_column(rows, row, block_size, edit cents)
+) -> [rules.Refusal?; width] {
+  require block.size <= width, rows.size > 0
+  claim every lane, case in block {
+    result[lane] == refusal(case, route, day, rows[0][lane], rows[rows.size - 1][lane])
   }
 
-  for at in 0..column_size {
-    if at < refusals.size and refusals[at] is none { continue }
-    for column in 0..columns { cents[column * column_size + at] = 0 }
+  var refusals: [rules.Refusal?; width] = [none; width]
+  for lane, case in block {
+    refusals[lane] = refusal(case, route, day, rows[0][lane], rows[rows.size - 1][lane])
   }
 
-  // The kernel adds up the totals, and this checks them before anyone sees them.
-  if not lines_add_up(cents, columns, column_size) { panic("a quote's lines add up to its total") }
-  Quotes { refusals, columns, column_size, cents }
+  refusals
 }
 
-inline fn refusal(case: Case, route: Route, day: CalendarDay) -> Refusal? {
+inline fn refusal(
+  case: Case,
+  route: Route,
+  day: CalendarDay,
+  value: Cents,
+  total: Cents,
+) -> rules.Refusal? {
   if case.arrived > day { return :not_arrived }
-  if route is :local and case.abv is none { :unknown_strength } else { none }
+  if route is :local and case.abv is none { return :unknown_strength }
+  if value + total > lanes.max_exact { :too_large } else { none }
 }
 
-// No charge is negative, so if a value and its total add up to something in range, every step on
-// the way was exact.
-simd fn refuse_too_large(rows: [Row], total_row: Int, block_size: Int, edit refusals: [Refusal?]) {
-  for block in 0..refusals.size.ceil_div(width) {
-    sums =
-      lanes.add(rows[block * block_size + kernel.value_row], rows[block * block_size + total_row])
-    in_range = masks.bitmask_x16(lane => sums[lane] <= lanes.max_exact)
-    if in_range == u16.max_value() { continue }
-    for at in block * width..min((block + 1) * width, refusals.size) {
-      if (in_range >> (at % width)) & 1 == 0 and refusals[at] is none { refusals[at] = :too_large }
+inline fn clear_refused(refusals: [rules.Refusal?; width], edit rows: [Row]) {
+  claim every column, row in rows {
+    every lane in 0..width {
+      row[lane] == if refusals[lane] is none { (old rows)[column][lane] } else { 0 }
     }
   }
+
+  for column in 0..rows.size { rows[column] = without_refused(rows[column], refusals) }
 }
 
-// Adds one row of each block to `cents`. What that gives for a case that's refused means nothing.
-simd fn add_column(rows: [Row], row: Int, block_size: Int, edit cents: List<Cents>) {
-  for block in 0..rows.size / block_size { cents.extend(rows[block * block_size + row]) }
-}
-
-simd fn lines_add_up(cents: [Cents], columns: Size, column_size: Size) -> Bool {
-  var differences = 0
-  for first in 0..column_size by width {
-    var left = [0; width]
-    left.copy_from(cents[(columns - 1) * column_size + first..][..width])
-    for column in 1..columns - 1 {
-      line = cents[column * column_size + first..][..width]
-      for lane in 0..width { left[lane] -= line[lane] }
-    }
-
-    for lane in 0..width { differences |= left[lane] }
+inline fn without_refused(row: Row, refusals: [rules.Refusal?; width]) -> Row {
+  claim every lane in 0..width {
+    result[lane] == if refusals[lane] is none { row[lane] } else { 0 }
   }
 
-  differences == 0
+  var kept = [Cents(0); width]
+  for lane in 0..width {
+    kept[lane] = if refusals[lane] is none { row[lane] } else { 0 }
+  }
+
+  kept
+}
+
+// Adds the first `count` lanes of each row to its column. It's quicker to copy a whole row.
+inline fn append_rows(rows: [Row], count: Size, edit columns: [List<Cents>]) {
+  require count <= width, columns.size == rows.size
+  claim every at, amounts in columns { amounts == (old columns)[at] + rows[at][..count] }
+
+  for at, edit amounts in columns {
+    amounts.extend(rows[at])
+    amounts.truncate(amounts.size - width + count)
+  }
 }
 
 pub inline fn Prices.quotes(self, route: Route) -> read Quotes {
@@ -125,8 +206,6 @@ pub inline fn Prices.quotes(self, route: Route) -> read Quotes {
   }
 }
 
-pub inline fn Quotes.column(self, column: Int) -> [Cents] { @cents.chunk(column, @column_size) }
-
 // The total of the quote for this position in `cases`, if it has one.
 pub fn Prices.total(self, case: Size, route: Route) -> Sgd? {
   require case < @cases.size
@@ -134,5 +213,5 @@ pub fn Prices.total(self, case: Size, route: Route) -> Sgd? {
 
   quotes = @quotes(route)
   if quotes.refusals[case] is not none { return none }
-  Sgd.units(quotes.column(quotes.columns - 1)[case])
+  Sgd.units(quotes.columns[quotes.columns.size - 1][case])
 }

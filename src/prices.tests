@@ -11,7 +11,7 @@ const latour = "A,Ann,Latour,2010,6x750,13.5,4200,GBP,2026-03-15"
 
 fn Prices.quote(self, case: Size, route: Route) -> Answer {
   quotes = @quotes(route)
-  amounts = List.filled_by(quotes.columns, column => Sgd.units(quotes.column(column)[case]))
+  amounts = quotes.columns.map(column => Sgd.units(column[case]))
   if quotes.refusals[case] is some(refused) {
     expect @total(case, route) is none and amounts.all(amount => amount == 0)
     return :refused(refused)
@@ -73,7 +73,7 @@ test "a quote is given up to a trillion dollars, and refused a cent above" {
   expect prices.quote(1, :export) == :refused(:too_large)
 }
 
-test "charges that overflow a float are refused, and don't disturb the next lane" {
+test "charges that would overflow are refused, and don't disturb the next lane" {
   taxes = List.filled_by(60, n => "Tax {n},both,tax,,,1000000000").join("\n")
   free = "B,Ann,Hock,,6x750,12,0,SGD,2027-01-08"
   prices = priced([latour, free], charges_file([taxes, "Last,local,tax,,,0"]))

@@ -39,7 +39,7 @@ pub type Rows {
   pub readonly prices: Prices,
   wines: List<Label>,
   widths: List<Widths>,
-  amounts: List<Texts>,  // By route.
+  amounts: List<List<Texts>>,  // By route and column.
 }
 
 data Widths { id: Size = "Total".size, wine: Size = "Wine".size, bottles: Size = "Bottles".size }
@@ -58,9 +58,14 @@ pub simd fn Rows.new(style: Style, take prices: Prices, routes: [Route]) -> Rows
     }
   })
 
-  amounts = Route.all.map(
-    route => Texts.of(if routes.has(route) { prices.quotes(route).cents } else { [] })
-  )
+  amounts = Route.all.map(route => {
+    if routes.has(route) {
+      prices.quotes(route).columns.map(cents => Texts.of(cents))
+    } else {
+      List<Texts>()
+    }
+  })
+
   Rows { prices, wines: labeled, widths, amounts }
 }
 
@@ -104,7 +109,7 @@ pub simd fn Table.measure(edit self, style: Style, rows: Rows, from: Size, to: S
 
   @widths = widths
   @rows += count
-  for column, edit sum in @sums { sum += sum_of(quotes.column(column)[from..to]) }
+  for column, edit sum in @sums { sum += sum_of(quotes.columns[column][from..to]) }
   @place_amounts(style)
 }
 
@@ -229,13 +234,12 @@ fn Table.put_amounts(self, rows: Rows, first: Size, origins: [Size], edit text: 
   quotes = rows.prices.quotes(@route)
   amounts = rows.amounts[Int(@route)]
   for column, end in reverse @ends {
-    position = column * quotes.column_size + first
     if @sums[column] < least_large
-        or quotes.column(column)[first..][..origins.size].all(cents => cents < least_large) {
-      amounts.put_column(position, origins, end, edit text)
+        or quotes.columns[column][first..][..origins.size].all(cents => cents < least_large) {
+      amounts[column].put_column(first, origins, end, edit text)
     } else {
       for at, origin in origins {
-        dollars.put(edit text, origin + end, quotes.cents[position + at])
+        dollars.put(edit text, origin + end, quotes.columns[column][first + at])
       }
     }
   }
