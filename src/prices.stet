@@ -1,11 +1,14 @@
 // Both quotes for each case in a batch. This is the only way to the kernel's results, and it
 // decides which of them may be shown.
+import masks
 import ./cases { CalendarDay, Case }
 import ./kernel
 import ./lanes { Row, width }
 import ./rules
 import ./tariff { Charge, Route, Tariff }
 import ./units { Sgd }
+
+part proofs/prices
 
 pub type Cents = lanes.Whole
 
@@ -25,6 +28,26 @@ pub type Prices {
 }
   claim @local.follow_rules(@cases, :local, @tariff.charges(:local), @day)
   claim @export.follow_rules(@cases, :export, @tariff.charges(:export), @day)
+  // These two don't mention the rules, so they'd catch a mistake there.
+  claim @local.lines_add_up() and @export.lines_add_up()
+  claim every at, case in @cases {
+    if case.abv is none { @local.has_nothing_for(at) }
+  }
+
+// Each quote's total is the sum of its lines.
+spec fn Quotes.lines_add_up(self) -> Bool {
+  last = @columns.size - 1
+  every at in 0..@refusals.size {
+    @cents(last, at) == range_list(1, last).sum(column => @cents(column, at))
+  }
+}
+
+// The case is refused, and has no amounts that could be printed or added to a sum.
+spec fn Quotes.has_nothing_for(self, at: Int) -> Bool {
+  @refusals.get(at) is some(some(_)) and every amounts in @columns { amounts.get(at) == 0 }
+}
+
+spec fn Quotes.cents(self, column: Int, at: Int) -> Int { @columns.get(column)?.get(at) else 0 }
 
 // Just the cases that should be refused are, and they have zeros. The rest have the exact amounts.
 spec fn Quotes.follow_rules(
@@ -87,6 +110,8 @@ pub fn Prices.new(take cases: List<Case>, tariff: Tariff, day: CalendarDay) -> P
     done = end
   }
 
+  proof followed_rules_add_up(local, cases, :local, tariff.charges(:local), day)
+  proof followed_rules_add_up(export, cases, :export, tariff.charges(:export), day)
   Prices { cases, tariff: proof_only(tariff), day, local, export }
 }
 
@@ -172,6 +197,7 @@ inline fn clear_refused(refusals: [rules.Refusal?; width], edit rows: [Row]) {
     }
   }
 
+  if masks.bitmask_x16(lane => refusals[lane] is not none) == 0 { return }
   for column in 0..rows.size { rows[column] = without_refused(rows[column], refusals) }
 }
 
@@ -210,6 +236,7 @@ pub inline fn Prices.quotes(self, route: Route) -> read Quotes {
 pub fn Prices.total(self, case: Size, route: Route) -> Sgd? {
   require case < @cases.size
   claim if route is :local and @cases[case].abv is none { result is none }
+  claim rules.is_cost(result, @cases[case], route, @tariff.charges(route), @day)
 
   quotes = @quotes(route)
   if quotes.refusals[case] is not none { return none }

@@ -1,7 +1,9 @@
 // What each quote has to be, one case at a time and in exact arithmetic. The pricing code is proved
 // to agree with this, and shares nothing with it. Amounts are in cents.
-import ./cases { CalendarDay, Case }
+import time { Date }
+import ./cases { CalendarDay, Case, calendar_day }
 import ./tariff { Band, Charge, Route }
+import ./units { Sgd }
 
 pub const trillion_dollars = 1_000_000_000_000 * 100
 
@@ -10,6 +12,18 @@ pub spec fn refusal(case: Case, route: Route, charges: [Charge], day: CalendarDa
   if case.arrived > day { return :not_arrived }
   if route is :local and case.abv is none { return :unknown_strength }
   if is_in_range(case, charges, day) { none } else { :too_large }
+}
+
+// `cost` is the total of the case's quote, or none if it has no quote.
+pub spec fn is_cost(
+  cost: Sgd?,
+  case: Case,
+  route: Route,
+  charges: [Charge],
+  day: CalendarDay,
+) -> Bool {
+  if refusal(case, route, charges, day) is not none { return cost is none }
+  cost is some(dollars) and dollars.units == total(case, charges, day, charges.size)
 }
 
 pub spec fn is_in_range(case: Case, charges: [Charge], day: CalendarDay) -> Bool {
@@ -85,4 +99,14 @@ pub table Refusal  | reason: Str {
   not_arrived      | "it hasn't arrived yet"
   unknown_strength | "its alcohol strength is unknown"
   too_large        | "its value and charges come to over S$1 trillion"
+}
+
+// The rules and the code both count in CalendarDays, so this ties those to the calendar.
+pub proof fn months_follow_the_calendar(arrived: Date, day: Date) {
+  spec months_apart = (Int(day.year) - arrived.year) * 12 + day.month - arrived.month
+  spec begun = months_apart + if day.day >= arrived.day { 1 } else { 0 }
+  claim (calendar_day(arrived) > calendar_day(day)) == (arrived > day)
+  claim if arrived <= day {
+    months_begun(calendar_day(arrived), calendar_day(day)) == begun
+  }
 }
