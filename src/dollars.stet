@@ -62,13 +62,15 @@ const width_steps: List<WidthStep> = List.filled_by(33, bits => {
 })
 
 // The texts of many amounts, each right-aligned in 10 bytes. Those of large amounts mean nothing.
-pub data Texts { heads: List<u16>, tails: List<u64> }
+pub type Texts { pub readonly amounts: ProofOnly<List<Int>>, heads: List<u16>, tails: List<u64> }
 
 const lanes = 32
 
 pub simd fn Texts.of(amounts: [Int]) -> Texts {
+  claim result.amounts == amounts
+
   simd512.enable()
-  var texts = Texts { heads: [], tails: [] }
+  var texts = Texts { amounts: proof_only(amounts), heads: [], tails: [] }
   texts.heads.reserve_exact(amounts.size + lanes)
   texts.tails.reserve_exact(amounts.size + lanes)
   for block in 0..amounts.size / lanes { texts.add(amounts.chunk(block, lanes)) }
@@ -127,6 +129,9 @@ inline fn two_digits(number: u16) -> u16 {
 
 // Like `put`, for the amounts from `first` on. Each ends at `end` past its origin.
 pub inline fn Texts.put_column(self, first: Size, origins: [Size], end: Size, edit text: [u8]) {
+  proved require first + origins.size <= @amounts.size
+  proved require every cents in @amounts[first..first + origins.size] { cents < least_large }
+
   (heads, tails) = (@heads[first..][..origins.size], @tails[first..][..origins.size])
   edit column = text[end - 10..]
   for at, origin in origins {

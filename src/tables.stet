@@ -41,11 +41,30 @@ pub type Rows {
   widths: List<Widths>,
   amounts: List<List<Texts>>,  // By route and column.
 }
+  claim @amounts.size == Route.all.size
+  claim every route: Route {
+    are_texts_of(@amounts[Int(route)], @prices.quotes(route).columns)
+  }
+
+spec fn are_texts_of(texts: [Texts], columns: [List<Cents>]) -> Bool {
+  texts.size <= columns.size and every at, column in texts { column.amounts == columns[at] }
+}
+
+// Each case in `from..to` has a quote, so for local release its strength is known.
+spec fn Rows.are_quoted(self, route: Route, from: Int, to: Int) -> Bool {
+  if not 0 <= from <= to <= @prices.cases.size { return false }
+  every at in from..to {
+    @prices.quotes(route).refusals[at] is none
+      and (route is :export or @prices.cases[at].abv is not none)
+  }
+}
 
 data Widths { id: Size = "Total".size, wine: Size = "Wine".size, bottles: Size = "Bottles".size }
 
 // The rows can be measured for either route, but only written for `routes`.
 pub simd fn Rows.new(style: Style, take prices: Prices, routes: [Route]) -> Rows {
+  claim result.prices == old prices
+
   // Output soon pushes the labels out of the cache, so they're fetched in a loop of their own.
   labeled = prices.cases.map(case => style.wines.get(case.wine))
   widths = List.filled_by(labeled.size, at => {
@@ -58,15 +77,14 @@ pub simd fn Rows.new(style: Style, take prices: Prices, routes: [Route]) -> Rows
     }
   })
 
-  amounts = Route.all.map(route => {
-    if routes.has(route) {
-      prices.quotes(route).columns.map(cents => Texts.of(cents))
-    } else {
-      List<Texts>()
-    }
-  })
-
+  amounts = Route.all.map(route => texts_of(prices.quotes(route).columns, routes.has(route)))
   Rows { prices, wines: labeled, widths, amounts }
+}
+
+fn texts_of(columns: [List<Cents>], is_needed: Bool) -> List<Texts> {
+  claim are_texts_of(result, columns)
+
+  if is_needed { columns.map(cents => Texts.of(cents)) } else { [] }
 }
 
 pub fn Rows.size(self) -> Size { @prices.cases.size }
@@ -176,6 +194,12 @@ inline fn put(edit line: [u8], at: Int, text: [u8]) { line[at..][..text.size].co
 
 // Writes a row for each case in `from..to` that has a quote. They have to have been measured.
 pub fn Table.put_rows(self, style: Style, rows: Rows, from: Size, to: Size, edit out: Buffer) {
+  claim every at in from..min(to, rows.size()) {
+    if rows.are_quoted(@route, at, at + 1) {
+      any Table.put_run(first: start, count: size) returned _ { start <= at < start + size }
+    }
+  }
+
   refusals = rows.prices.quotes(@route).refusals[..to]
   var first = from
   while first < to {
@@ -192,6 +216,7 @@ const longest_run = 64
 // Names spill spaces to their right and amounts to their left, so this works in from each end.
 simd fn Table.put_run(self, style: Style, rows: Rows, first: Size, count: Size, edit out: Buffer) {
   require count <= longest_run
+  proved require rows.are_quoted(@route, first, first + count)
 
   simd512.enable()
   (run, labeled) = (rows.prices.cases[first..][..count], rows.wines[first..][..count])
@@ -230,19 +255,48 @@ fn Style.put_long_id(self, case: Case, edit out: Buffer) {
   out.back_up(width)
 }
 
-fn Table.put_amounts(self, rows: Rows, first: Size, origins: [Size], edit text: [u8]) {
-  quotes = rows.prices.quotes(@route)
-  amounts = rows.amounts[Int(@route)]
-  for column, end in reverse @ends {
-    if @sums[column] < least_large
-        or quotes.columns[column][first..][..origins.size].all(cents => cents < least_large) {
-      amounts[column].put_column(first, origins, end, edit text)
-    } else {
-      for at, origin in origins {
-        dollars.put(edit text, origin + end, quotes.columns[column][first + at])
+// This is the only place where a case's amounts are written.
+inline fn Table.put_amounts(self, rows: Rows, first: Size, origins: [Size], edit text: [u8]) {
+  proved require rows.are_quoted(@route, first, first + origins.size)
+  claim before put_column(amounts, _, start, starts, end, _) {
+    start == first
+      and starts == origins
+      and any column, quoted in rows.prices.quotes(@route).columns {
+        amounts == quoted and @ends.get(column) == end
       }
-    }
   }
+
+  (columns, texts) = (rows.prices.quotes(@route).columns[..], rows.amounts[Int(@route)][..])
+  for column, end in reverse @ends {
+    put_column(columns[column], texts[column], first, origins, end, edit text)
+  }
+}
+
+inline fn put_column(
+  amounts: [Cents],
+  texts: Texts,
+  first: Size,
+  origins: [Size],
+  end: Size,
+  edit text: [u8],
+) {
+  proved require texts.amounts == amounts
+
+  if are_small(amounts[first..][..origins.size]) {
+    texts.put_column(first, origins, end, edit text)
+  } else {
+    for at, origin in origins { dollars.put(edit text, origin + end, amounts[first + at]) }
+  }
+}
+
+inline fn are_small(amounts: [Cents]) -> Bool {
+  claim if result {
+    every cents in amounts { cents < least_large }
+  }
+
+  var largest = 0
+  for cents in amounts { largest = max(largest, cents) }
+  largest < least_large
 }
 
 pub fn Table.put_sums(self, edit out: Buffer) {
