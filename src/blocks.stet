@@ -20,7 +20,14 @@ pub fn Blocks.scatter<T: Plain>(edit self, positions: [u32], numbers: [T]) {
   }
 }
 
+pub spec fn Blocks.at<T: Plain>(self, position: u32) -> T? {
+  (try @blocks.get(position / block_size))[position % block_size]
+}
+
 pub fn Blocks.gather<T: Plain>(self, positions: [u32]) -> List<T> {
+  claim result.size == positions.size
+  claim every at, position in positions { identical(@at(position), some(result[at])) }
+
   positions.map(position => @blocks[position / block_size][position % block_size])
 }
 

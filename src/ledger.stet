@@ -5,8 +5,8 @@
 import ./blocks { Blocks }
 import ./packed { Table }
 
-// A row in one of a list of ledgers.
-pub data Place { part: u32, row: u32 }
+// A row in one of a list of ledgers. Its position counts through that ledger's chunks.
+pub data Place { part: u32, position: u32 }
 
 const bucket_count = 64
 
@@ -53,7 +53,7 @@ fn Draft.add_chunk(edit self, bucket: Int) {
   @size += chunk_rows
 }
 
-// One owner's rows, as positions that count through the ledger's chunks.
+// The positions of one owner's rows.
 data Span { start: u32 = 0, size: u32 = 0 }
 
 pub type Ledger {
@@ -61,45 +61,72 @@ pub type Ledger {
   chunks: List<u32> = [],  // Each one's first row.
   spans: List<Span> = [],  // By owner.
 }
+  claim are_apart(@spans)
+
+// No row has two owners.
+spec fn are_apart(spans: [Span]) -> Bool {
+  every a, one in spans {
+    every b, other in spans {
+      a == b or one.end() <= other.start or other.end() <= one.start
+    }
+  }
+}
+
+spec fn Span.end(self) -> Int { Int(@start) + @size }
 
 // Each owner's rows stay in the order that they were added.
 pub fn Draft.sort(take self, owner_count: Size) -> Ledger {
-  var ledger = Ledger {
-    table: replace(edit @table, Table.new()),
-    spans: List.filled(owner_count, Span {}),
-  }
-
+  var table = replace(edit @table, Table.new())
+  var sorted_chunks = List<u32>(), spans = List.filled(owner_count, Span {})
   for bucket, chunks in @chunks {
+    invariant are_apart(spans)
+      and every span in spans { span.end() <= sorted_chunks.size * chunk_rows }
+
     if chunks.is_empty() { continue }
     rows = rows_of(chunks, end: @next_rows[bucket])
     keys = @keys_of(rows)
-    var next = List.filled((owner_count - bucket).ceil_div(bucket_count), u32(0))
-    for key in keys { next[key] += 1 }
-
-    var start = u32(0)
-    for key, edit count in next {
-      ledger.spans[key * bucket_count + bucket] = Span {
-        start: u32(ledger.chunks.size * chunk_rows) + start,
-        size: count,
-      }
-
-      start += replace(edit count, start)
-    }
-
+    var next = count_keys(keys, (owner_count - bucket).ceil_div(bucket_count))
+    lay_out(bucket, u32(sorted_chunks.size * chunk_rows), edit next, edit spans)
     sorted_rows = keys.map(key => {
       next[key] += 1
       row_at(chunks, next[key] - 1)
     })
 
-    ledger.table.move_rows(rows, sorted_rows)
-    ledger.chunks.extend(chunks)
+    table.move_rows(rows, sorted_rows)
+    sorted_chunks.extend(chunks)
   }
 
-  ledger
+  Ledger { table, chunks: sorted_chunks, spans }
+}
+
+fn count_keys(keys: [u32], key_count: Size) -> List<u32> {
+  claim result.sum() == keys.size
+
+  var counts = List.filled(key_count, u32(0))
+  for key in keys { counts[key] += 1 }
+  counts
+}
+
+// Gives a bucket's owners their spans from `first` on, and turns each one's count of rows into
+// where they start within the bucket.
+fn lay_out(bucket: Int, first: u32, edit counts: [u32], edit spans: [Span]) {
+  proved require are_apart(spans) and every span in spans { span.end() <= first }
+  claim are_apart(spans) and every span in spans { span.end() <= first + (old counts).sum() }
+
+  var start = u32(0)
+  for key, edit count in counts {
+    invariant start == (old counts)[..key].sum()
+    invariant are_apart(spans) and every span in spans { span.end() <= first + start }
+
+    spans[key * bucket_count + bucket] = Span { start: first + start, size: count }
+    start += replace(edit count, start)
+  }
 }
 
 // Every row of these chunks, the last of which stops at the row `end`.
 fn rows_of(chunks: [u32], end: u32) -> List<u32> {
+  claim result.size <= chunks.size * chunk_rows
+
   var rows = List.filled(chunks.size * chunk_rows, u32(0))
   for number, first in chunks {
     for at, edit row in rows.chunk(number, chunk_rows) { row = first | u32(at) }
@@ -110,6 +137,8 @@ fn rows_of(chunks: [u32], end: u32) -> List<u32> {
 }
 
 simd fn Draft.keys_of(self, rows: [u32]) -> List<u32> {
+  claim result.size == rows.size
+
   var keys = List.filled(rows.size, u32(0))
   for stored in reverse @key_halves {
     stored.prefetch(rows)
@@ -128,7 +157,17 @@ pub fn Ledger.new() -> Ledger { Ledger {} }
 // Gives each owner a new number, which is below `owner_count`.
 pub fn Ledger.renumber_owners(edit self, numbers: [u32], owner_count: Size) {
   var spans = List.filled(owner_count, Span {})
-  for owner, span in @spans { spans[numbers[owner]] = span }
+  for owner, span in @spans {
+    invariant are_apart(spans)
+    invariant every moved in spans {
+      every later in owner..@spans.size {
+        moved.end() <= @spans[later].start or @spans[later].end() <= moved.start
+      }
+    }
+
+    spans[numbers[owner]] = span
+  }
+
   @spans = spans
 }
 
@@ -142,11 +181,28 @@ pub fn list_places(parts: [Ledger], owner: Int, from: Size, to: Size, edit place
   for number, part in parts {
     span = part.spans[owner]
     for at in max(from - before, 0)..min(to - before, span.size) {
-      places.push(Place { part: u32(number), row: row_at(part.chunks, span.start + at) })
+      places.push(Place { part: u32(number), position: u32(span.start + at) })
     }
 
     before += span.size
   }
+}
+
+pub spec fn Ledger.cell(self, position: u32, column: Int) -> u64 {
+  opaque
+
+  chunk = @chunks.get(position / chunk_rows) else 0
+  @table.cell(chunk +% position % chunk_rows, column)
+}
+
+// Returns the rows at these positions, a column at a time. There has to be at least one.
+pub fn Ledger.get(self, positions: [u32]) -> List<List<u64>> {
+  claim every column, numbers in result {
+    numbers.size == positions.size
+      and every at, position in positions { numbers[at] == @cell(position, column) }
+  }
+
+  @table.get(positions.map(position => row_at(@chunks, position)))
 }
 
 // For each part that has any of these places, calls `visit` with its number, their positions in
@@ -157,7 +213,7 @@ pub inline fn each_part(parts: [Ledger], places: [Place], visit: fn(Int, [u32], 
   for at, place in places { positions[place.part].push(u32(at)) }
   for number, own in positions {
     if not own.is_empty() {
-      visit(number, own, parts[number].table.get(own.map(at => places[at].row)))
+      visit(number, own, parts[number].get(own.map(at => places[at].position)))
     }
   }
 }

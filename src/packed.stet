@@ -72,23 +72,52 @@ fn Table.make_room(edit self, column: Size, varying: u64) {
   }
 }
 
+pub spec fn Table.cell(self, row: u32, column: Int) -> u64 {
+  opaque
+
+  @cell_from(@fields.size, row, column)
+}
+
+// What the first `count` fields make of a cell.
+spec fn Table.cell_from(self, count: Int, row: u32, column: Int) -> u64 {
+  decreases count
+
+  field = @fields.get(count - 1) else return @first_row.get(column) else 0
+  earlier = @cell_from(count - 1, row, column)
+  if field.column != column { return earlier }
+  earlier ^ field.unpack(@words.get(field.word)?.at(row) else 0)
+}
+
+inline fn Field.unpack(self, word: u64) -> u64 { word.rotate_right(@rotation) & @bits }
+
 // Returns these rows, a column at a time. There has to be at least one.
 pub simd fn Table.get(self, rows: [u32]) -> List<List<u64>> {
+  // A row reads the same whichever others are read with it.
+  claim every column, numbers in result {
+    numbers.size == rows.size and every at, row in rows { numbers[at] == @cell(row, column) }
+  }
+
   simd512.enable()
   for stored in @words { stored.prefetch(rows) }
   var columns = @first_row.map(first => List.filled(rows.size, first))
-  for word, stored in @words {
-    packed = stored.gather(rows)
-    for field in @fields {
-      if field.word != word { continue }
-      edit numbers = columns[field.column][..packed.size]
-      for at in 0..packed.size {
-        numbers[at] ^= packed[at].rotate_right(field.rotation) & field.bits
-      }
+  words = @words.map(stored => stored.gather(rows))
+  for done, field in @fields {
+    invariant every column, numbers in columns {
+      numbers.size == rows.size
+        and every at, row in rows { numbers[at] == @cell_from(done, row, column) }
     }
+
+    field.unpack_into(words[field.word], edit columns[field.column])
   }
 
   columns
+}
+
+inline fn Field.unpack_into(self, words: [u64], edit numbers: [u64]) {
+  require numbers.size == words.size
+  claim every at, word in words { numbers[at] == (old numbers)[at] ^ @unpack(word) }
+
+  for at in 0..words.size { numbers[at] ^= @unpack(words[at]) }
 }
 
 // Moves each row of `from` to the matching one of `to`, all at once.

@@ -199,7 +199,7 @@ pub fn Stock.cases_at(self, places: [Place], owners: [u32]) -> List<Case> {
 
 // This only fills a list until each of its cases is known.
 const no_case = Case {
-  place: Place { part: 0, row: 0 },
+  place: Place { part: 0, position: 0 },
   id: Id { head: 0, tail: 0 },
   owner: 0,
   wine: 0,
