@@ -2,11 +2,12 @@
 // stay in the processor's cache.
 import parallel
 import time { Date }
+import ./plan { Owners, Plan, Seat, are_runs_up_to }
 import ./cases { Case, calendar_day }
 import ./ledger { Place }
 import ./picking
 import ./prices { Prices }
-import ./requests { Requests }
+import ./requests { Request, Requests }
 import ./stock { Stock }
 import ./tariff { Tariff }
 
@@ -17,13 +18,15 @@ pub fn Cellar.price(self, take cases: List<Case>) -> Prices {
   Prices.new(cases, @tariff, calendar_day(@day))
 }
 
-pub data Owners { from: Size, to: Size }
-
 // Divides the first owners into runs that hold at most `batch_cases`. One who holds more gets a
 // run to themselves.
 pub fn Cellar.owner_batches(self, owner_count: Size, batch_cases: Size) -> List<Owners> {
+  claim are_runs_up_to(result, owner_count)
+
   var batches = List<Owners>(), size = 0
   for owner in 0..owner_count {
+    invariant are_runs_up_to(batches, owner)
+
     held = @stock.count_of(owner)
     size += held
     if size <= batch_cases and edit batches.last() is some(batch) {
@@ -37,55 +40,40 @@ pub fn Cellar.owner_batches(self, owner_count: Size, batch_cases: Size) -> List<
   batches
 }
 
-data Span { start: u32 = 0, size: u32 = 0 }
-
 // The cases picked for each request.
-pub type Picks { places: List<Place>, by_turn: List<Span>, pub readonly is_any_short: Bool }
+pub type Picks { batches: List<BatchPicks>, seats: List<Seat> }
 
 pub fn Picks.of(self, turn: Size) -> [Place] {
-  span = @by_turn[turn]
-  @places[span.start..][..span.size]
+  seat = @seats[turn]
+  @batches[seat.batch].of(seat.at)
 }
 
-data Filled { turn: Size, size: u32, is_short: Bool }
-data BatchPicks { filled: List<Filled> = [], places: List<Place> = [] }
+pub fn Picks.is_any_short(self) -> Bool { @batches.any(batch => batch.is_any_short) }
+
+data Span { start: u32, end: u32 }
+data BatchPicks { places: List<Place> = [], spans: List<Span> = [], is_any_short: Bool = false }
+
+fn BatchPicks.of(self, at: Size) -> [Place] { @places[@spans[at].start..@spans[at].end] }
 
 // The stock's catalog has to have begun as that of the requests.
 pub fn Cellar.pick(self, requests: Requests, batch_cases: Size = 512) -> Picks {
   // Two owners never compete for a case, so each batch is picked by itself.
-  batches = parallel.map(
-    @owner_batches(requests.catalog.owners.count(), batch_cases),
-    owners => @pick_for(owners, requests),
+  planned = Plan.new(@owner_batches(requests.catalog.owners.count(), batch_cases), requests.owners)
+  batches = parallel.filled_by(
+    planned.owners.size,
+    batch => @pick_for(planned.owners[batch], requests.with_turns(planned.turns[batch])),
   )
-  var picks = Picks {
-    places: [],
-    by_turn: List.filled(requests.size, Span {}),
-    is_any_short: false,
-  }
-
-  picks.places.reserve_exact(batches.sum(batch => batch.places.size))
-  for batch in batches {
-    var start = u32(picks.places.size)
-    for filled in batch.filled {
-      picks.by_turn[filled.turn] = Span { start, size: filled.size }
-      picks.is_any_short |= filled.is_short
-      start += filled.size
-    }
-
-    picks.places.extend(batch.places)
-  }
-
-  picks
+  Picks { batches, seats: planned.seats }
 }
 
-fn Cellar.pick_for(self, owners: Owners, requests: Requests) -> BatchPicks {
-  asked = requests.of_owners(owners.from, owners.to)
+fn Cellar.pick_for(self, owners: Owners, asked: [Request]) -> BatchPicks {
   prices = @price(@stock.cases_of(owners.from, owners.to))
   var batch = BatchPicks {}
   for at, offers in picking.pick(prices, asked) {
-    is_short = offers.size < asked[at].cases
-    batch.filled.push(Filled { turn: asked[at].turn, size: u32(offers.size), is_short })
+    start = u32(batch.places.size)
     for offer in offers { batch.places.push(prices.cases[offer.case].place) }
+    batch.spans.push(Span { start, end: u32(batch.places.size) })
+    batch.is_any_short |= offers.size < asked[at].cases
   }
 
   batch

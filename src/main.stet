@@ -102,12 +102,13 @@ const requests_per_page = 512
 fn print_picks(cellar: Cellar, asked: Requests) -> u8 {
   picks = cellar.pick(asked)
   report = Report.new(cellar)
-  firsts = List.filled_by(asked.size.ceil_div(requests_per_page), page => page * requests_per_page)
+  firsts =
+    List.filled_by(asked.size().ceil_div(requests_per_page), page => page * requests_per_page)
   output.print_pages(
     firsts,
     first => report.pick_lists(asked, picks, first, first + requests_per_page),
   )
-  if picks.is_any_short { exit_short } else { 0 }
+  if picks.is_any_short() { exit_short } else { 0 }
 }
 
 fn run(options: Options) -> u8 {

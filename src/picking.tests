@@ -25,7 +25,7 @@ fn pick_rows(held: [CaseRow], asked: [RequestRow]) -> List<List<Text>> {
   )
   all = stock.cases_of(0, stock.catalog.owners.count())
   prices = Prices.new(all, tariff.parse(samples.charges), cases.calendar_day(samples.day))
-  picks = pick(prices, packed.in_turn(0, packed.size))
+  picks = pick(prices, packed.in_turn(0, packed.size()))
   picks.map(offers => offers.map(offer => stock.id_text(prices.cases[offer.case])))
 }
 

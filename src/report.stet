@@ -3,9 +3,10 @@ import parallel
 import printf
 import ./buffer { Buffer }
 import ./cases { Case }
-import ./cellar { Cellar, Owners, Picks }
+import ./cellar { Cellar, Picks }
 import ./labels
 import ./ledger { Place }
+import ./plan { Owners }
 import ./requests { Request, Requests }
 import ./tables { Rows, Style, Table }
 import ./tariff { Route }

@@ -40,8 +40,7 @@ pub fn pack(rows: [RequestRow]) -> Requests {
     batch.column(:route)[at] = part.routes.add(row.route.name)
   }
 
-  part.add(edit batch)
-  part.sort()
+  part.add(batch)
   Requests.new([part]) else panic("each row was checked as it was read")
 }
 
@@ -62,9 +61,8 @@ fn scan_part(edit file: Pieces) -> Part {
     caches[1].number(found, file.column("bottles"), edit part.bottles, edit batch.column(:bottles))
     caches[2].number(found, file.column("cases"), edit part.counts, edit batch.column(:cases))
     caches[3].number(found, file.column("route"), edit part.routes, edit batch.column(:route))
-    part.add(edit batch)
+    part.add(batch)
   }
 
-  part.sort()
   part
 }

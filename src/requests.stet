@@ -2,7 +2,6 @@
 // numbers.
 import ./bottles { Bottles }
 import ./catalog { Catalog }
-import ./ledger { Draft, Ledger, Place }
 import ./names { Names }
 import ./packed { Table }
 import ./sheet
@@ -23,8 +22,8 @@ pub data Request {
   route: Route,
 }
 
-// A part fills in :turn, which it counts from its own start. The rest are numbers in its names.
-pub type Column = turn | owner | wine | vintage | bottles | cases | route
+// These are numbers in a part's names.
+pub type Column = owner | wine | vintage | bottles | cases | route
 
 // Requests to add to a part.
 pub type Batch { columns: List<List<u64>>, size: Size = 0 }
@@ -45,32 +44,22 @@ pub type Part {
   pub bottles: Names = Names.new(),
   pub counts: Names = Names.new(),
   pub routes: Names = Names.new(),
-  table: Table = Table.new(),
-  draft: Draft = Draft.new(),
-  ledger: Ledger = Ledger.new(),  // This is empty until `sort` is called.
-  size: Size = 0,
+  owners: List<u32> = [],
+  table: Table = Table.new(),  // The other columns.
 }
 
 pub fn Part.new() -> Part { Part {} }
 
-pub fn Part.add(edit self, edit batch: Batch) {
-  turns = List.filled_by(batch.size, at => u32(@size + at))
-  for at, turn in turns { batch.column(:turn)[at] = turn }
-  @size += batch.size
-  @table.put(turns, batch.columns, @size)
-  @draft.extend(batch.column(:owner), batch.columns)
-}
-
-// Call this once, after the last batch.
-pub fn Part.sort(edit self) {
-  @ledger = replace(edit @draft, Draft.new()).sort(@catalog.owners.count())
+pub fn Part.add(edit self, batch: Batch) {
+  rows = List.filled_by(batch.size, at => u32(@owners.size + at))
+  for owner in batch.column(:owner) { @owners.push(u32(owner)) }
+  @table.put(rows, batch.columns[1..], @owners.size)
 }
 
 // What each of a part's own numbers means.
 data Legend {
   first_turn: Size,
-  size: Size,
-  owners: List<u32>,
+  end_turn: Size,
   wines: List<u32>,
   vintages: List<VintageCode>,
   bottles: List<u32?>,
@@ -78,12 +67,11 @@ data Legend {
   routes: List<Route>,
 }
 
-// Each part has a table of its requests in turn, a ledger of the same by owner, and a legend.
+// Each part has a table of its requests in turn, and a legend.
 pub type Requests {
   pub readonly catalog: Catalog,
-  pub readonly size: Size = 0,
+  pub readonly owners: List<u32> = [],  // By turn.
   tables: List<Table> = [],
-  ledgers: List<Ledger> = [],
   legends: List<Legend> = [],
 }
 
@@ -97,11 +85,11 @@ pub fn Requests.new(take parts: List<Part>) -> Requests? {
       bottles.push(asked.map(contents => requests.catalog.bottles.add(contents.text())))
     }
 
-    part.ledger.renumber_owners(numbers[at].owners, requests.catalog.owners.count())
+    first_turn = requests.size()
+    requests.owners.extend(part.owners.map(owner => numbers[at].owners[owner]))
     requests.legends.push(Legend {
-      first_turn: requests.size,
-      size: part.size,
-      owners: numbers[at].owners,
+      first_turn,
+      end_turn: requests.size(),
       wines: numbers[at].wines,
       vintages: (try sheet.decode_all<Vintage?>(part.vintages)).map(wines.vintage_code),
       bottles,
@@ -109,50 +97,94 @@ pub fn Requests.new(take parts: List<Part>) -> Requests? {
       routes: try sheet.decode_all<Route>(part.routes),
     })
 
-    requests.size += part.size
     requests.tables.push(replace(edit part.table, Table.new()))
-    requests.ledgers.push(replace(edit part.ledger, Ledger.new()))
   }
 
   requests
 }
 
-// The requests of the owners in `from..to`. Each owner's are in turn, but may be among others'.
-pub fn Requests.of_owners(self, from: Int, to: Int) -> List<Request> {
-  var places = List<Place>(), asked = List<Request>()
-  for owner in from..to { ledger.list_places(@ledgers, owner, 0, @size, edit places) }
-  ledger.each_part(@ledgers, places, (part, _, columns) => @unpack(part, columns, edit asked))
-  asked
+pub fn Requests.size(self) -> Size { @owners.size }
+
+// The request that has this turn. This is only none where unpacking it would panic.
+pub spec fn Requests.at(self, turn: Int) -> Request? {
+  opaque
+
+  claim if result is some(request) { request.turn == turn and @owners.get(turn) == request.owner }
+
+  @in_part(try @legends.find_where(legend => turn < legend.end_turn), turn)
+}
+
+spec fn Requests.in_part(self, part: Int, turn: Int) -> Request? {
+  (table, legend) = (try @tables.get(part), try @legends.get(part))
+  row = try u32.of(turn - legend.first_turn)
+  wine = try legend.wines.get(Int(table.cell(row, 0)))
+  Request {
+    turn: try Size.of(turn),
+    owner: try @owners.get(turn),
+    wine,
+    wine_key: try @catalog.wine_keys.get(wine),
+    vintage: try legend.vintages.get(Int(table.cell(row, 1))),
+    bottles: try legend.bottles.get(Int(table.cell(row, 2))),
+    cases: try legend.counts.get(Int(table.cell(row, 3))),
+    route: try legend.routes.get(Int(table.cell(row, 4))),
+  }
 }
 
 // The requests whose turns are in `from..to`.
 pub fn Requests.in_turn(self, from: Size, to: Size) -> List<Request> {
+  claim result.size == min(to, @size()) - from
+  claim every at, request in result { @at(from + at) == request }
+
+  @with_turns(List.filled_by(min(to, @size()) - from, at => u32(from + at)))
+}
+
+pub spec fn are_rising(turns: [u32]) -> Bool {
+  every later in 0..turns.size {
+    every earlier in 0..later { turns[earlier] < turns[later] }
+  }
+}
+
+pub fn Requests.with_turns(self, turns: [u32]) -> List<Request> {
+  proved require are_rising(turns)
+  claim result.size == turns.size
+  claim every at, request in result { @at(turns[at]) == request }
+
   var asked = List<Request>()
+  asked.reserve_exact(turns.size)
   for part, legend in @legends {
-    (first, end) = (max(from - legend.first_turn, 0), min(to - legend.first_turn, legend.size))
-    if first >= end { continue }
-    @unpack(part, @tables[part].get(List.filled_by(end - first, at => u32(first + at))), edit asked)
+    invariant asked.size <= turns.size and every at, request in asked { @at(turns[at]) == request }
+    invariant every at in asked.size..turns.size {
+      every earlier in 0..part { @legends[earlier].end_turn <= turns[at] }
+    }
+
+    rest = turns[asked.size..]
+    count = rest.find_where(turn => turn >= legend.end_turn) else rest.size
+    if count > 0 { asked.extend(@unpack(part, rest[..count])) }
   }
 
+  if asked.size < turns.size { panic("every turn is in a part") }
   asked
 }
 
-fn Requests.unpack(self, part: Int, columns: [List<u64>], edit asked: List<Request>) {
+fn Requests.unpack(self, part: Int, turns: [u32]) -> List<Request> {
+  claim result.size == turns.size
+  claim every at, request in result { @in_part(part, turns[at]) == request }
+
   legend = @legends[part]
-  [turns, owners, own_wines, vintages, bottles, counts, routes] =
-    columns else panic("a table has every column")
-  asked.reserve(turns.size)
-  for row, turn in turns {
+  columns = @tables[part].get(turns.map(turn => u32(turn - legend.first_turn)))
+  [own_wines, vintages, bottles, counts, routes] =
+    columns else panic("a table has every column but the owner")
+  List.filled_by(turns.size, row => {
     wine = legend.wines[Int(own_wines[row])]
-    asked.push(Request {
-      turn: legend.first_turn + Int(turn),
-      owner: legend.owners[Int(owners[row])],
+    Request {
+      turn: turns[row],
+      owner: @owners[turns[row]],
       wine,
       wine_key: @catalog.wine_keys[wine],
       vintage: legend.vintages[Int(vintages[row])],
       bottles: legend.bottles[Int(bottles[row])],
       cases: legend.counts[Int(counts[row])],
       route: legend.routes[Int(routes[row])],
-    })
-  }
+    }
+  })
 }

@@ -4,7 +4,7 @@ import ./request_file { RequestRow }
 
 pub fn expect_rows(requests: Requests, rows: [RequestRow]) {
   names = requests.catalog
-  in_turn = requests.in_turn(0, requests.size)
+  in_turn = requests.in_turn(0, requests.size())
   expect in_turn.size == rows.size
   for turn, request in in_turn {
     row = rows[turn]
@@ -15,8 +15,9 @@ pub fn expect_rows(requests: Requests, rows: [RequestRow]) {
     expect request.cases == row.cases and request.route == row.route
   }
 
-  by_owner = requests.of_owners(0, names.owners.count())
-  expect by_owner.sorted_by(request => request.owner) == in_turn.sorted_by(request => request.owner)
+  for _, own in in_turn.group_by(request => request.owner) {
+    expect requests.with_turns(own.map(request => u32(request.turn))) == own
+  }
 }
 
 test "requests come out as they went in" (seed: u64) {

@@ -27,12 +27,12 @@ const batch_size = 512
 pub fn Wanted.for_requests(requests: Requests) -> Wanted {
   owners = requests.catalog.owners
   owner_hashes = List.filled_by(owners.count(), owner => owners.hash_of(owner))
-  batches = parallel.filled_by(requests.size.ceil_div(batch_size), batch => {
+  batches = parallel.filled_by(requests.size().ceil_div(batch_size), batch => {
     asked = requests.in_turn(batch * batch_size, (batch + 1) * batch_size)
     asked.map(request => hash(owner_hashes[request.owner], request.wine_key))
   })
 
-  var filter = List.filled(1 << (requests.size / 8).bit_width(), u64(0))
+  var filter = List.filled(1 << (requests.size() / 8).bit_width(), u64(0))
   for holdings in batches {
     for holding in holdings { filter[word_of(holding, filter.size)] |= bits_of(holding) }
   }
