@@ -171,21 +171,72 @@ pub fn Ledger.renumber_owners(edit self, numbers: [u32], owner_count: Size) {
   @spans = spans
 }
 
+pub spec fn is_held_by(parts: [Ledger], place: Place, owner: Int) -> Bool {
+  parts.get(place.part)?.spans.get(owner) is some(span)
+    and span.start <= place.position < span.end()
+}
+
+pub proof fn has_one_owner(parts: [Ledger], place: Place, one: Int, other: Int) {
+  claim if is_held_by(parts, place, one) and is_held_by(parts, place, other) { one == other }
+}
+
 pub fn count_of(parts: [Ledger], owner: Int) -> Size {
   parts.sum(part => Int(part.spans[owner].size))
 }
 
-// Adds the places of an owner's rows, which are counted in the order that they were added.
-pub fn list_places(parts: [Ledger], owner: Int, from: Size, to: Size, edit places: List<Place>) {
+// Adds the places of an owner's rows in `from..to`, counting in the order that they were added.
+// With no `to`, it goes on to the last.
+pub fn list_places(parts: [Ledger], owner: Int, from: Size, to: Size?, edit places: List<Place>) {
+  claim (old places).is_prefix_of(places)
+  claim are_own_places(parts, owner, places, (old places).size)
+  claim if from == 0 and to is none {
+    every place: Place {
+      if is_held_by(parts, place, owner) { places[(old places).size..].has(place) }
+    }
+  }
+
   var before = 0
   for number, part in parts {
-    span = part.spans[owner]
-    for at in max(from - before, 0)..min(to - before, span.size) {
-      places.push(Place { part: u32(number), position: u32(span.start + at) })
+    invariant before >= 0 and (old places).is_prefix_of(places)
+    invariant are_own_places(parts, owner, places, (old places).size)
+    invariant every at in (old places).size..places.size { places[at].part < number }
+    invariant if from == 0 and to is none {
+      every place: Place {
+        if place.part < number and is_held_by(parts, place, owner) {
+          places[(old places).size..].has(place)
+        }
+      }
     }
 
+    span = part.spans[owner]
+    end = if to is some(limit) { min(limit - before, span.size) } else { Int(span.size) }
+    list_run(u32(number), span.start + max(from - before, 0), span.start + end, edit places)
     before += span.size
   }
+}
+
+// The places from `first` on are the owner's, and are all different.
+pub spec fn are_own_places(parts: [Ledger], owner: Int, places: [Place], first: Int) -> Bool {
+  every at in max(first, 0)..places.size {
+    is_held_by(parts, places[at], owner)
+      and every earlier in max(first, 0)..at { places[earlier] != places[at] }
+  }
+}
+
+inline fn list_run(part: u32, from: Int, to: Int, edit places: List<Place>) {
+  spec first = (old places).size
+  claim (old places).is_prefix_of(places) and places.size == first + max(to - from, 0)
+  claim every at in first..places.size {
+    places[at].part == part and places[at].position == from + at - first
+  }
+
+  claim every place: Place {
+    if place.part == part and from <= place.position < to {
+      places[first + place.position - from] == place
+    }
+  }
+
+  for position in from..to { places.push(Place { part, position: u32(position) }) }
 }
 
 pub spec fn Ledger.cell(self, position: u32, column: Int) -> u64 {
@@ -205,15 +256,27 @@ pub fn Ledger.get(self, positions: [u32]) -> List<List<u64>> {
   @table.get(positions.map(position => row_at(@chunks, position)))
 }
 
-// For each part that has any of these places, calls `visit` with its number, their positions in
-// `places`, and their rows, a column at a time.
-pub inline fn each_part(parts: [Ledger], places: [Place], visit: fn(Int, [u32], [List<u64>])) {
-  var positions = List.filled(parts.size, List<u32>())
-  for edit own in positions { own.reserve(places.size) }
-  for at, place in places { positions[place.part].push(u32(at)) }
-  for number, own in positions {
-    if not own.is_empty() {
-      visit(number, own, parts[number].get(own.map(at => places[at].position)))
-    }
+// For each part, where its places come in `places`.
+pub fn group_by_part(places: [Place], part_count: Size) -> List<List<u32>> {
+  claim result.size == part_count and are_grouped(places, result, places.size)
+
+  var groups = List.filled(part_count, List<u32>())
+  for edit group in groups { group.reserve(places.size) }
+  for at, place in places {
+    invariant groups.size == part_count and are_grouped(places, groups, at)
+
+    groups[place.part].push(u32(at))
   }
+
+  groups
+}
+
+// The first `count` places are in their parts' groups, and nothing else is.
+pub spec fn are_grouped(places: [Place], groups: [List<u32>], count: Int) -> Bool {
+  (every part, group in groups {
+    every at in group { places.get(at) is some(place) and place.part == part }
+  })
+    and every at in 0..min(count, places.size) {
+      groups.get(places[at].part) is some(group) and any listed in group { listed == at }
+    }
 }

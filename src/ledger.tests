@@ -25,9 +25,10 @@ fn expect_listed_in_order(parts: [List<u8>]) {
     var places = List<Place>(), found = List.filled(serials.size, u64(0))
     list_places(ledgers, owner, 0, serials.size / 3, edit places)
     list_places(ledgers, owner, serials.size / 3, serials.size, edit places)
-    each_part(ledgers, places, (_, positions, columns) => {
-      for row, at in positions { found[at] = columns[0][row] }
-    })
+    for part, group in group_by_part(places, ledgers.size) {
+      columns = ledgers[part].get(group.map(at => places[at].position))
+      for row, at in group { found[at] = columns[0][row] }
+    }
 
     expect found == serials
   }

@@ -7,7 +7,7 @@ import ./catalog { Catalog }
 import ./ledger { Draft, Ledger, Place }
 import ./names { Names }
 import ./sheet
-import ./units { ExchangeRate, ExchangeRates, Foreign, Strength, Volume }
+import ./units { DeclaredValue, ExchangeRate, ExchangeRates, Foreign, Strength, Volume }
 import ./wines { Vintage, VintageCode }
 
 pub type Column =
@@ -145,11 +145,83 @@ fn Part.take_legend(
 
 pub fn Stock.count_of(self, owner: Int) -> Size { ledger.count_of(@ledgers, owner) }
 
+// The case that the owner holds at this place, if there is one. Claims know the stock only by this.
+pub spec fn Stock.case_at(self, place: Place, owner: u32) -> Case? {
+  claim if result is some(case) { case.place == place and case.owner == owner }
+
+  if @holds(place, owner) { @unpacked(place, owner) } else { none }
+}
+
+pub spec fn Stock.holds(self, place: Place, owner: Int) -> Bool {
+  ledger.is_held_by(@ledgers, place, owner)
+}
+
+pub proof fn has_one_owner(stock: Stock, place: Place, one: u32, other: u32) {
+  claim if stock.holds(place, one) and stock.holds(place, other) { one == other }
+
+  ledger.has_one_owner(stock.ledgers, place, one, other)
+}
+
+spec fn Stock.unpacked(self, place: Place, owner: u32) -> Case? {
+  opaque
+
+  claim if result is some(case) { case.place == place and case.owner == owner }
+
+  (rows, legend) = (try @ledgers.get(place.part), try @legends.get(place.part))
+  numbers = try legend.wines.get(Int(rows.cell(place.position, 2)))
+  contents = try legend.contents.get(Int(rows.cell(place.position, 4)))
+  Case {
+    place,
+    id: Id { head: rows.cell(place.position, 0), tail: rows.cell(place.position, 1) },
+    owner,
+    wine: numbers.wine,
+    wine_key: numbers.key,
+    vintage: try legend.vintages.get(Int(rows.cell(place.position, 3))),
+    bottles: contents.bottles,
+    arrived: try u32.of(rows.cell(place.position, 7)),
+    volume: contents.volume,
+    abv: try legend.strengths.get(Int(rows.cell(place.position, 5))),
+    value: try DeclaredValue.of(Foreign.units(try Int.of(rows.cell(place.position, 8)))),
+    exchange_rate: try legend.exchange_rates.get(Int(rows.cell(place.position, 6))),
+  }
+}
+
+// `listed` has each case of the owners in `from..to`, just once, and no others.
+pub spec fn Stock.is_listing(self, listed: [Case], from: Int, to: Int) -> Bool {
+  (every case in listed {
+    from <= case.owner < to and @case_at(case.place, case.owner) == case
+  })
+    and (every at, case in listed {
+      every earlier in 0..at { listed[earlier].place != case.place }
+    })
+    and every owner in from..to {
+      every place: Place {
+        if @holds(place, owner) {
+          any case in listed { case.place == place and case.owner == owner }
+        }
+      }
+    }
+}
+
 // The cases of the owners in `from..to`, owner by owner, in the order that they were added.
 pub fn Stock.cases_of(self, from: Int, to: Int) -> List<Case> {
+  claim @is_listing(result, from, to)
+
   var places = List<Place>(), owners = List<u32>()
   for owner in from..to {
-    ledger.list_places(@ledgers, owner, 0, @count_of(owner), edit places)
+    invariant owners.size == places.size
+    invariant every at, place in places { from <= owners[at] < owner and @holds(place, owners[at]) }
+    invariant every at, place in places {
+      every earlier in 0..at { places[earlier] != place }
+    }
+
+    invariant every done in from..owner {
+      every place: Place {
+        if @holds(place, done) { places.has(place) }
+      }
+    }
+
+    ledger.list_places(@ledgers, owner, 0, none, edit places)
     owners.grow_to(places.size, u32(owner))
   }
 
@@ -166,35 +238,61 @@ pub fn Stock.some_cases_of(self, owner: u32, from: Size, to: Size) -> List<Case>
 // The cases at these places. A row doesn't hold its owner, so the caller has to know each one's.
 pub fn Stock.cases_at(self, places: [Place], owners: [u32]) -> List<Case> {
   require owners.size == places.size
+  claim result.size == places.size
+  claim every at, place in places {
+    if @holds(place, owners[at]) { @case_at(place, owners[at]) == result[at] }
+  }
 
   var held = List.filled(places.size, no_case)
-  ledger.each_part(@ledgers, places, (part, positions, columns) => {
-    legend = @legends[part]
-    [heads, tails, own_wines, vintages, bottles, strengths, currencies, days, values] =
-      columns else panic("a ledger has every column but the owner")
-
-    // A legend's wines don't stay in the cache, and in a loop of their own the misses overlap.
-    numbers = own_wines.map(wine => legend.wines[Int(wine)])
-    for row, at in positions {
-      contents = legend.contents[Int(bottles[row])]
-      held[at] = Case {
-        place: places[at],
-        id: Id { head: heads[row], tail: tails[row] },
-        owner: owners[at],
-        wine: numbers[row].wine,
-        wine_key: numbers[row].key,
-        vintage: legend.vintages[Int(vintages[row])],
-        bottles: contents.bottles,
-        arrived: u32(days[row]),
-        volume: contents.volume,
-        abv: legend.strengths[Int(strengths[row])],
-        value: Foreign.units(Int(values[row])),
-        exchange_rate: legend.exchange_rates[Int(currencies[row])],
-      }
+  for part, group in ledger.group_by_part(places, @ledgers.size) {
+    invariant held.size == places.size
+    invariant every at, place in places {
+      if place.part < part { @unpacked(place, owners[at]) == held[at] }
     }
-  })
+
+    if not group.is_empty() { @unpack(part, group, places, owners, edit held) }
+  }
 
   held
+}
+
+// Fills in the items of `held` that `group` lists, whose places are all in this part.
+fn Stock.unpack(self, part: Int, group: [u32], places: [Place], owners: [u32], edit held: [Case]) {
+  require owners.size == places.size, held.size == places.size
+  proved require every at in group { places.get(at) is some(place) and place.part == part }
+  claim every at in group { @unpacked(places[at], owners[at]) == held[at] }
+  claim every at, place in places { place.part == part or held[at] == (old held)[at] }
+
+  legend = @legends[part]
+  columns = @ledgers[part].get(group.map(at => places[at].position))
+  [heads, tails, own_wines, vintages, bottles, strengths, currencies, days, values] =
+    columns else panic("a ledger has every column but the owner")
+
+  // A legend's wines don't stay in the cache, and in a loop of their own the misses overlap.
+  numbers = own_wines.map(wine => legend.wines[Int(wine)])
+  for row, at in group {
+    invariant held.size == places.size
+    invariant every done in group[..row] { @unpacked(places[done], owners[done]) == held[done] }
+    invariant every other, place in places {
+      place.part == part or held[other] == (old held)[other]
+    }
+
+    contents = legend.contents[Int(bottles[row])]
+    held[at] = Case {
+      place: places[at],
+      id: Id { head: heads[row], tail: tails[row] },
+      owner: owners[at],
+      wine: numbers[row].wine,
+      wine_key: numbers[row].key,
+      vintage: legend.vintages[Int(vintages[row])],
+      bottles: contents.bottles,
+      arrived: u32(days[row]),
+      volume: contents.volume,
+      abv: legend.strengths[Int(strengths[row])],
+      value: Foreign.units(Int(values[row])),
+      exchange_rate: legend.exchange_rates[Int(currencies[row])],
+    }
+  }
 }
 
 // This only fills a list until each of its cases is known.
