@@ -6,7 +6,7 @@ import ./shelves { Offer, Order, Shelf, hand_out, has_no_repeats, is_not_passed_
 import ./wines { no_vintage }
 
 // Owners have to match exactly, since two accounts may differ only by a capital letter.
-spec fn matches(case: Case, request: Request) -> Bool {
+pub spec fn matches(case: Case, request: Request) -> Bool {
   case.owner == request.owner
     and case.wine_key == request.wine_key
     and (request.vintage == no_vintage or case.vintage == request.vintage)
@@ -74,7 +74,7 @@ pub fn pick(prices: Prices, requests: [Request]) -> List<List<Offer>> {
 }
 
 // The offer is of a matching case that has a quote, at that quote's total.
-spec fn is_offer_for(prices: Prices, request: Request, offer: Offer) -> Bool {
+pub spec fn is_offer_for(prices: Prices, request: Request, offer: Offer) -> Bool {
   offer.case < prices.cases.size
     and matches(prices.cases[offer.case], request)
     and prices.total(offer.case, request.route) == offer.cost
