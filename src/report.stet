@@ -7,10 +7,13 @@ import ./cellar { Cellar, Picks }
 import ./labels
 import ./ledger { Place }
 import ./plan { Owners }
+import ./prices { Prices }
 import ./requests { Request, Requests }
 import ./tables { Rows, Style, Table }
 import ./tariff { Route }
 import ./wines { VintageCode, no_vintage }
+
+part proofs/report
 
 pub type Report { cellar: read Cellar, style: Style, day: Text }
 
@@ -19,6 +22,8 @@ pub fn Report.new(cellar: Cellar) -> Report {
 }
 
 fn Report.rows_of(self, take batch: List<Case>, routes: [Route]) -> Rows {
+  claim result.prices.cases == old batch and @cellar.has_priced(result.prices)
+
   Rows.new(@style, @cellar.price(batch), routes)
 }
 
@@ -153,39 +158,133 @@ fn put_route_title(route: Route, edit out: Buffer) {
 
 // The cases picked for each request whose turn is in `from..to`, and how many are lacking.
 pub fn Report.pick_lists(self, requests: Requests, picks: Picks, from: Size, to: Size) -> Buffer {
+  proved require @cellar.are_suitable(requests, picks)
+
   asked = requests.in_turn(from, to)
-  var places = List<Place>(), owners = List<u32>()
   for request in asked {
     @cellar.stock.catalog.owners.prefetch_name(request.owner)
     @cellar.stock.catalog.wines.prefetch_name(request.wine)
     picks.of(request.turn).prefetch(0)
   }
 
-  for request in asked {
-    for place in picks.of(request.turn) {
-      places.push(place)
-      owners.push(request.owner)
-    }
-  }
-
-  rows = @rows_of(@cellar.stock.cases_at(places, owners), Route.all)
+  picked = Picked.list(asked, picks)
+  rows = @rows_of(@cellar.stock.cases_at(picked.places, picked.owners), Route.all)
   var out = Buffer.new((2 * asked.size + rows.size()) * line_bytes)
-  var tables = @new_tables(), first = 0
-  for request in asked {
-    count = picks.of(request.turn).size
-    @put_request_title(request, edit out)
-    @put_quotes(edit tables[Int(request.route)], rows, first, first + count, edit out)
-    first += count
-    if count < request.cases {
-      out.add("Short by ")
-      out.add_number(request.cases - count)
-      out.add(": the owner has no matching case left with a quote for ")
-      out.add(request.route.title)
-      out.add(".\n")
-    }
+  var tables = @new_tables()
+  for at, request in asked {
+    invariant every number, table in tables { Int(table.route) == number }
+
+    proof pricing_again_changes_nothing(
+      @cellar,
+      request,
+      picks.given(request.turn),
+      rows.prices,
+      picked.firsts[at],
+    )
+    @put_pick_list(
+      request,
+      picks,
+      rows,
+      picked.firsts[at],
+      edit tables[Int(request.route)],
+      edit out,
+    )
   }
 
   out
+}
+
+// The picks of some requests, one request after another. `firsts` says where each one's begin.
+data Picked { places: List<Place> = [], owners: List<u32> = [], firsts: List<Size> = [] }
+
+spec fn Picked.has_from(self, first: Size, given: [Place], owner: u32) -> Bool {
+  first + given.size <= @places.size and every nth, place in given {
+    @places[first + nth] == place and @owners.get(first + nth) == owner
+  }
+}
+
+fn Picked.list(asked: [Request], picks: Picks) -> Picked {
+  claim result.firsts.size == asked.size
+  claim every at, request in asked {
+    result.has_from(result.firsts[at], picks.given(request.turn), request.owner)
+  }
+
+  var picked = Picked {}
+  for at, request in asked {
+    invariant picked.firsts.size == at and picked.owners.size == picked.places.size
+    invariant every done, first in picked.firsts {
+      picked.has_from(first, picks.given(asked[done].turn), asked[done].owner)
+    }
+
+    picked.firsts.push(picked.places.size)
+    picked.places.extend(picks.of(request.turn))
+    picked.owners.grow_to(picked.places.size, request.owner)
+  }
+
+  picked
+}
+
+// The cases from `first` on are those that were given, at the totals that picking compared.
+spec fn are_quoted_as_picked(
+  held: Cellar,
+  request: Request,
+  given: [Place],
+  quoted: Prices,
+  first: Size,
+) -> Bool {
+  every nth, place in given {
+    is_quoted_as_picked(held, request, place, quoted, first + nth)
+  }
+}
+
+spec fn is_quoted_as_picked(
+  held: Cellar,
+  request: Request,
+  place: Place,
+  quoted: Prices,
+  at: Int,
+) -> Bool {
+  quotes = quoted.quotes(request.route)
+  total = quotes.columns.last()?.get(at) else return false
+  held.cost(place, request) == total
+    and held.stock.case_at(place, request.owner) == quoted.cases.get(at)
+    and quotes.refusals.get(at) is some(none)
+}
+
+fn Report.put_pick_list(
+  self,
+  request: Request,
+  picks: Picks,
+  rows: Rows,
+  first: Size,
+  edit table: Table,
+  edit out: Buffer,
+) {
+  proved require table.route == request.route
+  proved require are_quoted_as_picked(
+    @cellar,
+    request,
+    picks.given(request.turn),
+    rows.prices,
+    first,
+  )
+  claim table.route == request.route
+  claim before Table.put_rows(printed, _, _, from, to, _) {
+    printed.route == request.route
+      and from == first
+      and to == first + picks.given(request.turn).size
+  }
+
+  count = picks.of(request.turn).size
+  @put_request_title(request, edit out)
+  @put_quotes(edit table, rows, first, first + count, edit out)
+  if count < request.cases {
+    out.add("Short by ")
+    out.add_number(request.cases - count)
+    out.add(": the owner has no matching case left with a quote for ")
+    out.add(request.route.title)
+    out.add(".\n")
+  }
 }
 
 fn Report.put_request_title(self, request: Request, edit out: Buffer) {
