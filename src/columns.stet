@@ -5,6 +5,7 @@ import time { Date }
 import cpu/simd512
 import ./cases { CalendarDay, calendar_day }
 import ./cells { Cells, Unusual, contents, is_bare, is_bare_ascii }
+import ./hashing
 import ./names { Names, margin }
 import ./sheet
 import ./units { DeclaredValue, Foreign }
@@ -63,7 +64,7 @@ simd fn find_known(cells: Cells, column: Size, known: Names, edit out: [u64]) {
   require out.size == cells.rows
 
   cells.each(column, (row, text, size) => {
-    hashed = names.hash(text, size)
+    hashed = hashing.hash(text, size)
     known.prefetch(hashed)
     out[row] = hashed
   })
@@ -83,22 +84,22 @@ simd fn find_or_add(text: [u8], size: Size, edit known: Names) -> u32 {
   added
 }
 
-// Gives what `names.hash` does for each cell's contents. No cell may be blank.
+// Gives what `hashing.hash` does for each cell's contents. No cell may be blank.
 pub simd fn hash(cells: Cells, column: Size, edit out: [u64]) {
   require out.size == cells.rows
 
   cells.each(column, (row, text, size) => {
-    out[row] = if is_bare_ascii(text, size) { names.hash(text, size) } else { unconverted }
+    out[row] = if is_bare_ascii(text, size) { hashing.hash(text, size) } else { unconverted }
   })
 
   convert_the_rest(cells, column, edit out, hash_any)
 }
 
 simd fn hash_any(text: [u8], size: Size) -> u64 {
-  if is_bare(text, size) { return names.hash(text, size) }
+  if is_bare(text, size) { return hashing.hash(text, size) }
   name = contents(text[..size])
   if name.is_empty() { fail Unusual {} }
-  names.hash(names.with_margin(name), name.size)
+  hashing.hash(names.with_margin(name), name.size)
 }
 
 const cache_bits = 11

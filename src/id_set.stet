@@ -4,7 +4,7 @@
 // Most ids end in a serial number, so those that differ only in their last four digits share a
 // bitmap, and take about a bit each. Any other id takes 8 bytes.
 import parallel
-import ./names { hash_short }
+import ./hashing { hash_short }
 
 const serial_digits = 4
 const bitmap_words = 10_000 / 64 + 1

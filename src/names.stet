@@ -1,5 +1,6 @@
 // Gives each distinct name a number, so that a case can hold numbers in place of text.
 import masks
+import ./hashing { hash, step }
 
 // Names are read a vector at a time, so this many bytes of any kind have to follow one.
 pub const margin = 64
@@ -183,39 +184,3 @@ inline fn Names.size_at(self, start: Int) -> Size {
 }
 
 inline fn Names.first_slot(self, hashed: u64) -> Int { Int.wrap(hashed) & (@slots.size - 1) }
-
-const step = 32
-
-// The `step` bytes from position `step - n` are a mask for the first n.
-const leading_masks: List<u8> = List.filled(step, u8(255)) + List.filled(step, u8(0))
-
-// Hashes the first `size` bytes of `text`.
-pub inline fn hash(text: [u8], size: Size) -> u64 {
-  if size <= step { return hash_step(u64(size), text[..step], size) }
-  var state = u64(size)
-  for at in 0..size by step {
-    state = hash_step(state, text[at..at + step], min(size - at, step))
-  }
-
-  state
-}
-
-inline fn hash_step(state: u64, text: [u8], size: Int) -> u64 {
-  mask = leading_masks[step - size..][..step]
-  a = (text.load_le64(0) & mask.load_le64(0)) ^ 0x243f_6a88_85a3_08d3
-  b = (text.load_le64(8) & mask.load_le64(8)) ^ 0x1319_8a2e_0370_7345
-  c = (text.load_le64(16) & mask.load_le64(16)) ^ 0xa409_3822_299f_31d1
-  d = (text.load_le64(24) & mask.load_le64(24)) ^ 0x082e_fa98_ec4e_6c89
-  mix(a, b +% state) ^ mix(c, d)
-}
-
-// Another hash, which is quicker for text that's nearly always of 16 bytes or less.
-pub inline fn hash_short(text: [u8], size: Size) -> u64 {
-  if size > 16 { return hash(text, size) }
-  mask = leading_masks[step - size..][..16]
-  a = (text.load_le64(0) & mask.load_le64(0)) ^ 0x243f_6a88_85a3_08d3
-  b = (text.load_le64(8) & mask.load_le64(8)) ^ 0x1319_8a2e_0370_7345
-  mix(a, b +% u64(size))
-}
-
-pub inline fn mix(a: u64, b: u64) -> u64 { (a *% b) ^ a.mul_high(b) }

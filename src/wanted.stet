@@ -1,7 +1,7 @@
 // Which cases a command needs. The rest of the stock is checked, but needn't be kept.
 import parallel
 import ./catalog { Catalog }
-import ./names
+import ./hashing
 import ./requests { Requests }
 
 // This goes by the hash of an owner's name, so that most owners never have to be looked up.
@@ -41,7 +41,7 @@ pub fn Wanted.for_requests(requests: Requests) -> Wanted {
 }
 
 inline fn hash(owner_hash: u64, wine_key: u32) -> u64 {
-  names.mix(owner_hash ^ wine_key, 0x9e37_79b9_7f4a_7c15)
+  hashing.mix(owner_hash ^ wine_key, 0x9e37_79b9_7f4a_7c15)
 }
 
 inline fn word_of(holding: u64, words: Size) -> Int { Int(holding >> 24) & (words - 1) }
