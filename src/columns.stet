@@ -65,11 +65,11 @@ simd fn find_known(cells: Cells, column: Size, known: Names, edit out: [u64]) {
 
   cells.each(column, (row, text, size) => {
     hashed = hashing.hash(text, size)
-    known.prefetch(hashed)
+    known.table.prefetch(hashed)
     out[row] = hashed
   })
 
-  for edit hashed in out { hashed = known.guess(hashed) }
+  for edit hashed in out { hashed = known.table.guess(hashed) }
   cells.each(column, (row, text, size) => {
     out[row] = if known.confirm(out[row], text, size) is some(found) { found } else { unconverted }
   })

@@ -1,0 +1,173 @@
+// A hash table of records, which finds a record's number by its text and mark.
+import ./hashing { hash_of }
+import ./records { Record, Records }
+
+// A slot says where a record starts, and above that has the top bits of its text's hash.
+const hash_bits: u64 = 0xff << 56
+const empty_slot = u64.max_value()
+
+pub type Dictionary { pub readonly records: Records, slots: List<u64> }
+  claim is_index_of(@slots, @records.all)
+
+// The slots have only these records, and a search for any of them would reach it.
+spec fn is_index_of(slots: [u64], all: [Record]) -> Bool {
+  slots.size > 0
+    and (every slot in slots {
+      slot == empty_slot or any record in all { is_slot_for(slot, record) }
+    })
+    and every record in all {
+      any at, slot in slots {
+        is_slot_for(slot, record) and is_reached(slots, hash_of(record.text), at)
+      }
+    }
+}
+
+spec fn is_slot_for(slot: u64, record: Record) -> Bool {
+  slot != empty_slot and start_in(slot) == record.start and is_likely(slot, hash_of(record.text))
+}
+
+// A search for this hash meets no empty slot before the one at `end`.
+spec fn is_reached(slots: [u64], hashed: u64, end: Int) -> Bool {
+  is_full_between(slots, first_slot(hashed, Size.of(slots.size) else 1), end)
+}
+
+spec fn is_full_between(slots: [u64], first: Int, end: Int) -> Bool {
+  every at, slot in slots {
+    is_passed = if first <= end { first <= at < end } else { first <= at or at < end }
+    not is_passed or slot != empty_slot
+  }
+}
+
+inline fn start_in(slot: u64) -> Size { Size(slot & ~hash_bits) }
+
+inline fn is_likely(slot: u64, hashed: u64) -> Bool { (slot ^ hashed) & hash_bits == 0 }
+
+inline fn first_slot(hashed: u64, slot_count: Size) -> Int { Int.wrap(hashed) & (slot_count - 1) }
+
+inline fn next_slot(at: Int, slot_count: Size) -> Int {
+  if at == slot_count - 1 { 0 } else { at + 1 }
+}
+
+pub fn Dictionary.new() -> Dictionary {
+  claim result.records.all.is_empty()
+
+  Dictionary { records: Records.new(), slots: List.filled(16, empty_slot) }
+}
+
+// Some record has this text, mark and number.
+pub spec fn Dictionary.has(self, text: [u8], size: Size, is_marked: Bool, number: u32) -> Bool {
+  any record in @records.all {
+    record.is_for(text, size, is_marked) and record.number == number
+  }
+}
+
+// Looks up the first `size` bytes of `text`.
+pub inline fn Dictionary.find(self, hashed: u64, text: [u8], size: Size, is_marked: Bool) -> u32? {
+  proved require size <= text.size and hashed == hash_of(text[..size])
+  claim if result is some(number) { @has(text, size, is_marked, number) }
+  claim if result is none {
+    every record in @records.all { not record.is_for(text, size, is_marked) }
+  }
+
+  var at = first_slot(hashed, @slots.size)
+  while @slots[at] != empty_slot {
+    invariant 0 <= at < @slots.size
+    invariant every record in @records.all {
+      if record.is_for(text, size, is_marked) {
+        any end, slot in @slots {
+          is_slot_for(slot, record) and is_full_between(@slots, at, end)
+        }
+      }
+    }
+
+    slot = @slots[at]
+    if is_likely(slot, hashed)
+        and @records.number_if_same(start_in(slot), text, size, is_marked) is some(number) {
+      return number
+    }
+
+    at = next_slot(at, @slots.size)
+  }
+
+  none
+}
+
+// The table doesn't stay in the cache, so to find many texts it's quicker to take each of these
+// three steps for all of them before the next. The few that they miss are left to `find`.
+pub inline fn Dictionary.prefetch(self, hashed: u64) {
+  @slots.prefetch(first_slot(hashed, @slots.size))
+}
+
+// Returns where the likeliest record starts.
+pub inline fn Dictionary.guess(self, hashed: u64) -> u64 {
+  claim @is_guess(result)
+
+  first = first_slot(hashed, @slots.size)
+  is_other = not is_likely(@slots[first], hashed)
+  start = start_in(@slots[(first + Int(is_other)) & (@slots.size - 1)])
+  @records.prefetch(start)
+  u64(start)
+}
+
+const no_guess = empty_slot & ~hash_bits
+
+pub spec fn Dictionary.is_guess(self, guessed: u64) -> Bool {
+  guessed >= no_guess or any record in @records.all { record.start == guessed }
+}
+
+// This only finds records that aren't marked.
+pub inline fn Dictionary.confirm(self, guessed: u64, text: [u8], size: Size) -> u32? {
+  claim if @is_guess(guessed) and result is some(number) { @has(text, size, false, number) }
+
+  if guessed >= no_guess { return none }
+  @records.number_if_same(Size(guessed), text, size, false)
+}
+
+pub fn Dictionary.add(edit self, hashed: u64, text: [u8], is_marked: Bool, number: u32) {
+  proved require hashed == hash_of(text)
+  claim @records.all
+    == old @records.all + [Record { start: old @records.end, text, is_marked, number }]
+
+  start = @records.end
+  @records.add(text, is_marked, number)
+  if @records.count * 2 > @slots.size {
+    @slots = index(@records, @slots.size * 4)
+  } else {
+    fill_slot(edit @slots, hashed, start, proof_only(@records.all))
+  }
+}
+
+simd fn index(stored: Records, slot_count: Size) -> List<u64> {
+  require slot_count > 0
+  claim is_index_of(result, stored.all)
+
+  var slots = List.filled(slot_count, empty_slot), start = Size(0)
+  for done in 0..stored.count {
+    invariant is_index_of(slots, stored.all[..done])
+      and start == (stored.all.get(done - 1)?.end() else 0)
+
+    fill_slot(edit slots, stored.hash_at(start), start, proof_only(stored.all[..done + 1]))
+    start = stored.end_of(start)
+  }
+
+  slots
+}
+
+// Adds a slot for the last record of `all`.
+inline fn fill_slot(edit slots: [u64], hashed: u64, start: Size, all: ProofOnly<List<Record>>) {
+  proved require all.last() is some(added)
+    and added.start == start
+    and hash_of(added.text) == hashed
+  proved require start < no_guess and is_index_of(slots, all[..all.size - 1])
+  claim is_index_of(slots, all)
+
+  var at = first_slot(hashed, slots.size)
+  while slots[at] != empty_slot {
+    invariant 0 <= at < slots.size and is_reached(slots, hashed, at)
+
+    at = next_slot(at, slots.size)
+  }
+
+  slots[at] = (hashed & hash_bits) | u64(start)
+  prove is_slot_for(slots[at], all[all.size - 1]) and is_reached(slots, hashed, at)
+}
