@@ -196,6 +196,8 @@ pub fn Cells.gather(self, column: Size, edit heads: [u64], edit tails: [u64]) {
 
 // Whether this cell is surely valid, not blank, and its own contents. It has to be short and ASCII.
 pub inline fn is_bare_ascii(text: [u8], size: Size) -> Bool {
+  claim if result { size <= text.size and names.is_own_spelling(text[..size]) }
+
   head = text[..32]
   unusual = masks.bitmask_x32(k => (i8.wrap(head[k]) < 0x20) | (head[k] == '"'))
   1 <= size <= unusual.trailing_zeros() and head[0] != ' ' and head[size - 1] != ' '
@@ -203,20 +205,23 @@ pub inline fn is_bare_ascii(text: [u8], size: Size) -> Bool {
 
 // The same for any cell.
 pub inline fn is_bare(text: [u8], size: Size) -> Bool {
+  claim if result { size <= text.size and names.is_own_spelling(text[..size]) }
+
   if is_bare_ascii(text, size) { return true }
   raw = text[..size]
-  size > 0
-    and raw.find_in(quote_or_cr) is none
-    and raw.trim_chars(padding).size == size
-    and raw.utf8() is not none
+  size > 0 and names.is_spelled_as_is(raw) and raw.utf8() is not none
 }
 
 // Checks a cell, and removes its quotes and the spaces around it.
-pub fn contents(raw: [u8]) -> Text {
-  text = raw.utf8() else fail Unusual {}
+pub fn contents(raw: [u8]) -> Text { contents_of(raw) else fail Unusual {} }
+
+pub fn contents_of(raw: [u8]) -> Text? {
+  claim if names.is_own_spelling(raw) and result is some(text) { text.bytes == raw }
+
+  text = try raw.utf8()
   if text.find_in(quote_or_cr) is none { return text.trim_chars(padding) }
-  inside = text.strip_prefix("\"")?.strip_suffix("\"") else fail Unusual {}
+  inside = try text.strip_prefix("\"")?.strip_suffix("\"")
   if not inside.has('"') { return inside.trim_chars(padding) }
-  if inside.replace("\"\"", "").has('"') { fail Unusual {} }
+  if inside.replace("\"\"", "").has('"') { return none }
   inside.trim_chars(padding).replace("\"\"", "\"")
 }
