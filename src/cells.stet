@@ -166,8 +166,19 @@ pub inline fn Cells.each(self, column: Size, handle: fn(Int, [u8], Size) fails U
   }
 }
 
+// A cell's bytes, with any quotes and spaces.
+pub spec fn Cells.cell(self, column: Size, row: Int) -> [u8] {
+  first = @first_cells.get(row) else return []
+  start = @starts.get(first + column) else return []
+  next = if column + 1 == @columns { @row_ends.get(first) } else { @starts.get(first + column + 1) }
+  end = Int(next else 0) - 1
+  if start <= end and lead + end <= @bytes.size { @bytes[lead + start..lead + end] } else { [] }
+}
+
 // What `each` passes for one row.
 pub inline fn Cells.get(self, column: Size, row: Int) -> ([u8], Size) {
+  claim result.1 <= result.0.size and result.0[..result.1] == @cell(column, row)
+
   first = @first_cells[row]
   start = @starts[first + column]
   (@piece()[start..], Int(@ends(column)[first]) - 1 - start)

@@ -29,39 +29,82 @@ inline fn convert_the_rest(
   edit out: [u64],
   convert: fn([u8], Size) -> u64 fails Unusual,
 ) {
-  var all_bits = u64(0)
-  for converted in out { all_bits |= converted }
-  if all_bits != unconverted { return }
-  for first in 0..out.size by 32 {
-    var left = unconverted_among(out[first..])
-    while left != 0 {
-      row = first + left.trailing_zeros()
-      (text, size) = cells.get(column, row)
-      out[row] = convert(text, size)
-      left &= left - 1
-    }
+  for row in unconverted_rows(out) {
+    (text, size) = cells.get(column, row)
+    out[row] = convert(text, size)
   }
 }
 
-// A bit for each of the first 32.
-inline fn unconverted_among(out: [u64]) -> u32 {
-  if out.size >= 32 { return masks.bitmask_x32(k => out[k] == unconverted) }
-  var found = u32(0)
-  for k, converted in out { found |= u32(converted == unconverted) << k }
-  found
+inline fn unconverted_rows(out: [u64]) -> List<Size> {
+  claim every row, converted in out { converted != unconverted or result.has(row) }
+
+  var rows = List<Size>()
+  for block in 0..out.size / 32 {
+    invariant every row in 0..block * 32 { out[row] != unconverted or rows.has(row) }
+
+    some_rows = out[block * 32..][..32]
+    add_set_bits(masks.bitmask_x32(k => some_rows[k] == unconverted), block * 32, edit rows)
+  }
+
+  for last in out.size / 32 * 32..out.size {
+    invariant every row in 0..last { out[row] != unconverted or rows.has(row) }
+
+    if out[last] == unconverted { rows.push(last) }
+  }
+
+  rows
+}
+
+inline fn add_set_bits(bits: u32, first: Size, edit rows: List<Size>) {
+  claim (old rows).is_prefix_of(rows)
+  claim every row in first..first + 32 { (bits >> (row - first)) & 1 == 0 or rows.has(row) }
+
+  var left = bits
+  while left != 0 {
+    invariant (old rows).is_prefix_of(rows)
+    invariant every k in 0..32 {
+      (bits >> k) & 1 == 0 or (left >> k) & 1 == 1 or rows.has(first + k)
+    }
+
+    rows.push(first + left.trailing_zeros())
+    left &= left - 1
+  }
 }
 
 // Gives each cell the number of its contents in `known`. No cell may be blank.
 pub simd fn number(cells: Cells, column: Size, edit known: Names, edit out: [u64]) {
   require out.size == cells.rows
+  claim (old known.all).is_prefix_of(known.all)
+  claim if succeeds {
+    every row, given in out { is_number_of(cells.cell(column, row), known, given) }
+  }
 
   find_known(cells, column, known, edit out)
-  convert_the_rest(cells, column, edit out, (text, size) => find_or_add(text, size, edit known))
+  left = unconverted_rows(out)
+  for done, row in left {
+    invariant (old known.all).is_prefix_of(known.all)
+    invariant every at, given in out {
+      is_number_of(cells.cell(column, at), known, given) or left[done..].has(at)
+    }
+
+    (text, size) = cells.get(column, row)
+    out[row] = find_or_add(text, size, edit known)
+  }
+
   if known.find([u8(0); margin], 0) is some(blank) and out.has(blank) { fail Unusual {} }
+}
+
+pub spec fn is_number_of(cell: [u8], known: Names, given: u64) -> Bool {
+  known.all.get(Int(given)) is some(name) and names.spells(cell, name)
 }
 
 simd fn find_known(cells: Cells, column: Size, known: Names, edit out: [u64]) {
   require out.size == cells.rows
+  claim if succeeds {
+    every row, given in out {
+      given == unconverted or is_number_of(cells.cell(column, row), known, given)
+    }
+  }
 
   cells.each(column, (row, text, size) => {
     hashed = hashing.hash(text, size)
@@ -70,12 +113,26 @@ simd fn find_known(cells: Cells, column: Size, known: Names, edit out: [u64]) {
   })
 
   for edit hashed in out { hashed = known.table.guess(hashed) }
+  spec var done = 0
   cells.each(column, (row, text, size) => {
+    invariant every at, given in out {
+      if at < done {
+        given == unconverted or is_number_of(cells.cell(column, at), known, given)
+      } else {
+        known.table.is_guess(given)
+      }
+    }
+
+    prove row == done and text[..size] == cells.cell(column, row)
     out[row] = if known.confirm(out[row], text, size) is some(found) { found } else { unconverted }
+    spec done += 1
   })
 }
 
 simd fn find_or_add(text: [u8], size: Size, edit known: Names) -> u32 {
+  claim (old known.all).is_prefix_of(known.all)
+  claim if succeeds { known.is_spelled(result, text, size) }
+
   if is_bare(text, size) { return known.add_bare(text, size) }
   if known.find(text, size) is some(found) { return found }
   name = contents(text[..size])

@@ -33,7 +33,7 @@ pub fn pack(rows: [RequestRow]) -> Requests {
   batch.reset(rows.size)
   for at, row in rows {
     batch.column(:owner)[at] = part.catalog.owners.add(row.owner)
-    batch.column(:wine)[at] = part.catalog.wines.add(row.wine.text())
+    batch.column(:wine)[at] = part.catalog.add_wine(row.wine.text())
     batch.column(:vintage)[at] = part.vintages.add(row.vintage?.text() else "")
     batch.column(:bottles)[at] = part.bottles.add(row.bottles?.text() else "")
     batch.column(:cases)[at] = part.counts.add("{row.cases}")
@@ -56,7 +56,7 @@ fn scan_part(edit file: Pieces) -> Part {
     found = file.cells
     batch.reset(found.rows)
     columns.number(found, file.column("owner"), edit part.catalog.owners, edit batch.column(:owner))
-    columns.number(found, file.column("wine"), edit part.catalog.wines, edit batch.column(:wine))
+    part.catalog.number_wines(found, file.column("wine"), edit batch.column(:wine))
     caches[0].number(found, file.column("vintage"), edit part.vintages, edit batch.column(:vintage))
     caches[1].number(found, file.column("bottles"), edit part.bottles, edit batch.column(:bottles))
     caches[2].number(found, file.column("cases"), edit part.counts, edit batch.column(:cases))

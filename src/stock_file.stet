@@ -85,7 +85,7 @@ pub fn pack(rows: [CaseRow], rates: ExchangeRates, wanted: Wanted) -> Stock {
     for at, row in some_rows {
       batch.set_id(at, Id.of(row.id, edit batch.long_ids))
       batch.column(:owner)[at] = part.catalog.owners.add(row.owner)
-      batch.column(:wine)[at] = part.catalog.wines.add(row.wine.text())
+      batch.column(:wine)[at] = part.catalog.add_wine(row.wine.text())
       batch.column(:vintage)[at] = part.vintages.add(row.vintage?.text() else "")
       batch.column(:bottles)[at] = part.bottles.add(row.bottles.text())
       batch.column(:abv)[at] = part.strengths.add(row.abv?.text() else "")
@@ -126,7 +126,7 @@ fn scan_part(edit file: Pieces, wanted: Wanted) -> (Part, IdSet) {
     found = file.cells
     batch.reset(found.rows)
     scan_ids(found, file.column("case"), edit batch, edit ids)
-    columns.number(found, file.column("wine"), edit part.catalog.wines, edit batch.column(:wine))
+    part.catalog.number_wines(found, file.column("wine"), edit batch.column(:wine))
     caches[0].number(found, file.column("vintage"), edit part.vintages, edit batch.column(:vintage))
     caches[1].number(found, file.column("bottles"), edit part.bottles, edit batch.column(:bottles))
     caches[2].number(found, file.column("abv"), edit part.strengths, edit batch.column(:abv))
