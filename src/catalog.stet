@@ -42,6 +42,34 @@ pub spec fn Catalog.extends(self, earlier: Catalog) -> Bool {
     and earlier.keys.all.is_prefix_of(@keys.all)
 }
 
+pub proof fn keys_stay(earlier: Catalog, later: Catalog) {
+  require earlier.keys.all.is_prefix_of(later.keys.all)
+  claim every wine, key in later.wine_keys {
+    has_no_other_key(earlier.keys, key, later.wines.all[wine])
+  }
+
+  prove every wine, key in later.wine_keys {
+    has_no_other_key(earlier.keys, key, later.wines.all[wine])
+  } by {
+    key_stays(earlier.keys, later.keys, key, later.wines.all[wine])
+  }
+}
+
+pub spec fn has_no_other_key(keys: Names, key: u32, wine: [u8]) -> Bool {
+  every other: u32 {
+    if is_key_of(keys, other, wine) { other == key }
+  }
+}
+
+proof fn key_stays(earlier: Names, later: Names, key: u32, wine: [u8]) {
+  require earlier.all.is_prefix_of(later.all), is_key_of(later, key, wine)
+  claim has_no_other_key(earlier, key, wine)
+
+  prove every other, text in earlier.all {
+    if has_key(wine, text) { later.all[other] == later.all[key] }
+  }
+}
+
 pub fn Catalog.new() -> Catalog { Catalog {} }
 
 pub fn Catalog.take(edit self) -> Catalog { replace(edit self, Catalog.new()) }

@@ -1,6 +1,7 @@
 // Finds the cells in a piece of a CSV file, 64 bytes at a time, and leaves them where they are.
 import masks
 import ./names { margin, padding, quote_or_cr }
+import ./wanted
 
 // The quick reader fails with this for any mistake, and for a few valid things that it can't
 // handle. The file is then read by `sheet`, which has the last word.
@@ -184,9 +185,11 @@ pub inline fn Cells.get(self, column: Size, row: Int) -> ([u8], Size) {
   (@piece()[start..], Int(@ends(column)[first]) - 1 - start)
 }
 
-// Forgets all but these rows, which have to be in order.
+// Forgets all but these rows.
 pub fn Cells.keep_only(edit self, rows: [Size]) {
-  for kept, row in rows { @first_cells[kept] = @first_cells[row] }
+  proved require wanted.are_in_order(rows)
+
+  wanted.keep_rows(rows, edit @first_cells)
   @rows = rows.size
 }
 

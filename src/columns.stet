@@ -144,15 +144,41 @@ simd fn find_or_add(text: [u8], size: Size, edit known: Names) -> u32 {
 // Gives what `hashing.hash` does for each cell's contents. No cell may be blank.
 pub simd fn hash(cells: Cells, column: Size, edit out: [u64]) {
   require out.size == cells.rows
+  claim if succeeds {
+    every row, hashed in out { is_hash_of(cells.cell(column, row), hashed) }
+  }
 
+  spec var done = 0
   cells.each(column, (row, text, size) => {
+    invariant every at, hashed in out {
+      at >= done or hashed == unconverted or is_hash_of(cells.cell(column, at), hashed)
+    }
+
+    prove row == done and text[..size] == cells.cell(column, row)
     out[row] = if is_bare_ascii(text, size) { hashing.hash(text, size) } else { unconverted }
+    spec done += 1
   })
 
-  convert_the_rest(cells, column, edit out, hash_any)
+  left = unconverted_rows(out)
+  for next, row in left {
+    invariant every at, hashed in out {
+      is_hash_of(cells.cell(column, at), hashed) or left[next..].has(at)
+    }
+
+    (text, size) = cells.get(column, row)
+    out[row] = hash_any(text, size)
+  }
+}
+
+pub spec fn is_hash_of(cell: [u8], hashed: u64) -> Bool {
+  every name: List<u8> {
+    if names.spells(cell, name) { hashed == hashing.hash_of(name) }
+  }
 }
 
 simd fn hash_any(text: [u8], size: Size) -> u64 {
+  claim if succeeds { is_hash_of(text[..size], result) }
+
   if is_bare(text, size) { return hashing.hash(text, size) }
   name = contents(text[..size])
   if name.is_empty() { fail Unusual {} }

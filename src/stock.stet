@@ -8,6 +8,7 @@ import ./ledger { Draft, Ledger, Place }
 import ./names { Names }
 import ./sheet
 import ./units { DeclaredValue, ExchangeRate, ExchangeRates, Foreign, Strength, Volume }
+import ./wanted
 import ./wines { Vintage, VintageCode }
 
 pub type Column =
@@ -46,10 +47,9 @@ pub inline fn Batch.set_id(edit self, row: Int, id: Id) {
 }
 
 pub fn Batch.keep_only(edit self, rows: [Size]) {
-  for edit column in @columns {
-    for kept, row in rows { column[kept] = column[row] }
-  }
+  proved require wanted.are_in_order(rows)
 
+  for edit column in @columns { wanted.keep_rows(rows, edit column) }
   @size = rows.size
 }
 

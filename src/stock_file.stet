@@ -3,6 +3,7 @@ import csv
 import time { Date }
 import ./bottles { Bottles }
 import ./cases { Id, calendar_day }
+import ./catalog { Catalog }
 import ./cells { Cells, Unusual }
 import ./columns { Cache }
 import ./id_set { IdSet }
@@ -11,7 +12,7 @@ import ./pieces { Cuts, Pieces, Source }
 import ./sheet { Mistake }
 import ./stock { Batch, Part, Stock }
 import ./units { DeclaredValue, ExchangeRate, ExchangeRates, Name, Strength }
-import ./wanted { Wanted }
+import ./wanted { Wanted, are_in_order }
 import ./wines { Vintage, Wine }
 
 pub data CaseRow {
@@ -123,6 +124,8 @@ fn scan_part(edit file: Pieces, wanted: Wanted) -> (Part, IdSet) {
   var part = Part.new(wanted.catalog), batch = Batch.new(), ids = IdSet.new(file.part_bytes)
   var caches = List.filled(4, Cache.new())
   while file.next() {
+    invariant part.catalog.extends(wanted.catalog)
+
     found = file.cells
     batch.reset(found.rows)
     scan_ids(found, file.column("case"), edit batch, edit ids)
@@ -141,8 +144,7 @@ fn scan_part(edit file: Pieces, wanted: Wanted) -> (Part, IdSet) {
 
     owner_column = file.column("owner")
     if not wanted.is_all() {
-      columns.hash(found, owner_column, edit batch.column(:owner))
-      rows = wanted.select(batch.column(:owner), batch.column(:wine), edit part.catalog)
+      rows = wanted_rows(found, owner_column, wanted, batch.column(:wine), edit part.catalog)
       batch.keep_only(rows)
       file.cells.keep_only(rows)
     }
@@ -153,6 +155,35 @@ fn scan_part(edit file: Pieces, wanted: Wanted) -> (Part, IdSet) {
 
   part.sort()
   (part, ids)
+}
+
+// `wines` has each row's wine, as a number in `own`.
+fn wanted_rows(
+  found: Cells,
+  owner_column: Size,
+  wanted: Wanted,
+  wines: [u64],
+  edit own: Catalog,
+) -> List<Size> {
+  proved require own.extends(wanted.catalog)
+  claim own.extends(old own)
+  claim if succeeds { are_in_order(result) }
+
+  // No row that's wanted is dropped.
+  claim every row in 0..found.rows {
+    every owner: List<u8> {
+      if succeeds
+          and names.spells(found.cell(owner_column, row), owner)
+          and own.wines.all.get(Int(wines[row])) is some(wine)
+          and wanted.wants(owner, wine) {
+        result.has(row)
+      }
+    }
+  }
+
+  var hashes = List.filled(found.rows, u64(0))
+  columns.hash(found, owner_column, edit hashes)
+  wanted.select(hashes, wines, edit own)
 }
 
 simd fn scan_ids(found: Cells, column: Size, edit batch: Batch, edit ids: IdSet) {

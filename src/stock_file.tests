@@ -1,5 +1,6 @@
 import random
 import ./generated
+import ./request_file
 import ./samples
 
 fn parse_rows(rows: [Str]) -> List<CaseRow> {
@@ -83,4 +84,22 @@ test "a generated stock is scanned as it's parsed, with or without damage" (seed
   cuts = Cuts { parts: 1 + rng.below(4), piece_bytes: 1 + rng.below(500) }
   expect_same_stock(text, cuts)
   for _ in 0..4 { expect_same_stock(generated.damage(edit rng, text), cuts) }
+}
+
+test "a scan keeps every case that's asked for, however it's cut" (seed: u64) {
+  var rng = random.new(seed)
+  rates = parse_currencies(samples.currencies)
+  text = generated.any_stock_file(edit rng, rng.below(80))
+  asked = request_file.parse(generated.any_request_file(edit rng, rng.below(30)))
+  packed = request_file.pack(asked)
+  cuts = Cuts { parts: 1 + rng.below(4), piece_bytes: 1 + rng.below(5000) }
+  kept = scan(:text(text), rates, Wanted.for_requests(packed), cuts)
+  rows = parse(text, rates)
+  for turn, request in packed.in_turn(0, asked.size) {
+    expected =
+      rows.filter(row => row.owner == asked[turn].owner and row.wine.key == asked[turn].wine.key)
+    held = kept.cases_of(request.owner, request.owner + 1)
+      .filter(case => case.wine_key == request.wine_key)
+    expect held.map(case => kept.id_text(case)) == expected.map(row => Text(row.id))
+  }
 }
