@@ -5,25 +5,20 @@
 // bitmap, and take about a bit each. Any other id takes 8 bytes.
 import parallel
 import ./hashing { hash_short }
+import ./serials { Numbered, Serial, Serials, Union, bitmap_words }
 
 const serial_digits = 4
-const bitmap_words = 10_000 / 64 + 1
 const bucket_bits = 8
 
-// The hash of an id without its serial number, and where its bitmap starts.
-data Stem { hash: u64 = 0, start: Int = unused }
+// The hash of an id without its serial number, and which bitmap is its own.
+data Stem { hash: u64 = 0, bitmap: Int = unused }
 
 const unused = -1
 
 pub type IdSet {
   stems: List<Stem>,  // A hash table, which is never more than a quarter full.
-  bitmaps: List<u64> = [],
+  serials: Serials = Serials.new(),
   buckets: List<List<u64>> = List.filled(1 << bucket_bits, []),  // By each hash's top bits.
-  has_repeat: Bool = false,
-
-  // Bits wait here while their words are fetched from memory.
-  pending_bits: [Int; 256] = [0; 256],
-  pending_count: Size = 0,
 
   // There were too many stems, so some ids with serial numbers are in `buckets`.
   has_overflowed: Bool = false,
@@ -40,56 +35,41 @@ pub inline fn IdSet.add(edit self, text: [u8], size: Size) {
   serial = serial_number(text, size) else return @add_hash(hash_short(text, size))
   stem = hash_short(text, size - serial_digits)
   likeliest = @stems[Int.wrap(stem) & (@stems.size - 1)]
-  is_found = likeliest.hash == stem and likeliest.start != unused
-  start = if is_found {
-    likeliest.start
+  is_found = likeliest.hash == stem and likeliest.bitmap != unused
+  bitmap = if is_found {
+    likeliest.bitmap
   } else {
     @bitmap_of(stem) else return @add_hash(with_serial(stem, serial))
   }
 
-  bit = start * 64 + serial
-  @bitmaps.prefetch(bit >> 6)
-  @pending_bits[@pending_count] = bit
-  @pending_count += 1
-  if @pending_count == @pending_bits.size { @set_pending_bits() }
+  @serials.add(bitmap, serial)
 }
 
-// Returns where the stem's bitmap starts, or none if it's new and there's no room for it.
+// Returns the stem's bitmap, or none if it's new and there's no room for it.
 fn IdSet.bitmap_of(edit self, stem: u64) -> Int? {
   var slot = Int.wrap(stem) & (@stems.size - 1)
-  while @stems[slot].start != unused {
-    if @stems[slot].hash == stem { return @stems[slot].start }
+  while @stems[slot].bitmap != unused {
+    if @stems[slot].hash == stem { return @stems[slot].bitmap }
     slot = (slot + 1) & (@stems.size - 1)
   }
 
-  if @bitmaps.size == @stems.size / 4 * bitmap_words {
+  bitmap = @serials.stems.size
+  if bitmap == @stems.size / 4 {
     @has_overflowed = true
     return none
   }
 
-  @stems[slot] = Stem { hash: stem, start: @bitmaps.size }
-  @bitmaps.grow_by(bitmap_words, 0)
-  @stems[slot].start
+  @stems[slot] = Stem { hash: stem, bitmap }
+  @serials.add_bitmap(stem)
+  bitmap
 }
 
-fn IdSet.set_pending_bits(edit self) {
-  var repeats = u64(0)
-  for bit in @pending_bits[..@pending_count] {
-    edit word = @bitmaps[bit >> 6]
-    repeats |= word & (u64(1) << (bit & 63))
-    word |= u64(1) << (bit & 63)
-  }
-
-  @has_repeat |= repeats != 0
-  @pending_count = 0
-}
-
-inline fn serial_number(text: [u8], size: Size) -> u16? {
+inline fn serial_number(text: [u8], size: Size) -> Serial? {
   if size < serial_digits { return none }
   digits = text.load_le32(size - serial_digits) ^ 0x3030_3030
   if ((digits +% 0x7676_7676) | digits) & 0x8080_8080 != 0 { return none }
   pairs = ((digits *% (10 * (1 << 8) + 1)) >> 8) & 0x00ff_00ff
-  u16((pairs *% (100 * (1 << 16) + 1)) >> 16)
+  Serial((pairs *% (100 * (1 << 16) + 1)) >> 16)
 }
 
 inline fn with_serial(stem: u64, serial: Int) -> u64 {
@@ -99,22 +79,15 @@ inline fn with_serial(stem: u64, serial: Int) -> u64 {
 inline fn IdSet.add_hash(edit self, id: u64) { @buckets[Int(id >> (64 - bucket_bits))].push(id) }
 
 fn IdSet.empty_bitmaps_into_buckets(edit self) {
-  for stem in @stems.take() {
-    if stem.start == unused { continue }
-    for at in 0..bitmap_words {
-      var word = @bitmaps[stem.start + at]
-      while word != 0 {
-        @add_hash(with_serial(stem.hash, at * 64 + word.trailing_zeros()))
-        word &= word - 1
-      }
-    }
+  for id in replace(edit @serials, Serials.new()).list_all() {
+    @add_hash(with_serial(id.stem, id.serial))
   }
 }
 
 // Whether an id may have been added twice, to one of these sets or to two.
 pub fn may_have_repeat(take sets: List<IdSet>) -> Bool {
-  for edit set in sets { set.set_pending_bits() }
-  if sets.any(set => set.has_repeat) { return true }
+  for edit set in sets { set.serials.set_pending_bits() }
+  if sets.any(set => set.serials.has_repeat) { return true }
   if sets.any(set => set.has_overflowed) {
     sets.parallel_each((_, edit set) => set.empty_bitmaps_into_buckets())
   }
@@ -126,19 +99,12 @@ pub fn may_have_repeat(take sets: List<IdSet>) -> Bool {
 }
 
 fn bitmaps_overlap(sets: [IdSet]) -> Bool {
-  var unions = Map<u64, [u64; bitmap_words]>(), overlap = u64(0)
+  var union = Union.new()
   for set in sets {
-    for stem in set.stems {
-      if stem.start == unused { continue }
-      edit union = unions.get_or_insert(stem.hash, [0; bitmap_words])
-      for at, word in set.bitmaps[stem.start..][..bitmap_words] {
-        overlap |= union[at] & word
-        union[at] |= word
-      }
-    }
+    if not union.add(set.serials) { return true }
   }
 
-  overlap != 0
+  false
 }
 
 fn bucket_has_repeat(sets: [IdSet], bucket: Int) -> Bool {
