@@ -2,6 +2,7 @@
 import masks
 import time { Date }
 import ./ledger { Place }
+import ./names
 import ./units { DeclaredValue, ExchangeRate, Strength, Volume }
 import ./wines { VintageCode }
 
@@ -46,6 +47,8 @@ const leading_masks: List<u8> = List.filled(16, u8(255)) + List.filled(16, u8(0)
 // Returns the first `size` bytes of `text` as a short id. Returns none if they can't be one as they
 // stand, and so if they have quotes or spaces to remove.
 pub inline fn Id.short(text: [u8], size: Int) -> Id? {
+  claim if result is not none { names.is_own_spelling(text[..size]) }
+
   if not 1 <= size <= short_id_bytes { return none }
   bytes = text[..short_id_bytes]
   unusual = masks.bitmask_x16(k => (bytes[k] < ' ') | (bytes[k] > '~') | (bytes[k] == '"'))

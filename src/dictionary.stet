@@ -1,10 +1,10 @@
 // A hash table of records, which finds a record's number by its text and mark.
 import ./hashing { hash_of }
+import ./probing { empty_slot, first_slot, is_full_between, is_reached, next_slot }
 import ./records { Record, Records }
 
 // A slot says where a record starts, and above that has the top bits of its text's hash.
 const hash_bits: u64 = 0xff << 56
-const empty_slot = u64.max_value()
 
 pub type Dictionary { pub readonly records: Records, slots: List<u64> }
   claim is_index_of(@slots, @records.all)
@@ -26,27 +26,9 @@ spec fn is_slot_for(slot: u64, record: Record) -> Bool {
   slot != empty_slot and start_in(slot) == record.start and is_likely(slot, hash_of(record.text))
 }
 
-// A search for this hash meets no empty slot before the one at `end`.
-spec fn is_reached(slots: [u64], hashed: u64, end: Int) -> Bool {
-  is_full_between(slots, first_slot(hashed, Size.of(slots.size) else 1), end)
-}
-
-spec fn is_full_between(slots: [u64], first: Int, end: Int) -> Bool {
-  every at, slot in slots {
-    is_passed = if first <= end { first <= at < end } else { first <= at or at < end }
-    not is_passed or slot != empty_slot
-  }
-}
-
 inline fn start_in(slot: u64) -> Size { Size(slot & ~hash_bits) }
 
 inline fn is_likely(slot: u64, hashed: u64) -> Bool { (slot ^ hashed) & hash_bits == 0 }
-
-inline fn first_slot(hashed: u64, slot_count: Size) -> Int { Int.wrap(hashed) & (slot_count - 1) }
-
-inline fn next_slot(at: Int, slot_count: Size) -> Int {
-  if at == slot_count - 1 { 0 } else { at + 1 }
-}
 
 pub fn Dictionary.new() -> Dictionary {
   claim result.records.all.is_empty()

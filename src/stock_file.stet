@@ -57,8 +57,12 @@ pub fn parse_currencies(text: Str) -> ExchangeRates {
 
 // The plain way to read the stock, which says what any mistake is.
 pub fn parse(text: Str, rates: ExchangeRates) -> List<CaseRow> {
+  claim if succeeds { have_own_ids(result) }
+
   var cases = List<CaseRow>(), ids = Set<Text>()
   sheet.each_row<CaseRow>(text, (take case, line) => {
+    invariant have_own_ids(cases) and every listed in cases { ids.has(listed.id) }
+
     // A case that was listed twice could be picked twice.
     if not ids.add(case.id) {
       fail Mistake { line, message: "case {case.id} is listed twice" }
@@ -68,6 +72,12 @@ pub fn parse(text: Str, rates: ExchangeRates) -> List<CaseRow> {
   })
 
   cases
+}
+
+spec fn have_own_ids(rows: [CaseRow]) -> Bool {
+  every at, row in rows {
+    every earlier in 0..at { rows[earlier].id != row.id }
+  }
 }
 
 fn with_exchange_rate(take case: CaseRow, rates: ExchangeRates, line: Int) -> CaseRow {
@@ -104,6 +114,8 @@ pub fn pack(rows: [CaseRow], rates: ExchangeRates, wanted: Wanted) -> Stock {
 
 // Does what `parse` and `pack` do, far more quickly, or else fails.
 pub fn scan(source: Source, rates: ExchangeRates, wanted: Wanted, cuts: Cuts = Cuts {}) -> Stock {
+  claim if succeeds { id_set.may_have_repeat returned false }
+
   scanned = pieces.read_parts<CaseRow, (Part, IdSet)>(
     source,
     cuts,
@@ -187,17 +199,38 @@ fn wanted_rows(
 }
 
 simd fn scan_ids(found: Cells, column: Size, edit batch: Batch, edit ids: IdSet) {
+  claim if succeeds { has_added_ids(old ids, ids, found, column, found.rows) }
+
+  spec var done = 0
   found.each(column, (row, text, size) => {
+    invariant has_added_ids(old ids, ids, found, column, done)
+
+    prove row == done and (size > text.size or text[..size] == found.cell(column, row))
     if Id.short(text, size) is some(id) {
       batch.set_id(row, id)
       ids.add(text, size)
     } else {
       batch.set_id(row, scan_any_id(text[..size], edit batch.long_ids, edit ids))
     }
+
+    spec done += 1
   })
 }
 
+// What has been added is the id in each of this column's first `rows` cells.
+spec fn has_added_ids(before: IdSet, now: IdSet, found: Cells, column: Size, rows: Int) -> Bool {
+  before.added.is_prefix_of(now.added)
+    and now.added.size == before.added.size + rows
+    and every row in 0..rows {
+      names.spells(found.cell(column, row), now.added[before.added.size + row])
+    }
+}
+
 simd fn scan_any_id(raw: [u8], edit long_ids: List<u8>, edit ids: IdSet) -> Id {
+  claim if succeeds {
+    ids.added.last() is some(id) and ids.added == old ids.added + [id] and names.spells(raw, id)
+  }
+
   text = cells.contents(raw)
   if text.is_empty() { fail Unusual {} }
   ids.add(names.with_margin(text), text.size)
