@@ -5,6 +5,7 @@ import system
 import time { Date }
 import ./cellar { Cellar }
 import ./cells { Unusual }
+import ./names
 import ./output
 import ./pieces { Source }
 import ./report { Report }
@@ -114,8 +115,10 @@ fn print_picks(cellar: Cellar, asked: Requests) -> u8 {
 fn run(options: Options) -> u8 {
   day = options.on else time.date(Clock.now() + singapore_offset)
   match options.command {
-    :statement(cellar, chosen) =>
-      print_statements(read_cellar(cellar.path(), day, Wanted.held_by(chosen.owner)), chosen.owner)
+    :statement(cellar, chosen) => {
+      owner = chosen.owner?.trim_chars(names.padding)
+      print_statements(read_cellar(cellar.path(), day, Wanted.held_by(owner)), owner)
+    }
     :pick(cellar, file) => {
       asked = read_requests(file.path())
       print_picks(read_cellar(cellar.path(), day, Wanted.for_requests(asked)), asked)

@@ -56,6 +56,13 @@ test "each owner gets a statement of their own cases" with scenarios {
   })
 }
 
+test "spaces around an owner's name don't count, as in the files" with scenarios {
+  with_cellar(() => {
+    expect run_command("statement cellar --on 2027-01-08 --owner ' Ann Tan '")
+      == CommandResult { stdout: anns_statement }
+  })
+}
+
 const example_picks = """
   Request 1: Ann Tan, 2 cases of Château Latour, for local release
   Case   Wine                 Bottles      Value    Duty       GST  Storage    To pay
