@@ -23,6 +23,11 @@ pub data Charge { name: Text, kind: Kind, bands: List<Band>, top_rate: Rate }
 
 // Each route's charges, in the order that they're applied.
 pub type Tariff { local: List<Charge> = [], export: List<Charge> = [] }
+  claim every charge in @export { charge.ignores_strength() }
+
+spec fn Charge.ignores_strength(self) -> Bool {
+  @kind is not :duty and every band in @bands { band.up_to_abv is none }
+}
 
 pub fn Tariff.charges(self, route: Route) -> [Charge] {
   match route {
@@ -54,8 +59,15 @@ pub fn parse(text: Str) -> Tariff {
 
 // A charge is any number of rows that have limits, and then one that has none.
 fn parse_route(text: Str, route: Route) -> List<Charge> {
+  claim if succeeds and route is :export {
+    every charge in result { charge.ignores_strength() }
+  }
+
   var charges = List<Charge>(), banded = List<ChargeRow>(), last_line = 1
   sheet.each_row<ChargeRow>(text, (take row, line) => {
+    invariant route is :local or every charge in charges { charge.ignores_strength() }
+    invariant route is :local or every earlier in banded { earlier.up_to_abv is none }
+
     if not row.route.routes.has(route) { return }
     if banded.last() is some(open) and open.charge != row.charge {
       fail no_top_rate(open, last_line)
