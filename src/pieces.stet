@@ -97,7 +97,8 @@ fn read_header<T: csv.Csv>(source: Source) -> (List<Text>, Size) {
   head = source.read_up_to(0, longest_row)
   mark_size = if head.starts_with("\u{feff}") { 3 } else { 0 }
   start = head.skip(mark_size, line_breaks)
-  end = start + (split.split_offsets(head[start..], 1).first() else fail Unusual {})
+  end = start + (split.split_offsets(head[start..], 1).first() else (head.size - start))
+  if end == longest_row { fail Unusual {} }  // The header may go on.
   text = head[..end].utf8() else fail Unusual {}
   reader = sheet.open<T>(text) catch _ { fail Unusual {} }
   (reader.names, end)

@@ -78,6 +78,10 @@ test "a header needn't be just the first line" {
   expect_same_stock(text + rows, Cuts {})
 }
 
+test "a header may be the whole file, with no line ending" {
+  expect_same_stock(samples.stock_text([]).trim_end() + each("", "\r", ",\"note"), Cuts {})
+}
+
 test "a generated stock is scanned as it's parsed, with or without damage" (seed: u64) {
   var rng = random.new(seed)
   text = generated.any_stock_file(edit rng, 2 + rng.below(12))
