@@ -111,7 +111,7 @@ fn any_request(edit rng: Rng) -> List<Text> {
     mostly_early(edit rng, wines),
     one_of(edit rng, ["", mostly_early(edit rng, vintages)]),
     one_of(edit rng, ["", mostly_early(edit rng, bottles)]),
-    mostly_early(edit rng, ["1", "2", "+3", "04", "12345678901"]),
+    mostly_early(edit rng, ["1", "2", "+3", "04", "999", "1000", "12345678901"]),
     one_of(edit rng, ["local", "export"]),
   ]
 }

@@ -1,5 +1,6 @@
 // These tests run the real main on a simulated machine.
 import random
+import system { FakeDisk }
 import tasks
 import server/scenarios { CommandResult, run_command, write_file }
 import ./generated
@@ -149,6 +150,20 @@ test "a row that's too long to scan is read the plain way" with scenarios {
     expect run_command("pick cellar requests.csv --on 2027-01-08")
       == CommandResult { stdout: example_picks }
   })
+}
+
+test "a file that changes while it's scanned is read again"
+    with Fs, Disk, FileInfo, FileControl = FakeDisk.new() {
+  io.save("stock.csv", "old")
+  found = read_large_sheet<Text>(
+    "stock.csv",
+    _ => {
+      io.open_to_write("stock.csv").add(" and new") catch _ { fail Unusual {} }
+      "half of each"
+    },
+    text => text,
+  )
+  expect found == "old and new"
 }
 
 test "cases that aren't wanted are still checked" with scenarios {

@@ -30,6 +30,7 @@ test refusal {
     "3: case A is listed twice"
   ["A,Bo,Krug,,1x750,,1,EUR,2026-02-01"]       => "2: there's no exchange rate for EUR"
   ["A,,Krug,,1x750,,1,SGD,2026-02-01"]         => "2: owner: can't be blank"
+  ["A,Bo,,,1x750,,1,SGD,2026-02-01"]           => "2: wine: can't be blank"
   ["A,Bo,Krug,98,1x750,,1,SGD,2026-02-01"]     => "2: vintage: must be a four-digit year, or NV"
   ["A,Bo,Krug,,1x750,101,1,SGD,2026-02-01"]    => "2: abv: must be 0 to 100"
   ["A,Bo,Krug,,1x750,,-1,SGD,2026-02-01"]      => "2: value: must be 0 to 1000000000000"
