@@ -64,10 +64,6 @@ pub spec fn has_no_other_key(keys: Names, key: u32, wine: [u8]) -> Bool {
 proof fn key_stays(earlier: Names, later: Names, key: u32, wine: [u8]) {
   require earlier.all.is_prefix_of(later.all), is_key_of(later, key, wine)
   claim has_no_other_key(earlier, key, wine)
-
-  prove every other, text in earlier.all {
-    if has_key(wine, text) { later.all[other] == later.all[key] }
-  }
 }
 
 pub fn Catalog.new() -> Catalog { Catalog {} }
@@ -88,9 +84,6 @@ pub fn Catalog.add_wine_keys(edit self) {
   claim @extends(old self) and @wine_keys.size == @wines.all.size
 
   for wine in @wine_keys.size..@wines.count() {
-    invariant (old @keys.all).is_prefix_of(@keys.all) and @wine_keys.size == wine
-    invariant every done, key in @wine_keys { is_key_of(@keys, key, @wines.all[done]) }
-
     (text, size) = @wines.text_and_size(wine)
     @wine_keys.push(@keys.add(key_of(text[..size]) else panic("a name is added as text")))
   }

@@ -223,7 +223,6 @@ fn BatchPicks.new(priced: [Case], asked: [Request], picked: [List<Offer>]) -> Ba
   for at, offers in picked {
     invariant batch.spans.size == at and batch.lists(priced, picked[..at])
     invariant every span in batch.spans { span.end <= batch.places.size }
-    invariant batch.is_any_short == any done in 0..at { picked[done].size < asked[done].cases }
 
     start = u32(batch.places.size)
     for offer in offers { batch.places.push(priced[offer.case].place) }

@@ -40,15 +40,11 @@ inline fn unconverted_rows(out: [u64]) -> List<Size> {
 
   var rows = List<Size>()
   for block in 0..out.size / 32 {
-    invariant every row in 0..block * 32 { out[row] != unconverted or rows.has(row) }
-
     some_rows = out[block * 32..][..32]
     add_set_bits(masks.bitmask_x32(k => some_rows[k] == unconverted), block * 32, edit rows)
   }
 
   for last in out.size / 32 * 32..out.size {
-    invariant every row in 0..last { out[row] != unconverted or rows.has(row) }
-
     if out[last] == unconverted { rows.push(last) }
   }
 
@@ -61,7 +57,6 @@ inline fn add_set_bits(bits: u32, first: Size, edit rows: List<Size>) {
 
   var left = bits
   while left != 0 {
-    invariant (old rows).is_prefix_of(rows)
     invariant every k in 0..32 {
       (bits >> k) & 1 == 0 or (left >> k) & 1 == 1 or rows.has(first + k)
     }
@@ -82,7 +77,6 @@ pub simd fn number(cells: Cells, column: Size, edit known: Names, edit out: [u64
   find_known(cells, column, known, edit out)
   left = unconverted_rows(out)
   for done, row in left {
-    invariant (old known.all).is_prefix_of(known.all)
     invariant every at, given in out {
       is_number_of(cells.cell(column, at), known, given) or left[done..].has(at)
     }

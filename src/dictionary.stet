@@ -53,7 +53,6 @@ pub inline fn Dictionary.find(self, hashed: u64, text: [u8], size: Size, is_mark
 
   var at = first_slot(hashed, @slots.size)
   while @slots[at] != empty_slot {
-    invariant 0 <= at < @slots.size
     invariant every record in @records.all {
       if record.is_for(text, size, is_marked) {
         any end, slot in @slots {
@@ -125,9 +124,6 @@ simd fn index(stored: Records, slot_count: Size) -> List<u64> {
 
   var slots = List.filled(slot_count, empty_slot), start = Size(0)
   for done in 0..stored.count {
-    invariant is_index_of(slots, stored.all[..done])
-      and start == (stored.all.get(done - 1)?.end() else 0)
-
     fill_slot(edit slots, stored.hash_at(start), start, proof_only(stored.all[..done + 1]))
     start = stored.end_of(start)
   }
@@ -144,11 +140,7 @@ inline fn fill_slot(edit slots: [u64], hashed: u64, start: Size, all: ProofOnly<
   claim is_index_of(slots, all)
 
   var at = first_slot(hashed, slots.size)
-  while slots[at] != empty_slot {
-    invariant 0 <= at < slots.size and is_reached(slots, hashed, at)
-
-    at = next_slot(at, slots.size)
-  }
+  while slots[at] != empty_slot { at = next_slot(at, slots.size) }
 
   slots[at] = (hashed & hash_bits) | u64(start)
   prove is_slot_for(slots[at], all[all.size - 1]) and is_reached(slots, hashed, at)

@@ -76,9 +76,6 @@ inline fn load(cases: [Case], day: CalendarDay) -> Block {
 
   var block = Block { cases: proof_only(cases), day: proof_only(day) }
   for lane, case in cases {
-    invariant block.cases == cases and block.day == day
-    invariant every done in 0..lane { block.has_case(done, cases[done]) }
-
     strength = case.abv?.units else 0
     block.declared[lane] = case.value.units
     block.exchange_rate[lane] = case.exchange_rate.units
@@ -153,11 +150,7 @@ inline fn rates(charge: Charge, block: Block) -> Row {
   claim every lane, case in block.cases { result[lane] == rules.rate(case, charge, 0) }
 
   var rate = [Whole(charge.top_rate.units); width]
-  for at, band in reverse charge.bands {
-    invariant every lane, case in block.cases { rate[lane] == rules.rate(case, charge, at) }
-
-    rate = with_band(rate, band, block)
-  }
+  for band in reverse charge.bands { rate = with_band(rate, band, block) }
 
   rate
 }

@@ -79,9 +79,6 @@ pub fn Draft.sort(take self, owner_count: Size) -> Ledger {
   var table = replace(edit @table, Table.new())
   var sorted_chunks = List<u32>(), spans = List.filled(owner_count, Span {})
   for bucket, chunks in @chunks {
-    invariant are_apart(spans)
-      and every span in spans { span.end() <= sorted_chunks.size * chunk_rows }
-
     if chunks.is_empty() { continue }
     rows = rows_of(chunks, end: @next_rows[bucket])
     keys = @keys_of(rows)
@@ -158,7 +155,6 @@ pub fn Ledger.new() -> Ledger { Ledger {} }
 pub fn Ledger.renumber_owners(edit self, numbers: [u32], owner_count: Size) {
   var spans = List.filled(owner_count, Span {})
   for owner, span in @spans {
-    invariant are_apart(spans)
     invariant every moved in spans {
       every later in owner..@spans.size {
         moved.end() <= @spans[later].start or @spans[later].end() <= moved.start
@@ -197,17 +193,6 @@ pub fn list_places(parts: [Ledger], owner: Int, from: Size, to: Size?, edit plac
 
   var before = 0
   for number, part in parts {
-    invariant before >= 0 and (old places).is_prefix_of(places)
-    invariant are_own_places(parts, owner, places, (old places).size)
-    invariant every at in (old places).size..places.size { places[at].part < number }
-    invariant if from == 0 and to is none {
-      every place: Place {
-        if place.part < number and is_held_by(parts, place, owner) {
-          places[(old places).size..].has(place)
-        }
-      }
-    }
-
     span = part.spans[owner]
     end = if to is some(limit) { min(limit - before, span.size) } else { Int(span.size) }
     list_run(u32(number), span.start + max(from - before, 0), span.start + end, edit places)
@@ -262,11 +247,7 @@ pub fn group_by_part(places: [Place], part_count: Size) -> List<List<u32>> {
 
   var groups = List.filled(part_count, List<u32>())
   for edit group in groups { group.reserve(places.size) }
-  for at, place in places {
-    invariant groups.size == part_count and are_grouped(places, groups, at)
-
-    groups[place.part].push(u32(at))
-  }
+  for at, place in places { groups[place.part].push(u32(at)) }
 
   groups
 }

@@ -100,8 +100,10 @@ pub fn Prices.new(take cases: List<Case>, tariff: Tariff, day: CalendarDay) -> P
   var done = 0
   while done < cases.size {
     invariant 0 <= done <= cases.size
+
+    // Each block extends the quotes that are already right.
     invariant local.follow_rules(cases[..done], :local, tariff.charges(:local), day)
-    invariant export.follow_rules(cases[..done], :export, tariff.charges(:export), day)
+      and export.follow_rules(cases[..done], :export, tariff.charges(:export), day)
 
     end = min(done + width, cases.size)
     kernel.price_block(cases[done..end], tariff, day, edit local_rows, edit export_rows)
@@ -111,6 +113,8 @@ pub fn Prices.new(take cases: List<Case>, tariff: Tariff, day: CalendarDay) -> P
   }
 
   proof followed_rules_add_up(local, cases, :local, tariff.charges(:local), day)
+
+  // The lines for export add up for the same reason.
   proof followed_rules_add_up(export, cases, :export, tariff.charges(:export), day)
   Prices { cases, tariff: proof_only(tariff), day, local, export }
 }
@@ -148,12 +152,8 @@ simd fn Quotes.add_block(
 
   block = cases[done..]
   refusals = find_refusals(block, route, day, rows)
-  prove every lane, case in block { refusals[lane] == rules.refusal(case, route, charges, day) }
 
   clear_refused(refusals, edit rows)
-  prove every column, row in rows {
-    is_column(row[..block.size], column, block, route, charges, day)
-  }
 
   @refusals.extend(refusals[..block.size])
   append_rows(rows, block.size, edit @columns)

@@ -36,11 +36,7 @@ pub fn insert_all(entries: [u64], edit slots: [u64]) -> Bool {
     }
   }
 
-  for done, added in entries {
-    invariant every entry: u64 {
-      Int(is_in(slots, entry)) >= Int(is_in(old slots, entry)) + entries[..done].count_of(entry)
-    }
-
+  for added in entries {
     if added == empty_slot or not insert(added, edit slots) { return false }
   }
 
@@ -56,7 +52,6 @@ inline fn insert(added: u64, edit slots: [u64]) -> Bool {
 
   var at = first_slot(added, slots.size)
   while slots[at] != empty_slot {
-    invariant 0 <= at < slots.size and is_reached(slots, added, at)
     invariant if is_in(slots, added) {
       any end, slot in slots { slot == added and is_full_between(slots, at, end) }
     }

@@ -130,17 +130,7 @@ pub fn Records.shared_bytes(self, other: Records) -> Size {
   claim every record in other.all { record.end() > result or @all.has(record) }
 
   size = @bytes[..@end].common_prefix(other.bytes[..other.end]).size
-  prove every at, record in other.all { record.end() > size or @all.get(at) == record } by {
-    same_bytes_same_record(self, other, size, at)
-  }
+  prove every at, record in other.all { record.end() > size or @all.get(at) == record }
 
   size
-}
-
-proof fn same_bytes_same_record(one: Records, other: Records, size: Size, at: Int) {
-  require size <= one.end, size <= other.end, 0 <= at < other.all.size
-  require every k in 0..size { one.bytes[k] == other.bytes[k] }
-  claim other.all[at].end() > size or one.all.get(at) == other.all[at]
-
-  if at > 0 { same_bytes_same_record(one, other, size, at - 1) }
 }

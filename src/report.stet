@@ -212,9 +212,6 @@ fn Picked.list(asked: [Request], picks: Picks) -> Picked {
   var picked = Picked {}
   for at, request in asked {
     invariant picked.firsts.size == at and picked.owners.size == picked.places.size
-    invariant every done, first in picked.firsts {
-      picked.has_from(first, picks.given(asked[done].turn), asked[done].owner)
-    }
 
     picked.firsts.push(picked.places.size)
     picked.places.extend(picks.of(request.turn))

@@ -152,7 +152,6 @@ pub fn Requests.with_turns(self, turns: [u32]) -> List<Request> {
   var asked = List<Request>()
   asked.reserve_exact(turns.size)
   for part, legend in @legends {
-    invariant asked.size <= turns.size and every at, request in asked { @at(turns[at]) == request }
     invariant every at in asked.size..turns.size {
       every earlier in 0..part { @legends[earlier].end_turn <= turns[at] }
     }

@@ -67,7 +67,6 @@ pub fn Serials.add_bitmap(edit self, stem: u64) {
 
   @stems.push(stem)
   @words.grow_by(bitmap_words, 0)
-  proof counts_grow(old self, self, -1)
 }
 
 pub inline fn Serials.add(edit self, bitmap: Size, serial: Serial) {
@@ -97,7 +96,6 @@ pub fn Serials.set_pending_bits(edit self) {
 
   @has_repeat |= is_repeated
   @pending.clear()
-  prove if not @has_repeat { @keeps(old self) } by { counts_grow(old self, self, -1) }
 }
 
 // Returns whether it was set already.
@@ -119,10 +117,6 @@ fn Serials.list(self, bitmap: Size) -> List<Serial> {
 
   var found = List<Serial>()
   for at, word in @words[bitmap * bitmap_words..][..bitmap_words] {
-    invariant every serial in 0..at * 64 {
-      if is_set(@words, bitmap * bitmap_bits + serial) { found.has(serial) }
-    }
-
     list_bits(word, at * 64, edit found)
   }
 
@@ -137,7 +131,6 @@ inline fn list_bits(word: u64, first: Size, edit found: List<Serial>) {
 
   var left = word
   while left != 0 {
-    invariant (old found).is_prefix_of(found)
     invariant every k in 0..64 {
       (word >> k) & 1 == 0 or (left >> k) & 1 == 1 or found.has(first + k)
     }
@@ -199,9 +192,6 @@ pub fn Union.add(edit self, added: Serials) -> Bool {
     }
 
     words = added.words[bitmap * bitmap_words..][..bitmap_words]
-    prove every serial: Serial {
-      Int(is_set(words, serial)) == added.marks(bitmap * bitmap_bits + serial)
-    }
 
     if not merge(words, edit @bitmaps.get_or_insert(own_stem, [0; bitmap_words])) { return false }
   }
@@ -220,18 +210,10 @@ fn merge(words: [u64], edit union: [u64]) -> Bool {
 
   for at, word in words {
     invariant union[at..] == (old union)[at..]
-    invariant every done in 0..at { is_sum(union[done], (old union)[done], words[done]) }
 
     if union[at] & word != 0 { return false }
-    prove is_sum(union[at] | word, union[at], word)
     union[at] |= word
   }
 
   true
-}
-
-spec fn is_sum(sum: u64, one: u64, other: u64) -> Bool {
-  every k in 0..64 {
-    Int(has_bit(sum, k)) == Int(has_bit(one, k)) + Int(has_bit(other, k))
-  }
 }

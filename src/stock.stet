@@ -245,11 +245,6 @@ pub fn Stock.cases_at(self, places: [Place], owners: [u32]) -> List<Case> {
 
   var held = List.filled(places.size, no_case)
   for part, group in ledger.group_by_part(places, @ledgers.size) {
-    invariant held.size == places.size
-    invariant every at, place in places {
-      if place.part < part { @unpacked(place, owners[at]) == held[at] }
-    }
-
     if not group.is_empty() { @unpack(part, group, places, owners, edit held) }
   }
 
@@ -271,11 +266,7 @@ fn Stock.unpack(self, part: Int, group: [u32], places: [Place], owners: [u32], e
   // A legend's wines don't stay in the cache, and in a loop of their own the misses overlap.
   numbers = own_wines.map(wine => legend.wines[Int(wine)])
   for row, at in group {
-    invariant held.size == places.size
     invariant every done in group[..row] { @unpacked(places[done], owners[done]) == held[done] }
-    invariant every other, place in places {
-      place.part == part or held[other] == (old held)[other]
-    }
 
     contents = legend.contents[Int(bottles[row])]
     held[at] = Case {

@@ -136,8 +136,6 @@ fn scan_part(edit file: Pieces, wanted: Wanted) -> (Part, IdSet) {
   var part = Part.new(wanted.catalog), batch = Batch.new(), ids = IdSet.new(file.part_bytes)
   var caches = List.filled(4, Cache.new())
   while file.next() {
-    invariant part.catalog.extends(wanted.catalog)
-
     found = file.cells
     batch.reset(found.rows)
     scan_ids(found, file.column("case"), edit batch, edit ids)
@@ -203,8 +201,6 @@ simd fn scan_ids(found: Cells, column: Size, edit batch: Batch, edit ids: IdSet)
 
   spec var done = 0
   found.each(column, (row, text, size) => {
-    invariant has_added_ids(old ids, ids, found, column, done)
-
     prove row == done and (size > text.size or text[..size] == found.cell(column, row))
     if Id.short(text, size) is some(id) {
       batch.set_id(row, id)

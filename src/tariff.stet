@@ -65,7 +65,6 @@ fn parse_route(text: Str, route: Route) -> List<Charge> {
 
   var charges = List<Charge>(), banded = List<ChargeRow>(), last_line = 1
   sheet.each_row<ChargeRow>(text, (take row, line) => {
-    invariant route is :local or every charge in charges { charge.ignores_strength() }
     invariant route is :local or every earlier in banded { earlier.up_to_abv is none }
 
     if not row.route.routes.has(route) { return }

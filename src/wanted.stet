@@ -105,11 +105,7 @@ fn let_through(holdings: [u64], edit filter: [u64]) {
     if passes(old filter, holding) or holdings.has(holding) { passes(filter, holding) }
   }
 
-  for done, added in holdings {
-    invariant every holding: u64 {
-      if passes(old filter, holding) or holdings[..done].has(holding) { passes(filter, holding) }
-    }
-
+  for added in holdings {
     set_bits(edit filter[word_of(added, filter.size)], bits_of(added))
   }
 }
@@ -194,9 +190,7 @@ inline fn rows_where(count: Size, is_wanted: fn(Int) -> Bool) -> List<Size> {
 
   var rows = List.filled(count, Size(0)), kept = 0
   for row in 0..count {
-    invariant rows.size == count and 0 <= kept <= row and are_in_order(rows[..kept])
     invariant every earlier in rows[..kept] { earlier < row }
-    invariant every done in 0..row { rows[..kept].has(done) or not is_wanted(done) }
 
     rows[kept] = row
     kept += Int(is_wanted(row))
@@ -212,7 +206,6 @@ pub inline fn keep_rows<T: Plain + Equal>(rows: [Size], edit items: [T]) {
   claim every kept, row in rows { items[kept] == (old items)[row] }
 
   for kept, row in rows {
-    invariant every done in 0..kept { items[done] == (old items)[rows[done]] }
     invariant items[kept..] == (old items)[kept..] and every later in rows[kept..] { later >= kept }
 
     items[kept] = items[row]

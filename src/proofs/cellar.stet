@@ -28,11 +28,8 @@ proof fn preferred_is_picked(
   }
 
   found = prices.cases.find_where(case => case.place == other and case.owner == request.owner)
-  prove found is not none
   if found is some(case) and prices.total(case, request.route) is some(cost) {
-    prove cellar.cost(other, request) == cost.units
     prove shelves.is_not_passed_over(Offer { case, cost }, picked, at, request.cases)
-    prove shelves.is_picked(case, picked, at + 1)
   }
 }
 

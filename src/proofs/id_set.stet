@@ -15,6 +15,8 @@ proof fn is_added_once(before: [IdSet], sets: [IdSet], is_emptied: Bool, id: Lis
 
   prove before.sum(set => set.added.count_of(id)) == sets.sum(set => set.added.count_of(id))
   prove every set in sets { set.added.count_of(id) <= set.seen.count(key) }
+
+  // Every set keeps this id in the same kind of place, so one of the two searches covers it.
   if not is_emptied and key.serial is some(serial) {
     sum_le(sets, set => set.added.count_of(id), set => set.seen.serials.count(key.hash, serial))
   } else {

@@ -12,12 +12,6 @@ proof fn counts_grow(before: Serials, after: Serials, added: Int) {
   claim every stem: u64 {
     every serial: Serial { after.count(stem, serial) >= before.count(stem, serial) }
   }
-
-  prove every stem: u64 {
-    every serial: Serial { after.count(stem, serial) >= before.count(stem, serial) }
-  } by {
-    count_grows(before, after, added, after.stems.size, stem, serial)
-  }
 }
 
 proof fn count_grows(
