@@ -19,6 +19,8 @@
 4. I'm only given cases that I own, and that match what I asked for.
 5. No case is picked twice.
 6. I'm never given a dearer case, or too few, while a cheaper matching one is still free.
+7. A case that has arrived gets a quote on each route, unless rule 3 or the limit below forbids it.
+8. The total that's printed for a picked case is the one that it was chosen by.
 
 ## Other rules
 - A month of storage begins on the day of arrival, and on the same day of each later month. If a

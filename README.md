@@ -67,16 +67,17 @@ with the matching cases that have least to pay on its route.
 
 ## Speed
 
-These times are for a month-end cellar of 2 million cases (165 MB) and 20,000 owners, on a four-core
-Xeon with AVX-512. With only AVX2, they're up to a tenth longer.
+These times are for a month-end cellar of 2 million cases (165 MB) and 20,000 owners, on a shared
+four-core Xeon with AVX-512. With only AVX2, they're up to a tenth longer.
 
 | Job | Time | Peak memory |
 |-|-:|-:|
-| `statement`, which writes 490 MB to a file | 225 ms | 59 MB |
-| `statement --owner` | 58 ms | 10 MB |
-| `pick`, with 200,000 requests | 125 ms | 40 MB |
+| `statement`, which writes 490 MB to a file | 390 ms | 61 MB |
+| `statement --owner` | 92 ms | 10 MB |
+| `pick`, with 200,000 requests | 215 ms | 34 MB |
 
-This writes that cellar, and times 11 runs of each job. Name several builds to compare them.
+Times depend on the machine: a build that took 380 ms on this one took 225 ms on another. So compare
+builds by naming them all in one command. This writes that cellar, and times 11 runs of each job.
 
     python3 bench/month_end.py tmp/month_end
     python3 bench/compare.py tmp/month_end 11 tmp/unbond
@@ -85,9 +86,9 @@ A run has four stages, whose modules are in src/.
 
 | Stage | Modules | How it works |
 |-|-|-|
-| Scan | stock_file, request_file, pieces, cells, columns, names, id_set, wanted | Each core reads its part of a file 32 KB at a time, finds the cells with vectors, and turns them into numbers. Every row is checked, even one that the job then drops. |
+| Scan | stock_file, request_file, pieces, cells, columns, names, dictionary, records, hashing, probing, id_set, serials, wanted | Each core reads its part of a file 32 KB at a time, finds the cells with vectors, and turns them into numbers. Every row is checked, even one that the job then drops. |
 | Store | stock, requests, catalog, ledger, packed, blocks | A case is packed into about 16 bytes, beside its owner's others. |
-| Price and pick | cellar, prices, kernel, lanes, picking, shelves | A batch of owners is unpacked, and priced 16 cases at a time with SIMD. The kernel keeps whole numbers in float lanes, and lanes.stet explains why that's exact. |
+| Price and pick | cellar, plan, prices, kernel, lanes, picking, shelves | A batch of owners is unpacked, and priced 16 cases at a time with SIMD. The kernel estimates each quotient with floats, and corrects it with integers. |
 | Print | report, tables, dollars, labels, buffer, output | Pages are laid out on all cores, and each is printed while the next are made. |
 
 The scan gives up on a file that has a mistake, or a row of over 64 KB. A plain reader then reads it,
@@ -95,25 +96,54 @@ and says what any mistake is. At this size, that takes a few seconds and about a
 
 ## What's proved, checked and tested
 
-**Proved,** of each batch of cases and requests, once their names have been turned into numbers:
-- A case of unknown strength is marked as having no local release quote, and is never picked for
-  local release.
-- A request gets only matching cases that its owner holds, and no more than it asked for.
-- No case in the batch is picked twice.
-- If the batch has a matching case with a quote that's still free after a request's turn, then that
-  request was filled in full, with cases whose quotes are no dearer.
+The proofs are of the code that the command runs, for calls that return. They don't rule out a panic.
 
-**Checked at run time:** a quote's lines add up to its total. If one didn't, the program would stop
-before printing that quote.
+**Proved of every quote,** for a case as it's unpacked from the stock (`Prices`):
+- Its value, lines and total are, to the cent, what the plain rules in src/rules.stet give.
+- Its lines add up to its total.
+- A case gets a quote unless it hasn't arrived, it comes to over S$1 trillion, or its strength is
+  unknown and the route is local. In those cases it's refused, with that reason, and has no amounts.
+- Months of storage follow the calendar, and no charge on export depends on strength.
+
+**Proved of a whole run of `pick`,** for the stock and the requests as they're stored (`Cellar.pick`).
+These cover making the batches, and giving each request back its own picks.
+- A request gets only matching cases that its owner holds and that have a quote on its route, and no
+  more than it asked for. So a case of unknown strength is never picked for local release.
+- No stored case is picked twice, or has two owners.
+- If a matching case with a quote is still free after a request's turn, then that request was filled
+  in full, with cases that are no dearer.
+- The run is marked as short just when some request is.
+
+**Proved of printing,** as far as the calls that write the digits (tables.stet, report.stet):
+- Of the cases that a table is given, it writes rows for just those that have a quote. So a case of
+  unknown strength gets no row for local release. A row's amounts are taken from its own quote.
+- The table for a request is given the cases that were picked for it, on its route, and each one's
+  total is the one that picking compared.
+
+**Proved of the steps of reading.** Each holds of its own step, and no claim runs from the file to
+the stored stock.
+- A table of names gives two names the same number just when they match. A cell that names an owner or
+  a wine gets that name's number, and joining the parts of a file keeps those names. Two wines have
+  the same key just when `unicode.name_key` gives the same text (names.stet, columns.stet,
+  catalog.stet).
+- The plain reader returns no two rows with the same id. The scan adds the id of each row in a piece to
+  a set, and only succeeds if a search of the sets finds no repeat. That search never misses one
+  (stock_file.stet, id_set.stet).
+- The rows that the scan chooses to keep include all those of the `--owner`, or all those whose owner
+  asks for their wine (wanted.stet, `wanted_rows`).
+
+**Checked at run time:** the ranges of the numbers in the files, and any index or sum that isn't
+proved to be safe. None of the rules above relies on a check of its own answer.
 
 **Only tested:**
-- The amounts, and which other cases get a quote. The built program matches Python's decimals on
-  100,000 cases (test/large_cellar.py).
-- Reading the files, which includes refusing a repeated case id, and giving names the same number
-  just when they match. The scan is compared with the plain reader, on sound and damaged files.
-- Making the batches, so that all of an owner's requests and matching cases are in the same one, once
-  each, and putting the batches' picks back in order.
-- How ties are broken, and all that's printed, which includes the rows of sums and leaving out a
-  quote that was refused.
+- Cutting a file into rows and cells, and reading charges, values, dates, vintages, bottles, strengths
+  and currencies. The scan is compared with the plain reader, on sound and damaged files.
+- Passing each piece through the steps of reading, and then packing its rows and sorting them by
+  owner, so that each is stored once, unchanged, under its own owner.
+- How ties are broken, and the exit code.
+- Which cases go in which statement, the order of the pages, and the text itself: digits, layout,
+  titles, Total rows, and the "No quote" and "Short by" lines.
 
-On generated cellars, all that's printed matches a plain version in integers (src/plain.tests).
+All that `statement`, `statement --owner` and `pick` print is compared, byte for byte, with two plain
+versions: one in integers on small generated cellars (src/plain.tests), and one in Python's decimals
+on 100,000 cases and 10,000 requests (test/large_cellar.py).
