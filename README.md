@@ -136,8 +136,9 @@ the stored stock.
 proved to be safe. None of the rules above relies on a check of its own answer.
 
 **Only tested:**
-- Cutting a file into rows and cells, and reading charges, values, dates, vintages, bottles, strengths
-  and currencies. The scan is compared with the plain reader, on sound and damaged files.
+- Cutting a file into rows and cells, removing a cell's quotes and spaces, and reading charges, values,
+  dates, vintages, bottles, strengths and currencies. The scan is compared with the plain reader, on
+  sound and damaged files.
 - Passing each piece through the steps of reading, and then packing its rows and sorting them by
   owner, so that each is stored once, unchanged, under its own owner.
 - How ties are broken, and the exit code.

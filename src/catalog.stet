@@ -75,6 +75,9 @@ pub fn Catalog.add_wine(edit self, name: Str) -> u32 { @wines.add(name) }
 // Gives each cell of this column the number of its wine.
 pub fn Catalog.number_wines(edit self, found: Cells, column: Size, edit out: [u64]) {
   claim @extends(old self)
+  claim if succeeds {
+    every row, wine in out { columns.is_number_of(found.cell(column, row), @wines, wine) }
+  }
 
   columns.number(found, column, edit @wines, edit out)
 }
@@ -114,7 +117,9 @@ pub fn join(take parts: List<Catalog>) -> (Catalog, List<Renumbering>) {
 }
 
 spec fn Renumbering.keeps_names(self, part: Catalog, joined: Catalog) -> Bool {
-  joined.owners.are_numbers_of(@owners, part.owners)
+  @owners.size == part.owners.all.size
+    and @wines.size == part.wines.all.size
+    and joined.owners.are_numbers_of(@owners, part.owners)
     and joined.wines.are_numbers_of(@wines, part.wines)
 }
 

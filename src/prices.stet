@@ -4,7 +4,7 @@ import masks
 import ./cases { CalendarDay, Case }
 import ./kernel
 import ./lanes { Row, width }
-import ./rules
+import ./rules { Refusal }
 import ./tariff { Charge, Route, Tariff }
 import ./units { Sgd }
 
@@ -14,10 +14,7 @@ pub type Cents = lanes.Whole
 
 // One route's quotes. They have a column of values, which aren't charged, then one for each charge,
 // and then one of totals.
-pub type Quotes {
-  pub readonly refusals: List<rules.Refusal?>,
-  pub readonly columns: List<List<Cents>>,
-}
+pub type Quotes { pub readonly refusals: List<Refusal?>, pub readonly columns: List<List<Cents>> }
 
 pub type Prices {
   pub readonly cases: List<Case>,
@@ -124,7 +121,7 @@ fn Quotes.new(charges: [Charge], likely_size: Size) -> Quotes {
   claim every amounts in result.columns { amounts.is_empty() }
 
   Quotes {
-    refusals: with_room<rules.Refusal?>(likely_size),
+    refusals: with_room<Refusal?>(likely_size),
     columns: List.filled_by(charges.size + 2, _ => with_room<Cents>(likely_size + width)),
   }
 }
@@ -152,9 +149,7 @@ simd fn Quotes.add_block(
 
   block = cases[done..]
   refusals = find_refusals(block, route, day, rows)
-
   clear_refused(refusals, edit rows)
-
   @refusals.extend(refusals[..block.size])
   append_rows(rows, block.size, edit @columns)
 }
@@ -164,13 +159,13 @@ inline fn find_refusals(
   route: Route,
   day: CalendarDay,
   rows: [Row],
-) -> [rules.Refusal?; width] {
+) -> [Refusal?; width] {
   require block.size <= width, rows.size > 0
   claim every lane, case in block {
     result[lane] == refusal(case, route, day, rows[0][lane], rows[rows.size - 1][lane])
   }
 
-  var refusals: [rules.Refusal?; width] = [none; width]
+  var refusals: [Refusal?; width] = [none; width]
   for lane, case in block {
     refusals[lane] = refusal(case, route, day, rows[0][lane], rows[rows.size - 1][lane])
   }
@@ -184,13 +179,13 @@ inline fn refusal(
   day: CalendarDay,
   value: Cents,
   total: Cents,
-) -> rules.Refusal? {
+) -> Refusal? {
   if case.arrived > day { return :not_arrived }
   if route is :local and case.abv is none { return :unknown_strength }
   if value + total > lanes.max_exact { :too_large } else { none }
 }
 
-inline fn clear_refused(refusals: [rules.Refusal?; width], edit rows: [Row]) {
+inline fn clear_refused(refusals: [Refusal?; width], edit rows: [Row]) {
   claim every column, row in rows {
     every lane in 0..width {
       row[lane] == if refusals[lane] is none { (old rows)[column][lane] } else { 0 }
@@ -201,7 +196,7 @@ inline fn clear_refused(refusals: [rules.Refusal?; width], edit rows: [Row]) {
   for column in 0..rows.size { rows[column] = without_refused(rows[column], refusals) }
 }
 
-inline fn without_refused(row: Row, refusals: [rules.Refusal?; width]) -> Row {
+inline fn without_refused(row: Row, refusals: [Refusal?; width]) -> Row {
   claim every lane in 0..width {
     result[lane] == if refusals[lane] is none { row[lane] } else { 0 }
   }

@@ -217,6 +217,7 @@ const longest_run = 64
 simd fn Table.put_run(self, style: Style, rows: Rows, first: Size, count: Size, edit out: Buffer) {
   require count <= longest_run
   proved require rows.are_quoted(@route, first, first + count)
+  claim before Table.put_amounts(_, _, start, starts, _) { start == first and starts.size == count }
 
   simd512.enable()
   (run, labeled) = (rows.prices.cases[first..][..count], rows.wines[first..][..count])
@@ -281,6 +282,13 @@ inline fn put_column(
   edit text: [u8],
 ) {
   proved require texts.amounts == amounts
+  claim before Texts.put_column(_, start, starts, last, _) {
+    start == first and starts == origins and last == end
+  }
+
+  claim before dollars.put(_, last, cents) {
+    any at, origin in origins { last == origin + end and cents == amounts[first + at] }
+  }
 
   if are_small(amounts[first..][..origins.size]) {
     texts.put_column(first, origins, end, edit text)
