@@ -4,6 +4,7 @@
 It compares processor times for cellars of one size, so a slow or busy machine doesn't matter. It
 writes its files in the current folder.
 """
+import itertools
 import os
 import random
 import resource
@@ -29,11 +30,12 @@ def write_stock(spread):
     return cases
 
 
-def write_requests(cases):
+def write_requests(cases, has_vintage=True, has_bottles=True):
     with open("requests.csv", "w") as file:
         file.write("owner,wine,vintage,bottles,route,cases\n")
-        for case in cases[::10]:
-            file.write("{},{},{},{},{},1\n".format(*case, random.choice(["local", "export"])))
+        for owner, wine, vintage, bottles in cases[::10]:
+            kind = f"{vintage if has_vintage else ''},{bottles if has_bottles else ''}"
+            file.write(f"{owner},{wine},{kind},{random.choice(['local', 'export'])},1\n")
 
 
 def seconds_to_pick():
@@ -51,10 +53,16 @@ def main():
     write_requests(write_stock((1000, 10, 1, 1)))
     even = seconds_to_pick()
 
-    # One merchant holds one wine, in 60 vintages and 20 kinds of bottles.
-    write_requests(write_stock((1, 1, 60, 20)))
-    times = seconds_to_pick() / even
-    assert times <= MOST_TIMES_SLOWER, f"it took {times:.0f} times as long as for an even cellar"
+    # First comes a merchant with one wine. Then each column is either all alike or very varied.
+    too_slow = []
+    for spread in [(1, 1, 60, 20), *itertools.product([1, 1000], repeat=4)]:
+        cases = write_stock(spread)
+        for named in itertools.product([True, False], repeat=2):
+            write_requests(cases, *named)
+            times = seconds_to_pick() / even
+            if times > MOST_TIMES_SLOWER:
+                too_slow.append(f"{spread} asked for by {named} took {times:.0f} times as long")
+    assert not too_slow, "\n".join(too_slow)
 
 
 main()
