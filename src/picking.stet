@@ -3,7 +3,7 @@ import ./cases { Case }
 import ./prices { Prices }
 import ./requests { Request }
 import ./shelves { Offer, Order, Shelf, hand_out, has_no_repeats, is_not_passed_over }
-import ./wines { no_vintage }
+import ./wines { VintageCode, no_vintage }
 
 // Owners have to match exactly, since two accounts may differ only by a capital letter.
 pub spec fn matches(case: Case, request: Request) -> Bool {
@@ -84,19 +84,39 @@ spec fn is_shelf_for(prices: Prices, request: Request, offers: [Offer]) -> Bool 
   every offer: Offer { offers.has(offer) == is_offer_for(prices, request, offer) }
 }
 
-// One owner's cases of one wine.
-data Holding { owner: u32, wine_key: u32 }
-
-fn holding_of(case: Case) -> Holding { Holding { owner: case.owner, wine_key: case.wine_key } }
+// One owner's cases of one wine, or just those that have a certain vintage or certain bottles.
+data Holding { owner: u32, wine_key: u32, vintage: VintageCode, bottles: u32? }
 
 fn holding_asked_for(request: Request) -> Holding {
-  Holding { owner: request.owner, wine_key: request.wine_key }
+  Holding {
+    owner: request.owner,
+    wine_key: request.wine_key,
+    vintage: request.vintage,
+    bottles: request.bottles,
+  }
+}
+
+// The holdings that a case is in. If it has no vintage, the last two repeat the first two.
+fn holdings_of(case: Case) -> [Holding; 4] {
+  widest = Holding {
+    owner: case.owner,
+    wine_key: case.wine_key,
+    vintage: no_vintage,
+    bottles: none,
+  }
+
+  [
+    widest,
+    Holding { ..widest, bottles: case.bottles },
+    Holding { ..widest, vintage: case.vintage },
+    Holding { ..widest, vintage: case.vintage, bottles: case.bottles },
+  ]
 }
 
 // `held` lists just the cases of this holding that come before `end`.
 spec fn lists_holding(cases: [Case], end: Int, holding: Holding, held: [Size]) -> Bool {
   every at: Size {
-    held.has(at) == (at < min(end, cases.size) and holding_of(cases[at]) == holding)
+    held.has(at) == (at < min(end, cases.size) and holdings_of(cases[at]).has(holding))
   }
 }
 
@@ -115,7 +135,14 @@ fn find_holdings(cases: [Case], requests: [Request]) -> Map<Holding, List<Size>>
   for at, case in cases {
     invariant every holding, held in holdings { lists_holding(cases, at, holding, held) }
 
-    if edit holdings.get(holding_of(case)) is some(held) { held.push(at) }
+    own = holdings_of(case)
+    for done, own_holding in own {
+      invariant every holding, held in holdings {
+        lists_holding(cases, at + Int(own[..done].has(holding)), holding, held)
+      }
+
+      if edit holdings.get(own_holding) is some(held) and held.last() != at { held.push(at) }
+    }
   }
 
   holdings
@@ -131,9 +158,6 @@ fn stock_shelf(prices: Prices, request: Request, held: [Size]) -> Shelf {
       offers.has(offer) == (held[..done].has(offer.case) and is_offer_for(prices, request, offer))
     }
 
-    case = prices.cases[at]
-    if request.vintage != no_vintage and case.vintage != request.vintage { continue }
-    if request.bottles is not none and case.bottles != request.bottles { continue }
     if prices.total(at, request.route) is some(cost) { offers.push(Offer { case: at, cost }) }
   }
 
