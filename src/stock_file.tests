@@ -83,6 +83,12 @@ test "a header may be the whole file, with no line ending" {
   expect_same_stock(samples.stock_text([]).trim_end() + each("", "\r", ",\"note"), Cuts {})
 }
 
+test "a date may have a time of midnight, as a database writes it" {
+  text = samples.stock_text(["A,Bo,Krug,,1x750,,1,SGD,2026-02-01 00:00:00"])
+  expect parse(text, parse_currencies(samples.currencies))[0].arrived.text() == "2026-02-01"
+  expect_same_stock(text, Cuts {})
+}
+
 test "a generated stock is scanned as it's parsed, with or without damage" (seed: u64) {
   var rng = random.new(seed)
   text = generated.any_stock_file(edit rng, 2 + rng.below(12))
