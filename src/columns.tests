@@ -65,7 +65,8 @@ test "so are values of every length" {
 }
 
 fn expect_same_date(text: Str) {
-  expect converted(text, read_dates) == Date.parse(text).map(date => u64(calendar_day(date)))
+  expected = sheet.decode_cell<Date>(text).map(date => u64(calendar_day(date)))
+  expect converted(text, read_dates) == expected
 }
 
 test "dates are read as the library reads them" {
@@ -77,7 +78,7 @@ test "dates are read as the library reads them" {
     }
   }
 
-  date = "2021-11-11"
+  date = each("2021-11-11", "2021-11-11 00:00:00")
   for at in 0..date.size {
     for odd in ["", "11", "/", ":", "-", "1", "A", "é"] {
       expect_same_date("{date[..at]}{odd}{date[at + 1..]}")

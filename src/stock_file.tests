@@ -89,6 +89,33 @@ test "a date may have a time of midnight, as a database writes it" {
   expect_same_stock(text, Cuts {})
 }
 
+// What other programs put around a number, a date or a name.
+const cell_starts: [Str] = ["", "+", "0", "'", "\n", "\u{a0}"]
+
+const cell_ends: [Str] = [
+  "",
+  ".",
+  ".0",
+  "e0",
+  "%",
+  "\n",
+  "\u{a0}",
+  "Z",
+  " 00:00",
+  " 00:00:00",
+  "T00:00:00.000",
+  " 00:00:01",
+  " 00:00:00 UTC",
+  "T00:00:00+08:00",
+]
+
+test "however a cell is spelled, both readers take it or neither does" {
+  var row = "A,Bo,Krug,2010,1x750,12,1,SGD,2026-02-01".split(',').map(cell => Text(cell))
+  column = each(0..row.size)
+  row[column] = "\"{each(cell_starts)}{row[column]}{each(cell_ends)}\""
+  expect_same_stock(samples.stock_text([row.join(",")]), Cuts {})
+}
+
 test "a generated stock is scanned as it's parsed, with or without damage" (seed: u64) {
   var rng = random.new(seed)
   text = generated.any_stock_file(edit rng, 2 + rng.below(12))
