@@ -42,7 +42,7 @@ may come in any order, and extra ones are ignored.
 | bottles | Counts and sizes in millilitres, such as `6x750` or `4x750+1x1500` |
 | abv | Percent alcohol, to 2 places. Leave it blank if it's unknown |
 | value, currency | The whole case's declared value, to 3 places |
-| arrived | A date, such as 2026-03-15 |
+| arrived | A date, such as 2026-03-15 or 2026-03-15 00:00:00 |
 
 **currencies.csv** has `currency` and `sgd_per_unit`, to 8 places. SGD needs no row.
 

@@ -242,7 +242,10 @@ pub simd fn read_dates(cells: Cells, column: Size, edit out: [u64]) {
 }
 
 fn any_date(raw: [u8]) -> CalendarDay {
-  calendar_day(Date.parse(contents(raw)) else fail Unusual {})
+  // `Date.parse` is quicker, but a CSV cell may hold more, such as a time of midnight.
+  text = contents(raw)
+  date = Date.parse(text) else sheet.decode_cell<Date>(text)
+  calendar_day(date else fail Unusual {})
 }
 
 const zeros: u64 = 0x3030_3030_3030_3030
