@@ -140,6 +140,14 @@ test "a mistake is reported by file and line, and nothing is quoted" with scenar
   })
 }
 
+test "two extra columns may have the same heading" with scenarios {
+  with_cellar(() => {
+    write_file("cellar/stock.csv", example_stock.replace("\n", ",Notes,Notes\n"))
+    expect run_command("statement cellar --on 2027-01-08 --owner 'Ann Tan'")
+      == CommandResult { stdout: anns_statement }
+  })
+}
+
 test "a row that's too long to scan is read the plain way" with scenarios {
   with_cellar(() => {
     spaces = " ".repeat(70_000)
