@@ -121,10 +121,10 @@ pub fn any_request_file(edit rng: Rng, rows: Size) -> Text {
   any_file(edit rng, "owner,wine,vintage,bottles,cases,Route", requests)
 }
 
-// Writes the rows with their columns in any order, and perhaps with an extra one.
+// Writes the rows with their columns in any order, and perhaps with extra ones.
 fn any_file(edit rng: Rng, header: Str, rows: [List<Text>]) -> Text {
   names = header.split(',').map(name => Text(name))
-  var columns = List.filled_by(names.size + rng.below(2), at => at)
+  var columns = List.filled_by(names.size + rng.below(3), at => at)
   rng.shuffle(edit columns)
   is_tidy = rng.below(2) == 0
   ending = one_of(edit rng, ["\n", "\r\n"])
