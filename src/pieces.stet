@@ -64,8 +64,7 @@ pub fn read_parts<T: csv.Csv, P: Copy + Owned>(
   read_part: concurrent fn(edit Pieces) -> P fails Unusual,
 ) -> List<P> {
   (headings, start) = read_header<T>(source)
-  used = csv.column_names<T>()
-  unused_columns = List.filled_by(headings.size, at => at).filter(at => not used.has(headings[at]))
+  unused_columns = List.filled_by(headings.size, at => at).filter(at => headings[at].is_empty())
   end = source.size()
   if end < start { fail Unusual {} }  // The file is changing.
   var count = cuts.parts else min(min(cores.count(), most_parts), end / least_part_bytes + 1)
@@ -100,8 +99,8 @@ fn read_header<T: csv.Csv>(source: Source) -> (List<Text>, Size) {
   end = start + (split.split_offsets(head[start..], 1).first() else (head.size - start))
   if end == longest_row { fail Unusual {} }  // The header may go on.
   text = head[..end].utf8() else fail Unusual {}
-  reader = sheet.open<T>(text) catch _ { fail Unusual {} }
-  (reader.names, end)
+  header = sheet.read_header<T>(text) catch _ { fail Unusual {} }
+  (header.names, end)
 }
 
 const line_breaks = ascii_set("\r\n")

@@ -6,23 +6,44 @@ pub data Mistake { line: Int, message: Text }
 
 const options = csv.RecordOptions { trim_cells: true }
 
-// Reads the header, which has to have all of the columns of a T.
-pub fn open<T: csv.Csv>(text: Str) -> csv.Reader {
-  var reader = csv.named_reader(text, ',')
-  reader.rename_columns(name => name.trim().lower_ascii())
-  for column in csv.column_names<T>() {
-    if not reader.names.has(column) {
+// `names` are in lower case, and are blank for the columns that are ignored.
+pub data Header { names: List<Text>, last_line: Size }
+
+// Reads the header, which has to have each of the columns of a T just once.
+pub fn read_header<T: csv.Csv>(text: Str) -> Header {
+  var reader = csv.reader(text, ',')
+  _ = reader.next()
+  used = csv.column_names<T>()
+  names = reader.row.map(heading => heading.trim().lower_ascii())
+  for column in used {
+    if names.count(name => name == column) > 1 {
+      fail Mistake { line: reader.line, message: "two columns have the same name" }
+    }
+
+    if not names.has(column) {
       fail Mistake { line: reader.line, message: "the column {column} is missing" }
     }
   }
 
-  reader
+  Header {
+    names: names.map(name => if used.has(name) { name } else { "" }),
+    last_line: reader.line + reader.row.sum(heading => heading.count("\n")),
+  }
+}
+
+// The library's reader refuses any repeated heading but a blank one, so it's given these names in
+// place of the file's. Each row stays on its line.
+fn with_header(text: Str, header: Header) -> Text {
+  var rows = text
+  for _ in 0..header.last_line { rows = rows.cut('\n').1 else "" }
+  "{header.names.join(",")}{"\n".repeat(header.last_line)}{rows}"
 }
 
 // Calls `handle` with each row and its line number. Rows with nothing in them are skipped.
 pub fn each_row<T: csv.Csv + Owned>(text: Str, handle: fn(take T, Int) fails Mistake) {
   {
-    var reader = open<T>(text)
+    renamed = with_header(text, read_header<T>(text))
+    var reader = csv.named_reader(renamed, ',')
     while reader.next() {
       if reader.row.all(cell => cell.is_blank()) { continue }
       handle(reader.decode<T>(options), reader.line)
