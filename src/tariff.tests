@@ -44,6 +44,11 @@ test refusal {
   ["A,local,fee,1"]                          => "2: a row has a different number of cells than the header"
 }
 
+test "a band up to 100 percent covers every strength" {
+  expect refusal(["A,local,duty,100,,88", "A,local,duty,,4.5,10", "A,local,duty,,,88"])
+    == "3: this rate would never apply, so list the bands of A from lowest to highest"
+}
+
 test "a missing column is refused even if there are no rows" {
   expect parse("") fails Mistake { line: 1, message: "the column charge is missing" }
   expect parse("Charge,Route,Kind,up_to_abv,up_to_liters,rate\n") fails Mistake {
