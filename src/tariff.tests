@@ -1,3 +1,5 @@
+import random { Rng }
+
 fn parse_rows(rows: [Str]) -> Tariff {
   parse("charge,route,kind,up_to_abv,up_to_litres,rate\n{rows.join("\n")}")
 }
@@ -47,6 +49,35 @@ test refusal {
 test "a band up to 100 percent covers every strength" {
   expect refusal(["A,local,duty,100,,88", "A,local,duty,,4.5,10", "A,local,duty,,,88"])
     == "3: this rate would never apply, so list the bands of A from lowest to highest"
+}
+
+// Each limit's ends, and a number between them.
+const strengths: [Str] = ["0", "12", "100"]
+const volumes: [Str] = ["0.001", "4.5", "1000000"]
+
+// Draws a limit, as its cell and as how many of `values` are within it.
+fn any_limit(edit rng: Rng, values: [Str]) -> (Text, Int) {
+  at = rng.below(values.size + 1)
+  (values.get(at) else "", min(at + 1, values.size))
+}
+
+test "bands are accepted just when some case would pay each one's rate" (seed: u64) {
+  var rng = random.new(seed), rows = "", placed = Set<(Int, Int)>(), is_each_paid = true
+  for _ in 0..rng.below(5) {
+    (abv, strengths_within) = any_limit(edit rng, strengths)
+    (litres, volumes_within) = any_limit(edit rng, volumes)
+    if abv.is_empty() and litres.is_empty() { break }
+    rows.add("A,local,fee,{abv},{litres},1\n")
+    placed_before = placed.size
+    for strength in 0..strengths_within {
+      for volume in 0..volumes_within { _ = placed.add((strength, volume)) }
+    }
+
+    is_each_paid &= placed.size > placed_before
+  }
+
+  // The last row has to be there, even if no case is left for it.
+  expect (refusal(["{rows}A,local,fee,,,1"]) == "accepted") == is_each_paid
 }
 
 test "a missing column is refused even if there are no rows" {
