@@ -30,7 +30,8 @@
   vector arithmetic is only known to be exact up to there. For the same reason, a declared value is
   at most a trillion, a rate a billion, an exchange rate a million, and a case a million litres.
 - A charge on export can't depend on strength, so an export quote never needs it.
-- A band that could never apply, because an earlier one covers it, is a mistake.
+- A band that could never apply, because an earlier one covers it, is a mistake. That doesn't go
+  for a charge's last row, which has to be there even after a band of up to 100%.
 - Any mistake in a file, such as a currency with no rate, stops the run before anything is printed.
 - An owner's name or a case's id has to match exactly, apart from spaces around it. Capitals don't
   matter in a wine, a currency or a heading, but accents do.

@@ -1,7 +1,7 @@
 // The cellar's table of duty, tax, storage and fees, which is charges.csv.
 import csv
 import ./sheet { Mistake }
-import ./units { Name, Rate, Strength, Volume }
+import ./units { Name, Rate, Strength, Volume, max_strength, max_volume }
 
 pub table Route | title: Str {
   local         | "local release"
@@ -74,7 +74,7 @@ fn parse_route(text: Str, route: Route) -> List<Charge> {
 
     if fault(row, route, banded, charges) is some(message) { fail Mistake { line, message } }
     last_line = line
-    if row.up_to_abv is none and row.up_to_litres is none {
+    if not row.has_limit() {
       bands = banded.map(each_row => each_row.band())
       charges.push(Charge { name: row.charge, kind: row.kind, bands, top_rate: row.rate })
       banded.clear()
@@ -86,6 +86,8 @@ fn parse_route(text: Str, route: Route) -> List<Charge> {
   if banded.last() is some(open) { fail no_top_rate(open, last_line) }
   charges
 }
+
+fn ChargeRow.has_limit(self) -> Bool { @up_to_abv is not none or @up_to_litres is not none }
 
 fn ChargeRow.band(self) -> Band {
   Band { up_to_abv: @up_to_abv, up_to_litres: @up_to_litres, rate: @rate }
@@ -104,7 +106,7 @@ fn fault(row: ChargeRow, route: Route, banded: [ChargeRow], charges: [Charge]) -
     "{row.charge} already has a rate for every case on {route.title}"
   } else if banded.any(earlier => earlier.kind != row.kind) {
     "the rows of {row.charge} have to be of one kind"
-  } else if banded.any(earlier => earlier.band().covers(row.band())) {
+  } else if row.has_limit() and banded.any(earlier => earlier.band().covers(row.band())) {
     "this rate would never apply, so list the bands of {row.charge} from lowest to highest"
   } else {
     none
@@ -112,10 +114,6 @@ fn fault(row: ChargeRow, route: Route, banded: [ChargeRow], charges: [Charge]) -
 }
 
 fn Band.covers(self, other: Band) -> Bool {
-  is_as_wide(@up_to_abv, other.up_to_abv) and is_as_wide(@up_to_litres, other.up_to_litres)
-}
-
-fn is_as_wide<T: Decimal>(limit: T?, other: T?) -> Bool {
-  top = limit else return true
-  other is some(other_top) and other_top.units <= top.units
+  (@up_to_abv else max_strength) >= (other.up_to_abv else max_strength)
+    and (@up_to_litres else max_volume) >= (other.up_to_litres else max_volume)
 }

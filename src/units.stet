@@ -5,10 +5,12 @@ pub type Sgd = Decimal(2)
 
 // Alcohol by volume, as a percentage.
 pub type Percent = Decimal(2)
-pub type Strength = Percent where 0 <= it <= 100
+pub const max_strength: Percent = 100
+pub type Strength = Percent where 0 <= it <= max_strength
 
 pub type Litres = Decimal(3)
-pub type Volume = Litres where 0 < it <= 1_000_000
+pub const max_volume: Litres = 1_000_000
+pub type Volume = Litres where 0 < it <= max_volume
 
 // Dollars or percent, depending on the kind of charge.
 pub type Factor = Decimal(4)
