@@ -43,6 +43,16 @@ test "an exchange rate is above zero, and given once" {
   expect parse_currencies("currency,sgd_per_unit\n{rows}") fails Mistake { line: 3, .. }
 }
 
+test "capitals don't matter in a currency that isn't ASCII" {
+  expect parse_currencies("currency,sgd_per_unit\nzł,0.35\nZŁ,0.5") fails Mistake { line: 3, .. }
+  rates = parse_currencies("currency,sgd_per_unit\n{each("zł", "ZŁ")},0.35")
+  text = samples.stock_text(["A,Bo,Krug,,1x750,,1,{each("zł", "ZŁ")},2026-02-01"])
+  (rows, all) = (parse(text, rates), Wanted.held_by(none))
+  expect rows[0].exchange_rate == 0.35
+  stock.expect_rows(pack(rows, rates, all), rows)
+  stock.expect_rows(scan(:text(text), rates, all), rows)
+}
+
 table Line    | text: Str {
   first       | "A,Bo,Krug,,1x750,,1,SGD,2026-02-01\n"
   windows     | "B,Bo,Krug,NV,6x750,12,1,sgd,2026-02-01\r\n"
