@@ -1,6 +1,7 @@
 // The cases in the cellar, packed into about 16 bytes each.
 //
 // Each core fills a part of its own, with its own numbers for the names that it meets.
+import unicode
 import ./bottles { Bottles }
 import ./cases { Case, Id }
 import ./catalog { Catalog }
@@ -128,7 +129,7 @@ fn Part.take_legend(
 ) -> Legend? {
   var exchange_rates = List<ExchangeRate>()
   for currency in 0..@currencies.count() {
-    exchange_rates.push(try rates.get(@currencies.get(currency).upper_ascii()))
+    exchange_rates.push(try rates.get(unicode.upper(@currencies.get(currency))))
   }
 
   Legend {

@@ -1,6 +1,7 @@
 // The cases in the cellar, which are stock.csv, and the exchange rates in currencies.csv.
 import csv
 import time { Date }
+import unicode
 import ./bottles { Bottles }
 import ./cases { Id, calendar_day }
 import ./catalog { Catalog }
@@ -42,7 +43,7 @@ const home_currency = "SGD"
 pub fn parse_currencies(text: Str) -> ExchangeRates {
   var rates = ExchangeRates()
   sheet.each_row<CurrencyRow>(text, (take row, line) => {
-    code = row.currency.upper_ascii()
+    code = unicode.upper(row.currency)
     if rates.has(code) { fail Mistake { line, message: "{code} is listed twice" } }
     if code == home_currency and row.sgd_per_unit != 1 {
       fail Mistake { line, message: "the rate for {home_currency} has to be 1" }
@@ -81,7 +82,7 @@ spec fn have_own_ids(rows: [CaseRow]) -> Bool {
 }
 
 fn with_exchange_rate(take case: CaseRow, rates: ExchangeRates, line: Int) -> CaseRow {
-  currency = case.currency.upper_ascii()
+  currency = unicode.upper(case.currency)
   exchange_rate = rates.get(currency)
     else fail Mistake { line, message: "there's no exchange rate for {currency}" }
 
