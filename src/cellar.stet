@@ -106,8 +106,9 @@ spec fn Cellar.would_prefer(self, request: Request, given: [Place], other: Place
     or any place in given { @cost(place, request) is some(paid) and paid > cost }
 }
 
-// The stock's catalog has to have begun as that of the requests.
 pub fn Cellar.pick(self, requests: Requests, batch_cases: Size = 512) -> Picks {
+  // Cases are matched by number, so a request's numbers have to mean the same names in the stock.
+  proved require @stock.catalog.extends(requests.catalog)
   claim @are_suitable(requests, result)
   claim result.has_no_repeats()
   claim @are_cheapest(requests, result)

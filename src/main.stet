@@ -69,6 +69,8 @@ fn read_large_sheet<T: Owned>(
 }
 
 fn read_cellar(folder: Path, day: Date, wanted: Wanted) -> Cellar {
+  claim if succeeds { result.stock.catalog.extends(wanted.catalog) }
+
   charges = read_sheet("{folder}/charges.csv", tariff.parse)
   rates = read_sheet("{folder}/currencies.csv", stock_file.parse_currencies)
   stock = read_large_sheet(
@@ -101,6 +103,8 @@ fn print_statements(cellar: Cellar, only_owner: Str?) -> u8 {
 const requests_per_page = 512
 
 fn print_picks(cellar: Cellar, asked: Requests) -> u8 {
+  proved require cellar.stock.catalog.extends(asked.catalog)
+
   picks = cellar.pick(asked)
   report = Report.new(cellar)
   firsts =

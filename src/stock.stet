@@ -106,15 +106,21 @@ data Legend {
 // There's a ledger and a legend for each part.
 pub type Stock { pub readonly catalog: Catalog, ledgers: List<Ledger>, legends: List<Legend> }
 
-// Joins the parts in order. They all began with copies of one catalog, whose numbers are kept, and
-// other owners follow in the order of their first cases. Returns none if a cell doesn't suit its
-// column.
-pub fn Stock.new(take parts: List<Part>, rates: ExchangeRates) -> Stock? {
-  (joined, numbers) = catalog.join(List.filled_by(parts.size, at => parts[at].catalog.take()))
+// Joins the parts in order. The names in `known` keep their numbers, and other owners follow in the
+// order of their first cases. Returns none if a cell doesn't suit its column.
+pub fn Stock.new(known: Catalog, take parts: List<Part>, rates: ExchangeRates) -> Stock? {
+  claim if result is some(stock) { stock.catalog.extends(known) }
+
+  var catalogs = List.filled_by(parts.size, at => parts[at].catalog.take())
+  catalogs.insert(0, known)
+  (joined, numbers) = catalog.join(catalogs)
   var stock = Stock { catalog: joined, ledgers: [], legends: [] }
   for at, edit part in parts {
-    part.ledger.renumber_owners(numbers[at].owners, stock.catalog.owners.count())
-    stock.legends.push(try part.take_legend(numbers[at].wines, edit stock.catalog, rates))
+    invariant stock.catalog.extends(known)
+
+    own = numbers[at + 1]
+    part.ledger.renumber_owners(own.owners, stock.catalog.owners.count())
+    stock.legends.push(try part.take_legend(own.wines, edit stock.catalog, rates))
     stock.ledgers.push(replace(edit part.ledger, Ledger.new()))
   }
 
@@ -127,6 +133,8 @@ fn Part.take_legend(
   edit catalog: Catalog,
   rates: ExchangeRates,
 ) -> Legend? {
+  claim catalog.extends(old catalog)
+
   var exchange_rates = List<ExchangeRate>()
   for currency in 0..@currencies.count() {
     exchange_rates.push(try rates.get(unicode.upper(@currencies.get(currency))))

@@ -91,6 +91,8 @@ fn with_exchange_rate(take case: CaseRow, rates: ExchangeRates, line: Int) -> Ca
 
 // This keeps every case, whether or not it's wanted.
 pub fn pack(rows: [CaseRow], rates: ExchangeRates, wanted: Wanted) -> Stock {
+  claim result.catalog.extends(wanted.catalog)
+
   var part = Part.new(wanted.catalog), batch = Batch.new()
   for some_rows in rows.chunks(1024) {
     batch.reset(some_rows.size)
@@ -110,12 +112,13 @@ pub fn pack(rows: [CaseRow], rates: ExchangeRates, wanted: Wanted) -> Stock {
   }
 
   part.sort()
-  Stock.new([part], rates) else panic("each row was checked as it was read")
+  Stock.new(wanted.catalog, [part], rates) else panic("each row was checked as it was read")
 }
 
 // Does what `parse` and `pack` do, far more quickly, or else fails.
 pub fn scan(source: Source, rates: ExchangeRates, wanted: Wanted, cuts: Cuts = Cuts {}) -> Stock {
   claim if succeeds { id_set.may_have_repeat returned false }
+  claim if succeeds { result.catalog.extends(wanted.catalog) }
 
   scanned = pieces.read_parts<CaseRow, (Part, IdSet)>(
     source,
@@ -130,7 +133,7 @@ pub fn scan(source: Source, rates: ExchangeRates, wanted: Wanted, cuts: Cuts = C
   }
 
   if id_set.may_have_repeat(id_sets) { fail Unusual {} }
-  Stock.new(parts, rates) else fail Unusual {}
+  Stock.new(wanted.catalog, parts, rates) else fail Unusual {}
 }
 
 fn scan_part(edit file: Pieces, wanted: Wanted) -> (Part, IdSet) {
