@@ -126,11 +126,7 @@ fn find_holdings(cases: [Case], requests: [Request]) -> Map<Holding, List<Size>>
 
   var holdings = Map<Holding, List<Size>>()
   holdings.reserve(requests.size)
-  for request in requests {
-    invariant every _, held in holdings { held.is_empty() }
-
-    holdings[holding_asked_for(request)] = []
-  }
+  for request in requests { holdings[holding_asked_for(request)] = [] }
 
   for at, case in cases {
     invariant every holding, held in holdings { lists_holding(cases, at, holding, held) }

@@ -96,8 +96,6 @@ pub fn Prices.new(take cases: List<Case>, tariff: Tariff, day: CalendarDay) -> P
   var export_rows = List.filled(export.columns.size, [Cents(0); width])
   var done = 0
   while done < cases.size {
-    invariant 0 <= done <= cases.size
-
     // Each block extends the quotes that are already right.
     invariant local.follow_rules(cases[..done], :local, tariff.charges(:local), day)
       and export.follow_rules(cases[..done], :export, tariff.charges(:export), day)

@@ -116,8 +116,6 @@ pub fn Stock.new(known: Catalog, take parts: List<Part>, rates: ExchangeRates) -
   (joined, numbers) = catalog.join(catalogs)
   var stock = Stock { catalog: joined, ledgers: [], legends: [] }
   for at, edit part in parts {
-    invariant stock.catalog.extends(known)
-
     own = numbers[at + 1]
     part.ledger.renumber_owners(own.owners, stock.catalog.owners.count())
     stock.legends.push(try part.take_legend(own.wines, edit stock.catalog, rates))

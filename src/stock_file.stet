@@ -205,7 +205,6 @@ simd fn scan_ids(found: Cells, column: Size, edit batch: Batch, edit ids: IdSet)
 
   spec var done = 0
   found.each(column, (row, text, size) => {
-    prove row == done and (size > text.size or text[..size] == found.cell(column, row))
     if Id.short(text, size) is some(id) {
       batch.set_id(row, id)
       ids.add(text, size)

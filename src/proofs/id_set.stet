@@ -13,6 +13,7 @@ proof fn is_added_once(before: [IdSet], sets: [IdSet], is_emptied: Bool, id: Lis
 
   claim before.sum(set => set.added.count_of(id)) <= 1
 
+  // Settling changed no set's ids, and each set has counted this one as often as it was added.
   prove before.sum(set => set.added.count_of(id)) == sets.sum(set => set.added.count_of(id))
   prove every set in sets { set.added.count_of(id) <= set.seen.count(key) }
 
