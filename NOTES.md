@@ -1,6 +1,12 @@
 # Notes
 
 ## Open questions
+- **Should owners' names and case ids that look alike be taken as one, or refused?** They're taken as
+  different, with no warning, if one has a no-break space around it, an invisible mark, or an accent
+  typed another way. A case whose owner is written so is passed over for a dearer one, and a case
+  that's listed again under such an id can be picked twice.
+- **Should a run stop if charges.csv has no duty or no tax for local release?** Any table is taken as
+  complete. So one that has lost its last rows, or all of them, gives quotes that are too low.
 - **What is "the stated order" of the charges?** SPEC.md doesn't state one. So the cellar states it,
   by the order of the rows in charges.csv, and a tax falls on the value and on every charge above it.
 - **Is storage owed for the whole stay?** The stock has an arrival date and no "paid until" date, so
@@ -8,7 +14,7 @@
 - **Should requests be filled together, or in turn?** They're filled in turn. So a request for any
   vintage can take the only case that would have suited a later request for one vintage.
 - **Does the cellar ever write 0 for a strength that it doesn't know?** It's taken to mean a wine
-  with no alcohol, which is quoted with no duty.
+  with no alcohol, which is quoted and picked for local release, with no duty.
 - **Does every run have to price "the whole stock"?** `statement` does. But `statement --owner` and
   `pick` skip the pricing of cases that can't affect what they print. They still check every row.
 
@@ -33,8 +39,9 @@
 - A band that could never apply, because an earlier one covers it, is a mistake. That doesn't go
   for a charge's last row, which has to be there even after a band of up to 100%.
 - Any mistake in a file, such as a currency with no rate, stops the run before anything is printed.
-- An owner's name or a case's id has to match exactly, apart from spaces around it. Capitals don't
-  matter in a wine, a currency or a heading, but accents do.
+- An owner's name or a case's id has to match exactly, apart from plain spaces and tabs around it.
+  Capitals don't matter in a wine, a currency or a heading, but accents do.
+- An extra column's heading may repeat, but one that's used can't.
 - A request's bottles have to be the case's whole contents, in any order.
 - Of cases that cost the same, the one listed first in the stock is picked.
 - A request that can't be filled in full gets the cases that there are, and says how many it lacks.

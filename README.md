@@ -27,11 +27,13 @@ The last of those prints:
 Singapore dollars. "To pay" is the sum of the charges, and doesn't include the value.
 
 The exit code is 1 if a request was short, 2 for a mistake in the input, and 3 if output was lost.
+A closed pipe, as after `| head`, ends the run quietly with 141.
 
 ## The files
 
 A cellar is a folder of three CSV files, like example/, whose rates are only illustrations. Columns
-may come in any order, and extra ones are ignored.
+may come in any order, and extra ones are ignored. The folder may be a link, but its files can't be
+links that lead out of it.
 
 **stock.csv** has a row for each case.
 
@@ -106,7 +108,8 @@ The proofs are of the code that the command runs, for calls that return. They do
 - Months of storage follow the calendar, and no charge on export depends on strength.
 
 **Proved of a whole run of `pick`,** for the stock and the requests as they're stored (`Cellar.pick`).
-These cover making the batches, and giving each request back its own picks.
+These cover making the batches, and giving each request back its own picks. Each name in the requests
+is proved to have the same number in the stock, whichever reader read it.
 - A request gets only matching cases that its owner holds and that have a quote on its route, and no
   more than it asked for. So a case of unknown strength is never picked for local release.
 - No stored case is picked twice, or has two owners.
@@ -116,8 +119,8 @@ These cover making the batches, and giving each request back its own picks.
 
 **Proved of printing,** as far as the calls that write the digits (tables.stet, report.stet):
 - Of the cases that a table is given, it writes rows for just those that have a quote. So a case of
-  unknown strength gets no row for local release. A row's amounts are taken from its own quote.
-- The table for a request is given the cases that were picked for it, on its route, and each one's
+  unknown strength gets no row for local release. Any amount in a row is taken from its own quote.
+- Any table for a request is given the cases that were picked for it, on its route, and each one's
   total is the one that picking compared.
 
 **Proved of the steps of reading.** Each holds of its own step, and no claim runs from the file to
@@ -142,6 +145,9 @@ proved to be safe. None of the rules above relies on a check of its own answer.
 - Passing each piece through the steps of reading, and then packing its rows and sorting them by
   owner, so that each is stored once, unchanged, under its own owner.
 - How ties are broken, and the exit code.
+- That each table and each row is printed just once, with none of its amounts left out.
+- That `pick` takes about as long however the cases are shared among owners, wines, vintages and
+  bottles (test/pick_time.py).
 - Which cases go in which statement, the order of the pages, and the text itself: digits, layout,
   titles, Total rows, and the "No quote" and "Short by" lines.
 
