@@ -105,6 +105,79 @@ test "a request that can't be filled gets what there is, and the exit code is 1"
   })
 }
 
+const anns_latour = """
+  Request 1: Ann Tan, 2 cases of Château Latour, for local release
+  Case   Wine                 Bottles      Value    Duty       GST  Storage    To pay
+  A3     Château Latour 2015  3x1500    3,900.00   51.48    355.63    21.00    428.11
+  A1     Château Latour 2010  6x750     7,192.50   53.46    652.14    15.00    720.60
+  Total                                11,092.50  104.94  1,007.77    36.00  1,148.71
+
+  """
+
+fn write_requests(rows: [Str]) {
+  write_file("requests.csv", "owner,wine,vintage,bottles,cases,route\n{rows.join("\n")}\n")
+}
+
+test "a case isn't passed over for how its owner or wine is spaced" with scenarios {
+  stock = example_stock
+    .replace("A1,Ann Tan,Château Latour", "A1,Ann  Tan,Château\u{a0}Latour\u{200b}")
+    .replace("A3,Ann Tan", "A3,Ann Tan\u{a0}")
+  with_cellar(() => {
+    write_file("cellar/stock.csv", stock)
+    write_requests(["\u{200e}Ann Tan,Château  Latour,,,2,local"])
+    expect run_command("pick cellar requests.csv --on 2027-01-08")
+      == CommandResult { stdout: anns_latour }
+  })
+}
+
+test "an id with a no-break space after it is the same case" with scenarios {
+  again = "A3\u{a0},Ann Tan,Château Latour,2015,3x1500,13,3900,SGD,2025-11-20\n"
+  with_cellar(() => {
+    write_file("cellar/stock.csv", "{example_stock}{again}")
+    write_requests(["Ann Tan,Château Latour,,,2,local"])
+    expect run_command("pick cellar requests.csv --on 2027-01-08")
+      == refused("cellar/stock.csv, line 8: case A3 is listed twice")
+  })
+}
+
+test "names are printed as tidied, and capitals and accents still count" with scenarios {
+  stock = samples.stock_text([
+    "Z\u{ad}1,Zoë Ng,Krug,NV,6x750,12,1000,SGD,2027-01-08",
+    "Z2,zoë ng,Krug,NV,6x750,12,1000,SGD,2027-01-08",
+    "z1,Zoe\u{308} \u{200b} Ng,Cha\u{302}teau Latour\u{a0},2010,6x750,13.5,2000,SGD,2026-12-08",
+    "Z4,Zoe Ng,Krug,NV,6x750,12,1000,SGD,2027-01-08",
+  ])
+  statement = """
+    Statement for Zoë Ng on 2027-01-08, in SGD
+
+    For local release
+    Case   Wine                 Bottles     Value    Duty     GST  Storage  To pay
+    Z1     Krug NV              6x750    1,000.00   47.52   94.28     1.50  143.30
+    z1     Château Latour 2010  6x750    2,000.00   53.46  184.81     3.00  241.27
+    Total                                3,000.00  100.98  279.09     4.50  384.57
+
+    For export
+    Case   Wine                 Bottles     Value  Storage  Permit  To pay
+    Z1     Krug NV              6x750    1,000.00     1.50   30.00   31.50
+    z1     Château Latour 2010  6x750    2,000.00     3.00   30.00   33.00
+    Total                                3,000.00     4.50   60.00   64.50
+
+    """
+  with_cellar(() => {
+    write_file("cellar/stock.csv", stock)
+    expect run_command("statement cellar --owner 'Zoe\u{308}\u{a0}Ng' --on 2027-01-08")
+      == CommandResult { stdout: statement }
+  })
+}
+
+test "an owner of only spaces and invisible marks is blank" with scenarios {
+  with_cellar(() => {
+    write_file("cellar/stock.csv", example_stock.replace("B1,Bo Lim", "B1,\u{200b}\u{a0}"))
+    expect run_command("statement cellar --on 2027-01-08")
+      == refused("cellar/stock.csv, line 5: owner: can't be blank")
+  })
+}
+
 test "the day changes at midnight in Singapore" with scenarios {
   with_cellar(() => {
     // The simulated clock starts just after 17:00 there.
