@@ -1,6 +1,7 @@
 // Generates valid files, in all the ways that they can be written.
 import random { Rng }
 import time { Date }
+import unicode
 import ./units { Factor, Foreign, Percent }
 
 pub fn charges_file(rows: [Str]) -> Text {
@@ -54,7 +55,7 @@ const wines: [Str] = [
   "獺祭",
   "\u{1b}[Hock",
   "👨\u{200d}",
-  "\u{a0}",
+  "Clos\u{a0}Vougeot",
   "❤\u{200e}\u{fe0f}",
   "Château Pichon Longueville Baron",
   "Weingut Joh. Jos. Prüm Wehlener Sonnenuhr Riesling Trockenbeerenauslese Goldkapsel",
@@ -70,6 +71,7 @@ const id_starts: [Str] = [
   "",
   "C00",
   "A-",
+  "A ",
   "SG/2019/0000",
   "LOT 2019/00000",
   "Nº",
@@ -80,6 +82,61 @@ const id_starts: [Str] = [
 
 fn mostly_early(edit rng: Rng, choices: [Str]) -> Text {
   one_of(edit rng, if rng.below(2) == 0 { choices[..2] } else { choices })
+}
+
+const gaps: [Str] = [
+  "  ",
+  "\t",
+  " ",
+  "\u{a0}",
+  "\r\n",
+  "\u{b}",
+  "\u{85}",
+  "\u{2003}",
+  "\u{2028}",
+  "\u{202f}",
+  "\u{3000}",
+]
+
+const invisible_marks: [Str] = [
+  "\u{200b}",
+  "\u{ad}",
+  "\u{34f}",
+  "\u{200e}",
+  "\u{3164}",
+  "\u{fe0f}",
+  "\u{feff}",
+  "\u{e0041}",
+]
+
+fn any_gap(edit rng: Rng) -> Text {
+  List.filled_by(1 + rng.below(2), _ => mostly_early(edit rng, gaps) + any_mark(edit rng)).join("")
+}
+
+fn any_mark(edit rng: Rng) -> Text {
+  if rng.below(6) == 0 { one_of(edit rng, invisible_marks) } else { "" }
+}
+
+// The same name, perhaps with other spacing, invisible marks, or its accents typed separately.
+pub fn retype(edit rng: Rng, name: Str) -> Text {
+  var typed = if rng.below(4) == 0 { unicode.nfd(name) } else { Text(name) }
+  if rng.below(3) == 0 { typed = typed.replace(" ", any_gap(edit rng)) }
+  if rng.below(4) == 0 {
+    typed = typed.chars.map(c => "{c}{any_mark(edit rng)}").join("")
+  }
+
+  if rng.below(8) == 0 { typed.insert(0, any_mark(edit rng) + any_gap(edit rng)) }
+  if rng.below(8) == 0 { typed.add(any_gap(edit rng)) }
+  typed
+}
+
+// Retypes the first `names` cells of each row.
+pub fn retype_rows(edit rng: Rng, take rows: List<List<Text>>, names: Size) -> List<List<Text>> {
+  for edit row in rows {
+    for edit name in row[..names] { name = retype(edit rng, name) }
+  }
+
+  rows
 }
 
 fn any_case(edit rng: Rng, number: Int) -> List<Text> {
@@ -100,8 +157,16 @@ fn any_case(edit rng: Rng, number: Int) -> List<Text> {
   ]
 }
 
+pub fn any_cases(edit rng: Rng, count: Size) -> List<List<Text>> {
+  List.filled_by(count, number => any_case(edit rng, number * 7))
+}
+
 pub fn any_stock_file(edit rng: Rng, rows: Size) -> Text {
-  cases = List.filled_by(rows, number => any_case(edit rng, number * 7))
+  cases = any_cases(edit rng, rows)
+  stock_file_of(edit rng, retype_rows(edit rng, cases, names: 3))
+}
+
+pub fn stock_file_of(edit rng: Rng, cases: [List<Text>]) -> Text {
   any_file(edit rng, "case,Owner,wine,vintage,bottles,ABV,value,currency,arrived", cases)
 }
 
@@ -116,8 +181,16 @@ fn any_request(edit rng: Rng) -> List<Text> {
   ]
 }
 
+pub fn any_requests(edit rng: Rng, count: Size) -> List<List<Text>> {
+  List.filled_by(count, _ => any_request(edit rng))
+}
+
 pub fn any_request_file(edit rng: Rng, rows: Size) -> Text {
-  requests = List.filled_by(rows, _ => any_request(edit rng))
+  requests = any_requests(edit rng, rows)
+  request_file_of(edit rng, retype_rows(edit rng, requests, names: 2))
+}
+
+pub fn request_file_of(edit rng: Rng, requests: [List<Text>]) -> Text {
   any_file(edit rng, "owner,wine,vintage,bottles,cases,Route", requests)
 }
 

@@ -304,3 +304,71 @@ test "all that's printed matches the plain version" (seed: u64) with scenarios {
     }
   })
 }
+
+// Returns what `statement`, `statement --owner` and `pick` each do.
+fn run_every_command(stock: Str, asked: Str, owner: Str) -> List<CommandResult> {
+  write_file("cellar/stock.csv", stock)
+  write_file("requests.csv", asked)
+  commands: List<Text> = [
+    "statement cellar",
+    "statement cellar --owner '{owner}'",
+    "pick cellar requests.csv",
+  ]
+  commands.map(command => run_command("{command} --on 2027-01-08"))
+}
+
+test "how the names were typed changes nothing that's printed" (seed: u64) with scenarios {
+  var rng = random.new(seed)
+  held = generated.any_cases(edit rng, 1 + rng.below(25))
+  asked = generated.any_requests(edit rng, rng.below(12))
+  owner = generated.one_of(edit rng, ["Ann", "Bo Lim", "Zoë"])
+  retyped_held = generated.retype_rows(edit rng, held, names: 3)
+  retyped_asked = generated.retype_rows(edit rng, asked, names: 2)
+  with_cellar(() => {
+    expected = run_every_command(
+      generated.stock_file_of(edit rng, held),
+      generated.request_file_of(edit rng, asked),
+      owner,
+    )
+    expect expected[0].exit_code == 0 and expected[2].exit_code <= 1
+    expect expected == run_every_command(
+      generated.stock_file_of(edit rng, retyped_held),
+      generated.request_file_of(edit rng, retyped_asked),
+      generated.retype(edit rng, owner),
+    )
+  })
+}
+
+test "a case that's listed twice is refused, however its id was typed" (seed: u64) with scenarios {
+  var rng = random.new(seed)
+  id = generated.one_of(edit rng, ["C1", "C 1", "Lot 20190001", "Côte 1", "LOT 2019/SG/000001 B"])
+  rows = List
+    .filled_by(2, _ => generated.retype(edit rng, id))
+    .map(typed => if typed.has('\n') { "\"{typed}\"" } else { typed })
+    .map(cell => "{cell},Cy,Hock,,6x750,9,1,SGD,2026-01-01\n")
+  message = "cellar/stock.csv, line {8 + rows[0].count("\n")}: case {id} is listed twice"
+  with_cellar(() => {
+    results = run_every_command(example_stock + rows.join(""), example_requests, "Ann Tan")
+    expect results == List.filled(3, refused(message))
+  })
+}
+
+test "a name that shows nothing is blank, wherever it is" with scenarios {
+  nothing = each("", "\u{a0}", "\u{ad}", "\u{200e} \u{3000}\u{fe0f}")
+  (case, request, message) = each(
+    ("_,Cy,Hock", "Cy,Hock", "cellar/stock.csv, line 8: case"),
+    ("C1,_,Hock", "Cy,Hock", "cellar/stock.csv, line 8: owner"),
+    ("C1,Cy,_", "Cy,Hock", "cellar/stock.csv, line 8: wine"),
+    ("C1,Cy,Hock", "_,Hock", "requests.csv, line 4: owner"),
+    ("C1,Cy,Hock", "Cy,_", "requests.csv, line 4: wine"),
+  )
+  with_cellar(() => {
+    results = run_every_command(
+      "{example_stock}{case.replace("_", nothing)},,6x750,9,1,SGD,2026-01-01",
+      "{example_requests}{request.replace("_", nothing)},,,1,local",
+      "Ann Tan",
+    )
+    stopped = if case.has('_') { results[..] } else { results[2..] }
+    for outcome in stopped { expect outcome == refused("{message}: can't be blank") }
+  })
+}

@@ -14,6 +14,7 @@ import os
 import random
 import subprocess
 import sys
+import unicodedata
 from decimal import Decimal
 
 decimal.getcontext().prec = 60
@@ -174,6 +175,23 @@ def pick_lists(cases, requests):
             yield f"Short by {lack}: the owner has no matching case left with a quote for {title}."
 
 
+def retype(name):
+    """Now and then, gives a name other spacing, an invisible mark, or separate accents."""
+    if random.random() < 0.1:
+        name = unicodedata.normalize("NFD", name)
+    if random.random() < 0.1:
+        name = name.replace(" ", random.choice(["  ", "\t", "\xa0", " \u200b\u3000"]))
+    if random.random() < 0.1:
+        at = random.randrange(len(name) + 1)
+        name = name[:at] + random.choice("\xad\u200b\u200e\ufeff") + name[at:]
+    return name + "\xa0" if random.random() < 0.1 else name
+
+
+def retype_names(row):
+    names = [name for name in row._fields if name in ("case", "owner", "wine")]
+    return row._replace(**{name: retype(getattr(row, name)) for name in names})
+
+
 def any_spelling(cell):
     padded = f" {cell} " if random.random() < 0.02 else str(cell)
     return f'"{padded}"' if "," in padded or random.random() < 0.02 else padded
@@ -200,7 +218,7 @@ def check_repeated_ids(cases):
     for mark in "#CbL":
         repeated = next(case.case for case in cases[len(cases) // 8 :] if mark in case.case)
         with open("stock.csv", "a", encoding="utf-8") as file:
-            file.write(f"{repeated},Stranger,Hock,,6x750,12,1,SGD,2020-01-01\n")
+            file.write(f"{retype(repeated)},Stranger,Hock,,6x750,12,1,SGD,2020-01-01\n")
         error = f"unbond: ./stock.csv, line {len(cases) + 2}: case {repeated} is listed twice\n"
         check(["pick", ".", "requests.csv"], 2, [], error)
         os.truncate("stock.csv", size)
@@ -213,8 +231,8 @@ def main():
     cases[-1] = cases[-1]._replace(owner="Latecomer")
     requests = [any_request(count) for _ in range(count // 10)]
     requests.insert(len(requests) // 2, Request("Merchant", "claret", "", "", 5000, "export"))
-    write_csv("stock.csv", Case._fields, cases)
-    write_csv("requests.csv", Request._fields, requests)
+    write_csv("stock.csv", Case._fields, map(retype_names, cases))
+    write_csv("requests.csv", Request._fields, map(retype_names, requests))
     write_csv("currencies.csv", ["currency", "sgd_per_unit"], CURRENCIES.items())
     with open("charges.csv", "w", encoding="utf-8") as file:
         file.write(CHARGES)
@@ -225,7 +243,7 @@ def main():
     ]
     for owner in {case.owner[:2]: case.owner for case in cases}.values():  # One of each kind.
         held = [case for case in cases if case.owner == owner]
-        jobs.append((["statement", ".", "--owner", owner], 0, list(statements(held))))
+        jobs.append((["statement", ".", "--owner", retype(owner)], 0, list(statements(held))))
     for job in jobs:
         check(*job)
     check_repeated_ids(cases)
