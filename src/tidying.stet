@@ -1,0 +1,44 @@
+// The one form in which case ids, owners and wines are compared and printed.
+import unicode
+
+// Drops invisible marks, leaves one plain space between words, and then composes accents.
+pub fn tidy(take text: Text) -> Text {
+  claim if is_surely_tidy(old text) { result == old text }
+
+  if is_surely_tidy(text) { return text }
+  var spaced = "", is_space_due = false
+  spaced.reserve(text.size)
+  for char in text.chars {
+    if unicode.is_default_ignorable(char) { continue }
+    if char.is_space() {
+      is_space_due = not spaced.is_empty()
+    } else {
+      if is_space_due { spaced.push(' ') }
+      spaced.push_char(char)
+      is_space_due = false
+    }
+  }
+
+  unicode.nfc(spaced)
+}
+
+// Whether this is UTF-8 that tidying wouldn't change. It's quick, and is false for some tidy text.
+pub fn is_surely_tidy(text: [u8]) -> Bool {
+  if text.starts_with(" ") or text.ends_with(" ") or text.contains("  ") { return false }
+  if text.any(byte => byte < ' ') { return false }
+  text.is_ascii() or (text.utf8() is some(decoded) and decoded.chars.all(is_settled))
+}
+
+// These are visible, apart from the plain space, and stay as they are in any order.
+inline fn is_settled(char: Char) -> Bool {
+  match char {
+    ' '..='\u{7f}' => true
+    '\u{a1}'..='\u{ac}' | '\u{ae}'..='\u{2ff}' | '\u{1e00}'..='\u{1eff}' => true  // Latin
+    '\u{390}'..='\u{482}' => true  // Greek and Cyrillic
+    '\u{2010}'..='\u{2027}' => true  // Dashes and quotes
+    '\u{3041}'..='\u{3096}' | '\u{30a0}'..='\u{30ff}' => true  // Kana
+    '\u{4e00}'..='\u{9fff}' => true  // Chinese
+    '\u{ac00}'..='\u{d7a3}' => true  // Korean
+    else => false
+  }
+}
