@@ -5,6 +5,7 @@ import time { Date }
 import cpu/simd512
 import ./cases { CalendarDay, calendar_day }
 import ./cells { Cells, Unusual, contents, is_bare, is_bare_ascii }
+import ./dictionary { Dictionary }
 import ./hashing
 import ./names { Names, margin }
 import ./sheet
@@ -184,12 +185,13 @@ const cache_bits = 11
 // No cell has the default key, since a key's low byte is the cell's size.
 data Cached { key: u64 = 0xff, number: u32 = 0 }
 
-// The numbers of one column's recent cells, for those that are shorter than a word.
-pub type Cache { slots: List<Cached> }
+// The numbers of one column's cells. `slots` has the recent ones that are shorter than a word.
+pub type Cache { slots: List<Cached>, all: Dictionary = Dictionary.new() }
 
 pub fn Cache.new() -> Cache { Cache { slots: List.filled(1 << cache_bits, Cached {}) } }
 
-// Like `number`, for a column that has a few short values, which may be blank.
+// Gives each cell the number of its contents in `known`, for a column that has a few short values.
+// They may be blank.
 pub simd fn Cache.number(
   edit self,
   cells: Cells,
@@ -209,10 +211,18 @@ pub simd fn Cache.number(
   })
 
   convert_the_rest(cells, column, edit out, (text, size) => {
-    found = find_or_add(text, size, edit known)
+    found = number_contents(text, size, edit @all, edit known)
     if key_of(text, size) is some(key) { slots[slot_of(key)] = Cached { key, number: found } }
     found
   })
+}
+
+simd fn number_contents(text: [u8], size: Size, edit seen: Dictionary, edit known: Names) -> u32 {
+  hashed = hashing.hash(text, size)
+  if seen.find(hashed, text, size, is_marked: false) is some(found) { return found }
+  added = known.add(contents(text[..size]))
+  seen.add(hashed, text[..size], is_marked: false, number: added)
+  added
 }
 
 inline fn key_of(text: [u8], size: Size) -> u64? {
