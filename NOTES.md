@@ -1,10 +1,6 @@
 # Notes
 
 ## Open questions
-- **Should owners' names and case ids that look alike be taken as one, or refused?** They're taken as
-  different, with no warning, if one has a no-break space around it, an invisible mark, or an accent
-  typed another way. A case whose owner is written so is passed over for a dearer one, and a case
-  that's listed again under such an id can be picked twice.
 - **Should a run stop if charges.csv has no duty or no tax for local release?** Any table is taken as
   complete. So one that has lost its last rows, or all of them, gives quotes that are too low.
 - **What is "the stated order" of the charges?** SPEC.md doesn't state one. So the cellar states it,
@@ -27,6 +23,8 @@
 6. I'm never given a dearer case, or too few, while a cheaper matching one is still free.
 7. A case that has arrived gets a quote on each route, unless rule 3 or the limit below forbids it.
 8. The total that's printed for a picked case is the one that it was chosen by.
+9. Spacing, invisible marks and the way an accent was typed never change whose case it is, which
+   request it matches, or whether it's listed twice.
 
 ## Other rules
 - A month of storage begins on the day of arrival, and on the same day of each later month. If a
@@ -39,8 +37,8 @@
 - A band that could never apply, because an earlier one covers it, is a mistake. That doesn't go
   for a charge's last row, which has to be there even after a band of up to 100%.
 - Any mistake in a file, such as a currency with no rate, stops the run before anything is printed.
-- An owner's name or a case's id has to match exactly, apart from plain spaces and tabs around it.
-  Capitals don't matter in a wine, a currency or a heading, but accents do.
+- Only ids, owners and wines are tidied. Any other cell just loses the plain spaces and tabs around
+  it. Capitals don't matter in a currency or a heading, but accents do.
 - An extra column's heading may repeat, but one that's used can't.
 - A request's bottles have to be the case's whole contents, in any order.
 - Of cases that cost the same, the one listed first in the stock is picked.

@@ -67,6 +67,17 @@ The converted value, and then each charge in turn, is rounded to the cent, with 
 (`local` or `export`). A blank vintage or bottles matches any. Requests are filled from the top, each
 with the matching cases that have least to pay on its route.
 
+**Names** are compared and printed in a tidied form. That goes for every case id, owner and wine, in
+the stock, the requests and `--owner`. They're tidied in this order:
+1. Invisible marks are dropped. These are Unicode's default ignorable characters, such as a zero-width
+   space or a soft hyphen.
+2. Each run of white space, of any kind, becomes one plain space, and none is left at either end.
+3. Accents are put in Unicode's composed form (NFC).
+
+Two ids that tidy alike are a case listed twice, and a name that tidies to nothing is blank. Capitals
+matter in an owner and an id, but not in a wine, and accents always count. Letters of different
+alphabets that merely look alike, such as a Latin A and a Cyrillic А, stay different.
+
 ## Speed
 
 These times are for a month-end cellar of 2 million cases (165 MB) and 20,000 owners, on a shared
@@ -88,7 +99,7 @@ A run has four stages, whose modules are in src/.
 
 | Stage | Modules | How it works |
 |-|-|-|
-| Scan | stock_file, request_file, pieces, cells, columns, names, dictionary, records, hashing, probing, id_set, serials, wanted | Each core reads its part of a file 32 KB at a time, finds the cells with vectors, and turns them into numbers. Every row is checked, even one that the job then drops. |
+| Scan | stock_file, request_file, pieces, cells, columns, tidying, names, dictionary, records, hashing, probing, id_set, serials, wanted | Each core reads its part of a file 32 KB at a time, finds the cells with vectors, and turns them into numbers. Every row is checked, even one that the job then drops. |
 | Store | stock, requests, catalog, ledger, packed, blocks | A case is packed into about 16 bytes, beside its owner's others. |
 | Price and pick | cellar, plan, prices, kernel, lanes, picking, shelves | A batch of owners is unpacked, and priced 16 cases at a time with SIMD. The kernel estimates each quotient with floats, and corrects it with integers. |
 | Print | report, tables, dollars, labels, buffer, output | Pages are laid out on all cores, and each is printed while the next are made. |

@@ -45,13 +45,13 @@ pub const eight_spaces: u64 = 0x2020_2020_2020_2020
 const leading_masks: List<u8> = List.filled(16, u8(255)) + List.filled(16, u8(0))
 
 // Returns the first `size` bytes of `text` as a short id. Returns none if they can't be one as they
-// stand, and so if they have quotes or spaces to remove.
+// stand, and so if they have quotes or spaces to remove. One more byte has to follow the 16.
 pub inline fn Id.short(text: [u8], size: Int) -> Id? {
   claim if result is not none { names.is_own_spelling(text[..size]) }
 
   if not 1 <= size <= short_id_bytes { return none }
-  bytes = text[..short_id_bytes]
-  unusual = masks.bitmask_x16(k => (bytes[k] < ' ') | (bytes[k] > '~') | (bytes[k] == '"'))
+  bytes = text[..short_id_bytes + 1]
+  unusual = masks.bitmask_x16(k => names.is_unusual(bytes[k], bytes[k + 1]))
   if unusual.trailing_zeros() < size or bytes[0] == ' ' or bytes[size - 1] == ' ' { return none }
   mask = leading_masks[16 - size..][..16]
   Id {
@@ -62,8 +62,8 @@ pub inline fn Id.short(text: [u8], size: Int) -> Id? {
 
 // The text of a long id is added to `long_ids`.
 pub fn Id.of(text: Str, edit long_ids: List<u8>) -> Id {
-  var padded = [u8(0); short_id_bytes]
-  padded.first_items(text.size).copy_from(text.bytes.first_items(short_id_bytes))
+  var padded = [u8(0); short_id_bytes + 1]
+  padded.first_items(text.size).copy_from(text.bytes.first_items(short_id_bytes + 1))
   Id.short(padded, text.size) else Id.long(text, edit long_ids)
 }
 

@@ -6,7 +6,7 @@ import ./names { Names }
 
 pub type Catalog {
   pub owners: Names = Names.new(),
-  pub readonly wines: Names = Names.new(),  // As they were written.
+  pub readonly wines: Names = Names.new(),  // With their own capitals.
   pub bottles: Names = Names.new(),  // As they're printed, so equal contents have one number.
 
   // Two wines are the same if their numbers here are, so capitals don't matter.

@@ -20,6 +20,6 @@ test "owners are picked for in batches of any size" (seed: u64, batch_cases: u8)
   ) {
     places = picks.of(turn)
     picked = stock.cases_at(places, places.map(_ => requests.in_turn(turn, turn + 1)[0].owner))
-    expect picked.map(case => stock.id_text(case)) == expected.map(at => Text(rows[at].id))
+    expect picked.map(case => stock.id_text(case)) == expected.map(at => rows[at].id.text)
   }
 }

@@ -1,6 +1,7 @@
 // Finds the cells in a piece of a CSV file, 64 bytes at a time, and leaves them where they are.
 import masks
-import ./names { margin, padding, quote_or_cr }
+import ./names { margin }
+import ./tidying { tidy }
 import ./wanted
 
 // The quick reader fails with this for any mistake, and for a few valid things that it can't
@@ -208,12 +209,12 @@ pub fn Cells.gather(self, column: Size, edit heads: [u64], edit tails: [u64]) {
   }
 }
 
-// Whether this cell is surely valid, not blank, and its own contents. It has to be short and ASCII.
+// Whether this cell is surely valid, not blank, and its own name. It has to be short and ASCII.
 pub inline fn is_bare_ascii(text: [u8], size: Size) -> Bool {
   claim if result { size <= text.size and names.is_own_spelling(text[..size]) }
 
-  head = text[..32]
-  unusual = masks.bitmask_x32(k => (i8.wrap(head[k]) < 0x20) | (head[k] == '"'))
+  head = text[..33]
+  unusual = masks.bitmask_x32(k => names.is_unusual(head[k], head[k + 1]))
   1 <= size <= unusual.trailing_zeros() and head[0] != ' ' and head[size - 1] != ' '
 }
 
@@ -222,14 +223,25 @@ pub inline fn is_bare(text: [u8], size: Size) -> Bool {
   claim if result { size <= text.size and names.is_own_spelling(text[..size]) }
 
   if is_bare_ascii(text, size) { return true }
-  raw = text[..size]
-  size > 0 and names.is_spelled_as_is(raw) and raw.utf8() is not none
+  size > 0 and names.is_spelled_as_is(text[..size])
 }
+
+// Checks a cell that holds an id, an owner or a wine, and returns that tidied.
+pub fn name_in(raw: [u8]) -> Text { name_of(raw) else fail Unusual {} }
+
+pub fn name_of(raw: [u8]) -> Text? {
+  claim if names.is_own_spelling(raw) and result is some(name) { name.bytes == raw }
+
+  tidy(try contents_of(raw))
+}
+
+const quote_or_cr = ascii_set("\"\r")
+const padding = ascii_set(" \t")
 
 // Checks a cell, and removes its quotes and the spaces around it.
 pub fn contents(raw: [u8]) -> Text { contents_of(raw) else fail Unusual {} }
 
-pub fn contents_of(raw: [u8]) -> Text? {
+fn contents_of(raw: [u8]) -> Text? {
   claim if names.is_own_spelling(raw) and result is some(text) { text.bytes == raw }
 
   text = try raw.utf8()

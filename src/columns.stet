@@ -4,7 +4,7 @@ import masks
 import time { Date }
 import cpu/simd512
 import ./cases { CalendarDay, calendar_day }
-import ./cells { Cells, Unusual, contents, is_bare, is_bare_ascii }
+import ./cells { Cells, Unusual, contents, is_bare, is_bare_ascii, name_in }
 import ./dictionary { Dictionary }
 import ./hashing
 import ./names { Names, margin }
@@ -67,7 +67,7 @@ inline fn add_set_bits(bits: u32, first: Size, edit rows: List<Size>) {
   }
 }
 
-// Gives each cell the number of its contents in `known`. No cell may be blank.
+// Gives each cell the number of its tidied name in `known`. No cell may be blank.
 pub simd fn number(cells: Cells, column: Size, edit known: Names, edit out: [u64]) {
   require out.size == cells.rows
   claim (old known.all).is_prefix_of(known.all)
@@ -130,13 +130,12 @@ simd fn find_or_add(text: [u8], size: Size, edit known: Names) -> u32 {
 
   if is_bare(text, size) { return known.add_bare(text, size) }
   if known.find(text, size) is some(found) { return found }
-  name = contents(text[..size])
-  added = known.add(name)
-  if name.size != size { known.add_spelling(text, size, added) }
+  added = known.add(name_in(text[..size]))
+  known.add_spelling(text, size, added)
   added
 }
 
-// Gives what `hashing.hash` does for each cell's contents. No cell may be blank.
+// Gives what `hashing.hash` does for each cell's tidied name. No cell may be blank.
 pub simd fn hash(cells: Cells, column: Size, edit out: [u64]) {
   require out.size == cells.rows
   claim if succeeds {
@@ -175,7 +174,7 @@ simd fn hash_any(text: [u8], size: Size) -> u64 {
   claim if succeeds { is_hash_of(text[..size], result) }
 
   if is_bare(text, size) { return hashing.hash(text, size) }
-  name = contents(text[..size])
+  name = name_in(text[..size])
   if name.is_empty() { fail Unusual {} }
   hashing.hash(names.with_margin(name), name.size)
 }

@@ -5,7 +5,6 @@ import system
 import time { Date }
 import ./cellar { Cellar }
 import ./cells { Unusual }
-import ./names
 import ./output
 import ./pieces { Source }
 import ./report { Report }
@@ -14,6 +13,7 @@ import ./requests { Requests }
 import ./sheet { Mistake }
 import ./stock_file
 import ./tariff
+import ./tidying { tidy }
 import ./wanted { Wanted }
 
 // Prices taking wine out of a bonded cellar. CELLAR is a folder that has stock.csv, charges.csv and
@@ -120,7 +120,7 @@ fn run(options: Options) -> u8 {
   day = options.on else time.date(Clock.now() + singapore_offset)
   match options.command {
     :statement(cellar, chosen) => {
-      owner = chosen.owner?.trim_chars(names.padding)
+      owner = chosen.owner.map(typed => tidy(typed))
       print_statements(read_cellar(cellar.path(), day, Wanted.held_by(owner)), owner)
     }
     :pick(cellar, file) => {

@@ -297,7 +297,7 @@ test "all that's printed matches the plain version" (seed: u64) with scenarios {
     expect run_command("pick cellar requests.csv --on 2027-01-08")
       == CommandResult { exit_code: if is_short { 1 } else { 0 }, stdout: cellar.pick_lists(asked) }
     anns = run_command("statement cellar --on 2027-01-08 --owner Ann")
-    if cellar.cases.any(case => case.owner == "Ann") {
+    if cellar.cases.any(case => case.owner.text == "Ann") {
       expect anns == CommandResult { stdout: cellar.statement("Ann") }
     } else {
       expect anns == refused("Ann has no cases in the stock")

@@ -3,6 +3,7 @@ import ./cells
 import ./dictionary { Dictionary }
 import ./hashing { hash }
 import ./records { Record }
+import ./tidying { is_surely_tidy }
 
 // Names are read a vector at a time, so this many bytes of any kind have to follow one.
 pub const margin = 64
@@ -10,7 +11,7 @@ pub const margin = 64
 // Names are numbered from 0, in the order that they were added.
 //
 // A record is for a name, or for a spelling, which is a CSV cell that holds the name. A name that
-// isn't its own spelling is marked, since a cell with the same bytes would mean something else.
+// isn't its own spelling is marked, since a cell with the same bytes may mean something else.
 pub type Names {
   pub readonly all: ProofOnly<List<List<u8>>> = proof_only([]),  // Each number's name.
   pub readonly table: Dictionary = Dictionary.new(),
@@ -37,20 +38,19 @@ spec fn stands_for(record: Record, name: [u8]) -> Bool {
   if record.is_marked { record.text == name } else { spells(record.text, name) }
 }
 
-// A cell with these bytes holds this name.
+// A cell with these bytes holds this name, once it's tidied.
 pub spec fn spells(cell: [u8], name: [u8]) -> Bool {
   opaque
 
   if is_own_spelling(cell) { return cell == name }
-  cell.size <= 1 << 48 and cells.contents_of(cell) is some(contents) and contents.bytes == name
+  cell.size <= 1 << 48 and cells.name_of(cell) is some(tidied) and tidied.bytes == name
 }
 
-// It has no quotes, and no spaces around it.
+// It has no quotes, and surely needs no tidying.
 pub spec fn is_own_spelling(text: [u8]) -> Bool {
   opaque
 
-  (every byte in text { not quote_or_cr.has(byte) })
-    and (text.is_empty() or not (padding.has(text[0]) or padding.has(text[text.size - 1])))
+  text.size <= 1 << 48 and not text.has('"') and is_surely_tidy(text)
 }
 
 // The cell that's the first `size` bytes of `text` holds the name that has this number.
@@ -113,15 +113,17 @@ pub fn Names.add(edit self, name: Str) -> u32 {
 pub fn is_spelled_as_is(text: [u8]) -> Bool {
   claim result == is_own_spelling(text)
 
-  text.find_in(quote_or_cr) is none and text.trim_chars(padding).size == text.size
+  not text.has('"') and is_surely_tidy(text)
 }
 
-pub const quote_or_cr = ascii_set("\"\r")
-pub const padding = ascii_set(" \t")
+// Text with no such byte, and no space at either end, is ASCII that's its own spelling.
+pub inline fn is_unusual(byte: u8, next: u8) -> Bool {
+  (byte < ' ') | (byte > '~') | (byte == '"') | ((byte == ' ') & (next == ' '))
+}
 
 pub fn with_margin(text: [u8]) -> List<u8> { concat([text, [u8(0); margin]]) }
 
-// Like `add`, for the first `size` bytes of `text`, which have to be UTF-8 and their own spelling.
+// Like `add`, for the first `size` bytes of `text`, which have to be their own spelling.
 pub inline fn Names.add_bare(edit self, text: [u8], size: Size) -> u32 {
   proved require size <= text.size and is_own_spelling(text[..size])
   claim (old @all).is_prefix_of(@all) and @is_spelled(result, text, size)

@@ -5,7 +5,7 @@ fn Names.number_of(self, spelling: Str) -> u32? {
 test "names are numbered in the order that they're first added" (texts: List<Text>) {
   var names = Names.new(), seen = List<Text>()
   for text in texts + texts {
-    is_spelling = text.find_in(quote_or_cr) is none and text.trim_chars(padding) == text
+    is_spelling = not text.has('"') and is_surely_tidy(text)
     expect (names.number_of(text) is not none) == (is_spelling and seen.has(text))
     seen.push_unique(text)
     number = names.add(text)

@@ -79,5 +79,5 @@ test "picks match a search of the whole stock" (seed: u64) {
   held = parse_stock([stock_rows])
   asked = parse_requests([request_rows])
   cellar = plain.Cellar { cases: held, tariff: tariff.parse(samples.charges), day: samples.day }
-  expect pick_rows(held, asked) == cellar.pick(asked).map(rows => rows.map(at => Text(held[at].id)))
+  expect pick_rows(held, asked) == cellar.pick(asked).map(rows => rows.map(at => held[at].id.text))
 }

@@ -100,12 +100,12 @@ fn matches(case: CaseRow, request: RequestRow) -> Bool {
 }
 
 pub fn Cellar.statements(self) -> Text {
-  owners = Set.of(@cases.map(case => Text(case.owner))).keys()
+  owners = Set.of(@cases.map(case => case.owner.text)).keys()
   owners.map(owner => @statement(owner)).join("\n")
 }
 
 pub fn Cellar.statement(self, owner: Str) -> Text {
-  held = @cases.filter(case => case.owner == owner)
+  held = @cases.filter(case => case.owner.text == owner)
   var text = "Statement for {printf.replace_control_chars(owner)} on {@day}, in SGD\n"
   for route in Route.all { text.add("\nFor {route.title}\n{@quote_table(held, route)}") }
   text
@@ -165,7 +165,7 @@ const case_headings: List<Text> = ["Case", "Wine", "Bottles"]
 const sum_headings: List<Text> = ["Total", "", ""]
 
 fn case_cells(case: CaseRow) -> List<Text> {
-  [case.id, label(case.wine, case.vintage), "{case.bottles}"]
+  [case.id.text, label(case.wine, case.vintage), "{case.bottles}"]
 }
 
 fn label(wine: Wine, vintage: Vintage?) -> Text {

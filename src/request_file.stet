@@ -7,11 +7,11 @@ import ./pieces { Cuts, Pieces, Source }
 import ./requests { Batch, CaseCount, Part, Requests }
 import ./sheet
 import ./tariff { Route }
-import ./units { Name }
+import ./tidying { TidyName }
 import ./wines { Vintage, Wine }
 
 pub data RequestRow {
-  owner: Name,
+  owner: TidyName,
   wine: Wine,
   vintage: Vintage?,  // If this is none, any vintage will do.
   bottles: Bottles?,  // If this is none, any bottles will do.
@@ -32,7 +32,7 @@ pub fn pack(rows: [RequestRow]) -> Requests {
   var part = Part.new(), batch = Batch.new()
   batch.reset(rows.size)
   for at, row in rows {
-    batch.column(:owner)[at] = part.catalog.owners.add(row.owner)
+    batch.column(:owner)[at] = part.catalog.owners.add(row.owner.text)
     batch.column(:wine)[at] = part.catalog.add_wine(row.wine.text())
     batch.column(:vintage)[at] = part.vintages.add(row.vintage?.text() else "")
     batch.column(:bottles)[at] = part.bottles.add(row.bottles?.text() else "")

@@ -8,7 +8,7 @@ pub fn expect_rows(requests: Requests, rows: [RequestRow]) {
   expect in_turn.size == rows.size
   for turn, request in in_turn {
     row = rows[turn]
-    expect request.turn == turn and names.owners.get(request.owner) == row.owner
+    expect request.turn == turn and names.owners.get(request.owner) == row.owner.text
     expect names.wines.get(request.wine) == "{row.wine}"
     expect request.vintage == wines.vintage_code(row.vintage)
     expect request.bottles.map(number => Text(names.bottles.get(number))) == row.bottles?.text()

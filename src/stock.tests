@@ -7,14 +7,14 @@ import ./wanted { Wanted }
 
 // Checks that the stock has just these rows, by owner and then in order.
 pub fn expect_rows(stock: Stock, rows: [CaseRow]) {
-  expected = rows.group_by(row => Text(row.owner)).values().flatten()
+  expected = rows.group_by(row => row.owner.text).values().flatten()
   names = stock.catalog
   held = stock.cases_of(0, names.owners.count())
   expect held.size == expected.size
   var keys = Map<Text, u32>()
   for at, case in held {
     row = expected[at]
-    expect stock.id_text(case) == row.id and names.owners.get(case.owner) == row.owner
+    expect stock.id_text(case) == row.id.text and names.owners.get(case.owner) == row.owner.text
     expect names.wines.get(case.wine) == "{row.wine}"
     expect keys.get_or_insert(unicode.name_key("{row.wine}"), case.wine_key) == case.wine_key
     expect names.bottles.get(case.bottles) == "{row.bottles}" and case.volume == row.bottles.volume

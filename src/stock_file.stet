@@ -12,13 +12,14 @@ import ./names
 import ./pieces { Cuts, Pieces, Source }
 import ./sheet { Mistake }
 import ./stock { Batch, Part, Stock }
+import ./tidying { TidyName }
 import ./units { DeclaredValue, ExchangeRate, ExchangeRates, Name, Strength }
 import ./wanted { Wanted, are_in_order }
 import ./wines { Vintage, Wine }
 
 pub data CaseRow {
-  id: Name,
-  owner: Name,
+  id: TidyName,
+  owner: TidyName,
   wine: Wine,
   vintage: Vintage?,
   bottles: Bottles,
@@ -62,10 +63,10 @@ pub fn parse(text: Str, rates: ExchangeRates) -> List<CaseRow> {
 
   var cases = List<CaseRow>(), ids = Set<Text>()
   sheet.each_row<CaseRow>(text, (take case, line) => {
-    invariant have_own_ids(cases) and every listed in cases { ids.has(listed.id) }
+    invariant have_own_ids(cases) and every listed in cases { ids.has(listed.id.text) }
 
     // A case that was listed twice could be picked twice.
-    if not ids.add(case.id) {
+    if not ids.add(case.id.text) {
       fail Mistake { line, message: "case {case.id} is listed twice" }
     }
 
@@ -97,8 +98,8 @@ pub fn pack(rows: [CaseRow], rates: ExchangeRates, wanted: Wanted) -> Stock {
   for some_rows in rows.chunks(1024) {
     batch.reset(some_rows.size)
     for at, row in some_rows {
-      batch.set_id(at, Id.of(row.id, edit batch.long_ids))
-      batch.column(:owner)[at] = part.catalog.owners.add(row.owner)
+      batch.set_id(at, Id.of(row.id.text, edit batch.long_ids))
+      batch.column(:owner)[at] = part.catalog.owners.add(row.owner.text)
       batch.column(:wine)[at] = part.catalog.add_wine(row.wine.text())
       batch.column(:vintage)[at] = part.vintages.add(row.vintage?.text() else "")
       batch.column(:bottles)[at] = part.bottles.add(row.bottles.text())
@@ -230,7 +231,7 @@ simd fn scan_any_id(raw: [u8], edit long_ids: List<u8>, edit ids: IdSet) -> Id {
     ids.added.last() is some(id) and ids.added == old ids.added + [id] and names.spells(raw, id)
   }
 
-  text = cells.contents(raw)
+  text = cells.name_in(raw)
   if text.is_empty() { fail Unusual {} }
   ids.add(names.with_margin(text), text.size)
   Id.of(text, edit long_ids)

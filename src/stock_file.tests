@@ -20,7 +20,9 @@ test "a case is read with its currency's exchange rate" {
     "A2,Bo,Krug,nv,6x750, ,1800,SGD,2026-02-01",
   ])
   expect cases.size == 2
-  expect cases[0].owner == "Tan, Ann" and cases[0].vintage == :year(2010) and cases[0].abv == 13.5
+  expect cases[0].owner.text == "Tan, Ann"
+    and cases[0].vintage == :year(2010)
+    and cases[0].abv == 13.5
   expect cases[0].value == 4200.5 and cases[0].currency == "GBP" and cases[0].exchange_rate == 1.7
   expect cases[1].vintage == :non_vintage and cases[1].abv is none and cases[1].exchange_rate == 1
 }
@@ -126,6 +128,17 @@ test "however a cell is spelled, both readers take it or neither does" {
   expect_same_stock(samples.stock_text([row.join(",")]), Cuts {})
 }
 
+test "two spaces are found wherever they are in a name of any length" {
+  size = each(2..70)
+  for at in 1..size {
+    name = "{"x".repeat(at)}  {"x".repeat(size - at)}"
+    text = samples.stock_text(["{name},{name},{name},,1x750,,1,SGD,2026-02-01"])
+    expect_same_stock(text, Cuts {})
+    owner = Wanted.held_by(name.replace("  ", " "))
+    expect scan(:text(text), parse_currencies(samples.currencies), owner).count_of(0) == 1
+  }
+}
+
 test "a generated stock is scanned as it's parsed, with or without damage" (seed: u64) {
   var rng = random.new(seed)
   text = generated.any_stock_file(edit rng, 2 + rng.below(12))
@@ -148,6 +161,6 @@ test "a scan keeps every case that's asked for, however it's cut" (seed: u64) {
       rows.filter(row => row.owner == asked[turn].owner and row.wine.key == asked[turn].wine.key)
     held = kept.cases_of(request.owner, request.owner + 1)
       .filter(case => case.wine_key == request.wine_key)
-    expect held.map(case => kept.id_text(case)) == expected.map(row => Text(row.id))
+    expect held.map(case => kept.id_text(case)) == expected.map(row => row.id.text)
   }
 }

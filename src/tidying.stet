@@ -1,6 +1,22 @@
 // The one form in which case ids, owners and wines are compared and printed.
 import unicode
 
+// An id or an owner that has been tidied, and isn't blank.
+pub type TidyName { pub readonly text: Text }
+
+pub TidyName is Shown {
+  fn text(self) -> Text { @text }
+}
+
+pub TidyName is FromText {
+  misfit = "can't be blank"
+
+  fn read(typed: Str) -> TidyName? {
+    text = tidy(typed)
+    if text.is_empty() { none } else { TidyName { text } }
+  }
+}
+
 // Drops invisible marks, leaves one plain space between words, and then composes accents.
 pub fn tidy(take text: Text) -> Text {
   claim if is_surely_tidy(old text) { result == old text }

@@ -1,6 +1,7 @@
 // A wine's name and vintage, as the stock and the requests write them.
 import time
 import unicode
+import ./tidying { TidyName }
 
 // Two wines are the same if their keys are, so capitals don't matter.
 pub type Wine { name: Text, pub readonly key: Text }
@@ -12,8 +13,9 @@ pub Wine is Shown {
 pub Wine is FromText {
   misfit = "can't be blank"
 
-  fn read(name: Str) -> Wine? {
-    if name.is_empty() { none } else { Wine { name, key: unicode.name_key(name) } }
+  fn read(typed: Str) -> Wine? {
+    name = (try TidyName.read(typed)).text
+    Wine { name, key: unicode.name_key(name) }
   }
 }
 
