@@ -135,8 +135,20 @@ simd fn find_or_add(text: [u8], size: Size, edit known: Names) -> u32 {
   added
 }
 
+// Hashes a column of names. It remembers the cells that aren't bare ASCII, since finding one again
+// is quicker than tidying it.
+pub type Hasher { seen: Dictionary = Dictionary.new(), hashes: List<u64> = [] }
+  claim every record in @seen.records.all {
+    @hashes.get(record.number) is some(hashed) and is_hash_of(record.text, hashed)
+  }
+
+// It starts afresh when it holds this much, which is some tens of thousands of names.
+const most_seen_bytes = 2 << 20
+
+pub fn Hasher.new() -> Hasher { Hasher {} }
+
 // Gives what `hashing.hash` does for each cell's tidied name. No cell may be blank.
-pub simd fn hash(cells: Cells, column: Size, edit out: [u64]) {
+pub simd fn Hasher.hash(edit self, cells: Cells, column: Size, edit out: [u64]) {
   require out.size == cells.rows
   claim if succeeds {
     every row, hashed in out { is_hash_of(cells.cell(column, row), hashed) }
@@ -160,7 +172,7 @@ pub simd fn hash(cells: Cells, column: Size, edit out: [u64]) {
     }
 
     (text, size) = cells.get(column, row)
-    out[row] = hash_any(text, size)
+    out[row] = @hash_any(text, size)
   }
 }
 
@@ -170,13 +182,18 @@ pub spec fn is_hash_of(cell: [u8], hashed: u64) -> Bool {
   }
 }
 
-simd fn hash_any(text: [u8], size: Size) -> u64 {
+simd fn Hasher.hash_any(edit self, text: [u8], size: Size) -> u64 {
   claim if succeeds { is_hash_of(text[..size], result) }
 
-  if is_bare(text, size) { return hashing.hash(text, size) }
+  as_written = hashing.hash(text, size)
+  if @seen.find(as_written, text, size, is_marked: false) is some(at) { return @hashes[at] }
   name = name_in(text[..size])
   if name.is_empty() { fail Unusual {} }
-  hashing.hash(names.with_margin(name), name.size)
+  hashed = hashing.hash(names.with_margin(name), name.size)
+  if @seen.records.end > most_seen_bytes { self = Hasher.new() }
+  @seen.add(as_written, text[..size], is_marked: false, number: u32(@hashes.size))
+  @hashes.push(hashed)
+  hashed
 }
 
 const cache_bits = 11

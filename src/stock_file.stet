@@ -6,7 +6,7 @@ import ./bottles { Bottles }
 import ./cases { Id, calendar_day }
 import ./catalog { Catalog }
 import ./cells { Cells, Unusual }
-import ./columns { Cache }
+import ./columns { Cache, Hasher }
 import ./id_set { IdSet }
 import ./names
 import ./pieces { Cuts, Pieces, Source }
@@ -139,7 +139,7 @@ pub fn scan(source: Source, rates: ExchangeRates, wanted: Wanted, cuts: Cuts = C
 
 fn scan_part(edit file: Pieces, wanted: Wanted) -> (Part, IdSet) {
   var part = Part.new(wanted.catalog), batch = Batch.new(), ids = IdSet.new(file.part_bytes)
-  var caches = List.filled(4, Cache.new())
+  var caches = List.filled(4, Cache.new()), hasher = Hasher.new()
   while file.next() {
     found = file.cells
     batch.reset(found.rows)
@@ -159,7 +159,14 @@ fn scan_part(edit file: Pieces, wanted: Wanted) -> (Part, IdSet) {
 
     owner_column = file.column("owner")
     if not wanted.is_all() {
-      rows = wanted_rows(found, owner_column, wanted, batch.column(:wine), edit part.catalog)
+      rows = wanted_rows(
+        found,
+        owner_column,
+        wanted,
+        batch.column(:wine),
+        edit hasher,
+        edit part.catalog,
+      )
       batch.keep_only(rows)
       file.cells.keep_only(rows)
     }
@@ -178,6 +185,7 @@ fn wanted_rows(
   owner_column: Size,
   wanted: Wanted,
   wines: [u64],
+  edit hasher: Hasher,
   edit own: Catalog,
 ) -> List<Size> {
   proved require own.extends(wanted.catalog)
@@ -197,7 +205,7 @@ fn wanted_rows(
   }
 
   var hashes = List.filled(found.rows, u64(0))
-  columns.hash(found, owner_column, edit hashes)
+  hasher.hash(found, owner_column, edit hashes)
   wanted.select(hashes, wines, edit own)
 }
 
