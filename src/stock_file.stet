@@ -218,7 +218,7 @@ simd fn scan_ids(found: Cells, column: Size, edit batch: Batch, edit ids: IdSet)
       batch.set_id(row, id)
       ids.add(text, size)
     } else {
-      batch.set_id(row, scan_any_id(text[..size], edit batch.long_ids, edit ids))
+      batch.set_id(row, scan_any_id(text, size, edit batch.long_ids, edit ids))
     }
 
     spec done += 1
@@ -234,13 +234,20 @@ spec fn has_added_ids(before: IdSet, now: IdSet, found: Cells, column: Size, row
     }
 }
 
-simd fn scan_any_id(raw: [u8], edit long_ids: List<u8>, edit ids: IdSet) -> Id {
+simd fn scan_any_id(text: [u8], size: Size, edit long_ids: List<u8>, edit ids: IdSet) -> Id {
   claim if succeeds {
-    ids.added.last() is some(id) and ids.added == old ids.added + [id] and names.spells(raw, id)
+    ids.added.last() is some(id)
+      and ids.added == old ids.added + [id]
+      and names.spells(text[..size], id)
   }
 
-  text = cells.name_in(raw)
-  if text.is_empty() { fail Unusual {} }
-  ids.add(names.with_margin(text), text.size)
-  Id.of(text, edit long_ids)
+  if cells.is_bare(text, size) {
+    ids.add(text, size)
+    return Id.long(text[..size], edit long_ids)
+  }
+
+  name = cells.name_in(text[..size])
+  if name.is_empty() { fail Unusual {} }
+  ids.add(names.with_margin(name), name.size)
+  Id.of(name, edit long_ids)
 }
