@@ -178,6 +178,61 @@ test "an owner of only spaces and invisible marks is blank" with scenarios {
   })
 }
 
+test "a case of strength 0 can be picked for export, but not for local release" with scenarios {
+  picks = """
+    Request 1: Ann Tan, 2 cases of Château Latour 2010, for local release
+    Case   Wine                 Bottles     Value   Duty     GST  Storage  To pay
+    A2     Château Latour 2010  6x750    6,802.95  53.46  617.08   102.00  772.54
+    Total                                6,802.95  53.46  617.08   102.00  772.54
+    Short by 1: the owner has no matching case left with a quote for local release.
+
+    Request 2: Ann Tan, 1 case of Château Latour 2010, for export
+    Case   Wine                 Bottles     Value  Storage  Permit  To pay
+    A1     Château Latour 2010  6x750    7,192.50    15.00   30.00   45.00
+    Total                                7,192.50    15.00   30.00   45.00
+
+    """
+  with_cellar(() => {
+    write_file("cellar/stock.csv", example_stock.replace("13.5,4200", "0,4200"))
+    write_requests([
+      "Ann Tan,Château Latour,2010,,2,local",
+      "Ann Tan,Château Latour,2010,,1,export",
+    ])
+    expect run_command("pick cellar requests.csv --on 2027-01-08")
+      == CommandResult { exit_code: 1, stdout: picks }
+  })
+}
+
+test "a strength of 0.00 is unknown, and 0.01 is known" with scenarios {
+  stock = samples.stock_text([
+    "C1,Bo Lim,Krug,NV,6x750,0.00,1000,SGD,2027-01-08",
+    "C2,Bo Lim,Grape Must,,6x750,0.01,100,SGD,2027-01-08",
+  ])
+  charges =
+    generated.charges_file(["Excise,local,duty,,,0", "GST,both,tax,,,0", "Handling,both,fee,,,5"])
+  statement = """
+    Statement for Bo Lim on 2027-01-08, in SGD
+
+    For local release
+    Case   Wine        Bottles   Value  Excise   GST  Handling  To pay
+    C2     Grape Must  6x750    100.00    0.00  0.00      5.00    5.00
+    Total                       100.00    0.00  0.00      5.00    5.00
+    No quote for C1 (Krug NV): its alcohol strength is unknown.
+
+    For export
+    Case   Wine        Bottles     Value   GST  Handling  To pay
+    C1     Krug NV     6x750    1,000.00  0.00      5.00    5.00
+    C2     Grape Must  6x750      100.00  0.00      5.00    5.00
+    Total                       1,100.00  0.00     10.00   10.00
+
+    """
+  with_cellar(() => {
+    write_file("cellar/stock.csv", stock)
+    write_file("cellar/charges.csv", charges)
+    expect run_command("statement cellar --on 2027-01-08") == CommandResult { stdout: statement }
+  })
+}
+
 test "the day changes at midnight in Singapore" with scenarios {
   with_cellar(() => {
     // The simulated clock starts just after 17:00 there.
