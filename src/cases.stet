@@ -3,7 +3,7 @@ import masks
 import time { Date }
 import ./ledger { Place }
 import ./names
-import ./units { DeclaredValue, ExchangeRate, Strength, Volume }
+import ./units { DeclaredValue, ExchangeRate, KnownStrength, Volume }
 import ./wines { VintageCode }
 
 // `owner`, `wine`, `wine_key` and `bottles` are numbers in the stock's catalog.
@@ -17,7 +17,7 @@ pub data Case {
   bottles: u32,
   arrived: CalendarDay,
   volume: Volume,
-  abv: Strength?,  // This is none if the strength is unknown.
+  abv: KnownStrength?,  // This is none if the strength is unknown.
   value: DeclaredValue,
   exchange_rate: ExchangeRate,
 }

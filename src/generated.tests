@@ -150,7 +150,7 @@ fn any_case(edit rng: Rng, number: Int) -> List<Text> {
     mostly_early(edit rng, wines),
     mostly_early(edit rng, vintages),
     mostly_early(edit rng, bottles),
-    one_of(edit rng, ["", "13.5", "{abv}", "12.500000"]),
+    one_of(edit rng, ["", "13.5", "{abv}", "12.500000", "0"]),
     mostly_early(edit rng, ["{value}", short_value, "100", "1.", ".5", "+7", "-0", "2.50000"]),
     one_of(edit rng, ["SGD", "GBP", "gbp", "JPY"]),
     mostly_early(edit rng, ["{arrived}", "2026-12-31", "2024-02-29", "0000-01-01", "9999-12-31"]),

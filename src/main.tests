@@ -427,3 +427,14 @@ test "a name that shows nothing is blank, wherever it is" with scenarios {
     for outcome in stopped { expect outcome == refused("{message}: can't be blank") }
   })
 }
+
+test "a strength of 0 is just as a blank, however it's written and whichever reader reads it"
+    with scenarios {
+  zero = each("0", "0.0", "00", ".0", "0.", "+0", "-0", "0.000000000", " 0\t", `"0.00"`)
+  padding = " ".repeat(each(0, 70_000))  // That's too long to scan.
+  stock = example_stock.replace("A1", "A1{padding}")
+  with_cellar(() => {
+    expect run_every_command(stock.replace(",13,", ",{zero},"), example_requests, "Ann Tan")
+      == run_every_command(stock.replace(",13,", ",,"), example_requests, "Ann Tan")
+  })
+}

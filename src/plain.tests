@@ -17,7 +17,7 @@ const trillion_dollars = 1_000_000_000_000 * 100
 
 pub fn quote(case: CaseRow, charges: [Charge], route: Route, day: Date) -> Answer {
   if day < case.arrived { return :refused(:not_arrived) }
-  if route == :local and case.abv is none { return :refused(:unknown_strength) }
+  if route == :local and (case.abv is none or case.abv == 0) { return :refused(:unknown_strength) }
 
   value = to_cents(i128(case.value.units) * case.exchange_rate.units, 1000 * 100_000_000)
   if value > trillion_dollars { return :refused(:too_large) }

@@ -7,6 +7,7 @@ pub type Sgd = Decimal(2)
 pub type Percent = Decimal(2)
 pub const max_strength: Percent = 100
 pub type Strength = Percent where 0 <= it <= max_strength
+pub type KnownStrength = Percent where 0 < it <= max_strength
 
 pub type Litres = Decimal(3)
 pub const max_volume: Litres = 1_000_000

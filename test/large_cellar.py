@@ -85,7 +85,7 @@ def quote(case, route):
     """Returns the value, each charge and their total, or the reason that there's no quote."""
     if case.arrived > DAY:
         return "it hasn't arrived yet"
-    if route == "local" and case.abv == "":
+    if route == "local" and case.abv in ("", 0):
         return "its alcohol strength is unknown"
     litres = Decimal(LITRES[case.bottles])
     value = cents(case.value * Decimal(CURRENCIES[case.currency]))
