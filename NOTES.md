@@ -9,15 +9,13 @@
   every month since arrival is charged, at the rate in the table now.
 - **Should requests be filled together, or in turn?** They're filled in turn. So a request for any
   vintage can take the only case that would have suited a later request for one vintage.
-- **Does the cellar ever write 0 for a strength that it doesn't know?** It's taken to mean a wine
-  with no alcohol, which is quoted and picked for local release, with no duty.
 - **Does every run have to price "the whole stock"?** `statement` does. But `statement --owner` and
   `pick` skip the pricing of cases that can't affect what they print. They still check every row.
 
 ## Rules that must always hold
 1. The lines of my quote add up to its total, to the cent.
 2. My quote is what I'd get by working out each charge by hand, in the cellar's order.
-3. A case whose alcohol strength is unknown is never quoted or picked for local release.
+3. A case whose alcohol strength is blank or 0 is never quoted or picked for local release.
 4. I'm only given cases that I own, and that match what I asked for.
 5. No case is picked twice.
 6. I'm never given a dearer case, or too few, while a cheaper matching one is still free.
@@ -35,7 +33,8 @@
   at most a trillion, a rate a billion, an exchange rate a million, and a case a million litres.
 - A charge on export can't depend on strength, so an export quote never needs it.
 - A band that could never apply, because an earlier one covers it, is a mistake. That doesn't go
-  for a charge's last row, which has to be there even after a band of up to 100%.
+  for a charge's last row, which has to be there even after a band of up to 100%. Nor does it go for
+  an `up_to_abv` of 0, which is accepted though no case is within it.
 - Any mistake in a file, such as a currency with no rate, stops the run before anything is printed.
 - Only ids, owners and wines are tidied. Any other cell just loses the plain spaces and tabs around
   it. Capitals don't matter in a currency or a heading, but accents do.

@@ -42,7 +42,7 @@ links that lead out of it.
 | case, owner, wine | A unique id, and two names |
 | vintage | A year, NV or nothing |
 | bottles | Counts and sizes in millilitres, such as `6x750` or `4x750+1x1500` |
-| abv | Percent alcohol, to 2 places. Leave it blank if it's unknown |
+| abv | Percent alcohol, to 2 places. A blank or 0 means unknown, so write 0.01 for a wine with no alcohol |
 | value, currency | The whole case's declared value, to 3 places |
 | arrived | A date, such as 2026-03-15 or 2026-03-15 00:00:00 |
 

@@ -53,15 +53,16 @@ fn local_lines(bottles: Str, abv: Str, arrived: Str) -> Text {
 
 test local_lines {
   // A band includes its limit.
-  "6x750", "0.5", "2027-01-08"   => "duty 0.00, storage 1.50"
-  "6x750", "0.51", "2027-01-08"  => "duty 2.02, storage 1.50"
-  "6x750+1x1", "0", "2027-01-08" => "duty 0.00, storage 2.75"
+  "6x750", "0.5", "2027-01-08"      => "duty 0.00, storage 1.50"
+  "6x750", "0.51", "2027-01-08"     => "duty 2.02, storage 1.50"
+  "6x750+1x1", "0.01", "2027-01-08" => "duty 0.00, storage 2.75"
+  "6x750", "0", "2027-01-08"        => "its alcohol strength is unknown"
 
   // A month begins on the day of arrival, and on the same day of each later month.
-  "6x750", "0", "2026-12-09"     => "duty 0.00, storage 1.50"
-  "6x750", "0", "2026-12-08"     => "duty 0.00, storage 3.00"
-  "6x750", "0", "2027-01-09"     => "it hasn't arrived yet"
-  "6x750", "0", "9999-12-31"     => "it hasn't arrived yet"
+  "6x750", "0.01", "2026-12-09"     => "duty 0.00, storage 1.50"
+  "6x750", "0.01", "2026-12-08"     => "duty 0.00, storage 3.00"
+  "6x750", "0.01", "2027-01-09"     => "it hasn't arrived yet"
+  "6x750", "0.01", "9999-12-31"     => "it hasn't arrived yet"
 }
 
 test "a quote is given up to a trillion dollars, and refused a cent above" {

@@ -8,7 +8,9 @@ import ./catalog { Catalog }
 import ./ledger { Draft, Ledger, Place }
 import ./names { Names }
 import ./sheet
-import ./units { DeclaredValue, ExchangeRate, ExchangeRates, Foreign, Strength, Volume }
+import ./units {
+  DeclaredValue, ExchangeRate, ExchangeRates, Foreign, KnownStrength, Strength, Volume,
+}
 import ./wanted
 import ./wines { Vintage, VintageCode }
 
@@ -99,7 +101,7 @@ data Legend {
   wines: List<WineNumbers>,
   vintages: List<VintageCode>,
   contents: List<Contents>,
-  strengths: List<Strength?>,
+  strengths: List<KnownStrength?>,
   exchange_rates: List<ExchangeRate>,
 }
 
@@ -144,10 +146,18 @@ fn Part.take_legend(
     contents: (try sheet.decode_all<Bottles>(@bottles)).map(bottles => {
       Contents { bottles: catalog.bottles.add(bottles.text()), volume: bottles.volume }
     }),
-    strengths: try sheet.decode_all<Strength?>(@strengths),
+    strengths: (try sheet.decode_all<Strength?>(@strengths)).map(known_strength),
     exchange_rates,
     long_ids: @long_ids.take(),
   }
+}
+
+// Spreadsheets write 0 for an empty cell.
+fn known_strength(written: Strength?) -> KnownStrength? {
+  claim (result is none) == (written is none or written == 0)
+  claim if result is some(known) { written == known }
+
+  KnownStrength.of(try written)
 }
 
 pub fn Stock.count_of(self, owner: Int) -> Size { ledger.count_of(@ledgers, owner) }

@@ -23,7 +23,7 @@ pub data CaseRow {
   wine: Wine,
   vintage: Vintage?,
   bottles: Bottles,
-  abv: Strength?,  // This is none if the strength is unknown.
+  abv: Strength?,  // This is none or 0 if the strength is unknown.
   value: DeclaredValue,
   currency: Name,
   arrived: Date,
