@@ -233,6 +233,27 @@ test "a strength of 0.00 is unknown, and 0.01 is known" with scenarios {
   })
 }
 
+test "every run stops if local release has no duty or no tax" with scenarios {
+  (rows, missing) = each(
+    ("Duty,local,duty,0.5,,0\nDuty,local,duty,,,88", "tax"),
+    ("Duty,local,duty,,,88\nLevy,export,tax,,,1", "tax"),
+    ("GST,local,tax,,,9\nStorage,both,storage,,,1.50", "duty"),
+    ("", "duty or tax"),
+  )
+  message = "cellar/charges.csv: there's no charge of kind {missing} for local release"
+  with_cellar(() => {
+    write_file("cellar/charges.csv", generated.charges_file([rows]))
+    write_requests(["Ann Tan,Château Latour,,,1,export"])
+    for command in [
+      "statement cellar",
+      "statement cellar --owner 'Ann Tan'",
+      "pick cellar requests.csv",
+    ] {
+      expect run_command("{command} --on 2027-01-08") == refused(message)
+    }
+  })
+}
+
 test "the day changes at midnight in Singapore" with scenarios {
   with_cellar(() => {
     // The simulated clock starts just after 17:00 there.
