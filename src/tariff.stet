@@ -24,6 +24,8 @@ pub data Charge { name: Text, kind: Kind, bands: List<Band>, top_rate: Rate }
 // Each route's charges, in the order that they're applied.
 pub type Tariff { local: List<Charge> = [], export: List<Charge> = [] }
   claim every charge in @export { charge.ignores_strength() }
+  claim any charge in @local { charge.kind is :duty }
+  claim any charge in @local { charge.kind is :tax }
 
 spec fn Charge.ignores_strength(self) -> Bool {
   @kind is not :duty and every band in @bands { band.up_to_abv is none }

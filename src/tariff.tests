@@ -80,6 +80,26 @@ test "bands are accepted just when some case would pay each one's rate" (seed: u
   expect (refusal(["{rows}A,local,fee,,,1"]) == "accepted") == is_each_paid
 }
 
+const sound_rows: [Str] = [
+  "Duty,local,duty,,,0",
+  "GST,local,tax,,,9",
+  "Levy,both,tax,,,0",
+  "Insurance,export,tax,,,1",
+  "Tax,both,fee,,,5",
+  "Storage,local,storage,,,2",
+]
+
+test "whichever rows are lost, a table is accepted just if a local duty and tax are left" {
+  kept = each(0..1 << sound_rows.size)
+  var rows = ""
+  for at, row in sound_rows {
+    if (kept >> at) & 1 == 1 { rows.add("{row}\n") }
+  }
+
+  is_whole = rows.contains("Duty") and (rows.contains("GST") or rows.contains("Levy"))
+  expect (refusal([rows]) == "accepted") == is_whole
+}
+
 test "a missing column is refused even if there are no rows" {
   expect parse("") fails Mistake { line: 1, message: "the column charge is missing" }
   expect parse("Charge,Route,Kind,up_to_abv,up_to_liters,rate\n") fails Mistake {
