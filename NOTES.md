@@ -1,8 +1,6 @@
 # Notes
 
 ## Open questions
-- **Should a run stop if charges.csv has no duty or no tax for local release?** Any table is taken as
-  complete. So one that has lost its last rows, or all of them, gives quotes that are too low.
 - **What is "the stated order" of the charges?** SPEC.md doesn't state one. So the cellar states it,
   by the order of the rows in charges.csv, and a tax falls on the value and on every charge above it.
 - **Is storage owed for the whole stay?** The stock has an arrival date and no "paid until" date, so
@@ -31,7 +29,8 @@
 - A route whose charges and the case's value come to over S$1 trillion gets no quote, since the
   vector arithmetic is only known to be exact up to there. For the same reason, a declared value is
   at most a trillion, a rate a billion, an exchange rate a million, and a case a million litres.
-- A charge on export can't depend on strength, so an export quote never needs it.
+- A charge on export can't depend on strength, so an export quote never needs it. So a duty's route
+  can't be `both`, though a tax's can.
 - A band that could never apply, because an earlier one covers it, is a mistake. That doesn't go
   for a charge's last row, which has to be there even after a band of up to 100%. Nor does it go for
   an `up_to_abv` of 0, which is accepted though no case is within it.

@@ -61,6 +61,10 @@ a name, `route` is `local`, `export` or `both`, and `kind` says what `rate`, to 
 A charge with bands takes several rows. A case pays the rate of the first row whose `up_to_abv` and
 `up_to_litres` (for the whole case) it doesn't exceed. The last row has to leave both blank.
 
+Local release has to have at least one duty and one tax, and a tax on `both` counts. Otherwise every
+run stops, even one that's only for export. If nothing is due, give a rate of 0. That catches a table
+that has lost those rows, but the loss of any other row can't be noticed.
+
 The converted value, and then each charge in turn, is rounded to the cent, with halves going up.
 
 **A file of requests** has `owner`, `wine`, `vintage`, `bottles`, `cases` (how many) and `route`

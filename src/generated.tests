@@ -8,6 +8,9 @@ pub fn charges_file(rows: [Str]) -> Text {
   "charge,route,kind,up_to_abv,up_to_litres,rate\n{rows.join("\n")}"
 }
 
+// The least that a table of charges can hold.
+pub const nothing_due = "Duty,local,duty,,,0\nGST,local,tax,,,0"
+
 // A number from 0 to 10^digits. Every length is as likely, and round numbers, which lead to ties in
 // rounding, are common.
 pub fn any_units(edit rng: Rng, digits: Int) -> Int {
@@ -19,11 +22,17 @@ pub fn any_units(edit rng: Rng, digits: Int) -> Int {
 pub fn one_of(edit rng: Rng, choices: [Str]) -> Text { choices[rng.below(choices.size)] }
 
 pub fn any_charges(edit rng: Rng) -> Text {
-  var rows = ""
-  for number in 0..rng.below(7) {
-    name = "{one_of(edit rng, ["", "Fee ", "Droit d'entrée ", "関税\t"])}{number}"
+  var rows = "", kinds: List<(Text, Text)> = [("duty", "local")]
+  kinds.push(("tax", one_of(edit rng, ["local", "both"])))
+  for _ in 0..rng.below(7) {
     kind = one_of(edit rng, ["duty", "tax", "storage", "fee"])
     route = if kind == "duty" { "local" } else { one_of(edit rng, ["local", "export", "both"]) }
+    kinds.push((kind, route))
+  }
+
+  rng.shuffle(edit kinds)
+  for number, (kind, route) in kinds {
+    name = "{one_of(edit rng, ["", "Fee ", "Droit d'entrée ", "関税\t"])}{number}"
     for limits in ["12,4.5", ",0.75", "12,", ",4.5", "14.5,", ","] {
       is_allowed = route == "local" or limits.starts_with(",")
       if limits != "," and (not is_allowed or rng.below(2) == 0) { continue }

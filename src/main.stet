@@ -44,7 +44,8 @@ const singapore_offset = 8h
 fn read_sheet<T: Owned>(path: Path, parse: fn(Str) -> T fails Mistake) -> T {
   text = io.read_text(path) catch e { fail BadInput { message: "{e.unquoted()}" } }
   parse(text) catch mistake {
-    fail BadInput { message: "{path}, line {mistake.line}: {mistake.message}" }
+    place = if mistake.line is some(line) { "{path}, line {line}" } else { "{path}" }
+    fail BadInput { message: "{place}: {mistake.message}" }
   }
 }
 

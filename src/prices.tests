@@ -1,6 +1,6 @@
 import random { Rng }
 import time { Date }
-import ./generated { any_charges, any_units, charges_file, one_of }
+import ./generated { any_charges, any_units, charges_file, nothing_due, one_of }
 import ./plain { Answer, Quote }
 import ./stock_file { CaseRow }
 import ./tariff
@@ -33,12 +33,12 @@ test "a quote that was worked out by hand" {
 test "a tax falls only on the charges before it" {
   fee = "Fee,local,fee,,,100"
   tax = "Tax,local,tax,,,10"
-  expect priced([latour], charges_file([fee, tax])).total(0, :local) == 829.25
-  expect priced([latour], charges_file([tax, fee])).total(0, :local) == 819.25
+  expect priced([latour], charges_file([fee, tax, nothing_due])).total(0, :local) == 829.25
+  expect priced([latour], charges_file([tax, fee, nothing_due])).total(0, :local) == 819.25
 }
 
 test "a case of unknown strength can only be exported, even where there's no duty" {
-  charges = each(samples.charges, "charge,route,kind,up_to_abv,up_to_litres,rate")
+  charges = each(Text(samples.charges), charges_file([nothing_due]))
   prices = priced(["A,Ann,Port,1963,1x750,,500,SGD,2027-01-01"], charges)
   expect prices.quote(0, :local) == :refused(:unknown_strength)
   expect prices.quote(0, :export) is :quoted(_)
@@ -77,7 +77,7 @@ test "a quote is given up to a trillion dollars, and refused a cent above" {
 test "charges that would overflow are refused, and don't disturb the next lane" {
   taxes = List.filled_by(60, n => "Tax {n},both,tax,,,1000000000").join("\n")
   free = "B,Ann,Hock,,6x750,12,0,SGD,2027-01-08"
-  prices = priced([latour, free], charges_file([taxes, "Last,local,tax,,,0"]))
+  prices = priced([latour, free], charges_file([taxes, nothing_due]))
   route = each(Route.all)
   expect prices.quote(0, route) == :refused(:too_large)
   expect prices.total(1, route) == 0

@@ -2,7 +2,8 @@
 import csv
 import ./names { Names }
 
-pub data Mistake { line: Int, message: Text }
+// `line` is none for a mistake in the file as a whole.
+pub data Mistake { line: Int?, message: Text }
 
 const options = csv.RecordOptions { trim_cells: true }
 

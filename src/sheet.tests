@@ -10,7 +10,7 @@ fn read_pairs(text: Str) -> Text {
     text,
     (take pair, line) => found.add("{line}: {pair.left} {pair.right}; "),
   ) catch mistake {
-    return "{mistake.line}: {mistake.message}"
+    return "{mistake.line else 0}: {mistake.message}"
   }
 
   found

@@ -10,7 +10,7 @@ fn parse_rows(rows: [Str]) -> List<CaseRow> {
 
 fn refusal(rows: [Str]) -> Text {
   expect_same_stock(samples.stock_text(rows).replace("EUR", "USD"), Cuts {})
-  _ = parse_rows(rows) catch mistake { return "{mistake.line}: {mistake.message}" }
+  _ = parse_rows(rows) catch mistake { return "{mistake.line else 0}: {mistake.message}" }
   "accepted"
 }
 

@@ -22,7 +22,7 @@ pub data Band { up_to_abv: Strength?, up_to_litres: Volume?, rate: Rate }
 pub data Charge { name: Text, kind: Kind, bands: List<Band>, top_rate: Rate }
 
 // Each route's charges, in the order that they're applied.
-pub type Tariff { local: List<Charge> = [], export: List<Charge> = [] }
+pub type Tariff { local: List<Charge>, export: List<Charge> }
   claim every charge in @export { charge.ignores_strength() }
   claim any charge in @local { charge.kind is :duty }
   claim any charge in @local { charge.kind is :tax }
@@ -56,7 +56,17 @@ data ChargeRow {
 ChargeRow is csv.Csv
 
 pub fn parse(text: Str) -> Tariff {
-  Tariff { local: parse_route(text, :local), export: parse_route(text, :export) }
+  local = parse_route(text, :local)
+  export = parse_route(text, :export)
+
+  // A table that has lost its rows would give quotes that are too low.
+  missing = [Kind.duty, Kind.tax].filter(kind => not local.any(charge => charge.kind == kind))
+  if not missing.is_empty() {
+    kinds = missing.map(kind => kind.name).join(" or ")
+    fail Mistake { line: none, message: "there's no charge of kind {kinds} for local release" }
+  }
+
+  Tariff { local, export }
 }
 
 // A charge is any number of rows that have limits, and then one that has none.

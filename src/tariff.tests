@@ -1,11 +1,12 @@
 import random { Rng }
+import ./generated { charges_file, nothing_due }
 
 fn parse_rows(rows: [Str]) -> Tariff {
   parse("charge,route,kind,up_to_abv,up_to_litres,rate\n{rows.join("\n")}")
 }
 
 fn refusal(rows: [Str]) -> Text {
-  _ = parse_rows(rows) catch mistake { return "{mistake.line}: {mistake.message}" }
+  _ = parse_rows(rows) catch mistake { return "{mistake.line else 0}: {mistake.message}" }
   "accepted"
 }
 
@@ -23,9 +24,9 @@ test "each route gets its own charges, in the order of the rows" {
 }
 
 test "rows with limits become the bands of one charge" {
-  tariff = parse_rows([" Storage , both ,storage,, 4.5 ,1.5", ",,,,,", "Storage,both,storage,,,3"])
+  rows = [" Storage , both ,storage,, 4.5 ,1.5", ",,,,,", "Storage,both,storage,,,3"]
   band = Band { up_to_abv: none, up_to_litres: 4.5, rate: 1.5 }
-  expect tariff.charges(each(Route.all))
+  expect parse_route(charges_file(rows), each(Route.all))
     == [Charge { name: "Storage", kind: :storage, bands: [band], top_rate: 3 }]
 }
 
@@ -39,7 +40,7 @@ test refusal {
   ["A,local,fee,,9,1", "A,local,tax,,,1"]    => "3: the rows of A have to be of one kind"
   ["A,local,fee,,9,1", "A,local,fee,,4.5,1"] =>
     "3: this rate would never apply, so list the bands of A from lowest to highest"
-  ["A,local,fee,15,9,1", "A,local,fee,,4.5,1", "A,local,fee,,,1"] => "accepted"
+  ["A,local,fee,15,9,1", "A,local,fee,,4.5,1", "A,local,fee,,,1", nothing_due] => "accepted"
   ["A,local,fee,,,-1"]                       => "2: rate: must be 0 to 1000000000"
   ["A,abroad,fee,,,1"]                       => "2: route: must be one of the allowed values (local, export, both)"
   [",local,fee,,,1"]                         => "2: charge: can't be blank"
@@ -77,7 +78,7 @@ test "bands are accepted just when some case would pay each one's rate" (seed: u
   }
 
   // The last row has to be there, even if no case is left for it.
-  expect (refusal(["{rows}A,local,fee,,,1"]) == "accepted") == is_each_paid
+  expect (refusal(["{rows}A,local,fee,,,1", nothing_due]) == "accepted") == is_each_paid
 }
 
 const sound_rows: [Str] = [
