@@ -1,14 +1,9 @@
 # Notes
 
 ## Open questions
-- **What is "the stated order" of the charges?** SPEC.md doesn't state one. So the cellar states it,
-  by the order of the rows in charges.csv, and a tax falls on the value and on every charge above it.
-- **Is storage owed for the whole stay?** The stock has an arrival date and no "paid until" date, so
-  every month since arrival is charged, at the rate in the table now.
-- **Should requests be filled together, or in turn?** They're filled in turn. So a request for any
-  vintage can take the only case that would have suited a later request for one vintage.
-- **Does every run have to price "the whole stock"?** `statement` does. But `statement --owner` and
-  `pick` skip the pricing of cases that can't affect what they print. They still check every row.
+- **Should a duty be allowed on the route `both`?** That route counts toward the duty and the tax that
+  local release needs, but only a tax can use it. A duty on `both` is refused as a mistake in its row,
+  since a case of unknown strength has to get an export quote.
 
 ## Rules that must always hold
 1. The lines of my quote add up to its total, to the cent.
@@ -23,18 +18,19 @@
    request it matches, or whether it's listed twice.
 
 ## Other rules
+- Storage is owed for the whole stay, at the rate in the table now.
 - A month of storage begins on the day of arrival, and on the same day of each later month. If a
   month has no such day, it begins on the 1st of the next.
 - A case that arrives after the day of the quote gets no quote on either route, and isn't picked.
 - A route whose charges and the case's value come to over S$1 trillion gets no quote, since the
   vector arithmetic is only known to be exact up to there. For the same reason, a declared value is
   at most a trillion, a rate a billion, an exchange rate a million, and a case a million litres.
-- A charge on export can't depend on strength, so an export quote never needs it. So a duty's route
-  can't be `both`, though a tax's can.
+- A charge on export can't depend on strength, so an export quote never needs it.
 - A band that could never apply, because an earlier one covers it, is a mistake. That doesn't go
   for a charge's last row, which has to be there even after a band of up to 100%. Nor does it go for
   an `up_to_abv` of 0, which is accepted though no case is within it.
 - Any mistake in a file, such as a currency with no rate, stops the run before anything is printed.
+- A run needn't price cases that can't affect its output, but it has to check every row.
 - Only ids, owners and wines are tidied. Any other cell just loses the plain spaces and tabs around
   it. Capitals don't matter in a currency or a heading, but accents do.
 - An extra column's heading may repeat, but one that's used can't.

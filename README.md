@@ -69,7 +69,8 @@ The converted value, and then each charge in turn, is rounded to the cent, with 
 
 **A file of requests** has `owner`, `wine`, `vintage`, `bottles`, `cases` (how many) and `route`
 (`local` or `export`). A blank vintage or bottles matches any. Requests are filled from the top, each
-with the matching cases that have least to pay on its route.
+with the matching cases that have least to pay on its route. So put the more exact ones first, or a
+request for any vintage may take the only case that suits a later one.
 
 **Names** are compared and printed in a tidied form. That goes for every case id, owner and wine, in
 the stock, the requests and `--owner`. They're tidied in this order:
@@ -111,6 +112,10 @@ A run has four stages, whose modules are in src/.
 The scan gives up on a file that has a mistake, or a row of over 64 KB. A plain reader then reads it,
 and says what any mistake is. At this size, that takes a few seconds and about a gigabyte.
 
+The scan tidies names itself, and remembers each way that an owner or a wine was typed. A few thousand
+untidy rows make no noticeable difference. If every row has an untidy id, owner and wine, each job
+takes up to 300 ms and 13 MB more.
+
 ## What's proved, checked and tested
 
 The proofs are of the code that the command runs, for calls that return. They don't rule out a panic.
@@ -121,6 +126,7 @@ The proofs are of the code that the command runs, for calls that return. They do
 - A case gets a quote unless it hasn't arrived, it comes to over S$1 trillion, or its strength is
   unknown and the route is local. In those cases it's refused, with that reason, and has no amounts.
 - Months of storage follow the calendar, and no charge on export depends on strength.
+- Every table of charges that's accepted has a duty and a tax for local release.
 
 **Proved of a whole run of `pick`,** for the stock and the requests as they're stored (`Cellar.pick`).
 These cover making the batches, and giving each request back its own picks. Each name in the requests
@@ -139,14 +145,16 @@ is proved to have the same number in the stock, whichever reader read it.
   total is the one that picking compared.
 
 **Proved of the steps of reading.** Each holds of its own step, and no claim runs from the file to
-the stored stock.
-- A table of names gives two names the same number just when they match. A cell that names an owner or
-  a wine gets that name's number, and joining the parts of a file keeps those names. Two wines have
-  the same key just when `unicode.name_key` gives the same text (names.stet, columns.stet,
-  catalog.stet).
-- The plain reader returns no two rows with the same id. The scan adds the id of each row in a piece to
-  a set, and only succeeds if a search of the sets finds no repeat. That search never misses one
-  (stock_file.stet, id_set.stet).
+the stored stock. "Tidied" here means whatever `tidy` returns, which is only tested.
+- A table of names gives two names the same number just when they match. In the scan, a cell that
+  names an owner or a wine gets the number of its tidied name, and joining the parts of a file keeps
+  those names. Two wines have the same key just when `unicode.name_key` gives the same text
+  (names.stet, columns.stet, catalog.stet).
+- The plain reader returns no two rows with the same id. The scan adds the tidied id of each row in a
+  piece to a set, and only succeeds if a search of the sets finds no repeat. That search never misses
+  one (stock_file.stet, id_set.stet).
+- Once a strength is read as a number or a blank, it's taken as unknown just when it's blank or 0, and
+  is otherwise unchanged (`known_strength`). A case's type can't hold a strength of 0.
 - The rows that the scan chooses to keep include all those of the `--owner`, or all those whose owner
   asks for their wine (wanted.stet, `wanted_rows`).
 
@@ -157,6 +165,9 @@ proved to be safe. None of the rules above relies on a check of its own answer.
 - Cutting a file into rows and cells, removing a cell's quotes and spaces, and reading charges, values,
   dates, vintages, bottles, strengths and currencies. The scan is compared with the plain reader, on
   sound and damaged files.
+- That `tidy` follows its three steps, and that the plain reader and `--owner` use it. Every command is
+  run on names that are typed in many ways, and has to print the same.
+- That a table with a duty and a tax is accepted, and what's said of one without.
 - Passing each piece through the steps of reading, and then packing its rows and sorting them by
   owner, so that each is stored once, unchanged, under its own owner.
 - How ties are broken, and the exit code.
