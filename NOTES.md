@@ -1,9 +1,9 @@
 # Notes
 
 ## Open questions
-- **Should a duty be allowed on the route `both`?** That route counts toward the duty and the tax that
-  local release needs, but only a tax can use it. A duty on `both` is refused as a mistake in its row,
-  since a case of unknown strength has to get an export quote.
+- **Should the record guard its cells from a spreadsheet?** They're written just as they are, since
+  the record is read as the other files are. But a spreadsheet may save the id `007` as `7`, which
+  puts that case back in stock, and it may run a name that starts with `=` as a formula.
 
 ## Rules that must always hold
 1. The lines of my quote add up to its total, to the cent.
@@ -12,10 +12,14 @@
 4. I'm only given cases that I own, and that match what I asked for.
 5. No case is picked twice.
 6. I'm never given a dearer case, or too few, while a cheaper matching one is still free.
-7. A case that has arrived gets a quote on each route, unless rule 3 or the limit below forbids it.
+7. A case that has arrived gets a quote on each route, unless rule 3, rule 10 or the limit below
+   forbids it.
 8. The total that's printed for a picked case is the one that it was chosen by.
 9. Spacing, invisible marks and the way an accent was typed never change whose case it is, which
    request it matches, or whether it's listed twice.
+10. No case is released twice, or quoted or picked once it's on record.
+11. A release is recorded whole or not at all, with the amounts that were printed.
+12. A summary's totals are the sums of what was recorded for those days, to the cent.
 
 ## Other rules
 - Storage is owed for the whole stay, at the rate in the table now.
@@ -25,18 +29,29 @@
 - A route whose charges and the case's value come to over S$1 trillion gets no quote, since the
   vector arithmetic is only known to be exact up to there. For the same reason, a declared value is
   at most a trillion, a rate a billion, an exchange rate a million, and a case a million litres.
-- A charge on export can't depend on strength, so an export quote never needs it.
+- A charge on export can't depend on strength, so an export quote never needs it. So a duty on the
+  route `both` is a mistake.
 - A band that could never apply, because an earlier one covers it, is a mistake. That doesn't go
   for a charge's last row, which has to be there even after a band of up to 100%. Nor does it go for
   an `up_to_abv` of 0, which is accepted though no case is within it.
 - Any mistake in a file, such as a currency with no rate, stops the run before anything is printed.
 - A run needn't price cases that can't affect its output, but it has to check every row.
-- Only ids, owners and wines are tidied. Any other cell just loses the plain spaces and tabs around
-  it. Capitals don't matter in a currency or a heading, but accents do.
+- Only ids, refs, owners and wines are tidied. Any other cell just loses the plain spaces and tabs
+  around it. Capitals don't matter in a currency or a heading, but accents do.
 - An extra column's heading may repeat, but one that's used can't.
 - A request's bottles have to be the case's whole contents, in any order.
 - Of cases that cost the same, the one listed first in the stock is picked.
 - A request that can't be filled in full gets the cases that there are, and says how many it lacks.
-- Picking changes no file, so a later run can pick the same case until it's taken out of stock.csv.
-- Statements come in the order of each owner's first case. `--owner` with a name that has no cases
-  is a mistake.
+- Picking changes no file, so a later run can pick the same case until it's released.
+- Statements come in the order of each owner's first case that isn't on record. `--owner` with a
+  name that has no such case is a mistake.
+- A release with a short request records nothing. One with a mistake is refused, even if it's short.
+- A ref is free again once all of its rows have been deleted from the record.
+- An amount on record can't be blank or negative. A row isn't compared with the rates or the stock,
+  except that a stock row with its id can't have arrived after its day.
+- A releases.csv that has only a header is a record with no rows. One that has no header, or that
+  can't be read, is a mistake, and is never taken to be missing.
+- New rows end as the record's first line does, and in a new record with an LF.
+- If another program changes the record during a release, that change is kept, and the release
+  can't be saved.
+- `summary` takes no notice of `--on`.
