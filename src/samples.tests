@@ -31,3 +31,8 @@ pub fn priced(rows: [Str], charges_file: Str = charges) -> Prices {
   rates = stock_file.parse_currencies(currencies)
   price_rows(stock_file.parse(stock_text(rows), rates), rates, tariff.parse(charges_file))
 }
+
+pub const record_header =
+  "ref,day,case,owner,wine,vintage,bottles,abv,route,value,duty,tax,storage,fee,to_pay"
+
+pub fn record_text(rows: [Str]) -> Text { "{record_header}\n{rows.map(row => "{row}\n").join("")}" }

@@ -2,6 +2,7 @@
 // where floats are exact.
 
 pub type Sgd = Decimal(2)
+pub type Amount = Sgd where it >= 0, "can't be negative"
 
 // Alcohol by volume, as a percentage.
 pub type Percent = Decimal(2)

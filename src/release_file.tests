@@ -1,0 +1,48 @@
+import ./samples
+
+const sound_row =
+  "D1,2027-01-08,A1,Bo,Krug,NV,6x750,12.00,local,1000.00,47.52,94.28,1.50,0.00,143.30"
+
+test "a record is read as a spreadsheet saves it" {
+  header = "Case,Ref,Day,Route,Owner,Wine,Vintage,Bottles,ABV,Van,To_pay,Value,Duty,Tax,Storage,Fee"
+  cells =
+    `D1, 2027-01-08 00:00:00,local,Bo,Krug,nv,6 x 750,12,"2, early",143.3,1000,47.52,94.28,1.5,0`
+  expect parse("\u{feff}{header}\r\n{",".repeat(15)}\r\nA1\u{a0},{cells}")
+    == parse(samples.record_text([sound_row]))
+}
+
+// What's said of a second row, for the case A2, that has `cell` in this column.
+fn refusal(column: Str, cell: Str) -> Text {
+  var cells = sound_row.replace("A1", "A2").split(',').map(usual => Text(usual))
+  at = samples.record_header.split(',').list().find(column) else panic("that's a column")
+  cells[at] = cell
+  text = samples.record_text([sound_row, cells.join(",")])
+  _ = parse(text) catch mistake { return "{mistake.line else 0}: {mistake.message}" }
+  "accepted"
+}
+
+test refusal {
+  "ref", "\u{200b}"              => "3: ref: can't be blank"
+  "day", "2027-02-30"            => "3: day: must be a date, such as 2026-01-02"
+  "case", ""                     => "3: case: can't be blank"
+  "case", "A\u{ad}1"             => "3: case A1 is listed twice"
+  "case", "a1"                   => "accepted"
+  "owner", ""                    => "3: owner: can't be blank"
+  "wine", ""                     => "3: wine: can't be blank"
+  "vintage", "98"                => "3: vintage: must be a four-digit year, or NV"
+  "vintage", ""                  => "accepted"
+  "abv", "101"                   => "3: abv: must be 0 to 100"
+  "abv", ""                      => "accepted"
+  "route", "both"                => "3: route: must be one of the allowed values (local, export)"
+  "value", "-1"                  => "3: value: can't be negative"
+  "value", "1.005"               => "3: value: must be a number with at most 2 decimal places"
+  "fee", ""                      => "3: fee: is empty, but must be a number with at most 2 decimal places"
+  "fee", "0.01"                  => "3: duty, tax, storage and fee don't add up to to_pay"
+  "to_pay", "143.31"             => "3: duty, tax, storage and fee don't add up to to_pay"
+  "duty", "92233720368547758.07" => "3: duty, tax, storage and fee don't add up to to_pay"
+}
+
+test "a record may have no rows, but it has to have a header" {
+  expect parse(samples.record_header).is_empty()
+  expect parse("") fails Mistake { line: 1, .. }
+}
