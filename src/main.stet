@@ -7,17 +7,19 @@ import ./cellar { Cellar }
 import ./cells { Unusual }
 import ./output
 import ./pieces { Source }
+import ./release_file
 import ./report { Report }
 import ./request_file
 import ./requests { Requests }
 import ./sheet { Mistake }
 import ./stock_file
+import ./summary { Days }
 import ./tariff
 import ./tidying { tidy }
 import ./wanted { Wanted }
 
 // Prices taking wine out of a bonded cellar. CELLAR is a folder that has stock.csv, charges.csv and
-// currencies.csv.
+// currencies.csv. Its record of releases is releases.csv.
 data Options {
   on: Date?,  // the day that the wine leaves, if it isn't today in Singapore
   command: Command,
@@ -26,6 +28,7 @@ data Options {
 type Command =
   | statement(cellar: cli.File, StatementOptions)  // print each owner's quotes
   | pick(cellar: cli.File, requests: cli.File)     // choose the cheapest cases for each request
+  | summary(cellar: cli.File, Days)                // list what was released, with totals
 
 data StatementOptions {
   owner: Text?,  // print only this owner's statement
@@ -68,6 +71,8 @@ fn read_large_sheet<T: Owned>(
     read_sheet(path, parse)
   }
 }
+
+fn record_path(folder: Path) -> Path { "{folder}/releases.csv" }
 
 fn read_cellar(folder: Path, day: Date, wanted: Wanted) -> Cellar {
   claim if succeeds { result.stock.catalog.extends(wanted.catalog) }
@@ -127,6 +132,10 @@ fn run(options: Options) -> u8 {
     :pick(cellar, file) => {
       asked = read_requests(file.path())
       print_picks(read_cellar(cellar.path(), day, Wanted.for_requests(asked)), asked)
+    }
+    :summary(cellar, days) => {
+      output.print(summary.text(read_sheet(record_path(cellar.path()), release_file.parse), days))
+      0
     }
   }
 }
