@@ -8,6 +8,7 @@ import ./cells { Unusual }
 import ./output
 import ./pieces { Source }
 import ./release_file
+import ./released { Released }
 import ./report { Report }
 import ./request_file
 import ./requests { Requests }
@@ -74,15 +75,25 @@ fn read_large_sheet<T: Owned>(
 
 fn record_path(folder: Path) -> Path { "{folder}/releases.csv" }
 
+fn read_released(folder: Path) -> Released {
+  path = record_path(folder)
+
+  // A record that can't be read, such as a broken link, mustn't put every case back in stock.
+  is_missing = (not io.exists(path)) catch _ { false }
+  if is_missing { return Released.new() }
+  read_sheet(path, text => release_file.pack(release_file.parse(text)))
+}
+
 fn read_cellar(folder: Path, day: Date, wanted: Wanted) -> Cellar {
   claim if succeeds { result.stock.catalog.extends(wanted.catalog) }
 
   charges = read_sheet("{folder}/charges.csv", tariff.parse)
   rates = read_sheet("{folder}/currencies.csv", stock_file.parse_currencies)
+  released = read_released(folder)
   stock = read_large_sheet(
     "{folder}/stock.csv",
-    source => stock_file.scan(source, rates, wanted),
-    text => stock_file.pack(stock_file.parse(text, rates), rates, wanted),
+    source => stock_file.scan(source, rates, wanted, released: released),
+    text => stock_file.pack(stock_file.parse(text, rates, released), rates, wanted),
   )
   Cellar { stock, tariff: charges, day }
 }

@@ -502,3 +502,93 @@ test "a summary needs a record, and its days in order" with scenarios {
     expect backward.stderr.starts_with("unbond: --from is after --to")
   })
 }
+
+test "a case on record is gone, even on a day before it left" with scenarios {
+  statements = """
+    Statement for Bo Lim on 2027-01-07, in SGD
+
+    For local release
+    Case   Wine                 Bottles          Value    Duty     GST  Storage  To pay
+    B1     Château Latour 2010  6x750         2,500.00   53.46  229.81     3.00  286.27
+    B2     Krug NV              4x750+1x1500  2,090.88   49.50  192.63     7.50  249.63
+    Total                                     4,590.88  102.96  422.44    10.50  535.90
+
+    For export
+    Case   Wine                 Bottles          Value  Storage  Permit  To pay
+    B1     Château Latour 2010  6x750         2,500.00     3.00   30.00   33.00
+    B2     Krug NV              4x750+1x1500  2,090.88     7.50   30.00   37.50
+    Total                                     4,590.88    10.50   60.00   70.50
+
+    Statement for Ann Tan on 2027-01-07, in SGD
+
+    For local release
+    No quote for A4 (Taylor's Port 1963): its alcohol strength is unknown.
+
+    For export
+    Case   Wine                Bottles     Value  Storage  Permit  To pay
+    A4     Taylor's Port 1963  12x750   4,795.00    96.25   30.00  126.25
+    Total                               4,795.00    96.25   30.00  126.25
+
+    """
+  with_cellar(() => {
+    write_record(example_releases)
+    expect run_command("statement cellar --on 2027-01-07") == CommandResult { stdout: statements }
+  })
+}
+
+// A row of the record, of which only the id and the day matter to the stock.
+fn left_on(id: Str, day: Str) -> Text {
+  "D4,{day},{id},Ann Tan,Krug,NV,6x750,12.00,export,1000.00,0.00,0.00,1.50,30.00,31.50"
+}
+
+test "every command answers as if a released case's row weren't in the stock" with scenarios {
+  gone: [Str] = each(["A1"], ["A3", "B1"], ["A1", "A2", "A3", "A4"])
+  padding = " ".repeat(each(0, 70_000))  // That's too long to scan.
+  kept = example_stock.lines().filter(line => not gone.has(line.cut(',').0))
+  with_cellar(() => {
+    expected = run_every_command(kept.join("\n"), example_requests, "Ann Tan")
+    write_record([gone.map(id => left_on("{id}\u{a0}", "2030-01-01")).join("\n")])
+    stock = example_stock.replace("A1", "A\u{ad}1{padding}")
+    expect run_every_command(stock, example_requests, "Ann Tan") == expected
+    expect run_every_command(kept.join("\n"), example_requests, "Ann Tan") == expected
+  })
+}
+
+test "a released case's row is still checked, and its id can't be reused" with scenarios {
+  (stock, day, message) = each(
+    (
+      Text(example_stock),
+      "2026-11-30",
+      "5: case B1 arrived after it was released, but an id can't be reused",
+    ),
+    (example_stock.replace("B1,Bo Lim", "B1,"), "2026-12-01", "5: owner: can't be blank"),
+    (
+      example_stock.replace("2500,SGD", "2500,USD"),
+      "2026-12-01",
+      "5: there's no exchange rate for USD",
+    ),
+    (example_stock.replace("B2", "B1"), "2026-12-01", "7: case B1 is listed twice"),
+  )
+  with_cellar(() => {
+    write_record([left_on("B1", day)])
+    expect run_every_command(stock, example_requests, "Ann Tan")
+      == List.filled(3, refused("cellar/stock.csv, line {message}"))
+  })
+}
+
+test "a mistake in the record stops every command" with scenarios {
+  (row, message) = each(
+    (left_on("Z1", "2026-01-02"), "case Z1 is listed twice"),
+    (left_on("Z2", "2026-1-2"), "day: must be a date, such as 2026-01-02"),
+    (
+      left_on("Z2", "2026-01-02").replace("31.50", "31.51"),
+      "duty, tax, storage and fee don't add up to to_pay",
+    ),
+  )
+  stopped = refused("cellar/releases.csv, line 3: {message}")
+  with_cellar(() => {
+    write_record([left_on("Z1", "2026-01-01"), row])
+    expect run_every_command(example_stock, example_requests, "Ann Tan") == List.filled(3, stopped)
+    expect run_command("summary cellar --from 2027-01-08 --to 2027-01-08") == stopped
+  })
+}

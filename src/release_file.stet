@@ -2,6 +2,8 @@
 import csv
 import time { Date }
 import ./bottles { Bottles }
+import ./cases { calendar_day }
+import ./released { Released }
 import ./sheet { Mistake }
 import ./tariff { Route }
 import ./tidying { TidyName }
@@ -60,4 +62,10 @@ spec fn are_sound(rows: [ReleaseRow]) -> Bool {
   every at, row in rows {
     row.adds_up() and every earlier in 0..at { rows[earlier].id != row.id }
   }
+}
+
+pub fn pack(rows: [ReleaseRow]) -> Released {
+  var released = Released.new()
+  for row in rows { released.add(row.id.text, calendar_day(row.day)) }
+  released
 }

@@ -3,13 +3,14 @@ import csv
 import time { Date }
 import unicode
 import ./bottles { Bottles }
-import ./cases { Id, calendar_day }
+import ./cases { CalendarDay, Id, calendar_day }
 import ./catalog { Catalog }
 import ./cells { Cells, Unusual }
 import ./columns { Cache, Hasher }
 import ./id_set { IdSet }
 import ./names
 import ./pieces { Cuts, Pieces, Source }
+import ./released { Released }
 import ./sheet { Mistake }
 import ./stock { Batch, Part, Stock }
 import ./tidying { TidyName }
@@ -57,8 +58,13 @@ pub fn parse_currencies(text: Str) -> ExchangeRates {
   rates
 }
 
-// The plain way to read the stock, which says what any mistake is.
-pub fn parse(text: Str, rates: ExchangeRates) -> List<CaseRow> {
+// The plain way to read the stock, which says what any mistake is. The row of a case that has been
+// released is checked, and then left out.
+pub fn parse(
+  text: Str,
+  rates: ExchangeRates,
+  released: Released = Released.new(),
+) -> List<CaseRow> {
   claim if succeeds { have_own_ids(result) }
 
   var cases = List<CaseRow>(), ids = Set<Text>()
@@ -70,7 +76,14 @@ pub fn parse(text: Str, rates: ExchangeRates) -> List<CaseRow> {
       fail Mistake { line, message: "case {case.id} is listed twice" }
     }
 
-    cases.push(with_exchange_rate(case, rates, line))
+    row = with_exchange_rate(case, rates, line)
+    day = released.day_of(row.id.text) else return cases.push(row)
+    if calendar_day(row.arrived) > day {
+      fail Mistake {
+        line,
+        message: "case {row.id} arrived after it was released, but an id can't be reused",
+      }
+    }
   })
 
   cases
@@ -117,14 +130,20 @@ pub fn pack(rows: [CaseRow], rates: ExchangeRates, wanted: Wanted) -> Stock {
 }
 
 // Does what `parse` and `pack` do, far more quickly, or else fails.
-pub fn scan(source: Source, rates: ExchangeRates, wanted: Wanted, cuts: Cuts = Cuts {}) -> Stock {
+pub fn scan(
+  source: Source,
+  rates: ExchangeRates,
+  wanted: Wanted,
+  cuts: Cuts = Cuts {},
+  released: Released = Released.new(),
+) -> Stock {
   claim if succeeds { id_set.may_have_repeat returned false }
   claim if succeeds { result.catalog.extends(wanted.catalog) }
 
   scanned = pieces.read_parts<CaseRow, (Part, IdSet)>(
     source,
     cuts,
-    (edit file) => scan_part(edit file, wanted),
+    (edit file) => scan_part(edit file, wanted, released),
   )
 
   var parts = List<Part>(), id_sets = List<IdSet>()
@@ -137,7 +156,7 @@ pub fn scan(source: Source, rates: ExchangeRates, wanted: Wanted, cuts: Cuts = C
   Stock.new(wanted.catalog, parts, rates) else fail Unusual {}
 }
 
-fn scan_part(edit file: Pieces, wanted: Wanted) -> (Part, IdSet) {
+fn scan_part(edit file: Pieces, wanted: Wanted, released: Released) -> (Part, IdSet) {
   var part = Part.new(wanted.catalog), batch = Batch.new(), ids = IdSet.new(file.part_bytes)
   var caches = List.filled(4, Cache.new()), hasher = Hasher.new()
   while file.next() {
@@ -158,8 +177,8 @@ fn scan_part(edit file: Pieces, wanted: Wanted) -> (Part, IdSet) {
     columns.read_dates(found, file.column("arrived"), edit batch.column(:arrived))
 
     owner_column = file.column("owner")
-    if not wanted.is_all() {
-      rows = wanted_rows(
+    if not (wanted.is_all() and released.is_empty()) {
+      var rows = wanted_rows(
         found,
         owner_column,
         wanted,
@@ -167,6 +186,10 @@ fn scan_part(edit file: Pieces, wanted: Wanted) -> (Part, IdSet) {
         edit hasher,
         edit part.catalog,
       )
+      if not released.is_empty() {
+        drop_released(found, file.column("case"), batch.column(:arrived), released, edit rows)
+      }
+
       batch.keep_only(rows)
       file.cells.keep_only(rows)
     }
@@ -207,6 +230,30 @@ fn wanted_rows(
   var hashes = List.filled(found.rows, u64(0))
   hasher.hash(found, owner_column, edit hashes)
   wanted.select(hashes, wines, edit own)
+}
+
+// Takes the cases that are on record out of `rows`. Every row's id is checked for reuse.
+simd fn drop_released(
+  found: Cells,
+  id_column: Size,
+  arrivals: [u64],
+  released: Released,
+  edit rows: List<Size>,
+) {
+  var is_gone = List.filled(found.rows, false)
+  for row in 0..found.rows {
+    (text, size) = found.get(id_column, row)
+    day = release_day(text, size, released) else continue
+    if arrivals[row] > day { fail Unusual {} }
+    is_gone[row] = true
+  }
+
+  rows.retain(row => not is_gone[row])
+}
+
+inline fn release_day(text: [u8], size: Size, released: Released) -> CalendarDay? {
+  if cells.is_bare(text, size) { return released.day_of(text[..size]) }
+  released.day_of(cells.name_in(text[..size]))
 }
 
 simd fn scan_ids(found: Cells, column: Size, edit batch: Batch, edit ids: IdSet) {

@@ -65,14 +65,14 @@ table Line    | text: Str {
 }
 
 // The scan has to accept just what `parse` does, and find the same cases.
-fn expect_same_stock(text: Str, cuts: Cuts) {
+fn expect_same_stock(text: Str, cuts: Cuts, released: Released = Released.new()) {
   rates = parse_currencies(samples.currencies)
-  rows = parse(text, rates) catch _ {
-    expect scan(:text(text), rates, Wanted.held_by(none), cuts) fails Unusual {}
+  rows = parse(text, rates, released) catch _ {
+    expect scan(:text(text), rates, Wanted.held_by(none), cuts, released) fails Unusual {}
     return
   }
 
-  stock.expect_rows(scan(:text(text), rates, Wanted.held_by(none), cuts), rows)
+  stock.expect_rows(scan(:text(text), rates, Wanted.held_by(none), cuts, released), rows)
 }
 
 test "reading in pieces gives what reading in order does" {
@@ -162,5 +162,26 @@ test "a scan keeps every case that's asked for, however it's cut" (seed: u64) {
     held = kept.cases_of(request.owner, request.owner + 1)
       .filter(case => case.wine_key == request.wine_key)
     expect held.map(case => kept.id_text(case)) == expected.map(row => row.id.text)
+  }
+}
+
+test "both readers leave out just the cases on record, and still check their rows" (seed: u64) {
+  var rng = random.new(seed)
+  rates = parse_currencies(samples.currencies)
+  text = generated.any_stock_file(edit rng, 2 + rng.below(12))
+  var released = Released.new(), left = List<CaseRow>()
+  for row in parse(text, rates) {
+    if rng.below(2) == 0 {
+      left.push(row)
+    } else {
+      released.add(row.id.text, calendar_day(row.arrived))
+    }
+  }
+
+  expect parse(text, rates, released) == left
+  cuts = Cuts { parts: 1 + rng.below(4), piece_bytes: 1 + rng.below(500) }
+  expect_same_stock(text, cuts, released)
+  for _ in 0..4 {
+    expect_same_stock(generated.damage(edit rng, text), cuts, released)
   }
 }

@@ -1,0 +1,13 @@
+// All that pricing and picking need to know of the record: which cases have left, and when.
+import ./cases { CalendarDay }
+
+pub type Released { days: Map<List<u8>, CalendarDay> = Map() }
+
+pub fn Released.new() -> Released { Released {} }
+
+pub fn Released.is_empty(self) -> Bool { @days.is_empty() }
+
+// The day that the case with this tidied id left, or none if it isn't on record.
+pub inline fn Released.day_of(self, id: [u8]) -> CalendarDay? { try @days.get(id) }
+
+pub fn Released.add(edit self, id: [u8], day: CalendarDay) { @days[id] = day }
