@@ -2,7 +2,7 @@
 import random { Rng }
 import time { Date }
 import unicode
-import ./units { Factor, Foreign, Percent }
+import ./units { Factor, Foreign, Percent, Sgd }
 
 pub fn charges_file(rows: [Str]) -> Text {
   "charge,route,kind,up_to_abv,up_to_litres,rate\n{rows.join("\n")}"
@@ -201,6 +201,27 @@ pub fn any_request_file(edit rng: Rng, rows: Size) -> Text {
 
 pub fn request_file_of(edit rng: Rng, requests: [List<Text>]) -> Text {
   any_file(edit rng, "owner,wine,vintage,bottles,cases,Route", requests)
+}
+
+fn any_amount_text(edit rng: Rng, cents: Int) -> Text {
+  text = Sgd.units(cents).text()
+  mostly_early(edit rng, [text, text.without_trailing_zeros(), "{text}00", "+{text}"])
+}
+
+// A record that has a row for each of these rows of stock, which all left once they had arrived.
+pub fn any_record_file(edit rng: Rng, cases: [List<Text>]) -> Text {
+  rows = cases.map(case => {
+    ref = one_of(edit rng, ["D1", "D 2", "d1", "Nº 3, \"urgent\""])
+    charges = List.filled_by(4, _ => any_units(edit rng, 13))
+    cents = [any_units(edit rng, 14)] + charges + [charges.sum()]
+    var row: List<Text> = [retype(edit rng, ref), case[8]]
+    row.extend(case[..6])
+    row.push(one_of(edit rng, ["local", "export"]))
+    row + cents.map(amount => any_amount_text(edit rng, amount))
+  })
+
+  header = "Ref,day,case,owner,wine,vintage,bottles,ABV,route,value,duty,tax,storage,fee,To_pay"
+  any_file(edit rng, header, rows)
 }
 
 // Writes the rows with their columns in any order, and perhaps with extra ones.

@@ -81,7 +81,11 @@ fn read_released(folder: Path) -> Released {
   // A record that can't be read, such as a broken link, mustn't put every case back in stock.
   is_missing = (not io.exists(path)) catch _ { false }
   if is_missing { return Released.new() }
-  read_sheet(path, text => release_file.pack(release_file.parse(text)))
+  read_large_sheet(
+    path,
+    source => release_file.scan(source),
+    text => release_file.pack(release_file.parse(text)),
+  )
 }
 
 fn read_cellar(folder: Path, day: Date, wanted: Wanted) -> Cellar {

@@ -2,7 +2,11 @@
 import csv
 import time { Date }
 import ./bottles { Bottles }
-import ./cases { calendar_day }
+import ./cases { CalendarDay, calendar_day }
+import ./cells { Unusual }
+import ./columns { Cache, Hasher }
+import ./names { Names }
+import ./pieces { Cuts, Pieces, Source }
 import ./released { Released }
 import ./sheet { Mistake }
 import ./tariff { Route }
@@ -66,6 +70,73 @@ spec fn are_sound(rows: [ReleaseRow]) -> Bool {
 
 pub fn pack(rows: [ReleaseRow]) -> Released {
   var released = Released.new()
-  for row in rows { released.add(row.id.text, calendar_day(row.day)) }
+  for row in rows {
+    released.add(row.id.text, calendar_day(row.day))
+    released.refs.add(row.ref.text)
+  }
+
   released
+}
+
+// Does what `parse` and `pack` do, far more quickly, or else fails.
+pub fn scan(source: Source, cuts: Cuts = Cuts {}) -> Released {
+  var released = Released.new()
+  for part in pieces.read_parts<ReleaseRow, Part>(source, cuts, scan_part) {
+    for number in 0..part.refs.count() { released.refs.add(part.refs.get(number)) }
+    for (id, day) in part.cases {
+      if released.day_of(id) is not none { fail Unusual {} }
+      released.add(id, day)
+    }
+  }
+
+  released
+}
+
+data Part { cases: List<(Text, CalendarDay)> = [], refs: Names = Names.new() }
+
+fn scan_part(edit file: Pieces) -> Part {
+  var part = Part {}, hasher = Hasher.new()
+  var caches = List.filled(4, Cache.new()), seen = List.filled(4, Names.new())
+  while file.next() {
+    found = file.cells
+    var days = List.filled(found.rows, u64(0)), unused = List.filled(found.rows, u64(0))
+    columns.read_dates(found, file.column("day"), edit days)
+    found.each(file.column("case"), (row, text, size) => {
+      id = cells.name_in(text[..size])
+      if id.is_empty() { fail Unusual {} }
+      part.cases.push((id, u32(days[row])))
+    })
+
+    columns.number(found, file.column("ref"), edit part.refs, edit unused)
+
+    // The other columns only have to be checked.
+    check_amounts(file)
+    for name in ["owner", "wine"] { hasher.hash(found, file.column(name), edit unused) }
+    for at, name in ["vintage", "bottles", "abv", "route"] {
+      caches[at].number(found, file.column(name), edit seen[at], edit unused)
+    }
+  }
+
+  are_valid = sheet.decode_all<Vintage?>(seen[0]) is not none
+    and sheet.decode_all<Bottles>(seen[1]) is not none
+    and sheet.decode_all<Strength?>(seen[2]) is not none
+    and sheet.decode_all<Route>(seen[3]) is not none
+  if not are_valid { fail Unusual {} }
+  part
+}
+
+fn check_amounts(file: Pieces) {
+  _ = read_cents(file, "value")
+  charges = ["duty", "tax", "storage", "fee"].map(name => read_cents(file, name))
+  for row, to_pay in read_cents(file, "to_pay") {
+    if charges.sum(column => column[row]) != to_pay { fail Unusual {} }
+  }
+}
+
+// An amount of over a trillion is left to the plain reader.
+fn read_cents(file: Pieces, name: Str) -> List<u64> {
+  var thousandths = List.filled(file.cells.rows, u64(0))
+  columns.read_values(file.cells, file.column(name), edit thousandths)
+  if thousandths.any(amount => amount % 10 != 0) { fail Unusual {} }
+  thousandths.map(amount => amount / 10)
 }

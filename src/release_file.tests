@@ -1,3 +1,5 @@
+import random
+import ./generated
 import ./samples
 
 const sound_row =
@@ -11,12 +13,27 @@ test "a record is read as a spreadsheet saves it" {
     == parse(samples.record_text([sound_row]))
 }
 
+// The scan has to refuse what `parse` does, and else find the same, unless an amount is huge.
+fn expect_same_record(text: Str, cuts: Cuts) {
+  rows = parse(text) catch _ {
+    expect scan(:text(text), cuts) fails Unusual {}
+    return
+  }
+
+  if rows.any(row => row.value > 1_000_000_000_000 or row.to_pay > 1_000_000_000_000) {
+    expect scan(:text(text), cuts) fails Unusual {}
+  } else {
+    expect scan(:text(text), cuts) == pack(rows)
+  }
+}
+
 // What's said of a second row, for the case A2, that has `cell` in this column.
 fn refusal(column: Str, cell: Str) -> Text {
   var cells = sound_row.replace("A1", "A2").split(',').map(usual => Text(usual))
   at = samples.record_header.split(',').list().find(column) else panic("that's a column")
   cells[at] = cell
   text = samples.record_text([sound_row, cells.join(",")])
+  expect_same_record(text, Cuts {})
   _ = parse(text) catch mistake { return "{mistake.line else 0}: {mistake.message}" }
   "accepted"
 }
@@ -45,4 +62,23 @@ test refusal {
 test "a record may have no rows, but it has to have a header" {
   expect parse(samples.record_header).is_empty()
   expect parse("") fails Mistake { line: 1, .. }
+}
+
+test "however a cell is spelled, both readers take it or neither does" {
+  var row = sound_row.split(',').map(cell => Text(cell))
+  column = each(0..row.size)
+  start = each("", "+", "-", "0", "'", "\n", "\u{a0}")
+  end = each("", ".", "0", "1", "001", "e0", "%", "\n", "\u{a0}", " 00:00:00", " 00:00:01")
+  row[column] = "\"{start}{row[column]}{end}\""
+  expect_same_record(samples.record_text([row.join(",")]), Cuts {})
+}
+
+test "a generated record is scanned as it's parsed, with or without damage" (seed: u64) {
+  var rng = random.new(seed)
+  cases = generated.any_cases(edit rng, 1 + rng.below(12))
+  text = generated.any_record_file(edit rng, generated.retype_rows(edit rng, cases, names: 3))
+  expect parse(text).size == cases.size
+  cuts = Cuts { parts: 1 + rng.below(4), piece_bytes: 1 + rng.below(500) }
+  expect_same_record(text, cuts)
+  for _ in 0..8 { expect_same_record(generated.damage(edit rng, text), cuts) }
 }

@@ -1,7 +1,8 @@
-// All that pricing and picking need to know of the record: which cases have left, and when.
+// All that any command but `summary` needs of the record: which cases have left, and when, and
+// which refs have been used.
 import ./cases { CalendarDay }
 
-pub type Released { days: Map<List<u8>, CalendarDay> = Map() }
+pub type Released { days: Map<List<u8>, CalendarDay> = Map(), pub refs: Set<Text> = Set() }
 
 pub fn Released.new() -> Released { Released {} }
 
