@@ -3,9 +3,11 @@
 import printf
 import time { Date }
 import unicode
+import ./release_file { ReleaseRow }
 import ./request_file { RequestRow }
 import ./stock_file { CaseRow }
-import ./tariff { Charge, Route, Tariff }
+import ./tariff { Charge, Kind, Route, Tariff }
+import ./tidying { TidyName }
 import ./units { Sgd }
 import ./wines { Vintage, Wine }
 import ./rules
@@ -90,6 +92,41 @@ pub fn Cellar.pick(self, requests: [RequestRow]) -> List<List<Size>> {
   }
 
   all_picks
+}
+
+// The rows that a release of these requests adds to the record.
+pub fn Cellar.release(self, requests: [RequestRow], ref: TidyName) -> List<ReleaseRow> {
+  var rows = List<ReleaseRow>()
+  for turn, picks in @pick(requests) {
+    for at in picks {
+      rows.push(@release_row(@cases[at], requests[turn].route, ref))
+    }
+  }
+
+  rows
+}
+
+fn Cellar.release_row(self, case: CaseRow, route: Route, ref: TidyName) -> ReleaseRow {
+  :quoted(quoted) = @quote(case, route) else panic("a case that's picked has a quote")
+  var sums = List.filled(Kind.all.size, Sgd.units(0))
+  for at, charge in @tariff.charges(route) { sums[Int(charge.kind)] += quoted.lines[at] }
+  ReleaseRow {
+    ref,
+    day: @day,
+    id: case.id,
+    owner: case.owner,
+    wine: case.wine,
+    vintage: case.vintage,
+    bottles: case.bottles,
+    abv: if case.abv == 0 { none } else { case.abv },
+    route,
+    value: quoted.value,
+    duty: sums[Int(Kind.duty)],
+    tax: sums[Int(Kind.tax)],
+    storage: sums[Int(Kind.storage)],
+    fee: sums[Int(Kind.fee)],
+    to_pay: quoted.total,
+  }
 }
 
 fn matches(case: CaseRow, request: RequestRow) -> Bool {

@@ -82,3 +82,24 @@ test "a generated record is scanned as it's parsed, with or without damage" (see
   expect_same_record(text, cuts)
   for _ in 0..8 { expect_same_record(generated.damage(edit rng, text), cuts) }
 }
+
+test "new rows follow the record's columns and line ending, after the old ones" {
+  ending = each("\n", "\r\n")
+  header =
+    "Van,Case,Ref,Day,Route,Owner,Wine,Vintage,Bottles,ABV,Van,To_pay,Value,Duty,Tax,Storage,Fee"
+  saved = "\u{feff}{header}{ending}2, Z1 ,D0,2026-01-01,export,Al,Hock,,1x750,,3,1,1,0,0,1,0"
+  added =
+    `,A1,D1,2027-01-08,local,"Lim, Bo",Krug,NV,6x750,12.00,,143.30,1000.00,47.52,94.28,1.50,0.00`
+  rows = parse(samples.record_text([sound_row.replace("Bo", `"Lim, Bo"`)]))
+  expect with_rows("{saved}{each(ending, "")}", rows) == "{saved}{ending}{added}{ending}"
+}
+
+test "rows that are added to any record are read back as they were" (seed: u64) {
+  var rng = random.new(seed)
+  cases = generated.any_cases(edit rng, rng.below(12))
+  count = rng.below(cases.size + 1)
+  saved = generated.any_record_file(edit rng, cases[..count])
+  added = parse(generated.any_record_file(edit rng, cases[count..]))
+  text = with_rows(saved, added)
+  expect text.starts_with(saved) and parse(text) == parse(saved) + added
+}

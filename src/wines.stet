@@ -50,6 +50,12 @@ pub fn vintage_code(vintage: Vintage?) -> VintageCode {
   u32(known.text().bytes.load_le64_padded())
 }
 
+pub fn vintage_of(code: VintageCode) -> Vintage? {
+  if code == no_vintage { return none }
+  text = code.le_bytes()[..vintage_size(code)].utf8_lossy()
+  Vintage.read(text) else panic("a code is made from a vintage")
+}
+
 pub inline fn vintage_size(code: VintageCode) -> Int { (code.bit_width() + 7) / 8 }
 
 // The same text, with spaces in place of any zeros after it.
