@@ -1,10 +1,13 @@
 // The command `unbond`. Only this module opens files.
 import cli
+import file_changes { Snapshot }
 import io
+import printf
 import system
 import time { Date }
-import ./cellar { Cellar }
+import ./cellar { Cellar, Picks }
 import ./cells { Unusual }
+import ./delivery
 import ./output
 import ./pieces { Source }
 import ./release_file
@@ -16,7 +19,7 @@ import ./sheet { Mistake }
 import ./stock_file
 import ./summary { Days }
 import ./tariff
-import ./tidying { tidy }
+import ./tidying { TidyName, tidy }
 import ./wanted { Wanted }
 
 // Prices taking wine out of a bonded cellar. CELLAR is a folder that has stock.csv, charges.csv and
@@ -28,29 +31,43 @@ data Options {
 
 type Command =
   | statement(cellar: cli.File, StatementOptions)  // print each owner's quotes
-  | pick(cellar: cli.File, requests: cli.File)     // choose the cheapest cases for each request
-  | summary(cellar: cli.File, Days)                // list what was released, with totals
+  | pick(cellar: cli.File, requests: cli.File)  // choose the cheapest cases for each request
+  | release(cellar: cli.File, requests: cli.File, ReleaseOptions)  // pick, and record the cases
+  | summary(cellar: cli.File, Days)  // list what was released, with totals
 
 data StatementOptions {
   owner: Text?,  // print only this owner's statement
 }
 
+data ReleaseOptions {
+  ref: TidyName,  // the delivery order's reference
+}
+
 Options is cli.Cli { on as "--on DATE", command as "COMMAND" }
 StatementOptions is cli.Cli { owner as "--owner NAME" }
+ReleaseOptions is cli.Cli { ref as "--ref REF" }
 
 type BadInput { message: Text }
+type NotSaved { cause: io.Error }
 
 const exit_short = 1
 const exit_bad_input = 2
 const exit_output_lost = 3
+const exit_not_saved = 4
 const singapore_offset = 8h
 
+fn read_text(path: Path) -> Text {
+  io.read_text(path) catch e { fail BadInput { message: "{e.unquoted()}" } }
+}
+
+fn bad_input(path: Path, mistake: Mistake) -> BadInput {
+  place = if mistake.line is some(line) { "{path}, line {line}" } else { "{path}" }
+  BadInput { message: "{place}: {mistake.message}" }
+}
+
 fn read_sheet<T: Owned>(path: Path, parse: fn(Str) -> T fails Mistake) -> T {
-  text = io.read_text(path) catch e { fail BadInput { message: "{e.unquoted()}" } }
-  parse(text) catch mistake {
-    place = if mistake.line is some(line) { "{path}, line {line}" } else { "{path}" }
-    fail BadInput { message: "{place}: {mistake.message}" }
-  }
+  text = read_text(path)
+  parse(text) catch mistake { fail bad_input(path, mistake) }
 }
 
 // Tries `scan`, and leaves it to `parse` to deal with whatever that can't, or to say what's wrong.
@@ -75,12 +92,14 @@ fn read_large_sheet<T: Owned>(
 
 fn record_path(folder: Path) -> Path { "{folder}/releases.csv" }
 
+// A record that can't be read, such as a broken link, mustn't put every case back in stock.
+fn is_missing(path: Path) -> Bool {
+  (not io.exists(path)) catch _ { false }
+}
+
 fn read_released(folder: Path) -> Released {
   path = record_path(folder)
-
-  // A record that can't be read, such as a broken link, mustn't put every case back in stock.
-  is_missing = (not io.exists(path)) catch _ { false }
-  if is_missing { return Released.new() }
+  if is_missing(path) { return Released.new() }
   read_large_sheet(
     path,
     source => release_file.scan(source),
@@ -88,12 +107,11 @@ fn read_released(folder: Path) -> Released {
   )
 }
 
-fn read_cellar(folder: Path, day: Date, wanted: Wanted) -> Cellar {
+fn read_cellar(folder: Path, day: Date, wanted: Wanted, released: Released) -> Cellar {
   claim if succeeds { result.stock.catalog.extends(wanted.catalog) }
 
   charges = read_sheet("{folder}/charges.csv", tariff.parse)
   rates = read_sheet("{folder}/currencies.csv", stock_file.parse_currencies)
-  released = read_released(folder)
   stock = read_large_sheet(
     "{folder}/stock.csv",
     source => stock_file.scan(source, rates, wanted, released: released),
@@ -123,10 +141,9 @@ fn print_statements(cellar: Cellar, only_owner: Str?) -> u8 {
 
 const requests_per_page = 512
 
-fn print_picks(cellar: Cellar, asked: Requests) -> u8 {
-  proved require cellar.stock.catalog.extends(asked.catalog)
+fn print_picks(cellar: Cellar, asked: Requests, picks: Picks) -> u8 {
+  proved require cellar.are_suitable(asked, picks)
 
-  picks = cellar.pick(asked)
   report = Report.new(cellar)
   firsts =
     List.filled_by(asked.size().ceil_div(requests_per_page), page => page * requests_per_page)
@@ -137,16 +154,72 @@ fn print_picks(cellar: Cellar, asked: Requests) -> u8 {
   if picks.is_any_short() { exit_short } else { 0 }
 }
 
+fn release(folder: Path, day: Date, asked: Requests, ref: TidyName) -> u8 {
+  (cellar, picks) = pick_and_record(folder, day, asked, ref)
+  exit_code = print_picks(cellar, asked, picks)
+  outcome = if picks.is_any_short() {
+    "Nothing was released."
+  } else {
+    count = asked.in_turn(0, asked.size()).sum(request => picks.of(request.turn).size)
+    "Released {count.with_noun("case", "cases")} as {printf.replace_control_chars(ref.text)}."
+  }
+
+  output.print("\n{outcome}\n")
+  exit_code
+}
+
+// Other releases wait until this returns, but not for the printing, which a pipe can hold up.
+fn pick_and_record(folder: Path, day: Date, asked: Requests, ref: TidyName) -> (Cellar, Picks) {
+  _lock = io.lock("{folder}/") catch e {
+    if e.reason is :missing | :not_folder { fail BadInput { message: "{e.unquoted()}" } }
+    fail NotSaved { cause: e }
+  }
+
+  path = record_path(folder)
+  is_first = is_missing(path)
+  record = if is_first { Text(release_file.empty_record) } else { read_text(path) }
+  released = release_file.read(record) catch mistake { fail bad_input(path, mistake) }
+  if released.refs.has(ref.text) {
+    fail BadInput { message: "{path}: {ref} is already on record" }
+  }
+
+  cellar = read_cellar(folder, day, Wanted.for_requests(asked), released)
+  picks = cellar.pick(asked)
+  if not picks.is_any_short() {
+    extended = release_file.with_rows(record, delivery.rows(cellar, asked, picks, ref))
+    save_record(path, if is_first { none } else { record }, extended)
+  }
+
+  (cellar, picks)
+}
+
+// This fails if another program, such as a spreadsheet, has saved the record since it was read.
+fn save_record(path: Path, earlier: Str?, extended: Str) {
+  seen = Snapshot { bytes: earlier.map(text => copy text.bytes) }
+  seen.replace_if_unchanged(path, extended) catch e { fail NotSaved { cause: e } }
+}
+
 fn run(options: Options) -> u8 {
   day = options.on else time.date(Clock.now() + singapore_offset)
   match options.command {
     :statement(cellar, chosen) => {
       owner = chosen.owner.map(typed => tidy(typed))
-      print_statements(read_cellar(cellar.path(), day, Wanted.held_by(owner)), owner)
+      released = read_released(cellar.path())
+      print_statements(read_cellar(cellar.path(), day, Wanted.held_by(owner), released), owner)
     }
     :pick(cellar, file) => {
       asked = read_requests(file.path())
-      print_picks(read_cellar(cellar.path(), day, Wanted.for_requests(asked)), asked)
+      released = read_released(cellar.path())
+      held = read_cellar(cellar.path(), day, Wanted.for_requests(asked), released)
+      print_picks(held, asked, held.pick(asked))
+    }
+    :release(cellar, file, order) => {
+      asked = read_requests(file.path())
+      if asked.size() == 0 {
+        fail BadInput { message: "{file.path()}: there are no requests" }
+      }
+
+      release(cellar.path(), day, asked, order.ref)
     }
     :summary(cellar, days) => {
       output.print(summary.text(read_sheet(record_path(cellar.path()), release_file.parse), days))
@@ -160,6 +233,7 @@ fn main() -> u8 {
   run(options) catch failure {
     match failure {
       BadInput(e) => io.report(exit_bad_input, "unbond: {system.unquoted_line(e.message)}")
+      NotSaved(e) => io.report(exit_not_saved, "unbond: the release couldn't be saved: {e.cause}")
       io.Error(e) => io.report(exit_output_lost, "unbond: the output is incomplete: {e}")
     }
   }
