@@ -48,7 +48,7 @@ StatementOptions is cli.Cli { owner as "--owner NAME" }
 ReleaseOptions is cli.Cli { ref as "--ref REF" }
 
 type BadInput { message: Text }
-type NotSaved { cause: io.Error }
+type NotSaved { cause: io.Error, are_rows_left: Bool = false }
 
 const exit_short = 1
 const exit_bad_input = 2
@@ -196,7 +196,24 @@ fn pick_and_record(folder: Path, day: Date, asked: Requests, ref: TidyName) -> (
 // This fails if another program, such as a spreadsheet, has saved the record since it was read.
 fn save_record(path: Path, earlier: Str?, extended: Str) {
   seen = Snapshot { bytes: earlier.map(text => copy text.bytes) }
-  seen.replace_if_unchanged(path, extended) catch e { fail NotSaved { cause: e } }
+  seen.replace_if_unchanged(path, extended) catch e {
+    if e.reason is :changed or not holds(path, extended) { fail NotSaved { cause: e } }
+
+    // Only the last sync failed, so the file has been replaced, and has to be put back.
+    written = Snapshot { bytes: copy extended.bytes }
+    {
+      match earlier {
+        some(text) => written.replace_if_unchanged(path, text)
+        none => written.remove_if_unchanged(path)
+      }
+    } catch _ {}  // What counts is whether the rows are still there.
+
+    fail NotSaved { cause: e, are_rows_left: holds(path, extended) }
+  }
+}
+
+fn holds(path: Path, text: Str) -> Bool {
+  (io.read(path) == text.bytes) catch _ { false }
 }
 
 fn run(options: Options) -> u8 {
@@ -233,7 +250,15 @@ fn main() -> u8 {
   run(options) catch failure {
     match failure {
       BadInput(e) => io.report(exit_bad_input, "unbond: {system.unquoted_line(e.message)}")
-      NotSaved(e) => io.report(exit_not_saved, "unbond: the release couldn't be saved: {e.cause}")
+      NotSaved(e) => {
+        warning: LogLine = if e.are_rows_left {
+          ", and its rows couldn't be taken out again"
+        } else {
+          ""
+        }
+
+        io.report(exit_not_saved, "unbond: the release couldn't be saved: {e.cause}{warning}")
+      }
       io.Error(e) => io.report(exit_output_lost, "unbond: the output is incomplete: {e}")
     }
   }

@@ -35,6 +35,20 @@ wait
 expect_exit 2 "$PROGRAM" statement missing
 expect_text err 'no such file or folder'
 
+# A broken link isn't taken for a missing record.
+cp -R "$example" cellar
+ln -s lost.csv cellar/releases.csv
+expect_exit 2 "$PROGRAM" statement cellar
+expect_text err 'releases.csv'
+expect_exit 2 "$PROGRAM" release cellar cellar/requests.csv --ref D1 --on 2027-01-08
+rm cellar/releases.csv
+
+# The file of requests may be a link that leads out of the cellar.
+ln -s "$(cd "$example" && pwd)/requests.csv" cellar/order.csv
+expect_exit 0 "$PROGRAM" release cellar cellar/order.csv --ref D1 --on 2027-01-08
+expect_text out 'Released 3 cases as D1.'
+[ "$(ls -A cellar | wc -l)" -eq 6 ] || { echo "a stray file was left: $(ls -A cellar)"; exit 1; }
+
 if [ -w /dev/full ]; then
   expect_exit 3 sh -c '"$PROGRAM" statement "$1" > /dev/full' sh "$example"
   expect_text err 'the output is incomplete'
