@@ -1,6 +1,6 @@
 """Writes the month-end cellar that README.md's times are for.
 
-    python3 bench/month_end.py FOLDER [CASES]
+    python3 bench/month_end.py FOLDER [CASES [CASES_ON_RECORD]]
 """
 import datetime
 import itertools
@@ -22,6 +22,7 @@ Storage,both,storage,,9,2.75
 Storage,both,storage,,,4
 Permit,export,fee,,,30
 """
+RECORD_HEADER = "ref,day,case,owner,wine,vintage,bottles,abv,route,value,duty,tax,storage,fee,to_pay"
 SYLLABLES = "la tour mar gaux lyn bel air mon rose pon tet ca non ver sas si lim tan wei ko".split()
 
 
@@ -80,6 +81,11 @@ def make_requests(cases):
         )
 
 
+def make_record(cases):
+    for number, case in enumerate(cases):
+        yield (f"D{number // 3}", DAY, *case[:6], "local", case[6], 51.48, 355.63, 21, 4.5, 432.61)
+
+
 def write_csv(name, header, rows):
     with open(name, "w", encoding="utf-8") as file:
         file.write(header + "\n")
@@ -96,6 +102,8 @@ def main():
     write_csv("currencies.csv", "currency,sgd_per_unit", CURRENCIES.items())
     with open("charges.csv", "w", encoding="utf-8") as file:
         file.write(CHARGES)
+    if len(sys.argv) > 3:
+        write_csv("releases.csv", RECORD_HEADER, make_record(random.sample(cases, int(sys.argv[3]))))
 
 
 main()

@@ -6,6 +6,7 @@ and pages. It writes its files in the current folder, and takes the number of ca
 argument.
 """
 import collections
+import csv
 import datetime
 import decimal
 import functools
@@ -35,6 +36,7 @@ HEADINGS = {
     "local": ["Handling", "Duty", "GST", "Storage"],
     "export": ["Handling", "Storage", "Insurance"],
 }
+KINDS = {"Handling": "fee", "Duty": "duty", "GST": "tax", "Storage": "storage", "Insurance": "tax"}
 TITLES = {"local": "local release", "export": "export"}
 
 Case = collections.namedtuple("Case", "case owner wine vintage bottles abv value currency arrived")
@@ -119,9 +121,13 @@ def table(cases, route):
     quotes.append([sum(column) for column in zip(*quotes)])
     rows = [["Case", "Wine", "Bottles", "Value", *HEADINGS[route], "To pay"]]
     rows += [start + [f"{amount:,}" for amount in amounts] for start, amounts in zip(names, quotes)]
+    yield from line_up(rows, names=3)
+
+
+def line_up(rows, names):
     widths = [max(map(len, column)) for column in zip(*rows)]
-    layout = "  ".join(f"{{:{'<' if at < 3 else '>'}{width}}}" for at, width in enumerate(widths))
-    yield from (layout.format(*row) for row in rows)
+    layout = "  ".join(f"{{:{'<' if at < names else '>'}{size}}}" for at, size in enumerate(widths))
+    return (layout.format(*row) for row in rows)
 
 
 def statements(cases):
@@ -175,6 +181,33 @@ def pick_lists(cases, requests):
             yield f"Short by {lack}: the owner has no matching case left with a quote for {title}."
 
 
+def recorded_amounts(case, route):
+    value, *lines, total = quote(case, route)
+    kinds = [KINDS[heading] for heading in HEADINGS[route]]
+    sums = [
+        cents(sum(line for line, kind in zip(lines, kinds) if kind == wanted))
+        for wanted in ["duty", "tax", "storage", "fee"]
+    ]
+    return [value, *sums, total]
+
+
+def record_row(case, route):
+    abv = "" if case.abv in ("", 0) else f"{case.abv:.2f}"
+    return ["D1", str(DAY), *case[:5], abv, route, *map(str, recorded_amounts(case, route))]
+
+
+def summary(released):
+    yield f"Releases from {DAY} to {DAY}, in SGD"
+    for route, title in TITLES.items():
+        cases = [case for case, taken_by in released if taken_by == route]
+        names = [[str(DAY), "D1", case.case, case.owner] for case in cases] + [["Total", "", "", ""]]
+        amounts = [recorded_amounts(case, route) for case in cases]
+        amounts.append([sum(column) for column in zip(*amounts)])
+        rows = [["Day", "Ref", "Case", "Owner", "Value", "Duty", "Tax", "Storage", "Fee", "To pay"]]
+        rows += [start + [f"{amount:,}" for amount in row] for start, row in zip(names, amounts)]
+        yield from ["", f"For {title}", *line_up(rows, names=4)]
+
+
 def retype(name):
     """Now and then, gives a name other spacing, an invisible mark, or separate accents."""
     if random.random() < 0.1:
@@ -224,6 +257,25 @@ def check_repeated_ids(cases):
         os.truncate("stock.csv", size)
 
 
+def check_release(cases, requests):
+    """Releases all that the requests can get, and then runs each command on what's left."""
+    filled = [(asked, got) for asked, got in zip(requests, picks(cases, requests)) if got]
+    order = [asked._replace(cases=len(got)) for asked, got in filled]
+    released = [(case, asked.route) for asked, got in filled for case in got]
+    write_csv("order.csv", Request._fields, map(retype_names, order))
+    printed = [*pick_lists(cases, order), "", f"Released {len(released):,} cases as D1."]
+    check(["release", ".", "order.csv", "--ref", "D1"], 0, printed)
+    with open("releases.csv", encoding="utf-8", newline="") as file:
+        assert list(csv.reader(file))[1:] == [record_row(*row) for row in released]
+
+    gone = {case.case for case, _ in released}
+    left = [case for case in cases if case.case not in gone]
+    check(["statement", "."], 0, list(statements(left)))
+    check(["pick", ".", "requests.csv"], 1, list(pick_lists(left, requests)))
+    check(["summary", ".", "--from", str(DAY), "--to", str(DAY)], 0, list(summary(released)))
+    os.remove("releases.csv")
+
+
 def main():
     count = int(sys.argv[1]) if len(sys.argv) > 1 else 100_003
     random.seed(1)
@@ -247,6 +299,7 @@ def main():
     for job in jobs:
         check(*job)
     check_repeated_ids(cases)
+    check_release(cases, requests)
 
     # A blank row that's too long to scan leaves each file to the plain reader.
     for name, header in [("stock.csv", Case._fields), ("requests.csv", Request._fields)]:
