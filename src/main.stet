@@ -56,6 +56,9 @@ const exit_output_lost = 3
 const exit_not_saved = 4
 const singapore_offset = 8h
 
+// Only `save_record` writes a file.
+claim never uses files except [files.read, io.lock, save_record]
+
 fn read_text(path: Path) -> Text {
   io.read_text(path) catch e { fail BadInput { message: "{e.unquoted()}" } }
 }
@@ -155,6 +158,10 @@ fn print_picks(cellar: Cellar, asked: Requests, picks: Picks) -> u8 {
 }
 
 fn release(folder: Path, day: Date, asked: Requests, ref: TidyName) -> u8 {
+  // Nothing is printed until the release has been saved, unless it's short.
+  claim before print_picks(_, _, printed) { printed.is_any_short() or save_record returned _ }
+  claim before output.print(_) { pick_and_record returned _ }
+
   (cellar, picks) = pick_and_record(folder, day, asked, ref)
   exit_code = print_picks(cellar, asked, picks)
   outcome = if picks.is_any_short() {
@@ -170,6 +177,15 @@ fn release(folder: Path, day: Date, asked: Requests, ref: TidyName) -> u8 {
 
 // Other releases wait until this returns, but not for the printing, which a pipe can hold up.
 fn pick_and_record(folder: Path, day: Date, asked: Requests, ref: TidyName) -> (Cellar, Picks) {
+  claim if succeeds { result.0.are_suitable(asked, result.1) }
+  claim if succeeds {
+    if result.1.is_any_short() { save_record never called } else { save_record returned _ }
+  }
+
+  claim before save_record(_, earlier, extended) {
+    io.lock returned _ and if earlier is some(text) { text.bytes.is_prefix_of(extended.bytes) }
+  }
+
   _lock = io.lock("{folder}/") catch e {
     if e.reason is :missing | :not_folder { fail BadInput { message: "{e.unquoted()}" } }
     fail NotSaved { cause: e }

@@ -43,6 +43,8 @@ pub const empty_record =
 
 // Adds these rows to a sound record, in its own order of columns and with its own line ending.
 pub fn with_rows(record: Str, rows: [ReleaseRow]) -> Text {
+  claim record.bytes.is_prefix_of(result.bytes)
+
   header = sheet.read_header<ReleaseRow>(record) catch _ { panic("the record has been read") }
   ending: csv.LineEnding = if record.cut('\n').0.ends_with("\r") { :crlf } else { :lf }
   var out = csv.Writer.for_programs(',', line_ending: ending)
@@ -95,6 +97,10 @@ spec fn are_sound(rows: [ReleaseRow]) -> Bool {
 }
 
 pub fn pack(rows: [ReleaseRow]) -> Released {
+  claim every row in rows {
+    result.has(row.id.text.bytes) and result.refs.has(row.ref.text)
+  }
+
   var released = Released.new()
   for row in rows {
     released.add(row.id.text, calendar_day(row.day))

@@ -8,6 +8,8 @@ pub fn Released.new() -> Released { Released {} }
 
 pub fn Released.is_empty(self) -> Bool { @days.is_empty() }
 
+pub spec fn Released.has(self, id: [u8]) -> Bool { @days.has(id) }
+
 // The day that the case with this tidied id left, or none if it isn't on record.
 pub inline fn Released.day_of(self, id: [u8]) -> CalendarDay? { try @days.get(id) }
 

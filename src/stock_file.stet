@@ -66,6 +66,9 @@ pub fn parse(
   released: Released = Released.new(),
 ) -> List<CaseRow> {
   claim if succeeds { have_own_ids(result) }
+  claim if succeeds {
+    every row in result { not released.has(row.id.text.bytes) }
+  }
 
   var cases = List<CaseRow>(), ids = Set<Text>()
   sheet.each_row<CaseRow>(text, (take case, line) => {
@@ -240,6 +243,16 @@ simd fn drop_released(
   released: Released,
   edit rows: List<Size>,
 ) {
+  proved require are_in_order(rows)
+  claim are_in_order(rows)
+  claim every row in 0..found.rows {
+    every id: List<u8> {
+      if succeeds and names.spells(found.cell(id_column, row), id) {
+        rows.has(row) == ((old rows).has(row) and not released.has(id))
+      }
+    }
+  }
+
   var is_gone = List.filled(found.rows, false)
   for row in 0..found.rows {
     (text, size) = found.get(id_column, row)
@@ -252,6 +265,10 @@ simd fn drop_released(
 }
 
 inline fn release_day(text: [u8], size: Size, released: Released) -> CalendarDay? {
+  claim every id: List<u8> {
+    if succeeds and names.spells(text[..size], id) { (result is not none) == released.has(id) }
+  }
+
   if cells.is_bare(text, size) { return released.day_of(text[..size]) }
   released.day_of(cells.name_in(text[..size]))
 }

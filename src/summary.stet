@@ -46,7 +46,18 @@ pub fn text(record: [ReleaseRow], days: Days) -> Text {
 // One route's rows, and each column's total in cents, which can be too large for an Amount.
 data Section { rows: List<ReleaseRow>, totals: List<i128> }
 
+spec fn is_listed(row: ReleaseRow, days: Days, route: Route) -> Bool {
+  row.route == route and not (row.day < days.from or row.day > days.to)
+}
+
 fn Section.new(record: [ReleaseRow], days: Days, route: Route) -> Section {
+  claim is_permutation(result.rows, record.filter(row => is_listed(row, days, route)))
+  claim result.totals.size == Column.all.size
+  claim every column: Column {
+    result.totals[Int(column)]
+      == record.filter(row => is_listed(row, days, route)).sum(row => amount(row, column).units)
+  }
+
   rows = record.filter(row => days.from <= row.day <= days.to and row.route == route)
   totals = Column.all.map(column => rows.sum(row => i128(amount(row, column).units)))
   Section { rows: rows.sorted_by(row => row.day), totals }
