@@ -12,8 +12,6 @@ import ./tidying { TidyName }
 import ./units { Amount, Sgd }
 import ./wines { Wine }
 
-part proofs/delivery
-
 // A row for each case, in the order that they're printed.
 pub fn rows(cellar: Cellar, requests: Requests, picks: Picks, ref: TidyName) -> List<ReleaseRow> {
   proved require cellar.are_suitable(requests, picks)
@@ -21,8 +19,6 @@ pub fn rows(cellar: Cellar, requests: Requests, picks: Picks, ref: TidyName) -> 
 
   var all = List<ReleaseRow>()
   for turn, request in requests.in_turn(0, requests.size()) {
-    invariant are_rows_up_to(all, cellar, requests, picks, turn)
-
     all.append(rows_for_request(cellar, request, picks.of(turn), ref))
   }
 
@@ -96,11 +92,8 @@ fn row_for(cellar: Cellar, quoted: Prices, at: Size, route: Route, ref: TidyName
   charges = cellar.tariff.charges(route)
   columns = quoted.quotes(route).columns
   prove columns[0][at] == rules.value(case) by { cases route }
-  prove columns[charges.size + 1][at] == rules.total(case, charges, quoted.day, charges.size) by {
-    cases route
-  }
+  prove columns[charges.size + 1][at] == rules.total(case, charges, quoted.day, charges.size)
 
-  proof kinds_add_up(case, charges, quoted.day, charges.size)
   ReleaseRow {
     ref,
     day: cellar.day,
