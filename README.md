@@ -1,7 +1,8 @@
 # unbond
 
 Prices taking each case of wine out of a Singapore bonded cellar, for local release and for export.
-It prints owners' statements, and picks the cheapest cases to fill their requests.
+It prints owners' statements, picks the cheapest cases to fill their requests, keeps a record of
+those that are released, and sums up what's owed.
 
 ## Running it
 
@@ -26,14 +27,30 @@ The last of those prints:
 `--on` is the day that the wine leaves, which is otherwise today in Singapore. Amounts are in
 Singapore dollars. "To pay" is the sum of the charges, and doesn't include the value.
 
-The exit code is 1 if a request was short, 2 for a mistake in the input, and 3 if output was lost.
-A closed pipe, as after `| head`, ends the run quietly with 141.
+Picking changes nothing. To take the cases out of the cellar, release them:
+
+    cp -R example tmp/cellar
+    tmp/unbond release tmp/cellar example/requests.csv --ref D1 --on 2027-01-08
+    tmp/unbond summary tmp/cellar --from 2027-01-01 --to 2027-01-31
+
+`release` records the cases, prints what `pick` would, and ends with `Released 3 cases as D1.` If any
+request is short, it ends with `Nothing was released.` instead. `--ref` is the delivery order's
+reference. One that's blank or already on record is a mistake, so repeating a command can't release
+more wine. So is a file with no requests. Releases that run at the same time take turns.
+
+`summary` lists the cases that were released on those days, both included, with totals for each
+route. It reads only the record, which has to exist.
+
+The exit code is 1 if a request was short, 2 for a mistake in the input, 3 if output was lost, and 4
+if a release couldn't be saved. A closed pipe, as after `| head`, ends the run quietly with 141. A
+release is saved before it's printed, so after a 3, a 141 or a kill, ask `summary` what was recorded.
+After a 4 nothing was, unless the message says that the rows couldn't be taken out again.
 
 ## The files
 
-A cellar is a folder of three CSV files, like example/, whose rates are only illustrations. Columns
-may come in any order, and extra ones are ignored. The folder may be a link, but its files can't be
-links that lead out of it.
+A cellar is a folder of three CSV files, like example/, whose rates are only illustrations. The
+first release adds a fourth. Columns may come in any order, and extra ones are ignored. The folder
+may be a link, but its files can't be links that lead out of it.
 
 **stock.csv** has a row for each case.
 
@@ -72,8 +89,29 @@ The converted value, and then each charge in turn, is rounded to the cent, with 
 with the matching cases that have least to pay on its route. So put the more exact ones first, or a
 request for any vintage may take the only case that suits a later one.
 
-**Names** are compared and printed in a tidied form. That goes for every case id, owner and wine, in
-the stock, the requests and `--owner`. They're tidied in this order:
+**releases.csv** is the record, with a row for each case that has left.
+
+| Column | Holds |
+|-|-|
+| ref, day | The release's `--ref`, and the day that the wine left |
+| case, owner, wine, vintage, bottles, abv | As in the stock. An unknown strength is blank |
+| route | `local` or `export` |
+| value | In Singapore dollars. This and the other amounts have up to 2 places |
+| duty, tax, storage, fee | The sum of the quote's lines of each kind |
+| to_pay | The sum of those four |
+
+A case on record is gone, whatever `--on` says, until its row is deleted from the record. Its row in
+stock.csv may be removed, but is checked while it's there. Ids can't be reused, so it's a mistake if
+that row arrived after the day of the release. A bad cell in the record, a case that's listed twice
+or a row that doesn't add up stops every command.
+
+A spreadsheet may save the record, but have it treat ids and refs as text: a case whose id `007`
+becomes `7` is back in stock. New rows follow the file's order of columns, and leave the old rows as
+they are. A release writes a new copy of the record and renames it, so it needs to write in the
+folder. One that's killed may leave that copy as a hidden file, which a later release removes.
+
+**Names** are compared and printed in a tidied form. That goes for every case id, ref, owner and wine,
+in any file or option. They're tidied in this order:
 1. Invisible marks are dropped. These are Unicode's default ignorable characters, such as a zero-width
    space or a soft hyphen.
 2. Each run of white space, of any kind, becomes one plain space, and none is left at either end.
@@ -94,13 +132,20 @@ four-core Xeon with AVX-512. With only AVX2, they're up to a tenth longer.
 | `statement --owner` | 92 ms | 10 MB |
 | `pick`, with 200,000 requests | 215 ms | 34 MB |
 
+With 200,000 of those cases on record, each job takes about 50 ms and 10 to 30 MB more. Releasing a
+few more cases then takes 0.3 s, and 200,000 more 0.8 s and 240 MB. A summary of the whole record
+takes 0.5 s and 275 MB. Those were timed on a machine where `statement` takes 310 ms.
+
 Times depend on the machine: a build that took 380 ms on this one took 225 ms on another. So compare
 builds by naming them all in one command. This writes that cellar, and times 11 runs of each job.
 
     python3 bench/month_end.py tmp/month_end
     python3 bench/compare.py tmp/month_end 11 tmp/unbond
 
-A run has four stages, whose modules are in src/.
+To give it that record, add `2000000 200000` to the first line.
+
+A run has four stages, whose modules are in src/. The record is read first (release_file, released),
+so that the scan can drop its cases. `delivery` makes a release's rows, and `summary` lists them.
 
 | Stage | Modules | How it works |
 |-|-|-|
@@ -144,6 +189,16 @@ is proved to have the same number in the stock, whichever reader read it.
 - Any table for a request is given the cases that were picked for it, on its route, and each one's
   total is the one that picking compared.
 
+**Proved of a release,** for the cases that were picked (delivery.stet, main.stet):
+- It makes one row for each, in order, with the request's route and the day. The row's amounts are
+  what the plain rules give, they add up, and `to_pay` is the total that the case was picked by.
+- The picks are printed only after the record has been saved, unless a request is short. Then nothing
+  is saved.
+- The text that's saved begins with all of the record that was read. No other code writes a file.
+
+**Proved of a summary,** for the record's rows as they were read (`Section.new`): each route gets just
+its rows of those days, and each of its totals is their exact sum.
+
 **Proved of the steps of reading.** Each holds of its own step, and no claim runs from the file to
 the stored stock. "Tidied" here means whatever `tidy` returns, which is only tested.
 - A table of names gives two names the same number just when they match. In the scan, a cell that
@@ -156,10 +211,14 @@ the stored stock. "Tidied" here means whatever `tidy` returns, which is only tes
 - Once a strength is read as a number or a blank, it's taken as unknown just when it's blank or 0, and
   is otherwise unchanged (`known_strength`). A case's type can't hold a strength of 0.
 - The rows that the scan chooses to keep include all those of the `--owner`, or all those whose owner
-  asks for their wine (wanted.stet, `wanted_rows`).
+  asks for their wine (wanted.stet, `wanted_rows`). From those it drops just the ones whose tidied id
+  is on record (`drop_released`). The plain reader returns no row whose id is on record.
+- A record that the plain reader accepts lists no case twice, and each of its rows adds up. Each of
+  its ids and refs is then taken to be on record (release_file.stet).
 
 **Checked at run time:** the ranges of the numbers in the files, and any index or sum that isn't
-proved to be safe. None of the rules above relies on a check of its own answer.
+proved to be safe. Every release also reads its new record before saving it, and stops if a case is
+there twice. None of the rules above relies on a check of its own answer.
 
 **Only tested:**
 - Cutting a file into rows and cells, removing a cell's quotes and spaces, and reading charges, values,
@@ -170,6 +229,12 @@ proved to be safe. None of the rules above relies on a check of its own answer.
 - That a table with a duty and a tax is accepted, and what's said of one without.
 - Passing each piece through the steps of reading, and then packing its rows and sorting them by
   owner, so that each is stored once, unchanged, under its own owner.
+- Scanning the record, which is compared with the plain reader, and refusing a reused id or ref.
+- The ref and the names in a release's rows, and writing the rows as CSV.
+- That a release is saved whole or not at all, and that releases take turns. A simulation tries a
+  kill, a power cut, a failing disk and a second release at each file operation, and
+  test/rival_releases.py races and kills real ones.
+- A summary's order and text, and that each heading gets the right column of the record.
 - How ties are broken, and the exit code.
 - That each table and each row is printed just once, with none of its amounts left out.
 - That `pick` takes about as long however the cases are shared among owners, wines, vintages and
@@ -179,4 +244,6 @@ proved to be safe. None of the rules above relies on a check of its own answer.
 
 All that `statement`, `statement --owner` and `pick` print is compared, byte for byte, with two plain
 versions: one in integers on small generated cellars (src/plain.tests), and one in Python's decimals
-on 100,000 cases and 10,000 requests (test/large_cellar.py).
+on 100,000 cases and 10,000 requests (test/large_cellar.py). The first also checks a release's rows,
+and the second a whole release, its summary, and the other commands after it. test/long_record.py
+checks the output and the time with 200,000 cases on record.
