@@ -45,7 +45,7 @@
 - Picking changes no file, so a later run can pick the same case until it's released.
 - Statements come in the order of each owner's first case that isn't on record. `--owner` with a
   name that has no such case is a mistake.
-- A release with a short request records nothing. One with a mistake is refused, even if it's short.
+- A release that has a mistake is refused for that, even if it would also be short.
 - A ref is free again once all of its rows have been deleted from the record.
 - An amount on record can't be blank or negative. A row isn't compared with the rates or the stock,
   except that a stock row with its id can't have arrived after its day.

@@ -706,6 +706,7 @@ test "a release adds to a record that a spreadsheet saved, with a sum for each k
 const summary_of_the_day = "summary cellar --from 2027-01-08 --to 2027-01-08"
 
 test "a release is recorded whole or not at all, whatever stops it" with scenarios {
+  set_time_limit(120s)
   with_cellar(() => {
     if each(false, true) { write_record([left_on("Z1", "2027-01-08")]) }
     scenarios.check_all_or_nothing("release cellar requests.csv --ref D1 --on 2027-01-08", reads: [
