@@ -1,9 +1,10 @@
 # Notes
 
 ## Open questions
-- **Should the record guard its cells from a spreadsheet?** They're written just as they are, since
-  the record is read as the other files are. But a spreadsheet may save the id `007` as `7`, which
-  puts that case back in stock, and it may run a name that starts with `=` as a formula.
+- **Is a case still kept if the request that names it can't have it?** That request may have the
+  wrong owner or wine, or a route with no quote. The case stays free for the other requests, since a
+  mistyped id would otherwise cost someone their cheapest case (rule 6). This only shows in what's
+  printed, because a release with a short request records nothing.
 
 ## Rules that must always hold
 1. The lines of my quote add up to its total, to the cent.
@@ -11,7 +12,8 @@
 3. A case whose alcohol strength is blank or 0 is never quoted or picked for local release.
 4. I'm only given cases that I own, and that match what I asked for.
 5. No case is picked twice.
-6. I'm never given a dearer case, or too few, while a cheaper matching one is still free.
+6. I'm never given a dearer case, or too few, while a cheaper matching one is still free. If I name
+   a case, no other matches. A case isn't free if it goes to a request that names it.
 7. A case that has arrived gets a quote on each route, unless rule 3, rule 10 or the limit below
    forbids it.
 8. The total that's printed for a picked case is the one that it was chosen by.
@@ -20,6 +22,8 @@
 10. No case is released twice, or quoted or picked once it's on record.
 11. A release is recorded whole or not at all, with the amounts that were printed.
 12. A summary's totals are the sums of what was recorded for those days, to the cent.
+13. A request that names a case gets that case or none, and never loses it to one that names none.
+14. A file that names no case is filled from the top, just as if it had no `case` column, and as fast.
 
 ## Other rules
 - Storage is owed for the whole stay, at the rate in the table now.
@@ -41,6 +45,8 @@
 - An extra column's heading may repeat, but one that's used can't.
 - A request's bottles have to be the case's whole contents, in any order.
 - Of cases that cost the same, the one listed first in the stock is picked.
+- If several requests name one case, the first that can have it gets it, and the others are short.
+- A request's `case` that tidies to nothing is blank, so it names no case.
 - A request that can't be filled in full gets the cases that there are, and says how many it lacks.
 - Picking changes no file, so a later run can pick the same case until it's released.
 - Statements come in the order of each owner's first case that isn't on record. `--owner` with a
