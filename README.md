@@ -105,10 +105,13 @@ stock.csv may be removed, but is checked while it's there. Ids can't be reused, 
 that row arrived after the day of the release. A bad cell in the record, a case that's listed twice
 or a row that doesn't add up stops every command.
 
-A spreadsheet may save the record, but have it treat ids and refs as text: a case whose id `007`
-becomes `7` is back in stock. New rows follow the file's order of columns, and leave the old rows as
-they are. A release writes a new copy of the record and renames it, so it needs to write in the
-folder. One that's killed may leave that copy as a hidden file, which a later release removes.
+The record's cells are written just as they are, with nothing to guard them from a spreadsheet. One
+may save the id `007` as `7`, which puts that case back in stock, and may run a name that starts with
+`=` as a formula. So if you open the record in one, import ids, refs, owners and wines as text.
+
+New rows follow the file's order of columns, and leave the old rows as they are. A release writes a
+new copy of the record and renames it, so it needs to write in the folder. One that's killed may leave
+that copy as a hidden file, which a later release removes.
 
 **Names** are compared and printed in a tidied form. That goes for every case id, ref, owner and wine,
 in any file or option. They're tidied in this order:
