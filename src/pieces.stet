@@ -57,13 +57,15 @@ pub type Pieces {
   piece_bytes: Size,
 }
 
-// Returns what `read_part` makes of each part of a file whose rows are Ts.
+// Returns what `read_part` makes of each part of a file whose rows are Ts. It may lack the
+// `optional` columns.
 pub fn read_parts<T: csv.Csv, P: Copy + Owned>(
   source: Source,
   cuts: Cuts,
   read_part: concurrent fn(edit Pieces) -> P fails Unusual,
+  optional: [Str] = [],
 ) -> List<P> {
-  (headings, start) = read_header<T>(source)
+  (headings, start) = read_header<T>(source, optional)
   unused_columns = List.filled_by(headings.size, at => at).filter(at => headings[at].is_empty())
   end = source.size()
   if end < start { fail Unusual {} }  // The file is changing.
@@ -92,14 +94,14 @@ pub fn read_parts<T: csv.Csv, P: Copy + Owned>(
 }
 
 // Returns the columns' names, and where the rows start.
-fn read_header<T: csv.Csv>(source: Source) -> (List<Text>, Size) {
+fn read_header<T: csv.Csv>(source: Source, optional: [Str]) -> (List<Text>, Size) {
   head = source.read_up_to(0, longest_row)
   mark_size = if head.starts_with("\u{feff}") { 3 } else { 0 }
   start = head.skip(mark_size, line_breaks)
   end = start + (split.split_offsets(head[start..], 1).first() else (head.size - start))
   if end == longest_row { fail Unusual {} }  // The header may go on.
   text = head[..end].utf8() else fail Unusual {}
-  header = sheet.read_header<T>(text) catch _ { fail Unusual {} }
+  header = sheet.read_header<T>(text, optional) catch _ { fail Unusual {} }
   (header.names, end)
 }
 
@@ -121,8 +123,12 @@ fn divide(source: Source, start: Size, end: Size, count: Size) -> List<(Size, Si
   parts
 }
 
+pub fn Pieces.find_column(self, name: Str) -> Size? {
+  @headings.find_where(heading => heading == name)
+}
+
 pub fn Pieces.column(self, name: Str) -> Size {
-  @headings.find_where(heading => heading == name) else panic("the header has every column")
+  @find_column(name) else panic("the header has every column that isn't optional")
 }
 
 // Puts the next rows in `cells`, or returns false if there are none.

@@ -5,7 +5,7 @@ import ./cells { Unusual }
 import ./columns { Cache }
 import ./pieces { Cuts, Pieces, Source }
 import ./requests { Batch, CaseCount, Part, Requests }
-import ./sheet
+import ./sheet { Mistake }
 import ./tariff { Route }
 import ./tidying { TidyName }
 import ./wines { Vintage, Wine }
@@ -17,14 +17,26 @@ pub data RequestRow {
   bottles: Bottles?,  // If this is none, any bottles will do.
   cases: CaseCount,
   route: Route,
+  case: Text = "",  // As it was typed. If this tidies to nothing, any case will do.
 }
 
 pub RequestRow is csv.Csv
 
+const optional_columns: [Str] = ["case"]
+
+pub fn RequestRow.id(self) -> TidyName? { TidyName.read(@case) }
+
 // The plain way to read the requests, which says what any mistake is.
 pub fn parse(text: Str) -> List<RequestRow> {
   var rows = List<RequestRow>()
-  sheet.each_row<RequestRow>(text, (take row, _) => rows.push(row))
+  sheet.each_row<RequestRow>(text, (take row, line) => {
+    if row.id() is not none and row.cases != 1 {
+      fail Mistake { line, message: "cases: must be 1 for a request that names a case" }
+    }
+
+    rows.push(row)
+  }, optional_columns)
+
   rows
 }
 
@@ -38,6 +50,7 @@ pub fn pack(rows: [RequestRow]) -> Requests {
     batch.column(:bottles)[at] = part.bottles.add(row.bottles?.text() else "")
     batch.column(:cases)[at] = part.counts.add("{row.cases}")
     batch.column(:route)[at] = part.routes.add(row.route.name)
+    batch.column(:id)[at] = part.ids.add(row.case)
   }
 
   part.add(batch)
@@ -46,12 +59,13 @@ pub fn pack(rows: [RequestRow]) -> Requests {
 
 // Does what `parse` and `pack` do, far more quickly, or else fails.
 pub fn scan(source: Source, cuts: Cuts = Cuts {}) -> Requests {
-  Requests.new(pieces.read_parts<RequestRow, Part>(source, cuts, scan_part)) else fail Unusual {}
+  parts = pieces.read_parts<RequestRow, Part>(source, cuts, scan_part, optional_columns)
+  Requests.new(parts) else fail Unusual {}
 }
 
 fn scan_part(edit file: Pieces) -> Part {
   var part = Part.new(), batch = Batch.new()
-  var caches = List.filled(4, Cache.new())
+  var caches = List.filled(5, Cache.new())
   while file.next() {
     found = file.cells
     batch.reset(found.rows)
@@ -61,6 +75,10 @@ fn scan_part(edit file: Pieces) -> Part {
     caches[1].number(found, file.column("bottles"), edit part.bottles, edit batch.column(:bottles))
     caches[2].number(found, file.column("cases"), edit part.counts, edit batch.column(:cases))
     caches[3].number(found, file.column("route"), edit part.routes, edit batch.column(:route))
+    if file.find_column("case") is some(column) {
+      caches[4].number(found, column, edit part.ids, edit batch.column(:id))
+    }
+
     part.add(batch)
   }
 

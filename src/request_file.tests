@@ -18,3 +18,27 @@ test "generated requests are scanned as they're parsed, with or without damage" 
   expect_same_requests(text, cuts)
   for _ in 0..4 { expect_same_requests(generated.damage(edit rng, text), cuts) }
 }
+
+// Returns the id that the last row names, or else the mistake.
+fn id_named(header: Str, row: Str) -> Text {
+  text = "owner,wine,vintage,bottles,route,{header}\nAnn,Krug,,,local,{row}"
+  rows = parse(text) catch mistake { return "{mistake.line else 0}: {mistake.message}" }
+  rows[0].id()?.text else "any"
+}
+
+test id_named {
+  "cases", "2"                         => "any"
+  "cases,case", "2,"                   => "any"
+  "cases,case", "2,\u{a0}\u{200b}"     => "any"
+  " Case ,cases", "\" A\u{ad}  2\",01" => "A 2"
+  "cases,case", "2,A2"                 => "2: cases: must be 1 for a request that names a case"
+  "cases,case", "0,A2"                 => "2: cases: must be at least 1"
+  "cases,case,CASE", "1,A2,A3"         => "1: two columns have the same name"
+  "case", "A2"                         => "1: the column cases is missing"
+}
+
+test "the scan accepts just the counts that suit a row's id" {
+  last_row = "Ann,Krug,,,local,{each("1", "+01", "2")},{each("", "\u{a0}", "A2", "Nº 1")}"
+  text = "owner,wine,vintage,bottles,route,cases,case\nAnn,Krug,,,local,2,\nAnn,Krug,,,local,1,A2\n{last_row}"
+  expect_same_requests(text, Cuts { parts: each(1, 3) })
+}

@@ -6,6 +6,7 @@ import ./names { Names }
 import ./packed { Table }
 import ./sheet
 import ./tariff { Route }
+import ./tidying { TidyName }
 import ./wines { Vintage, VintageCode }
 
 pub type CaseCount = Size where it >= 1, "must be at least 1"
@@ -20,10 +21,11 @@ pub data Request {
   bottles: u32?,         // If this is none, any will do.
   cases: CaseCount,
   route: Route,
+  id: TidyName?,  // The one case that will do, if the request names it.
 }
 
 // These are numbers in a part's names.
-pub type Column = owner | wine | vintage | bottles | cases | route
+pub type Column = owner | wine | vintage | bottles | cases | route | id
 
 // Requests to add to a part.
 pub type Batch { columns: List<List<u64>>, size: Size = 0 }
@@ -44,16 +46,30 @@ pub type Part {
   pub bottles: Names = Names.new(),
   pub counts: Names = Names.new(),
   pub routes: Names = Names.new(),
+  pub ids: Names,  // As they were typed.
   owners: List<u32> = [],
-  table: Table = Table.new(),  // The other columns.
+  table: Table = Table.new(),              // The other columns.
+  ids_with_counts: List<(u32, u32)> = [],  // Of each request whose id isn't empty.
 }
 
-pub fn Part.new() -> Part { Part {} }
+// An empty id has this number, so a batch's ids can be left alone if a file has no such column.
+const empty_id = 0
+
+pub fn Part.new() -> Part {
+  var ids = Names.new()
+  _ = ids.add("")
+  Part { ids }
+}
 
 pub fn Part.add(edit self, batch: Batch) {
   rows = List.filled_by(batch.size, at => u32(@owners.size + at))
   for owner in batch.column(:owner) { @owners.push(u32(owner)) }
   @table.put(rows, batch.columns[1..], @owners.size)
+  for row, id in batch.column(:id) {
+    if id != empty_id {
+      @ids_with_counts.push((u32(id), u32(batch.column(:cases)[row])))
+    }
+  }
 }
 
 // What each of a part's own numbers means.
@@ -65,6 +81,7 @@ data Legend {
   bottles: List<u32?>,
   counts: List<CaseCount>,
   routes: List<Route>,
+  ids: List<TidyName?>,
 }
 
 // Each part has a table of its requests in turn, and a legend.
@@ -75,7 +92,8 @@ pub type Requests {
   legends: List<Legend> = [],
 }
 
-// Joins the parts in order. Returns none if a cell doesn't suit its column.
+// Joins the parts in order. Returns none if a cell doesn't suit its column, or if a request that
+// names a case asks for more than one.
 pub fn Requests.new(take parts: List<Part>) -> Requests? {
   (joined, numbers) = catalog.join(List.filled_by(parts.size, at => parts[at].catalog.take()))
   var requests = Requests { catalog: joined }
@@ -83,6 +101,12 @@ pub fn Requests.new(take parts: List<Part>) -> Requests? {
     var bottles = List<u32?>()
     for asked in try sheet.decode_all<Bottles?>(part.bottles) {
       bottles.push(asked.map(contents => requests.catalog.bottles.add(contents.text())))
+    }
+
+    counts = try sheet.decode_all<CaseCount>(part.counts)
+    ids = List.filled_by(part.ids.count(), id => TidyName.read(part.ids.get(id)))
+    for (id, count) in part.ids_with_counts {
+      if ids[id] is not none and counts[count] != 1 { return none }
     }
 
     first_turn = requests.size()
@@ -93,8 +117,9 @@ pub fn Requests.new(take parts: List<Part>) -> Requests? {
       wines: numbers[at].wines,
       vintages: (try sheet.decode_all<Vintage?>(part.vintages)).map(wines.vintage_code),
       bottles,
-      counts: try sheet.decode_all<CaseCount>(part.counts),
+      counts,
       routes: try sheet.decode_all<Route>(part.routes),
+      ids,
     })
 
     requests.tables.push(replace(edit part.table, Table.new()))
@@ -127,6 +152,7 @@ spec fn Requests.in_part(self, part: Int, turn: Int) -> Request? {
     bottles: try legend.bottles.get(Int(table.cell(row, 2))),
     cases: try legend.counts.get(Int(table.cell(row, 3))),
     route: try legend.routes.get(Int(table.cell(row, 4))),
+    id: try legend.ids.get(Int(table.cell(row, 5))),
   }
 }
 
@@ -171,7 +197,7 @@ fn Requests.unpack(self, part: Int, turns: [u32]) -> List<Request> {
 
   legend = @legends[part]
   columns = @tables[part].get(turns.map(turn => u32(turn - legend.first_turn)))
-  [own_wines, vintages, bottles, counts, routes] =
+  [own_wines, vintages, bottles, counts, routes, ids] =
     columns else panic("a table has every column but the owner")
   List.filled_by(turns.size, row => {
     wine = legend.wines[Int(own_wines[row])]
@@ -184,6 +210,7 @@ fn Requests.unpack(self, part: Int, turns: [u32]) -> List<Request> {
       bottles: legend.bottles[Int(bottles[row])],
       cases: legend.counts[Int(counts[row])],
       route: legend.routes[Int(routes[row])],
+      id: legend.ids[Int(ids[row])],
     }
   })
 }

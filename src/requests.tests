@@ -13,6 +13,7 @@ pub fn expect_rows(requests: Requests, rows: [RequestRow]) {
     expect request.vintage == wines.vintage_code(row.vintage)
     expect request.bottles.map(number => Text(names.bottles.get(number))) == row.bottles?.text()
     expect request.cases == row.cases and request.route == row.route
+    expect request.id == row.id()
   }
 
   for _, own in in_turn.group_by(request => request.owner) {

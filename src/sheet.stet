@@ -10,8 +10,9 @@ const options = csv.RecordOptions { trim_cells: true }
 // `names` are in lower case, and are blank for the columns that are ignored.
 pub data Header { names: List<Text>, last_line: Size }
 
-// Reads the header, which has to have each of the columns of a T just once.
-pub fn read_header<T: csv.Csv>(text: Str) -> Header {
+// Reads the header, which has to have each of the columns of a T just once, but may lack those that
+// are `optional`.
+pub fn read_header<T: csv.Csv>(text: Str, optional: [Str] = []) -> Header {
   var reader = csv.reader(text, ',')
   _ = reader.next()
   used = csv.column_names<T>()
@@ -21,7 +22,7 @@ pub fn read_header<T: csv.Csv>(text: Str) -> Header {
       fail Mistake { line: reader.line, message: "two columns have the same name" }
     }
 
-    if not names.has(column) {
+    if not names.has(column) and not optional.has(column) {
       fail Mistake { line: reader.line, message: "the column {column} is missing" }
     }
   }
@@ -41,13 +42,18 @@ fn with_header(text: Str, header: Header) -> Text {
 }
 
 // Calls `handle` with each row and its line number. Rows with nothing in them are skipped.
-pub fn each_row<T: csv.Csv + Owned>(text: Str, handle: fn(take T, Int) fails Mistake) {
+pub fn each_row<T: csv.Csv + Owned>(
+  text: Str,
+  handle: fn(take T, Int) fails Mistake,
+  optional: [Str] = [],
+) {
+  row_options = csv.RecordOptions { ..options, allow_missing: optional }
   {
-    renamed = with_header(text, read_header<T>(text))
+    renamed = with_header(text, read_header<T>(text, optional))
     var reader = csv.named_reader(renamed, ',')
     while reader.next() {
       if reader.row.all(cell => cell.is_blank()) { continue }
-      handle(reader.decode<T>(options), reader.line)
+      handle(reader.decode<T>(row_options), reader.line)
     }
   } catch failure {
     fail match failure {
