@@ -156,12 +156,16 @@ spec fn share_nothing(left: [Place], right: [Place], is_one_list: Bool) -> Bool 
   }
 }
 
-// Any case in the whole stock that a request would prefer has been picked by the end of its turn.
+// Any case in the whole stock that a request would prefer has been picked once it has chosen.
 spec fn Cellar.are_cheapest(self, requests: Requests, picks: Picks) -> Bool {
   every turn in 0..requests.size() {
     every other: Place {
       if requests.at(turn) is some(request) and @would_prefer(request, picks.given(turn), other) {
-        any earlier in 0..turn + 1 { picks.given(earlier).has(other) }
+        any earlier in 0..requests.size() {
+          requests.at(earlier) is some(rival)
+            and rival.chooses_no_later_than(request)
+            and picks.given(earlier).has(other)
+        }
       }
     }
   }
@@ -180,7 +184,11 @@ spec fn Cellar.is_fair_batch(self, requests: Requests, turns: [u32], batch: Batc
     and (every at, turn in turns {
       every other: Place {
         if requests.at(turn) is some(request) and @would_prefer(request, batch.given(at), other) {
-          any earlier in 0..at + 1 { batch.given(earlier).has(other) }
+          any earlier in 0..turns.size {
+            requests.at(turns[earlier]) is some(rival)
+              and rival.chooses_no_later_than(request)
+              and batch.given(earlier).has(other)
+          }
         }
       }
     })
@@ -205,11 +213,13 @@ fn Cellar.pick_for(self, owners: Owners, requests: Requests, turns: [u32]) -> Ba
   prove every at, request in asked {
     every other: Place {
       if @would_prefer(request, batch.given(at), other) {
-        any earlier in 0..at + 1 { batch.given(earlier).has(other) }
+        any earlier, rival in asked {
+          rival.chooses_no_later_than(request) and batch.given(earlier).has(other)
+        }
       }
     }
   } by {
-    preferred_is_picked(self, owners, prices, request, picked, batch, at, other)
+    preferred_is_picked(self, owners, prices, asked, picked, batch, at, other)
   }
 
   batch

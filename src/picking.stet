@@ -15,7 +15,8 @@ pub spec fn matches(case: Case, request: Request) -> Bool {
 
 const few_cases = 4
 
-// Returns the picks for each request, cheapest first. Earlier requests choose first.
+// Returns the picks for each request, cheapest first. Those that name a case choose first, and
+// otherwise the earlier ones do.
 pub fn pick(prices: Prices, requests: [Request]) -> List<List<Offer>> {
   claim result.size == requests.size
   claim has_no_repeats(result)
@@ -27,7 +28,7 @@ pub fn pick(prices: Prices, requests: [Request]) -> List<List<Offer>> {
   claim every turn, request in requests {
     every offer: Offer {
       if is_offer_for(prices, request, offer) {
-        is_not_passed_over(offer, result, turn, request.cases)
+        is_not_passed_over(offer, result, naming(requests), turn, request.cases)
       }
     }
   }
@@ -70,7 +71,12 @@ pub fn pick(prices: Prices, requests: [Request]) -> List<List<Offer>> {
     orders.push(Order { shelf, count: request.cases })
   }
 
-  hand_out(shelves, orders, prices.cases.size)
+  hand_out(shelves, orders, requests.map(request => request.id is not none), prices.cases.size)
+}
+
+// Which of the requests name a case.
+pub spec fn naming(requests: [Request]) -> [Bool] {
+  requests.map(request => request.id is not none)
 }
 
 // The offer is of a matching case that has a quote, at that quote's total.

@@ -24,6 +24,11 @@ pub data Request {
   id: TidyName?,  // The one case that will do, if the request names it.
 }
 
+// Requests that name a case choose before all the rest, and otherwise they go in turn.
+pub spec fn Request.chooses_no_later_than(self, other: Request) -> Bool {
+  if (@id is none) == (other.id is none) { @turn <= other.turn } else { @id is not none }
+}
+
 // These are numbers in a part's names.
 pub type Column = owner | wine | vintage | bottles | cases | route | id
 

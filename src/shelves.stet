@@ -1,5 +1,5 @@
-// Hands out cases to orders in turn. A shelf lists the cases that would suit an order, and a case
-// may be on several shelves.
+// Hands out cases to orders in turn, beginning with those that go first. A shelf lists the cases
+// that would suit an order, and a case may be on several shelves.
 import ./units { Sgd }
 
 pub data Offer { case: Size, cost: Sgd }
@@ -32,23 +32,41 @@ pub spec fn has_no_repeats(picks: [List<Offer>]) -> Bool {
   }
 }
 
-// One of the first `turns` orders got this case.
-pub spec fn is_picked(case: Int, picks: [List<Offer>], turns: Int) -> Bool {
-  any turn in 0..min(turns, picks.size) {
-    any pick in picks[turn] { pick.case == case }
+// When an order is filled. The orders are gone through twice, and the first round is only for those
+// that go first.
+pub spec fn step_of(turn: Int, goes_first: [Bool]) -> Int {
+  if goes_first.get(turn) == true { turn } else { goes_first.size + turn }
+}
+
+// An order got this case in one of the first `steps`.
+pub spec fn is_picked(case: Int, picks: [List<Offer>], goes_first: [Bool], steps: Int) -> Bool {
+  any turn in 0..picks.size {
+    step_of(turn, goes_first) < steps and any pick in picks[turn] { pick.case == case }
   }
 }
 
 // The order at `turn` has no complaint about this offer: either the case was picked by then, or the
 // order was filled with cases that cost no more.
-pub spec fn is_not_passed_over(offer: Offer, picks: [List<Offer>], turn: Int, count: Int) -> Bool {
+pub spec fn is_not_passed_over(
+  offer: Offer,
+  picks: [List<Offer>],
+  goes_first: [Bool],
+  turn: Int,
+  count: Int,
+) -> Bool {
   if not 0 <= turn < picks.size { return false }
-  is_picked(offer.case, picks, turn + 1)
+  is_picked(offer.case, picks, goes_first, step_of(turn, goes_first) + 1)
     or (picks[turn].size == count and every pick in picks[turn] { pick.cost <= offer.cost })
 }
 
 // Returns the picks for each order, cheapest first. Cases are numbered below `case_count`.
-pub fn hand_out(shelves: [Shelf], orders: [Order], case_count: Size) -> List<List<Offer>> {
+pub fn hand_out(
+  shelves: [Shelf],
+  orders: [Order],
+  goes_first: [Bool],
+  case_count: Size,
+) -> List<List<Offer>> {
+  require goes_first.size == orders.size
   claim result.size == orders.size
   claim has_no_repeats(result)
   claim every turn, order in orders { result[turn].size <= order.count }
@@ -58,37 +76,47 @@ pub fn hand_out(shelves: [Shelf], orders: [Order], case_count: Size) -> List<Lis
 
   claim every turn, order in orders {
     every offer in shelves[order.shelf].offers {
-      is_not_passed_over(offer, result, turn, order.count)
+      is_not_passed_over(offer, result, goes_first, turn, order.count)
     }
   }
 
-  var picks = List<List<Offer>>(), is_taken = List.filled(case_count, false)
+  var picks = List.filled(orders.size, List<Offer>()), is_taken = List.filled(case_count, false)
 
   // Each shelf is read once, however many orders use it.
   var positions = List.filled(shelves.size, Size(0))
-  for turn, order in orders {
-    invariant picks.size == turn and positions.size == shelves.size and is_taken.size == case_count
+  for step in 0..2 * orders.size {
+    invariant picks.size == orders.size
+      and positions.size == shelves.size
+      and is_taken.size == case_count
     invariant every at, each_shelf in shelves {
       is_taken_before(each_shelf, positions[at], is_taken)
     }
 
-    invariant every done in 0..turn {
-      every pick in picks[done] { is_marked(is_taken, pick.case) }
-    }
-
-    invariant every case in 0..case_count {
-      if is_taken[case] { is_picked(case, picks, turn) }
-    }
-
-    invariant has_no_repeats(picks)
-    invariant every done in 0..turn {
-      every offer in shelves[orders[done].shelf].offers {
-        is_not_passed_over(offer, picks, done, orders[done].count)
+    invariant every done, given in picks {
+      every pick in given {
+        step_of(done, goes_first) < step and is_marked(is_taken, pick.case)
       }
     }
 
+    invariant every case in 0..case_count {
+      if is_taken[case] { is_picked(case, picks, goes_first, step) }
+    }
+
+    invariant has_no_repeats(picks)
+    invariant every done in 0..orders.size {
+      if step_of(done, goes_first) < step {
+        every offer in shelves[orders[done].shelf].offers {
+          is_not_passed_over(offer, picks, goes_first, done, orders[done].count)
+        }
+      }
+    }
+
+    is_first_round = step < orders.size
+    turn = if is_first_round { step } else { step - orders.size }
+    if goes_first[turn] != is_first_round { continue }
+    order = orders[turn]
     shelf = shelves[order.shelf]
-    picks.push(take_cheapest(shelf, order.count, edit positions[order.shelf], edit is_taken))
+    picks[turn] = take_cheapest(shelf, order.count, edit positions[order.shelf], edit is_taken)
   }
 
   picks

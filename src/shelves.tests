@@ -10,6 +10,13 @@ test "orders get the cheapest cases that are left, and a tie goes to the one lis
     Order { shelf: 0, count: 9 },
     Order { shelf: 0, count: 1 },
   ]
-  picked = hand_out(shelves, orders, 5).map(picks => picks.map(pick => pick.case))
+  picked = hand_out(shelves, orders, [false; 4], 5).map(picks => picks.map(pick => pick.case))
   expect "{picked}" == "[[1], [3], [2, 0], []]"
+}
+
+test "orders that go first are filled before the rest, and each kind in turn" {
+  shelves = [shelf_of([(0, 10), (1, 20), (2, 30), (3, 40)])]
+  orders = List.filled(5, Order { shelf: 0, count: 1 })
+  picked = hand_out(shelves, orders, [false, true, false, true, false], 4)
+  expect "{picked.map(picks => picks.map(pick => pick.case))}" == "[[2], [0], [3], [1], []]"
 }

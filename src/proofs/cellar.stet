@@ -5,31 +5,44 @@ proof fn preferred_is_picked(
   cellar: Cellar,
   owners: Owners,
   prices: Prices,
-  request: Request,
+  asked: [Request],
   picked: [List<Offer>],
   batch: BatchPicks,
   at: Int,
   other: Place,
 ) {
   require cellar.has_priced(prices), cellar.stock.is_listing(prices.cases, owners.from, owners.to)
-  require owners.has(request.owner), batch.lists(prices.cases, picked), 0 <= at < picked.size
-  require every offer in picked[at] { picking.is_offer_for(prices, request, offer) }
+  require asked.size == picked.size, 0 <= at < picked.size
+  require every later, request in asked {
+    every earlier in 0..later { asked[earlier].turn < request.turn }
+  }
+
+  require owners.has(asked[at].owner), batch.lists(prices.cases, picked)
+  require every offer in picked[at] { picking.is_offer_for(prices, asked[at], offer) }
   require every offer: Offer {
-    if picking.is_offer_for(prices, request, offer) {
-      shelves.is_not_passed_over(offer, picked, at, request.cases)
+    if picking.is_offer_for(prices, asked[at], offer) {
+      shelves.is_not_passed_over(offer, picked, picking.naming(asked), at, asked[at].cases)
     }
   }
 
-  require cellar.would_prefer(request, batch.given(at), other)
-  claim any earlier in 0..at + 1 { batch.given(earlier).has(other) }
-
-  prove every nth, offer in picked[at] {
-    cellar.cost(batch.given(at)[nth], request) == offer.cost.units
+  require cellar.would_prefer(asked[at], batch.given(at), other)
+  claim any earlier, rival in asked {
+    rival.chooses_no_later_than(asked[at]) and batch.given(earlier).has(other)
   }
 
-  found = prices.cases.find_where(case => case.place == other and case.owner == request.owner)
-  if found is some(case) and prices.total(case, request.route) is some(cost) {
-    prove shelves.is_not_passed_over(Offer { case, cost }, picked, at, request.cases)
+  prove every nth, offer in picked[at] {
+    cellar.cost(batch.given(at)[nth], asked[at]) == offer.cost.units
+  }
+
+  found = prices.cases.find_where(case => case.place == other and case.owner == asked[at].owner)
+  if found is some(case) and prices.total(case, asked[at].route) is some(cost) {
+    prove shelves.is_not_passed_over(
+      Offer { case, cost },
+      picked,
+      picking.naming(asked),
+      at,
+      asked[at].cases,
+    )
   }
 }
 
