@@ -89,7 +89,7 @@ pub spec fn Cellar.cost(self, place: Place, request: Request) -> Int? {
 
   case = try @stock.case_at(place, request.owner)
   (charges, day) = (@tariff.charges(request.route), calendar_day(@day))
-  if not picking.matches(case, request) { return none }
+  if not picking.matches(@stock, case, request) { return none }
   if rules.refusal(case, request.route, charges, day) is not none { return none }
   rules.total(case, charges, day, charges.size)
 }
@@ -121,6 +121,15 @@ pub fn Cellar.pick(self, requests: Requests, batch_cases: Size = 512) -> Picks {
     every place in result.given(turn) {
       (every owner: u32 { @stock.holds(place, owner) == (owner == asker) })
         and (requests.at(turn)?.route == :export or @stock.case_at(place, asker)?.abv is not none)
+    }
+  }
+
+  // Nobody who sends for one case is given another.
+  claim every turn in 0..requests.size() {
+    if requests.at(turn) is some(request) and request.id is some(id) {
+      every place in result.given(turn) {
+        @stock.case_at(place, request.owner) is some(case) and @stock.id_text(case) == id.text
+      }
     }
   }
 
@@ -207,7 +216,7 @@ fn Cellar.pick_for(self, owners: Owners, requests: Requests, turns: [u32]) -> Ba
 
   asked = requests.with_turns(turns)
   prices = @price(@stock.cases_of(owners.from, owners.to))
-  picked = picking.pick(prices, asked)
+  picked = picking.pick(@stock, prices, asked)
   batch = BatchPicks.new(prices.cases, asked, picked)
   prove every at, request in asked { @may_give(request, batch.given(at)) }
   prove every at, request in asked {

@@ -3,31 +3,33 @@ import ./cases { Case }
 import ./prices { Prices }
 import ./requests { Request }
 import ./shelves { Offer, Order, Shelf, hand_out, has_no_repeats, is_not_passed_over }
+import ./stock { Stock }
 import ./wines { VintageCode, no_vintage }
 
 // Owners have to match exactly, since two accounts may differ only by a capital letter.
-pub spec fn matches(case: Case, request: Request) -> Bool {
+pub spec fn matches(stock: Stock, case: Case, request: Request) -> Bool {
   case.owner == request.owner
     and case.wine_key == request.wine_key
     and (request.vintage == no_vintage or case.vintage == request.vintage)
     and (request.bottles is none or case.bottles == request.bottles)
+    and (request.id is none or request.id?.text == stock.id_text(case))
 }
 
 const few_cases = 4
 
 // Returns the picks for each request, cheapest first. Those that name a case choose first, and
 // otherwise the earlier ones do.
-pub fn pick(prices: Prices, requests: [Request]) -> List<List<Offer>> {
+pub fn pick(stock: Stock, prices: Prices, requests: [Request]) -> List<List<Offer>> {
   claim result.size == requests.size
   claim has_no_repeats(result)
   claim every turn, request in requests { result[turn].size <= request.cases }
   claim every turn, request in requests {
-    every picked in result[turn] { is_offer_for(prices, request, picked) }
+    every picked in result[turn] { is_offer_for(stock, prices, request, picked) }
   }
 
   claim every turn, request in requests {
     every offer: Offer {
-      if is_offer_for(prices, request, offer) {
+      if is_offer_for(stock, prices, request, offer) {
         is_not_passed_over(offer, result, naming(requests), turn, request.cases)
       }
     }
@@ -42,19 +44,28 @@ pub fn pick(prices: Prices, requests: [Request]) -> List<List<Offer>> {
   }
 
   holdings = find_holdings(prices.cases, requests)
+  named = find_named(stock, prices.cases, requests)
   var shelves = List<Shelf>(), shelf_numbers = Map<Request, Size>(), orders = List<Order>()
   shelves.reserve(requests.size)
   orders.reserve(requests.size)
   for turn, request in requests {
     invariant orders.size == turn
     invariant every one, shelf in shelf_numbers {
-      shelf < shelves.size and is_shelf_for(prices, one, shelves[shelf].offers)
+      shelf < shelves.size and is_shelf_for(stock, prices, one, shelves[shelf].offers)
     }
 
     invariant every done, order in orders {
       order.count == requests[done].cases
         and order.shelf < shelves.size
-        and is_shelf_for(prices, requests[done], shelves[order.shelf].offers)
+        and is_shelf_for(stock, prices, requests[done], shelves[order.shelf].offers)
+    }
+
+    if request.id is some(id) {
+      with_id = named.get(id.text) else panic("each id was looked for")
+      held = with_id.filter(at => holdings_of(prices.cases[at]).has(holding_asked_for(request)))
+      orders.push(Order { shelf: shelves.size, count: request.cases })
+      shelves.push(stock_shelf(stock, prices, request, held))
+      continue
     }
 
     // Requests that differ only in their turn and number of cases share a shelf, unless it's
@@ -67,7 +78,7 @@ pub fn pick(prices: Prices, requests: [Request]) -> List<List<Offer>> {
       shelf_numbers.get_or_insert(one_case, shelves.size)
     }
 
-    if shelf == shelves.size { shelves.push(stock_shelf(prices, one_case, held)) }
+    if shelf == shelves.size { shelves.push(stock_shelf(stock, prices, one_case, held)) }
     orders.push(Order { shelf, count: request.cases })
   }
 
@@ -80,14 +91,16 @@ pub spec fn naming(requests: [Request]) -> [Bool] {
 }
 
 // The offer is of a matching case that has a quote, at that quote's total.
-pub spec fn is_offer_for(prices: Prices, request: Request, offer: Offer) -> Bool {
+pub spec fn is_offer_for(stock: Stock, prices: Prices, request: Request, offer: Offer) -> Bool {
   offer.case < prices.cases.size
-    and matches(prices.cases[offer.case], request)
+    and matches(stock, prices.cases[offer.case], request)
     and prices.total(offer.case, request.route) == offer.cost
 }
 
-spec fn is_shelf_for(prices: Prices, request: Request, offers: [Offer]) -> Bool {
-  every offer: Offer { offers.has(offer) == is_offer_for(prices, request, offer) }
+spec fn is_shelf_for(stock: Stock, prices: Prices, request: Request, offers: [Offer]) -> Bool {
+  every offer: Offer {
+    offers.has(offer) == is_offer_for(stock, prices, request, offer)
+  }
 }
 
 // One owner's cases of one wine, or just those that have a certain vintage or certain bottles.
@@ -150,14 +163,44 @@ fn find_holdings(cases: [Case], requests: [Request]) -> Map<Holding, List<Size>>
   holdings
 }
 
-fn stock_shelf(prices: Prices, request: Request, held: [Size]) -> Shelf {
-  proved require lists_holding(prices.cases, prices.cases.size, holding_asked_for(request), held)
-  claim is_shelf_for(prices, request, result.offers)
+// Finds the case, if there is one, that has each id that a request names.
+fn find_named(stock: Stock, cases: [Case], requests: [Request]) -> Map<Text, List<Size>> {
+  claim every id, held in result { lists_id(stock, cases, id, held) }
+
+  var named = Map<Text, List<Size>>()
+  for request in requests {
+    if request.id is some(id) { named[id.text] = [] }
+  }
+
+  if named.is_empty() { return named }
+  for at, case in cases {
+    invariant every id, held in named { lists_id(stock, cases[..at], id, held) }
+
+    if edit named.get(stock.id_text(case)) is some(held) { held.push(at) }
+  }
+
+  named
+}
+
+// `held` lists just the cases that have this id.
+spec fn lists_id(stock: Stock, cases: [Case], id: Str, held: [Size]) -> Bool {
+  every at: Size {
+    held.has(at) == (at < cases.size and stock.id_text(cases[at]) == id)
+  }
+}
+
+fn stock_shelf(stock: Stock, prices: Prices, request: Request, held: [Size]) -> Shelf {
+  proved require every at: Size {
+    held.has(at) == (at < prices.cases.size and matches(stock, prices.cases[at], request))
+  }
+
+  claim is_shelf_for(stock, prices, request, result.offers)
 
   var offers = List<Offer>()
   for done, at in held {
     invariant every offer: Offer {
-      offers.has(offer) == (held[..done].has(offer.case) and is_offer_for(prices, request, offer))
+      offers.has(offer)
+        == (held[..done].has(offer.case) and is_offer_for(stock, prices, request, offer))
     }
 
     if prices.total(at, request.route) is some(cost) { offers.push(Offer { case: at, cost }) }

@@ -7,8 +7,8 @@ import ./stock_file { CaseRow }
 import ./tariff
 import ./wanted { Wanted }
 
-fn parse_requests(rows: [Str]) -> List<RequestRow> {
-  request_file.parse("owner,wine,vintage,bottles,cases,route\n{rows.join("\n")}")
+fn parse_requests(rows: [Str], more_columns: Str = "") -> List<RequestRow> {
+  request_file.parse("owner,wine,vintage,bottles,cases,route{more_columns}\n{rows.join("\n")}")
 }
 
 fn parse_stock(rows: [Str]) -> List<CaseRow> {
@@ -25,11 +25,11 @@ fn pick_rows(held: [CaseRow], asked: [RequestRow]) -> List<List<Text>> {
   )
   all = stock.cases_of(0, stock.catalog.owners.count())
   prices = Prices.new(all, tariff.parse(samples.charges), cases.calendar_day(samples.day))
-  picks = pick(prices, packed.in_turn(0, packed.size()))
+  picks = pick(stock, prices, packed.in_turn(0, packed.size()))
   picks.map(offers => offers.map(offer => stock.id_text(prices.cases[offer.case])))
 }
 
-fn picked_ids(rows: [Str]) -> Text {
+fn picked_ids(rows: [Str], more_columns: Str = "") -> Text {
   held = parse_stock([
     "dear,Ann,Pétrus,2010,6x750,13,9000,SGD,2026-12-20",
     "old,Ann,Pétrus,2010,6x750,13,1000,SGD,2020-01-01",
@@ -38,7 +38,7 @@ fn picked_ids(rows: [Str]) -> Text {
     "due,Ann,Pétrus,2010,6x750,13,1,SGD,2027-01-09",
     "other,ANN,Pétrus,2010,6x750,13,1,SGD,2026-12-20",
   ])
-  pick_rows(held, parse_requests(rows)).map(ids => ids.join(" ")).join("; ")
+  pick_rows(held, parse_requests(rows, more_columns)).map(ids => ids.join(" ")).join("; ")
 }
 
 test picked_ids {
@@ -50,6 +50,26 @@ test picked_ids {
   ["Ann,Pétrus,,,2,local", "Ann,Pétrus,,,2,local"] => "old magnums; dear"
   ["Cy,Pétrus,,,1,local", "Ann,Krug,,,1,local", "ANN,Pétrus,,,9,local"] => "; ; other"
   []                             => ""
+}
+
+fn picked_by_id(rows: [Str]) -> Text { picked_ids(rows, ",case") }
+
+test picked_by_id {
+  ["Ann,pétrus,2010,6x750,1,local,dear"]                            => "dear"
+  ["Ann,Pétrus,,,2,local,", "Ann,Pétrus,,,1,export,old"]            => "magnums dear; old"
+
+  // Each of these gets no other case, and keeps nobody else from the one that it names.
+  ["Ann,Pétrus,,,1,local,OLD", "Ann,Pétrus,,,1,local,"]             => "; old"
+  ["ANN,Pétrus,,,1,local,old", "Ann,Pétrus,,,1,local,"]             => "; old"
+  ["Ann,Krug,,,1,local,old", "Ann,Pétrus,,,1,local,"]               => "; old"
+  ["Ann,Pétrus,2015,,1,local,old", "Ann,Pétrus,,,1,local,"]         => "; old"
+  ["Ann,Pétrus,,3x1500,1,local,old", "Ann,Pétrus,,,1,local,"]       => "; old"
+  ["Ann,Pétrus,,,1,local,unknown", "Ann,Pétrus,,,3,export,"]        => "; dear magnums unknown"
+  ["Ann,Pétrus,,,1,export,due"]                                     => ""
+
+  // The first that can have a case gets it.
+  ["Ann,Pétrus,,,1,local,old", "Ann,Pétrus,,,1,export,old"]         => "old; "
+  ["Ann,Pétrus,,,1,local,unknown", "Ann,Pétrus,,,1,export,unknown"] => "; unknown"
 }
 
 expect parse_requests(["Ann,Krug,,,0,local"]) fails Mistake { line: 2, .. }

@@ -71,8 +71,21 @@ fn Cellar.quote(self, case: CaseRow, route: Route) -> Answer {
 
 // Searches the whole stock for each case in turn, and returns each request's rows of the stock.
 pub fn Cellar.pick(self, requests: [RequestRow]) -> List<List<Size>> {
-  var taken = List<Size>(), all_picks = List<List<Size>>()
-  for request in requests {
+  var taken = List<Size>(), all_picks = List.filled(requests.size, List<Size>())
+
+  // A named case is kept for the request that names it, wherever that comes.
+  for turn, request in requests {
+    id = request.id() else continue
+    at = @cases.find_where(case => case.id == id) else continue
+    is_suitable = matches(@cases[at], request) and @quote(@cases[at], request.route) is :quoted(_)
+    if is_suitable and not taken.has(at) {
+      taken.push(at)
+      all_picks[turn] = [at]
+    }
+  }
+
+  for turn, request in requests {
+    if request.id() is not none { continue }
     var picks = List<Size>()
     for _ in 0..request.cases {
       var best: (Size, Sgd)? = none
@@ -88,7 +101,7 @@ pub fn Cellar.pick(self, requests: [RequestRow]) -> List<List<Size>> {
       picks.push(cheapest)
     }
 
-    all_picks.push(picks)
+    all_picks[turn] = picks
   }
 
   all_picks
@@ -156,7 +169,13 @@ pub fn Cellar.pick_lists(self, requests: [RequestRow]) -> Text {
 fn Cellar.pick_list(self, turn: Size, request: RequestRow, picks: [Size]) -> Text {
   var wine = label(request.wine, request.vintage)
   if request.bottles is some(bottles) { wine.add(" in {bottles}") }
-  asked = "{request.owner}, {request.cases.with_noun("case", "cases")} of {wine}"
+  which = if request.id() is some(id) {
+    "case {id}"
+  } else {
+    request.cases.with_noun("case", "cases")
+  }
+
+  asked = "{request.owner}, {which} of {wine}"
   var text =
     "Request {turn + 1}: {printf.replace_control_chars(asked)}, for {request.route.title}\n"
   text.add(@quote_table(picks.map(at => @cases[at]), request.route))

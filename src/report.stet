@@ -292,13 +292,8 @@ fn Report.put_request_title(self, request: Request, edit out: Buffer) {
   out.add(": ")
   labels.put_in_sentence(names.owners, request.owner, edit out)
   out.add(", ")
-  if request.cases < 1000 {
-    out.add_number(request.cases)
-  } else {
-    out.add(request.cases.with_commas())
-  }
-
-  out.add(if request.cases == 1 { " case of " } else { " cases of " })
+  put_cases_asked_for(request, edit out)
+  out.add(" of ")
   @put_wine(request.wine, request.vintage, edit out)
   if request.bottles is some(bottles) {
     out.add(" in ")
@@ -308,6 +303,22 @@ fn Report.put_request_title(self, request: Request, edit out: Buffer) {
   out.add(", for ")
   out.add(request.route.title)
   out.add("\n")
+}
+
+fn put_cases_asked_for(request: Request, edit out: Buffer) {
+  if request.id is some(id) {
+    out.add("case ")
+    out.add(printf.replace_control_chars(id.text))
+    return
+  }
+
+  if request.cases < 1000 {
+    out.add_number(request.cases)
+  } else {
+    out.add(request.cases.with_commas())
+  }
+
+  out.add(if request.cases == 1 { " case" } else { " cases" })
 }
 
 // A row for each case that has a quote, a row of sums, and a line for each case that has none.

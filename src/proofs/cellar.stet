@@ -18,9 +18,9 @@ proof fn preferred_is_picked(
   }
 
   require owners.has(asked[at].owner), batch.lists(prices.cases, picked)
-  require every offer in picked[at] { picking.is_offer_for(prices, asked[at], offer) }
+  require every offer in picked[at] { picking.is_offer_for(cellar.stock, prices, asked[at], offer) }
   require every offer: Offer {
-    if picking.is_offer_for(prices, asked[at], offer) {
+    if picking.is_offer_for(cellar.stock, prices, asked[at], offer) {
       shelves.is_not_passed_over(offer, picked, picking.naming(asked), at, asked[at].cases)
     }
   }
