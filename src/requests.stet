@@ -189,7 +189,7 @@ pub fn Requests.with_turns(self, turns: [u32]) -> List<Request> {
 
     rest = turns[asked.size..]
     count = rest.find_where(turn => turn >= legend.end_turn) else rest.size
-    if count > 0 { asked.extend(@unpack(part, rest[..count])) }
+    if count > 0 { asked.append(@unpack(part, rest[..count])) }
   }
 
   if asked.size < turns.size { panic("every turn is in a part") }
