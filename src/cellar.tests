@@ -10,7 +10,7 @@ test "owners are picked for in batches of any size" (seed: u64, batch_cases: u8)
   var rng = random.new(seed)
   rates = stock_file.parse_currencies(samples.currencies)
   rows = stock_file.parse(generated.any_stock_file(edit rng, rng.below(40)), rates)
-  asked = request_file.parse(generated.any_request_file(edit rng, rng.below(12)))
+  asked = request_file.parse(generated.any_request_file(edit rng, rng.below(12), rows))
   charges = tariff.parse(samples.charges)
   requests = request_file.pack(asked)
   stock = stock_file.pack(rows, rates, Wanted.for_requests(requests))

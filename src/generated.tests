@@ -2,6 +2,7 @@
 import random { Rng }
 import time { Date }
 import unicode
+import ./stock_file { CaseRow }
 import ./units { Factor, Foreign, Percent, Sgd }
 
 pub fn charges_file(rows: [Str]) -> Text {
@@ -194,9 +195,24 @@ pub fn any_requests(edit rng: Rng, count: Size) -> List<List<Text>> {
   List.filled_by(count, _ => any_request(edit rng))
 }
 
-pub fn any_request_file(edit rng: Rng, rows: Size) -> Text {
-  requests = any_requests(edit rng, rows)
-  request_file_of(edit rng, retype_rows(edit rng, requests, names: 2))
+// Adds a cell for `case`, which may name one of these. Its owner and wine are then usually right.
+fn add_case_cell(edit rng: Rng, edit request: List<Text>, held: [CaseRow]) {
+  if rng.below(2) == 0 { return request.push(retype(edit rng, "")) }
+  case = held[rng.below(held.size)]
+  if rng.below(8) > 0 { request[0] = retype(edit rng, case.owner.text) }
+  if rng.below(8) > 0 { request[1] = retype(edit rng, "{case.wine}") }
+  request[4] = one_of(edit rng, ["1", "+1", "01"])
+  slip = if rng.below(8) == 0 { "b" } else { "" }
+  request.push(retype(edit rng, "{case.id}{slip}"))
+}
+
+// Half of these files have a `case` column, which names some of the cases that are `held`.
+pub fn any_request_file(edit rng: Rng, rows: Size, held: [CaseRow]) -> Text {
+  untouched = any_requests(edit rng, rows)
+  var requests = retype_rows(edit rng, untouched, names: 2)
+  if held.is_empty() or rng.below(2) == 0 { return request_file_of(edit rng, requests) }
+  for edit request in requests { add_case_cell(edit rng, edit request, held) }
+  any_file(edit rng, "owner,wine,vintage,bottles,cases,Route,Case", requests)
 }
 
 pub fn request_file_of(edit rng: Rng, requests: [List<Text>]) -> Text {

@@ -355,13 +355,13 @@ test "all that's printed matches the plain version" (seed: u64) with scenarios {
   var rng = random.new(seed)
   charges = generated.any_charges(edit rng)
   stock_text = generated.any_stock_file(edit rng, rng.below(40))
-  requests_text = generated.any_request_file(edit rng, rng.below(12))
   cellar = plain.Cellar {
     cases: stock_file.parse(stock_text, stock_file.parse_currencies(samples.currencies)),
     tariff: tariff.parse(charges),
     day: samples.day,
   }
 
+  requests_text = generated.any_request_file(edit rng, rng.below(12), cellar.cases)
   asked = request_file.parse(requests_text)
   is_short = cellar.pick(asked).sum(picks => picks.size) < asked.sum(request => Int(request.cases))
   with_cellar(() => {

@@ -92,12 +92,19 @@ test "picks match a search of the whole stock" (seed: u64) {
     stock_rows.add(any_row(edit rng, "{id},{case},2026-01-01|2026-12-01|2027-01-08|2030-01-01"))
   }
 
+  names_cases = rng.below(2) == 0
   for _ in 0..rng.below(12) {
-    request_rows.add(any_row(edit rng, "Ann|Bo,krug|Hock,2010|NV||,6x750||,1|2|5,local|export"))
+    which = if names_cases and rng.below(2) == 0 {
+      "1,local|export,0|1|2|3"
+    } else {
+      "1|2|5,local|export,"
+    }
+
+    request_rows.add(any_row(edit rng, "Ann|Bo,krug|Hock,2010|NV||,6x750||,{which}"))
   }
 
   held = parse_stock([stock_rows])
-  asked = parse_requests([request_rows])
+  asked = parse_requests([request_rows], ",case")
   cellar = plain.Cellar { cases: held, tariff: tariff.parse(samples.charges), day: samples.day }
   expect pick_rows(held, asked) == cellar.pick(asked).map(rows => rows.map(at => held[at].id.text))
 }

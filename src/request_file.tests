@@ -1,5 +1,7 @@
 import random
 import ./generated
+import ./samples
+import ./stock_file
 
 // The scan has to accept just what `parse` does, and find the same requests.
 fn expect_same_requests(text: Str, cuts: Cuts) {
@@ -13,7 +15,9 @@ fn expect_same_requests(text: Str, cuts: Cuts) {
 
 test "generated requests are scanned as they're parsed, with or without damage" (seed: u64) {
   var rng = random.new(seed)
-  text = generated.any_request_file(edit rng, 2 + rng.below(12))
+  rates = stock_file.parse_currencies(samples.currencies)
+  held = stock_file.parse(generated.any_stock_file(edit rng, 8), rates)
+  text = generated.any_request_file(edit rng, 2 + rng.below(12), held)
   cuts = Cuts { parts: 1 + rng.below(4), piece_bytes: 1 + rng.below(500) }
   expect_same_requests(text, cuts)
   for _ in 0..4 { expect_same_requests(generated.damage(edit rng, text), cuts) }

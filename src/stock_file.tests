@@ -151,11 +151,11 @@ test "a scan keeps every case that's asked for, however it's cut" (seed: u64) {
   var rng = random.new(seed)
   rates = parse_currencies(samples.currencies)
   text = generated.any_stock_file(edit rng, rng.below(80))
-  asked = request_file.parse(generated.any_request_file(edit rng, rng.below(30)))
+  rows = parse(text, rates)
+  asked = request_file.parse(generated.any_request_file(edit rng, rng.below(30), rows))
   packed = request_file.pack(asked)
   cuts = Cuts { parts: 1 + rng.below(4), piece_bytes: 1 + rng.below(5000) }
   kept = scan(:text(text), rates, Wanted.for_requests(packed), cuts)
-  rows = parse(text, rates)
   for turn, request in packed.in_turn(0, asked.size) {
     expected =
       rows.filter(row => row.owner == asked[turn].owner and row.wine.key == asked[turn].wine.key)

@@ -40,7 +40,7 @@ KINDS = {"Handling": "fee", "Duty": "duty", "GST": "tax", "Storage": "storage", 
 TITLES = {"local": "local release", "export": "export"}
 
 Case = collections.namedtuple("Case", "case owner wine vintage bottles abv value currency arrived")
-Request = collections.namedtuple("Request", "owner wine vintage bottles cases route")
+Request = collections.namedtuple("Request", "owner wine vintage bottles cases route case")
 
 
 def any_holding(count):
@@ -75,7 +75,21 @@ def any_request(count):
         random.choice(["", "6x750"]),
         random.randrange(1, 6),
         random.choice(["local", "export"]),
+        "",
     )
+
+
+def name_some_cases(requests, cases):
+    """Adds requests that name a case. A few of them name the same one, or get a cell wrong."""
+    mixed = list(requests)
+    for case in random.choices(cases, k=len(requests) // 2):
+        vintage, route = random.choice(["", case.vintage]), random.choice(["local", "export"])
+        request = Request(case.owner, case.wine.upper(), vintage, "", 1, route, case.case)
+        if random.random() < 0.1:
+            slips = [{"owner": "Merchant"}, {"wine": "Claret"}, {"bottles": "6x750"}, {"case": "C"}]
+            request = request._replace(**random.choice(slips))
+        mixed.insert(random.randrange(len(mixed) + 1), request)
+    return mixed
 
 
 def cents(dollars):
@@ -146,21 +160,32 @@ def statements(cases):
                     yield f"No quote for {case.case} ({label(case)}): {quote(case, route)}."
 
 
+def suits(case, request):
+    return (
+        (request.owner, request.wine.lower()) == (case.owner, case.wine.lower())
+        and request.vintage in ("", case.vintage)
+        and request.bottles in ("", case.bottles)
+        and has_quote(case, request.route)
+    )
+
+
 def picks(cases, requests):
     """Yields the list of cases that each request gets."""
-    holdings, queues, taken = collections.defaultdict(list), {}, set()
+    by_id, kept_for = {case.case: case for case in cases}, {}
+    for turn, request in enumerate(requests):
+        if request.case in by_id and suits(by_id[request.case], request):
+            kept_for.setdefault(request.case, turn)
+
+    holdings, queues, taken = collections.defaultdict(list), {}, set(kept_for)
     for case in cases:
         holdings[case.owner, case.wine.lower()].append(case)
-    for request in requests:
+    for turn, request in enumerate(requests):
+        if request.case:
+            yield [by_id[request.case]] if kept_for.get(request.case) == turn else []
+            continue
         want = request._replace(cases=1)
         if want not in queues:
-            matching = [
-                case
-                for case in holdings[want.owner, want.wine.lower()]
-                if want.vintage in ("", case.vintage)
-                and want.bottles in ("", case.bottles)
-                and has_quote(case, want.route)
-            ]
+            matching = [case for case in holdings[want.owner, want.wine.lower()] if suits(case, want)]
             queues[want] = iter(sorted(matching, key=lambda case: quote(case, want.route)[-1]))
         free = (case for case in queues[want] if case.case not in taken)
         picked = list(itertools.islice(free, request.cases))
@@ -172,10 +197,11 @@ def pick_lists(cases, requests):
     for number, (request, picked) in enumerate(zip(requests, picks(cases, requests)), 1):
         title = TITLES[request.route]
         count = "1 case" if request.cases == 1 else f"{request.cases:,} cases"
+        which = f"case {request.case}" if request.case else count
         wine = f"{label(request)} in {request.bottles}" if request.bottles else label(request)
         if number > 1:
             yield ""
-        yield f"Request {number}: {request.owner}, {count} of {wine}, for {title}"
+        yield f"Request {number}: {request.owner}, {which} of {wine}, for {title}"
         yield from table(picked, request.route)
         if lack := request.cases - len(picked):
             yield f"Short by {lack}: the owner has no matching case left with a quote for {title}."
@@ -257,7 +283,7 @@ def check_repeated_ids(cases):
         os.truncate("stock.csv", size)
 
 
-def check_release(cases, requests):
+def check_release(cases, requests, requests_file):
     """Releases all that the requests can get, and then runs each command on what's left."""
     filled = [(asked, got) for asked, got in zip(requests, picks(cases, requests)) if got]
     order = [asked._replace(cases=len(got)) for asked, got in filled]
@@ -271,7 +297,7 @@ def check_release(cases, requests):
     gone = {case.case for case, _ in released}
     left = [case for case in cases if case.case not in gone]
     check(["statement", "."], 0, list(statements(left)))
-    check(["pick", ".", "requests.csv"], 1, list(pick_lists(left, requests)))
+    check(["pick", ".", requests_file], 1, list(pick_lists(left, requests)))
     check(["summary", ".", "--from", str(DAY), "--to", str(DAY)], 0, list(summary(released)))
     os.remove("releases.csv")
 
@@ -282,9 +308,11 @@ def main():
     cases = [any_case(number, count) for number in range(count)]
     cases[-1] = cases[-1]._replace(owner="Latecomer")
     requests = [any_request(count) for _ in range(count // 10)]
-    requests.insert(len(requests) // 2, Request("Merchant", "claret", "", "", 5000, "export"))
+    requests.insert(len(requests) // 2, Request("Merchant", "claret", "", "", 5000, "export", ""))
+    mixed = name_some_cases(requests, cases)
     write_csv("stock.csv", Case._fields, map(retype_names, cases))
-    write_csv("requests.csv", Request._fields, map(retype_names, requests))
+    write_csv("requests.csv", Request._fields[:-1], (retype_names(row)[:-1] for row in requests))
+    write_csv("mixed.csv", Request._fields, map(retype_names, mixed))
     write_csv("currencies.csv", ["currency", "sgd_per_unit"], CURRENCIES.items())
     with open("charges.csv", "w", encoding="utf-8") as file:
         file.write(CHARGES)
@@ -292,6 +320,7 @@ def main():
     jobs = [
         (["statement", "."], 0, list(statements(cases))),
         (["pick", ".", "requests.csv"], 1, list(pick_lists(cases, requests))),
+        (["pick", ".", "mixed.csv"], 1, list(pick_lists(cases, mixed))),
     ]
     for owner in {case.owner[:2]: case.owner for case in cases}.values():  # One of each kind.
         held = [case for case in cases if case.owner == owner]
@@ -299,13 +328,15 @@ def main():
     for job in jobs:
         check(*job)
     check_repeated_ids(cases)
-    check_release(cases, requests)
+    check_release(cases, requests, "requests.csv")
+    check_release(cases, mixed, "mixed.csv")
 
     # A blank row that's too long to scan leaves each file to the plain reader.
-    for name, header in [("stock.csv", Case._fields), ("requests.csv", Request._fields)]:
-        with open(name, "a", encoding="utf-8") as file:
+    headers = {"stock": Case._fields, "requests": Request._fields[:-1], "mixed": Request._fields}
+    for name, header in headers.items():
+        with open(f"{name}.csv", "a", encoding="utf-8") as file:
             file.write(" " * 70_000 + "," * (len(header) - 1) + "\n")
-    for job in jobs[:3]:
+    for job in jobs[:4]:
         check(*job)
 
 

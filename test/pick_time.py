@@ -38,6 +38,13 @@ def write_requests(cases, has_vintage=True, has_bottles=True):
             file.write(f"{owner},{wine},{kind},{random.choice(['local', 'export'])},1\n")
 
 
+def write_named_requests(cases):
+    with open("requests.csv", "w") as file:
+        file.write("owner,wine,vintage,bottles,route,cases,case\n")
+        for number in range(0, len(cases), 10):
+            file.write("{},{},,,local,1,{}\n".format(*cases[number][:2], number))
+
+
 def seconds_to_pick():
     before = resource.getrusage(resource.RUSAGE_CHILDREN)
     command = [os.environ["PROGRAM"], "pick", ".", "requests.csv", "--on", "2027-01-08"]
@@ -62,6 +69,10 @@ def main():
             times = seconds_to_pick() / even
             if times > MOST_TIMES_SLOWER:
                 too_slow.append(f"{spread} asked for by {named} took {times:.0f} times as long")
+        write_named_requests(cases)
+        times = seconds_to_pick() / even
+        if times > MOST_TIMES_SLOWER:
+            too_slow.append(f"{spread} asked for by id took {times:.0f} times as long")
     assert not too_slow, "\n".join(too_slow)
 
 
