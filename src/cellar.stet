@@ -133,6 +133,19 @@ pub fn Cellar.pick(self, requests: Requests, batch_cases: Size = 512) -> Picks {
     }
   }
 
+  // Nor do they go without it for the sake of a request that would have taken any.
+  claim every turn in 0..requests.size() {
+    every other in 0..requests.size() {
+      if requests.at(turn) is some(named)
+          and named.id is not none
+          and result.given(turn).is_empty()
+          and requests.at(other) is some(rival)
+          and rival.id is none {
+        every place in result.given(other) { @cost(place, named) is none }
+      }
+    }
+  }
+
   // Two owners never compete for a case, so each batch is picked by itself.
   planned = Plan.new(@owner_batches(requests.catalog.owners.count(), batch_cases), requests.owners)
   batches = parallel.filled_by(
