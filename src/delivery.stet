@@ -91,7 +91,7 @@ fn row_for(cellar: Cellar, quoted: Prices, at: Size, route: Route, ref: TidyName
   (case, names) = (quoted.cases[at], cellar.stock.catalog)
   charges = cellar.tariff.charges(route)
   columns = quoted.quotes(route).columns
-  prove columns[0][at] == rules.value(case) by { cases route }
+  prove columns[0][at] == rules.value(case)
   prove columns[charges.size + 1][at] == rules.total(case, charges, quoted.day, charges.size)
 
   ReleaseRow {

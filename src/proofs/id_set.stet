@@ -13,8 +13,10 @@ proof fn is_added_once(before: [IdSet], sets: [IdSet], is_emptied: Bool, id: Lis
 
   claim before.sum(set => set.added.count_of(id)) <= 1
 
-  // Settling changed no set's ids, and each set has counted this one as often as it was added.
+  // Settling changed no set's ids.
   prove before.sum(set => set.added.count_of(id)) == sets.sum(set => set.added.count_of(id))
+
+  // Each set has counted this one as often as it was added.
   prove every set in sets { set.added.count_of(id) <= set.seen.count(key) }
 
   // Every set keeps this id in the same kind of place, so one of the two searches covers it.
