@@ -960,3 +960,14 @@ test "a blank case column changes nothing, whichever reader reads it" with scena
       == CommandResult { stdout: example_picks }
   })
 }
+
+test "an id is text, and the record's cells are written just as they are" with scenarios {
+  row = "D1,2027-01-08,007,=Cy,Hock,,6x750,9.00,export,1.00,0.00,0.00,1.50,30.00,31.50"
+  held = ["7", "007"].map(id => "{id},=Cy,Hock,,6x750,9,1,SGD,2027-01-08")
+  with_cellar(() => {
+    write_file("cellar/stock.csv", samples.stock_text([held.join("\n")]))
+    write_named_requests(["=Cy,Hock,,,1,export,007"])
+    expect release_as("D1").exit_code == 0
+    expect read_file("cellar/releases.csv") == samples.record_text([row])
+  })
+}
