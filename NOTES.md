@@ -42,7 +42,7 @@
 - A run needn't price cases that can't affect its output, but it has to check every row.
 - Only ids, refs, owners and wines are tidied. Any other cell just loses the plain spaces and tabs
   around it. Capitals don't matter in a currency or a heading, but accents do.
-- An extra column's heading may repeat, but one that's used can't.
+- An extra column's heading may repeat, but one that's used can't, such as a request's `case`.
 - A request's bottles have to be the case's whole contents, in any order.
 - Of cases that cost the same, the one listed first in the stock is picked.
 - If several requests name one case, the first that can have it gets it, and the others are short.

@@ -89,6 +89,21 @@ The converted value, and then each charge in turn, is rounded to the cent, with 
 with the matching cases that have least to pay on its route. So put the more exact ones first, or a
 request for any vintage may take the only case that suits a later one.
 
+It may also have a `case` column. A request with an id there asks for that very case, whatever it
+costs, and one with a blank is filled as above.
+
+    owner,wine,vintage,bottles,cases,route,case
+    Ann Tan,Château Latour,,,2,local,
+    Ann Tan,Château Latour,2010,,1,local,A2
+
+The second is headed `Request 2: Ann Tan, case A2 of Château Latour 2010, for local release`.
+- Its other cells still have to match, which catches a mistyped id. Its `cases` has to be 1, and any
+  other number is a mistake.
+- The case is kept for it, wherever it comes in the file, and requests that name no case choose from
+  the rest. All are numbered, printed and recorded in the file's order.
+- If it can't have its case, it gets no other, and is short by 1. It then keeps nobody else from
+  that case.
+
 **releases.csv** is the record, with a row for each case that has left.
 
 | Column | Holds |
@@ -139,6 +154,8 @@ With 200,000 of those cases on record, each job takes about 50 ms and 10 to 30 M
 few more cases then takes 0.3 s, and 200,000 more 0.8 s and 240 MB. A summary of the whole record
 takes 0.5 s and 275 MB. Those were timed on a machine where `statement` takes 310 ms.
 
+If all 200,000 requests name their cases, `pick` takes about a third longer, and 25 MB more.
+
 Times depend on the machine: a build that took 380 ms on this one took 225 ms on another. So compare
 builds by naming them all in one command. This writes that cellar, and times 11 runs of each job.
 
@@ -177,13 +194,17 @@ The proofs are of the code that the command runs, for calls that return. They do
 - Every table of charges that's accepted has a duty and a tax for local release.
 
 **Proved of a whole run of `pick`,** for the stock and the requests as they're stored (`Cellar.pick`).
-These cover making the batches, and giving each request back its own picks. Each name in the requests
-is proved to have the same number in the stock, whichever reader read it.
+These cover making the batches, and giving each request back its own picks. Each owner and wine in the
+requests is proved to have the same number in the stock, whichever reader read it. Ids are compared
+as text, and unpacking a stored id's text (`id_text`) is only tested.
 - A request gets only matching cases that its owner holds and that have a quote on its route, and no
   more than it asked for. So a case of unknown strength is never picked for local release.
 - No stored case is picked twice, or has two owners.
-- If a matching case with a quote is still free after a request's turn, then that request was filled
-  in full, with cases that are no dearer.
+- A request that names a case gets none with another id. If it goes without, then no case that would
+  have suited it went to a request that names none.
+- Requests that name a case choose first, and each kind in the file's order. If a matching case with a
+  quote is still free after a request has chosen, then that request was filled in full, with cases
+  that are no dearer.
 - The run is marked as short just when some request is.
 
 **Proved of printing,** as far as the calls that write the digits (tables.stet, report.stet):
@@ -229,6 +250,7 @@ there twice. None of the rules above relies on a check of its own answer.
   sound and damaged files.
 - That `tidy` follows its three steps, and that the plain reader and `--owner` use it. Every command is
   run on names that are typed in many ways, and has to print the same.
+- Reading and tidying a request's `case`, and refusing a count other than 1 with it.
 - That a table with a duty and a tax is accepted, and what's said of one without.
 - Passing each piece through the steps of reading, and then packing its rows and sorting them by
   owner, so that each is stored once, unchanged, under its own owner.
@@ -241,12 +263,13 @@ there twice. None of the rules above relies on a check of its own answer.
 - How ties are broken, and the exit code.
 - That each table and each row is printed just once, with none of its amounts left out.
 - That `pick` takes about as long however the cases are shared among owners, wines, vintages and
-  bottles (test/pick_time.py).
+  bottles, and whether or not they're named (test/pick_time.py).
 - Which cases go in which statement, the order of the pages, and the text itself: digits, layout,
   titles, Total rows, and the "No quote" and "Short by" lines.
 
 All that `statement`, `statement --owner` and `pick` print is compared, byte for byte, with two plain
 versions: one in integers on small generated cellars (src/plain.tests), and one in Python's decimals
-on 100,000 cases and 10,000 requests (test/large_cellar.py). The first also checks a release's rows,
-and the second a whole release, its summary, and the other commands after it. test/long_record.py
-checks the output and the time with 200,000 cases on record.
+on 100,000 cases and 10,000 requests (test/large_cellar.py). Both try files with and without named
+cases. The first also checks a release's rows, and the second a whole release, its summary, and the
+other commands after it. test/long_record.py checks the output and the time with 200,000 cases on
+record.
