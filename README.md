@@ -184,8 +184,10 @@ takes up to 300 ms and 13 MB more.
 ## What's proved, checked and tested
 
 The proofs are of the code that the command runs, for calls that return. They don't rule out a panic.
+Each covers one stage of a run, and none reaches from the files to what's printed or saved. So it's
+only tested that the cases and requests below are the ones in your files, in the files' order.
 
-**Proved of every quote,** for a case as it's unpacked from the stock (`Prices`):
+**Proved of every quote** (`Prices`):
 - Its value, lines and total are, to the cent, what the plain rules in src/rules.stet give.
 - Its lines add up to its total.
 - A case gets a quote unless it hasn't arrived, it comes to over S$1 trillion, or its strength is
@@ -193,52 +195,53 @@ The proofs are of the code that the command runs, for calls that return. They do
 - Months of storage follow the calendar, and no charge on export depends on strength.
 - Every table of charges that's accepted has a duty and a tax for local release.
 
-**Proved of a whole run of `pick`,** for the stock and the requests as they're stored (`Cellar.pick`).
-These cover making the batches, and giving each request back its own picks. Each owner and wine in the
-requests is proved to have the same number in the stock, whichever reader read it. Ids are compared
-as text, and unpacking a stored id's text (`id_text`) is only tested.
+**Proved of picking,** in both `pick` and `release` (`Cellar.pick`):
 - A request gets only matching cases that its owner holds and that have a quote on its route, and no
   more than it asked for. So a case of unknown strength is never picked for local release.
-- No stored case is picked twice, or has two owners.
-- A request that names a case gets none with another id. If it goes without, then no case that would
-  have suited it went to a request that names none.
-- Requests that name a case choose first, and each kind in the file's order. If a matching case with a
-  quote is still free after a request has chosen, then that request was filled in full, with cases
-  that are no dearer.
+- No case is picked twice in one run, or has two owners.
+- A request that names a case gets that case or none, and never loses it to a request that names none.
+  Turning a stored id back into text, to compare it, is only tested (`id_text`).
+- Requests that name a case choose first, from the top, and then the rest do. None gets a dearer case,
+  or too few, while a matching one with a quote is still free.
 - The run is marked as short just when some request is.
 
 **Proved of printing,** as far as the calls that write the digits (tables.stet, report.stet):
-- Of the cases that a table is given, it writes rows for just those that have a quote. So a case of
-  unknown strength gets no row for local release. Any amount in a row is taken from its own quote.
-- Any table for a request is given the cases that were picked for it, on its route, and each one's
-  total is the one that picking compared.
+- A table has rows for just those of its cases that have a quote. So a case of unknown strength gets
+  no row for local release. Any amount in a row is taken from that case's quote, but the id, wine and
+  bottles beside it are only tested.
+- A request's table is of the cases that were picked for it, on its route, at the totals that they
+  were picked by.
 
 **Proved of a release,** for the cases that were picked (delivery.stet, main.stet):
 - It makes one row for each, in order, with the request's route and the day. The row's amounts are
-  what the plain rules give, they add up, and `to_pay` is the total that the case was picked by.
-- The picks are printed only after the record has been saved, unless a request is short. Then nothing
-  is saved.
-- The text that's saved begins with all of the record that was read. No other code writes a file.
+  what the plain rules give, they add up, and `to_pay` is the total that the case was picked by. Its
+  other cells, including the case's id, are only tested.
+- The picks are printed only after the save has reported success, unless a request is short. Then
+  nothing is saved.
+- The text that's handed over to be saved begins with all of the record that was read. That it has the
+  new rows, and that it reaches the disk, are only tested.
+- Nothing but that save writes a file.
 
 **Proved of a summary,** for the record's rows as they were read (`Section.new`): each route gets just
 its rows of those days, and each of its totals is their exact sum.
 
-**Proved of the steps of reading.** Each holds of its own step, and no claim runs from the file to
-the stored stock. "Tidied" here means whatever `tidy` returns, which is only tested.
-- A table of names gives two names the same number just when they match. In the scan, a cell that
-  names an owner or a wine gets the number of its tidied name, and joining the parts of a file keeps
-  those names. Two wines have the same key just when `unicode.name_key` gives the same text
-  (names.stet, columns.stet, catalog.stet).
-- The plain reader returns no two rows with the same id. The scan adds the tidied id of each row in a
-  piece to a set, and only succeeds if a search of the sets finds no repeat. That search never misses
-  one (stock_file.stet, id_set.stet).
-- Once a strength is read as a number or a blank, it's taken as unknown just when it's blank or 0, and
-  is otherwise unchanged (`known_strength`). A case's type can't hold a strength of 0.
-- The rows that the scan chooses to keep include all those of the `--owner`, or all those whose owner
-  asks for their wine (wanted.stet, `wanted_rows`). From those it drops just the ones whose tidied id
-  is on record (`drop_released`). The plain reader returns no row whose id is on record.
-- A record that the plain reader accepts lists no case twice, and each of its rows adds up. Each of
-  its ids and refs is then taken to be on record (release_file.stet).
+**Proved of some steps of reading.** Except in `summary`, the stock, requests and record go to the plain
+reader only if the scan gives up (see Speed). Tidying a name is itself only tested.
+- Two owners are taken to be the same just when their tidied names are, and so are two wines, apart
+  from capitals (`unicode.name_key`). That holds between the requests and the stock too (names.stet,
+  columns.stet, catalog.stet).
+- The plain reader returns no two cases with the same id. The scan notes each row's tidied id, and
+  gives up if its search of those finds a repeat. That search never misses one (stock_file.stet,
+  id_set.stet).
+- A strength is taken as unknown just when it was read as blank or 0, and is otherwise unchanged
+  (`known_strength`).
+- When the scan skips cases that a job doesn't need, it keeps all those of the `--owner`, or all those
+  whose owner asks for their wine (`wanted_rows`).
+- The scan then drops just the cases that were found on record (`drop_released`), and the plain reader
+  returns none of those. Finding them in the record is only tested, so the rule that no case is
+  released twice is only partly proved.
+- The rows that the plain reader returns from the record each add up, and have no case twice. All of
+  their ids and refs then count as on record (release_file.stet).
 
 **Checked at run time:** the ranges of the numbers in the files, and any index or sum that isn't
 proved to be safe. Every release also reads its new record before saving it, and stops if a case is
@@ -252,10 +255,10 @@ there twice. None of the rules above relies on a check of its own answer.
   run on names that are typed in many ways, and has to print the same.
 - Reading and tidying a request's `case`, and refusing a count other than 1 with it.
 - That a table with a duty and a tax is accepted, and what's said of one without.
-- Passing each piece through the steps of reading, and then packing its rows and sorting them by
-  owner, so that each is stored once, unchanged, under its own owner.
-- Scanning the record, which is compared with the plain reader, and refusing a reused id or ref.
-- The ref and the names in a release's rows, and writing the rows as CSV.
+- That every row goes through those steps of reading, and is stored once and unchanged, under its own
+  owner.
+- Scanning the record, which is compared with the plain reader, and refusing a record that has a
+  mistake, or a reused id or ref.
 - That a release is saved whole or not at all, and that releases take turns. A simulation tries a
   kill, a power cut, a failing disk and a second release at each file operation, and
   test/rival_releases.py races and kills real ones.
