@@ -62,3 +62,62 @@ README.md or NOTES.md allows each of these. None gives a warning.
   In the sixth, one owner's requests spelled one wine with 50,000 different mixes of capitals, and the
   run was killed after 23 s, seemingly for memory. With 100,000 cases, 1,000 such spellings take 1.5 GB
   and 5 take 31 MB. That isn't counted as a bug, since no real file has so many.
+
+## 2027-01-08, a second review, of a0bb2d7
+
+The code is the same as above, so those two bugs still stand. This review looked elsewhere.
+
+### Bugs
+
+**3. `release` fails if the cellar's path ends in `/.`.** It's minor, since it says so and nothing is
+lost. With a copy of example/:
+
+    unbond release cellar/. cellar/requests.csv --ref D1 --on 2027-01-08
+
+- Right answer: `Released 3 cases as D1.`, and exit code 0. That path is the cellar, and `pick` accepts
+  it. So does `release` when it's written `.`, `cellar/./` or `cellar/sub/..`.
+- What it did: it recorded nothing, and exited with 4, as if the disk had failed. It said `the release
+  couldn't be saved: "(an invalid path, such as one with a name that's empty, . or .., or contains a
+  slash)": the path or the operation is invalid`. It does so every time, with or without a record.
+
+### For the owner to decide
+
+The numbers go on from the list above. Each run here exited with 0, and gave no warning.
+
+7. **Should an unlikely value, strength, size or date be refused?** A1 costs 720.60 for local release.
+   It was released for 73.27 with a value of `0`, though a strength of 0 is taken for an empty cell.
+   It cost 73.92 with `4.200` (a European 4,200), 662.33 and no duty with a strength of `0.14` (a
+   spreadsheet's 14%), 668.16 with `6x75` (centilitres), and 2,993.10 if it arrived on `1899-12-30`
+   (a spreadsheet's day 0).
+8. **Should capitals matter in a ref?** README.md doesn't say. After a request for any Latour was
+   released as `D1`, the same file with `--ref d1` released a second case.
+9. **Should a release far in the future be refused?** With `--on 2072-01-08` for 2027, the example's
+   three cases left the stock at once, and 2,568.00 of storage was recorded in place of 138.00.
+10. **Should more spellings of a wine match?** Ann Tan had a case of `KAVAKLIDERE` at 80.11 and one of
+    `Kavaklıdere` at 152.11, and a request for `Kavaklıdere` got the dearer. README.md says that
+    capitals don't matter in a wine, but the `unicode.name_key` that it names leaves out Turkish `ı`
+    and `İ`. `Taylor's` passed over a cheaper `Taylor’s`, with a curly apostrophe, in the same way.
+11. **Should a new record be private?** The first release makes releases.csv with mode 0600, even with
+    a umask of 002. A record that can't be read is a mistake, so that should stop every command for a
+    colleague until someone changes the mode. Only the mode was seen, as no second user was tried.
+12. **Should a record with a hard link be refused?** Two copies of a cellar shared one releases.csv that
+    way. A release in one parted them, and the other then released the same three cases as the same ref.
+13. **Should a line break in an ignored column be allowed?** Two requests in a row, for A2 and A3, had a
+    hand-typed ditto mark (`"`) in a last column, `note`. That's valid CSV for a single row, so A3's
+    request vanished, and the rest were released.
+
+### What was tried, with nothing else found
+- Every Unicode character in an id and a wine: 1,112,064 cases were quoted by both readers, named,
+  released, read back and summed up. 2,900 letters were asked for in the other case, and all but `ı`
+  matched.
+- 18 odd folder names, other ways to write the path, chains of links, a cellar inside another, and refs
+  that look like paths or aren't UTF-8. An existing record keeps its mode, owner and attributes.
+- 21 shapes of record, such as CR endings, UTF-16, padding, a repeated header and 70,000 columns. Each
+  was read in full or refused. A summary of 5,000 rows of the largest amount kept its order and totals.
+- About 80 ways that a spreadsheet or a person might write a cell, on which both readers agreed.
+- The digits and layout of 133,000 cases against a new model, with amounts around each power of 2 and
+  10, and statements at the edges of a page.
+- One to four cores, valgrind's processor (which has no AVX-512), and a slow non-blocking pipe, which all
+  printed the same. 240 releases were sent INT, TERM or HUP, and each was recorded whole or not at all.
+- 4.4 million owners, 300 charges, 10,000 bands, a million blank rows, 16,384 columns, and a million
+  cases with no wine or bottles in common. The slowest took 5 s.
