@@ -971,3 +971,30 @@ test "an id is text, and the record's cells are written just as they are" with s
     expect read_file("cellar/releases.csv") == samples.record_text([row])
   })
 }
+
+test "a no-break space in the case heading doesn't release another case" with scenarios {
+  printed = """
+    Request 1: Ann Tan, case A2 of Château Latour 2010, for local release
+    Case   Wine                 Bottles     Value   Duty     GST  Storage  To pay
+    A2     Château Latour 2010  6x750    6,802.95  53.46  617.08   102.00  772.54
+    Total                                6,802.95  53.46  617.08   102.00  772.54
+
+    Released 1 case as Do-1.
+
+    """
+  with_cellar(() => {
+    header = "owner,wine,vintage,bottles,cases,route,case\u{a0}"
+    write_file("requests.csv", "{header}\nAnn Tan,Château Latour,2010,,1,local,A2\n")
+    expect release_as("Do-1") == CommandResult { stdout: printed }
+  })
+}
+
+test "a request's heading that only starts with case is a mistake" with scenarios {
+  stopped = refused("requests.csv, line 1: the heading Case ID is too like case to be ignored")
+  with_cellar(() => {
+    header = "owner,wine,vintage,bottles,cases,route,Case ID"
+    write_file("requests.csv", "{header}\nAnn Tan,Château Latour,,,1,local,A1\n")
+    expect run_command("pick cellar requests.csv --on 2027-01-08") == stopped
+    expect release_as("DO-2") == stopped and read_file("cellar/releases.csv") is none
+  })
+}
