@@ -140,6 +140,19 @@ pub fn retype(edit rng: Rng, name: Str) -> Text {
   typed
 }
 
+// The same text, with some of its letters as capitals and the rest not.
+pub fn recapitalize(edit rng: Rng, text: Str) -> Text {
+  letters = text.chars.map(char => "{char}")
+  letters.map(it => one_of(edit rng, [unicode.upper(it), unicode.lower(it)])).join("")
+}
+
+// The same heading as a CSV cell, however it's typed.
+pub fn retype_heading(edit rng: Rng, heading: Str) -> Text {
+  recapitalized = recapitalize(edit rng, heading)
+  typed = retype(edit rng, recapitalized)
+  any_spelling(edit rng, typed, is_tidy: false)
+}
+
 // Retypes the first `names` cells of each row.
 pub fn retype_rows(edit rng: Rng, take rows: List<List<Text>>, names: Size) -> List<List<Text>> {
   for edit row in rows {

@@ -998,3 +998,28 @@ test "a request's heading that only starts with case is a mistake" with scenario
     expect release_as("DO-2") == stopped and read_file("cellar/releases.csv") is none
   })
 }
+
+test "how any file's headings were typed changes nothing that's released" (seed: u64)
+    with scenarios {
+  var rng = random.new(seed)
+  order = "owner,wine,vintage,bottles,cases,route,case\nAnn Tan,Château Latour,,,1,local,A2\n"
+  files: List<(Text, Text)> = [
+    ("cellar/charges.csv", samples.charges),
+    ("cellar/currencies.csv", samples.currencies),
+    ("cellar/stock.csv", example_stock),
+    ("cellar/releases.csv", samples.record_text(example_releases[..1])),
+    ("requests.csv", order),
+  ]
+  with_cellar(() => {
+    for (path, text) in files { write_file(path, text) }
+    expected = (release_as("D2"), run_command(summary_of_the_day))
+    expect expected.0.exit_code == 0 and expected.1.stdout.contains("A2")
+    for (path, text) in files {
+      (header, some(rows)) = text.cut('\n') else panic("each file has rows")
+      headings = header.split(',').map(heading => generated.retype_heading(edit rng, heading))
+      write_file(path, "{headings.join(",")}\n{rows}")
+    }
+
+    expect (release_as("D2"), run_command(summary_of_the_day)) == expected
+  })
+}

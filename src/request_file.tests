@@ -46,3 +46,16 @@ test "the scan accepts just the counts that suit a row's id" {
   text = "owner,wine,vintage,bottles,route,cases,case\nAnn,Krug,,,local,2,\nAnn,Krug,,,local,1,A2\n{last_row}"
   expect_same_requests(text, Cuts { parts: each(1, 3) })
 }
+
+test "ids under any heading that starts with case are used or refused, never ignored" (seed: u64) {
+  var rng = random.new(seed)
+  ending = generated.one_of(edit rng, ["", "s", " id", "_id", "id", "s wanted", " nº", ".", "2"])
+  heading = generated.retype_heading(edit rng, "case{ending}")
+  text = "owner,wine,vintage,bottles,route,cases,{heading}\nAnn,Krug,,,local,1,A2"
+  expect_same_requests(text, Cuts {})
+  if ending.is_empty() {
+    expect parse(text)[0].id()?.text == "A2"
+  } else {
+    expect parse(text) fails Mistake { line: 1, .. }
+  }
+}
