@@ -1,10 +1,7 @@
 # Notes
 
 ## Open questions
-- **Is a case still kept if the request that names it can't have it?** That request may have the
-  wrong owner or wine, or a route with no quote. The case stays free for the other requests, since a
-  mistyped id would otherwise cost someone their cheapest case (rule 6). This only shows in what's
-  printed, because a release with a short request records nothing.
+None.
 
 ## Rules that must always hold
 1. The lines of my quote add up to its total, to the cent.
@@ -18,7 +15,7 @@
    forbids it.
 8. The total that's printed for a picked case is the one that it was chosen by.
 9. Spacing, invisible marks and the way an accent was typed never change whose case it is, which
-   request it matches, or whether it's listed twice.
+   request it matches, or whether it's listed twice. That goes for a heading as well as a name.
 10. No case is released twice, or quoted or picked once it's on record.
 11. A release is recorded whole or not at all, with the amounts that were printed.
 12. A summary's totals are the sums of what was recorded for those days, to the cent.
@@ -40,9 +37,10 @@
   an `up_to_abv` of 0, which is accepted though no case is within it.
 - Any mistake in a file, such as a currency with no rate, stops the run before anything is printed.
 - A run needn't price cases that can't affect its output, but it has to check every row.
-- Only ids, refs, owners and wines are tidied. Any other cell just loses the plain spaces and tabs
-  around it. Capitals don't matter in a currency or a heading, but accents do.
-- An extra column's heading may repeat, but one that's used can't, such as a request's `case`.
+- Only headings, ids, refs, owners and wines are tidied. Any other cell just loses the plain spaces
+  and tabs around it. Capitals don't matter in a currency or a heading, but accents do.
+- An extra column's heading may repeat, but one that's used can't, such as a request's `case`. That
+  goes for two that tidy alike, even in a record, since spacing mustn't decide which is read (rule 9).
 - A request's bottles have to be the case's whole contents, in any order.
 - Of cases that cost the same, the one listed first in the stock is picked.
 - If several requests name one case, the first that can have it gets it, and the others are short.

@@ -49,8 +49,9 @@ After a 4 nothing was, unless the message says that the rows couldn't be taken o
 ## The files
 
 A cellar is a folder of three CSV files, like example/, whose rates are only illustrations. The
-first release adds a fourth. Columns may come in any order, and extra ones are ignored. The folder
-may be a link, but its files can't be links that lead out of it.
+first release adds a fourth. Columns may come in any order, and extra ones are ignored. Every file's
+headings are tidied as names are (see below), and capitals don't matter in them. The folder may be a
+link, but its files can't be links that lead out of it.
 
 **stock.csv** has a row for each case.
 
@@ -103,6 +104,8 @@ The second is headed `Request 2: Ann Tan, case A2 of Château Latour 2010, for l
   the rest. All are numbered, printed and recorded in the file's order.
 - If it can't have its case, it gets no other, and is short by 1. It then keeps nobody else from
   that case.
+- A heading that starts with `case`, and is neither `case` nor `cases`, is a mistake, so `Case ID` is
+  refused. Any other extra column is ignored, so ids under a heading such as `id` name no case.
 
 **releases.csv** is the record, with a row for each case that has left.
 
@@ -254,6 +257,7 @@ there twice. None of the rules above relies on a check of its own answer.
 - That `tidy` follows its three steps, and that the plain reader and `--owner` use it. Every command is
   run on names that are typed in many ways, and has to print the same.
 - Reading and tidying a request's `case`, and refusing a count other than 1 with it.
+- That headings are tidied, and that a request's heading such as `Case ID` is refused.
 - That a table with a duty and a tax is accepted, and what's said of one without.
 - That every row goes through those steps of reading, and is stored once and unchanged, under its own
   owner.

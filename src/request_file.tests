@@ -39,6 +39,9 @@ test id_named {
   "cases,case", "0,A2"                 => "2: cases: must be at least 1"
   "cases,case,CASE", "1,A2,A3"         => "1: two columns have the same name"
   "case", "A2"                         => "1: the column cases is missing"
+  "cases,case,case\u{a0}", "1,A2,A3"   => "1: two columns have the same name"
+  "cases,id,my case", "2,A2,A3"        => "any"
+  "Cases\u{a0} due", "2"               => "1: the heading Cases due is too like case to be ignored"
 }
 
 test "the scan accepts just the counts that suit a row's id" {

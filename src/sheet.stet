@@ -1,13 +1,14 @@
 // What the CSV files have in common: a header row, trimmed cells, and mistakes reported by line.
 import csv
 import ./names { Names }
+import ./tidying { tidy }
 
 // `line` is none for a mistake in the file as a whole.
 pub data Mistake { line: Int?, message: Text }
 
 const options = csv.RecordOptions { trim_cells: true }
 
-// `names` are in lower case, and are blank for the columns that are ignored.
+// `names` are tidied and in lower case, and are blank for the columns that are ignored.
 pub data Header { names: List<Text>, last_line: Size }
 
 // Reads the header, which has to have each of the columns of a T just once, but may lack those that
@@ -16,7 +17,20 @@ pub fn read_header<T: csv.Csv>(text: Str, optional: [Str] = []) -> Header {
   var reader = csv.reader(text, ',')
   _ = reader.next()
   used = csv.column_names<T>()
-  names = reader.row.map(heading => heading.trim().lower_ascii())
+  headings = reader.row.map(heading => tidy(heading))
+  names = headings.map(heading => heading.lower_ascii())
+
+  // An optional column is never missing, so a slip in its heading would go unnoticed.
+  for at, name in names {
+    if not used.has(name)
+        and optional.first_where(column => name.starts_with(column)) is some(meant) {
+      fail Mistake {
+        line: reader.line,
+        message: "the heading {headings[at]} is too like {meant} to be ignored",
+      }
+    }
+  }
+
   for column in used {
     if names.count(name => name == column) > 1 {
       fail Mistake { line: reader.line, message: "two columns have the same name" }

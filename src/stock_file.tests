@@ -91,6 +91,12 @@ test "a header needn't be just the first line" {
   expect_same_stock(text + rows, Cuts {})
 }
 
+test "an extra heading may start with case, since a stock can't lack that column" {
+  text = samples.stock_text([Line.first.text]).replace("\n", ",Case notes\n")
+  expect parse(text, parse_currencies(samples.currencies)).size == 1
+  expect_same_stock(text, Cuts {})
+}
+
 test "a header may be the whole file, with no line ending" {
   expect_same_stock(samples.stock_text([]).trim_end() + each("", "\r", ",\"note"), Cuts {})
 }
