@@ -1023,3 +1023,26 @@ test "how any file's headings were typed changes nothing that's released" (seed:
     expect (release_as("D2"), run_command(summary_of_the_day)) == expected
   })
 }
+
+test "a ref that's on record is refused in other capitals too" with scenarios {
+  listed = """
+    Releases from 2027-01-01 to 2027-01-31, in SGD
+
+    For local release
+    Day         Ref   Case  Owner       Value   Duty     Tax  Storage   Fee  To pay
+    2027-01-08  Do-1  A2    Ann Tan  6,802.95  53.46  617.08   102.00  0.00  772.54
+    Total                            6,802.95  53.46  617.08   102.00  0.00  772.54
+
+    For export
+    None.
+
+    """
+  with_cellar(() => {
+    write_named_requests(["Ann Tan,Château Latour,2010,,1,local,A2"])
+    expect release_as("Do-1").exit_code == 0
+    write_requests(["Ann Tan,Château Latour,,,1,local"])
+    expect release_as("dO-1") == refused("cellar/releases.csv: dO-1 is already on record")
+    expect run_command("summary cellar --from 2027-01-01 --to 2027-01-31")
+      == CommandResult { stdout: listed }
+  })
+}
