@@ -5,6 +5,7 @@ import io
 import printf
 import system
 import time { Date }
+import unicode
 import ./cellar { Cellar, Picks }
 import ./cells { Unusual }
 import ./delivery
@@ -184,6 +185,16 @@ fn pick_and_record(folder: Path, day: Date, asked: Requests, ref: TidyName) -> (
 
   claim before save_record(_, earlier, extended) {
     io.lock returned _ and if earlier is some(text) { text.bytes.is_prefix_of(extended.bytes) }
+  }
+
+  // A ref that's on record releases no more wine, whatever its capitals.
+  claim before save_record(_, earlier, _) {
+    if earlier is some(text) {
+      any release_file.read(whole) returned found {
+        whole == text
+          and every used in found.refs { unicode.name_key(used) != unicode.name_key(ref.text) }
+      }
+    }
   }
 
   _lock = io.lock("{folder}/") catch e {

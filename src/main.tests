@@ -1046,3 +1046,27 @@ test "a ref that's on record is refused in other capitals too" with scenarios {
       == CommandResult { stdout: listed }
   })
 }
+
+test "each delivery order is released just once, however its ref is typed" (seed: u64)
+    with scenarios {
+  var rng = random.new(seed)
+  held = List.filled_by(4, id => "C{id},Cy,Hock,,6x750,9,1,SGD,2026-01-01")
+  with_cellar(() => {
+    write_file("cellar/stock.csv", samples.stock_text([held.join("\n")]))
+    write_requests(["Cy,Hock,,,1,local"])
+    var done = Set<Text>()
+    for _ in held {
+      order = generated.one_of(edit rng, ["do 1", "dó 1", "οδός 1", "straße 1"])
+      ref = generated.recapitalize(edit rng, order)
+      earlier = read_file("cellar/releases.csv")
+      outcome = release_as(generated.retype(edit rng, ref))
+      if done.add(order) {
+        expect outcome.stdout.ends_with("\nReleased 1 case as {ref}.\n")
+        expect read_file("cellar/releases.csv") is some(record) and record.contains("\n{ref},")
+      } else {
+        expect outcome == refused("cellar/releases.csv: {ref} is already on record")
+        expect read_file("cellar/releases.csv") == earlier
+      }
+    }
+  })
+}
