@@ -21,6 +21,7 @@ None.
 12. A summary's totals are the sums of what was recorded for those days, to the cent.
 13. A request that names a case gets that case or none, and never loses it to one that names none.
 14. A file that names no case is filled from the top, just as if it had no `case` column, and as fast.
+15. A ref that's on record releases no more wine, whatever its capitals.
 
 ## Other rules
 - Storage is owed for the whole stay, at the rate in the table now.
@@ -50,7 +51,7 @@ None.
 - Statements come in the order of each owner's first case that isn't on record. `--owner` with a
   name that has no such case is a mistake.
 - A release that has a mistake is refused for that, even if it would also be short.
-- A ref is free again once all of its rows have been deleted from the record.
+- A ref is free again once all of its rows, in any capitals, have been deleted from the record.
 - An amount on record can't be blank or negative. A row isn't compared with the rates or the stock,
   except that a stock row with its id can't have arrived after its day.
 - A releases.csv that has only a header is a record with no rows. One that has no header, or that

@@ -36,7 +36,8 @@ Picking changes nothing. To take the cases out of the cellar, release them:
 `release` records the cases, prints what `pick` would, and ends with `Released 3 cases as D1.` If any
 request is short, it ends with `Nothing was released.` instead. `--ref` is the delivery order's
 reference. One that's blank or already on record is a mistake, so repeating a command can't release
-more wine. So is a file with no requests. Releases that run at the same time take turns.
+more wine. So is a file with no requests. Capitals don't matter in a ref, though it's recorded and
+printed with those that were typed. Releases that run at the same time take turns.
 
 `summary` lists the cases that were released on those days, both included, with totals for each
 route. It reads only the record, which has to exist.
@@ -139,8 +140,8 @@ in any file or option. They're tidied in this order:
 3. Accents are put in Unicode's composed form (NFC).
 
 Two ids that tidy alike are a case listed twice, and a name that tidies to nothing is blank. Capitals
-matter in an owner and an id, but not in a wine, and accents always count. Letters of different
-alphabets that merely look alike, such as a Latin A and a Cyrillic А, stay different.
+matter in an owner and an id, but not in a wine or a ref, and accents always count. Letters of
+different alphabets that merely look alike, such as a Latin A and a Cyrillic А, stay different.
 
 ## Speed
 
@@ -223,6 +224,8 @@ only tested that the cases and requests below are the ones in your files, in the
   nothing is saved.
 - The text that's handed over to be saved begins with all of the record that was read. That it has the
   new rows, and that it reaches the disk, are only tested.
+- Nothing is saved if the ref is, apart from capitals, one of those that were found in the record.
+  That the scan finds them all, and that a new ref is accepted, are only tested.
 - Nothing but that save writes a file.
 
 **Proved of a summary,** for the record's rows as they were read (`Section.new`): each route gets just
@@ -262,7 +265,7 @@ there twice. None of the rules above relies on a check of its own answer.
 - That every row goes through those steps of reading, and is stored once and unchanged, under its own
   owner.
 - Scanning the record, which is compared with the plain reader, and refusing a record that has a
-  mistake, or a reused id or ref.
+  mistake, or a reused id.
 - That a release is saved whole or not at all, and that releases take turns. A simulation tries a
   kill, a power cut, a failing disk and a second release at each file operation, and
   test/rival_releases.py races and kills real ones.

@@ -206,7 +206,7 @@ fn pick_and_record(folder: Path, day: Date, asked: Requests, ref: TidyName) -> (
   is_first = is_missing(path)
   record = if is_first { Text(release_file.empty_record) } else { read_text(path) }
   released = release_file.read(record) catch mistake { fail bad_input(path, mistake) }
-  if released.refs.has(ref.text) {
+  if released.has_ref(ref.text) {
     fail BadInput { message: "{path}: {ref} is already on record" }
   }
 

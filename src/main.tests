@@ -622,7 +622,7 @@ test "a ref that's blank or on record is a mistake, and so is asking for nothing
     expect release_as("D2") == refused("requests.csv: there are no requests")
     expect read_file("cellar/releases.csv") == samples.record_text(example_releases)
     write_requests(["Bo Lim,Krug,,,1,local"])
-    expect release_as("d1").stdout.ends_with("\n\nReleased 1 case as d1.\n")
+    expect release_as("d2").stdout.ends_with("\n\nReleased 1 case as d2.\n")
   })
 }
 
@@ -717,7 +717,7 @@ test "a release is recorded whole or not at all, whatever stops it" with scenari
 
 test "releases that run at the same time take turns" with scenarios {
   // The second may repeat the ref, or be left with too few cases.
-  (ref, count) = each(("D2", 1), ("D1", 1), ("D2", 2))
+  (ref, count) = each(("D2", 1), ("D1", 1), ("d1", 1), ("D2", 2))
   with_cellar(() => {
     if each(false, true) { write_record([left_on("Z1", "2027-01-08")]) }
     write_requests(["Ann Tan,Château Latour,,,{count},local"])

@@ -1,5 +1,6 @@
 // All that any command but `summary` needs of the record: which cases have left, and when, and
 // which refs have been used.
+import unicode
 import ./cases { CalendarDay }
 
 pub type Released { days: Map<List<u8>, CalendarDay> = Map(), pub refs: Set<Text> = Set() }
@@ -14,3 +15,11 @@ pub spec fn Released.has(self, id: [u8]) -> Bool { @days.has(id) }
 pub inline fn Released.day_of(self, id: [u8]) -> CalendarDay? { try @days.get(id) }
 
 pub fn Released.add(edit self, id: [u8], day: CalendarDay) { @days[id] = day }
+
+// Capitals don't matter, as in a wine. The keys are made here, since only a release needs them.
+pub fn Released.has_ref(self, ref: Str) -> Bool {
+  claim result == any used in @refs { unicode.name_key(used) == unicode.name_key(ref) }
+
+  key = unicode.name_key(ref)
+  @refs.any(used => unicode.name_key(used) == key)
+}
