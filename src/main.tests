@@ -1070,3 +1070,17 @@ test "each delivery order is released just once, however its ref is typed" (seed
     }
   })
 }
+
+const value_range = "value: must be more than 0 and at most 1000000000000"
+
+test "a value of 0 is a mistake, even in a case that nobody asks for" with scenarios {
+  with_cellar(() => {
+    write_requests(["Ann Tan,Château Latour,,,1,local"])
+    write_file("cellar/stock.csv", example_stock.replace("4200", "0"))
+    expect release_as("D1") == refused("cellar/stock.csv, line 2: {value_range}")
+    expect read_file("cellar/releases.csv") is none
+    write_file("cellar/stock.csv", example_stock.replace("240000", "0.00"))
+    expect run_command("pick cellar requests.csv --on 2027-01-08")
+      == refused("cellar/stock.csv, line 7: {value_range}")
+  })
+}
