@@ -9,7 +9,7 @@ import ./dictionary { Dictionary }
 import ./hashing
 import ./names { Names, margin }
 import ./sheet
-import ./units { DeclaredValue, Foreign }
+import ./units { CellValue, Foreign }
 
 // Checks a column that isn't used.
 pub simd fn check(cells: Cells, column: Size) {
@@ -301,7 +301,7 @@ inline fn usual_date(head: u64, tail: u64) -> u64 {
   if has_shape & are_digits(digits) & exists { arrived } else { unconverted }
 }
 
-// Gives each cell's DeclaredValue, in thousandths.
+// Gives each cell's CellValue, in thousandths.
 pub simd fn read_values(cells: Cells, column: Size, edit out: [u64]) {
   simd512.enable()
   convert_in_lanes(cells, column, edit out, usual_value)
@@ -315,7 +315,7 @@ fn any_value(raw: [u8]) -> u64 {
   text = contents(raw)
   is_simple = text.size <= 18 and text.bytes.skip(0, digit_or_point) == text.size
   value = if is_simple { Foreign.read(text) } else { sheet.decode_cell<Foreign>(text) }
-  u64((DeclaredValue.of(value else fail Unusual {}) else fail Unusual {}).units)
+  u64((CellValue.of(value else fail Unusual {}) else fail Unusual {}).units)
 }
 
 // Reads 1 to 8 digits, and perhaps a point and up to 3 more.

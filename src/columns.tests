@@ -53,7 +53,7 @@ fn converted(text: Str, convert: fn(Cells, Size, edit [u64]) fails Unusual) -> u
 }
 
 fn expect_same_value(text: Str) {
-  expected = sheet.decode_cell<DeclaredValue>(text).map(value => u64(value.units))
+  expected = sheet.decode_cell<CellValue>(text).map(value => u64(value.units))
   expect converted(text, read_values) == expected
 }
 

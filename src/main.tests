@@ -1084,3 +1084,17 @@ test "a value of 0 is a mistake, even in a case that nobody asks for" with scena
       == refused("cellar/stock.csv, line 7: {value_range}")
   })
 }
+
+test "a value of 0 stops every command, however it's written and whichever row it's in"
+    with scenarios {
+  zero = each("0", "0.000", "00", ".0", "0.", "+0", "-0", "0.000000000", " 0\t", `"0.00"`)
+  (value, line) = each(("4200", 2), ("3900", 4), ("240000", 7))  // Asked for, gone, and neither.
+  stopped = refused("cellar/stock.csv, line {line}: {value_range}")
+  with_cellar(() => {
+    write_record(example_releases[..1])
+    expect run_every_command(example_stock.replace(value, zero), example_requests, "Ann Tan")
+      == List.filled(3, stopped)
+    expect release_as("D2") == stopped
+    expect read_file("cellar/releases.csv") == samples.record_text(example_releases[..1])
+  })
+}

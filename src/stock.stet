@@ -315,7 +315,7 @@ const no_case = Case {
   arrived: 0,
   volume: 1,
   abv: none,
-  value: 0,
+  value: 1,
   exchange_rate: 1,
 }
 

@@ -14,7 +14,7 @@ import ./released { Released }
 import ./sheet { Mistake }
 import ./stock { Batch, Part, Stock }
 import ./tidying { TidyName }
-import ./units { DeclaredValue, ExchangeRate, ExchangeRates, Name, Strength }
+import ./units { CellValue, ExchangeRate, ExchangeRates, Name, Strength }
 import ./wanted { Wanted, are_in_order }
 import ./wines { Vintage, Wine }
 
@@ -25,7 +25,7 @@ pub data CaseRow {
   vintage: Vintage?,
   bottles: Bottles,
   abv: Strength?,  // This is none or 0 if the strength is unknown.
-  value: DeclaredValue,
+  value: CellValue,
   currency: Name,
   arrived: Date,
   exchange_rate: ExchangeRate = 1,  // This has no column. `parse` looks it up by the currency.
