@@ -22,6 +22,7 @@ None.
 13. A request that names a case gets that case or none, and never loses it to one that names none.
 14. A file that names no case is filled from the top, just as if it had no `case` column, and as fast.
 15. A ref that's on record releases no more wine, whatever its capitals.
+16. No case is quoted, picked or released on a declared value of 0.
 
 ## Other rules
 - Storage is owed for the whole stay, at the rate in the table now.
@@ -52,8 +53,8 @@ None.
   name that has no such case is a mistake.
 - A release that has a mistake is refused for that, even if it would also be short.
 - A ref is free again once all of its rows, in any capitals, have been deleted from the record.
-- An amount on record can't be blank or negative. A row isn't compared with the rates or the stock,
-  except that a stock row with its id can't have arrived after its day.
+- An amount on record can't be blank or negative, but any may be 0. A row isn't compared with the
+  rates or the stock, except that a stock row with its id can't have arrived after its day.
 - A releases.csv that has only a header is a record with no rows. One that has no header, or that
   can't be read, is a mistake, and is never taken to be missing.
 - New rows end as the record's first line does, and in a new record with an LF.

@@ -62,8 +62,10 @@ link, but its files can't be links that lead out of it.
 | vintage | A year, NV or nothing |
 | bottles | Counts and sizes in millilitres, such as `6x750` or `4x750+1x1500` |
 | abv | Percent alcohol, to 2 places. A blank or 0 means unknown, so write 0.01 for a wine with no alcohol |
-| value, currency | The whole case's declared value, to 3 places |
+| value, currency | The whole case's declared value, to 3 places. A blank or 0 is a mistake |
 | arrived | A date, such as 2026-03-15 or 2026-03-15 00:00:00 |
+
+Other slips, such as `6x75` for `6x750` or a strength of `0.14` for 14, are taken as written.
 
 **currencies.csv** has `currency` and `sgd_per_unit`, to 8 places. SGD needs no row.
 
@@ -250,8 +252,9 @@ reader only if the scan gives up (see Speed). Tidying a name is itself only test
   their ids and refs then count as on record (release_file.stet).
 
 **Checked at run time:** the ranges of the numbers in the files, and any index or sum that isn't
-proved to be safe. Every release also reads its new record before saving it, and stops if a case is
-there twice. None of the rules above relies on a check of its own answer.
+proved to be safe. A case's declared value is checked again before it's priced, so none is quoted,
+picked or released on a value of 0. Every release also reads its new record before saving it, and
+stops if a case is there twice. None of the proved rules above relies on a check of its own answer.
 
 **Only tested:**
 - Cutting a file into rows and cells, removing a cell's quotes and spaces, and reading charges, values,
@@ -260,6 +263,7 @@ there twice. None of the rules above relies on a check of its own answer.
 - That `tidy` follows its three steps, and that the plain reader and `--owner` use it. Every command is
   run on names that are typed in many ways, and has to print the same.
 - Reading and tidying a request's `case`, and refusing a count other than 1 with it.
+- That a value of 0 is reported as a mistake, in every row of the stock.
 - That headings are tidied, and that a request's heading such as `Case ID` is refused.
 - That a table with a duty and a tax is accepted, and what's said of one without.
 - That every row goes through those steps of reading, and is stored once and unchanged, under its own

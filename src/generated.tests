@@ -164,7 +164,7 @@ pub fn retype_rows(edit rng: Rng, take rows: List<List<Text>>, names: Size) -> L
 
 fn any_case(edit rng: Rng, number: Int) -> List<Text> {
   abv = Percent.units(any_units(edit rng, 4))
-  value = Foreign.units(any_units(edit rng, 15))
+  value = Foreign.units(max(any_units(edit rng, 15), 1))
   short_value = value.text().without_trailing_zeros()
   arrived = Date.from_day_number(19_700 + rng.below(1200))
   [
@@ -174,7 +174,7 @@ fn any_case(edit rng: Rng, number: Int) -> List<Text> {
     mostly_early(edit rng, vintages),
     mostly_early(edit rng, bottles),
     one_of(edit rng, ["", "13.5", "{abv}", "12.500000", "0"]),
-    mostly_early(edit rng, ["{value}", short_value, "100", "1.", ".5", "+7", "-0", "2.50000"]),
+    mostly_early(edit rng, ["{value}", short_value, "100", "1.", ".5", "+7", "0.001", "2.50000"]),
     one_of(edit rng, ["SGD", "GBP", "gbp", "JPY"]),
     mostly_early(edit rng, ["{arrived}", "2026-12-31", "2024-02-29", "0000-01-01", "9999-12-31"]),
   ]

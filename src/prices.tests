@@ -45,7 +45,7 @@ test "a case of unknown strength can only be exported, even where there's no dut
 }
 
 fn local_lines(bottles: Str, abv: Str, arrived: Str) -> Text {
-  match priced(["A,Ann,Hock,,{bottles},{abv},0,SGD,{arrived}"]).quote(0, :local) {
+  match priced(["A,Ann,Hock,,{bottles},{abv},0.001,SGD,{arrived}"]).quote(0, :local) {
     :quoted(quote) => "duty {quote.lines[0]}, storage {quote.lines[2]}"
     :refused(refusal) => refusal.reason
   }
@@ -76,7 +76,7 @@ test "a quote is given up to a trillion dollars, and refused a cent above" {
 
 test "charges that would overflow are refused, and don't disturb the next lane" {
   taxes = List.filled_by(60, n => "Tax {n},both,tax,,,1000000000").join("\n")
-  free = "B,Ann,Hock,,6x750,12,0,SGD,2027-01-08"
+  free = "B,Ann,Hock,,6x750,12,0.001,SGD,2027-01-08"  // That rounds to no cents.
   prices = priced([latour, free], charges_file([taxes, nothing_due]))
   route = each(Route.all)
   expect prices.quote(0, route) == :refused(:too_large)
@@ -92,7 +92,7 @@ fn any_stock(edit rng: Rng) -> (List<CaseRow>, ExchangeRates) {
   for id in 0..rng.below(3 * width + 2) {
     bottles = one_of(edit rng, ["1x750", "6x750", "12x750", "1x{max(any_units(edit rng, 9), 1)}"])
     abv = one_of(edit rng, ["", "12", "14.5", "{Percent.units(any_units(edit rng, 4))}"])
-    value = Foreign.units(any_units(edit rng, 15))
+    value = Foreign.units(max(any_units(edit rng, 15), 1))
     arrived = if rng.below(20) == 0 { "0000-01-01" } else { "{any_date(edit rng, 20_000)}" }
     rows.add("{id},Ann,Hock,,{bottles},{abv},{value},C{id},{arrived}\n")
     currencies.add("C{id},{SgdPerUnit.units(max(any_units(edit rng, 14), 1))}\n")

@@ -51,6 +51,7 @@ test refusal {
   "abv", "101"                   => "3: abv: must be 0 to 100"
   "abv", ""                      => "accepted"
   "route", "both"                => "3: route: must be one of the allowed values (local, export)"
+  "value", "0"                   => "accepted"
   "value", "-1"                  => "3: value: can't be negative"
   "value", "1.005"               => "3: value: must be a number with at most 2 decimal places"
   "fee", ""                      => "3: fee: is empty, but must be a number with at most 2 decimal places"

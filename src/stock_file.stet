@@ -14,7 +14,7 @@ import ./released { Released }
 import ./sheet { Mistake }
 import ./stock { Batch, Part, Stock }
 import ./tidying { TidyName }
-import ./units { CellValue, ExchangeRate, ExchangeRates, Name, Strength }
+import ./units { DeclaredValue, ExchangeRate, ExchangeRates, Name, Strength }
 import ./wanted { Wanted, are_in_order }
 import ./wines { Vintage, Wine }
 
@@ -25,7 +25,7 @@ pub data CaseRow {
   vintage: Vintage?,
   bottles: Bottles,
   abv: Strength?,  // This is none or 0 if the strength is unknown.
-  value: CellValue,
+  value: DeclaredValue,
   currency: Name,
   arrived: Date,
   exchange_rate: ExchangeRate = 1,  // This has no column. `parse` looks it up by the currency.
@@ -177,6 +177,7 @@ fn scan_part(edit file: Pieces, wanted: Wanted, released: Released) -> (Part, Id
       edit batch.column(:currency),
     )
     columns.read_values(found, file.column("value"), edit batch.column(:value))
+    if batch.column(:value).has(0) { fail Unusual {} }
     columns.read_dates(found, file.column("arrived"), edit batch.column(:arrived))
 
     owner_column = file.column("owner")

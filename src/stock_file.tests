@@ -35,7 +35,9 @@ test refusal {
   ["A,Bo,,,1x750,,1,SGD,2026-02-01"]           => "2: wine: can't be blank"
   ["A,Bo,Krug,98,1x750,,1,SGD,2026-02-01"]     => "2: vintage: must be a four-digit year, or NV"
   ["A,Bo,Krug,,1x750,101,1,SGD,2026-02-01"]    => "2: abv: must be 0 to 100"
-  ["A,Bo,Krug,,1x750,,-1,SGD,2026-02-01"]      => "2: value: must be 0 to 1000000000000"
+  ["A,Bo,Krug,,1x750,,-1,SGD,2026-02-01"]      => "2: value: must be more than 0 and at most 1000000000000"
+  ["A,Bo,Krug,,1x750,,0,SGD,2026-02-01"]       => "2: value: must be more than 0 and at most 1000000000000"
+  ["A,Bo,Krug,,1x750,,0.001,SGD,2026-02-01"]   => "accepted"
   ["A,Bo,Krug,,1x750,12.345,1,SGD,2026-02-01"] => "2: abv: must be a number with at most 2 decimal places"
   ["A,Bo,Krug,,1x750,,1,SGD,2026-02-30"]       => "2: arrived: must be a date, such as 2026-01-02"
 }

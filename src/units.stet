@@ -20,7 +20,7 @@ pub type Rate = Factor where 0 <= it <= 1_000_000_000
 
 // An amount in any currency. Some, such as the dinar, have three decimal places.
 pub type Foreign = Decimal(3)
-pub const max_value: Foreign = 1_000_000_000_000
+const max_value: Foreign = 1_000_000_000_000
 pub type CellValue = Foreign where 0 <= it <= max_value
 
 // Spreadsheets write 0 for an empty cell, and a case that's priced on that would pay too little

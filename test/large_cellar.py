@@ -55,7 +55,7 @@ def any_holding(count):
 
 def any_case(number, count):
     id_form = random.choice(["#{}", "C{:07}", "{}b", "Lot Nº 2019/SG/{:07}"])
-    value = Decimal(random.randrange(10 ** random.randrange(4, 16))) / 1000
+    value = Decimal(random.randrange(1, 10 ** random.randrange(4, 16))) / 1000
     return Case(
         id_form.format(number),
         *any_holding(count),

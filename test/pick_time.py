@@ -26,7 +26,7 @@ def write_stock(spread):
     with open("stock.csv", "w") as file:
         file.write("case,value,owner,wine,vintage,bottles,abv,currency,arrived\n")
         for number, case in enumerate(cases):
-            file.write("{},{},{},{},{},{},13,GBP,2026-01-01\n".format(number, number % 997, *case))
+            file.write("{},{},{},{},{},{},13,GBP,2026-01-01\n".format(number, 1 + number % 997, *case))
     return cases
 
 

@@ -27,7 +27,7 @@ def main():
         shutil.copy(os.path.join(EXAMPLE, name), name)
     with open("stock.csv", "w") as file:
         file.write("case,owner,wine,vintage,bottles,abv,value,currency,arrived\n")
-        file.writelines(f"C{at},Bo,Krug,,6x750,12,{at},SGD,2026-01-01\n" for at in range(CASES))
+        file.writelines(f"C{at},Bo,Krug,,6x750,12,{at + 1},SGD,2026-01-01\n" for at in range(CASES))
     with open("order.csv", "w") as file:
         file.write(f"owner,wine,vintage,bottles,cases,route\nBo,Krug,,,{CASES_EACH},local\n")
 
