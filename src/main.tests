@@ -1098,3 +1098,91 @@ test "a value of 0 stops every command, however it's written and whichever row i
     expect read_file("cellar/releases.csv") == samples.record_text(example_releases[..1])
   })
 }
+
+test "a curly apostrophe doesn't hide the cheapest case" with scenarios {
+  more = """
+    T1,Ann Tan,Graham’s,,6x750,20,100,SGD,2026-12-20
+    T2,Ann Tan,Graham's,,6x750,20,900,SGD,2026-12-20
+    """
+  order = """
+    owner,wine,vintage,bottles,cases,route,note
+    Ann Tan,Graham's,,,1,local,by Friday
+    Ann Tan,Taylor’s Port,1963,,1,export,
+    """
+  picks = """
+    Request 1: Ann Tan, 1 case of Graham's, for local release
+    Case   Wine      Bottles   Value   Duty    GST  Storage  To pay
+    T1     Graham's  6x750    100.00  79.20  16.13     1.50   96.83
+    Total                     100.00  79.20  16.13     1.50   96.83
+
+    Request 2: Ann Tan, 1 case of Taylor's Port 1963, for export
+    Case   Wine                Bottles     Value  Storage  Permit  To pay
+    A4     Taylor's Port 1963  12x750   4,795.00    96.25   30.00  126.25
+    Total                               4,795.00    96.25   30.00  126.25
+
+    """
+  with_cellar(() => {
+    write_file("cellar/stock.csv", "{example_stock}{more}")
+    write_file("requests.csv", order)
+    expect run_command("pick cellar requests.csv --on 2027-01-08")
+      == CommandResult { stdout: picks }
+  })
+}
+
+test "an owner has one statement, whatever the shape of their apostrophe" with scenarios {
+  stock = """
+    case,\u{200b}Owner\u{a0},wine,vintage,bottles,abv,value,currency,arrived
+    P1,Pat O'Neil,Krug,NV,6x750,12,900,SGD,2026-12-20
+    P2,Pat O’Neil,Krug,NV,6x750,12,0.01,SGD,2026-12-20
+    """
+  statement = """
+    Statement for Pat O'Neil on 2027-01-08, in SGD
+
+    For local release
+    Case   Wine     Bottles   Value   Duty    GST  Storage  To pay
+    P1     Krug NV  6x750    900.00  47.52  85.28     1.50  134.30
+    P2     Krug NV  6x750      0.01  47.52   4.28     1.50   53.30
+    Total                    900.01  95.04  89.56     3.00  187.60
+
+    For export
+    Case   Wine     Bottles   Value  Storage  Permit  To pay
+    P1     Krug NV  6x750    900.00     1.50   30.00   31.50
+    P2     Krug NV  6x750      0.01     1.50   30.00   31.50
+    Total                    900.01     3.00   60.00   63.00
+
+    """
+  with_cellar(() => {
+    write_file("cellar/stock.csv", stock)
+    for option in ["--owner 'Pat O‘Neil'", ""] {
+      expect run_command("statement cellar {option} --on 2027-01-08")
+        == CommandResult { stdout: statement }
+    }
+  })
+}
+
+test "an older record opens with D1 and d1, a value of 0 and a curly apostrophe" with scenarios {
+  listed = """
+    Releases from 2027-01-01 to 2027-01-31, in SGD
+
+    For local release
+    Day         Ref  Case  Owner    Value   Duty   Tax  Storage   Fee  To pay
+    2027-01-08  D1   A1    Ann Tan   0.00  53.46  4.81    15.00  0.00   73.27
+    Total                            0.00  53.46  4.81    15.00  0.00   73.27
+
+    For export
+    Day         Ref  Case  Owner        Value  Duty   Tax  Storage    Fee  To pay
+    2027-01-08  d1   P2    Pat O'Neil  100.00  0.00  0.00     1.50  30.00   31.50
+    Total                              100.00  0.00  0.00     1.50  30.00   31.50
+
+    """
+  with_cellar(() => {
+    write_record([
+      "D1,2027-01-08,A1,Ann Tan,Château Latour,2010,6x750,13.50,local,0.00,53.46,4.81,15.00,0.00,73.27",
+      "d1,2027-01-08,P2,Pat O’Neil,Krug,NV,6x750,12.00,export,100.00,0.00,0.00,1.50,30.00,31.50",
+    ])
+    expect run_command("summary cellar --from 2027-01-01 --to 2027-01-31")
+      == CommandResult { stdout: listed }
+    write_requests(["Bo Lim,Krug,,,1,local"])
+    expect release_as("D2").exit_code == 0
+  })
+}
