@@ -47,7 +47,7 @@ pub fn any_charges(edit rng: Rng) -> Text {
 // The first few of each list are the likeliest, so that requests often find cases.
 const owners: [Str] = [
   "Ann",
-  "Bo Lim",
+  "Bo O'Lim",
   "ANN",
   "Tan, Ann",
   "陈 \"Wei\"",
@@ -59,7 +59,7 @@ const owners: [Str] = [
 
 const wines: [Str] = [
   "Pétrus",
-  "Krug",
+  "Dow's",
   "PÉTRUS",
   "Pe\u{301}trus",
   "獺祭",
@@ -81,6 +81,7 @@ const id_starts: [Str] = [
   "",
   "C00",
   "A-",
+  "'",
   "A ",
   "SG/2019/0000",
   "LOT 2019/00000",
@@ -127,9 +128,11 @@ fn any_mark(edit rng: Rng) -> Text {
   if rng.below(6) == 0 { one_of(edit rng, invisible_marks) } else { "" }
 }
 
-// The same name, perhaps with other spacing, invisible marks, or its accents typed separately.
+// The same name, perhaps with other spacing or apostrophes, invisible marks, or its accents typed
+// separately.
 pub fn retype(edit rng: Rng, name: Str) -> Text {
   var typed = if rng.below(4) == 0 { unicode.nfd(name) } else { Text(name) }
+  typed = typed.replace("'", one_of(edit rng, ["'", "‘", "’"]))
   if rng.below(3) == 0 { typed = typed.replace(" ", any_gap(edit rng)) }
   if rng.below(4) == 0 {
     typed = typed.chars.map(c => "{c}{any_mark(edit rng)}").join("")
@@ -240,7 +243,7 @@ fn any_amount_text(edit rng: Rng, cents: Int) -> Text {
 // A record that has a row for each of these rows of stock, which all left once they had arrived.
 pub fn any_record_file(edit rng: Rng, cases: [List<Text>]) -> Text {
   rows = cases.map(case => {
-    ref = one_of(edit rng, ["D1", "D 2", "d1", "Nº 3, \"urgent\""])
+    ref = one_of(edit rng, ["D1", "D 2", "d1", "Bo's", "Nº 3, \"urgent\""])
     charges = List.filled_by(4, _ => any_units(edit rng, 13))
     cents = [any_units(edit rng, 14)] + charges + [charges.sum()]
     var row: List<Text> = [retype(edit rng, ref), case[8]]

@@ -387,7 +387,7 @@ fn run_every_command(stock: Str, asked: Str, owner: Str) -> List<CommandResult> 
   write_file("requests.csv", asked)
   commands: List<Text> = [
     "statement cellar",
-    "statement cellar --owner '{owner}'",
+    "statement cellar --owner \"{owner}\"",
     "pick cellar requests.csv",
   ]
   commands.map(command => run_command("{command} --on 2027-01-08"))
@@ -397,7 +397,7 @@ test "how the names were typed changes nothing that's printed" (seed: u64) with 
   var rng = random.new(seed)
   held = generated.any_cases(edit rng, 1 + rng.below(25))
   asked = generated.any_requests(edit rng, rng.below(12))
-  owner = generated.one_of(edit rng, ["Ann", "Bo Lim", "Zoë"])
+  owner = generated.one_of(edit rng, ["Ann", "Bo O'Lim", "Zoë"])
   retyped_held = generated.retype_rows(edit rng, held, names: 3)
   retyped_asked = generated.retype_rows(edit rng, asked, names: 2)
   with_cellar(() => {
@@ -417,7 +417,14 @@ test "how the names were typed changes nothing that's printed" (seed: u64) with 
 
 test "a case that's listed twice is refused, however its id was typed" (seed: u64) with scenarios {
   var rng = random.new(seed)
-  id = generated.one_of(edit rng, ["C1", "C 1", "Lot 20190001", "Côte 1", "LOT 2019/SG/000001 B"])
+  id = generated.one_of(edit rng, [
+    "C1",
+    "C 1",
+    "C'1",
+    "Lot 20190001",
+    "Côte 1",
+    "LOT 2019/SG/000001 B",
+  ])
   rows = List
     .filled_by(2, _ => generated.retype(edit rng, id))
     .map(typed => if typed.has('\n') { "\"{typed}\"" } else { typed })
@@ -596,7 +603,7 @@ test "a mistake in the record stops every command" with scenarios {
 }
 
 fn release_as(ref: Str) -> CommandResult {
-  run_command("release cellar requests.csv --ref '{ref}' --on 2027-01-08")
+  run_command("release cellar requests.csv --ref \"{ref}\" --on 2027-01-08")
 }
 
 test "a release prints what a pick would, and records each case" with scenarios {
@@ -1056,7 +1063,7 @@ test "each delivery order is released just once, however its ref is typed" (seed
     write_requests(["Cy,Hock,,,1,local"])
     var done = Set<Text>()
     for _ in held {
-      order = generated.one_of(edit rng, ["do 1", "dó 1", "οδός 1", "straße 1"])
+      order = generated.one_of(edit rng, ["do 1", "dó 1", "d'o 1", "οδός 1", "straße 1"])
       ref = generated.recapitalize(edit rng, order)
       earlier = read_file("cellar/releases.csv")
       outcome = release_as(generated.retype(edit rng, ref))

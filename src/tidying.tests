@@ -12,10 +12,11 @@ test tidy {
   "A \u{391} \u{410} a Nº ﬁ Ａ" => "A \u{391} \u{410} a Nº ﬁ Ａ"
 }
 
-// The three steps, one at a time and with no shortcut.
+// The four steps, one at a time and with no shortcut.
 fn plain_tidy(text: Str) -> Text {
   visible = text.chars.filter(char => not unicode.is_default_ignorable(char)).map(char => "{char}")
-  unicode.nfc(unicode.words(visible.join("")).join(" "))
+  spaced = unicode.words(visible.join("")).join(" ")
+  unicode.nfc(spaced.replace("\u{2018}", "'").replace("\u{2019}", "'"))
 }
 
 fn expect_tidied(text: Str) {
@@ -23,9 +24,15 @@ fn expect_tidied(text: Str) {
   expect tidied == plain_tidy(text) and tidy(tidied) == tidied
 }
 
-test "every short text is tidied by the three steps" {
-  pieces: [Str] = ["", "e", "é", " ", "\t", "\u{a0}", "\u{ad}", "\u{301}"]
+test "every short text is tidied by the four steps" {
+  pieces: [Str] = ["", "e", "é", " ", "\t", "\u{a0}", "\u{ad}", "\u{301}", "’"]
   expect_tidied([each(pieces), each(pieces), each(pieces), each(pieces)].join(""))
+}
+
+test "so is every character" {
+  for code in 0..=0x10_ffff {
+    if Char.of(u32(code)) is some(char) { expect_tidied("x{char}x") }
+  }
 }
 
 test "so is any text" (text: Text) { expect_tidied(text) }

@@ -48,13 +48,13 @@ def any_holding(count):
     if random.random() < 0.2:
         return "Merchant", "Claret"
     # Capitals make another owner, but not another wine.
-    owner = random.choice(["Owner", "OWNER", "Tan, Zoë", "The Straits Fine Wine Society, member"])
-    wine = random.choice(["Château", "CHÂTEAU"])
+    owner = random.choice(["O'Neil", "O'NEIL", "Tan, Zoë", "The Straits Fine Wine Society, member"])
+    wine = random.choice(["Château", "CHÂTEAU", "Dow's"])
     return f"{owner} {random.randrange(count // 400 + 1)}", f"{wine} {random.randrange(10)}"
 
 
 def any_case(number, count):
-    id_form = random.choice(["#{}", "C{:07}", "{}b", "Lot Nº 2019/SG/{:07}"])
+    id_form = random.choice(["#{}", "C{:07}", "{}b", "Lot Nº '19/SG/{:07}"])
     value = Decimal(random.randrange(1, 10 ** random.randrange(4, 16))) / 1000
     return Case(
         id_form.format(number),
@@ -235,7 +235,9 @@ def summary(released):
 
 
 def retype(name):
-    """Now and then, gives a name other spacing, an invisible mark, or separate accents."""
+    """Now and then, gives a name other spacing or apostrophes, a mark, or separate accents."""
+    if random.random() < 0.1:
+        name = name.replace("'", random.choice("\u2018\u2019"))
     if random.random() < 0.1:
         name = unicodedata.normalize("NFD", name)
     if random.random() < 0.1:
