@@ -15,7 +15,8 @@ None.
    forbids it.
 8. The total that's printed for a picked case is the one that it was chosen by.
 9. Spacing, invisible marks and the way an accent was typed never change whose case it is, which
-   request it matches, or whether it's listed twice. That goes for a heading as well as a name.
+   request it matches, or whether it's listed twice. Nor do they, or the shape of an apostrophe, change
+   which case I get. That goes for a heading as well as a name.
 10. No case is released twice, or quoted or picked once it's on record.
 11. A release is recorded whole or not at all, with the amounts that were printed.
 12. A summary's totals are the sums of what was recorded for those days, to the cent.

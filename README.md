@@ -134,16 +134,20 @@ New rows follow the file's order of columns, and leave the old rows as they are.
 new copy of the record and renames it, so it needs to write in the folder. One that's killed may leave
 that copy as a hidden file, which a later release removes.
 
-**Names** are compared and printed in a tidied form. That goes for every case id, ref, owner and wine,
-in any file or option. They're tidied in this order:
+**Names** are compared, printed and recorded in a tidied form. That goes for every case id, ref, owner
+and wine, in any file or option. They're tidied in this order:
 1. Invisible marks are dropped. These are Unicode's default ignorable characters, such as a zero-width
    space or a soft hyphen.
 2. Each run of white space, of any kind, becomes one plain space, and none is left at either end.
-3. Accents are put in Unicode's composed form (NFC).
+3. The curly apostrophes `‘` and `’` (U+2018 and U+2019) become a plain `'`.
+4. Accents are put in Unicode's composed form (NFC).
 
 Two ids that tidy alike are a case listed twice, and a name that tidies to nothing is blank. Capitals
-matter in an owner and an id, but not in a wine or a ref, and accents always count. Letters of
-different alphabets that merely look alike, such as a Latin A and a Cyrillic А, stay different.
+matter in an owner and an id, but not in a wine or a ref, and accents always count.
+
+No other characters are matched up. Those that merely look alike stay different, such as a Latin A and
+a Cyrillic А, a hyphen and a dash, or `´` and `'`. A Turkish `ı` or `İ` doesn't match `I` or `i` in a
+wine or a ref, so `KAVAKLIDERE` isn't `Kavaklıdere`.
 
 ## Speed
 
@@ -260,7 +264,7 @@ stops if a case is there twice. None of the proved rules above relies on a check
 - Cutting a file into rows and cells, removing a cell's quotes and spaces, and reading charges, values,
   dates, vintages, bottles, strengths and currencies. The scan is compared with the plain reader, on
   sound and damaged files.
-- That `tidy` follows its three steps, and that the plain reader and `--owner` use it. Every command is
+- That `tidy` follows its four steps, and that the plain reader and `--owner` use it. Every command is
   run on names that are typed in many ways, and has to print the same.
 - Reading and tidying a request's `case`, and refusing a count other than 1 with it.
 - That a value of 0 is reported as a mistake, in every row of the stock.

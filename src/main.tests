@@ -1133,6 +1133,9 @@ test "a curly apostrophe doesn't hide the cheapest case" with scenarios {
     write_file("requests.csv", order)
     expect run_command("pick cellar requests.csv --on 2027-01-08")
       == CommandResult { stdout: picks }
+    expect release_as("Ann’s").stdout.ends_with("\nReleased 2 cases as Ann's.\n")
+    expect read_file("cellar/releases.csv") is some(record)
+      and record.contains("\nAnn's,2027-01-08,T1,Ann Tan,Graham's,")
   })
 }
 

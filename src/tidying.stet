@@ -1,4 +1,4 @@
-// The one form in which case ids, owners and wines are compared and printed.
+// The one form in which case ids, refs, owners, wines and headings are compared and printed.
 import unicode
 
 // An id or an owner that has been tidied, and isn't blank.
@@ -17,7 +17,8 @@ pub TidyName is FromText {
   }
 }
 
-// Drops invisible marks, leaves one plain space between words, and then composes accents.
+// Drops invisible marks, leaves one plain space between words, straightens apostrophes, and then
+// composes accents.
 pub fn tidy(take text: Text) -> Text {
   claim if is_surely_tidy(old text) { result == old text }
 
@@ -30,13 +31,15 @@ pub fn tidy(take text: Text) -> Text {
       is_space_due = not spaced.is_empty()
     } else {
       if is_space_due { spaced.push(' ') }
-      spaced.push_char(char)
+      spaced.push_char(if is_apostrophe(char) { '\'' } else { char })
       is_space_due = false
     }
   }
 
   unicode.nfc(spaced)
 }
+
+fn is_apostrophe(char: Char) -> Bool { char is '\'' | '\u{2018}' | '\u{2019}' }
 
 // Whether this is UTF-8 that tidying wouldn't change. It's quick, and is false for some tidy text.
 pub fn is_surely_tidy(text: [u8]) -> Bool {
@@ -51,7 +54,7 @@ inline fn is_settled(char: Char) -> Bool {
     ' '..='\u{7f}' => true
     '\u{a1}'..='\u{ac}' | '\u{ae}'..='\u{2ff}' | '\u{1e00}'..='\u{1eff}' => true  // Latin
     '\u{390}'..='\u{482}' => true  // Greek and Cyrillic
-    '\u{2010}'..='\u{2027}' => true  // Dashes and quotes
+    '\u{2010}'..='\u{2017}' | '\u{201a}'..='\u{2027}' => true  // Dashes and other quotes
     '\u{3041}'..='\u{3096}' | '\u{30a0}'..='\u{30ff}' => true  // Kana
     '\u{4e00}'..='\u{9fff}' => true  // Chinese
     '\u{ac00}'..='\u{d7a3}' => true  // Korean

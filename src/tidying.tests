@@ -3,6 +3,7 @@ test tidy {
   "A\u{ad}n\u{200b}n"           => "Ann"
   "\u{feff} \u{200e}"           => ""
   "Zoe\u{308}"                  => "Zo\u{eb}"
+  "‘Tis O’Neil's"               => "'Tis O'Neil's"
 
   // Marks go first, so they don't keep spaces apart, or a letter from its accent.
   "Ann \u{200b} Tan \u{200b}"   => "Ann Tan"
@@ -10,6 +11,9 @@ test tidy {
 
   // Capitals, other alphabets and other shapes of a letter are kept.
   "A \u{391} \u{410} a Nº ﬁ Ａ" => "A \u{391} \u{410} a Nº ﬁ Ａ"
+
+  // So is all else that looks like an apostrophe.
+  "` ´ ʼ ‚ ‛ ′ “ ”"             => "` ´ ʼ ‚ ‛ ′ “ ”"
 }
 
 // The four steps, one at a time and with no shortcut.
