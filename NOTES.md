@@ -1,7 +1,10 @@
 # Notes
 
 ## Open questions
-None.
+- **May a record have both `A'1` and `A’1`?** They now tidy alike, which would make them a case that's
+  listed twice, but a record that was written when they were two cases has to open. So it may. Both
+  rows are summed up, and a stock row with either id is gone, unless it arrived after the later
+  release, which is a mistake. A stock that has both ids is refused until one is removed or renamed.
 
 ## Rules that must always hold
 1. The lines of my quote add up to its total, to the cent.

@@ -142,8 +142,9 @@ and wine, in any file or option. They're tidied in this order:
 3. The curly apostrophes `‘` and `’` (U+2018 and U+2019) become a plain `'`.
 4. Accents are put in Unicode's composed form (NFC).
 
-Two ids that tidy alike are a case listed twice, and a name that tidies to nothing is blank. Capitals
-matter in an owner and an id, but not in a wine or a ref, and accents always count.
+Two ids that tidy alike are a case listed twice, except that the record may have two that differ in the
+shape of an apostrophe, so that an older one still opens. A name that tidies to nothing is blank.
+Capitals matter in an owner and an id, but not in a wine or a ref, and accents always count.
 
 No other characters are matched up. Those that merely look alike stay different, such as a Latin A and
 a Cyrillic А, a hyphen and a dash, or `´` and `'`. A Turkish `ı` or `İ` doesn't match `I` or `i` in a
@@ -184,8 +185,9 @@ so that the scan can drop its cases. `delivery` makes a release's rows, and `sum
 | Price and pick | cellar, plan, prices, kernel, lanes, picking, shelves | A batch of owners is unpacked, and priced 16 cases at a time with SIMD. The kernel estimates each quotient with floats, and corrects it with integers. |
 | Print | report, tables, dollars, labels, buffer, output | Pages are laid out on all cores, and each is printed while the next are made. |
 
-The scan gives up on a file that has a mistake, or a row of over 64 KB. A plain reader then reads it,
-and says what any mistake is. At this size, that takes a few seconds and about a gigabyte.
+The scan gives up on a file that has a mistake, a row of over 64 KB, or two ids that tidy alike. A plain
+reader then reads it, and says what any mistake is. At this size, that takes a few seconds and about a
+gigabyte.
 
 The scan tidies names itself, and remembers each way that an owner or a wine was typed. A few thousand
 untidy rows make no noticeable difference. If every row has an untidy id, owner and wine, each job
@@ -252,8 +254,8 @@ reader only if the scan gives up (see Speed). Tidying a name is itself only test
 - The scan then drops just the cases that were found on record (`drop_released`), and the plain reader
   returns none of those. Finding them in the record is only tested, so the rule that no case is
   released twice is only partly proved.
-- The rows that the plain reader returns from the record each add up, and have no case twice. All of
-  their ids and refs then count as on record (release_file.stet).
+- The rows that the plain reader returns from the record each add up, and have no id twice with the
+  same apostrophes. All of their ids and refs then count as on record (release_file.stet).
 
 **Checked at run time:** the ranges of the numbers in the files, and any index or sum that isn't
 proved to be safe. A case's declared value is checked again before it's priced, so none is quoted,

@@ -4,7 +4,7 @@ import ./cases { CalendarDay, Case, calendar_day }
 import ./cellar { Cellar, Picks }
 import ./ledger { Place }
 import ./prices { Prices }
-import ./release_file { ReleaseRow }
+import ./release_file { RecordedId, ReleaseRow }
 import ./requests { Request, Requests }
 import ./rules
 import ./tariff { Charge, Kind, Route }
@@ -97,7 +97,7 @@ fn row_for(cellar: Cellar, quoted: Prices, at: Size, route: Route, ref: TidyName
   ReleaseRow {
     ref,
     day: cellar.day,
-    id: TidyName.read(cellar.stock.id_text(case)) else panic("a stored id isn't blank"),
+    id: RecordedId.read(cellar.stock.id_text(case)) else panic("a stored id isn't blank"),
     owner: TidyName.read(names.owners.get(case.owner)) else panic("a stored owner isn't blank"),
     wine: Wine.read(names.wines.get(case.wine)) else panic("a stored wine isn't blank"),
     vintage: wines.vintage_of(case.vintage),

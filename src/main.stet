@@ -213,7 +213,14 @@ fn pick_and_record(folder: Path, day: Date, asked: Requests, ref: TidyName) -> (
   cellar = read_cellar(folder, day, Wanted.for_requests(asked), released)
   picks = cellar.pick(asked)
   if not picks.is_any_short() {
-    extended = release_file.with_rows(record, delivery.rows(cellar, asked, picks, ref))
+    rows = delivery.rows(cellar, asked, picks, ref)
+
+    // `with_rows` checks this too, but would miss an id that's on record with a curly apostrophe.
+    if rows.any(row => released.day_of(row.id.text) is not none) {
+      panic("a case that's on record isn't picked")
+    }
+
+    extended = release_file.with_rows(record, rows)
     save_record(path, if is_first { none } else { record }, extended)
   }
 

@@ -1196,3 +1196,16 @@ test "an older record opens with D1 and d1, a value of 0 and a curly apostrophe"
     expect release_as("D2").exit_code == 0
   })
 }
+
+test "an older record opens with two ids that now tidy alike, and that case stays gone"
+    with scenarios {
+  (early, late) = (left_on("C'1", "2026-06-01"), left_on("C’1", "2027-01-08"))
+  stock = "{example_stock}C’1,Ann Tan,Château Latour,2010,6x750,12,1,SGD,2026-12-01"
+  with_cellar(() => {
+    expected = run_every_command(example_stock, example_requests, "Ann Tan")
+    write_record(each([early, late], [late, early]).map(row => row[..]))
+    expect run_every_command(stock, example_requests, "Ann Tan") == expected
+    expect release_as("D1").stdout == "{example_picks}\nReleased 3 cases as D1.\n"
+    expect run_command("summary cellar --from 2026-01-01 --to 2027-01-08").stdout.count("C'1") == 2
+  })
+}

@@ -3,7 +3,7 @@
 import printf
 import time { Date }
 import unicode
-import ./release_file { ReleaseRow }
+import ./release_file { RecordedId, ReleaseRow }
 import ./request_file { RequestRow }
 import ./stock_file { CaseRow }
 import ./tariff { Charge, Kind, Route, Tariff }
@@ -126,7 +126,7 @@ fn Cellar.release_row(self, case: CaseRow, route: Route, ref: TidyName) -> Relea
   ReleaseRow {
     ref,
     day: @day,
-    id: case.id,
+    id: RecordedId.read(case.id.text) else panic("an id isn't blank"),
     owner: case.owner,
     wine: case.wine,
     vintage: case.vintage,

@@ -10,14 +10,31 @@ import ./pieces { Cuts, Pieces, Source }
 import ./released { Released }
 import ./sheet { Mistake }
 import ./tariff { Route }
-import ./tidying { TidyName }
+import ./tidying { TidyName, is_apostrophe }
 import ./units { Amount, Strength }
 import ./wines { Vintage, Wine }
+
+// A tidied id, with the apostrophes that its row has. An older record may have both A'1 and A’1,
+// which were two cases when they left, so that isn't a case that's listed twice.
+pub type RecordedId { pub readonly text: Text, apostrophes: List<Char> }
+
+pub RecordedId is Shown {
+  fn text(self) -> Text { @text }
+}
+
+pub RecordedId is FromText {
+  misfit = "can't be blank"
+
+  fn read(typed: Str) -> RecordedId? {
+    name = try TidyName.read(typed)
+    RecordedId { text: name.text, apostrophes: typed.chars.filter(is_apostrophe) }
+  }
+}
 
 pub data ReleaseRow {
   ref: TidyName,
   day: Date,
-  id: TidyName,
+  id: RecordedId,
   owner: TidyName,
   wine: Wine,
   vintage: Vintage?,
@@ -70,11 +87,11 @@ pub fn read(text: Str) -> Released {
 pub fn parse(text: Str) -> List<ReleaseRow> {
   claim if succeeds { are_sound(result) }
 
-  var rows = List<ReleaseRow>(), ids = Set<Text>()
+  var rows = List<ReleaseRow>(), ids = Set<RecordedId>()
   sheet.each_row<ReleaseRow>(text, (take row, line) => {
-    invariant are_sound(rows) and every listed in rows { ids.has(listed.id.text) }
+    invariant are_sound(rows) and every listed in rows { ids.has(listed.id) }
 
-    if not ids.add(row.id.text) {
+    if not ids.add(row.id) {
       fail Mistake { line, message: "case {row.id} is listed twice" }
     }
 
@@ -103,7 +120,9 @@ pub fn pack(rows: [ReleaseRow]) -> Released {
 
   var released = Released.new()
   for row in rows {
-    released.add(row.id.text, calendar_day(row.day))
+    // If two rows share an id, the stock may still have the row of whichever case left later.
+    day = calendar_day(row.day)
+    released.add(row.id.text, max(day, released.day_of(row.id.text) else day))
     released.refs.add(row.ref.text)
   }
 

@@ -13,14 +13,16 @@ test "a record is read as a spreadsheet saves it" {
     == parse(samples.record_text([sound_row]))
 }
 
-// The scan has to refuse what `parse` does, and else find the same, unless an amount is huge.
+// The scan has to refuse what `parse` does, and else find the same, unless an amount is huge or two
+// rows share an id.
 fn expect_same_record(text: Str, cuts: Cuts) {
   rows = parse(text) catch _ {
     expect scan(:text(text), cuts) fails Unusual {}
     return
   }
 
-  if rows.any(row => row.value > 1_000_000_000_000 or row.to_pay > 1_000_000_000_000) {
+  is_huge = rows.any(row => row.value > 1_000_000_000_000 or row.to_pay > 1_000_000_000_000)
+  if is_huge or Set.of(rows.map(row => row.id.text)).size < rows.size {
     expect scan(:text(text), cuts) fails Unusual {}
   } else {
     expect scan(:text(text), cuts) == pack(rows)
@@ -58,6 +60,20 @@ test refusal {
   "fee", "0.01"                  => "3: duty, tax, storage and fee don't add up to to_pay"
   "to_pay", "143.31"             => "3: duty, tax, storage and fee don't add up to to_pay"
   "duty", "92233720368547758.07" => "3: duty, tax, storage and fee don't add up to to_pay"
+}
+
+test "an id is listed twice only if its apostrophes are the same" {
+  (one, other) = (each("'", "‘", "’"), each("'", "‘", "’"))
+  text = samples.record_text([
+    sound_row.replace("A1", "A{one}1"),
+    sound_row.replace("A1", "A{other}\u{200b}1"),
+  ])
+  expect_same_record(text, Cuts {})
+  if one == other {
+    expect read(text) fails Mistake { line: 3, .. }
+  } else {
+    expect parse(text).size == 2 and read(text).day_of("A'1") is not none
+  }
 }
 
 test "a record may have no rows, but it has to have a header" {

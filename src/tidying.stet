@@ -39,7 +39,7 @@ pub fn tidy(take text: Text) -> Text {
   unicode.nfc(spaced)
 }
 
-fn is_apostrophe(char: Char) -> Bool { char is '\'' | '\u{2018}' | '\u{2019}' }
+pub fn is_apostrophe(char: Char) -> Bool { char is '\'' | '\u{2018}' | '\u{2019}' }
 
 // Whether this is UTF-8 that tidying wouldn't change. It's quick, and is false for some tidy text.
 pub fn is_surely_tidy(text: [u8]) -> Bool {
