@@ -49,6 +49,23 @@ expect_exit 0 "$PROGRAM" release cellar cellar/order.csv --ref D1 --on 2027-01-0
 expect_text out 'Released 3 cases as D1.'
 [ "$(ls -A cellar | wc -l)" -eq 6 ] || { echo "a stray file was left: $(ls -A cellar)"; exit 1; }
 
+# Releases one of Ann's cases under a umask, and checks the record's mode afterwards.
+expect_mode() {
+  (umask "$1" && expect_exit 0 "$PROGRAM" release cellar one.csv --ref "$2" --on 2027-01-08)
+  mode=$(ls -l cellar/releases.csv | cut -c 1-10)
+  [ "$mode" = "$3" ] || { echo "under a umask of $1, expected $3, but got $mode"; exit 1; }
+}
+
+# A new record has the mode of any new file, and one that exists keeps its own.
+printf 'owner,wine,vintage,bottles,cases,route\nAnn Tan,Château Latour,,,1,local\n' > one.csv
+for pair in 022:-rw-r--r-- 002:-rw-rw-r-- 077:-rw-------; do
+  rm cellar/releases.csv
+  expect_mode "${pair%:*}" D1 "${pair#*:}"
+  expect_mode 000 D2 "${pair#*:}"
+  chmod 660 cellar/releases.csv
+  expect_mode "${pair%:*}" D3 -rw-rw----
+done
+
 if [ -w /dev/full ]; then
   expect_exit 3 sh -c '"$PROGRAM" statement "$1" > /dev/full' sh "$example"
   expect_text err 'the output is incomplete'
