@@ -132,7 +132,8 @@ may save the id `007` as `7`, which puts that case back in stock, and may run a 
 
 New rows follow the file's order of columns, and leave the old rows as they are. A release writes a
 new copy of the record and renames it, so it needs to write in the folder. One that's killed may leave
-that copy as a hidden file, which a later release removes.
+that copy as a hidden file, which a later release removes. A new record gets the mode of any new file,
+such as 644 under a umask of 022, and one that exists keeps its mode.
 
 **Names** are compared, printed and recorded in a tidied form. That goes for every case id, ref, owner
 and wine, in any file or option. They're tidied in this order:
@@ -279,6 +280,7 @@ stops if a case is there twice. None of the proved rules above relies on a check
 - That a release is saved whole or not at all, and that releases take turns. A simulation tries a
   kill, a power cut, a failing disk and a second release at each file operation, and
   test/rival_releases.py races and kills real ones.
+- The record's mode (test/run.sh).
 - A summary's order and text, and that each heading gets the right column of the record.
 - How ties are broken, and the exit code.
 - That each table and each row is printed just once, with none of its amounts left out.

@@ -227,10 +227,13 @@ fn pick_and_record(folder: Path, day: Date, asked: Requests, ref: TidyName) -> (
   (cellar, picks)
 }
 
+// The umask is taken from this. With no mode, a new record would be private, whatever the umask.
+const new_file_mode = 0o666
+
 // This fails if another program, such as a spreadsheet, has saved the record since it was read.
 fn save_record(path: Path, earlier: Str?, extended: Str) {
   seen = Snapshot { bytes: earlier.map(text => copy text.bytes) }
-  seen.replace_if_unchanged(path, extended) catch e {
+  seen.replace_if_unchanged(path, extended, mode: new_file_mode) catch e {
     if e.reason is :changed or not holds(path, extended) { fail NotSaved { cause: e } }
 
     // Only the last sync failed, so the file has been replaced, and has to be put back.
