@@ -163,8 +163,8 @@ four-core Xeon with AVX-512. With only AVX2, they're up to a tenth longer.
 | `pick`, with 200,000 requests | 215 ms | 34 MB |
 
 With 200,000 of those cases on record, each job takes about 50 ms and 10 to 30 MB more. Releasing a
-few more cases then takes 0.3 s, and 200,000 more 0.8 s and 240 MB. A summary of the whole record
-takes 0.5 s and 275 MB. Those were timed on a machine where `statement` takes 310 ms.
+few more cases then takes 0.3 s, and 200,000 more 0.8 s and 260 MB. A summary of the whole record
+takes 0.5 s and 285 MB. Those were timed on a machine where `statement` takes 310 ms.
 
 If all 200,000 requests name their cases, `pick` takes about a third longer, and 25 MB more.
 

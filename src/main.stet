@@ -227,7 +227,7 @@ fn pick_and_record(folder: Path, day: Date, asked: Requests, ref: TidyName) -> (
   (cellar, picks)
 }
 
-// The umask is taken from this. With no mode, a new record would be private, whatever the umask.
+// The umask narrows this. With no mode, a new record would be private, whatever the umask.
 const new_file_mode = 0o666
 
 // This fails if another program, such as a spreadsheet, has saved the record since it was read.

@@ -21,10 +21,11 @@ pub type Rate = Factor where 0 <= it <= 1_000_000_000
 // An amount in any currency. Some, such as the dinar, have three decimal places.
 pub type Foreign = Decimal(3)
 const max_value: Foreign = 1_000_000_000_000
+
+// What the scan reads from a column of amounts, in the stock or the record.
 pub type CellValue = Foreign where 0 <= it <= max_value
 
-// Spreadsheets write 0 for an empty cell, and a case that's priced on that would pay too little
-// tax.
+// Spreadsheets write 0 for an empty cell, and a case priced on that would pay too little tax.
 pub type DeclaredValue = Foreign where 0 < it <= max_value
 
 pub type SgdPerUnit = Decimal(8)
