@@ -27,6 +27,8 @@ The last of those prints:
 `--on` is the day that the wine leaves, which is otherwise today in Singapore. Amounts are in
 Singapore dollars. "To pay" is the sum of the charges, and doesn't include the value.
 
+A request that can't be filled in full gets the cases that there are, and says how many it's short by.
+
 Picking changes nothing. To take the cases out of the cellar, release them:
 
     cp -R example tmp/cellar
