@@ -153,6 +153,21 @@ No other characters are matched up. Those that merely look alike stay different,
 a Cyrillic А, a hyphen and a dash, or `´` and `'`. A Turkish `ı` or `İ` doesn't match `I` or `i` in a
 wine or a ref, so `KAVAKLIDERE` isn't `Kavaklıdere`.
 
+## Known limits
+
+- If another program changes the record in the last milliseconds of a release's save, that change can
+  be lost.
+- `release` fails with exit code 4, and records nothing, if the cellar's path ends in `/.`.
+- A record that has lost rows isn't noticed, so those cases are back in stock. A release also parts
+  the record from any hard link to it, which keeps only the old rows.
+- A reused id isn't noticed if the new case arrived by the day of the old one's release. The new case
+  is then taken to be gone.
+- A charge that's repeated under a look-alike name, such as `GST` with a no-break space after it, is
+  charged twice.
+- A release that's dated far ahead is accepted, and is charged storage up to that day.
+- Ditto marks (`"`) in two rows of an ignored column can join those rows into one, since CSV takes them
+  for a pair of quotes.
+
 ## Speed
 
 These times are for a month-end cellar of 2 million cases (165 MB) and 20,000 owners, on a shared
