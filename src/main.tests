@@ -1209,3 +1209,174 @@ test "an older record opens with two ids that now tidy alike, and that case stay
     expect run_command("summary cellar --from 2026-01-01 --to 2027-01-08").stdout.count("C'1") == 2
   })
 }
+
+test "bands include their limits, and a month with no such day begins on the next 1st"
+    with scenarios {
+  stock = samples.stock_text([
+    "E1,Cy Ng,Grape Must,,6x750,0.5,100,SGD,2027-01-31",
+    "E2,Cy Ng,Grape Must,,6x750+1x1,0.51,100.005,sgd,2027-01-28",
+    "E3,Cy Ng,Krug,NV,6x750,12,1000,SGD,2027-03-01",
+  ])
+  in_february = """
+    Statement for Cy Ng on 2027-02-28, in SGD
+
+    For local release
+    Case   Wine        Bottles     Value  Duty    GST  Storage  To pay
+    E1     Grape Must  6x750      100.00  0.00   9.00     1.50   10.50
+    E2     Grape Must  1x1+6x750  100.01  2.02   9.18     5.50   16.70
+    Total                         200.01  2.02  18.18     7.00   27.20
+    No quote for E3 (Krug NV): it hasn't arrived yet.
+
+    For export
+    Case   Wine        Bottles     Value  Storage  Permit  To pay
+    E1     Grape Must  6x750      100.00     1.50   30.00   31.50
+    E2     Grape Must  1x1+6x750  100.01     5.50   30.00   35.50
+    Total                         200.01     7.00   60.00   67.00
+    No quote for E3 (Krug NV): it hasn't arrived yet.
+
+    """
+  in_march = """
+    Statement for Cy Ng on 2027-03-01, in SGD
+
+    For local release
+    Case   Wine        Bottles       Value   Duty     GST  Storage  To pay
+    E1     Grape Must  6x750        100.00   0.00    9.00     3.00   12.00
+    E2     Grape Must  1x1+6x750    100.01   2.02    9.18     5.50   16.70
+    E3     Krug NV     6x750      1,000.00  47.52   94.28     1.50  143.30
+    Total                         1,200.01  49.54  112.46    10.00  172.00
+
+    For export
+    Case   Wine        Bottles       Value  Storage  Permit  To pay
+    E1     Grape Must  6x750        100.00     3.00   30.00   33.00
+    E2     Grape Must  1x1+6x750    100.01     5.50   30.00   35.50
+    E3     Krug NV     6x750      1,000.00     1.50   30.00   31.50
+    Total                         1,200.01    10.00   90.00  100.00
+
+    """
+  with_cellar(() => {
+    write_file("cellar/stock.csv", stock)
+    expect run_command("statement cellar --on 2027-02-28") == CommandResult { stdout: in_february }
+    expect run_command("statement cellar --on 2027-03-01") == CommandResult { stdout: in_march }
+  })
+}
+
+test "bottles match as whole contents in any order, and a tie goes to the first in stock"
+    with scenarios {
+  stock = samples.stock_text([
+    "K9,Cy Ng,Krug,NV,4x750+1x1500,12,2000,SGD,2026-12-20",
+    "K1,Cy Ng,KRUG,nv,1x1500+4x750,12,1000,SGD,2026-12-20",
+    "K0,CY NG,Krug,NV,4x750+1x1500,12,1,SGD,2026-12-20",
+    "K2,Cy Ng,Krug,NV,4x750,12,1,SGD,2026-12-20",
+  ])
+  picks = """
+    Request 1: Cy Ng, 1 case of krug in 4x750+1x1500, for export
+    Case   Wine     Bottles          Value  Storage  Permit  To pay
+    K9     Krug NV  4x750+1x1500  2,000.00     1.50   30.00   31.50
+    Total                         2,000.00     1.50   30.00   31.50
+
+    Request 2: Cy Ng, 2 cases of krug in 4x750+1x1500, for local release
+    Case   Wine     Bottles          Value   Duty    GST  Storage  To pay
+    K1     KRUG NV  4x750+1x1500  1,000.00  47.52  94.28     1.50  143.30
+    Total                         1,000.00  47.52  94.28     1.50  143.30
+    Short by 1: the owner has no matching case left with a quote for local release.
+
+    """
+  with_cellar(() => {
+    write_file("cellar/stock.csv", stock)
+    write_requests(["Cy Ng,krug,,2x750+1x1500+2x750,1,export", "Cy Ng,krug,,1x1500+4x750,2,local"])
+    expect run_command("pick cellar requests.csv --on 2027-01-08")
+      == CommandResult { exit_code: 1, stdout: picks }
+  })
+}
+
+test "a named case goes to the first request that can have it, and otherwise stays free"
+    with scenarios {
+  picks = """
+    Request 1: Ann Tan, case A4 of Taylor's Port, for local release
+    Short by 1: the owner has no matching case left with a quote for local release.
+
+    Request 2: Ann Tan, case A4 of Taylor's Port, for export
+    Case   Wine                Bottles     Value  Storage  Permit  To pay
+    A4     Taylor's Port 1963  12x750   4,795.00    96.25   30.00  126.25
+    Total                               4,795.00    96.25   30.00  126.25
+
+    Request 3: Ann Tan, case A4 of Taylor's Port, for export
+    Short by 1: the owner has no matching case left with a quote for export.
+
+    Request 4: Ann Tan, case A3 of Château Latour 2010, for local release
+    Short by 1: the owner has no matching case left with a quote for local release.
+
+    Request 5: Ann Tan, 1 case of Château Latour, for local release
+    Case   Wine                 Bottles     Value   Duty     GST  Storage  To pay
+    A3     Château Latour 2015  3x1500   3,900.00  51.48  355.63    21.00  428.11
+    Total                                3,900.00  51.48  355.63    21.00  428.11
+
+    """
+  with_cellar(() => {
+    write_named_requests([
+      "Ann Tan,Taylor's Port,,,1,local,A4",
+      "Ann Tan,Taylor's Port,,,1,export,A4",
+      "Ann Tan,Taylor's Port,,,1,export,A4",
+      "Ann Tan,Château Latour,2010,,1,local,A3",
+      "Ann Tan,Château Latour,,,1,local,",
+    ])
+    expect run_command("pick cellar requests.csv --on 2027-01-08")
+      == CommandResult { exit_code: 1, stdout: picks }
+  })
+}
+
+test "a release adds to a record that has both C'1 and C’1, and both are summed up" with scenarios {
+  gone = "C’1,Ann Tan,Château Latour,2010,6x750,12,100,SGD,2026-12-01"
+  printed = """
+    Request 1: Ann Tan, 1 case of Château Latour 2010, for export
+    Case   Wine                 Bottles     Value  Storage  Permit  To pay
+    A1     Château Latour 2010  6x750    7,192.50    15.00   30.00   45.00
+    Total                                7,192.50    15.00   30.00   45.00
+
+    Released 1 case as D3.
+
+    """
+  listed = """
+    Releases from 2026-06-01 to 2027-01-08, in SGD
+
+    For local release
+    None.
+
+    For export
+    Day         Ref  Case  Owner       Value  Duty   Tax  Storage    Fee  To pay
+    2026-06-01  D1   C'1   Ann Tan  1,000.00  0.00  0.00     1.50  30.00   31.50
+    2027-01-05  D2   C'1   Ann Tan    100.00  0.00  0.00     3.00  30.00   33.00
+    2027-01-08  D3   A1    Ann Tan  7,192.50  0.00  0.00    15.00  30.00   45.00
+    Total                           8,292.50  0.00  0.00    19.50  90.00  109.50
+
+    """
+  with_cellar(() => {
+    write_file("cellar/stock.csv", "{example_stock}{gone}")
+    write_record([
+      "D1,2026-06-01,C'1,Ann Tan,Krug,NV,6x750,12.00,export,1000.00,0.00,0.00,1.50,30.00,31.50",
+      "D2,2027-01-05,C’1,Ann Tan,Château Latour,2010,6x750,12.00,export,100.00,0.00,0.00,3.00,30.00,33.00",
+    ])
+    write_requests(["Ann Tan,Château Latour,2010,,1,export"])
+    expect release_as("D3") == CommandResult { stdout: printed }
+    expect run_command("summary cellar --from 2026-06-01 --to 2027-01-08")
+      == CommandResult { stdout: listed }
+  })
+}
+
+test "a release adds nothing to a record whose first row doesn't add up" with scenarios {
+  row = "D1,2027-01-05,Z1,Bo Lim,Krug,NV,6x750,12.00,export,1000.00,0.00,0.00,1.50,30.00,31.51"
+  with_cellar(() => {
+    write_record([row])
+    expect release_as("D2")
+      == refused("cellar/releases.csv, line 2: duty, tax, storage and fee don't add up to to_pay")
+    expect read_file("cellar/releases.csv") == samples.record_text([row])
+  })
+}
+
+test "one owner's statement stops for another's currency that has no rate" with scenarios {
+  with_cellar(() => {
+    write_file("cellar/stock.csv", example_stock.replace("JPY", "USD"))
+    expect run_command("statement cellar --owner 'Ann Tan' --on 2027-01-08")
+      == refused("cellar/stock.csv, line 7: there's no exchange rate for USD")
+  })
+}
