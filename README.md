@@ -198,7 +198,7 @@ so that the scan can drop its cases. `delivery` makes a release's rows, and `sum
 
 | Stage | Modules | How it works |
 |-|-|-|
-| Scan | stock_file, request_file, pieces, cells, columns, tidying, names, dictionary, records, hashing, probing, id_set, serials, wanted | Each core reads its part of a file 32 KB at a time, finds the cells with vectors, and turns them into numbers. Every row is checked, even one that the job then drops. |
+| Scan | stock_file, request_file, pieces, cells, columns, tidying, names, dictionary, entries, hashing, probing, id_set, serials, wanted | Each core reads its part of a file 32 KB at a time, finds the cells with vectors, and turns them into numbers. Every row is checked, even one that the job then drops. |
 | Store | stock, requests, catalog, ledger, packed, blocks | A case is packed into about 16 bytes, beside its owner's others. |
 | Price and pick | cellar, plan, prices, kernel, lanes, picking, shelves | A batch of owners is unpacked, and priced 16 cases at a time with SIMD. The kernel estimates each quotient with floats, and corrects it with integers. |
 | Print | report, tables, dollars, labels, buffer, output | Pages are laid out on all cores, and each is printed while the next are made. |

@@ -138,8 +138,8 @@ simd fn find_or_add(text: [u8], size: Size, edit known: Names) -> u32 {
 // Hashes a column of names. It remembers the cells that aren't bare ASCII, since finding one again
 // is quicker than tidying it.
 pub type Hasher { seen: Dictionary = Dictionary.new(), hashes: List<u64> = [] }
-  claim every record in @seen.records.all {
-    @hashes.get(record.number) is some(hashed) and is_hash_of(record.text, hashed)
+  claim every entry in @seen.entries.all {
+    @hashes.get(entry.number) is some(hashed) and is_hash_of(entry.text, hashed)
   }
 
 // It starts afresh when it holds this much, which is some tens of thousands of names.
@@ -190,7 +190,7 @@ simd fn Hasher.hash_any(edit self, text: [u8], size: Size) -> u64 {
   name = name_in(text[..size])
   if name.is_empty() { fail Unusual {} }
   hashed = hashing.hash(names.with_margin(name), name.size)
-  if @seen.records.end > most_seen_bytes { self = Hasher.new() }
+  if @seen.entries.end > most_seen_bytes { self = Hasher.new() }
   @seen.add(as_written, text[..size], is_marked: false, number: u32(@hashes.size))
   @hashes.push(hashed)
   hashed

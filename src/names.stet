@@ -2,7 +2,7 @@
 import ./cells
 import ./dictionary { Dictionary }
 import ./hashing { hash }
-import ./records { Record }
+import ./entries { Entry }
 import ./tidying { is_surely_tidy }
 
 // Names are read a vector at a time, so this many bytes of any kind have to follow one.
@@ -10,32 +10,32 @@ pub const margin = 64
 
 // Names are numbered from 0, in the order that they were added.
 //
-// A record is for a name, or for a spelling, which is a CSV cell that holds the name. A name that
+// An entry is for a name, or for a spelling, which is a CSV cell that holds the name. A name that
 // isn't its own spelling is marked, since a cell with the same bytes may mean something else.
 pub type Names {
   pub readonly all: ProofOnly<List<List<u8>>> = proof_only([]),  // Each number's name.
   pub readonly table: Dictionary = Dictionary.new(),
-  starts: List<Size> = [],  // Where each name's own record starts.
+  starts: List<Size> = [],  // Where each name's own entry starts.
 }
   // No name has two numbers.
   claim every number, name in @all {
     every earlier in 0..number { @all[earlier] != name }
   }
   claim @starts.size == @all.size and every number, start in @starts {
-    any record in @table.records.all {
-      record.start == start and is_own_record(record, number, @all[number])
+    any entry in @table.entries.all {
+      entry.start == start and is_own_entry(entry, number, @all[number])
     }
   }
-  claim every record in @table.records.all {
-    @all.get(record.number) is some(name) and stands_for(record, name)
+  claim every entry in @table.entries.all {
+    @all.get(entry.number) is some(name) and stands_for(entry, name)
   }
 
-spec fn is_own_record(record: Record, number: Int, name: [u8]) -> Bool {
-  record.number == number and record.text == name and record.is_marked != is_own_spelling(name)
+spec fn is_own_entry(entry: Entry, number: Int, name: [u8]) -> Bool {
+  entry.number == number and entry.text == name and entry.is_marked != is_own_spelling(name)
 }
 
-spec fn stands_for(record: Record, name: [u8]) -> Bool {
-  if record.is_marked { record.text == name } else { spells(record.text, name) }
+spec fn stands_for(entry: Entry, name: [u8]) -> Bool {
+  if entry.is_marked { entry.text == name } else { spells(entry.text, name) }
 }
 
 // A cell with these bytes holds this name, once it's tidied.
@@ -70,10 +70,10 @@ pub fn Names.count(self) -> Size {
 pub inline fn Names.text_and_size(self, number: Int) -> ([u8], Size) {
   claim result.1 == @all[number].size and @all[number].is_prefix_of(result.0)
 
-  @table.records.text_and_size(@starts[number])
+  @table.entries.text_and_size(@starts[number])
 }
 
-pub inline fn Names.prefetch_name(self, number: Int) { @table.records.prefetch(@starts[number]) }
+pub inline fn Names.prefetch_name(self, number: Int) { @table.entries.prefetch(@starts[number]) }
 
 pub fn Names.get(self, number: Int) -> Str {
   claim result.bytes == @all[number]
@@ -85,7 +85,7 @@ pub fn Names.get(self, number: Int) -> Str {
 pub inline fn Names.hash_of(self, number: Int) -> u64 {
   claim result == hashing.hash_of(@all[number])
 
-  @table.records.hash_at(@starts[number])
+  @table.entries.hash_at(@starts[number])
 }
 
 // Looks up the spelling that's the first `size` bytes of `text`.
@@ -152,7 +152,7 @@ inline fn Names.find_or_add(
 
   if @table.find(hashed, text, size, is_marked) is some(known) { return known }
   number = u32(@starts.size)
-  @starts.push(@table.records.end)
+  @starts.push(@table.entries.end)
   @table.add(hashed, text[..size], is_marked, number)
   @all = proof_only(@all + [text[..size]])
   number
@@ -164,8 +164,8 @@ pub simd fn Names.add_all(edit self, other: Names) -> List<u32> {
   claim @are_numbers_of(result, other)
 
   // If one began as a copy of the other, their first names needn't be looked up.
-  theirs = other.table.records
-  same_bytes = @table.records.shared_bytes(theirs)
+  theirs = other.table.entries
+  same_bytes = @table.entries.shared_bytes(theirs)
   same_names =
     other.starts.find_where(start => theirs.end_of(start) > same_bytes) else other.count()
   var numbers = List.filled_by(same_names, number => u32(number))
@@ -198,5 +198,5 @@ inline fn Names.add_from(edit self, other: Names, number: Size, hashed: u64) -> 
   claim (old @all).is_prefix_of(@all) and @all.get(result) == other.all[number]
 
   (text, size) = other.text_and_size(number)
-  @find_or_add(hashed, text, size, other.table.records.is_marked(other.starts[number]))
+  @find_or_add(hashed, text, size, other.table.entries.is_marked(other.starts[number]))
 }
