@@ -1,4 +1,4 @@
-// The command `unbond`. Only this module opens files.
+// The command `unbond`. Only `inputs` and this module open files.
 import cli
 import file_changes { Snapshot }
 import io
@@ -9,6 +9,7 @@ import unicode
 import ./cellar { Cellar, Picks }
 import ./cells { Unusual }
 import ./delivery
+import ./inputs { BadInput }
 import ./output
 import ./pieces { Source }
 import ./release_file
@@ -48,7 +49,6 @@ Options is cli.Cli { on as "--on DATE", command as "COMMAND" }
 StatementOptions is cli.Cli { owner as "--owner NAME" }
 ReleaseOptions is cli.Cli { ref as "--ref REF" }
 
-type BadInput { message: Text }
 type NotSaved { cause: io.Error, are_rows_left: Bool = false }
 
 const exit_short = 1
@@ -60,40 +60,6 @@ const singapore_offset = 8h
 // Only `save_record` writes a file.
 claim never uses files except [files.read, io.lock, save_record]
 
-fn read_text(path: Path) -> Text {
-  io.read_text(path) catch e { fail BadInput { message: "{e.unquoted()}" } }
-}
-
-fn bad_input(path: Path, mistake: Mistake) -> BadInput {
-  place = if mistake.line is some(line) { "{path}, line {line}" } else { "{path}" }
-  BadInput { message: "{place}: {mistake.message}" }
-}
-
-fn read_sheet<T: Owned>(path: Path, parse: fn(Str) -> T fails Mistake) -> T {
-  text = read_text(path)
-  parse(text) catch mistake { fail bad_input(path, mistake) }
-}
-
-// Tries `scan`, and leaves it to `parse` to deal with whatever that can't, or to say what's wrong.
-fn read_large_sheet<T: Owned>(
-  path: Path,
-  scan: fn(Source) -> T fails Unusual,
-  parse: fn(Str) -> T fails Mistake,
-) -> T {
-  // A pipe can only be read once, so it has to be held in memory.
-  is_file = (io.stat(path)?.kind == :file) catch _ { false }
-  if not is_file {
-    return read_sheet(path, text => scan(:text(text)) catch _ { parse(text) })
-  }
-
-  {
-    file = io.open(path)
-    file.fail_if_changed(() => scan(:file(file)))
-  } catch _ {
-    read_sheet(path, parse)
-  }
-}
-
 fn record_path(folder: Path) -> Path { "{folder}/releases.csv" }
 
 // A record that can't be read, such as a broken link, mustn't put every case back in stock.
@@ -104,31 +70,10 @@ fn is_missing(path: Path) -> Bool {
 fn read_released(folder: Path) -> Released {
   path = record_path(folder)
   if is_missing(path) { return Released.new() }
-  read_large_sheet(
+  inputs.read_large_sheet(
     path,
     source => release_file.scan(source),
     text => release_file.pack(release_file.parse(text)),
-  )
-}
-
-fn read_cellar(folder: Path, day: Date, wanted: Wanted, released: Released) -> Cellar {
-  claim if succeeds { result.stock.catalog.extends(wanted.catalog) }
-
-  charges = read_sheet("{folder}/charges.csv", tariff.parse)
-  rates = read_sheet("{folder}/currencies.csv", stock_file.parse_currencies)
-  stock = read_large_sheet(
-    "{folder}/stock.csv",
-    source => stock_file.scan(source, rates, wanted, released: released),
-    text => stock_file.pack(stock_file.parse(text, rates, released), rates, wanted),
-  )
-  Cellar { stock, tariff: charges, day }
-}
-
-fn read_requests(path: Path) -> Requests {
-  read_large_sheet(
-    path,
-    source => request_file.scan(source),
-    text => request_file.pack(request_file.parse(text)),
   )
 }
 
@@ -204,13 +149,13 @@ fn pick_and_record(folder: Path, day: Date, asked: Requests, ref: TidyName) -> (
 
   path = record_path(folder)
   is_first = is_missing(path)
-  record = if is_first { Text(release_file.empty_record) } else { read_text(path) }
-  released = release_file.read(record) catch mistake { fail bad_input(path, mistake) }
+  record = if is_first { Text(release_file.empty_record) } else { inputs.read_text(path) }
+  released = release_file.read(record) catch mistake { fail inputs.bad_input(path, mistake) }
   if released.has_ref(ref.text) {
     fail BadInput { message: "{path}: {ref} is already on record" }
   }
 
-  cellar = read_cellar(folder, day, Wanted.for_requests(asked), released)
+  cellar = inputs.read_cellar(folder, day, Wanted.for_requests(asked), released)
   picks = cellar.pick(asked)
   if not picks.is_any_short() {
     rows = delivery.rows(cellar, asked, picks, ref)
@@ -259,16 +204,19 @@ fn run(options: Options) -> u8 {
     :statement(cellar, chosen) => {
       owner = chosen.owner.map(typed => tidy(typed))
       released = read_released(cellar.path())
-      print_statements(read_cellar(cellar.path(), day, Wanted.held_by(owner), released), owner)
+      print_statements(
+        inputs.read_cellar(cellar.path(), day, Wanted.held_by(owner), released),
+        owner,
+      )
     }
     :pick(cellar, file) => {
-      asked = read_requests(file.path())
+      asked = inputs.read_requests(file.path())
       released = read_released(cellar.path())
-      held = read_cellar(cellar.path(), day, Wanted.for_requests(asked), released)
+      held = inputs.read_cellar(cellar.path(), day, Wanted.for_requests(asked), released)
       print_picks(held, asked, held.pick(asked))
     }
     :release(cellar, file, order) => {
-      asked = read_requests(file.path())
+      asked = inputs.read_requests(file.path())
       if asked.size() == 0 {
         fail BadInput { message: "{file.path()}: there are no requests" }
       }
@@ -276,7 +224,9 @@ fn run(options: Options) -> u8 {
       release(cellar.path(), day, asked, order.ref)
     }
     :summary(cellar, days) => {
-      output.print(summary.text(read_sheet(record_path(cellar.path()), release_file.parse), days))
+      output.print(
+        summary.text(inputs.read_sheet(record_path(cellar.path()), release_file.parse), days)
+      )
       0
     }
   }

@@ -309,20 +309,6 @@ test "a row that's too long to scan is read the plain way" with scenarios {
   })
 }
 
-test "a file that changes while it's scanned is read again"
-    with Fs, Disk, FileInfo, FileControl = FakeDisk.new() {
-  io.save("stock.csv", "old")
-  found = read_large_sheet<Text>(
-    "stock.csv",
-    _ => {
-      io.open_to_write("stock.csv").add(" and new") catch _ { fail Unusual {} }
-      "half of each"
-    },
-    text => text,
-  )
-  expect found == "old and new"
-}
-
 test "cases that aren't wanted are still checked" with scenarios {
   (row, message) = each(
     ("B1,Cy,Hock,,6x750,9,1,SGD,2026-01-01", "case B1 is listed twice"),
