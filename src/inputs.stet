@@ -18,7 +18,7 @@ pub fn read_text(path: Path) -> Text {
   io.read_text(path) catch e { fail BadInput { message: "{e.unquoted()}" } }
 }
 
-pub fn bad_input(path: Path, mistake: Mistake) -> BadInput {
+fn bad_input(path: Path, mistake: Mistake) -> BadInput {
   place = if mistake.line is some(line) { "{path}, line {line}" } else { "{path}" }
   BadInput { message: "{place}: {mistake.message}" }
 }
@@ -28,23 +28,38 @@ pub fn read_sheet<T: Owned>(path: Path, parse: fn(Str) -> T fails Mistake) -> T 
   parse(text) catch mistake { fail bad_input(path, mistake) }
 }
 
+// Whether a file is still to be read, or its text is at hand.
+pub type Contents = on_disk | in_memory(Str)
+
 // Tries `scan`, and leaves it to `parse` to deal with whatever that can't, or to say what's wrong.
 pub fn read_large_sheet<T: Owned>(
   path: Path,
   scan: fn(Source) -> T fails Unusual,
   parse: fn(Str) -> T fails Mistake,
+  contents: Contents = :on_disk,
 ) -> T {
+  if contents is :in_memory(text) { return scan_or_parse(path, text, scan, parse) }
+
   // A pipe can only be read once, so it has to be held in memory.
   is_file = (io.stat(path)?.kind == :file) catch _ { false }
-  if not is_file {
-    return read_sheet(path, text => scan(:text(text)) catch _ { parse(text) })
-  }
+  if not is_file { return scan_or_parse(path, read_text(path), scan, parse) }
 
   {
     file = io.open(path)
     file.fail_if_changed(() => scan(:file(file)))
   } catch _ {
     read_sheet(path, parse)
+  }
+}
+
+fn scan_or_parse<T: Owned>(
+  path: Path,
+  text: Str,
+  scan: fn(Source) -> T fails Unusual,
+  parse: fn(Str) -> T fails Mistake,
+) -> T {
+  scan(:text(text)) catch _ {
+    parse(text) catch mistake { fail bad_input(path, mistake) }
   }
 }
 

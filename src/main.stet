@@ -1,6 +1,5 @@
-// The command `unbond`. Only `inputs` and this module open files.
+// The command `unbond`. Only `inputs` and `record` open files.
 import cli
-import file_changes { Snapshot }
 import io
 import printf
 import system
@@ -12,6 +11,7 @@ import ./delivery
 import ./inputs { BadInput }
 import ./output
 import ./pieces { Source }
+import ./record { LockedRecord, NotSaved }
 import ./release_file
 import ./released { Released }
 import ./report { Report }
@@ -49,33 +49,14 @@ Options is cli.Cli { on as "--on DATE", command as "COMMAND" }
 StatementOptions is cli.Cli { owner as "--owner NAME" }
 ReleaseOptions is cli.Cli { ref as "--ref REF" }
 
-type NotSaved { cause: io.Error, are_rows_left: Bool = false }
-
 const exit_short = 1
 const exit_bad_input = 2
 const exit_output_lost = 3
 const exit_not_saved = 4
 const singapore_offset = 8h
 
-// Only `save_record` writes a file.
-claim never uses files except [files.read, io.lock, save_record]
-
-fn record_path(folder: Path) -> Path { "{folder}/releases.csv" }
-
-// A record that can't be read, such as a broken link, mustn't put every case back in stock.
-fn is_missing(path: Path) -> Bool {
-  (not io.exists(path)) catch _ { false }
-}
-
-fn read_released(folder: Path) -> Released {
-  path = record_path(folder)
-  if is_missing(path) { return Released.new() }
-  inputs.read_large_sheet(
-    path,
-    source => release_file.scan(source),
-    text => release_file.pack(release_file.parse(text)),
-  )
-}
+// Only `record.save` writes a file.
+claim never uses files except [files.read, io.lock, record.save]
 
 fn print_statements(cellar: Cellar, only_owner: Str?) -> u8 {
   if only_owner is some(owner) and cellar.stock.count_of(0) == 0 {
@@ -105,7 +86,7 @@ fn print_picks(cellar: Cellar, asked: Requests, picks: Picks) -> u8 {
 
 fn release(folder: Path, day: Date, asked: Requests, ref: TidyName) -> u8 {
   // Nothing is printed until the release has been saved, unless it's short.
-  claim before print_picks(_, _, printed) { printed.is_any_short() or save_record returned _ }
+  claim before print_picks(_, _, printed) { printed.is_any_short() or record.save returned _ }
   claim before output.print(_) { pick_and_record returned _ }
 
   (cellar, picks) = pick_and_record(folder, day, asked, ref)
@@ -125,77 +106,32 @@ fn release(folder: Path, day: Date, asked: Requests, ref: TidyName) -> u8 {
 fn pick_and_record(folder: Path, day: Date, asked: Requests, ref: TidyName) -> (Cellar, Picks) {
   claim if succeeds { result.0.are_suitable(asked, result.1) }
   claim if succeeds {
-    if result.1.is_any_short() { save_record never called } else { save_record returned _ }
+    if result.1.is_any_short() { record.save never called } else { record.save returned _ }
   }
 
-  claim before save_record(_, earlier, extended) {
+  claim before record.save(_, earlier, extended) {
     io.lock returned _ and if earlier is some(text) { text.bytes.is_prefix_of(extended.bytes) }
   }
 
   // A ref that's on record releases no more wine, whatever its capitals.
-  claim before save_record(_, earlier, _) {
+  claim before record.save(_, earlier, _) {
     if earlier is some(text) {
-      any release_file.read(whole) returned found {
-        whole == text
+      any record.released_in(_, contents) returned found {
+        contents == :in_memory(text)
           and every used in found.refs { unicode.name_key(used) != unicode.name_key(ref.text) }
       }
     }
   }
 
-  _lock = io.lock("{folder}/") catch e {
-    if e.reason is :missing | :not_folder { fail BadInput { message: "{e.unquoted()}" } }
-    fail NotSaved { cause: e }
+  locked = LockedRecord.open(folder)
+  if locked.released.has_ref(ref.text) {
+    fail BadInput { message: "{locked.path}: {ref} is already on record" }
   }
 
-  path = record_path(folder)
-  is_first = is_missing(path)
-  record = if is_first { Text(release_file.empty_record) } else { inputs.read_text(path) }
-  released = release_file.read(record) catch mistake { fail inputs.bad_input(path, mistake) }
-  if released.has_ref(ref.text) {
-    fail BadInput { message: "{path}: {ref} is already on record" }
-  }
-
-  cellar = inputs.read_cellar(folder, day, Wanted.for_requests(asked), released)
+  cellar = inputs.read_cellar(folder, day, Wanted.for_requests(asked), locked.released)
   picks = cellar.pick(asked)
-  if not picks.is_any_short() {
-    rows = delivery.rows(cellar, asked, picks, ref)
-
-    // `with_rows` checks this too, but would miss an id that's on record with a curly apostrophe.
-    if rows.any(row => released.day_of(row.id.text) is not none) {
-      panic("a case that's on record isn't picked")
-    }
-
-    extended = release_file.with_rows(record, rows)
-    save_record(path, if is_first { none } else { record }, extended)
-  }
-
+  if not picks.is_any_short() { locked.add(delivery.rows(cellar, asked, picks, ref)) }
   (cellar, picks)
-}
-
-// The umask narrows this. With no mode, a new record would be private, whatever the umask.
-const new_file_mode = 0o666
-
-// This fails if another program, such as a spreadsheet, has saved the record since it was read.
-fn save_record(path: Path, earlier: Str?, extended: Str) {
-  seen = Snapshot { bytes: earlier.map(text => copy text.bytes) }
-  seen.replace_if_unchanged(path, extended, mode: new_file_mode) catch e {
-    if e.reason is :changed or not holds(path, extended) { fail NotSaved { cause: e } }
-
-    // Only the last sync failed, so the file has been replaced, and has to be put back.
-    written = Snapshot { bytes: copy extended.bytes }
-    {
-      match earlier {
-        some(text) => written.replace_if_unchanged(path, text)
-        none => written.remove_if_unchanged(path)
-      }
-    } catch _ {}  // What counts is whether the rows are still there.
-
-    fail NotSaved { cause: e, are_rows_left: holds(path, extended) }
-  }
-}
-
-fn holds(path: Path, text: Str) -> Bool {
-  (io.read(path) == text.bytes) catch _ { false }
 }
 
 fn run(options: Options) -> u8 {
@@ -203,7 +139,7 @@ fn run(options: Options) -> u8 {
   match options.command {
     :statement(cellar, chosen) => {
       owner = chosen.owner.map(typed => tidy(typed))
-      released = read_released(cellar.path())
+      released = record.read_released(cellar.path())
       print_statements(
         inputs.read_cellar(cellar.path(), day, Wanted.held_by(owner), released),
         owner,
@@ -211,7 +147,7 @@ fn run(options: Options) -> u8 {
     }
     :pick(cellar, file) => {
       asked = inputs.read_requests(file.path())
-      released = read_released(cellar.path())
+      released = record.read_released(cellar.path())
       held = inputs.read_cellar(cellar.path(), day, Wanted.for_requests(asked), released)
       print_picks(held, asked, held.pick(asked))
     }
@@ -225,7 +161,7 @@ fn run(options: Options) -> u8 {
     }
     :summary(cellar, days) => {
       output.print(
-        summary.text(inputs.read_sheet(record_path(cellar.path()), release_file.parse), days)
+        summary.text(inputs.read_sheet(record.path_in(cellar.path()), release_file.parse), days)
       )
       0
     }

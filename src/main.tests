@@ -1,6 +1,5 @@
 // These tests run the real main on a simulated machine.
 import random
-import system { FakeDisk }
 import tasks
 import server/scenarios { CommandResult, read_file, run_command, write_file }
 import ./generated
@@ -759,14 +758,6 @@ test "if a failed release can't be taken out of the record, it says so" with sce
 
     expect was_warned
   })
-}
-
-test "a release doesn't overwrite what another program has saved meanwhile"
-    with Fs, Disk, FileInfo, FileControl = FakeDisk.new() {
-  (earlier, theirs) = (each(none, some("old")), each("edited", "old and new"))
-  io.save("releases.csv", theirs)
-  expect save_record("releases.csv", earlier, "old and new") fails NotSaved { .. }
-  expect io.read_text("releases.csv") == theirs
 }
 
 fn write_named_requests(rows: [Str]) {

@@ -55,13 +55,15 @@ pub spec fn ReleaseRow.adds_up(self) -> Bool {
   @duty.units + @tax.units + @storage.units + @fee.units == @to_pay.units
 }
 
-pub const empty_record =
+const first_line =
   "ref,day,case,owner,wine,vintage,bottles,abv,route,value,duty,tax,storage,fee,to_pay\n"
 
-// Adds these rows to a sound record, in its own order of columns and with its own line ending.
-pub fn with_rows(record: Str, rows: [ReleaseRow]) -> Text {
-  claim record.bytes.is_prefix_of(result.bytes)
+// Adds these rows to a sound record, in its own order of columns and with its own line ending, or
+// starts a record with them if there's none.
+pub fn with_rows(earlier: Str?, rows: [ReleaseRow]) -> Text {
+  claim if earlier is some(record) { record.bytes.is_prefix_of(result.bytes) }
 
+  record = earlier else first_line
   header = sheet.read_header<ReleaseRow>(record) catch _ { panic("the record has been read") }
   ending: csv.LineEnding = if record.cut('\n').0.ends_with("\r") { :crlf } else { :lf }
   var out = csv.Writer.for_programs(',', line_ending: ending)
@@ -73,14 +75,7 @@ pub fn with_rows(record: Str, rows: [ReleaseRow]) -> Text {
   var text = Text(record)
   if not text.ends_with("\n") { text.add(ending.text()) }
   text.add(out.take_text())
-
-  // A case that got past the stock's readers would be listed twice, and this stops its release.
-  _ = read(text) catch _ { panic("the new rows are sound, and aren't on record") }
   text
-}
-
-pub fn read(text: Str) -> Released {
-  scan(:text(text)) catch _ { pack(parse(text)) }
 }
 
 // The plain way to read the record, which says what any mistake is.

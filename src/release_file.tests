@@ -70,9 +70,9 @@ test "an id is listed twice only if its apostrophes are the same" {
   ])
   expect_same_record(text, Cuts {})
   if one == other {
-    expect read(text) fails Mistake { line: 3, .. }
+    expect parse(text) fails Mistake { line: 3, .. }
   } else {
-    expect parse(text).size == 2 and read(text).day_of("A'1") is not none
+    expect parse(text).size == 2 and pack(parse(text)).day_of("A'1") is not none
   }
 }
 

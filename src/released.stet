@@ -9,6 +9,9 @@ pub fn Released.new() -> Released { Released {} }
 
 pub fn Released.is_empty(self) -> Bool { @days.is_empty() }
 
+// How many cases have left.
+pub fn Released.size(self) -> Size { @days.size }
+
 pub spec fn Released.has(self, id: [u8]) -> Bool { @days.has(id) }
 
 // The day that the case with this tidied id left, or none if it isn't on record.
