@@ -4,7 +4,7 @@ import tasks
 import server/scenarios { CommandResult, read_file, run_command, write_file }
 import ./generated
 import ./plain
-import ./samples
+import ./samples { too_long_to_scan }
 
 const example_requests: Str = embed "../example/requests.csv"
 const example_stock: Str = embed "../example/stock.csv"
@@ -113,9 +113,7 @@ const anns_latour = """
 
   """
 
-fn write_requests(rows: [Str]) {
-  write_file("requests.csv", "owner,wine,vintage,bottles,cases,route\n{rows.join("\n")}\n")
-}
+fn write_requests(rows: [Str]) { write_file("requests.csv", samples.requests_text(rows)) }
 
 test "a case isn't passed over for how its owner or wine is spaced" with scenarios {
   stock = example_stock
@@ -298,9 +296,8 @@ test "two extra columns may have the same heading" with scenarios {
 
 test "a row that's too long to scan is read the plain way" with scenarios {
   with_cellar(() => {
-    spaces = " ".repeat(70_000)
-    write_file("cellar/stock.csv", example_stock.replace("A1", "A1{spaces}"))
-    write_file("requests.csv", example_requests.replace("local", "local{spaces}"))
+    write_file("cellar/stock.csv", example_stock.replace("A1", "A1{too_long_to_scan}"))
+    write_file("requests.csv", example_requests.replace("local", "local{too_long_to_scan}"))
     expect run_command("statement cellar --on 2027-01-08 --owner 'Ann Tan'")
       == CommandResult { stdout: anns_statement }
     expect run_command("pick cellar requests.csv --on 2027-01-08")
@@ -323,7 +320,7 @@ test "cases that aren't wanted are still checked" with scenarios {
 }
 
 test "a byte that isn't UTF-8 is refused in any column" with scenarios {
-  header = "case,owner,wine,vintage,bottles,abv,value,currency,arrived,note\n"
+  header = "{samples.stock_header},note\n"
   row = "A,Ann,Hock,,6x750,9,1,SGD,2026-01-01,x\nB,Bo,Hock,,6x750,9,1,SGD,2026-01-01,x\n"
   with_cellar(() => {
     for at in row.find_or_end('B')..row.size {
@@ -341,7 +338,7 @@ test "all that's printed matches the plain version" (seed: u64) with scenarios {
   charges = generated.any_charges(edit rng)
   stock_text = generated.any_stock_file(edit rng, rng.below(40))
   cellar = plain.Cellar {
-    cases: stock_file.parse(stock_text, stock_file.parse_currencies(samples.currencies)),
+    cases: samples.parse_stock(stock_text),
     tariff: tariff.parse(charges),
     day: samples.day,
   }
@@ -444,7 +441,7 @@ test "a name that shows nothing is blank, wherever it is" with scenarios {
 test "a strength of 0 is just as a blank, however it's written and whichever reader reads it"
     with scenarios {
   zero = each("0", "0.0", "00", ".0", "0.", "+0", "-0", "0.000000000", " 0\t", `"0.00"`)
-  padding = " ".repeat(each(0, 70_000))  // That's too long to scan.
+  padding = each("", too_long_to_scan)
   stock = example_stock.replace("A1", "A1{padding}")
   with_cellar(() => {
     expect run_every_command(stock.replace(",13,", ",{zero},"), example_requests, "Ann Tan")
@@ -535,7 +532,7 @@ fn left_on(id: Str, day: Str) -> Text {
 
 test "every command answers as if a released case's row weren't in the stock" with scenarios {
   gone: [Str] = each(["A1"], ["A3", "B1"], ["A1", "A2", "A3", "A4"])
-  padding = " ".repeat(each(0, 70_000))  // That's too long to scan.
+  padding = each("", too_long_to_scan)
   kept = example_stock.lines().filter(line => not gone.has(line.cut(',').0))
   with_cellar(() => {
     expected = run_every_command(kept.join("\n"), example_requests, "Ann Tan")
@@ -761,7 +758,7 @@ test "if a failed release can't be taken out of the record, it says so" with sce
 }
 
 fn write_named_requests(rows: [Str]) {
-  write_file("requests.csv", "owner,wine,vintage,bottles,cases,route,case\n{rows.join("\n")}\n")
+  write_file("requests.csv", samples.requests_text(rows, ",case"))
 }
 
 test "a request gets the case that it names, whatever it costs" with scenarios {
@@ -936,7 +933,7 @@ test "a named case that's on record can't be released again" with scenarios {
 }
 
 test "a blank case column changes nothing, whichever reader reads it" with scenarios {
-  blank = each("", "\"\"", "\u{a0}\u{200b}", " ".repeat(70_000))  // That's too long to scan.
+  blank = each("", "\"\"", "\u{a0}\u{200b}", too_long_to_scan)
   with_cellar(() => {
     rows = example_requests.lines()[1..].map(row => "{row},{blank}")
     write_named_requests([rows.join("\n")])
@@ -967,8 +964,8 @@ test "a no-break space in the case heading doesn't release another case" with sc
 
     """
   with_cellar(() => {
-    header = "owner,wine,vintage,bottles,cases,route,case\u{a0}"
-    write_file("requests.csv", "{header}\nAnn Tan,Château Latour,2010,,1,local,A2\n")
+    row = "Ann Tan,Château Latour,2010,,1,local,A2"
+    write_file("requests.csv", samples.requests_text([row], ",case\u{a0}"))
     expect release_as("Do-1") == CommandResult { stdout: printed }
   })
 }
@@ -976,8 +973,8 @@ test "a no-break space in the case heading doesn't release another case" with sc
 test "a request's heading that only starts with case is a mistake" with scenarios {
   stopped = refused("requests.csv, line 1: the heading Case ID is too like case to be ignored")
   with_cellar(() => {
-    header = "owner,wine,vintage,bottles,cases,route,Case ID"
-    write_file("requests.csv", "{header}\nAnn Tan,Château Latour,,,1,local,A1\n")
+    row = "Ann Tan,Château Latour,,,1,local,A1"
+    write_file("requests.csv", samples.requests_text([row], ",Case ID"))
     expect run_command("pick cellar requests.csv --on 2027-01-08") == stopped
     expect release_as("DO-2") == stopped and read_file("cellar/releases.csv") is none
   })
@@ -986,7 +983,7 @@ test "a request's heading that only starts with case is a mistake" with scenario
 test "how any file's headings were typed changes nothing that's released" (seed: u64)
     with scenarios {
   var rng = random.new(seed)
-  order = "owner,wine,vintage,bottles,cases,route,case\nAnn Tan,Château Latour,,,1,local,A2\n"
+  order = samples.requests_text(["Ann Tan,Château Latour,,,1,local,A2"], ",case")
   files: List<(Text, Text)> = [
     ("cellar/charges.csv", samples.charges),
     ("cellar/currencies.csv", samples.currencies),

@@ -8,21 +8,15 @@ import ./tariff
 import ./wanted { Wanted }
 
 fn parse_requests(rows: [Str], more_columns: Str = "") -> List<RequestRow> {
-  request_file.parse("owner,wine,vintage,bottles,cases,route{more_columns}\n{rows.join("\n")}")
+  request_file.parse(samples.requests_text(rows, more_columns))
 }
 
-fn parse_stock(rows: [Str]) -> List<CaseRow> {
-  stock_file.parse(samples.stock_text(rows), stock_file.parse_currencies(samples.currencies))
-}
+fn parse_stock(rows: [Str]) -> List<CaseRow> { samples.parse_stock(samples.stock_text(rows)) }
 
 // Returns the ids that are picked for each request.
 fn pick_rows(held: [CaseRow], asked: [RequestRow]) -> List<List<Text>> {
   packed = request_file.pack(asked)
-  stock = stock_file.pack(
-    held,
-    stock_file.parse_currencies(samples.currencies),
-    Wanted.for_requests(packed),
-  )
+  stock = stock_file.pack(held, samples.exchange_rates(), Wanted.for_requests(packed))
   all = stock.cases_of(0, stock.catalog.owners.count())
   prices = Prices.new(all, tariff.parse(samples.charges), cases.calendar_day(samples.day))
   picks = pick(stock, prices, packed.in_turn(0, packed.size()))

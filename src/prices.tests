@@ -88,7 +88,7 @@ fn any_date(edit rng: Rng, from_day: Int) -> Date {
 }
 
 fn any_stock(edit rng: Rng) -> (List<CaseRow>, ExchangeRates) {
-  var rows = "", currencies = "currency,sgd_per_unit\n"
+  var rows = "", currencies = ""
   for id in 0..rng.below(3 * width + 2) {
     bottles = one_of(edit rng, ["1x750", "6x750", "12x750", "1x{max(any_units(edit rng, 9), 1)}"])
     abv = one_of(edit rng, ["", "12", "14.5", "{Percent.units(any_units(edit rng, 4))}"])
@@ -98,7 +98,7 @@ fn any_stock(edit rng: Rng) -> (List<CaseRow>, ExchangeRates) {
     currencies.add("C{id},{SgdPerUnit.units(max(any_units(edit rng, 14), 1))}\n")
   }
 
-  rates = stock_file.parse_currencies(currencies)
+  rates = stock_file.parse_currencies(samples.currencies_text([currencies]))
   (stock_file.parse(samples.stock_text([rows]), rates), rates)
 }
 

@@ -36,7 +36,7 @@ fn refusal(column: Str, cell: Str) -> Text {
   cells[at] = cell
   text = samples.record_text([sound_row, cells.join(",")])
   expect_same_record(text, Cuts {})
-  _ = parse(text) catch mistake { return "{mistake.line else 0}: {mistake.message}" }
+  _ = parse(text) catch mistake { return sheet.in_brief(mistake) }
   "accepted"
 }
 

@@ -1,7 +1,6 @@
 import random
+import ./drawn
 import ./generated
-import ./samples
-import ./stock_file
 
 // The scan has to accept just what `parse` does, and find the same requests.
 fn expect_same_requests(text: Str, cuts: Cuts) {
@@ -15,8 +14,7 @@ fn expect_same_requests(text: Str, cuts: Cuts) {
 
 test "generated requests are scanned as they're parsed, with or without damage" (seed: u64) {
   var rng = random.new(seed)
-  rates = stock_file.parse_currencies(samples.currencies)
-  held = stock_file.parse(generated.any_stock_file(edit rng, 8), rates)
+  held = drawn.stock_rows(edit rng, 8)
   text = generated.any_request_file(edit rng, 2 + rng.below(12), held)
   cuts = Cuts { parts: 1 + rng.below(4), piece_bytes: 1 + rng.below(500) }
   expect_same_requests(text, cuts)
@@ -26,7 +24,7 @@ test "generated requests are scanned as they're parsed, with or without damage" 
 // Returns the id that the last row names, or else the mistake.
 fn id_named(header: Str, row: Str) -> Text {
   text = "owner,wine,vintage,bottles,route,{header}\nAnn,Krug,,,local,{row}"
-  rows = parse(text) catch mistake { return "{mistake.line else 0}: {mistake.message}" }
+  rows = parse(text) catch mistake { return sheet.in_brief(mistake) }
   rows[0].id()?.text else "any"
 }
 

@@ -1,8 +1,6 @@
 import random
-import ./generated
+import ./drawn
 import ./request_file { RequestRow }
-import ./samples
-import ./stock_file
 
 pub fn expect_rows(requests: Requests, rows: [RequestRow]) {
   names = requests.catalog
@@ -25,8 +23,7 @@ pub fn expect_rows(requests: Requests, rows: [RequestRow]) {
 
 test "requests come out as they went in" (seed: u64) {
   var rng = random.new(seed)
-  rates = stock_file.parse_currencies(samples.currencies)
-  held = stock_file.parse(generated.any_stock_file(edit rng, 8), rates)
-  rows = request_file.parse(generated.any_request_file(edit rng, rng.below(40), held))
+  held = drawn.stock_rows(edit rng, 8)
+  rows = drawn.request_rows(edit rng, rng.below(40), held)
   expect_rows(request_file.pack(rows), rows)
 }

@@ -1,5 +1,8 @@
 import random
 
+// The line and the message, as tests compare them.
+pub fn in_brief(mistake: Mistake) -> Text { "{mistake.line else 0}: {mistake.message}" }
+
 data Pair { left: Text, right: Text }
 
 Pair is csv.Csv
@@ -10,7 +13,7 @@ fn read_pairs(text: Str) -> Text {
     text,
     (take pair, line) => found.add("{line}: {pair.left} {pair.right}; "),
   ) catch mistake {
-    return "{mistake.line else 0}: {mistake.message}"
+    return in_brief(mistake)
   }
 
   found

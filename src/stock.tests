@@ -1,6 +1,6 @@
 import random
 import unicode
-import ./generated
+import ./drawn
 import ./samples
 import ./stock_file { CaseRow }
 import ./wanted { Wanted }
@@ -29,7 +29,6 @@ pub fn expect_rows(stock: Stock, rows: [CaseRow]) {
 
 test "cases come out as they went in" (seed: u64) {
   var rng = random.new(seed)
-  rates = stock_file.parse_currencies(samples.currencies)
-  rows = stock_file.parse(generated.any_stock_file(edit rng, rng.below(40)), rates)
-  expect_rows(stock_file.pack(rows, rates, Wanted.held_by(none)), rows)
+  rows = drawn.stock_rows(edit rng, rng.below(40))
+  expect_rows(stock_file.pack(rows, samples.exchange_rates(), Wanted.held_by(none)), rows)
 }

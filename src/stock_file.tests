@@ -1,16 +1,18 @@
 import random
+import ./drawn
 import ./generated
 import ./request_file
 import ./samples
 
+fn parse_rates(rows: [Str]) -> ExchangeRates { parse_currencies(samples.currencies_text(rows)) }
+
 fn parse_rows(rows: [Str]) -> List<CaseRow> {
-  header = "case,owner,wine,vintage,bottles,abv,value,currency,arrived"
-  parse("{header}\n{rows.join("\n")}", parse_currencies("currency,sgd_per_unit\ngbp,1.7"))
+  parse(samples.stock_text(rows), parse_rates(["gbp,1.7"]))
 }
 
 fn refusal(rows: [Str]) -> Text {
   expect_same_stock(samples.stock_text(rows).replace("EUR", "USD"), Cuts {})
-  _ = parse_rows(rows) catch mistake { return "{mistake.line else 0}: {mistake.message}" }
+  _ = parse_rows(rows) catch mistake { return sheet.in_brief(mistake) }
   "accepted"
 }
 
@@ -44,12 +46,12 @@ test refusal {
 
 test "an exchange rate is above zero, and given once" {
   rows = each("EUR,1.4\neur,1.5", "EUR,1.4\nSGD,2", "EUR,1.4\nUSD,0")
-  expect parse_currencies("currency,sgd_per_unit\n{rows}") fails Mistake { line: 3, .. }
+  expect parse_rates([rows]) fails Mistake { line: 3, .. }
 }
 
 test "capitals don't matter in a currency that isn't ASCII" {
-  expect parse_currencies("currency,sgd_per_unit\nzł,0.35\nZŁ,0.5") fails Mistake { line: 3, .. }
-  rates = parse_currencies("currency,sgd_per_unit\n{each("zł", "ZŁ")},0.35")
+  expect parse_rates(["zł,0.35", "ZŁ,0.5"]) fails Mistake { line: 3, .. }
+  rates = parse_rates(["{each("zł", "ZŁ")},0.35"])
   text = samples.stock_text(["A,Bo,Krug,,1x750,,1,{each("zł", "ZŁ")},2026-02-01"])
   (rows, all) = (parse(text, rates), Wanted.held_by(none))
   expect rows[0].exchange_rate == 0.35
@@ -68,7 +70,7 @@ table Line    | text: Str {
 
 // The scan has to accept just what `parse` does, and find the same cases.
 fn expect_same_stock(text: Str, cuts: Cuts, released: Released = Released.new()) {
-  rates = parse_currencies(samples.currencies)
+  rates = samples.exchange_rates()
   rows = parse(text, rates, released) catch _ {
     expect scan(:text(text), rates, Wanted.held_by(none), cuts, released) fails Unusual {}
     return
@@ -79,7 +81,7 @@ fn expect_same_stock(text: Str, cuts: Cuts, released: Released = Released.new())
 
 test "reading in pieces gives what reading in order does" {
   lines = [each(Line.all), each(Line.all), each(Line.all)].map(line => line.text).join("")
-  text = "\u{feff}case,owner,wine,vintage,bottles,abv,value,currency,arrived\r\n{lines}"
+  text = "\u{feff}{samples.stock_header}\r\n{lines}"
   for (parts, piece_bytes) in [(1, 1), (4, 10), (2, 50), (1, 1000)] {
     expect_same_stock(text, Cuts { parts, piece_bytes })
   }
@@ -87,15 +89,15 @@ test "reading in pieces gives what reading in order does" {
 
 test "a header needn't be just the first line" {
   start = each("\nnote", "\"a\nnote\"")
-  text = "{start},case,owner,wine,vintage,bottles,abv,value,currency,arrived\n"
+  text = "{start},{samples.stock_header}\n"
   rows = ",{Line.first.text},{Line.windows.text}"
-  expect parse(text + rows, parse_currencies("currency,sgd_per_unit")).size == 2
+  expect samples.parse_stock(text + rows).size == 2
   expect_same_stock(text + rows, Cuts {})
 }
 
 test "an extra heading may start with case, since a stock can't lack that column" {
   text = samples.stock_text([Line.first.text]).replace("\n", ",Case notes\n")
-  expect parse(text, parse_currencies(samples.currencies)).size == 1
+  expect samples.parse_stock(text).size == 1
   expect_same_stock(text, Cuts {})
 }
 
@@ -105,7 +107,7 @@ test "a header may be the whole file, with no line ending" {
 
 test "a date may have a time of midnight, as a database writes it" {
   text = samples.stock_text(["A,Bo,Krug,,1x750,,1,SGD,2026-02-01 00:00:00"])
-  expect parse(text, parse_currencies(samples.currencies))[0].arrived.text() == "2026-02-01"
+  expect samples.parse_stock(text)[0].arrived.text() == "2026-02-01"
   expect_same_stock(text, Cuts {})
 }
 
@@ -143,7 +145,7 @@ test "two spaces are found wherever they are in a name of any length" {
     text = samples.stock_text(["{name},{name},{name},,1x750,,1,SGD,2026-02-01"])
     expect_same_stock(text, Cuts {})
     owner = Wanted.held_by(name.replace("  ", " "))
-    expect scan(:text(text), parse_currencies(samples.currencies), owner).count_of(0) == 1
+    expect scan(:text(text), samples.exchange_rates(), owner).count_of(0) == 1
   }
 }
 
@@ -157,10 +159,10 @@ test "a generated stock is scanned as it's parsed, with or without damage" (seed
 
 test "a scan keeps every case that's asked for, however it's cut" (seed: u64) {
   var rng = random.new(seed)
-  rates = parse_currencies(samples.currencies)
+  rates = samples.exchange_rates()
   text = generated.any_stock_file(edit rng, rng.below(80))
   rows = parse(text, rates)
-  asked = request_file.parse(generated.any_request_file(edit rng, rng.below(30), rows))
+  asked = drawn.request_rows(edit rng, rng.below(30), rows)
   packed = request_file.pack(asked)
   cuts = Cuts { parts: 1 + rng.below(4), piece_bytes: 1 + rng.below(5000) }
   kept = scan(:text(text), rates, Wanted.for_requests(packed), cuts)
@@ -175,7 +177,7 @@ test "a scan keeps every case that's asked for, however it's cut" (seed: u64) {
 
 test "both readers leave out just the cases on record, and still check their rows" (seed: u64) {
   var rng = random.new(seed)
-  rates = parse_currencies(samples.currencies)
+  rates = samples.exchange_rates()
   text = generated.any_stock_file(edit rng, 2 + rng.below(12))
   var released = Released.new(), left = List<CaseRow>()
   for row in parse(text, rates) {

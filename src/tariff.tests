@@ -1,12 +1,10 @@
 import random { Rng }
 import ./generated { charges_file, nothing_due }
 
-fn parse_rows(rows: [Str]) -> Tariff {
-  parse("charge,route,kind,up_to_abv,up_to_litres,rate\n{rows.join("\n")}")
-}
+fn parse_rows(rows: [Str]) -> Tariff { parse(charges_file(rows)) }
 
 fn refusal(rows: [Str]) -> Text {
-  _ = parse_rows(rows) catch mistake { return "{mistake.line else 0}: {mistake.message}" }
+  _ = parse_rows(rows) catch mistake { return sheet.in_brief(mistake) }
   "accepted"
 }
 
