@@ -1,4 +1,5 @@
-// These tests run the real main on a simulated machine.
+// Runs the real main on a simulated machine. The tests of each rule are in commands/, and this has
+// what they share, and the comparison with the plain version.
 import random
 import tasks
 import server/scenarios { CommandResult, read_file, run_command, write_file }
@@ -6,24 +7,10 @@ import ./generated
 import ./plain
 import ./samples { too_long_to_scan }
 
-const example_requests: Str = embed "../example/requests.csv"
-const example_stock: Str = embed "../example/stock.csv"
+pub const example_stock: Str = embed "../example/stock.csv"
+pub const example_requests: Str = embed "../example/requests.csv"
 
-fn with_cellar(scene: fn()) {
-  files = [
-    ("cellar/charges.csv", samples.charges),
-    ("cellar/currencies.csv", samples.currencies),
-    ("cellar/stock.csv", example_stock),
-    ("requests.csv", example_requests),
-  ]
-  scenarios.run(main, autostart: false, files: files.map(x => (x.0, x.1.bytes)), scene)
-}
-
-fn refused(message: Str) -> CommandResult {
-  CommandResult { exit_code: 2, stderr: "unbond: {message}\n" }
-}
-
-const anns_statement = """
+pub const anns_statement = """
   Statement for Ann Tan on 2027-01-08, in SGD
 
   For local release
@@ -44,26 +31,7 @@ const anns_statement = """
 
   """
 
-test "each owner gets a statement of their own cases" with scenarios {
-  with_cellar(() => {
-    expect run_command("statement cellar --on 2027-01-08 --owner 'Ann Tan'")
-      == CommandResult { stdout: anns_statement }
-    bos = run_command("statement cellar --on 2027-01-08 --owner 'Bo Lim'").stdout
-    expect bos.starts_with("Statement for Bo Lim")
-    expect run_command("statement cellar --on 2027-01-08")
-      == CommandResult { stdout: "{anns_statement}\n{bos}" }
-    expect run_command("statement cellar --owner Ann") == refused("Ann has no cases in the stock")
-  })
-}
-
-test "spaces around an owner's name don't count, as in the files" with scenarios {
-  with_cellar(() => {
-    expect run_command("statement cellar --on 2027-01-08 --owner ' Ann Tan '")
-      == CommandResult { stdout: anns_statement }
-  })
-}
-
-const example_picks = """
+pub const example_picks = """
   Request 1: Ann Tan, 2 cases of Château Latour, for local release
   Case   Wine                 Bottles      Value    Duty       GST  Storage    To pay
   A3     Château Latour 2015  3x1500    3,900.00   51.48    355.63    21.00    428.11
@@ -77,30 +45,61 @@ const example_picks = """
 
   """
 
-test "requests are filled in turn, from the owner's own cases" with scenarios {
-  with_cellar(() => {
-    expect run_command("pick cellar requests.csv --on 2027-01-08")
-      == CommandResult { stdout: example_picks }
-  })
+pub const example_releases: [Str] = [
+  "D1,2027-01-08,A3,Ann Tan,Château Latour,2015,3x1500,13.00,local,3900.00,51.48,355.63,21.00,0.00,428.11",
+  "D1,2027-01-08,A1,Ann Tan,Château Latour,2010,6x750,13.50,local,7192.50,53.46,652.14,15.00,0.00,720.60",
+  "D1,2027-01-08,A2,Ann Tan,Château Latour,2010,6x750,13.50,export,6802.95,0.00,0.00,102.00,30.00,132.00",
+]
+
+pub const summary_of_the_day = "summary cellar --from 2027-01-08 --to 2027-01-08"
+
+pub fn with_cellar(scene: fn()) {
+  files = [
+    ("cellar/charges.csv", samples.charges),
+    ("cellar/currencies.csv", samples.currencies),
+    ("cellar/stock.csv", example_stock),
+    ("requests.csv", example_requests),
+  ]
+  scenarios.run(main, autostart: false, files: files.map(x => (x.0, x.1.bytes)), scene)
 }
 
-test "a request that can't be filled gets what there is, and the exit code is 1" with scenarios {
-  shortfalls = """
-    Request 3: Ann Tan, 1 case of Taylor's Port, for local release
-    Short by 1: the owner has no matching case left with a quote for local release.
+pub fn write_requests(rows: [Str]) { write_file("requests.csv", samples.requests_text(rows)) }
 
-    Request 4: Bo Lim, 3 cases of krug NV in 4x750+1x1500, for export
-    Case   Wine     Bottles          Value  Storage  Permit  To pay
-    B2     Krug NV  4x750+1x1500  2,090.88     9.00   30.00   39.00
-    Total                         2,090.88     9.00   30.00   39.00
-    Short by 2: the owner has no matching case left with a quote for export.
+pub fn write_named_requests(rows: [Str]) {
+  write_file("requests.csv", samples.requests_text(rows, ",case"))
+}
 
-    """
+pub fn write_record(rows: [Str]) { write_file("cellar/releases.csv", samples.record_text(rows)) }
+
+// A row of the record, of which only the id and the day matter to the stock.
+pub fn left_on(id: Str, day: Str) -> Text {
+  "D4,{day},{id},Ann Tan,Krug,NV,6x750,12.00,export,1000.00,0.00,0.00,1.50,30.00,31.50"
+}
+
+pub fn release_as(ref: Str) -> CommandResult {
+  run_command("release cellar requests.csv --ref \"{ref}\" --on 2027-01-08")
+}
+
+// Returns what `statement`, `statement --owner` and `pick` each do.
+pub fn run_every_command(stock: Str, asked: Str, owner: Str) -> List<CommandResult> {
+  write_file("cellar/stock.csv", stock)
+  write_file("requests.csv", asked)
+  commands: List<Text> = [
+    "statement cellar",
+    "statement cellar --owner \"{owner}\"",
+    "pick cellar requests.csv",
+  ]
+  commands.map(command => run_command("{command} --on 2027-01-08"))
+}
+
+pub fn refused(message: Str) -> CommandResult {
+  CommandResult { exit_code: 2, stderr: "unbond: {message}\n" }
+}
+
+test "spaces around an owner's name don't count, as in the files" with scenarios {
   with_cellar(() => {
-    more = "Ann Tan,Taylor's Port,,,1,local\nBo Lim,krug,NV,1x1500+4x750,3,export"
-    write_file("requests.csv", "{example_requests}{more}")
-    expect run_command("pick cellar requests.csv --on 2027-01-08")
-      == CommandResult { exit_code: 1, stdout: "{example_picks}\n{shortfalls}" }
+    expect run_command("statement cellar --on 2027-01-08 --owner ' Ann Tan '")
+      == CommandResult { stdout: anns_statement }
   })
 }
 
@@ -112,8 +111,6 @@ const anns_latour = """
   Total                                11,092.50  104.94  1,007.77    36.00  1,148.71
 
   """
-
-fn write_requests(rows: [Str]) { write_file("requests.csv", samples.requests_text(rows)) }
 
 test "a case isn't passed over for how its owner or wine is spaced" with scenarios {
   stock = example_stock
@@ -251,32 +248,6 @@ test "every run stops if local release has no duty or no tax" with scenarios {
   })
 }
 
-test "the day changes at midnight in Singapore" with scenarios {
-  with_cellar(() => {
-    // The simulated clock starts just after 17:00 there.
-    _ = tasks.sleep(6h)
-    expect run_command("statement cellar").stdout.contains("on 2027-03-01")
-    _ = tasks.sleep(1h)
-    expect run_command("statement cellar").stdout.contains("on 2027-03-02")
-  })
-}
-
-test "an empty cellar has no statements" with scenarios {
-  with_cellar(() => {
-    write_file("cellar/stock.csv", samples.stock_text([]))
-    expect run_command("statement cellar") == CommandResult {}
-  })
-}
-
-test "names can't send commands to the terminal" with scenarios {
-  with_cellar(() => {
-    row = "A\u{1b},Ann\u{1b},Hock\u{1b},,6x750,,1,SGD,2026-01-01"
-    write_file("cellar/stock.csv", samples.stock_text([row]))
-    printed = run_command("statement cellar").stdout
-    expect printed.contains("Hock") and not printed.contains("\u{1b}")
-  })
-}
-
 test "a mistake is reported by file and line, and nothing is quoted" with scenarios {
   with_cellar(() => {
     expect run_command("statement attic") == refused("attic/charges.csv: no such file or folder")
@@ -363,18 +334,6 @@ test "all that's printed matches the plain version" (seed: u64) with scenarios {
   })
 }
 
-// Returns what `statement`, `statement --owner` and `pick` each do.
-fn run_every_command(stock: Str, asked: Str, owner: Str) -> List<CommandResult> {
-  write_file("cellar/stock.csv", stock)
-  write_file("requests.csv", asked)
-  commands: List<Text> = [
-    "statement cellar",
-    "statement cellar --owner \"{owner}\"",
-    "pick cellar requests.csv",
-  ]
-  commands.map(command => run_command("{command} --on 2027-01-08"))
-}
-
 test "how the names were typed changes nothing that's printed" (seed: u64) with scenarios {
   var rng = random.new(seed)
   held = generated.any_cases(edit rng, 1 + rng.below(25))
@@ -449,14 +408,6 @@ test "a strength of 0 is just as a blank, however it's written and whichever rea
   })
 }
 
-const example_releases: [Str] = [
-  "D1,2027-01-08,A3,Ann Tan,Château Latour,2015,3x1500,13.00,local,3900.00,51.48,355.63,21.00,0.00,428.11",
-  "D1,2027-01-08,A1,Ann Tan,Château Latour,2010,6x750,13.50,local,7192.50,53.46,652.14,15.00,0.00,720.60",
-  "D1,2027-01-08,A2,Ann Tan,Château Latour,2010,6x750,13.50,export,6802.95,0.00,0.00,102.00,30.00,132.00",
-]
-
-fn write_record(rows: [Str]) { write_file("cellar/releases.csv", samples.record_text(rows)) }
-
 test "a summary has totals for each route, and reads only the record" with scenarios {
   listed = """
     Releases from 2027-01-08 to 2027-01-08, in SGD
@@ -525,11 +476,6 @@ test "a case on record is gone, even on a day before it left" with scenarios {
   })
 }
 
-// A row of the record, of which only the id and the day matter to the stock.
-fn left_on(id: Str, day: Str) -> Text {
-  "D4,{day},{id},Ann Tan,Krug,NV,6x750,12.00,export,1000.00,0.00,0.00,1.50,30.00,31.50"
-}
-
 test "every command answers as if a released case's row weren't in the stock" with scenarios {
   gone: [Str] = each(["A1"], ["A3", "B1"], ["A1", "A2", "A3", "A4"])
   padding = each("", too_long_to_scan)
@@ -582,10 +528,6 @@ test "a mistake in the record stops every command" with scenarios {
     expect run_command("summary cellar --from 2027-01-08 --to 2027-01-08") == stopped
     expect release_as("D1") == stopped
   })
-}
-
-fn release_as(ref: Str) -> CommandResult {
-  run_command("release cellar requests.csv --ref \"{ref}\" --on 2027-01-08")
 }
 
 test "a release prints what a pick would, and records each case" with scenarios {
@@ -692,8 +634,6 @@ test "a release adds to a record that a spreadsheet saved, with a sum for each k
   })
 }
 
-const summary_of_the_day = "summary cellar --from 2027-01-08 --to 2027-01-08"
-
 test "a release is recorded whole or not at all, whatever stops it" with scenarios {
   set_time_limit(120s)
   with_cellar(() => {
@@ -755,10 +695,6 @@ test "if a failed release can't be taken out of the record, it says so" with sce
 
     expect was_warned
   })
-}
-
-fn write_named_requests(rows: [Str]) {
-  write_file("requests.csv", samples.requests_text(rows, ",case"))
 }
 
 test "a request gets the case that it names, whatever it costs" with scenarios {
@@ -1181,85 +1117,6 @@ test "an older record opens with two ids that now tidy alike, and that case stay
     expect run_every_command(stock, example_requests, "Ann Tan") == expected
     expect release_as("D1").stdout == "{example_picks}\nReleased 3 cases as D1.\n"
     expect run_command("summary cellar --from 2026-01-01 --to 2027-01-08").stdout.count("C'1") == 2
-  })
-}
-
-test "bands include their limits, and a month with no such day begins on the next 1st"
-    with scenarios {
-  stock = samples.stock_text([
-    "E1,Cy Ng,Grape Must,,6x750,0.5,100,SGD,2027-01-31",
-    "E2,Cy Ng,Grape Must,,6x750+1x1,0.51,100.005,sgd,2027-01-28",
-    "E3,Cy Ng,Krug,NV,6x750,12,1000,SGD,2027-03-01",
-  ])
-  in_february = """
-    Statement for Cy Ng on 2027-02-28, in SGD
-
-    For local release
-    Case   Wine        Bottles     Value  Duty    GST  Storage  To pay
-    E1     Grape Must  6x750      100.00  0.00   9.00     1.50   10.50
-    E2     Grape Must  1x1+6x750  100.01  2.02   9.18     5.50   16.70
-    Total                         200.01  2.02  18.18     7.00   27.20
-    No quote for E3 (Krug NV): it hasn't arrived yet.
-
-    For export
-    Case   Wine        Bottles     Value  Storage  Permit  To pay
-    E1     Grape Must  6x750      100.00     1.50   30.00   31.50
-    E2     Grape Must  1x1+6x750  100.01     5.50   30.00   35.50
-    Total                         200.01     7.00   60.00   67.00
-    No quote for E3 (Krug NV): it hasn't arrived yet.
-
-    """
-  in_march = """
-    Statement for Cy Ng on 2027-03-01, in SGD
-
-    For local release
-    Case   Wine        Bottles       Value   Duty     GST  Storage  To pay
-    E1     Grape Must  6x750        100.00   0.00    9.00     3.00   12.00
-    E2     Grape Must  1x1+6x750    100.01   2.02    9.18     5.50   16.70
-    E3     Krug NV     6x750      1,000.00  47.52   94.28     1.50  143.30
-    Total                         1,200.01  49.54  112.46    10.00  172.00
-
-    For export
-    Case   Wine        Bottles       Value  Storage  Permit  To pay
-    E1     Grape Must  6x750        100.00     3.00   30.00   33.00
-    E2     Grape Must  1x1+6x750    100.01     5.50   30.00   35.50
-    E3     Krug NV     6x750      1,000.00     1.50   30.00   31.50
-    Total                         1,200.01    10.00   90.00  100.00
-
-    """
-  with_cellar(() => {
-    write_file("cellar/stock.csv", stock)
-    expect run_command("statement cellar --on 2027-02-28") == CommandResult { stdout: in_february }
-    expect run_command("statement cellar --on 2027-03-01") == CommandResult { stdout: in_march }
-  })
-}
-
-test "bottles match as whole contents in any order, and a tie goes to the first in stock"
-    with scenarios {
-  stock = samples.stock_text([
-    "K9,Cy Ng,Krug,NV,4x750+1x1500,12,2000,SGD,2026-12-20",
-    "K1,Cy Ng,KRUG,nv,1x1500+4x750,12,1000,SGD,2026-12-20",
-    "K0,CY NG,Krug,NV,4x750+1x1500,12,1,SGD,2026-12-20",
-    "K2,Cy Ng,Krug,NV,4x750,12,1,SGD,2026-12-20",
-  ])
-  picks = """
-    Request 1: Cy Ng, 1 case of krug in 4x750+1x1500, for export
-    Case   Wine     Bottles          Value  Storage  Permit  To pay
-    K9     Krug NV  4x750+1x1500  2,000.00     1.50   30.00   31.50
-    Total                         2,000.00     1.50   30.00   31.50
-
-    Request 2: Cy Ng, 2 cases of krug in 4x750+1x1500, for local release
-    Case   Wine     Bottles          Value   Duty    GST  Storage  To pay
-    K1     KRUG NV  4x750+1x1500  1,000.00  47.52  94.28     1.50  143.30
-    Total                         1,000.00  47.52  94.28     1.50  143.30
-    Short by 1: the owner has no matching case left with a quote for local release.
-
-    """
-  with_cellar(() => {
-    write_file("cellar/stock.csv", stock)
-    write_requests(["Cy Ng,krug,,2x750+1x1500+2x750,1,export", "Cy Ng,krug,,1x1500+4x750,2,local"])
-    expect run_command("pick cellar requests.csv --on 2027-01-08")
-      == CommandResult { exit_code: 1, stdout: picks }
   })
 }
 
