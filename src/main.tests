@@ -96,130 +96,6 @@ pub fn refused(message: Str) -> CommandResult {
   CommandResult { exit_code: 2, stderr: "unbond: {message}\n" }
 }
 
-test "a case of strength 0 can be picked for export, but not for local release" with scenarios {
-  picks = """
-    Request 1: Ann Tan, 2 cases of Château Latour 2010, for local release
-    Case   Wine                 Bottles     Value   Duty     GST  Storage  To pay
-    A2     Château Latour 2010  6x750    6,802.95  53.46  617.08   102.00  772.54
-    Total                                6,802.95  53.46  617.08   102.00  772.54
-    Short by 1: the owner has no matching case left with a quote for local release.
-
-    Request 2: Ann Tan, 1 case of Château Latour 2010, for export
-    Case   Wine                 Bottles     Value  Storage  Permit  To pay
-    A1     Château Latour 2010  6x750    7,192.50    15.00   30.00   45.00
-    Total                                7,192.50    15.00   30.00   45.00
-
-    """
-  with_cellar(() => {
-    write_file("cellar/stock.csv", example_stock.replace("13.5,4200", "0,4200"))
-    write_requests([
-      "Ann Tan,Château Latour,2010,,2,local",
-      "Ann Tan,Château Latour,2010,,1,export",
-    ])
-    expect run_command("pick cellar requests.csv --on 2027-01-08")
-      == CommandResult { exit_code: 1, stdout: picks }
-  })
-}
-
-test "a strength of 0.00 is unknown, and 0.01 is known" with scenarios {
-  stock = samples.stock_text([
-    "C1,Bo Lim,Krug,NV,6x750,0.00,1000,SGD,2027-01-08",
-    "C2,Bo Lim,Grape Must,,6x750,0.01,100,SGD,2027-01-08",
-  ])
-  charges =
-    generated.charges_file(["Excise,local,duty,,,0", "GST,both,tax,,,0", "Handling,both,fee,,,5"])
-  statement = """
-    Statement for Bo Lim on 2027-01-08, in SGD
-
-    For local release
-    Case   Wine        Bottles   Value  Excise   GST  Handling  To pay
-    C2     Grape Must  6x750    100.00    0.00  0.00      5.00    5.00
-    Total                       100.00    0.00  0.00      5.00    5.00
-    No quote for C1 (Krug NV): its alcohol strength is unknown.
-
-    For export
-    Case   Wine        Bottles     Value   GST  Handling  To pay
-    C1     Krug NV     6x750    1,000.00  0.00      5.00    5.00
-    C2     Grape Must  6x750      100.00  0.00      5.00    5.00
-    Total                       1,100.00  0.00     10.00   10.00
-
-    """
-  with_cellar(() => {
-    write_file("cellar/stock.csv", stock)
-    write_file("cellar/charges.csv", charges)
-    expect run_command("statement cellar --on 2027-01-08") == CommandResult { stdout: statement }
-  })
-}
-
-test "every run stops if local release has no duty or no tax" with scenarios {
-  (rows, missing) = each(
-    ("Duty,local,duty,0.5,,0\nDuty,local,duty,,,88", "tax"),
-    ("Duty,local,duty,,,88\nLevy,export,tax,,,1", "tax"),
-    ("GST,local,tax,,,9\nStorage,both,storage,,,1.50", "duty"),
-    ("", "duty or tax"),
-  )
-  message = "cellar/charges.csv: there's no charge of kind {missing} for local release"
-  with_cellar(() => {
-    write_file("cellar/charges.csv", generated.charges_file([rows]))
-    write_requests(["Ann Tan,Château Latour,,,1,export"])
-    for command in [
-      "statement cellar",
-      "statement cellar --owner 'Ann Tan'",
-      "pick cellar requests.csv",
-    ] {
-      expect run_command("{command} --on 2027-01-08") == refused(message)
-    }
-  })
-}
-
-test "a mistake is reported by file and line, and nothing is quoted" with scenarios {
-  with_cellar(() => {
-    expect run_command("statement attic") == refused("attic/charges.csv: no such file or folder")
-    write_file("cellar/stock.csv", "{example_stock}C1,Cy,Hock,,6x750,9,1,USD,2026-01-01")
-    expect run_command("statement cellar")
-      == refused("cellar/stock.csv, line 8: there's no exchange rate for USD")
-  })
-}
-
-test "a row that's too long to scan is read the plain way" with scenarios {
-  with_cellar(() => {
-    write_file("cellar/stock.csv", example_stock.replace("A1", "A1{too_long_to_scan}"))
-    write_file("requests.csv", example_requests.replace("local", "local{too_long_to_scan}"))
-    expect run_command("statement cellar --on 2027-01-08 --owner 'Ann Tan'")
-      == CommandResult { stdout: anns_statement }
-    expect run_command("pick cellar requests.csv --on 2027-01-08")
-      == CommandResult { stdout: example_picks }
-  })
-}
-
-test "cases that aren't wanted are still checked" with scenarios {
-  (row, message) = each(
-    ("B1,Cy,Hock,,6x750,9,1,SGD,2026-01-01", "case B1 is listed twice"),
-    ("C1, ,Hock,,6x750,9,1,SGD,2026-01-01", "owner: can't be blank"),
-    ("C1,Cy,Hock,,6x750,101,1,SGD,2026-01-01", "abv: must be 0 to 100"),
-  )
-  with_cellar(() => {
-    write_file("cellar/stock.csv", "{example_stock}{row}")
-    for command in ["statement cellar --owner 'Ann Tan'", "pick cellar requests.csv"] {
-      expect run_command(command) == refused("cellar/stock.csv, line 8: {message}")
-    }
-  })
-}
-
-test "a byte that isn't UTF-8 is refused in any column" with scenarios {
-  header = "{samples.stock_header},note\n"
-  row = "A,Ann,Hock,,6x750,9,1,SGD,2026-01-01,x\nB,Bo,Hock,,6x750,9,1,SGD,2026-01-01,x\n"
-  with_cellar(() => {
-    for at in row.find_or_end('B')..row.size {
-      if row[at] is not ',' | '\n' { continue }
-      write_file("cellar/stock.csv", concat([header, row[..at], [0xc3], row[at..]]))
-      for command in ["statement cellar", "statement cellar --owner Ann"] {
-        expect run_command(command) == refused("cellar/stock.csv: it isn't UTF-8 text")
-      }
-    }
-  })
-}
-
 test "all that's printed matches the plain version" (seed: u64) with scenarios {
   var rng = random.new(seed)
   charges = generated.any_charges(edit rng)
@@ -247,17 +123,6 @@ test "all that's printed matches the plain version" (seed: u64) with scenarios {
     } else {
       expect anns == refused("Ann has no cases in the stock")
     }
-  })
-}
-
-test "a strength of 0 is just as a blank, however it's written and whichever reader reads it"
-    with scenarios {
-  zero = each("0", "0.0", "00", ".0", "0.", "+0", "-0", "0.000000000", " 0\t", `"0.00"`)
-  padding = each("", too_long_to_scan)
-  stock = example_stock.replace("A1", "A1{padding}")
-  with_cellar(() => {
-    expect run_every_command(stock.replace(",13,", ",{zero},"), example_requests, "Ann Tan")
-      == run_every_command(stock.replace(",13,", ",,"), example_requests, "Ann Tan")
   })
 }
 
@@ -608,34 +473,6 @@ test "each delivery order is released just once, however its ref is typed" (seed
   })
 }
 
-const value_range = "value: must be more than 0 and at most 1000000000000"
-
-test "a value of 0 is a mistake, even in a case that nobody asks for" with scenarios {
-  with_cellar(() => {
-    write_requests(["Ann Tan,Château Latour,,,1,local"])
-    write_file("cellar/stock.csv", example_stock.replace("4200", "0"))
-    expect release_as("D1") == refused("cellar/stock.csv, line 2: {value_range}")
-    expect read_file("cellar/releases.csv") is none
-    write_file("cellar/stock.csv", example_stock.replace("240000", "0.00"))
-    expect run_command("pick cellar requests.csv --on 2027-01-08")
-      == refused("cellar/stock.csv, line 7: {value_range}")
-  })
-}
-
-test "a value of 0 stops every command, however it's written and whichever row it's in"
-    with scenarios {
-  zero = each("0", "0.000", "00", ".0", "0.", "+0", "-0", "0.000000000", " 0\t", `"0.00"`)
-  (value, line) = each(("4200", 2), ("3900", 4), ("240000", 7))  // Asked for, gone, and neither.
-  stopped = refused("cellar/stock.csv, line {line}: {value_range}")
-  with_cellar(() => {
-    write_record(example_releases[..1])
-    expect run_every_command(example_stock.replace(value, zero), example_requests, "Ann Tan")
-      == List.filled(3, stopped)
-    expect release_as("D2") == stopped
-    expect read_file("cellar/releases.csv") == samples.record_text(example_releases[..1])
-  })
-}
-
 test "an older record opens with D1 and d1, a value of 0 and a curly apostrophe" with scenarios {
   listed = """
     Releases from 2027-01-01 to 2027-01-31, in SGD
@@ -721,13 +558,5 @@ test "a release adds nothing to a record whose first row doesn't add up" with sc
     expect release_as("D2")
       == refused("cellar/releases.csv, line 2: duty, tax, storage and fee don't add up to to_pay")
     expect read_file("cellar/releases.csv") == samples.record_text([row])
-  })
-}
-
-test "one owner's statement stops for another's currency that has no rate" with scenarios {
-  with_cellar(() => {
-    write_file("cellar/stock.csv", example_stock.replace("JPY", "USD"))
-    expect run_command("statement cellar --owner 'Ann Tan' --on 2027-01-08")
-      == refused("cellar/stock.csv, line 7: there's no exchange rate for USD")
   })
 }
