@@ -1,11 +1,10 @@
 // Runs the real main on a simulated machine. The tests of each rule are in commands/, and this has
 // what they share, and the comparison with the plain version.
 import random
-import tasks
-import server/scenarios { CommandResult, read_file, run_command, write_file }
+import server/scenarios { CommandResult, run_command, write_file }
 import ./generated
 import ./plain
-import ./samples { too_long_to_scan }
+import ./samples
 
 pub const example_stock: Str = embed "../example/stock.csv"
 pub const example_requests: Str = embed "../example/requests.csv"
