@@ -2,7 +2,7 @@
 import ./cases { Case }
 import ./prices { Prices }
 import ./requests { Request }
-import ./shelves { Offer, Order, Shelf, hand_out, has_no_repeats, is_not_passed_over }
+import ./shelves { Offer, Order, Round, Shelf, hand_out, has_no_repeats, is_not_passed_over }
 import ./stock { Stock }
 import ./wines { VintageCode, no_vintage }
 
@@ -30,7 +30,7 @@ pub fn pick(stock: Stock, prices: Prices, requests: [Request]) -> List<List<Offe
   claim every turn, request in requests {
     every offer: Offer {
       if is_offer_for(stock, prices, request, offer) {
-        is_not_passed_over(offer, result, naming(requests), turn, request.cases)
+        is_not_passed_over(offer, result, rounds(requests), turn, request.cases)
       }
     }
   }
@@ -56,6 +56,7 @@ pub fn pick(stock: Stock, prices: Prices, requests: [Request]) -> List<List<Offe
 
     invariant every done, order in orders {
       order.count == requests[done].cases
+        and order.round == round_of(requests[done])
         and order.shelf < shelves.size
         and is_shelf_for(stock, prices, requests[done], shelves[order.shelf].offers)
     }
@@ -63,7 +64,7 @@ pub fn pick(stock: Stock, prices: Prices, requests: [Request]) -> List<List<Offe
     if request.id is some(id) {
       with_id = named.get(id.text) else panic("each id was looked for")
       held = with_id.filter(at => holdings_of(prices.cases[at]).has(holding_asked_for(request)))
-      orders.push(Order { shelf: shelves.size, count: request.cases })
+      orders.push(Order { shelf: shelves.size, count: request.cases, round: round_of(request) })
       shelves.push(stock_shelf(stock, prices, request, held))
       continue
     }
@@ -79,15 +80,19 @@ pub fn pick(stock: Stock, prices: Prices, requests: [Request]) -> List<List<Offe
     }
 
     if shelf == shelves.size { shelves.push(stock_shelf(stock, prices, one_case, held)) }
-    orders.push(Order { shelf, count: request.cases })
+    orders.push(Order { shelf, count: request.cases, round: round_of(request) })
   }
 
-  hand_out(shelves, orders, requests.map(request => request.id is not none), prices.cases.size)
+  hand_out(shelves, orders, prices.cases.size)
 }
 
-// Which of the requests name a case.
-pub spec fn naming(requests: [Request]) -> [Bool] {
-  requests.map(request => request.id is not none)
+// A request that names its case mustn't lose it to one that would take any.
+fn round_of(request: Request) -> Round {
+  if request.id is none { :second } else { :first }
+}
+
+pub spec fn rounds(requests: [Request]) -> [Round] {
+  requests.map(request => if request.id is not none { Round.first } else { :second })
 }
 
 // The offer is of a matching case that has a quote, at that quote's total.

@@ -1,5 +1,5 @@
-// Hands out cases to orders in turn, beginning with those that go first. A shelf lists the cases
-// that would suit an order, and a case may be on several shelves.
+// Hands out cases to orders in two rounds, and in turn within each. A shelf lists the cases that
+// would suit an order, and a case may be on several shelves.
 import ./units { Sgd }
 
 pub data Offer { case: Size, cost: Sgd }
@@ -18,7 +18,8 @@ pub fn Shelf.new(take offers: List<Offer>) -> Shelf {
   Shelf { offers }
 }
 
-pub data Order { shelf: Size, count: Size }
+pub type Round = first | second
+pub data Order { shelf: Size, count: Size, round: Round }
 
 pub spec fn has_no_repeats(picks: [List<Offer>]) -> Bool {
   every a in 0..picks.size {
@@ -32,16 +33,21 @@ pub spec fn has_no_repeats(picks: [List<Offer>]) -> Bool {
   }
 }
 
-// When an order is filled. The orders are gone through twice, and the first round is only for those
-// that go first.
-pub spec fn step_of(turn: Int, goes_first: [Bool]) -> Int {
-  if goes_first.get(turn) == true { turn } else { goes_first.size + turn }
+// When an order is filled, counting a step for each turn of each round. `rounds` has every order's.
+pub spec fn step_of(turn: Int, rounds: [Round]) -> Int {
+  first_step(rounds.get(turn) else :second, rounds.size) + turn
 }
 
+pub spec fn first_step(round: Round, turns: Int) -> Int {
+  if round is :first { 0 } else { turns }
+}
+
+pub spec fn rounds_of(orders: [Order]) -> [Round] { orders.map(order => order.round) }
+
 // An order got this case in one of the first `steps`.
-pub spec fn is_picked(case: Int, picks: [List<Offer>], goes_first: [Bool], steps: Int) -> Bool {
+pub spec fn is_picked(case: Int, picks: [List<Offer>], rounds: [Round], steps: Int) -> Bool {
   any turn in 0..picks.size {
-    step_of(turn, goes_first) < steps and any pick in picks[turn] { pick.case == case }
+    step_of(turn, rounds) < steps and any pick in picks[turn] { pick.case == case }
   }
 }
 
@@ -50,23 +56,17 @@ pub spec fn is_picked(case: Int, picks: [List<Offer>], goes_first: [Bool], steps
 pub spec fn is_not_passed_over(
   offer: Offer,
   picks: [List<Offer>],
-  goes_first: [Bool],
+  rounds: [Round],
   turn: Int,
   count: Int,
 ) -> Bool {
   if not 0 <= turn < picks.size { return false }
-  is_picked(offer.case, picks, goes_first, step_of(turn, goes_first) + 1)
+  is_picked(offer.case, picks, rounds, step_of(turn, rounds) + 1)
     or (picks[turn].size == count and every pick in picks[turn] { pick.cost <= offer.cost })
 }
 
 // Returns the picks for each order, cheapest first. Cases are numbered below `case_count`.
-pub fn hand_out(
-  shelves: [Shelf],
-  orders: [Order],
-  goes_first: [Bool],
-  case_count: Size,
-) -> List<List<Offer>> {
-  require goes_first.size == orders.size
+pub fn hand_out(shelves: [Shelf], orders: [Order], case_count: Size) -> List<List<Offer>> {
   claim result.size == orders.size
   claim has_no_repeats(result)
   claim every turn, order in orders { result[turn].size <= order.count }
@@ -76,50 +76,66 @@ pub fn hand_out(
 
   claim every turn, order in orders {
     every offer in shelves[order.shelf].offers {
-      is_not_passed_over(offer, result, goes_first, turn, order.count)
+      is_not_passed_over(offer, result, rounds_of(orders), turn, order.count)
     }
   }
 
-  var picks = List.filled(orders.size, List<Offer>()), is_taken = List.filled(case_count, false)
+  var handout = Handout {
+    picks: List.filled(orders.size, List<Offer>()),
+    is_taken: List.filled(case_count, false),
+    positions: List.filled(shelves.size, Size(0)),
+  }
 
-  // Each shelf is read once, however many orders use it.
-  var positions = List.filled(shelves.size, Size(0))
-  for step in 0..2 * orders.size {
-    invariant picks.size == orders.size
-      and positions.size == shelves.size
-      and is_taken.size == case_count
-    invariant every at, each_shelf in shelves {
-      is_taken_before(each_shelf, positions[at], is_taken)
-    }
+  handout.fill_round(:first, shelves, orders)
+  handout.fill_round(:second, shelves, orders)
+  handout.picks
+}
 
-    invariant every done, given in picks {
-      every pick in given {
-        step_of(done, goes_first) < step and is_marked(is_taken, pick.case)
-      }
-    }
+data Handout {
+  picks: List<List<Offer>>,  // By order.
+  is_taken: List<Bool>,      // By case.
+  positions: List<Size>,     // By shelf, so that each is read once, however many orders use it.
+}
 
-    invariant every case in 0..case_count {
-      if is_taken[case] { is_picked(case, picks, goes_first, step) }
-    }
+fn Handout.fill_round(edit self, round: Round, shelves: [Shelf], orders: [Order]) {
+  proved require @is_fair_after(first_step(round, orders.size), shelves, orders)
+  claim @is_fair_after(first_step(round, orders.size) + orders.size, shelves, orders)
 
-    invariant has_no_repeats(picks)
-    invariant every done in 0..orders.size {
-      if step_of(done, goes_first) < step {
-        every offer in shelves[orders[done].shelf].offers {
-          is_not_passed_over(offer, picks, goes_first, done, orders[done].count)
-        }
-      }
-    }
+  for turn, order in orders {
+    invariant @is_fair_after(first_step(round, orders.size) + turn, shelves, orders)
 
-    is_first_round = step < orders.size
-    turn = if is_first_round { step } else { step - orders.size }
-    if goes_first[turn] != is_first_round { continue }
-    order = orders[turn]
+    if order.round != round { continue }
     shelf = shelves[order.shelf]
-    picks[turn] = take_cheapest(shelf, order.count, edit positions[order.shelf], edit is_taken)
+    @picks[turn] = take_cheapest(shelf, order.count, edit @positions[order.shelf], edit @is_taken)
   }
+}
 
-  picks
+// Just the orders of the first `steps` have been filled, each with the cheapest cases that were
+// left.
+spec fn Handout.is_fair_after(self, steps: Int, shelves: [Shelf], orders: [Order]) -> Bool {
+  rounds = rounds_of(orders)
+  @picks.size == orders.size
+    and @positions.size == shelves.size
+    and (every at, shelf in shelves { is_taken_before(shelf, @positions[at], @is_taken) })
+    and (every turn, given in @picks {
+      every pick in given {
+        step_of(turn, rounds) < steps and is_marked(@is_taken, pick.case)
+      }
+    })
+    and (every case in 0..@is_taken.size {
+      if @is_taken[case] { is_picked(case, @picks, rounds, steps) }
+    })
+    and has_no_repeats(@picks)
+    and every turn, order in orders {
+      if step_of(turn, rounds) < steps {
+        order.shelf < shelves.size
+          and @picks[turn].size <= order.count
+          and (every pick in @picks[turn] { shelves[order.shelf].offers.has(pick) })
+          and every offer in shelves[order.shelf].offers {
+            is_not_passed_over(offer, @picks, rounds, turn, order.count)
+          }
+      }
+    }
 }
 
 spec fn is_marked(is_taken: [Bool], case: Int) -> Bool {

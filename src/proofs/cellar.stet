@@ -21,7 +21,7 @@ proof fn preferred_is_picked(
   require every offer in picked[at] { picking.is_offer_for(cellar.stock, prices, asked[at], offer) }
   require every offer: Offer {
     if picking.is_offer_for(cellar.stock, prices, asked[at], offer) {
-      shelves.is_not_passed_over(offer, picked, picking.naming(asked), at, asked[at].cases)
+      shelves.is_not_passed_over(offer, picked, picking.rounds(asked), at, asked[at].cases)
     }
   }
 
@@ -39,7 +39,7 @@ proof fn preferred_is_picked(
     prove shelves.is_not_passed_over(
       Offer { case, cost },
       picked,
-      picking.naming(asked),
+      picking.rounds(asked),
       at,
       asked[at].cases,
     )
