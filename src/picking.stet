@@ -43,8 +43,7 @@ pub fn pick(stock: Stock, prices: Prices, requests: [Request]) -> List<List<Offe
     }
   }
 
-  holdings = find_holdings(prices.cases, requests)
-  named = find_named(stock, prices.cases, requests)
+  candidates = Candidates.find(stock, prices.cases, requests)
   var shelves = List<Shelf>(), shelf_numbers = Map<Request, Size>(), orders = List<Order>()
   shelves.reserve(requests.size)
   orders.reserve(requests.size)
@@ -61,25 +60,16 @@ pub fn pick(stock: Stock, prices: Prices, requests: [Request]) -> List<List<Offe
         and is_shelf_for(stock, prices, requests[done], shelves[order.shelf].offers)
     }
 
-    if request.id is some(id) {
-      with_id = named.get(id.text) else panic("each id was looked for")
-      held = with_id.filter(at => holdings_of(prices.cases[at]).has(holding_asked_for(request)))
-      orders.push(Order { shelf: shelves.size, count: request.cases, round: round_of(request) })
-      shelves.push(stock_shelf(stock, prices, request, held))
-      continue
-    }
-
     // Requests that differ only in their turn and number of cases share a shelf, unless it's
     // quicker to stock another than to look for it.
-    held = holdings.get(holding_asked_for(request)) else panic("each request has a holding")
-    one_case = Request { ..request, turn: 0, cases: 1 }
+    held = candidates.of(request)
     shelf = if held.size <= few_cases {
       shelves.size
     } else {
-      shelf_numbers.get_or_insert(one_case, shelves.size)
+      shelf_numbers.get_or_insert(Request { ..request, turn: 0, cases: 1 }, shelves.size)
     }
 
-    if shelf == shelves.size { shelves.push(stock_shelf(stock, prices, one_case, held)) }
+    if shelf == shelves.size { shelves.push(stock_shelf(stock, prices, request, held)) }
     orders.push(Order { shelf, count: request.cases, round: round_of(request) })
   }
 
@@ -108,6 +98,23 @@ spec fn is_shelf_for(stock: Stock, prices: Prices, request: Request, offers: [Of
   }
 }
 
+// The few cases that each request has to consider: the one with its id, or else its holding's.
+data Candidates { by_id: Map<Text, List<Size>>, by_holding: Map<Holding, List<Size>> }
+
+fn Candidates.find(stock: Stock, cases: [Case], requests: [Request]) -> Candidates {
+  Candidates {
+    by_id: find_named(stock, cases, requests),
+    by_holding: find_holdings(cases, requests),
+  }
+}
+
+fn Candidates.of(self, request: Request) -> [Size] {
+  match request.id {
+    some(id) => @by_id.get(id.text) else panic("each id was looked for")
+    none => @by_holding.get(holding_asked_for(request)) else panic("each holding was looked for")
+  }
+}
+
 // One owner's cases of one wine, or just those that have a certain vintage or certain bottles.
 data Holding { owner: u32, wine_key: u32, vintage: VintageCode, bottles: u32? }
 
@@ -118,6 +125,13 @@ fn holding_asked_for(request: Request) -> Holding {
     vintage: request.vintage,
     bottles: request.bottles,
   }
+}
+
+fn Holding.has(self, case: Case) -> Bool {
+  @owner == case.owner
+    and @wine_key == case.wine_key
+    and (@vintage == no_vintage or @vintage == case.vintage)
+    and (@bottles is none or @bottles == case.bottles)
 }
 
 // The holdings that a case is in. If it has no vintage, the last two repeat the first two.
@@ -194,13 +208,15 @@ spec fn lists_id(stock: Stock, cases: [Case], id: Str, held: [Size]) -> Bool {
   }
 }
 
+// A case that was found by its id still has to suit the request's other cells.
 fn stock_shelf(stock: Stock, prices: Prices, request: Request, held: [Size]) -> Shelf {
-  proved require every at: Size {
-    held.has(at) == (at < prices.cases.size and matches(stock, prices.cases[at], request))
+  proved require every at, case in prices.cases {
+    matches(stock, case, request) == (held.has(at) and holding_asked_for(request).has(case))
   }
 
   claim is_shelf_for(stock, prices, request, result.offers)
 
+  holding = holding_asked_for(request)
   var offers = List<Offer>()
   for done, at in held {
     invariant every offer: Offer {
@@ -208,7 +224,9 @@ fn stock_shelf(stock: Stock, prices: Prices, request: Request, held: [Size]) -> 
         == (held[..done].has(offer.case) and is_offer_for(stock, prices, request, offer))
     }
 
-    if prices.total(at, request.route) is some(cost) { offers.push(Offer { case: at, cost }) }
+    if holding.has(prices.cases[at]) and prices.total(at, request.route) is some(cost) {
+      offers.push(Offer { case: at, cost })
+    }
   }
 
   Shelf.new(offers)
