@@ -53,8 +53,16 @@ pub type Part {
   pub routes: Names = Names.new(),
   pub ids: Names,  // As they were typed.
   owners: List<u32> = [],
-  table: Table = Table.new(),              // The other columns.
-  ids_with_counts: List<(u32, u32)> = [],  // Of each request whose id isn't empty.
+  table: Table = Table.new(),  // The other columns.
+  maybe_named: List<MaybeNamed> = [],
+}
+
+// A request whose id isn't empty, as numbers in its part's `ids` and `counts`. These are only kept
+// to check that one that names a case asks for 1, which has to wait until the cells are converted.
+data MaybeNamed { id: u32, count: u32 }
+
+fn MaybeNamed.has_sound_count(self, ids: [TidyName?], counts: [CaseCount]) -> Bool {
+  ids[@id] is none or counts[@count] == 1
 }
 
 // An empty id has this number, so a batch's ids can be left alone if a file has no such column.
@@ -72,7 +80,7 @@ pub fn Part.add(edit self, batch: Batch) {
   @table.put(rows, batch.columns[1..], @owners.size)
   for row, id in batch.column(:id) {
     if id != empty_id {
-      @ids_with_counts.push((u32(id), u32(batch.column(:cases)[row])))
+      @maybe_named.push(MaybeNamed { id: u32(id), count: u32(batch.column(:cases)[row]) })
     }
   }
 }
@@ -110,9 +118,7 @@ pub fn Requests.new(take parts: List<Part>) -> Requests? {
 
     counts = try sheet.decode_all<CaseCount>(part.counts)
     ids = List.filled_by(part.ids.count(), id => TidyName.read(part.ids.get(id)))
-    for (id, count) in part.ids_with_counts {
-      if ids[id] is not none and counts[count] != 1 { return none }
-    }
+    if not part.maybe_named.all(request => request.has_sound_count(ids, counts)) { return none }
 
     first_turn = requests.size()
     requests.owners.extend(part.owners.map(owner => numbers[at].owners[owner]))
