@@ -1,8 +1,8 @@
 // Finds the cells in a piece of a CSV file, 64 bytes at a time, and leaves them where they are.
 import masks
+import ./kept_rows { are_in_order, keep_rows }
 import ./names { margin }
 import ./tidying { tidy }
-import ./wanted
 
 // The quick reader fails with this for any mistake, and for a few valid things that it can't
 // handle. The file is then read by `sheet`, which has the last word.
@@ -188,9 +188,9 @@ pub inline fn Cells.get(self, column: Size, row: Int) -> ([u8], Size) {
 
 // Forgets all but these rows.
 pub fn Cells.keep_only(edit self, rows: [Size]) {
-  proved require wanted.are_in_order(rows)
+  proved require are_in_order(rows)
 
-  wanted.keep_rows(rows, edit @first_cells)
+  keep_rows(rows, edit @first_cells)
   @rows = rows.size
 }
 

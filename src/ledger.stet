@@ -3,7 +3,7 @@
 // Fetching an owner's rows from all over memory is slow, and so is sending them there. So rows go
 // to a few buckets as they come, and each bucket is then small enough to be sorted in the cache.
 import ./blocks { Blocks }
-import ./packed { Table }
+import ./packed { PackedTable }
 
 // A row in one of a list of ledgers. Its position counts through that ledger's chunks.
 pub data Place { part: u32, position: u32 }
@@ -15,7 +15,7 @@ const chunk_rows = 256
 
 // A ledger that's still being filled.
 pub type Draft {
-  table: Table = Table.new(),
+  table: PackedTable = PackedTable.new(),
   size: Size = 0,                                           // This counts whole chunks.
   chunks: List<List<u32>> = List.filled(bucket_count, []),  // Each one's first row, by bucket.
   next_rows: [u32; bucket_count] = [0; bucket_count],
@@ -57,7 +57,7 @@ fn Draft.add_chunk(edit self, bucket: Int) {
 data Span { start: u32 = 0, size: u32 = 0 }
 
 pub type Ledger {
-  table: Table = Table.new(),
+  table: PackedTable = PackedTable.new(),
   chunks: List<u32> = [],  // Each one's first row.
   spans: List<Span> = [],  // By owner.
 }
@@ -76,7 +76,7 @@ spec fn Span.end(self) -> Int { Int(@start) + @size }
 
 // Each owner's rows stay in the order that they were added.
 pub fn Draft.sort(take self, owner_count: Size) -> Ledger {
-  var table = replace(edit @table, Table.new())
+  var table = replace(edit @table, PackedTable.new())
   var sorted_chunks = List<u32>(), spans = List.filled(owner_count, Span {})
   for bucket, chunks in @chunks {
     if chunks.is_empty() { continue }

@@ -6,7 +6,6 @@ import system
 import time { Date }
 import unicode
 import ./cellar { Cellar, Picks }
-import ./cells { Unusual }
 import ./delivery
 import ./inputs { BadInput }
 import ./output
@@ -17,7 +16,6 @@ import ./released { Released }
 import ./report { Report }
 import ./request_file
 import ./requests { Requests }
-import ./sheet { Mistake }
 import ./stock_file
 import ./summary { Days }
 import ./tariff

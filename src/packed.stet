@@ -9,17 +9,17 @@ data Field { column: Size, bits: u64, word: Size, rotation: u8 }
 
 // A row is stored as its difference from `first_row`. So when more bits start to vary, they get a
 // new field, whose zeros are already right for the earlier rows.
-pub type Table {
+pub type PackedTable {
   first_row: List<u64> = [],
   fields: List<Field> = [],
   words: List<Blocks<u64>> = [],  // The first word of every row, then the second, and so on.
   free_bits: u64 = 0,             // In the last word.
 }
 
-pub fn Table.new() -> Table { Table {} }
+pub fn PackedTable.new() -> PackedTable { PackedTable {} }
 
 // Sets these rows, which are all below `size`, from the start of each column.
-pub simd fn Table.put(edit self, rows: [u32], columns: [List<u64>], size: Size) {
+pub simd fn PackedTable.put(edit self, rows: [u32], columns: [List<u64>], size: Size) {
   simd512.enable()
   if rows.is_empty() { return }
   if @first_row.is_empty() { @first_row = columns.map(column => column[0]) }
@@ -45,7 +45,7 @@ pub simd fn Table.put(edit self, rows: [u32], columns: [List<u64>], size: Size) 
 }
 
 // Adds fields for any of these bits that have none. Going by whole hex digits keeps the fields few.
-fn Table.make_room(edit self, column: Size, varying: u64) {
+fn PackedTable.make_room(edit self, column: Size, varying: u64) {
   var homeless =
     ((varying | (varying >> 1) | (varying >> 2) | (varying >> 3)) & 0x1111_1111_1111_1111) * 15
   for field in @fields {
@@ -72,14 +72,14 @@ fn Table.make_room(edit self, column: Size, varying: u64) {
   }
 }
 
-pub spec fn Table.cell(self, row: u32, column: Int) -> u64 {
+pub spec fn PackedTable.cell(self, row: u32, column: Int) -> u64 {
   opaque
 
   @cell_from(@fields.size, row, column)
 }
 
 // What the first `count` fields make of a cell.
-spec fn Table.cell_from(self, count: Int, row: u32, column: Int) -> u64 {
+spec fn PackedTable.cell_from(self, count: Int, row: u32, column: Int) -> u64 {
   decreases count
 
   field = @fields.get(count - 1) else return @first_row.get(column) else 0
@@ -91,7 +91,7 @@ spec fn Table.cell_from(self, count: Int, row: u32, column: Int) -> u64 {
 inline fn Field.unpack(self, word: u64) -> u64 { word.rotate_right(@rotation) & @bits }
 
 // Returns these rows, a column at a time. There has to be at least one.
-pub simd fn Table.get(self, rows: [u32]) -> List<List<u64>> {
+pub simd fn PackedTable.get(self, rows: [u32]) -> List<List<u64>> {
   // A row reads the same whichever others are read with it.
   claim every column, numbers in result {
     numbers.size == rows.size and every at, row in rows { numbers[at] == @cell(row, column) }
@@ -121,7 +121,7 @@ inline fn Field.unpack_into(self, words: [u64], edit numbers: [u64]) {
 }
 
 // Moves each row of `from` to the matching one of `to`, all at once.
-pub fn Table.move_rows(edit self, from: [u32], to: [u32]) {
+pub fn PackedTable.move_rows(edit self, from: [u32], to: [u32]) {
   for stored in @words { stored.prefetch(from) }
   for edit stored in @words { stored.scatter(to, stored.gather(from)) }
 }

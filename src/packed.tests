@@ -2,8 +2,8 @@ fn columns_of(rows: [[u64; 3]]) -> List<List<u64>> {
   List.filled_by(3, column => rows.map(row => row[column]))
 }
 
-fn table_of(batches: [List<[u64; 3]>]) -> Table {
-  var table = Table.new(), size = 0
+fn table_of(batches: [List<[u64; 3]>]) -> PackedTable {
+  var table = PackedTable.new(), size = 0
   for batch in batches {
     table.put(
       List.filled_by(batch.size, at => u32(size + at)),

@@ -9,7 +9,7 @@ import ./ledger { Place }
 import ./plan { Owners }
 import ./prices { Prices }
 import ./requests { Request, Requests }
-import ./tables { Rows, Style, Table }
+import ./tables { Rows, Style, QuoteTable }
 import ./tariff { Route }
 import ./wines { VintageCode, no_vintage }
 
@@ -30,12 +30,14 @@ fn Report.rows_of(self, take batch: List<Case>, routes: [Route]) -> Rows {
 // Most lines are shorter than this.
 const line_bytes = 144
 
-fn Report.new_tables(self) -> List<Table> { Route.all.map(route => Table.new(@style, route)) }
+fn Report.new_tables(self) -> List<QuoteTable> {
+  Route.all.map(route => QuoteTable.new(@style, route))
+}
 
 // A long statement is spread over many pages, which each have a copy of their table's measurements.
 pub type StatementPage =
   | whole(Owners)
-  | rows(owner: u32, table: Table, from: Size, to: Size)
+  | rows(owner: u32, table: QuoteTable, from: Size, to: Size)
   | refusals(owner: u32, route: Route, places: List<Place>)
 
 // Plans the statements of the first `owner_count` owners. A page has about `page_cases`. A
@@ -59,7 +61,7 @@ pub fn Report.plan_statements(
   plans.flatten()
 }
 
-data Survey { table: Table, refused: List<Place> }
+data Survey { table: QuoteTable, refused: List<Place> }
 
 fn Report.plan_long_statement(self, owner: u32, page_cases: Size) -> List<StatementPage> {
   surveys = parallel.filled_by(@cellar.stock.count_of(owner).ceil_div(page_cases), page => {
@@ -70,7 +72,7 @@ fn Report.plan_long_statement(self, owner: u32, page_cases: Size) -> List<Statem
 
   var pages = List<StatementPage>()
   for route in Route.all {
-    var table = Table.new(@style, route), refused = List<Place>()
+    var table = QuoteTable.new(@style, route), refused = List<Place>()
     for by_route in surveys {
       table.include(@style, by_route[Int(route)].table)
       refused.extend(by_route[Int(route)].refused)
@@ -87,7 +89,7 @@ fn Report.plan_long_statement(self, owner: u32, page_cases: Size) -> List<Statem
 }
 
 fn Report.survey(self, rows: Rows, route: Route) -> Survey {
-  var table = Table.new(@style, route), refused = List<Place>()
+  var table = QuoteTable.new(@style, route), refused = List<Place>()
   table.measure(@style, rows, 0, rows.size())
   for at, refusal in rows.prices.quotes(route).refusals {
     if refusal is not none { refused.push(rows.prices.cases[at].place) }
@@ -109,7 +111,7 @@ pub fn Report.statement_page(self, page: StatementPage) -> Buffer {
   }
 }
 
-fn Report.page_of_rows(self, owner: u32, table: Table, from: Size, to: Size) -> Buffer {
+fn Report.page_of_rows(self, owner: u32, table: QuoteTable, from: Size, to: Size) -> Buffer {
   rows = @rows_of(@cellar.stock.some_cases_of(owner, from, to), [table.route])
   var out = Buffer.new(rows.size() * line_bytes)
   if from == 0 {
@@ -254,7 +256,7 @@ fn Report.put_pick_list(
   picks: Picks,
   rows: Rows,
   first: Size,
-  edit table: Table,
+  edit table: QuoteTable,
   edit out: Buffer,
 ) {
   proved require table.route == request.route
@@ -266,7 +268,7 @@ fn Report.put_pick_list(
     first,
   )
   claim table.route == request.route
-  claim before Table.put_rows(printed, _, _, from, to, _) {
+  claim before QuoteTable.put_rows(printed, _, _, from, to, _) {
     printed.route == request.route
       and from == first
       and to == first + picks.given(request.turn).size
@@ -322,7 +324,14 @@ fn put_cases_asked_for(request: Request, edit out: Buffer) {
 }
 
 // A row for each case that has a quote, a row of sums, and a line for each case that has none.
-fn Report.put_quotes(self, edit table: Table, rows: Rows, from: Size, to: Size, edit out: Buffer) {
+fn Report.put_quotes(
+  self,
+  edit table: QuoteTable,
+  rows: Rows,
+  from: Size,
+  to: Size,
+  edit out: Buffer,
+) {
   table.clear()
   table.measure(@style, rows, from, to)
   table.put_headings(@style, edit out)

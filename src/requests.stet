@@ -3,7 +3,7 @@
 import ./bottles { Bottles }
 import ./catalog { Catalog }
 import ./names { Names }
-import ./packed { Table }
+import ./packed { PackedTable }
 import ./sheet
 import ./tariff { Route }
 import ./tidying { TidyName }
@@ -53,7 +53,7 @@ pub type Part {
   pub routes: Names = Names.new(),
   pub ids: Names,  // As they were typed.
   owners: List<u32> = [],
-  table: Table = Table.new(),  // The other columns.
+  table: PackedTable = PackedTable.new(),  // The other columns.
   maybe_named: List<MaybeNamed> = [],
 }
 
@@ -101,7 +101,7 @@ data Legend {
 pub type Requests {
   pub readonly catalog: Catalog,
   pub readonly owners: List<u32> = [],  // By turn.
-  tables: List<Table> = [],
+  tables: List<PackedTable> = [],
   legends: List<Legend> = [],
 }
 
@@ -133,7 +133,7 @@ pub fn Requests.new(take parts: List<Part>) -> Requests? {
       ids,
     })
 
-    requests.tables.push(replace(edit part.table, Table.new()))
+    requests.tables.push(replace(edit part.table, PackedTable.new()))
   }
 
   requests

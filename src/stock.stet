@@ -5,13 +5,13 @@ import unicode
 import ./bottles { Bottles }
 import ./cases { Case, Id }
 import ./catalog { Catalog }
+import ./kept_rows { are_in_order, keep_rows }
 import ./ledger { Draft, Ledger, Place }
 import ./names { Names }
 import ./sheet
 import ./units {
   DeclaredValue, ExchangeRate, ExchangeRates, Foreign, KnownStrength, Strength, Volume,
 }
-import ./wanted
 import ./wines { Vintage, VintageCode }
 
 pub type Column =
@@ -50,9 +50,9 @@ pub inline fn Batch.set_id(edit self, row: Int, id: Id) {
 }
 
 pub fn Batch.keep_only(edit self, rows: [Size]) {
-  proved require wanted.are_in_order(rows)
+  proved require are_in_order(rows)
 
-  for edit column in @columns { wanted.keep_rows(rows, edit column) }
+  for edit column in @columns { keep_rows(rows, edit column) }
   @size = rows.size
 }
 

@@ -8,6 +8,7 @@ import ./catalog { Catalog }
 import ./cells { Cells, Unusual }
 import ./columns { Cache, Hasher }
 import ./id_set { IdSet }
+import ./kept_rows { are_in_order }
 import ./names
 import ./pieces { Cuts, Pieces, Source }
 import ./released { Released }
@@ -15,7 +16,7 @@ import ./sheet { Mistake }
 import ./stock { Batch, Part, Stock }
 import ./tidying { TidyName }
 import ./units { DeclaredValue, ExchangeRate, ExchangeRates, Name, Strength }
-import ./wanted { Wanted, are_in_order }
+import ./wanted { Wanted }
 import ./wines { Vintage, Wine }
 
 pub data CaseRow {

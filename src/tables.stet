@@ -96,7 +96,7 @@ inline fn Widths.widen(edit self, other: Widths) {
 }
 
 // The widths and sums of the quotes that have been measured. No amount is wider than its sum.
-pub type Table {
+pub type QuoteTable {
   pub readonly route: Route,
   pub readonly rows: Size = 0,
   widths: Widths = Widths {},
@@ -104,18 +104,18 @@ pub type Table {
   ends: List<Size>,  // Where each column of amounts ends, counting from the start of the bottles.
 }
 
-pub fn Table.new(style: Style, route: Route) -> Table {
+pub fn QuoteTable.new(style: Style, route: Route) -> QuoteTable {
   columns = style.amount_headings[Int(route)].size
-  Table { route, sums: List.filled(columns, i128(0)), ends: List.filled(columns, 0) }
+  QuoteTable { route, sums: List.filled(columns, i128(0)), ends: List.filled(columns, 0) }
 }
 
-pub fn Table.clear(edit self) {
+pub fn QuoteTable.clear(edit self) {
   @sums.fill(0)
-  self = Table { route: @route, sums: @sums.take(), ends: @ends.take() }
+  self = QuoteTable { route: @route, sums: @sums.take(), ends: @ends.take() }
 }
 
 // Makes room for the cases in `from..to` that have a quote.
-pub simd fn Table.measure(edit self, style: Style, rows: Rows, from: Size, to: Size) {
+pub simd fn QuoteTable.measure(edit self, style: Style, rows: Rows, from: Size, to: Size) {
   quotes = rows.prices.quotes(@route)
   var widths = @widths, count = 0
   refusals = quotes.refusals[from..to]
@@ -132,7 +132,7 @@ pub simd fn Table.measure(edit self, style: Style, rows: Rows, from: Size, to: S
 }
 
 // Makes room for the quotes that `other` has measured.
-pub fn Table.include(edit self, style: Style, other: Table) {
+pub fn QuoteTable.include(edit self, style: Style, other: QuoteTable) {
   @widths.widen(other.widths)
   @rows += other.rows
   for column, edit sum in @sums { sum += other.sums[column] }
@@ -155,7 +155,7 @@ inline fn sum_of(amounts: [Cents]) -> i128 {
   sum
 }
 
-inline fn Table.place_amounts(edit self, style: Style) {
+inline fn QuoteTable.place_amounts(edit self, style: Style) {
   var end = @widths.bottles
   for column, (_, heading_width) in style.amount_headings[Int(@route)] {
     end += gap + max(heading_width, dollars.width(@sums[column]))
@@ -165,14 +165,14 @@ inline fn Table.place_amounts(edit self, style: Style) {
 
 fn Style.long_id(self, case: Case) -> (Text, Size) { labels.cell(@stock.id_text(case)) }
 
-inline fn Table.wine_start(self) -> Int { @widths.id + gap }
+inline fn QuoteTable.wine_start(self) -> Int { @widths.id + gap }
 
-inline fn Table.bottles_start(self) -> Int { @wine_start() + @widths.wine + gap }
+inline fn QuoteTable.bottles_start(self) -> Int { @wine_start() + @widths.wine + gap }
 
-inline fn Table.last_end(self) -> Int { @ends[@ends.size - 1] }
+inline fn QuoteTable.last_end(self) -> Int { @ends[@ends.size - 1] }
 
 // A table with no rows has no headings and no sums.
-pub fn Table.put_headings(self, style: Style, edit out: Buffer) {
+pub fn QuoteTable.put_headings(self, style: Style, edit out: Buffer) {
   if @rows == 0 { return }
   headings = style.amount_headings[Int(@route)]
   size = @bottles_start() + @last_end() + headings.sum(((text, width)) => text.size - width)
@@ -193,10 +193,10 @@ pub fn Table.put_headings(self, style: Style, edit out: Buffer) {
 inline fn put(edit line: [u8], at: Int, text: [u8]) { line[at..][..text.size].copy_from(text) }
 
 // Writes a row for each case in `from..to` that has a quote. They have to have been measured.
-pub fn Table.put_rows(self, style: Style, rows: Rows, from: Size, to: Size, edit out: Buffer) {
+pub fn QuoteTable.put_rows(self, style: Style, rows: Rows, from: Size, to: Size, edit out: Buffer) {
   claim every at in from..min(to, rows.size()) {
     if rows.are_quoted(@route, at, at + 1) {
-      any Table.put_run(first: start, count: size) returned _ { start <= at < start + size }
+      any QuoteTable.put_run(first: start, count: size) returned _ { start <= at < start + size }
     }
   }
 
@@ -214,10 +214,19 @@ pub fn Table.put_rows(self, style: Style, rows: Rows, from: Size, to: Size, edit
 const longest_run = 64
 
 // Names spill spaces to their right and amounts to their left, so this works in from each end.
-simd fn Table.put_run(self, style: Style, rows: Rows, first: Size, count: Size, edit out: Buffer) {
+simd fn QuoteTable.put_run(
+  self,
+  style: Style,
+  rows: Rows,
+  first: Size,
+  count: Size,
+  edit out: Buffer,
+) {
   require count <= longest_run
   proved require rows.are_quoted(@route, first, first + count)
-  claim before Table.put_amounts(_, _, start, starts, _) { start == first and starts.size == count }
+  claim before QuoteTable.put_amounts(_, _, start, starts, _) {
+    start == first and starts.size == count
+  }
 
   simd512.enable()
   (run, labeled) = (rows.prices.cases[first..][..count], rows.wines[first..][..count])
@@ -257,7 +266,7 @@ fn Style.put_long_id(self, case: Case, edit out: Buffer) {
 }
 
 // This is the only place where a case's amounts are written.
-inline fn Table.put_amounts(self, rows: Rows, first: Size, origins: [Size], edit text: [u8]) {
+inline fn QuoteTable.put_amounts(self, rows: Rows, first: Size, origins: [Size], edit text: [u8]) {
   proved require rows.are_quoted(@route, first, first + origins.size)
   claim before put_column(amounts, _, start, starts, end, _) {
     start == first
@@ -307,7 +316,7 @@ inline fn are_small(amounts: [Cents]) -> Bool {
   largest < least_large
 }
 
-pub fn Table.put_sums(self, edit out: Buffer) {
+pub fn QuoteTable.put_sums(self, edit out: Buffer) {
   if @rows == 0 { return }
   size = @bottles_start() + @last_end()
   out.add_with(size + 1, (edit line) => {
