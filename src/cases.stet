@@ -51,8 +51,8 @@ pub inline fn Id.short(text: [u8], size: Int) -> Id? {
 
   if not 1 <= size <= short_id_bytes { return none }
   bytes = text[..short_id_bytes + 1]
-  unusual = masks.bitmask_x16(k => names.is_unusual(bytes[k], bytes[k + 1]))
-  if unusual.trailing_zeros() < size or bytes[0] == ' ' or bytes[size - 1] == ' ' { return none }
+  suspects = masks.bitmask_x16(k => names.may_not_be_bare(bytes[k], bytes[k + 1]))
+  if suspects.trailing_zeros() < size or bytes[0] == ' ' or bytes[size - 1] == ' ' { return none }
   mask = leading_masks[16 - size..][..16]
   Id {
     head: (bytes.load_le64(0) ^ eight_spaces) & mask.load_le64(0),

@@ -214,8 +214,8 @@ pub inline fn is_bare_ascii(text: [u8], size: Size) -> Bool {
   claim if result { size <= text.size and names.is_own_spelling(text[..size]) }
 
   head = text[..33]
-  unusual = masks.bitmask_x32(k => names.is_unusual(head[k], head[k + 1]))
-  1 <= size <= unusual.trailing_zeros() and head[0] != ' ' and head[size - 1] != ' '
+  suspects = masks.bitmask_x32(k => names.may_not_be_bare(head[k], head[k + 1]))
+  1 <= size <= suspects.trailing_zeros() and head[0] != ' ' and head[size - 1] != ' '
 }
 
 // The same for any cell.

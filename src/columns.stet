@@ -15,8 +15,8 @@ import ./units { CellValue, Foreign }
 pub simd fn check(cells: Cells, column: Size) {
   cells.each(column, (_, text, size) => {
     head = text[..64]
-    unusual = masks.bitmask_x64(k => (i8.wrap(head[k]) <= 0x0d) | (head[k] == '"'))
-    if unusual.trailing_zeros() < size { _ = contents(text[..size]) }
+    suspects = masks.bitmask_x64(k => (i8.wrap(head[k]) <= 0x0d) | (head[k] == '"'))
+    if suspects.trailing_zeros() < size { _ = contents(text[..size]) }
   })
 }
 

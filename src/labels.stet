@@ -8,16 +8,16 @@ import ./cases
 
 // Whether this text is certainly safe to print as it is, with one column for each character. That's
 // so of printable ASCII, and of U+00C0 to U+02FF, which has the accented Latin letters.
-fn is_plain(text: [u8]) -> Bool { not text.any(is_unusual) }
+fn is_plain(text: [u8]) -> Bool { not text.any(may_not_be_plain) }
 
-inline fn is_unusual(byte: u8) -> Bool {
+inline fn may_not_be_plain(byte: u8) -> Bool {
   (byte < ' ') | (byte == 0x7f) | (byte == 0xc2) | (byte >= 0xcc)
 }
 
 // The same for the first `size` bytes of `text`, except that it's false if they don't fit a vector.
 inline fn is_short_and_plain(text: [u8], size: Size) -> Bool {
   head = text[..buffer.margin]
-  masks.bitmask_x64(k => is_unusual(head[k])).trailing_zeros() >= size
+  masks.bitmask_x64(k => may_not_be_plain(head[k])).trailing_zeros() >= size
 }
 
 // Adds a name as it's shown outside a table.

@@ -117,7 +117,7 @@ pub fn is_spelled_as_is(text: [u8]) -> Bool {
 }
 
 // Text with no such byte, and no space at either end, is ASCII that's its own spelling.
-pub inline fn is_unusual(byte: u8, next: u8) -> Bool {
+pub inline fn may_not_be_bare(byte: u8, next: u8) -> Bool {
   (byte < ' ') | (byte > '~') | (byte == '"') | ((byte == ' ') & (next == ' '))
 }
 
