@@ -4,7 +4,7 @@ import time { Date }
 import ./ledger { Place }
 import ./names
 import ./units { DeclaredValue, ExchangeRate, KnownStrength, Volume }
-import ./wines { VintageCode }
+import ./vintages { VintageCode }
 
 // `owner`, `wine`, `wine_key` and `bottles` are numbers in the stock's catalog.
 pub data Case {

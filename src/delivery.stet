@@ -10,7 +10,7 @@ import ./rules
 import ./tariff { Charge, Kind, Route }
 import ./tidying { TidyName }
 import ./units { Amount, Sgd }
-import ./wines { Wine }
+import ./vintages { vintage_of }
 
 // A row for each case, in the order that they're printed.
 pub fn rows(cellar: Cellar, requests: Requests, picks: Picks, ref: TidyName) -> List<ReleaseRow> {
@@ -99,8 +99,8 @@ fn row_for(cellar: Cellar, quoted: Prices, at: Size, route: Route, ref: TidyName
     day: cellar.day,
     id: RecordedId.read(cellar.stock.id_text(case)) else panic("a stored id isn't blank"),
     owner: TidyName.read(names.owners.get(case.owner)) else panic("a stored owner isn't blank"),
-    wine: Wine.read(names.wines.get(case.wine)) else panic("a stored wine isn't blank"),
-    vintage: wines.vintage_of(case.vintage),
+    wine: TidyName.read(names.wines.get(case.wine)) else panic("a stored wine isn't blank"),
+    vintage: vintage_of(case.vintage),
     bottles: Bottles.read(names.bottles.get(case.bottles)) else panic("stored bottles are valid"),
     abv: case.abv,
     route,

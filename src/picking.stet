@@ -4,7 +4,7 @@ import ./prices { Prices }
 import ./requests { Request }
 import ./shelves { Offer, Order, Round, Shelf, hand_out, has_no_repeats, is_not_passed_over }
 import ./stock { Stock }
-import ./wines { VintageCode, no_vintage }
+import ./vintages { VintageCode, no_vintage }
 
 // Owners have to match exactly, since two accounts may differ only by a capital letter.
 pub spec fn matches(stock: Stock, case: Case, request: Request) -> Bool {

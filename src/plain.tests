@@ -5,12 +5,12 @@ import time { Date }
 import unicode
 import ./release_file { RecordedId, ReleaseRow }
 import ./request_file { RequestRow }
+import ./rules
 import ./stock_file { CaseRow }
 import ./tariff { Charge, Kind, Route, Tariff }
 import ./tidying { TidyName }
 import ./units { Sgd }
-import ./wines { Vintage, Wine }
-import ./rules
+import ./vintages { Vintage }
 
 pub data Quote { value: Sgd, lines: List<Sgd>, total: Sgd }
 pub type Answer = quoted(Quote) | refused(rules.Refusal)
@@ -224,7 +224,7 @@ fn case_cells(case: CaseRow) -> List<Text> {
   [case.id.text, label(case.wine, case.vintage), "{case.bottles}"]
 }
 
-fn label(wine: Wine, vintage: Vintage?) -> Text {
+fn label(wine: TidyName, vintage: Vintage?) -> Text {
   if vintage is some(known) { "{wine} {known}" } else { "{wine}" }
 }
 

@@ -12,7 +12,7 @@ import ./sheet { Mistake }
 import ./tariff { Route }
 import ./tidying { TidyName, is_apostrophe }
 import ./units { Amount, Strength }
-import ./wines { Vintage, Wine }
+import ./vintages { Vintage }
 
 // A tidied id, with the apostrophes that its row has. An older record may have both A'1 and A’1,
 // which were two cases when they left, so that isn't a case that's listed twice.
@@ -36,7 +36,7 @@ pub data ReleaseRow {
   day: Date,
   id: RecordedId,
   owner: TidyName,
-  wine: Wine,
+  wine: TidyName,
   vintage: Vintage?,
   bottles: Bottles,
   abv: Strength?,

@@ -9,9 +9,9 @@ import ./ledger { Place }
 import ./plan { Owners }
 import ./prices { Prices }
 import ./requests { Request, Requests }
-import ./tables { Rows, Style, QuoteTable }
+import ./tables { QuoteTable, Rows, Style }
 import ./tariff { Route }
-import ./wines { VintageCode, no_vintage }
+import ./vintages { VintageCode, no_vintage, padded_vintage, vintage_size }
 
 part proofs/report
 
@@ -357,6 +357,6 @@ fn Report.put_refusals(self, route: Route, rows: Rows, from: Size, to: Size, edi
 
 fn Report.put_wine(self, wine: u32, vintage: VintageCode, edit out: Buffer) {
   labels.put_in_sentence(@cellar.stock.catalog.wines, wine, edit out)
-  size = wines.vintage_size(vintage) + Int(vintage != no_vintage)
-  out.add_with(size, (edit room) => room.store_le32(1, wines.padded_vintage(vintage)))
+  size = vintage_size(vintage) + Int(vintage != no_vintage)
+  out.add_with(size, (edit room) => room.store_le32(1, padded_vintage(vintage)))
 }

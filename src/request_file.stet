@@ -8,11 +8,11 @@ import ./requests { Batch, CaseCount, Part, Requests }
 import ./sheet { Mistake }
 import ./tariff { Route }
 import ./tidying { TidyName }
-import ./wines { Vintage, Wine }
+import ./vintages { Vintage }
 
 pub data RequestRow {
   owner: TidyName,
-  wine: Wine,
+  wine: TidyName,
   vintage: Vintage?,  // If this is none, any vintage will do.
   bottles: Bottles?,  // If this is none, any bottles will do.
   cases: CaseCount,
@@ -45,7 +45,7 @@ pub fn pack(rows: [RequestRow]) -> Requests {
   batch.reset(rows.size)
   for at, row in rows {
     batch.column(:owner)[at] = part.catalog.owners.add(row.owner.text)
-    batch.column(:wine)[at] = part.catalog.add_wine(row.wine.text())
+    batch.column(:wine)[at] = part.catalog.add_wine(row.wine.text)
     batch.column(:vintage)[at] = part.vintages.add(row.vintage?.text() else "")
     batch.column(:bottles)[at] = part.bottles.add(row.bottles?.text() else "")
     batch.column(:cases)[at] = part.counts.add("{row.cases}")

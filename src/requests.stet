@@ -7,7 +7,7 @@ import ./packed { PackedTable }
 import ./sheet
 import ./tariff { Route }
 import ./tidying { TidyName }
-import ./wines { Vintage, VintageCode }
+import ./vintages { Vintage, VintageCode, vintage_code }
 
 pub type CaseCount = Size where it >= 1, "must be at least 1"
 
@@ -126,7 +126,7 @@ pub fn Requests.new(take parts: List<Part>) -> Requests? {
       first_turn,
       end_turn: requests.size(),
       wines: numbers[at].wines,
-      vintages: (try sheet.decode_all<Vintage?>(part.vintages)).map(wines.vintage_code),
+      vintages: (try sheet.decode_all<Vintage?>(part.vintages)).map(vintage_code),
       bottles,
       counts,
       routes: try sheet.decode_all<Route>(part.routes),

@@ -10,7 +10,7 @@ pub fn expect_rows(requests: Requests, rows: [RequestRow]) {
     row = rows[turn]
     expect request.turn == turn and names.owners.get(request.owner) == row.owner.text
     expect names.wines.get(request.wine) == "{row.wine}"
-    expect request.vintage == wines.vintage_code(row.vintage)
+    expect request.vintage == vintages.vintage_code(row.vintage)
     expect request.bottles.map(number => Text(names.bottles.get(number))) == row.bottles?.text()
     expect request.cases == row.cases and request.route == row.route
     expect request.id == row.id()

@@ -12,7 +12,7 @@ import ./sheet
 import ./units {
   DeclaredValue, ExchangeRate, ExchangeRates, Foreign, KnownStrength, Strength, Volume,
 }
-import ./wines { Vintage, VintageCode }
+import ./vintages { Vintage, VintageCode, vintage_code }
 
 pub type Column =
   | owner
@@ -142,7 +142,7 @@ fn Part.take_legend(
 
   Legend {
     wines: wine_numbers.map(wine => WineNumbers { wine, key: catalog.wine_keys[wine] }),
-    vintages: (try sheet.decode_all<Vintage?>(@vintages)).map(wines.vintage_code),
+    vintages: (try sheet.decode_all<Vintage?>(@vintages)).map(vintage_code),
     contents: (try sheet.decode_all<Bottles>(@bottles)).map(bottles => {
       Contents { bottles: catalog.bottles.add(bottles.text()), volume: bottles.volume }
     }),

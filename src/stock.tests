@@ -18,7 +18,7 @@ pub fn expect_rows(stock: Stock, rows: [CaseRow]) {
     expect names.wines.get(case.wine) == "{row.wine}"
     expect keys.get_or_insert(unicode.name_key("{row.wine}"), case.wine_key) == case.wine_key
     expect names.bottles.get(case.bottles) == "{row.bottles}" and case.volume == row.bottles.volume
-    expect case.vintage == wines.vintage_code(row.vintage)
+    expect case.vintage == vintages.vintage_code(row.vintage)
     expect case.abv?.units == if row.abv == 0 { none } else { row.abv?.units }
     expect case.value == row.value and case.exchange_rate == row.exchange_rate
     expect case.arrived == cases.calendar_day(row.arrived)

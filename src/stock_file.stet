@@ -16,13 +16,13 @@ import ./sheet { Mistake }
 import ./stock { Batch, Part, Stock }
 import ./tidying { TidyName }
 import ./units { DeclaredValue, ExchangeRate, ExchangeRates, Name, Strength }
+import ./vintages { Vintage }
 import ./wanted { Wanted }
-import ./wines { Vintage, Wine }
 
 pub data CaseRow {
   id: TidyName,
   owner: TidyName,
-  wine: Wine,
+  wine: TidyName,
   vintage: Vintage?,
   bottles: Bottles,
   abv: Strength?,  // This is none or 0 if the strength is unknown.
@@ -117,7 +117,7 @@ pub fn pack(rows: [CaseRow], rates: ExchangeRates, wanted: Wanted) -> Stock {
     for at, row in some_rows {
       batch.set_id(at, Id.of(row.id.text, edit batch.long_ids))
       batch.column(:owner)[at] = part.catalog.owners.add(row.owner.text)
-      batch.column(:wine)[at] = part.catalog.add_wine(row.wine.text())
+      batch.column(:wine)[at] = part.catalog.add_wine(row.wine.text)
       batch.column(:vintage)[at] = part.vintages.add(row.vintage?.text() else "")
       batch.column(:bottles)[at] = part.bottles.add(row.bottles.text())
       batch.column(:abv)[at] = part.strengths.add(row.abv?.text() else "")

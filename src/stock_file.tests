@@ -167,8 +167,9 @@ test "a scan keeps every case that's asked for, however it's cut" (seed: u64) {
   cuts = Cuts { parts: 1 + rng.below(4), piece_bytes: 1 + rng.below(5000) }
   kept = scan(:text(text), rates, Wanted.for_requests(packed), cuts)
   for turn, request in packed.in_turn(0, asked.size) {
+    (owner, wine_key) = (asked[turn].owner, unicode.name_key(asked[turn].wine.text))
     expected =
-      rows.filter(row => row.owner == asked[turn].owner and row.wine.key == asked[turn].wine.key)
+      rows.filter(row => row.owner == owner and unicode.name_key(row.wine.text) == wine_key)
     held = kept.cases_of(request.owner, request.owner + 1)
       .filter(case => case.wine_key == request.wine_key)
     expect held.map(case => kept.id_text(case)) == expected.map(row => row.id.text)

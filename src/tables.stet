@@ -8,7 +8,7 @@ import ./labels { Label, Labels }
 import ./prices { Cents, Prices }
 import ./stock { Stock }
 import ./tariff { Route, Tariff }
-import ./wines { no_vintage, vintage_size }
+import ./vintages { no_vintage, padded_vintage, vintage_size }
 
 const gap = 2
 
@@ -245,7 +245,7 @@ simd fn QuoteTable.put_run(
       }
 
       style.wines.put(wine, edit line[wine_start..])
-      line.store_le32(wine_start + wine.size + 1, wines.padded_vintage(case.vintage))
+      line.store_le32(wine_start + wine.size + 1, padded_vintage(case.vintage))
       line[origin + last_end] = '\n'
     })
   }

@@ -1,7 +1,7 @@
 // The one form in which case ids, refs, owners, wines and headings are compared and printed.
 import unicode
 
-// A case's id, a ref or an owner that has been tidied, and isn't blank.
+// A case's id, a ref, an owner or a wine that has been tidied, and isn't blank.
 pub type TidyName { pub readonly text: Text }
 
 pub TidyName is Shown {

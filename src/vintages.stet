@@ -1,23 +1,5 @@
-// A wine's name and vintage, as the stock and the requests write them.
+// A wine's vintage, as the files write it and as a case holds it.
 import time
-import unicode
-import ./tidying { TidyName }
-
-// Two wines are the same if their keys are, so capitals don't matter.
-pub type Wine { name: Text, pub readonly key: Text }
-
-pub Wine is Shown {
-  fn text(self) -> Text { @name }
-}
-
-pub Wine is FromText {
-  misfit = "can't be blank"
-
-  fn read(typed: Str) -> Wine? {
-    name = (try TidyName.read(typed)).text
-    Wine { name, key: unicode.name_key(name) }
-  }
-}
 
 pub type Vintage = year(time.Year) | non_vintage
 
