@@ -1,10 +1,11 @@
 // Reads a file of requests.
 import csv
+import ./batches { Batch }
 import ./bottles { Bottles }
 import ./cells { Unusual }
 import ./columns { Cache }
 import ./pieces { Cuts, Pieces, Source }
-import ./requests { Batch, CaseCount, Part, Requests }
+import ./requests { CaseCount, Column, Part, Requests }
 import ./sheet { Mistake }
 import ./tariff { Route }
 import ./tidying { TidyName }
@@ -41,10 +42,10 @@ pub fn parse(text: Str) -> List<RequestRow> {
 }
 
 pub fn pack(rows: [RequestRow]) -> Requests {
-  var part = Part.new(), batch = Batch.new()
+  var part = Part.new(), batch = Batch.new(Column.all)
   batch.reset(rows.size)
   for at, row in rows {
-    batch.column(:owner)[at] = part.catalog.owners.add(row.owner.text)
+    batch.owners()[at] = part.catalog.owners.add(row.owner.text)
     batch.column(:wine)[at] = part.catalog.add_wine(row.wine.text)
     batch.column(:vintage)[at] = part.vintages.add(row.vintage?.text() else "")
     batch.column(:bottles)[at] = part.bottles.add(row.bottles?.text() else "")
@@ -64,12 +65,12 @@ pub fn scan(source: Source, cuts: Cuts = Cuts {}) -> Requests {
 }
 
 fn scan_part(edit file: Pieces) -> Part {
-  var part = Part.new(), batch = Batch.new()
+  var part = Part.new(), batch = Batch.new(Column.all)
   var caches = List.filled(5, Cache.new())
   while file.next() {
     found = file.cells
     batch.reset(found.rows)
-    columns.number(found, file.column("owner"), edit part.catalog.owners, edit batch.column(:owner))
+    columns.number(found, file.column("owner"), edit part.catalog.owners, edit batch.owners())
     part.catalog.number_wines(found, file.column("wine"), edit batch.column(:wine))
     caches[0].number(found, file.column("vintage"), edit part.vintages, edit batch.column(:vintage))
     caches[1].number(found, file.column("bottles"), edit part.bottles, edit batch.column(:bottles))

@@ -1,5 +1,6 @@
 // What owners ask for. Like the stock, the requests are packed in parts that have their own
 // numbers.
+import ./batches { Batch, Numbered }
 import ./bottles { Bottles }
 import ./catalog { Catalog }
 import ./names { Names }
@@ -29,21 +30,12 @@ pub spec fn Request.chooses_no_later_than(self, other: Request) -> Bool {
   if (@id is none) == (other.id is none) { @turn <= other.turn } else { @id is not none }
 }
 
-// These are numbers in a part's names.
-pub type Column = owner | wine | vintage | bottles | cases | route | id
+// The columns of a part's table. These and the owners are numbers in the part's names.
+pub type Column = wine | vintage | bottles | cases | route | id
 
-// Requests to add to a part.
-pub type Batch { columns: List<List<u64>>, size: Size = 0 }
-
-pub fn Batch.new() -> Batch { Batch { columns: List.filled(Column.all.size, []) } }
-
-// Makes room for `size` new requests in place of the old ones.
-pub fn Batch.reset(edit self, size: Size) {
-  for edit column in @columns { column.grow_to(size, 0) }
-  @size = size
+pub Column is Numbered {
+  inline fn number(self) -> Size { Int(self) }
 }
-
-pub fn Batch.column(self, column: Column) -> edit [u64] { @columns[Int(column)][..@size] }
 
 pub type Part {
   pub catalog: Catalog = Catalog.new(),
@@ -53,7 +45,7 @@ pub type Part {
   pub routes: Names = Names.new(),
   pub ids: Names,  // As they were typed.
   owners: List<u32> = [],
-  table: PackedTable = PackedTable.new(),  // The other columns.
+  table: PackedTable = PackedTable.new(),
   maybe_named: List<MaybeNamed> = [],
 }
 
@@ -74,10 +66,10 @@ pub fn Part.new() -> Part {
   Part { ids }
 }
 
-pub fn Part.add(edit self, batch: Batch) {
+pub fn Part.add(edit self, batch: Batch<Column>) {
   rows = List.filled_by(batch.size, at => u32(@owners.size + at))
-  for owner in batch.column(:owner) { @owners.push(u32(owner)) }
-  @table.put(rows, batch.columns[1..], @owners.size)
+  for owner in batch.owners() { @owners.push(u32(owner)) }
+  @table.put(rows, batch.columns, @owners.size)
   for row, id in batch.column(:id) {
     if id != empty_id {
       @maybe_named.push(MaybeNamed { id: u32(id), count: u32(batch.column(:cases)[row]) })
@@ -153,18 +145,22 @@ pub spec fn Requests.at(self, turn: Int) -> Request? {
 spec fn Requests.in_part(self, part: Int, turn: Int) -> Request? {
   (table, legend) = (try @tables.get(part), try @legends.get(part))
   row = try u32.of(turn - legend.first_turn)
-  wine = try legend.wines.get(Int(table.cell(row, 0)))
+  wine = try legend.wines.get(cell(table, row, :wine))
   Request {
     turn: try Size.of(turn),
     owner: try @owners.get(turn),
     wine,
     wine_key: try @catalog.wine_keys.get(wine),
-    vintage: try legend.vintages.get(Int(table.cell(row, 1))),
-    bottles: try legend.bottles.get(Int(table.cell(row, 2))),
-    cases: try legend.counts.get(Int(table.cell(row, 3))),
-    route: try legend.routes.get(Int(table.cell(row, 4))),
-    id: try legend.ids.get(Int(table.cell(row, 5))),
+    vintage: try legend.vintages.get(cell(table, row, :vintage)),
+    bottles: try legend.bottles.get(cell(table, row, :bottles)),
+    cases: try legend.counts.get(cell(table, row, :cases)),
+    route: try legend.routes.get(cell(table, row, :route)),
+    id: try legend.ids.get(cell(table, row, :id)),
   }
+}
+
+spec fn cell(table: PackedTable, row: u32, column: Column) -> Int {
+  Int(table.cell(row, Int(column)))
 }
 
 // The requests whose turns are in `from..to`.
@@ -209,7 +205,7 @@ fn Requests.unpack(self, part: Int, turns: [u32]) -> List<Request> {
   legend = @legends[part]
   columns = @tables[part].get(turns.map(turn => u32(turn - legend.first_turn)))
   [own_wines, vintages, bottles, counts, routes, ids] =
-    columns else panic("a table has every column but the owner")
+    columns else panic("a table has every column")
   List.filled_by(turns.size, row => {
     wine = legend.wines[Int(own_wines[row])]
     Request {

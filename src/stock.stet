@@ -2,10 +2,10 @@
 //
 // Each core fills a part of its own, with its own numbers for the names that it meets.
 import unicode
+import ./batches { Batch, Numbered }
 import ./bottles { Bottles }
 import ./cases { Case, Id }
 import ./catalog { Catalog }
-import ./kept_rows { are_in_order, keep_rows }
 import ./ledger { Draft, Ledger, Place }
 import ./names { Names }
 import ./sheet
@@ -14,46 +14,21 @@ import ./units {
 }
 import ./vintages { Vintage, VintageCode, vintage_code }
 
-pub type Column =
-  | owner
-  | id_head
-  | id_tail
-  | wine
-  | vintage
-  | bottles
-  | abv
-  | currency
-  | arrived
-  | value
+// The columns of a ledger. The owners, and all of these but the id, :arrived and :value, are
+// numbers in a part's names.
+pub type Column = id_head | id_tail | wine | vintage | bottles | abv | currency | arrived | value
 
-// Cases to add to a part. All but the id, :arrived and :value are numbers in the part's names.
-pub type Batch { pub columns: List<List<u64>>, pub long_ids: List<u8> = [], pub size: Size = 0 }
-
-pub fn Batch.new() -> Batch { Batch { columns: List.filled(Column.all.size, []) } }
-
-// Makes room for `size` new cases in place of the old ones.
-pub fn Batch.reset(edit self, size: Size) {
-  for edit column in @columns { column.grow_to(size, 0) }
-  @long_ids.clear()
-  @size = size
+pub Column is Numbered {
+  inline fn number(self) -> Size { Int(self) }
 }
 
-pub inline fn Batch.column(self, column: Column) -> edit [u64] { @columns[Int(column)][..@size] }
-
-pub inline fn Batch.id(self, row: Int) -> Id {
-  Id { head: @column(:id_head)[row], tail: @column(:id_tail)[row] }
+inline fn id_at(batch: Batch<Column>, row: Int) -> Id {
+  Id { head: batch.column(:id_head)[row], tail: batch.column(:id_tail)[row] }
 }
 
-pub inline fn Batch.set_id(edit self, row: Int, id: Id) {
-  @column(:id_head)[row] = id.head
-  @column(:id_tail)[row] = id.tail
-}
-
-pub fn Batch.keep_only(edit self, rows: [Size]) {
-  proved require are_in_order(rows)
-
-  for edit column in @columns { keep_rows(rows, edit column) }
-  @size = rows.size
+pub inline fn set_id(edit batch: Batch<Column>, row: Int, id: Id) {
+  batch.column(:id_head)[row] = id.head
+  batch.column(:id_tail)[row] = id.tail
 }
 
 pub type Part {
@@ -72,10 +47,11 @@ pub type Part {
 
 pub fn Part.new(take catalog: Catalog) -> Part { Part { catalog } }
 
-// This uses up the batch.
-pub fn Part.add(edit self, edit batch: Batch) {
-  if not batch.long_ids.is_empty() { @keep_long_ids(edit batch) }
-  @draft.extend(batch.column(:owner), batch.columns[1..])
+// This uses up the batch, and empties `long_ids`, which has the text of its long ids.
+pub fn Part.add(edit self, edit batch: Batch<Column>, edit long_ids: List<u8>) {
+  if not long_ids.is_empty() { @keep_long_ids(edit batch, long_ids) }
+  long_ids.clear()
+  @draft.extend(batch.owners(), batch.columns)
 }
 
 // Call this once, after the last batch.
@@ -83,11 +59,11 @@ pub fn Part.sort(edit self) {
   @ledger = replace(edit @draft, Draft.new()).sort(@catalog.owners.count())
 }
 
-fn Part.keep_long_ids(edit self, edit batch: Batch) {
+fn Part.keep_long_ids(edit self, edit batch: Batch<Column>, long_ids: [u8]) {
   for row in 0..batch.size {
-    id = batch.id(row)
+    id = id_at(batch, row)
     if id.is_long() {
-      batch.set_id(row, Id.long(id.long_text(batch.long_ids), edit @long_ids))
+      set_id(edit batch, row, Id.long(id.long_text(long_ids), edit @long_ids))
     }
   }
 }
@@ -185,22 +161,26 @@ spec fn Stock.unpacked(self, place: Place, owner: u32) -> Case? {
   claim if result is some(case) { case.place == place and case.owner == owner }
 
   (rows, legend) = (try @ledgers.get(place.part), try @legends.get(place.part))
-  numbers = try legend.wines.get(Int(rows.cell(place.position, 2)))
-  contents = try legend.contents.get(Int(rows.cell(place.position, 4)))
+  numbers = try legend.wines.get(Int(cell(rows, place, :wine)))
+  contents = try legend.contents.get(Int(cell(rows, place, :bottles)))
   Case {
     place,
-    id: Id { head: rows.cell(place.position, 0), tail: rows.cell(place.position, 1) },
+    id: Id { head: cell(rows, place, :id_head), tail: cell(rows, place, :id_tail) },
     owner,
     wine: numbers.wine,
     wine_key: numbers.key,
-    vintage: try legend.vintages.get(Int(rows.cell(place.position, 3))),
+    vintage: try legend.vintages.get(Int(cell(rows, place, :vintage))),
     bottles: contents.bottles,
-    arrived: try u32.of(rows.cell(place.position, 7)),
+    arrived: try u32.of(cell(rows, place, :arrived)),
     volume: contents.volume,
-    abv: try legend.strengths.get(Int(rows.cell(place.position, 5))),
-    value: try DeclaredValue.of(Foreign.units(try Int.of(rows.cell(place.position, 8)))),
-    exchange_rate: try legend.exchange_rates.get(Int(rows.cell(place.position, 6))),
+    abv: try legend.strengths.get(Int(cell(rows, place, :abv))),
+    value: try DeclaredValue.of(Foreign.units(try Int.of(cell(rows, place, :value)))),
+    exchange_rate: try legend.exchange_rates.get(Int(cell(rows, place, :currency))),
   }
+}
+
+spec fn cell(rows: Ledger, place: Place, column: Column) -> u64 {
+  rows.cell(place.position, Int(column))
 }
 
 // `listed` has each case of the owners in `from..to`, just once, and no others.
@@ -278,7 +258,7 @@ fn Stock.unpack(self, part: Int, group: [u32], places: [Place], owners: [u32], e
   legend = @legends[part]
   columns = @ledgers[part].get(group.map(at => places[at].position))
   [heads, tails, own_wines, vintages, bottles, strengths, currencies, days, values] =
-    columns else panic("a ledger has every column but the owner")
+    columns else panic("a ledger has every column")
 
   // A legend's wines don't stay in the cache, and in a loop of their own the misses overlap.
   numbers = own_wines.map(wine => legend.wines[Int(wine)])

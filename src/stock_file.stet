@@ -2,6 +2,7 @@
 import csv
 import time { Date }
 import unicode
+import ./batches { Batch }
 import ./bottles { Bottles }
 import ./cases { CalendarDay, Id, calendar_day }
 import ./catalog { Catalog }
@@ -13,7 +14,7 @@ import ./names
 import ./pieces { Cuts, Pieces, Source }
 import ./released { Released }
 import ./sheet { Mistake }
-import ./stock { Batch, Part, Stock }
+import ./stock { Column, Part, Stock, set_id }
 import ./tidying { TidyName }
 import ./units { DeclaredValue, ExchangeRate, ExchangeRates, Name, Strength }
 import ./vintages { Vintage }
@@ -111,12 +112,12 @@ fn with_exchange_rate(take case: CaseRow, rates: ExchangeRates, line: Int) -> Ca
 pub fn pack(rows: [CaseRow], rates: ExchangeRates, wanted: Wanted) -> Stock {
   claim result.catalog.extends(wanted.catalog)
 
-  var part = Part.new(wanted.catalog), batch = Batch.new()
+  var part = Part.new(wanted.catalog), batch = Batch.new(Column.all), long_ids = List<u8>()
   for some_rows in rows.chunks(1024) {
     batch.reset(some_rows.size)
     for at, row in some_rows {
-      batch.set_id(at, Id.of(row.id.text, edit batch.long_ids))
-      batch.column(:owner)[at] = part.catalog.owners.add(row.owner.text)
+      set_id(edit batch, at, Id.of(row.id.text, edit long_ids))
+      batch.owners()[at] = part.catalog.owners.add(row.owner.text)
       batch.column(:wine)[at] = part.catalog.add_wine(row.wine.text)
       batch.column(:vintage)[at] = part.vintages.add(row.vintage?.text() else "")
       batch.column(:bottles)[at] = part.bottles.add(row.bottles.text())
@@ -126,7 +127,7 @@ pub fn pack(rows: [CaseRow], rates: ExchangeRates, wanted: Wanted) -> Stock {
       batch.column(:value)[at] = u64(row.value.units)
     }
 
-    part.add(edit batch)
+    part.add(edit batch, edit long_ids)
   }
 
   part.sort()
@@ -161,12 +162,13 @@ pub fn scan(
 }
 
 fn scan_part(edit file: Pieces, wanted: Wanted, released: Released) -> (Part, IdSet) {
-  var part = Part.new(wanted.catalog), batch = Batch.new(), ids = IdSet.new(file.part_bytes)
+  var part = Part.new(wanted.catalog), batch = Batch.new(Column.all), long_ids = List<u8>()
+  var ids = IdSet.new(file.part_bytes)
   var caches = List.filled(4, Cache.new()), hasher = Hasher.new()
   while file.next() {
     found = file.cells
     batch.reset(found.rows)
-    scan_ids(found, file.column("case"), edit batch, edit ids)
+    scan_ids(found, file.column("case"), edit batch, edit long_ids, edit ids)
     part.catalog.number_wines(found, file.column("wine"), edit batch.column(:wine))
     caches[0].number(found, file.column("vintage"), edit part.vintages, edit batch.column(:vintage))
     caches[1].number(found, file.column("bottles"), edit part.bottles, edit batch.column(:bottles))
@@ -199,8 +201,8 @@ fn scan_part(edit file: Pieces, wanted: Wanted, released: Released) -> (Part, Id
       file.cells.keep_only(rows)
     }
 
-    columns.number(file.cells, owner_column, edit part.catalog.owners, edit batch.column(:owner))
-    part.add(edit batch)
+    columns.number(file.cells, owner_column, edit part.catalog.owners, edit batch.owners())
+    part.add(edit batch, edit long_ids)
   }
 
   part.sort()
@@ -275,16 +277,22 @@ inline fn release_day(text: [u8], size: Size, released: Released) -> CalendarDay
   released.day_of(cells.name_in(text[..size]))
 }
 
-simd fn scan_ids(found: Cells, column: Size, edit batch: Batch, edit ids: IdSet) {
+simd fn scan_ids(
+  found: Cells,
+  column: Size,
+  edit batch: Batch<Column>,
+  edit long_ids: List<u8>,
+  edit ids: IdSet,
+) {
   claim if succeeds { has_added_ids(old ids, ids, found, column, found.rows) }
 
   spec var done = 0
   found.each(column, (row, text, size) => {
     if Id.short(text, size) is some(id) {
-      batch.set_id(row, id)
+      set_id(edit batch, row, id)
       ids.add(text, size)
     } else {
-      batch.set_id(row, scan_any_id(text, size, edit batch.long_ids, edit ids))
+      set_id(edit batch, row, scan_any_id(text, size, edit long_ids, edit ids))
     }
 
     spec done += 1
