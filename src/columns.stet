@@ -202,23 +202,19 @@ const cache_bits = 11
 data Cached { key: u64 = 0xff, number: u32 = 0 }
 
 // The numbers of one column's cells. `slots` has the recent ones that are shorter than a word.
-pub type Cache { slots: List<Cached>, all: Dictionary = Dictionary.new() }
+pub type Cache { column: Size, slots: List<Cached>, all: Dictionary = Dictionary.new() }
 
-pub fn Cache.new() -> Cache { Cache { slots: List.filled(1 << cache_bits, Cached {}) } }
+pub fn Cache.new(column: Size) -> Cache {
+  Cache { column, slots: List.filled(1 << cache_bits, Cached {}) }
+}
 
 // Gives each cell the number of its contents in `known`, for a column that has a few short values.
 // They may be blank.
-pub simd fn Cache.number(
-  edit self,
-  cells: Cells,
-  column: Size,
-  edit known: Names,
-  edit out: [u64],
-) {
+pub simd fn Cache.number(edit self, cells: Cells, edit known: Names, edit out: [u64]) {
   require out.size == cells.rows
 
   edit slots = @slots[..1 << cache_bits]
-  cells.each(column, (row, text, size) => {
+  cells.each(@column, (row, text, size) => {
     out[row] = if key_of(text, size) is some(key) and slots[slot_of(key)].key == key {
       slots[slot_of(key)].number
     } else {
@@ -226,7 +222,7 @@ pub simd fn Cache.number(
     }
   })
 
-  convert_the_rest(cells, column, edit out, (text, size) => {
+  convert_the_rest(cells, @column, edit out, (text, size) => {
     found = number_contents(text, size, edit @all, edit known)
     if key_of(text, size) is some(key) { slots[slot_of(key)] = Cached { key, number: found } }
     found

@@ -9,9 +9,9 @@ fn cells_of(column: [Str]) -> Cells {
 fn numbers(column: [Str]) -> List<u64> {
   cells = cells_of(column)
   var names = Names.new(), out = List.filled(column.size, u64(0))
-  var cached_names = Names.new(), cached = List.filled(column.size, u64(0)), cache = Cache.new()
+  var cached_names = Names.new(), cached = List.filled(column.size, u64(0)), cache = Cache.new(1)
   number(cells, 1, edit names, edit out)
-  cache.number(cells, 1, edit cached_names, edit cached)
+  cache.number(cells, edit cached_names, edit cached)
   expect cached == out
   out
 }

@@ -3,7 +3,7 @@ import csv
 import time { Date }
 import ./bottles { Bottles }
 import ./cases { CalendarDay, calendar_day }
-import ./cells { Unusual }
+import ./cells { Cells, Unusual }
 import ./columns { Cache, Hasher }
 import ./names { Names }
 import ./pieces { Cuts, Pieces, Source }
@@ -142,7 +142,8 @@ data Part { cases: List<(Text, CalendarDay)> = [], refs: Names = Names.new() }
 
 fn scan_part(edit file: Pieces) -> Part {
   var part = Part {}, hasher = Hasher.new()
-  var caches = List.filled(4, Cache.new()), seen = List.filled(4, Names.new())
+  var vintages = Distinct.in_column(file, "vintage"), bottles = Distinct.in_column(file, "bottles")
+  var strengths = Distinct.in_column(file, "abv"), routes = Distinct.in_column(file, "route")
   while file.next() {
     found = file.cells
     var days = List.filled(found.rows, u64(0)), unused = List.filled(found.rows, u64(0))
@@ -158,17 +159,32 @@ fn scan_part(edit file: Pieces) -> Part {
     // The other columns only have to be checked.
     check_amounts(file)
     for name in ["owner", "wine"] { hasher.hash(found, file.column(name), edit unused) }
-    for at, name in ["vintage", "bottles", "abv", "route"] {
-      caches[at].number(found, file.column(name), edit seen[at], edit unused)
-    }
+    vintages.add(found, edit unused)
+    bottles.add(found, edit unused)
+    strengths.add(found, edit unused)
+    routes.add(found, edit unused)
   }
 
-  are_valid = sheet.decode_all<Vintage?>(seen[0]) is not none
-    and sheet.decode_all<Bottles>(seen[1]) is not none
-    and sheet.decode_all<Strength?>(seen[2]) is not none
-    and sheet.decode_all<Route>(seen[3]) is not none
-  if not are_valid { fail Unusual {} }
+  vintages.check<Vintage?>()
+  bottles.check<Bottles>()
+  strengths.check<Strength?>()
+  routes.check<Route>()
   part
+}
+
+// The different cells of a column that has few, so that each is checked just once.
+data Distinct { cache: Cache, seen: Names = Names.new() }
+
+fn Distinct.in_column(file: Pieces, name: Str) -> Distinct {
+  Distinct { cache: Cache.new(file.column(name)) }
+}
+
+fn Distinct.add(edit self, found: Cells, edit numbers: [u64]) {
+  @cache.number(found, edit @seen, edit numbers)
+}
+
+fn Distinct.check<T: Owned + csv.Csv>(self) {
+  if sheet.decode_all<T>(@seen) is none { fail Unusual {} }
 }
 
 fn check_amounts(file: Pieces) {

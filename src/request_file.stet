@@ -66,20 +66,19 @@ pub fn scan(source: Source, cuts: Cuts = Cuts {}) -> Requests {
 
 fn scan_part(edit file: Pieces) -> Part {
   var part = Part.new(), batch = Batch.new(Column.all)
-  var caches = List.filled(5, Cache.new())
+  var vintages = Cache.new(file.column("vintage")), bottles = Cache.new(file.column("bottles"))
+  var counts = Cache.new(file.column("cases")), routes = Cache.new(file.column("route"))
+  var ids = file.find_column("case").map(column => Cache.new(column))
   while file.next() {
     found = file.cells
     batch.reset(found.rows)
     columns.number(found, file.column("owner"), edit part.catalog.owners, edit batch.owners())
     part.catalog.number_wines(found, file.column("wine"), edit batch.column(:wine))
-    caches[0].number(found, file.column("vintage"), edit part.vintages, edit batch.column(:vintage))
-    caches[1].number(found, file.column("bottles"), edit part.bottles, edit batch.column(:bottles))
-    caches[2].number(found, file.column("cases"), edit part.counts, edit batch.column(:cases))
-    caches[3].number(found, file.column("route"), edit part.routes, edit batch.column(:route))
-    if file.find_column("case") is some(column) {
-      caches[4].number(found, column, edit part.ids, edit batch.column(:id))
-    }
-
+    vintages.number(found, edit part.vintages, edit batch.column(:vintage))
+    bottles.number(found, edit part.bottles, edit batch.column(:bottles))
+    counts.number(found, edit part.counts, edit batch.column(:cases))
+    routes.number(found, edit part.routes, edit batch.column(:route))
+    if edit ids is some(cache) { cache.number(found, edit part.ids, edit batch.column(:id)) }
     part.add(batch)
   }
 

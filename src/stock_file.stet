@@ -163,22 +163,18 @@ pub fn scan(
 
 fn scan_part(edit file: Pieces, wanted: Wanted, released: Released) -> (Part, IdSet) {
   var part = Part.new(wanted.catalog), batch = Batch.new(Column.all), long_ids = List<u8>()
-  var ids = IdSet.new(file.part_bytes)
-  var caches = List.filled(4, Cache.new()), hasher = Hasher.new()
+  var ids = IdSet.new(file.part_bytes), hasher = Hasher.new()
+  var vintages = Cache.new(file.column("vintage")), bottles = Cache.new(file.column("bottles"))
+  var strengths = Cache.new(file.column("abv")), currencies = Cache.new(file.column("currency"))
   while file.next() {
     found = file.cells
     batch.reset(found.rows)
     scan_ids(found, file.column("case"), edit batch, edit long_ids, edit ids)
     part.catalog.number_wines(found, file.column("wine"), edit batch.column(:wine))
-    caches[0].number(found, file.column("vintage"), edit part.vintages, edit batch.column(:vintage))
-    caches[1].number(found, file.column("bottles"), edit part.bottles, edit batch.column(:bottles))
-    caches[2].number(found, file.column("abv"), edit part.strengths, edit batch.column(:abv))
-    caches[3].number(
-      found,
-      file.column("currency"),
-      edit part.currencies,
-      edit batch.column(:currency),
-    )
+    vintages.number(found, edit part.vintages, edit batch.column(:vintage))
+    bottles.number(found, edit part.bottles, edit batch.column(:bottles))
+    strengths.number(found, edit part.strengths, edit batch.column(:abv))
+    currencies.number(found, edit part.currencies, edit batch.column(:currency))
     columns.read_values(found, file.column("value"), edit batch.column(:value))
     if batch.column(:value).has(0) { fail Unusual {} }
     columns.read_dates(found, file.column("arrived"), edit batch.column(:arrived))
