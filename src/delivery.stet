@@ -90,9 +90,9 @@ fn row_for(cellar: Cellar, quoted: Prices, at: Size, route: Route, ref: TidyName
 
   (case, names) = (quoted.cases[at], cellar.stock.catalog)
   charges = cellar.tariff.charges(route)
-  columns = quoted.quotes(route).columns
-  prove columns[0][at] == rules.value(case)
-  prove columns[charges.size + 1][at] == rules.total(case, charges, quoted.day, charges.size)
+  quotes = quoted.quotes(route)
+  prove quotes.value(at) == rules.value(case)
+  prove quotes.total(at) == rules.total(case, charges, quoted.day, charges.size)
 
   ReleaseRow {
     ref,
@@ -104,12 +104,12 @@ fn row_for(cellar: Cellar, quoted: Prices, at: Size, route: Route, ref: TidyName
     bottles: Bottles.read(names.bottles.get(case.bottles)) else panic("stored bottles are valid"),
     abv: case.abv,
     route,
-    value: Sgd.units(columns[0][at]),
+    value: Sgd.units(quotes.value(at)),
     duty: sum_of_kind(:duty, charges, quoted, at, route),
     tax: sum_of_kind(:tax, charges, quoted, at, route),
     storage: sum_of_kind(:storage, charges, quoted, at, route),
     fee: sum_of_kind(:fee, charges, quoted, at, route),
-    to_pay: Sgd.units(columns[charges.size + 1][at]),
+    to_pay: Sgd.units(quotes.total(at)),
   }
 }
 
@@ -142,10 +142,10 @@ fn sum_of_kind(kind: Kind, charges: [Charge], quoted: Prices, at: Size, route: R
   claim result.units == lines_of_kind(kind, quoted.cases[at], charges, quoted.day, charges.size)
 
   var cents = 0
-  for line, charge in charges {
-    invariant cents == lines_of_kind(kind, quoted.cases[at], charges, quoted.day, line)
+  for done, charge in charges {
+    invariant cents == lines_of_kind(kind, quoted.cases[at], charges, quoted.day, done)
 
-    if charge.kind == kind { cents += quoted.quotes(route).columns[line + 1][at] }
+    if charge.kind == kind { cents += quoted.quotes(route).line(done, at) }
   }
 
   Sgd.units(cents)

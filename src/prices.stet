@@ -16,6 +16,13 @@ pub type Cents = lanes.Whole
 // and then one of totals.
 pub type Quotes { pub readonly refusals: List<Refusal?>, pub readonly columns: List<List<Cents>> }
 
+pub inline fn Quotes.value(self, at: Size) -> Cents { @columns[0][at] }
+
+// `charge` is a position in the route's charges.
+pub inline fn Quotes.line(self, charge: Size, at: Size) -> Cents { @columns[charge + 1][at] }
+
+pub inline fn Quotes.total(self, at: Size) -> Cents { @columns[@columns.size - 1][at] }
+
 pub type Prices {
   pub readonly cases: List<Case>,
   pub readonly tariff: ProofOnly<Tariff>,
@@ -233,5 +240,5 @@ pub fn Prices.total(self, case: Size, route: Route) -> Sgd? {
 
   quotes = @quotes(route)
   if quotes.refusals[case] is not none { return none }
-  Sgd.units(quotes.columns[quotes.columns.size - 1][case])
+  Sgd.units(quotes.total(case))
 }
