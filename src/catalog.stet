@@ -1,7 +1,7 @@
 // The names behind the numbers that cases and requests hold.
 import unicode
 import ./cells { Cells }
-import ./columns
+import ./name_columns
 import ./names { Names }
 
 pub type Catalog {
@@ -76,10 +76,12 @@ pub fn Catalog.add_wine(edit self, name: Str) -> u32 { @wines.add(name) }
 pub fn Catalog.number_wines(edit self, found: Cells, column: Size, edit out: [u64]) {
   claim @extends(old self)
   claim if succeeds {
-    every row, wine in out { columns.is_number_of(found.cell(column, row), @wines, wine) }
+    every row, wine in out {
+      name_columns.is_number_of(found.cell(column, row), @wines, wine)
+    }
   }
 
-  columns.number(found, column, edit @wines, edit out)
+  name_columns.number(found, column, edit @wines, edit out)
 }
 
 // Extends `wine_keys` to the wines that have been added since the last call.

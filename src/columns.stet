@@ -4,10 +4,7 @@ import masks
 import time { Date }
 import cpu/simd512
 import ./cases { CalendarDay, calendar_day }
-import ./cells { Cells, Unusual, contents, is_bare, is_bare_ascii, name_in }
-import ./dictionary { Dictionary }
-import ./hashing
-import ./names { Names, margin }
+import ./cells { Cells, Unusual, contents }
 import ./sheet
 import ./units { CellValue, Foreign }
 
@@ -21,10 +18,10 @@ pub simd fn check(cells: Cells, column: Size) {
 }
 
 // A quick loop makes no calls. It leaves this for a cell that it can't convert.
-const unconverted = u64.max_value()
+pub const unconverted = u64.max_value()
 
 // Passes `convert` each such cell, as `Cells.each` does.
-inline fn convert_the_rest(
+pub inline fn convert_the_rest(
   cells: Cells,
   column: Size,
   edit out: [u64],
@@ -36,7 +33,7 @@ inline fn convert_the_rest(
   }
 }
 
-inline fn unconverted_rows(out: [u64]) -> List<Size> {
+pub inline fn unconverted_rows(out: [u64]) -> List<Size> {
   claim every row, converted in out { converted != unconverted or result.has(row) }
 
   var rows = List<Size>()
@@ -66,183 +63,6 @@ inline fn add_set_bits(bits: u32, first: Size, edit rows: List<Size>) {
     left &= left - 1
   }
 }
-
-// Gives each cell the number of its tidied name in `known`. No cell may be blank.
-pub simd fn number(cells: Cells, column: Size, edit known: Names, edit out: [u64]) {
-  require out.size == cells.rows
-  claim (old known.all).is_prefix_of(known.all)
-  claim if succeeds {
-    every row, given in out { is_number_of(cells.cell(column, row), known, given) }
-  }
-
-  find_known(cells, column, known, edit out)
-  left = unconverted_rows(out)
-  for done, row in left {
-    invariant every at, given in out {
-      is_number_of(cells.cell(column, at), known, given) or left[done..].has(at)
-    }
-
-    (text, size) = cells.get(column, row)
-    out[row] = find_or_add(text, size, edit known)
-  }
-
-  if known.find([u8(0); margin], 0) is some(blank) and out.has(blank) { fail Unusual {} }
-}
-
-pub spec fn is_number_of(cell: [u8], known: Names, given: u64) -> Bool {
-  known.all.get(Int(given)) is some(name) and names.spells(cell, name)
-}
-
-simd fn find_known(cells: Cells, column: Size, known: Names, edit out: [u64]) {
-  require out.size == cells.rows
-  claim if succeeds {
-    every row, given in out {
-      given == unconverted or is_number_of(cells.cell(column, row), known, given)
-    }
-  }
-
-  cells.each(column, (row, text, size) => {
-    hashed = hashing.hash(text, size)
-    known.table.prefetch(hashed)
-    out[row] = hashed
-  })
-
-  for edit hashed in out { hashed = known.table.guess(hashed) }
-  spec var done = 0
-  cells.each(column, (row, text, size) => {
-    invariant every at, given in out {
-      if at < done {
-        given == unconverted or is_number_of(cells.cell(column, at), known, given)
-      } else {
-        known.table.is_guess(given)
-      }
-    }
-
-    prove row == done and text[..size] == cells.cell(column, row)
-    out[row] = if known.confirm(out[row], text, size) is some(found) { found } else { unconverted }
-    spec done += 1
-  })
-}
-
-simd fn find_or_add(text: [u8], size: Size, edit known: Names) -> u32 {
-  claim (old known.all).is_prefix_of(known.all)
-  claim if succeeds { known.is_spelled(result, text, size) }
-
-  if is_bare(text, size) { return known.add_bare(text, size) }
-  if known.find(text, size) is some(found) { return found }
-  added = known.add(name_in(text[..size]))
-  known.add_spelling(text, size, added)
-  added
-}
-
-// Hashes a column of names. It remembers the cells that aren't bare ASCII, since finding one again
-// is quicker than tidying it.
-pub type Hasher { seen: Dictionary = Dictionary.new(), hashes: List<u64> = [] }
-  claim every entry in @seen.entries.all {
-    @hashes.get(entry.number) is some(hashed) and is_hash_of(entry.text, hashed)
-  }
-
-// It starts afresh when it holds this much, which is some tens of thousands of names.
-const most_seen_bytes = 2 << 20
-
-pub fn Hasher.new() -> Hasher { Hasher {} }
-
-// Gives what `hashing.hash` does for each cell's tidied name. No cell may be blank.
-pub simd fn Hasher.hash(edit self, cells: Cells, column: Size, edit out: [u64]) {
-  require out.size == cells.rows
-  claim if succeeds {
-    every row, hashed in out { is_hash_of(cells.cell(column, row), hashed) }
-  }
-
-  spec var done = 0
-  cells.each(column, (row, text, size) => {
-    invariant every at, hashed in out {
-      at >= done or hashed == unconverted or is_hash_of(cells.cell(column, at), hashed)
-    }
-
-    prove row == done and text[..size] == cells.cell(column, row)
-    out[row] = if is_bare_ascii(text, size) { hashing.hash(text, size) } else { unconverted }
-    spec done += 1
-  })
-
-  left = unconverted_rows(out)
-  for next, row in left {
-    invariant every at, hashed in out {
-      is_hash_of(cells.cell(column, at), hashed) or left[next..].has(at)
-    }
-
-    (text, size) = cells.get(column, row)
-    out[row] = @hash_any(text, size)
-  }
-}
-
-pub spec fn is_hash_of(cell: [u8], hashed: u64) -> Bool {
-  every name: List<u8> {
-    if names.spells(cell, name) { hashed == hashing.hash_of(name) }
-  }
-}
-
-simd fn Hasher.hash_any(edit self, text: [u8], size: Size) -> u64 {
-  claim if succeeds { is_hash_of(text[..size], result) }
-
-  as_written = hashing.hash(text, size)
-  if @seen.find(as_written, text, size, is_marked: false) is some(at) { return @hashes[at] }
-  name = name_in(text[..size])
-  if name.is_empty() { fail Unusual {} }
-  hashed = hashing.hash(names.with_margin(name), name.size)
-  if @seen.entries.end > most_seen_bytes { self = Hasher.new() }
-  @seen.add(as_written, text[..size], is_marked: false, number: u32(@hashes.size))
-  @hashes.push(hashed)
-  hashed
-}
-
-const cache_bits = 11
-
-// No cell has the default key, since a key's low byte is the cell's size.
-data Cached { key: u64 = 0xff, number: u32 = 0 }
-
-// The numbers of one column's cells. `slots` has the recent ones that are shorter than a word.
-pub type Cache { column: Size, slots: List<Cached>, all: Dictionary = Dictionary.new() }
-
-pub fn Cache.new(column: Size) -> Cache {
-  Cache { column, slots: List.filled(1 << cache_bits, Cached {}) }
-}
-
-// Gives each cell the number of its contents in `known`, for a column that has a few short values.
-// They may be blank.
-pub simd fn Cache.number(edit self, cells: Cells, edit known: Names, edit out: [u64]) {
-  require out.size == cells.rows
-
-  edit slots = @slots[..1 << cache_bits]
-  cells.each(@column, (row, text, size) => {
-    out[row] = if key_of(text, size) is some(key) and slots[slot_of(key)].key == key {
-      slots[slot_of(key)].number
-    } else {
-      unconverted
-    }
-  })
-
-  convert_the_rest(cells, @column, edit out, (text, size) => {
-    found = number_contents(text, size, edit @all, edit known)
-    if key_of(text, size) is some(key) { slots[slot_of(key)] = Cached { key, number: found } }
-    found
-  })
-}
-
-simd fn number_contents(text: [u8], size: Size, edit seen: Dictionary, edit known: Names) -> u32 {
-  hashed = hashing.hash(text, size)
-  if seen.find(hashed, text, size, is_marked: false) is some(found) { return found }
-  added = known.add(contents(text[..size]))
-  seen.add(hashed, text[..size], is_marked: false, number: added)
-  added
-}
-
-inline fn key_of(text: [u8], size: Size) -> u64? {
-  if size >= 8 { return none }
-  ((text.load_le64(0) <<% 8) <<% (56 - 8 * size)) | u64(size)
-}
-
-inline fn slot_of(key: u64) -> Int { Int((key *% 0x9e37_79b9_7f4a_7c15) >> (64 - cache_bits)) }
 
 // Converts a vector of cells at a time. `usual` gets what `Cells.gather` does, and mustn't branch.
 inline fn convert_in_lanes(

@@ -1,45 +1,9 @@
-fn cells_of(column: [Str]) -> Cells {
+pub fn cells_of(column: [Str]) -> Cells {
   text = column.map(cell => "a,{cell}\n").join("")
   var cells = Cells.new(2)
   cells.piece()[..text.size].copy_from(text)
   expect cells.split(text.size) == text.size
   cells
-}
-
-fn numbers(column: [Str]) -> List<u64> {
-  cells = cells_of(column)
-  var names = Names.new(), out = List.filled(column.size, u64(0))
-  var cached_names = Names.new(), cached = List.filled(column.size, u64(0)), cache = Cache.new(1)
-  number(cells, 1, edit names, edit out)
-  cache.number(cells, edit cached_names, edit cached)
-  expect cached == out
-  out
-}
-
-test "cells with the same contents get the same number" {
-  expect numbers(["a", " a", `"a "`, "a\u{0}", "b", "abcdefgh", "b\t", "a", "abcdefgh"])
-    == [0, 0, 0, 1, 2, 3, 2, 0, 3]
-  expect numbers(["a", each("", " ", `""`)]) fails Unusual {}
-}
-
-test "one cell's contents aren't taken for another's spelling" {
-  expect numbers([`"""a"""`, `"a"`, "a"]) == [0, 1, 1]
-  expect numbers([`"a"`, `"""a"""`, "a"]) == [0, 1, 0]
-  expect numbers([`"a""b""c"`, `a"b"c`]) fails Unusual {}
-  expect numbers(["\"a\rb\"", "a\rb"]) fails Unusual {}
-}
-
-test "a cell is hashed by its tidied name, before and after the hasher starts afresh" {
-  var hasher = Hasher.new(), out = [u64(0); 3]
-  for number in 0..most_seen_bytes / 10_000 + 3 {
-    name = "{"x".repeat(10_000)} {number}"
-    hasher.hash(cells_of(["Bo\u{a0}Lim", "{name}\u{a0}", "{name}\u{a0}"]), 1, edit out)
-    for row, tidied in [Text("Bo Lim"), name, name] {
-      expect out[row] == hashing.hash(names.with_margin(tidied), tidied.size)
-    }
-  }
-
-  expect hasher.hashes.size < 10
 }
 
 // The cell has digits and a point beside it, which mustn't be taken for its own.

@@ -4,11 +4,14 @@ import time { Date }
 import ./bottles { Bottles }
 import ./cases { CalendarDay, calendar_day }
 import ./cells { Cells, Unusual }
-import ./columns { Cache, Hasher }
+import ./columns
+import ./name_columns
+import ./name_hashes { Hasher }
 import ./names { Names }
 import ./pieces { Cuts, Pieces, Source }
 import ./released { Released }
 import ./sheet { Mistake }
+import ./short_columns { Cache }
 import ./tariff { Route }
 import ./tidying { TidyName, is_apostrophe }
 import ./units { Amount, Strength }
@@ -154,7 +157,7 @@ fn scan_part(edit file: Pieces) -> Part {
       part.cases.push((id, u32(days[row])))
     })
 
-    columns.number(found, file.column("ref"), edit part.refs, edit unused)
+    name_columns.number(found, file.column("ref"), edit part.refs, edit unused)
 
     // The other columns only have to be checked.
     check_amounts(file)

@@ -3,10 +3,11 @@ import csv
 import ./batches { Batch }
 import ./bottles { Bottles }
 import ./cells { Unusual }
-import ./columns { Cache }
+import ./name_columns
 import ./pieces { Cuts, Pieces, Source }
 import ./requests { CaseCount, Column, Part, Requests }
 import ./sheet { Mistake }
+import ./short_columns { Cache }
 import ./tariff { Route }
 import ./tidying { TidyName }
 import ./vintages { Vintage }
@@ -72,7 +73,7 @@ fn scan_part(edit file: Pieces) -> Part {
   while file.next() {
     found = file.cells
     batch.reset(found.rows)
-    columns.number(found, file.column("owner"), edit part.catalog.owners, edit batch.owners())
+    name_columns.number(found, file.column("owner"), edit part.catalog.owners, edit batch.owners())
     part.catalog.number_wines(found, file.column("wine"), edit batch.column(:wine))
     vintages.number(found, edit part.vintages, edit batch.column(:vintage))
     bottles.number(found, edit part.bottles, edit batch.column(:bottles))

@@ -7,13 +7,16 @@ import ./bottles { Bottles }
 import ./cases { CalendarDay, Id, calendar_day }
 import ./catalog { Catalog }
 import ./cells { Cells, Unusual }
-import ./columns { Cache, Hasher }
+import ./columns
 import ./id_set { IdSet }
 import ./kept_rows { are_in_order }
+import ./name_columns
+import ./name_hashes { Hasher }
 import ./names
 import ./pieces { Cuts, Pieces, Source }
 import ./released { Released }
 import ./sheet { Mistake }
+import ./short_columns { Cache }
 import ./stock { Column, Part, Stock, set_id }
 import ./tidying { TidyName }
 import ./units { DeclaredValue, ExchangeRate, ExchangeRates, Name, Strength }
@@ -197,7 +200,7 @@ fn scan_part(edit file: Pieces, wanted: Wanted, released: Released) -> (Part, Id
       file.cells.keep_only(rows)
     }
 
-    columns.number(file.cells, owner_column, edit part.catalog.owners, edit batch.owners())
+    name_columns.number(file.cells, owner_column, edit part.catalog.owners, edit batch.owners())
     part.add(edit batch, edit long_ids)
   }
 
