@@ -9,7 +9,6 @@ import ./cellar { Cellar, Picks }
 import ./delivery
 import ./inputs { BadInput }
 import ./output
-import ./pieces { Source }
 import ./record { LockedRecord, NotSaved }
 import ./release_file
 import ./released { Released }

@@ -4,7 +4,7 @@ import time { Date }
 import ./bottles { Bottles }
 import ./cases { CalendarDay, calendar_day }
 import ./cells { Cells, Unusual }
-import ./columns
+import ./date_columns
 import ./name_columns
 import ./name_hashes { Hasher }
 import ./names { Names }
@@ -15,6 +15,7 @@ import ./short_columns { Cache }
 import ./tariff { Route }
 import ./tidying { TidyName, is_apostrophe }
 import ./units { Amount, Strength }
+import ./value_columns
 import ./vintages { Vintage }
 
 // A tidied id, with the apostrophes that its row has. An older record may have both A'1 and A’1,
@@ -150,7 +151,7 @@ fn scan_part(edit file: Pieces) -> Part {
   while file.next() {
     found = file.cells
     var days = List.filled(found.rows, u64(0)), unused = List.filled(found.rows, u64(0))
-    columns.read_dates(found, file.column("day"), edit days)
+    date_columns.convert(found, file.column("day"), edit days)
     found.each(file.column("case"), (row, text, size) => {
       id = cells.name_in(text[..size])
       if id.is_empty() { fail Unusual {} }
@@ -201,7 +202,7 @@ fn check_amounts(file: Pieces) {
 // An amount of over a trillion is left to the plain reader.
 fn read_cents(file: Pieces, name: Str) -> List<u64> {
   var thousandths = List.filled(file.cells.rows, u64(0))
-  columns.read_values(file.cells, file.column(name), edit thousandths)
+  value_columns.convert(file.cells, file.column(name), edit thousandths)
   if thousandths.any(amount => amount % 10 != 0) { fail Unusual {} }
   thousandths.map(amount => amount / 10)
 }

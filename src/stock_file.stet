@@ -7,7 +7,7 @@ import ./bottles { Bottles }
 import ./cases { CalendarDay, Id, calendar_day }
 import ./catalog { Catalog }
 import ./cells { Cells, Unusual }
-import ./columns
+import ./date_columns
 import ./id_set { IdSet }
 import ./kept_rows { are_in_order }
 import ./name_columns
@@ -20,6 +20,7 @@ import ./short_columns { Cache }
 import ./stock { Column, Part, Stock, set_id }
 import ./tidying { TidyName }
 import ./units { DeclaredValue, ExchangeRate, ExchangeRates, Name, Strength }
+import ./value_columns
 import ./vintages { Vintage }
 import ./wanted { Wanted }
 
@@ -178,9 +179,9 @@ fn scan_part(edit file: Pieces, wanted: Wanted, released: Released) -> (Part, Id
     bottles.number(found, edit part.bottles, edit batch.column(:bottles))
     strengths.number(found, edit part.strengths, edit batch.column(:abv))
     currencies.number(found, edit part.currencies, edit batch.column(:currency))
-    columns.read_values(found, file.column("value"), edit batch.column(:value))
+    value_columns.convert(found, file.column("value"), edit batch.column(:value))
     if batch.column(:value).has(0) { fail Unusual {} }
-    columns.read_dates(found, file.column("arrived"), edit batch.column(:arrived))
+    date_columns.convert(found, file.column("arrived"), edit batch.column(:arrived))
 
     owner_column = file.column("owner")
     if not (wanted.is_all() and released.is_empty()) {
