@@ -2,7 +2,7 @@
 import parallel
 import ./catalog { Catalog, is_key_of }
 import ./hashing
-import ./kept_rows { are_in_order, rows_where }
+import ./kept_rows { are_in_order }
 import ./requests { Request, Requests }
 
 // This goes by the hash of an owner's name, so that most owners never have to be looked up.
@@ -178,4 +178,19 @@ inline fn missing_bits(filter: [u64], owner_hashes: [u64], wines: [u64], keys: [
   var missing = holdings.map(holding => ~filter[word_of(holding, filter.size)])
   for row, holding in holdings { missing[row] &= bits_of(holding) }
   missing
+}
+
+inline fn rows_where(count: Size, is_wanted: fn(Int) -> Bool) -> List<Size> {
+  claim are_in_order(result) and every row in 0..count { result.has(row) or not is_wanted(row) }
+
+  var rows = List.filled(count, Size(0)), kept = 0
+  for row in 0..count {
+    invariant every earlier in rows[..kept] { earlier < row }
+
+    rows[kept] = row
+    kept += Int(is_wanted(row))
+  }
+
+  rows.truncate(kept)
+  rows
 }
