@@ -11,13 +11,9 @@ import ./inputs { BadInput }
 import ./output
 import ./record { LockedRecord, NotSaved }
 import ./release_file
-import ./released { Released }
 import ./report { Report }
-import ./request_file
 import ./requests { Requests }
-import ./stock_file
 import ./summary { Days }
-import ./tariff
 import ./tidying { TidyName, tidy }
 import ./wanted { Wanted }
 

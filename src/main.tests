@@ -4,7 +4,9 @@ import random
 import server/scenarios { CommandResult, run_command, write_file }
 import ./generated
 import ./plain
+import ./request_file
 import ./samples
+import ./tariff
 
 pub const example_stock: Str = embed "../example/stock.csv"
 pub const example_requests: Str = embed "../example/requests.csv"

@@ -98,7 +98,7 @@ spec fn is_shelf_for(stock: Stock, prices: Prices, request: Request, offers: [Of
   }
 }
 
-// The few cases that each request has to consider: the one with its id, or else its holding's.
+// The cases that each request has to consider: the one with its id, or else those of its holding.
 data Candidates { by_id: Map<Text, List<Size>>, by_holding: Map<Holding, List<Size>> }
 
 fn Candidates.find(stock: Stock, cases: [Case], requests: [Request]) -> Candidates {
