@@ -1,17 +1,23 @@
 # unbond
 
-Prices taking each case of wine out of a Singapore bonded cellar, for local release and for export.
-It prints owners' statements, picks the cheapest cases to fill their requests, keeps a record of
-those that are released, and sums up what's owed.
+`unbond` is a command for a Singapore wine cellar that stores collectors' cases in bond. It works out
+what it would cost to take each case out, and chooses the cheapest cases when an owner asks for some
+of their wine. It also keeps a record of the cases that have left, and sums up what's owed for them.
+
+Wine that's *in bond* is held in a licensed warehouse, and no duty or tax has been paid on it yet. A
+case can leave by one of two *routes*. *Local release* delivers it in Singapore, and duty and tax then
+fall due. *Export* sends it abroad, with no duty to pay. Storage and fees can be charged on either.
+A case's *quote* lists its charges on one route, from the cellar's own table of rates.
 
 ## Running it
 
+The main job is to pick cases for a file of requests. From this folder, build the program and try it
+on the small cellar in example/:
+
     stet build -o tmp/unbond
-    tmp/unbond statement example
-    tmp/unbond statement example --owner 'Ann Tan' --on 2027-01-08
     tmp/unbond pick example example/requests.csv --on 2027-01-08
 
-The last of those prints:
+Ann Tan has asked for two cases for local release and one for export, so that prints:
 
     Request 1: Ann Tan, 2 cases of Château Latour, for local release
     Case   Wine                 Bottles      Value    Duty       GST  Storage    To pay
@@ -25,11 +31,17 @@ The last of those prints:
     Total                                6,802.95   102.00   30.00  132.00
 
 `--on` is the day that the wine leaves, which is otherwise today in Singapore. Amounts are in
-Singapore dollars. "To pay" is the sum of the charges, and doesn't include the value.
+Singapore dollars. "To pay" is the sum of the charges, and doesn't include the value. A request that
+can't be filled in full gets the cases that there are, and says how many it's *short* by.
 
-A request that can't be filled in full gets the cases that there are, and says how many it's short by.
+A statement quotes every case that an owner holds, on both routes. These print every owner's, and
+then just one:
 
-Picking changes nothing. To take the cases out of the cellar, release them:
+    tmp/unbond statement example
+    tmp/unbond statement example --owner 'Ann Tan' --on 2027-01-08
+
+Neither `pick` nor `statement` changes a file. To take the cases out of the cellar, release them. This
+does so in a copy of the example, and then sums up the month:
 
     cp -R example tmp/cellar
     tmp/unbond release tmp/cellar example/requests.csv --ref D1 --on 2027-01-08
@@ -48,6 +60,61 @@ The exit code is 1 if a request was short, 2 for a mistake in the input, 3 if ou
 if a release couldn't be saved. A closed pipe, as after `| head`, ends the run quietly with 141. A
 release is saved before it's printed, so after a 3, a 141 or a kill, ask `summary` what was recorded.
 After a 4 nothing was, unless the message says that the rows couldn't be taken out again.
+
+## What you can rely on
+
+Some rules are *proved*: the prover has shown that the code follows them for every input. The rest are
+*tested* on examples and generated files. Each proof covers one stage of a run, and none reaches all
+the way from your files to what's printed or saved. Nor do the proofs rule out a crash.
+
+**These are proved,** of the cases, rates and requests as they were read:
+- **Every quote is right to the cent.** Its amounts are what the plain rules in src/rules.stet give,
+  with months of storage that follow the calendar, and its lines add up to its total.
+- **A case of unknown strength is never quoted or picked for local release.** Any other quote is
+  refused only if the case hasn't arrived, or comes to over S$1 trillion.
+- **A request gets the cheapest matching cases that its owner holds,** and no more than it asked for.
+  Requests that name a case choose first, and then the rest do, from the top. None gets a dearer case,
+  or too few, while a matching one with a quote is still free.
+- **No case is picked twice in one run.**
+- **A request that names a case gets that case or none,** and never loses it to a request that names
+  none. Turning a stored id back into text, to compare it, is only tested.
+- **The amounts in a printed row come from that case's quote,** and a picked case has the total that it
+  was chosen by. Writing out the digits, and the names beside them, is only tested.
+- **A release makes one row for each picked case, with the amounts of its quote.** The row's names,
+  including the case's id, are only tested.
+- **A release saves nothing if a request is short,** or if its ref was found on record, in any
+  capitals. Unless it's short, it prints only once the save has reported success. The text that it
+  hands over to be saved begins with all of the record that it read, and nothing else writes a file.
+  That the text has the new rows, and reaches the disk, is only tested.
+- **A summary has just the record's rows for those days,** and each total is their exact sum.
+
+**These are proved of the steps that decide them,** but it's only tested that every row goes through
+those steps:
+- Two owners are the same just when their names are, once tidied (see The files). So are two wines,
+  apart from capitals. Skipping the cases that a job doesn't need loses none that it does.
+- A stock that lists an id twice is refused, and so is a table of charges that lacks a duty or a tax
+  for local release. A strength of 0 is taken as unknown.
+- A case that was found on record is left out of the stock. Finding every case and ref in the record
+  is only tested, so the rule that no case is released twice is only partly proved.
+
+**These are checked on every run.** The numbers in the files have to be in range, and no case is priced
+on a declared value of 0. A release reads its new record back before saving it, and stops unless each
+new row is for a case that wasn't there.
+
+**These are only tested:**
+- Reading the files is tested, including tidying names and headings, reporting mistakes, and accepting
+  what's sound. The quick reader is compared with a plain one, on sound and damaged files.
+- A release is saved whole or not at all, and releases take turns. A simulation tries a kill, a power
+  cut, a failing disk and a second release at each file operation, and a script races and kills real
+  ones.
+- Each table and row is printed just once, in the right statement and order, and with the right text
+  and Total rows. So are a summary's.
+- Ties go to the case that's listed first, the exit code is right, and so is the record's mode.
+- `pick` takes about as long however the cases are shared among owners and wines.
+
+All that `statement` and `pick` print is also compared, byte for byte, with two plain versions. One
+runs on small generated cellars, and checks a release's rows too. The other, in Python's decimals, runs
+on 100,000 cases and 10,000 requests, and goes on to a whole release and its summary.
 
 ## The files
 
@@ -181,9 +248,15 @@ four-core Xeon with AVX-512. With only AVX2, they're up to a tenth longer.
 
 With 200,000 of those cases on record, each job takes about 50 ms and 10 to 30 MB more. Releasing a
 few more cases then takes 0.3 s, and 200,000 more 0.8 s and 260 MB. A summary of the whole record
-takes 0.5 s and 285 MB. Those were timed on a machine where `statement` takes 310 ms.
+takes 0.5 s and 260 MB. Those were timed on a machine where `statement` takes 310 ms.
 
 If all 200,000 requests name their cases, `pick` takes about a third longer, and 25 MB more.
+
+A few thousand rows with untidy names make no noticeable difference. If every row has an untidy id,
+owner and wine, each job takes up to 300 ms and 13 MB more.
+
+A file that has a mistake, a row of over 64 KB, or two ids that tidy alike is read again by a slower,
+plain reader. At this size, that takes a few seconds and about a gigabyte.
 
 Times depend on the machine: a build that took 380 ms on this one took 225 ms on another. So compare
 builds by naming them all in one command. This writes that cellar, and times 11 runs of each job.
@@ -193,122 +266,25 @@ builds by naming them all in one command. This writes that cellar, and times 11 
 
 To give it that record, add `2000000 200000` to the first line.
 
-A run has four stages, whose modules are in src/. The record is read first (release_file, released),
-so that the scan can drop its cases. `delivery` makes a release's rows, and `summary` lists them.
+## Working on it
+
+`stet test` runs the tests, `stet test --scripts` adds the scripts in test/, which try the built
+program, and `stet prove` proves the claims. NOTES.md has the rules that a change has to keep.
+
+main.stet has the commands. It reads the files through `inputs`, and reads, locks and saves the record
+through `record`. The record comes first, so that the stock's reader can drop the cases that have
+left. `delivery` makes a release's rows, and `summary` lists them. The rest of a run has four stages.
 
 | Stage | Modules | How it works |
 |-|-|-|
-| Scan | stock_file, request_file, pieces, cells, columns, tidying, names, dictionary, entries, hashing, probing, id_set, serials, wanted | Each core reads its part of a file 32 KB at a time, finds the cells with vectors, and turns them into numbers. Every row is checked, even one that the job then drops. |
-| Store | stock, requests, catalog, ledger, packed, blocks | A case is packed into about 16 bytes, beside its owner's others. |
+| Scan | stock_file, request_file, release_file, pieces, cells, columns, name_columns, name_hashes, short_columns, date_columns, value_columns, tidying, names, dictionary, entries, hashing, probing, id_set, serials, wanted | Each core reads its part of a file 32 KB at a time, finds the cells with vectors, and turns them into numbers. Every row is checked, even one that the job then drops. |
+| Store | stock, requests, batches, catalog, ledger, packed, blocks | A case is packed into about 16 bytes, beside its owner's others. |
 | Price and pick | cellar, plan, prices, kernel, lanes, picking, shelves | A batch of owners is unpacked, and priced 16 cases at a time with SIMD. The kernel estimates each quotient with floats, and corrects it with integers. |
 | Print | report, tables, dollars, labels, buffer, output | Pages are laid out on all cores, and each is printed while the next are made. |
 
-The scan gives up on a file that has a mistake, a row of over 64 KB, or two ids that tidy alike. A plain
-reader then reads it, and says what any mistake is. At this size, that takes a few seconds and about a
-gigabyte.
+The scan gives up on anything unusual. The plain reader (`sheet`, and each file's `parse`) then reads
+the file, and says what any mistake is.
 
-The scan tidies names itself, and remembers each way that an owner or a wine was typed. A few thousand
-untidy rows make no noticeable difference. If every row has an untidy id, owner and wine, each job
-takes up to 300 ms and 13 MB more.
-
-## What's proved, checked and tested
-
-The proofs are of the code that the command runs, for calls that return. They don't rule out a panic.
-Each covers one stage of a run, and none reaches from the files to what's printed or saved. So it's
-only tested that the cases and requests below are the ones in your files, in the files' order.
-
-**Proved of every quote** (`Prices`):
-- Its value, lines and total are, to the cent, what the plain rules in src/rules.stet give.
-- Its lines add up to its total.
-- A case gets a quote unless it hasn't arrived, it comes to over S$1 trillion, or its strength is
-  unknown and the route is local. In those cases it's refused, with that reason, and has no amounts.
-- Months of storage follow the calendar, and no charge on export depends on strength.
-- Every table of charges that's accepted has a duty and a tax for local release.
-
-**Proved of picking,** in both `pick` and `release` (`Cellar.pick`):
-- A request gets only matching cases that its owner holds and that have a quote on its route, and no
-  more than it asked for. So a case of unknown strength is never picked for local release.
-- No case is picked twice in one run, or has two owners.
-- A request that names a case gets that case or none, and never loses it to a request that names none.
-  Turning a stored id back into text, to compare it, is only tested (`id_text`).
-- Requests that name a case choose first, from the top, and then the rest do. None gets a dearer case,
-  or too few, while a matching one with a quote is still free.
-- The run is marked as short just when some request is.
-
-**Proved of printing,** as far as the calls that write the digits (tables.stet, report.stet):
-- A table has rows for just those of its cases that have a quote. So a case of unknown strength gets
-  no row for local release. Any amount in a row is taken from that case's quote, but the id, wine and
-  bottles beside it are only tested.
-- A request's table is of the cases that were picked for it, on its route, at the totals that they
-  were picked by.
-
-**Proved of a release,** for the cases that were picked (delivery.stet, main.stet):
-- It makes one row for each, in order, with the request's route and the day. The row's amounts are
-  what the plain rules give, they add up, and `to_pay` is the total that the case was picked by. Its
-  other cells, including the case's id, are only tested.
-- The picks are printed only after the save has reported success, unless a request is short. Then
-  nothing is saved.
-- The text that's handed over to be saved begins with all of the record that was read. That it has the
-  new rows, and that it reaches the disk, are only tested.
-- Nothing is saved if the ref is, apart from capitals, one of those that were found in the record.
-  That the scan finds them all, and that a new ref is accepted, are only tested.
-- Nothing but that save writes a file.
-
-**Proved of a summary,** for the record's rows as they were read (`Section.new`): each route gets just
-its rows of those days, and each of its totals is their exact sum.
-
-**Proved of some steps of reading.** Except in `summary`, the stock, requests and record go to the plain
-reader only if the scan gives up (see Speed). Tidying a name is itself only tested.
-- Two owners are taken to be the same just when their tidied names are, and so are two wines, apart
-  from capitals (`unicode.name_key`). That holds between the requests and the stock too (names.stet,
-  columns.stet, catalog.stet).
-- The plain reader returns no two cases with the same id. The scan notes each row's tidied id, and
-  gives up if its search of those finds a repeat. That search never misses one (stock_file.stet,
-  id_set.stet).
-- A strength is taken as unknown just when it was read as blank or 0, and is otherwise unchanged
-  (`known_strength`).
-- When the scan skips cases that a job doesn't need, it keeps all those of the `--owner`, or all those
-  whose owner asks for their wine (`wanted_rows`).
-- The scan then drops just the cases that were found on record (`drop_released`), and the plain reader
-  returns none of those. Finding them in the record is only tested, so the rule that no case is
-  released twice is only partly proved.
-- The rows that the plain reader returns from the record each add up, and have no id twice with the
-  same apostrophes. All of their ids and refs then count as on record (release_file.stet).
-
-**Checked at run time:** the ranges of the numbers in the files, and any index or sum that isn't
-proved to be safe. A case's declared value is checked again before it's priced, so none is quoted,
-picked or released on a value of 0. Every release also reads its new record before saving it, and
-stops if a case is there twice. None of the proved rules above relies on a check of its own answer.
-
-**Only tested:**
-- Cutting a file into rows and cells, removing a cell's quotes and spaces, and reading charges, values,
-  dates, vintages, bottles, strengths and currencies. The scan is compared with the plain reader, on
-  sound and damaged files.
-- That `tidy` follows its four steps, and that the plain reader and `--owner` use it. Every command is
-  run on names that are typed in many ways, and has to print the same.
-- Reading and tidying a request's `case`, and refusing a count other than 1 with it.
-- That a value of 0 is reported as a mistake, in every row of the stock.
-- That headings are tidied, and that a request's heading such as `Case ID` is refused.
-- That a table with a duty and a tax is accepted, and what's said of one without.
-- That every row goes through those steps of reading, and is stored once and unchanged, under its own
-  owner.
-- Scanning the record, which is compared with the plain reader, and refusing a record that has a
-  mistake, or a reused id.
-- That a release is saved whole or not at all, and that releases take turns. A simulation tries a
-  kill, a power cut, a failing disk and a second release at each file operation, and
-  test/rival_releases.py races and kills real ones.
-- The record's mode (test/run.sh).
-- A summary's order and text, and that each heading gets the right column of the record.
-- How ties are broken, and the exit code.
-- That each table and each row is printed just once, with none of its amounts left out.
-- That `pick` takes about as long however the cases are shared among owners, wines, vintages and
-  bottles, and whether or not they're named (test/pick_time.py).
-- Which cases go in which statement, the order of the pages, and the text itself: digits, layout,
-  titles, Total rows, and the "No quote" and "Short by" lines.
-
-All that `statement`, `statement --owner` and `pick` print is compared, byte for byte, with two plain
-versions: one in integers on small generated cellars (src/plain.tests), and one in Python's decimals
-on 100,000 cases and 10,000 requests (test/large_cellar.py). Both try files with and without named
-cases. The first also checks a release's rows, and the second a whole release, its summary, and the
-other commands after it. test/long_record.py checks the output and the time with 200,000 cases on
-record.
+A module's own tests are beside it. Those of whole commands are in src/commands/, with a file for each
+kind of rule. src/rules.stet and src/plain.tests are the plain versions that the fast code is checked
+against, so they mustn't share its code.
